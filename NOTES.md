@@ -1,0 +1,42 @@
+# Notes
+
+## Open questions
+The brief leaves these open. Each says what the app does today.
+
+- **What if a scheduled batch is linked to a ready one that has no date?** The ready numbers join the date, unless it has passed, in which case it's canceled.
+- **What if two batches with different dates are linked?** Both dates are canceled, and the customer picks one. The app doesn't guess which they'd prefer.
+- **Is an accepted number "unready" if its own batch is held up?** Yes. Linking to it cancels the date, since the joined batch has a number that isn't accepted.
+- **Does accepting need a reason too?** No. A rejection needs one, and an acceptance may have a note.
+- **What is the paperwork?** The current provider, the name on its bill, the account number and an optional note. No files are uploaded.
+- **Can colleagues share a business?** No. One account has one business.
+- **What if two businesses list the same number?** Both may, since a refusal would tell one about the other. Coordinators are warned, and decide.
+
+## Rules that always hold
+1. Numbers that are linked, directly or through others, move on the same day.
+2. A batch has a date only while every number in it is accepted.
+3. Linking a batch to an unready number cancels its date.
+4. A batch has just the numbers that are linked to each other, and every number is in one batch.
+5. The numbers that are shown as holding up a batch are exactly those in it that aren't accepted.
+6. A customer sees only their own business, and can't tell what any other has listed. Coordinators see them all.
+7. Only the customer lists, renames, links and removes their numbers, writes their paperwork and picks their dates.
+8. Only a coordinator accepts or rejects paperwork or records a move, and never for their own business.
+9. A rejection always has a reason.
+10. Paperwork that changes has to be accepted again.
+11. Nobody picks a date that has passed.
+12. A move is recorded only for a scheduled batch, on a day from its date up to today.
+13. A number that has moved never changes again, and nor do its links.
+14. The history is never rewritten.
+
+## Other rules
+- Anyone may join as a customer. An admin is a coordinator who can also give out roles and set the time zone. Coordinators can't set up a business.
+- "Today" is the provider's day, in the time zone that an admin sets. Until then it's UTC.
+- A date can be any day from today to a year ahead, and the customer can change or cancel it until the move is recorded.
+- A coordinator can cancel a date too, with a reason.
+- Rejecting or changing the paperwork of a scheduled number cancels its batch's date. Renaming a number doesn't.
+- A canceled date doesn't come back by itself.
+- Removing a link or a number may split a batch. Each part keeps the date.
+- Before a link changes any date, the customer is told how, and asked.
+- A date that passes with no move recorded stays, and is shown as overdue.
+- A decision is refused if what it's about has changed since the person saw it. One about several numbers or batches is saved for all of them or for none.
+- Ten digits are a North American number. Any other starts with + and its country's code. Two spellings of a number are the same number.
+- A business can list up to 1,000 numbers and 2,000 links.
