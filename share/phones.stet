@@ -1,0 +1,63 @@
+// Phone numbers, as people type and read them.
+import unicode
+
+// A number's digits in international form, so that two spellings of it are equal. The standard
+// (E.164) allows up to 15, and no country's code starts with 0.
+pub type Phone = Int where 1_000_000 <= it <= 999_999_999_999_999, "That isn't a phone number."
+
+// Reads "(415) 555-0100", "1 415 555 0100" or "+44 20 7946 0000".
+pub fn parse(typed: Str) -> Phone? {
+  // In "+44 (0)20", the 0 is only dialed from inside the country.
+  text = unicode.trim(typed).replace("(0)", "")
+  if text.strip_prefix("+") is some(rest) { return from_digits(try digits_of(rest)) }
+
+  digits = try digits_of(text)
+  if digits.size == 10 { return from_digits("1{digits}") }
+  if digits.starts_with("1") { from_digits(digits) } else { none }
+}
+
+// Returns none if there's anything but digits and the marks that go between them.
+fn digits_of(text: Str) -> Text? {
+  var digits = ""
+  for c in text.chars {
+    if c is '0'..='9' { digits.push_char(c) } else if not is_separator(c) { return none }
+  }
+
+  digits
+}
+
+pub fn is_separator(c: Char) -> Bool { c.is_space() or c is '(' | ')' | '.' | '-' | '‑' | '–' }
+
+fn from_digits(digits: Str) -> Phone? {
+  if digits.starts_with("0") { return none }
+
+  // A North American number has ten digits, and its area code doesn't start with 0 or 1.
+  if digits.starts_with("1") and (digits.size != 11 or digits[1] is '0' | '1') { return none }
+  Phone.of(try digits.to_int())
+}
+
+// Writes "(415) 555-0100" for North America, and "+44 20 7946 0000" for anywhere else.
+pub fn show(phone: Phone) -> Text {
+  if 10_000_000_000 <= phone < 20_000_000_000 {
+    (area, exchange, line) = (phone / 10_000_000 % 1000, phone / 10_000 % 1000, phone % 10_000)
+    return "({area.zero_pad(3)}) {exchange.zero_pad(3)}-{line.zero_pad(4)}"
+  }
+
+  digits = "{phone}"
+  code_size = country_code_size(digits.first_bytes(2).to_int() else 0)
+  var shown = "+"
+  for at, digit in digits.bytes {
+    if at == code_size or (at > code_size and (digits.size - at) % 4 == 0) { shown.add(" ") }
+    shown.push_char(Char(digit))
+  }
+
+  shown
+}
+
+table country_code_size(first_two_digits: Int) -> Int {
+  10..=19 or 70..=79                    => 1
+  20 or 27 or 30..=34 or 36 or 39..=41  => 2
+  43..=49 or 51..=58 or 60..=66         => 2
+  81 or 82 or 84 or 86 or 90..=95 or 98 => 2
+  else                                  => 3
+}
