@@ -1,0 +1,118 @@
+// Finds the numbers that are linked, directly or through others.
+import ../share/links { Link }
+import ../share/phones { Phone }
+
+// No link leads out of the group, so it can move without breaking one.
+pub spec fn is_closed(group: [Phone], links: [Link]) -> Bool {
+  every link in links { group.has(link.from) == group.has(link.to) }
+}
+
+// Each number is linked to an earlier one, so none is in the group needlessly.
+pub spec fn is_connected(group: [Phone], links: [Link]) -> Bool {
+  every i in 1..group.size {
+    any j in 0..i {
+      any link in links { link.joins(group[j], group[i]) }
+    }
+  }
+}
+
+spec fn is_followed(phone: Phone, group: [Phone], links: [Link]) -> Bool {
+  every link in links {
+    if link.touches(phone) { group.has(link.from) and group.has(link.to) }
+  }
+}
+
+// Returns `start` and every number that's linked to it, nearest first.
+pub fn group_of(start: Phone, links: [Link]) -> List<Phone> {
+  claim result.size > 0 and result[0] == start
+  claim is_closed(result, links) and is_connected(result, links)
+
+  var group: List<Phone> = [start], next = 0
+  while next < group.size {
+    invariant 0 <= next <= group.size and group.size > 0 and group[0] == start
+    invariant is_connected(group, links)
+    invariant every i in 0..next { is_followed(group[i], group, links) }
+
+    add_neighbors(edit group, next, links)
+    next += 1
+  }
+
+  group
+}
+
+fn add_neighbors(edit group: List<Phone>, position: Size, links: [Link]) {
+  proved require position < group.size and is_connected(group, links)
+  claim group.size >= old group.size and group[..old group.size] == old group
+  claim is_connected(group, links) and is_followed(group[position], group, links)
+
+  phone = copy group[position]
+  for at, link in links {
+    invariant group.size >= old group.size and group[..old group.size] == old group
+    invariant is_connected(group, links) and is_followed(phone, group, links[..at])
+
+    if not link.touches(phone) { continue }
+    neighbor = if link.from == phone { link.to } else { link.from }
+    if not group.has(neighbor) { group.push(neighbor) }
+  }
+}
+
+// Splits the numbers into their groups. Each group starts with whichever of its numbers is first.
+pub fn groups(phones: [Phone], links: [Link]) -> List<List<Phone>> {
+  claim every group in result {
+    group.size > 0
+      and phones.has(group[0])
+      and is_closed(group, links)
+      and is_connected(group, links)
+  }
+
+  claim every phone in phones {
+    any group in result { group.has(phone) }
+  }
+
+  claim are_apart(result)
+
+  var found = List<List<Phone>>()
+  for at, phone in phones {
+    invariant every group in found {
+      group.size > 0
+        and phones.has(group[0])
+        and is_closed(group, links)
+        and is_connected(group, links)
+    }
+
+    invariant every earlier in phones[..at] {
+      any group in found { group.has(earlier) }
+    }
+
+    invariant are_apart(found)
+
+    if found.any(group => group.has(phone)) { continue }
+    new_group = group_of(phone, links)
+    prove every group in found {
+      every member in new_group { not group.has(member) }
+    } by {
+      stays_on_one_side(new_group, group, links)
+    }
+
+    found.push(new_group)
+  }
+
+  found
+}
+
+// No number is in two groups.
+pub spec fn are_apart(all: [List<Phone>]) -> Bool {
+  every i in 0..all.size {
+    every j in 0..i {
+      every phone in all[i] { not all[j].has(phone) }
+    }
+  }
+}
+
+// A connected group is wholly inside a closed one, or wholly outside it.
+pub proof fn stays_on_one_side(connected: [Phone], closed: [Phone], links: [Link]) {
+  require is_connected(connected, links) and is_closed(closed, links)
+  claim every phone in connected { closed.has(phone) == closed.has(connected[0]) }
+
+  prove every i in 0..connected.size { closed.has(connected[i]) == closed.has(connected[0]) }
+}
