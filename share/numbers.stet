@@ -1,0 +1,25 @@
+// What's known about one number. A form shows the message that follows each `where`.
+import time { Date }
+
+pub type Label = Text where it.char_count() <= 60, "Keep the name to 60 characters."
+
+pub type Detail = Text
+  where not it.is_blank() and it.char_count() <= 100, "Fill this in, with up to 100 characters."
+
+pub type Note = Text where it.char_count() <= 500, "Keep the note to 500 characters."
+
+pub type Reason = Text
+  where not it.is_blank() and it.char_count() <= 500, "Give a reason, in up to 500 characters."
+
+// What the current provider checks before it lets a number go.
+pub data Paperwork { provider: Detail, holder: Detail, account: Detail, note: Note = "" }
+
+pub type Review = waiting | accepted(Note) | rejected(Reason)
+
+pub type Timing = unscheduled | scheduled(Date) | moved(Date)
+
+pub fn Timing.scheduled_day(self) -> Date? {
+  if self is :scheduled(day) { day } else { none }
+}
+
+pub fn Timing.has_moved(self) -> Bool { self is :moved(_) }

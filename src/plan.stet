@@ -1,0 +1,175 @@
+// A business's numbers and links, and the batches that they form. Each change to a Plan returns a
+// new one, or fails with words for the person who asked.
+import calls
+import time { Date }
+import ../share/links { Link }
+import ../share/numbers { Label, Paperwork, Review, Timing }
+import ../share/phones { Phone }
+import ./grouping
+
+// A plan is saved as one row, and anyone can join, so its size needs a limit.
+pub const max_numbers = 1_000
+
+// `sent_at` is when the paperwork was last sent. `canceled_day` is the date that the number last
+// lost, until it's given another.
+pub data Line {
+  label: Label,
+  paperwork: Paperwork,
+  sent_at: Moment,
+  review: Review = :waiting,
+  timing: Timing = :unscheduled,
+  canceled_day: Date? = none,
+}
+
+pub fn Line.is_accepted(self) -> Bool { @review is :accepted(_) }
+
+// The brief's two main rules are part of the type, so no code can make or save a Plan that breaks
+// either of them. Each change claims that it `never panics`, which shows that it keeps them.
+pub data Plan { lines: Map<Phone, Line> = Map(), links: List<Link> = [] }
+  where linked_numbers_share_a_day(lines, links) and only_accepted_numbers_have_a_day(lines)
+
+pub fn linked_numbers_share_a_day(lines: Map<Phone, Line>, links: [Link]) -> Bool {
+  links.all(link => {
+    lines.get(link.from) is some(from)
+      and lines.get(link.to) is some(to)
+      and from.timing == to.timing
+  })
+}
+
+pub fn only_accepted_numbers_have_a_day(lines: Map<Phone, Line>) -> Bool {
+  lines.all((_, line) => line.timing is :unscheduled or line.review is :accepted(_))
+}
+
+// Along any chain of links, every number has the first one's day, and is accepted if it has one.
+pub proof fn linked_numbers_move_together(plan: Plan, chain: [Phone]) {
+  require grouping.is_connected(chain, plan.links)
+  claim every phone in chain {
+    plan.lines.get(phone)?.timing == plan.lines.get(chain[0])?.timing
+  }
+
+  claim every phone in chain {
+    if plan.lines.get(chain[0]) is some(first) and first.timing is not :unscheduled {
+      plan.lines.get(phone)?.review is some(:accepted(_))
+    }
+  }
+
+  prove every i in 0..chain.size {
+    plan.lines.get(chain[i])?.timing == plan.lines.get(chain[0])?.timing
+  }
+}
+
+// ## Batches
+
+// `holdups` are the numbers that keep it from being scheduled.
+pub data Batch { phones: List<Phone>, holdups: List<Phone>, timing: Timing }
+
+pub fn Plan.batches(self) -> List<Batch> {
+  claim every phone, _ in @lines {
+    any batch in result { batch.phones.has(phone) }
+  }
+
+  claim grouping.are_apart(result.map(batch => batch.phones))
+  claim every batch in result { @is_true_of(batch) }
+
+  grouping.groups(@lines.keys(), @links).map(group => @describe(group))
+}
+
+pub fn Plan.batch_of(self, phone: Phone) -> Batch {
+  claim succeeds == @lines.has(phone)
+  claim if succeeds { result.phones.has(phone) and @is_true_of(result) }
+
+  _ = @line(phone)
+  @describe(grouping.group_of(phone, @links))
+}
+
+// The batch has just the numbers that are linked, names just those that aren't accepted, and has
+// the day of each one.
+pub spec fn Plan.is_true_of(self, batch: Batch) -> Bool {
+  grouping.is_closed(batch.phones, @links)
+    and grouping.is_connected(batch.phones, @links)
+    and (every phone in batch.phones { @lines.get(phone)?.timing == batch.timing })
+    and (every phone: Phone {
+      batch.holdups.has(phone)
+        == (batch.phones.has(phone) and @lines.get(phone)?.review is not some(:accepted(_)))
+    })
+}
+
+fn Plan.describe(self, group: [Phone]) -> Batch {
+  proved require group.size > 0 and @lines.has(group[0])
+  proved require grouping.is_closed(group, @links) and grouping.is_connected(group, @links)
+  claim result.phones == group and @is_true_of(result)
+
+  proof linked_numbers_move_together(self, group)
+  Batch {
+    phones: group,
+    holdups: group.filter(phone => not @is_accepted(phone)),
+    timing: @lines.get(group[0])?.timing else never,
+  }
+}
+
+pub fn Plan.is_accepted(self, phone: Phone) -> Bool {
+  @lines.get(phone) is some(line) and line.is_accepted()
+}
+
+// ## Listing numbers
+
+pub fn Plan.line(self, phone: Phone) -> Line {
+  @lines.get(phone) else fail calls.not_found("{phones.show(phone)} isn't on the list.")
+}
+
+pub fn Plan.unmoved_line(self, phone: Phone) -> Line {
+  line = @line(phone)
+  if line.timing.has_moved() {
+    fail calls.invalid("{phones.show(phone)} has already moved.")
+  }
+
+  line
+}
+
+pub fn Plan.with_numbers(
+  self,
+  entries: [(Phone, Label)],
+  paperwork: Paperwork,
+  now: Moment,
+) -> Plan {
+  claim never panics
+
+  var lines = copy @lines
+  for (phone, label) in entries {
+    invariant linked_numbers_share_a_day(lines, @links) and only_accepted_numbers_have_a_day(lines)
+
+    if lines.has(phone) {
+      fail calls.invalid("{phones.show(phone)} is already on your list.")
+    }
+
+    if lines.size >= max_numbers {
+      fail calls.invalid("A business can list up to {max_numbers.with_commas()} numbers.")
+    }
+
+    lines[phone] = Line { label, paperwork, sent_at: now }
+  }
+
+  Plan { lines, links: @links }
+}
+
+pub fn Plan.with_label(self, phone: Phone, label: Label) -> Plan {
+  claim never panics
+
+  var lines = copy @lines
+  lines[phone] = Line { ..@unmoved_line(phone), label }
+  Plan { lines, links: @links }
+}
+
+// Its links go with it. The other numbers keep their date, even if their batch splits.
+pub fn Plan.without_number(self, phone: Phone) -> Plan {
+  claim never panics
+  claim if succeeds { not result.lines.has(phone) }
+  claim if succeeds {
+    every other, line in @lines { other == phone or result.lines.get(other) == line }
+  }
+
+  _ = @unmoved_line(phone)
+  var lines = copy @lines
+  lines.retain((other, _) => other != phone)
+  Plan { lines, links: @links.filter(link => not link.touches(phone)) }
+}
