@@ -100,6 +100,28 @@ pub fn groups(phones: [Phone], links: [Link]) -> List<List<Phone>> {
   found
 }
 
+// Returns these numbers, and all that are linked to any of them.
+pub fn with_linked(phones: [Phone], links: [Link]) -> List<Phone> {
+  claim is_closed(result, links) and every phone in phones { result.has(phone) }
+
+  // No smaller group would do.
+  claim every other: List<Phone> {
+    if is_closed(other, links) and phones.all(phone => other.has(phone)) {
+      every phone in result { other.has(phone) }
+    }
+  }
+
+  found = groups(phones, links)
+  prove every other: List<Phone> {
+    every group in found {
+      if is_closed(other, links) { every phone in group { other.has(phone) == other.has(group[0]) } }
+    }
+  } by {
+    if is_closed(other, links) { stays_on_one_side(group, other, links) }
+  }
+  found.flat_map(group => group)
+}
+
 // No number is in two groups.
 pub spec fn are_apart(all: [List<Phone>]) -> Bool {
   every i in 0..all.size {

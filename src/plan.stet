@@ -1,5 +1,7 @@
 // A business's numbers and links, and the batches that they form. Each change to a Plan returns a
 // new one, or fails with words for the person who asked.
+part plan_dates
+
 import calls
 import time { Date }
 import ../share/links { Link }

@@ -1,0 +1,123 @@
+// Giving batches a date, canceling it, and recording the move. Each of these takes any numbers, and
+// acts on their whole batches.
+part of plan
+
+pub const max_days_ahead = 365
+
+pub fn Plan.with_date(self, chosen: [Phone], day: Date, today: Date) -> Plan {
+  spec moving = grouping.with_linked(chosen, @links)
+  spec is_ready = every phone in moving {
+    @lines.get(phone) is some(line) and line.review is :accepted(_) and line.timing is not :moved(_)
+  }
+
+  claim never panics
+  claim succeeds == (is_ready and 0 <= time.days_between(today, day) <= 365)
+  claim if succeeds {
+    every phone in moving { result.timing_of(phone) == :scheduled(day) }
+  }
+
+  claim if succeeds { result.keeps_all_but(moving, self) }
+
+  affected = grouping.with_linked(chosen, @links)
+  @check_unmoved(affected)
+  if affected.first_where(phone => not @is_accepted(phone)) is some(holdup) {
+    fail calls.invalid("That batch is held up by {phones.show(holdup)}, which isn't accepted.")
+  }
+
+  days_ahead = time.days_between(today, day)
+  if days_ahead < 0 { fail calls.invalid("That date has passed.", field: "day") }
+  if days_ahead > max_days_ahead {
+    fail calls.invalid("Pick a date within a year.", field: "day")
+  }
+
+  Plan { lines: retimed(@lines, affected, :scheduled(day)), links: @links }
+}
+
+pub fn Plan.without_date(self, chosen: [Phone]) -> Plan {
+  spec staying = grouping.with_linked(chosen, @links)
+  claim never panics
+  claim if succeeds {
+    every phone in staying { result.timing_of(phone) == :unscheduled }
+  }
+
+  claim if succeeds { result.keeps_all_but(staying, self) }
+
+  affected = grouping.with_linked(chosen, @links)
+  @check_unmoved(affected)
+  Plan { lines: retimed(@lines, affected, :unscheduled), links: @links }
+}
+
+// `day` is when the numbers really moved, which may be later than was planned.
+pub fn Plan.with_move(self, chosen: [Phone], day: Date, today: Date) -> Plan {
+  spec moving = grouping.with_linked(chosen, @links)
+  spec is_due = every phone in moving {
+    @timing_of(phone) is some(:scheduled(planned)) and planned <= day <= today
+  }
+
+  claim never panics
+  claim succeeds == is_due
+  claim if succeeds {
+    every phone in moving { result.timing_of(phone) == :moved(day) }
+  }
+
+  claim if succeeds { result.keeps_all_but(moving, self) }
+
+  affected = grouping.with_linked(chosen, @links)
+  for phone in affected { check_due(@unmoved_line(phone), day, today) }
+  Plan { lines: retimed(@lines, affected, :moved(day)), links: @links }
+}
+
+fn check_due(line: Line, day: Date, today: Date) {
+  :scheduled(planned) = line.timing else fail calls.invalid("That batch has no date.")
+  if today < planned {
+    fail calls.invalid("That batch isn't due to move until {planned}.")
+  }
+
+  if day < planned {
+    fail calls.invalid("That's before the batch's date.", field: "day")
+  }
+
+  if today < day {
+    fail calls.invalid("That day hasn't come yet.", field: "day")
+  }
+}
+
+fn Plan.check_unmoved(self, chosen: [Phone]) {
+  claim succeeds
+    == every phone in chosen { @timing_of(phone) is some(:unscheduled | :scheduled(_)) }
+
+  for phone in chosen { _ = @unmoved_line(phone) }
+}
+
+pub spec fn Plan.timing_of(self, phone: Phone) -> Timing? { @lines.get(phone)?.timing }
+
+// Every number outside `changed` is just as it was.
+pub spec fn Plan.keeps_all_but(self, changed: [Phone], before: Plan) -> Bool {
+  every phone: Phone {
+    changed.has(phone) or @lines.get(phone) == before.lines.get(phone)
+  }
+}
+
+fn retimed(lines: Map<Phone, Line>, affected: [Phone], timing: Timing) -> Map<Phone, Line> {
+  claim every phone: Phone {
+    result.get(phone) == lines.get(phone)
+      .map(line => if affected.has(phone) { line.with_timing(timing) } else { line })
+  }
+
+  var changed = copy lines
+  for at, phone in affected {
+    invariant every other: Phone {
+      changed.get(other) == lines.get(other)
+        .map(line => if affected[..at].has(other) { line.with_timing(timing) } else { line })
+    }
+
+    if lines.get(phone) is some(line) { changed[phone] = line.with_timing(timing) }
+  }
+
+  changed
+}
+
+fn Line.with_timing(self, timing: Timing) -> Line {
+  lost_day = if @timing is :scheduled(day) { some(day) } else { @canceled_day }
+  Line { ..self, timing, canceled_day: if timing is :unscheduled { lost_day } else { none } }
+}
