@@ -16,42 +16,48 @@ pub spec fn is_connected(group: [Phone], links: [Link]) -> Bool {
   }
 }
 
-spec fn is_followed(phone: Phone, group: [Phone], links: [Link]) -> Bool {
-  every link in links {
-    if link.touches(phone) { group.has(link.from) and group.has(link.to) }
-  }
-}
-
 // Returns `start` and every number that's linked to it, nearest first.
 pub fn group_of(start: Phone, links: [Link]) -> List<Phone> {
+  claim terminates
   claim result.size > 0 and result[0] == start
   claim is_closed(result, links) and is_connected(result, links)
 
-  var group: List<Phone> = [start], next = 0
+  var group: List<Phone> = [start], unfollowed: List<Link> = links, next = 0
   while next < group.size {
+    decreases unfollowed.size + group.size - next
     invariant 0 <= next <= group.size and group.size > 0 and group[0] == start
     invariant is_connected(group, links)
-    invariant every i in 0..next { is_followed(group[i], group, links) }
+    invariant every link in links { unfollowed.has(link) or is_inside(link, group) }
+    invariant every link in unfollowed { links.has(link) and every i in 0..next { not link.touches(group[i]) } }
 
-    add_neighbors(edit group, next, links)
+    phone = copy group[next]
+    touching = unfollowed.filter(link => link.touches(phone))
+    others = unfollowed.filter(link => not link.touches(phone))
+    prove touching.size + others.size == unfollowed.size
+    add_neighbors(edit group, next, touching, links)
+    unfollowed = others
     next += 1
   }
 
   group
 }
 
-fn add_neighbors(edit group: List<Phone>, position: Size, links: [Link]) {
+spec fn is_inside(link: Link, group: [Phone]) -> Bool { group.has(link.from) and group.has(link.to) }
+
+// Adds the far end of each of the links that touch the number at `position`.
+fn add_neighbors(edit group: List<Phone>, position: Size, touching: [Link], links: [Link]) {
   proved require position < group.size and is_connected(group, links)
-  claim group.size >= old group.size and group[..old group.size] == old group
-  claim is_connected(group, links) and is_followed(group[position], group, links)
+  proved require every link in touching { links.has(link) and link.touches(group[position]) }
+  claim old group.size <= group.size <= old group.size + touching.size
+  claim group[..old group.size] == old group and is_connected(group, links)
+  claim every link in touching { is_inside(link, group) }
 
-  phone = copy group[position]
-  for at, link in links {
-    invariant group.size >= old group.size and group[..old group.size] == old group
-    invariant is_connected(group, links) and is_followed(phone, group, links[..at])
+  for at, link in touching {
+    invariant old group.size <= group.size <= old group.size + at
+    invariant group[..old group.size] == old group and is_connected(group, links)
+    invariant every earlier in touching[..at] { is_inside(earlier, group) }
 
-    if not link.touches(phone) { continue }
-    neighbor = if link.from == phone { link.to } else { link.from }
+    neighbor = if link.from == group[position] { link.to } else { link.from }
     if not group.has(neighbor) { group.push(neighbor) }
   }
 }

@@ -1,6 +1,8 @@
 // A business's numbers and links, and the batches that they form. Each change to a Plan returns a
 // new one, or fails with words for the person who asked.
 part plan_dates
+part plan_links
+part plan_reviews
 
 import calls
 import time { Date }
@@ -9,8 +11,9 @@ import ../share/numbers { Label, Paperwork, Review, Timing }
 import ../share/phones { Phone }
 import ./grouping
 
-// A plan is saved as one row, and anyone can join, so its size needs a limit.
+// A plan is saved as one row, and anyone can join, so its size needs limits.
 pub const max_numbers = 1_000
+pub const max_links = 2_000
 
 // `sent_at` is when the paperwork was last sent. `canceled_day` is the date that the number last
 // lost, until it's given another.
@@ -174,4 +177,28 @@ pub fn Plan.without_number(self, phone: Phone) -> Plan {
   var lines = copy @lines
   lines.retain((other, _) => other != phone)
   Plan { lines, links: @links.filter(link => not link.touches(phone)) }
+}
+
+// Returns `lines` with a change made to the chosen ones.
+fn edited(
+  lines: Map<Phone, Line>,
+  chosen: [Phone],
+  change: pure fn(Line) -> Line,
+) -> Map<Phone, Line> {
+  claim every phone: Phone {
+    result.get(phone)
+      == if chosen.has(phone) { lines.get(phone).map(change) } else { lines.get(phone) }
+  }
+
+  var changed = copy lines
+  for at, phone in chosen {
+    invariant every other: Phone {
+      changed.get(other)
+        == if chosen[..at].has(other) { lines.get(other).map(change) } else { lines.get(other) }
+    }
+
+    if lines.get(phone) is some(line) { changed[phone] = change(line) }
+  }
+
+  changed
 }

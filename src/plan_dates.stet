@@ -99,22 +99,7 @@ pub spec fn Plan.keeps_all_but(self, changed: [Phone], before: Plan) -> Bool {
 }
 
 fn retimed(lines: Map<Phone, Line>, affected: [Phone], timing: Timing) -> Map<Phone, Line> {
-  claim every phone: Phone {
-    result.get(phone) == lines.get(phone)
-      .map(line => if affected.has(phone) { line.with_timing(timing) } else { line })
-  }
-
-  var changed = copy lines
-  for at, phone in affected {
-    invariant every other: Phone {
-      changed.get(other) == lines.get(other)
-        .map(line => if affected[..at].has(other) { line.with_timing(timing) } else { line })
-    }
-
-    if lines.get(phone) is some(line) { changed[phone] = line.with_timing(timing) }
-  }
-
-  changed
+  edited(lines, affected, line => line.with_timing(timing))
 }
 
 fn Line.with_timing(self, timing: Timing) -> Line {

@@ -1,0 +1,85 @@
+// Adding and removing links, which joins and splits batches.
+part of plan
+
+pub fn Plan.with_link(self, link: Link, today: Date) -> Plan {
+  spec joined = grouping.group_of(link.from, @links + [link])
+  claim never panics
+  claim if succeeds {
+    result.links == @links + [link] and result.keeps_all_but(joined, self)
+  }
+
+  // A link to an unready number cancels the date.
+  claim if succeeds and not joined.all(phone => @is_accepted(phone)) {
+    every phone in joined { result.timing_of(phone) == :unscheduled }
+  }
+
+  // A link never gives a number a day that has passed, or swaps one day for another.
+  claim if succeeds {
+    every phone, line in @lines {
+      if result.timing_of(phone) is some(timing)
+          and timing != line.timing
+          and timing is not :unscheduled {
+        line.timing is :unscheduled and timing is :scheduled(day) and day >= today
+      }
+    }
+  }
+
+  (from, to) = (@unmoved_line(link.from), @unmoved_line(link.to))
+  @check_is_new(link)
+  links = @links + [link]
+  batch = grouping.group_of(link.from, links)
+  is_ready = batch.all(phone => @is_accepted(phone))
+  timing = if is_ready { shared_timing(from.timing, to.timing, today) } else { :unscheduled }
+  proof joins_two_timings(self, link, batch)
+  Plan { lines: retimed(@lines, batch, timing), links }
+}
+
+// Each number in the joined batch comes from the batch at one end of the link or the other.
+proof fn joins_two_timings(plan: Plan, link: Link, batch: [Phone]) {
+  require batch.size > 0
+    and batch[0] == link.from
+    and grouping.is_connected(batch, plan.links + [link])
+  claim every phone in batch { plan.has_timing_of_an_end(phone, link) }
+
+  prove every other in plan.links + [link] {
+    plan.has_timing_of_an_end(other.from, link) == plan.has_timing_of_an_end(other.to, link)
+  }
+
+  prove every i in 0..batch.size { plan.has_timing_of_an_end(batch[i], link) }
+}
+
+spec fn Plan.has_timing_of_an_end(self, phone: Phone, link: Link) -> Bool {
+  @timing_of(phone) == @timing_of(link.from) or @timing_of(phone) == @timing_of(link.to)
+}
+
+// What becomes of the dates when two ready batches are joined. If they have different ones, only
+// the customer can say which to keep.
+fn shared_timing(a: Timing, b: Timing, today: Date) -> Timing {
+  match (a, b) {
+    _ if a == b => a
+    (:scheduled(day), :unscheduled) | (:unscheduled, :scheduled(day)) if day >= today =>
+      :scheduled(day)
+    else => :unscheduled
+  }
+}
+
+fn Plan.check_is_new(self, link: Link) {
+  if link.from == link.to { fail calls.invalid("Choose two different numbers.") }
+  if @links.any(other => other.means_same_as(link)) {
+    fail calls.invalid("You've already noted that link.")
+  }
+
+  if @links.size >= max_links {
+    fail calls.invalid("A business can note up to {max_links.with_commas()} links.")
+  }
+}
+
+// If this splits the batch, both parts keep its date.
+pub fn Plan.without_link(self, link: Link) -> Plan {
+  claim never panics
+  claim if succeeds { result.lines == @lines and not result.links.has(link) }
+
+  if not @links.has(link) { fail calls.not_found("That link has already been removed.") }
+  @check_unmoved([link.from])
+  Plan { lines: @lines, links: @links.filter(other => other != link) }
+}

@@ -1,0 +1,40 @@
+// Accepting, rejecting and resending paperwork.
+part of plan
+
+pub fn Plan.with_review(self, chosen: [Phone], review: Review) -> Plan {
+  spec around = grouping.with_linked(chosen, @links)
+  claim never panics
+  claim if succeeds {
+    every phone in chosen { result.lines.get(phone)?.review == review }
+  }
+
+  claim if succeeds and review is not :accepted(_) { result.keeps_all_but(around, self) }
+
+  // Accepting a number never costs anyone a date.
+  claim if succeeds and review is :accepted(_) {
+    result.keeps_all_but(chosen, self)
+      and every phone in chosen { result.timing_of(phone) == @timing_of(phone) }
+  }
+
+  @check_unmoved(chosen)
+  before = if review is :accepted(_) { copy self } else { @without_date(chosen) }
+  Plan { lines: edited(before.lines, chosen, line => Line { ..line, review }), links: @links }
+}
+
+// The numbers wait to be reviewed again, so their batches lose any date.
+pub fn Plan.with_paperwork(self, chosen: [Phone], paperwork: Paperwork, now: Moment) -> Plan {
+  claim never panics
+  claim if succeeds {
+    every phone in chosen {
+      result.lines.get(phone) is some(line)
+        and line.paperwork == paperwork
+        and line.review is :waiting
+    }
+  }
+
+  waiting = @with_review(chosen, :waiting)
+  Plan {
+    lines: edited(waiting.lines, chosen, line => Line { ..line, paperwork, sent_at: now }),
+    links: @links,
+  }
+}
