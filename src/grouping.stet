@@ -28,7 +28,9 @@ pub fn group_of(start: Phone, links: [Link]) -> List<Phone> {
     invariant 0 <= next <= group.size and group.size > 0 and group[0] == start
     invariant is_connected(group, links)
     invariant every link in links { unfollowed.has(link) or is_inside(link, group) }
-    invariant every link in unfollowed { links.has(link) and every i in 0..next { not link.touches(group[i]) } }
+    invariant every link in unfollowed {
+      links.has(link) and every i in 0..next { not link.touches(group[i]) }
+    }
 
     phone = copy group[next]
     touching = unfollowed.filter(link => link.touches(phone))
@@ -42,7 +44,9 @@ pub fn group_of(start: Phone, links: [Link]) -> List<Phone> {
   group
 }
 
-spec fn is_inside(link: Link, group: [Phone]) -> Bool { group.has(link.from) and group.has(link.to) }
+spec fn is_inside(link: Link, group: [Phone]) -> Bool {
+  group.has(link.from) and group.has(link.to)
+}
 
 // Adds the far end of each of the links that touch the number at `position`.
 fn add_neighbors(edit group: List<Phone>, position: Size, touching: [Link], links: [Link]) {
@@ -120,11 +124,14 @@ pub fn with_linked(phones: [Phone], links: [Link]) -> List<Phone> {
   found = groups(phones, links)
   prove every other: List<Phone> {
     every group in found {
-      if is_closed(other, links) { every phone in group { other.has(phone) == other.has(group[0]) } }
+      if is_closed(other, links) {
+        every phone in group { other.has(phone) == other.has(group[0]) }
+      }
     }
   } by {
     if is_closed(other, links) { stays_on_one_side(group, other, links) }
   }
+
   found.flat_map(group => group)
 }
 

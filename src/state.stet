@@ -1,9 +1,13 @@
 // What the server saves, and the rules that it follows. Rows are held in memory, and each change is
 // synced to a log on disk before the reply is sent.
+import time { Date }
+import tzdata
 import server/members
 import server/private_rows { Private }
 import server/saved_state
 import server/store
+import ./plan { Plan }
+import ./plan_rules
 import ./roles { Role }
 
 // A form shows the message that follows each `where`.
@@ -13,13 +17,18 @@ pub type UserName = Text
 pub type BusinessName = Text
   where not it.is_blank() and it.char_count() <= 100, "Enter a name of up to 100 characters."
 
-pub data Business { name: BusinessName }
+pub data Business { name: BusinessName, plan: Plan = Plan {} }
 
 // A business's id is its customer's user id, which is also the owner of its private rows.
 pub type State {
   // By user id. Show these to others, and not email addresses.
   pub names: store.Table<Text, UserName> = store.Table(),
   pub businesses: store.Table<Text, Private<Business>> = store.Table(),  // by id
+  pub time_zone: Text = "UTC",  // The provider's, which says what day it is.
+}
+
+pub fn State.today(self, now: Moment) -> Date {
+  tzdata.load(@time_zone)?.to_local(now).date else panic("only a known time zone is saved")
 }
 
 pub State is store.Tables
@@ -44,7 +53,7 @@ pub State is saved_state.Stored {
   // This runs after every change, whichever mutation, job or sign-up made it. If a rule is broken,
   // nothing is saved.
   fn rules(before: State, after: State, edit tx: saved_state.Tx) {
-    State { names, businesses } = after
+    State { names, businesses, time_zone } = after
 
     only_own_name = names.all_changes(before.names, (member_id, _, _) => member_id == tx.user_id)
     tx.guard_rule(
@@ -57,5 +66,55 @@ pub State is saved_state.Stored {
     })
 
     tx.guard_rule("a business is set up by its customer, and stays theirs", stays_with_its_customer)
+
+    may_set_zone = tx.role >= Role.admin.rank() or time_zone == before.time_zone
+    tx.guard_rule("only an admin sets the time zone", may_set_zone)
+
+    for id in changed_businesses(before, after) {
+      reader = private_rows.read_as(id)
+      business = businesses.get(id)?.read(reader) else continue
+      was = before.businesses.get(id)?.read(reader) else Business { name: business.name }
+      guard_who(was, business, id, edit tx)
+      guard_how(was.plan, business.plan, before.today(tx.now), edit tx)
+    }
   }
+}
+
+fn changed_businesses(before: State, after: State) -> List<Text> {
+  var ids = List<Text>()
+  _ = after.businesses.all_changes(before.businesses, (id, _, _) => {
+    ids.push(id)
+    true
+  })
+
+  ids
+}
+
+fn guard_who(before: Business, after: Business, id: Str, edit tx: saved_state.Tx) {
+  is_customer = tx.user_id == id
+  is_coordinator = not is_customer and tx.role >= Role.coordinator.rank()
+  tx.guard_rule("a stranger can't change a business", is_customer or is_coordinator)
+  tx.guard_rule(
+    "only the customer changes their name, numbers, links and paperwork, or picks a date",
+    is_customer
+      or (after.name == before.name
+        and plan_rules.leaves_customers_choices(before.plan, after.plan)),
+  )
+  tx.guard_rule(
+    "only a coordinator reviews paperwork or records a move, and never their own",
+    is_coordinator or plan_rules.leaves_coordinators_decisions(before.plan, after.plan),
+  )
+}
+
+fn guard_how(before: Plan, after: Plan, today: Date, edit tx: saved_state.Tx) {
+  tx.guard_rule("new paperwork waits for a review", plan_rules.new_paperwork_waits(before, after))
+  tx.guard_rule(
+    "nobody picks a date that has passed",
+    plan_rules.picks_no_past_date(before, after, today),
+  )
+  tx.guard_rule(
+    "a move is only recorded when it's due",
+    plan_rules.moves_only_when_due(before, after, today),
+  )
+  tx.guard_rule("what has moved never changes", plan_rules.keeps_what_has_moved(before, after))
 }

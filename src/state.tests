@@ -1,5 +1,7 @@
 // These tests break each rule in `State.rules` on purpose. The mutations never do, so nothing else
 // would notice if a rule were weakened or removed.
+import ../share/numbers { Paperwork }
+import ./plan { Line, accepted, forward, line_in, march, papers, plan_of }
 
 // Returns whether the rules let `user_id` make this edit, in a State where Ann has a business. Cora
 // is a coordinator, and everyone else is a customer.
@@ -25,4 +27,82 @@ test "a business is set up by its customer, and stays theirs" {
   expect not is_allowed("cora", current => current.businesses.put("bo", business_of("bo")))
   expect not is_allowed("ann", current => current.businesses.put("ann", business_of("bo")))
   expect not is_allowed("ann", current => current.businesses.remove("ann"))
+}
+
+test "only an admin sets the time zone" {
+  expect not is_allowed(each("ann", "cora"), current => current.time_zone = "Asia/Tokyo")
+}
+
+test "only the customer renames a business" {
+  renamed = Private("ann", Business { name: "Braces" })
+  expect is_allowed("ann", current => current.businesses.put("ann", renamed))
+  expect not is_allowed(each("bo", "cora"), current => current.businesses.put("ann", renamed))
+}
+
+// Returns who may turn Ann's plan from one into the other on March 5. Ann is also tried as a
+// coordinator, which mustn't let her do any more.
+fn who_may(old_plan: Plan, new_plan: Plan) -> List<Text> {
+  var before = State {}, after = State {}, allowed = List<Text>()
+  before.businesses.put("ann", Private("ann", Business { name: "Dental", plan: old_plan }))
+  after.businesses.put("ann", Private("ann", Business { name: "Dental", plan: new_plan }))
+  for user_id in ["ann", "bo", "cora"] {
+    role = match user_id {
+      "ann" => each(Role.customer, Role.coordinator)
+      "bo" => Role.customer
+      else => Role.coordinator
+    }
+
+    var tx = saved_state.fake_tx(user_id, march(5).start_of_day(), role.rank())
+    saved_state.run_rules(before, after, edit tx)
+    if tx.broken_rule is none { allowed.push(user_id) }
+  }
+
+  allowed
+}
+
+fn who_may_change(old_line: Line, new_line: Line) -> List<Text> {
+  who_may(plan_of([old_line]), plan_of([new_line]))
+}
+
+test "only the customer lists, renames, links and removes numbers, or picks a date" {
+  pair = [accepted(), accepted()]
+  expect who_may(Plan {}, plan_of([line_in(:waiting)])) == ["ann"]
+  expect who_may(plan_of(pair), Plan {}) == ["ann"]
+  expect who_may(plan_of(pair), plan_of(pair, [forward(0, 1)])) == ["ann"]
+  expect who_may_change(accepted(), Line { ..accepted(), label: "Fax" }) == ["ann"]
+  expect who_may_change(accepted(), accepted(:scheduled(march(5)))) == ["ann"]
+  expect who_may_change(accepted(:scheduled(march(5))), accepted()) == ["ann", "cora"]
+}
+
+test "only a coordinator reviews paperwork or records a move" {
+  expect who_may_change(line_in(:waiting), line_in(each(:accepted(""), :rejected("No"))))
+    == ["cora"]
+  expect who_may_change(accepted(:scheduled(march(4))), accepted(:moved(march(each(4, 5)))))
+    == ["cora"]
+  expect who_may(Plan {}, plan_of([accepted()])) == []
+}
+
+test "new paperwork waits for a review" {
+  changed = Line { ..accepted(), paperwork: Paperwork { ..papers, holder: "Someone else" } }
+  expect who_may_change(accepted(), changed) == []
+  expect who_may_change(accepted(), Line { ..changed, review: :waiting }) == ["ann"]
+}
+
+test "nobody picks a date that has passed, but one that passes may stay" {
+  overdue = accepted(:scheduled(march(4)))
+  expect who_may_change(accepted(), overdue) == []
+  expect who_may_change(overdue, Line { ..overdue, label: "Fax" }) == ["ann"]
+}
+
+test "a move is only recorded when it's due" {
+  expect who_may_change(accepted(), accepted(:moved(march(5)))) == []
+  expect who_may_change(accepted(:scheduled(march(4))), accepted(:moved(march(each(3, 6))))) == []
+}
+
+test "what has moved never changes" {
+  moved = accepted(:moved(march(4)))
+  (pair, links) = ([copy moved, copy moved], [forward(0, 1)])
+  expect who_may_change(moved, each(accepted(), Line { ..moved, label: "Fax" })) == []
+  expect who_may(plan_of(pair), each(Plan {}, plan_of(pair, links))) == []
+  expect who_may(plan_of(pair, links), plan_of(pair)) == []
 }
