@@ -26,7 +26,7 @@ fn digits_of(text: Str) -> Text? {
   digits
 }
 
-pub fn is_separator(c: Char) -> Bool { c.is_space() or c is '(' | ')' | '.' | '-' | '‑' | '–' }
+fn is_separator(c: Char) -> Bool { c.is_space() or c is '(' | ')' | '.' | '-' | '‑' | '–' }
 
 fn from_digits(digits: Str) -> Phone? {
   if digits.starts_with("0") { return none }

@@ -2,7 +2,8 @@
 // test the user themselves.
 import calls
 import server/backend { User }
-import server/private_rows { Reader }
+import server/private_rows { Private, Reader }
+import ./plan { Plan }
 import ./roles { Role }
 import ./state { Business, State }
 
@@ -22,9 +23,24 @@ pub fn viewer(user: User, business_id: Str) -> Viewer {
   Viewer { reader: private_rows.read_as(business_id), is_customer }
 }
 
+// The user, as the customer of their own business.
+pub fn customer(db: State, user: User) -> Viewer {
+  if not db.businesses.has(user.id) {
+    fail calls.forbidden("Only a business's own customer can do that.")
+  }
+
+  viewer(user, user.id)
+}
+
 pub fn Viewer.business(self, db: State) -> Business {
   stored = db.businesses.get(@business_id()) else fail calls.not_found()
   stored.read(@reader) else fail calls.not_found()
+}
+
+pub fn Viewer.plan(self, db: State) -> Plan { @business(db).plan }
+
+pub fn Viewer.save(self, edit db: State, plan: Plan) {
+  db.businesses.put(@business_id(), Private(@business_id(), Business { ..@business(db), plan }))
 }
 
 pub fn check_may_set_up(user: User) {

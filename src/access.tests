@@ -1,10 +1,12 @@
 import server/access_test { Customer }
-import server/scenarios { TestClient, anonymous }
+import server/scenarios { anonymous }
 import server/two_worlds
 import ./account { joined, signed_in }
 import ./main { play }
 import ./people { invited }
-import ./businesses
+import ./plan { phone }
+import ./helpers
+import ./listing
 
 // This fails if a user can see or change what's another's, or use what's only for staff. It finds
 // each export by itself.
@@ -40,13 +42,14 @@ const only_for_admins = """
 // This is called for each of two users, on one server. If the test can't make an export work, it
 // prints a line to add here, and a release waits for that.
 fn set_up_users(name: Str) -> Customer {
-  (user, signed_out, admin) = (joined(name), joined("old-{name}"), signed_in("admin"))
+  user = helpers.customer(name, "{name} Dental", List.filled_by(8, n => "{name} line {n}"))
+  (signed_out, admin) = (joined("old-{name}"), signed_in("admin"))
   expect signed_out.post("/_calls/sign_out", "").status() == 204
   ((clerk, _), (leaver, leaver_id)) =
     (invited("clerk-{name}", :coordinator), invited("left-{name}", :coordinator))
-  use_every_feature(user, name)
+  use_every_feature(user)
   Customer {
-    people: [user],
+    people: [user.client],
     staff: [copy admin, copy clerk],  // They may see every user's data.
     staff_only: ["/_calls/people/*"],
     refused: [(signed_out, "/_calls/account/me"), (clerk, only_for_admins)],
@@ -55,8 +58,7 @@ fn set_up_users(name: Str) -> Customer {
 }
 
 // Sends a request that works to each route whose arguments the test can't make up.
-fn use_every_feature(customer: TestClient, name: Str) {
-  id = customer.send(Server.account.me()).id
-  customer.send(Server.businesses.set_up("{name} Dental"))
-  _ = customer.send(Server.businesses.switchover(id))
+fn use_every_feature(user: helpers.Customer) {
+  _ = user.client.send(Server.listing.rename(phone(0), calls.Edit.of(user.number(0).label, "Main")))
+  user.client.send(Server.listing.remove(calls.Seen.of(user.number(1))))
 }

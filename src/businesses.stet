@@ -2,17 +2,18 @@
 import calls
 import server/backend { User }
 import server/private_rows { Private }
+import ../share/switchover { Switchover }
 import ./access
+import ./showing
 import ./state { Business, State }
 
 pub type BusinessName = state.BusinessName
 
-// A business as its screens show it. `is_mine` is false for a coordinator.
-pub data Switchover { id: Text, name: BusinessName, is_mine: Bool }
-
-export query switchover(user: User, db: State, id: Text) -> Switchover {
+export query get(user: User, db: State, id: Text) -> Switchover {
   viewer = access.viewer(user, id)
-  Switchover { id, name: viewer.business(db).name, is_mine: viewer.is_customer }
+  Business { name, plan } = viewer.business(db)
+  batches = plan.batches().map(batch => showing.batch(plan, batch))
+  Switchover { id, name, is_mine: viewer.is_customer, batches }
 }
 
 export mutation set_up(user: User, edit db: State, name: BusinessName) {

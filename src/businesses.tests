@@ -38,7 +38,7 @@ test "only its customer and coordinators can open a business" {
   play(() => {
     ann = joined("ann")
     ann.send(Server.businesses.set_up("Harbor Dental"))
-    opening = Server.businesses.switchover(ann.send(Server.account.me()).id)
+    opening = Server.businesses.get(ann.send(Server.account.me()).id)
     expect ann.send(opening).is_mine
     expect not signed_in("admin").send(opening).is_mine
     expect joined("bo").send(opening) fails e and e.kind is :not_found

@@ -14,7 +14,7 @@ view HomeScreen() at "/" in Shell {
 }
 
 view BusinessName(id: Text) {
-  live switchover = Server.businesses.switchover(id)
+  live switchover = Server.businesses.get(id)
 
   <h1>{@switchover?.name else ""}</h1>
 }

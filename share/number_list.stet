@@ -1,0 +1,39 @@
+// Reads a list of numbers that someone has typed, or pasted from a spreadsheet.
+import calls
+import unicode
+import ./numbers { Label }
+import ./phones { Phone }
+
+// Each line has a number, and may have a name on either side of it, past a comma or a tab.
+pub fn parse(text: Str) -> List<(Phone, Label)> {
+  var entries = List<(Phone, Label)>(), seen = Set<Phone>()
+  for index, line in text.lines() {
+    if unicode.trim(line).is_empty() { continue }
+    (phone, name) = split(line.replace("\t", ",")) else fail problem(
+      index,
+      "has no whole number. Write it as “415 555 0100, Front desk”, or start it with + and its country's code",
+    )
+    label =
+      Label.of(unicode.trim(name)) else fail problem(index, "has a name of over 60 characters")
+    if seen.has(phone) { fail problem(index, "repeats {phones.show(phone)}") }
+    seen.add(phone)
+    entries.push((phone, label))
+  }
+
+  if entries.is_empty() {
+    fail calls.invalid("Enter at least one number.", field: "list")
+  }
+
+  entries
+}
+
+fn split(line: Str) -> (Phone, Text)? {
+  (first, after_first) = line.cut(',')
+  if phones.parse(first) is some(phone) { return (phone, Text(after_first else "")) }
+  (before_last, last) = line.cut_last(',')
+  (try phones.parse(try last), Text(before_last))
+}
+
+fn problem(index: Size, words: Str) -> calls.CallError {
+  calls.invalid("Line {index + 1} {words}.", field: "list")
+}

@@ -1,0 +1,42 @@
+// A business's numbers and batches, as its screens show them.
+import time { Date }
+import ./links { Link }
+import ./numbers { Label, Paperwork, Review, Timing }
+import ./phones { Phone }
+
+pub data Number {
+  key phone: Phone,
+  label: Label,
+  paperwork: Paperwork,
+  sent_at: Moment,
+  review: Review,
+  timing: Timing,
+}
+
+pub fn Number.name(self) -> Text {
+  if @label.is_blank() { phones.show(@phone) } else { @label }
+}
+
+pub fn Number.full_name(self) -> Text {
+  if @label.is_blank() { phones.show(@phone) } else { "{@label} {phones.show(@phone)}" }
+}
+
+// A batch goes by its `lead`, which is the first of its numbers to have been listed. `holdups` are
+// those that aren't accepted, and `canceled_day` is a date that it has lost.
+pub data Batch {
+  lead: Number,
+  numbers: List<Number>,
+  links: List<Link>,
+  holdups: List<Number>,
+  timing: Timing,
+  canceled_day: Date?,
+}
+
+pub fn Batch.name(self) -> Text {
+  if @numbers.size == 1 { @lead.name() } else { "{@lead.name()} + {@numbers.size - 1} more" }
+}
+
+// `is_mine` is false for a coordinator.
+pub data Switchover { id: Text, name: Text, is_mine: Bool, batches: List<Batch> }
+
+pub fn Switchover.numbers(self) -> List<Number> { @batches.flat_map(batch => batch.numbers) }

@@ -1,0 +1,30 @@
+// What the scenes share. As in plan.tests, they name a number by its last digits.
+import test_tabs { BrowserTab }
+import server/scenarios { TestClient }
+import ../share/switchover { Number, Switchover }
+import ./account { joined }
+import ./businesses
+import ./listing
+import ./plan { papers, phone }
+
+pub type Customer { pub client: TestClient, pub id: Text }
+
+// Someone who has joined, and listed a number for each label, starting with (415) 555-0100.
+pub fn customer(name: Str, business: Str, labels: List<Text> = []) -> Customer {
+  client = joined(name)
+  client.send(Server.businesses.set_up(business))
+  var list = ""
+  for n, label in labels { list.add("{phone(n)}, {label}\n") }
+  if not labels.is_empty() { _ = client.send(Server.listing.add(list, papers)) }
+  Customer { id: client.send(Server.account.me()).id, client }
+}
+
+pub fn Customer.open(self, screen: Str = "") -> BrowserTab {
+  @client.open_tab("/businesses/{@id}{screen}")
+}
+
+pub fn Customer.switchover(self) -> Switchover { @client.send(Server.businesses.get(@id)) }
+
+pub fn Customer.number(self, n: Int) -> Number {
+  @switchover().numbers().first_where(number => number.phone == phone(n)) else panic("not listed")
+}

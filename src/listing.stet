@@ -1,0 +1,39 @@
+// A customer lists their numbers. These take no business's id, since it's always the caller's own.
+import calls { Edit, Seen }
+import server/backend { Tx, User }
+import ../share/number_list
+import ../share/numbers { Label, Paperwork }
+import ../share/phones { Phone }
+import ../share/switchover { Number }
+import ./access
+import ./showing
+import ./state { State }
+
+// Adds every number in the list or none, and returns how many.
+export mutation add(
+  user: User,
+  edit db: State,
+  edit tx: Tx,
+  list: Text,
+  paperwork: Paperwork,
+) -> Int {
+  customer = access.customer(db, user)
+  entries = number_list.parse(list)
+  customer.save(edit db, customer.plan(db).with_numbers(entries, paperwork, tx.now))
+  entries.size
+}
+
+export mutation rename(user: User, edit db: State, phone: Phone, change: Edit<Label>) -> Label {
+  customer = access.customer(db, user)
+  plan = customer.plan(db)
+  label = change.over(plan.line(phone).label)
+  customer.save(edit db, plan.with_label(phone, label))
+  label
+}
+
+export mutation remove(user: User, edit db: State, seen: Seen<Number>) {
+  customer = access.customer(db, user)
+  plan = customer.plan(db)
+  seen.check_unchanged(showing.number(plan, seen.value.phone))
+  customer.save(edit db, plan.without_number(seen.value.phone))
+}

@@ -1,0 +1,25 @@
+// Turns a saved plan into what the screens show.
+import ../share/phones { Phone }
+import ../share/switchover { Batch, Number }
+import ./plan { Plan }
+
+pub fn number(saved: Plan, phone: Phone) -> Number {
+  plan.Line { label, paperwork, sent_at, review, timing, .. } = saved.line(phone)
+  Number { phone, label, paperwork, sent_at, review, timing }
+}
+
+pub fn numbers(saved: Plan, chosen: [Phone]) -> List<Number> {
+  chosen.map(phone => number(saved, phone))
+}
+
+pub fn batch(saved: Plan, found: plan.Batch) -> Batch {
+  members = Set.of(found.phones)
+  Batch {
+    lead: number(saved, found.phones[0]),
+    numbers: numbers(saved, found.phones),
+    links: saved.links.filter(link => members.has(link.from)),
+    holdups: numbers(saved, found.holdups),
+    timing: found.timing,
+    canceled_day: found.phones.filter_map(phone => saved.line(phone).canceled_day).max(),
+  }
+}
