@@ -18,8 +18,11 @@ pub type Review = waiting | accepted(Note) | rejected(Reason)
 
 pub type Timing = unscheduled | scheduled(Date) | moved(Date)
 
-pub fn Timing.scheduled_day(self) -> Date? {
-  if self is :scheduled(day) { day } else { none }
+pub fn Timing.day(self) -> Date? {
+  match self {
+    :unscheduled => none
+    :scheduled(day) | :moved(day) => day
+  }
 }
 
 pub fn Timing.has_moved(self) -> Bool { self is :moved(_) }

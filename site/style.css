@@ -23,3 +23,20 @@
 .sign-in-again > .row { order: -1 }
 .sign-in-again::backdrop { background: var(--background) }
 fieldset[name=code] { display: contents }
+
+/* A business, as a coordinator sees it */
+.business-bar { display: flex; flex-wrap: wrap; gap: .5rem 1.5rem; align-items: center; justify-content: space-between; padding: .5rem .5rem .5rem 1rem; border-radius: var(--radius); background: var(--selected) }
+.business-bar :is(strong, nav, a) { display: flex; align-items: center; gap: .4rem }
+.business-bar a { padding: .3rem .7rem; border-radius: var(--radius); color: inherit; text-decoration: none }
+.business-bar a:is(:hover, [aria-current]) { background: var(--card) }
+
+/* Numbers */
+.digits { color: var(--muted-foreground); font-variant-numeric: tabular-nums; white-space: nowrap }
+.number-name strong { font-weight: 550; overflow-wrap: anywhere }
+.number-name .digits { margin-inline-start: .25rem }
+
+/* A dialog may be drawn in a table's cell, whose styles it would inherit. */
+.form-dialog { width: 34rem; white-space: normal; text-align: start; color: var(--foreground); font-size: var(--font-size); font-weight: normal }
+.form-dialog > h2 { margin-bottom: 1rem; overflow-wrap: anywhere }
+.paperwork-fields { display: grid; grid-template-columns: 1fr 1fr; gap: .75rem; align-items: start }
+.paperwork-fields > div:nth-of-type(n + 3) { grid-column: 1 / -1 }

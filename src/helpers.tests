@@ -1,5 +1,5 @@
 // What the scenes share. As in plan.tests, they name a number by its last digits.
-import test_tabs { BrowserTab }
+import test_tabs { BrowserTab, css }
 import server/scenarios { TestClient }
 import ../share/switchover { Number, Switchover }
 import ./account { joined }
@@ -27,4 +27,9 @@ pub fn Customer.switchover(self) -> Switchover { @client.send(Server.businesses.
 
 pub fn Customer.number(self, n: Int) -> Number {
   @switchover().numbers().first_where(number => number.phone == phone(n)) else panic("not listed")
+}
+
+// Returns what's in one column of the table on the screen. The first is 1.
+pub fn column(tab: BrowserTab, position: Int) -> List<Text> {
+  tab.texts(css("tbody tr > :nth-child({position})"))
 }

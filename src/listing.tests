@@ -1,6 +1,7 @@
+import test_tabs { css, wait }
 import server/scenarios
 import ./account { signed_in }
-import ./helpers { customer }
+import ./helpers { column, customer }
 import ./main { play }
 import ./plan { papers, phone }
 
@@ -35,5 +36,65 @@ test "nobody else can change a customer's list" {
     expect bo.client.send(removing) fails e and e.kind is :not_found
     expect signed_in("admin").send(removing) fails e and e.kind is :forbidden
     expect ann.switchover().numbers().size == 1
+  })
+}
+
+// ## Through the page
+
+test "a customer pastes numbers, mends a mistake, and needn't type the paperwork twice"
+    with test_tabs {
+  play(() => {
+    ann = customer("ann", "Harbor Dental")
+    tab = ann.open("/numbers")
+    expect tab.is_visible("No numbers have been listed yet.")
+    tab.click("Add numbers")
+    tab.type("Numbers, one on each line", "415 555 0101, Fax\n555 0100, Main")
+    tab.type("Current provider", "Bayline")
+    tab.type("Account number", "88-204")
+    tab.type("Name on the bill", "Harbor Dental LLC")
+    tab.click("Send for review")
+    expect tab.screen().contains("Line 2 has no whole number.")
+    tab.type("Numbers, one on each line", "415 555 0101, Fax\n415 555 0100, Main")
+    tab.click("Send for review")
+    expect column(tab, 1) == ["(415) 555-0100", "(415) 555-0101"]
+    expect column(tab, 2) == ["Main", "Fax"] and column(tab, 3) == ["In review", "In review"]
+
+    tab.click("Add numbers")
+    tab.type("Numbers, one on each line", "415 555 0102")
+    tab.click("Send for review")
+    expect ann.number(2).paperwork == papers
+  })
+}
+
+test "numbers are added once, whatever the network does" with test_tabs {
+  play(() => {
+    ann = customer("ann", "Harbor Dental", ["Main"])
+    tab = ann.open("/numbers")
+    tab.click("Add numbers")
+    tab.type("Numbers, one on each line", "415 555 0101")
+    tab.set_network(each(:lost_request(1), :lost_reply(1), :repeat(5s)))
+    tab.click("Send for review")
+    wait(45s)
+    expect column(tab, 1).size == 2 and not tab.is_visible("Send for review")
+  })
+}
+
+test "a customer renames a number and removes another, which a coordinator isn't offered"
+    with test_tabs {
+  play(() => {
+    ann = customer("ann", "Harbor Dental", ["Main", "Fax"])
+    tab = ann.open("/numbers")
+    tab.click("Change Fax")
+    tab.click("Rename")
+    tab.type(css("dialog input"), "Alarm")
+    tab.click("Save")
+    tab.click("Change Main")
+    tab.click("Remove")
+    tab.click("Remove number")
+    expect column(tab, 2) == ["Alarm"]
+
+    office = signed_in("admin").open_tab("/businesses/{ann.id}/numbers")
+    expect office.is_visible("Alarm") and not office.is_visible("Change Alarm")
+    expect not office.is_visible("Add numbers")
   })
 }

@@ -6,6 +6,7 @@ import widgets/dialog
 import widgets/menus
 import widgets/toasts
 import ../../src/account { Me }
+import ./business_layout { BusinessLinks }
 import ./sign_in { SignInAgain }
 
 // Goes around every screen.
@@ -39,6 +40,7 @@ pub view Shell(children: view()) in Layout {
     <header>
       <Brand/>
       <nav aria-label="Main">
+        if @me.has_business { <BusinessLinks id={@me.id}/> }
         if @me.is_staff { <StaffLinks/> }
       </nav>
       <AccountMenu me={@me}/>

@@ -1,0 +1,81 @@
+// The forms in which a customer adds numbers and changes them.
+import editing { Draft }
+import icons { Icon }
+import widgets/toasts
+import ../../share/numbers { Paperwork }
+import ../../share/switchover { Number, Switchover }
+import ../../src/listing
+import ./layout { Field }
+import ./parts { FormButtons, FormDialog }
+
+pub view AddNumbersButton(business: Switchover, ...button) {
+  var is_open = false
+
+  <button on.click={@is_open = true} ...><Icon name={icons.plus}/>"Add numbers"</button>
+  if @is_open {
+    // Most of a business's numbers are on one bill, so the form starts from the latest.
+    latest = business.numbers().max_by(number => number.sent_at)
+    <AddNumbersDialog
+      usual={latest.map(number => Paperwork { ..number.paperwork, note: "" })}
+      on.close={@is_open = false}
+    />
+  }
+}
+
+view AddNumbersDialog(usual: Paperwork?, on.close) {
+  <FormDialog title="Add numbers" on.close={on.close()}>
+    <form
+      on.submit={
+        count = await Server.listing.add(form)
+        toasts.show("{count.with_noun("number", "numbers")} sent for review.", kind: :success)
+        on.close()
+      }
+    >
+      <div>
+        <label>
+          "Numbers, one on each line"
+          <textarea
+            name="list"
+            rows="4"
+            placeholder={"415 555 0100, Main line\n415 555 0101, Fax"}
+            required
+            autofocus
+          ></textarea>
+        </label>
+        <small class="muted">
+          "Put a name after a comma, or paste two columns from a spreadsheet."
+        </small>
+      </div>
+      <PaperworkFields usual={usual}/>
+      <FormButtons accept="Send for review" on.cancel={on.close()}/>
+    </form>
+  </FormDialog>
+}
+
+view PaperworkFields(usual: Paperwork?) {
+  <fieldset class="paperwork-fields">
+    <legend>"Paperwork, exactly as it is on the current bill"</legend>
+    <Field label="Current provider" name="provider" value={usual?.provider else ""} required/>
+    <Field label="Account number" name="account" value={usual?.account else ""} required/>
+    <Field label="Name on the bill" name="holder" value={usual?.holder else ""} required/>
+    <Field label="Note for the coordinator (optional)" name="note" value={usual?.note else ""}/>
+  </fieldset>
+}
+
+pub view RenameDialog(number: Number, on.close) {
+  var draft = Draft.of(number.label)
+
+  <FormDialog title="Rename {number.full_name()}" on.close={on.close()}>
+    <form
+      edits={edit @draft}
+      key={number.phone}
+      on.submit={
+        await Server.listing.rename(number.phone, form)
+        on.close()
+      }
+    >
+      <Field label="Name" value={edit @draft} autofocus/>
+      <FormButtons accept="Save" on.cancel={on.close()}/>
+    </form>
+  </FormDialog>
+}

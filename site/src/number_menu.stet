@@ -1,0 +1,38 @@
+// What a customer can do to one number.
+import calls
+import icons { Icon }
+import widgets/dialog
+import widgets/menus
+import ../../share/switchover { Number }
+import ../../src/listing
+import ./number_forms { RenameDialog }
+
+type Form = closed | renaming
+
+pub view NumberMenu(number: Number) {
+  live decision = calls.deciding_on(number)
+  var open_form = Form.closed
+
+  action remove() {
+    skip if running
+
+    detail = "It will stay with your current provider. Its links are removed too, so any calls that it shares with your other numbers may stop when they move."
+    if await dialog.confirm(
+      "Remove {number.full_name()}?",
+      detail,
+      accept: "Remove number",
+      is_destructive: true,
+    ) {
+      await Server.listing.remove(@decision.seen)
+    }
+  }
+
+  <menus.Menu class="ghost icon small" aria-label="Change {number.name()}">
+    view label() { <Icon name={icons.ellipsis}/> }
+    <menus.MenuItem on.click={@open_form = :renaming}>"Rename"</menus.MenuItem>
+    <menus.MenuItem on.click={remove()}>"Remove"</menus.MenuItem>
+  </menus.Menu>
+  if @open_form is :renaming {
+    <RenameDialog number={number} on.close={@open_form = :closed}/>
+  }
+}

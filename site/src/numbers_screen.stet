@@ -1,0 +1,59 @@
+// All of a business's numbers, in a table.
+import fields
+import time { Date }
+import extra/data_table { DataTable }
+import ../../share/phones
+import ../../share/switchover { Batch, Number }
+import ../../src/businesses
+import ./business_layout { BusinessLayout }
+import ./number_forms { AddNumbersButton }
+import ./number_menu { NumberMenu }
+import ./parts { StandingBadge, standing_of }
+
+data Row { number: Number, digits: Text, batch: Text, status: Text, day: Date? }
+
+Row is fields.Fields
+
+fn Row.new(number: Number, batch: Batch) -> Row {
+  Row {
+    number,
+    digits: phones.show(number.phone),
+    batch: if batch.numbers.size == 1 { "By itself" } else { batch.name() },
+    status: standing_of(number).words,
+    day: number.timing.day(),
+  }
+}
+
+view NumbersScreen(id: Text) at "/businesses/{id}/numbers" in BusinessLayout {
+  live business = await Server.businesses.get(id)
+  live rows = @business.batches.flat_map(batch => batch.numbers.map(number => Row(number, batch)))
+  live columns = [
+    data_table.column("digits", "Number", also_shows: ["number.phone"]),
+    data_table.column("number.label", "Name"),
+    data_table.column("status", "Status", filter: true),
+    data_table.column("batch", "Batch"),
+    data_table.column("day", "Date"),
+    data_table.column("number.paperwork.provider", "Current provider", filter: true),
+    data_table.column("number.paperwork.account", "Account"),
+    data_table.column("number.paperwork.holder", "Name on the bill", hidden: true),
+    data_table.actions_column("Actions"),
+  ]
+  live table = data_table.table(@rows, row => row.digits, @columns, default_sort: "digits")
+
+  <title>"Numbers · {@business.name}"</title>
+  <header>
+    <h1>"Numbers"</h1>
+    if @business.is_mine { <AddNumbersButton business={@business} class="primary"/> }
+  </header>
+  <DataTable table={@table} label="Numbers" empty="No numbers have been listed yet.">
+    view cell(row, field) {
+      match field {
+        "status" => <StandingBadge standing={standing_of(row.number)}/>
+        "actions" => if @business.is_mine and not row.number.timing.has_moved() {
+          <NumberMenu number={row.number}/>
+        }
+        else => "{@table.cell_text(row, field)}"
+      }
+    }
+  </DataTable>
+}
