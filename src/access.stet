@@ -1,8 +1,9 @@
 // Who may see and do what. Queries and mutations get their rows from these functions, and don't
 // test the user themselves.
 import calls
-import server/backend { User }
+import server/backend { Staff, User }
 import server/private_rows { Private, Reader }
+import ../share/phones { Phone }
 import ./plan { Plan }
 import ./roles { Role }
 import ./state { Business, State }
@@ -30,6 +31,32 @@ pub fn customer(db: State, user: User) -> Viewer {
   }
 
   viewer(user, user.id)
+}
+
+// A customer who has been made a coordinator still can't decide about their own numbers.
+pub fn coordinator(staff: Staff, business_id: Str) -> Viewer {
+  found = viewer(User.of_staff(staff), business_id)
+  if found.is_customer {
+    fail calls.forbidden("Another coordinator has to do that for your own business.")
+  }
+
+  found
+}
+
+pub fn with_paperwork_waiting(db: State, staff: Staff) -> List<Viewer> {
+  as_coordinator(staff, db.businesses.all_by(it => it.waiting).keys())
+}
+
+// The businesses that have listed this number.
+pub fn who_lists(db: State, staff: Staff, phone: Phone) -> List<Viewer> {
+  db.businesses
+    .all_with_key(it => it.phone, phone)
+    .keys()
+    .map(id => viewer(User.of_staff(staff), id))
+}
+
+fn as_coordinator(staff: Staff, business_ids: [Text]) -> List<Viewer> {
+  business_ids.filter(id => id != staff.id).map(id => coordinator(staff, id))
 }
 
 pub fn Viewer.business(self, db: State) -> Business {

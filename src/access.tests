@@ -1,10 +1,10 @@
 import server/access_test { Customer }
-import server/scenarios { anonymous }
+import server/scenarios { TestClient, anonymous }
 import server/two_worlds
 import ./account { joined, signed_in }
 import ./main { play }
 import ./people { invited }
-import ./plan { phone }
+import ./plan { papers, phone }
 import ./helpers
 import ./listing
 
@@ -47,18 +47,21 @@ fn set_up_users(name: Str) -> Customer {
   expect signed_out.post("/_calls/sign_out", "").status() == 204
   ((clerk, _), (leaver, leaver_id)) =
     (invited("clerk-{name}", :coordinator), invited("left-{name}", :coordinator))
-  use_every_feature(user)
+  use_every_feature(user, admin)
   Customer {
     people: [user.client],
     staff: [copy admin, copy clerk],  // They may see every user's data.
-    staff_only: ["/_calls/people/*"],
+    staff_only: ["/_calls/people/*", "/_calls/reviews/*"],
     refused: [(signed_out, "/_calls/account/me"), (clerk, only_for_admins)],
     leavers: [(leaver, admin.new_call(Server.people.set_disabled(leaver_id, true)))],
   }
 }
 
 // Sends a request that works to each route whose arguments the test can't make up.
-fn use_every_feature(user: helpers.Customer) {
+fn use_every_feature(user: helpers.Customer, admin: TestClient) {
   _ = user.client.send(Server.listing.rename(phone(0), calls.Edit.of(user.number(0).label, "Main")))
   user.client.send(Server.listing.remove(calls.Seen.of(user.number(1))))
+  helpers.reject(admin, user, [2], "Wrong name")
+  user.client.send(Server.listing.resend(calls.Seen.of([user.number(2)]), papers))
+  helpers.accept(admin, user, [2, 3, 4, 5])
 }

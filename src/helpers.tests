@@ -1,11 +1,15 @@
 // What the scenes share. As in plan.tests, they name a number by its last digits.
+import calls { Seen }
 import test_tabs { BrowserTab, css }
 import server/scenarios { TestClient }
+import ../share/numbers { Reason }
 import ../share/switchover { Number, Switchover }
 import ./account { joined }
 import ./businesses
 import ./listing
+import ./people { invited }
 import ./plan { papers, phone }
+import ./reviews { Submission }
 
 pub type Customer { pub client: TestClient, pub id: Text }
 
@@ -33,3 +37,17 @@ pub fn Customer.number(self, n: Int) -> Number {
 pub fn column(tab: BrowserTab, position: Int) -> List<Text> {
   tab.texts(css("tbody tr > :nth-child({position})"))
 }
+
+pub fn Customer.submissions(self, chosen: [Int]) -> Seen<List<Submission>> {
+  Seen.of(chosen.map(n => Submission { business_id: @id, number: @number(n) }))
+}
+
+pub fn accept(coordinator: TestClient, customer: Customer, chosen: [Int]) {
+  coordinator.send(Server.reviews.accept(customer.submissions(chosen), ""))
+}
+
+pub fn reject(coordinator: TestClient, customer: Customer, chosen: [Int], reason: Reason) {
+  coordinator.send(Server.reviews.reject(customer.submissions(chosen), reason))
+}
+
+pub fn coordinator(name: Str) -> TestClient { invited(name, :coordinator).0 }

@@ -37,3 +37,25 @@ export mutation remove(user: User, edit db: State, seen: Seen<Number>) {
   seen.check_unchanged(showing.number(plan, seen.value.phone))
   customer.save(edit db, plan.without_number(seen.value.phone))
 }
+
+// Sends these numbers for review again. What was rejected may be resent as it is, as when the
+// current provider has corrected its own records.
+export mutation resend(
+  user: User,
+  edit db: State,
+  edit tx: Tx,
+  seen: Seen<List<Number>>,
+  paperwork: Paperwork,
+) {
+  customer = access.customer(db, user)
+  plan = customer.plan(db)
+  chosen = showing.unchanged_numbers(plan, seen)
+
+  // Saving the form as it was mustn't cost a number its date, or its place in the queue.
+  changed = chosen.filter(phone => {
+    line = plan.line(phone)
+    line.paperwork != paperwork or line.review is :rejected(_)
+  })
+
+  customer.save(edit db, plan.with_paperwork(changed, paperwork, tx.now))
+}

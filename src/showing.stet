@@ -1,4 +1,5 @@
-// Turns a saved plan into what the screens show.
+// Turns a saved plan into what the screens show, and checks that a screen still matches it.
+import calls { Seen }
 import ../share/phones { Phone }
 import ../share/switchover { Batch, Number }
 import ./plan { Plan }
@@ -22,4 +23,14 @@ pub fn batch(saved: Plan, found: plan.Batch) -> Batch {
     timing: found.timing,
     canceled_day: found.phones.filter_map(phone => saved.line(phone).canceled_day).max(),
   }
+}
+
+const has_changed =
+  "This has changed since you opened it, so nothing was saved. Close it and take another look."
+
+// Returns the numbers that someone chose, if each is still as they saw it.
+pub fn unchanged_numbers(saved: Plan, seen: Seen<List<Number>>) -> List<Phone> {
+  chosen = seen.value.map(shown => shown.phone)
+  seen.check_unchanged(numbers(saved, chosen), has_changed)
+  chosen
 }

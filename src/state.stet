@@ -19,11 +19,24 @@ pub type BusinessName = Text
 
 pub data Business { name: BusinessName, plan: Plan = Plan {} }
 
+// `waiting` is when the oldest paperwork that awaits a review was sent.
+pub data BusinessIndexes { phone: store.Index<Int>, waiting: store.Index<Moment> }
+
+pub BusinessIndexes is store.Indexes<Text, Private<Business>> {
+  fn add_keys(edit self, _id: Text, stored: Private<Business>) {
+    lines = stored.read_for_index(@phone).plan.lines
+    for phone, _ in lines { @phone.add(phone) }
+    unreviewed = lines.values().filter(line => line.review is :waiting)
+    if unreviewed.map(line => line.sent_at).min() is some(oldest) { @waiting.add(oldest) }
+  }
+}
+
 // A business's id is its customer's user id, which is also the owner of its private rows.
 pub type State {
   // By user id. Show these to others, and not email addresses.
   pub names: store.Table<Text, UserName> = store.Table(),
-  pub businesses: store.Table<Text, Private<Business>> = store.Table(),  // by id
+  pub businesses: store.Table<Text, Private<Business>, store.InMemory, BusinessIndexes> =
+    store.Table(),
   pub time_zone: Text = "UTC",  // The provider's, which says what day it is.
 }
 

@@ -1,0 +1,77 @@
+// Coordinators accept and reject paperwork.
+import calls { Seen }
+import server/backend { Staff }
+import ../share/numbers { Note, Reason, Review }
+import ../share/phones { Phone }
+import ../share/switchover { Number }
+import ./access
+import ./showing
+import ./state { State }
+
+// One number of one business, which is what a coordinator decides on.
+pub data Submission { business_id: Text, number: Number }
+
+// `holds_up` counts the other numbers in its batch.
+pub data QueueItem { submission: Submission, business: Text, holds_up: Int, is_contested: Bool }
+
+// Another business that has listed the same number.
+pub data Rival { phone: Phone, business_id: Text, business: Text }
+
+// Every number that waits for a review, from the customer who has waited longest.
+export query queue(staff: Staff, db: State) -> List<QueueItem> {
+  var items = List<QueueItem>()
+  for viewer in access.with_paperwork_waiting(db, staff) {
+    state.Business { name, plan } = viewer.business(db)
+    for batch in plan.batches() {
+      for number in showing.numbers(plan, batch.holdups) {
+        if number.review is not :waiting { continue }
+        items.push(QueueItem {
+          is_contested: access.who_lists(db, staff, number.phone).size > 1,
+          submission: Submission { business_id: viewer.business_id(), number },
+          business: name,
+          holds_up: batch.phones.size - 1,
+        })
+      }
+    }
+  }
+
+  items
+}
+
+export query rivals(staff: Staff, db: State, business_id: Text) -> List<Rival> {
+  var found = List<Rival>()
+  for phone, _ in access.coordinator(staff, business_id).plan(db).lines {
+    for other in access.who_lists(db, staff, phone) {
+      if other.business_id() == business_id { continue }
+      found.push(Rival {
+        phone,
+        business_id: other.business_id(),
+        business: other.business(db).name,
+      })
+    }
+  }
+
+  found
+}
+
+export mutation accept(staff: Staff, edit db: State, seen: Seen<List<Submission>>, note: Note) {
+  decide(edit db, staff, seen, :accepted(note))
+}
+
+export mutation reject(staff: Staff, edit db: State, seen: Seen<List<Submission>>, reason: Reason) {
+  decide(edit db, staff, seen, :rejected(reason))
+}
+
+fn decide(edit db: State, staff: Staff, seen: Seen<List<Submission>>, review: Review) {
+  var by_business = Map<Text, List<Number>>()
+  for submission in seen.value {
+    by_business.get_or_insert(submission.business_id, []).push(submission.number)
+  }
+
+  for business_id, shown in by_business {
+    coordinator = access.coordinator(staff, business_id)
+    plan = coordinator.plan(db)
+    chosen = showing.unchanged_numbers(plan, Seen.of(shown))
+    coordinator.save(edit db, plan.with_review(chosen, review))
+  }
+}
