@@ -35,6 +35,15 @@ fieldset[name=code] { display: contents }
 .number-name strong { font-weight: 550; overflow-wrap: anywhere }
 .number-name .digits { margin-inline-start: .25rem }
 
+.two-lines { display: grid; padding-block: .25rem; line-height: 1.35 }
+.two-lines small:not(.danger) { color: var(--muted-foreground) }
+.actions { --gap: .25rem; flex-wrap: nowrap }
+.rivals { display: block; max-height: 9rem; overflow: auto; list-style: none }
+.facts { display: flex; flex-wrap: wrap; gap: .5rem 1.75rem; margin: 0; padding: .75rem 1rem; border-radius: var(--radius); background: var(--muted) }
+.facts dt { color: var(--muted-foreground); font-size: .85em; font-weight: normal }
+.facts dd { margin: 0; overflow-wrap: anywhere }
+.facts .note { flex-basis: 100% }
+
 /* A dialog may be drawn in a table's cell, whose styles it would inherit. */
 .form-dialog { width: 34rem; white-space: normal; text-align: start; color: var(--foreground); font-size: var(--font-size); font-weight: normal }
 .form-dialog > h2 { margin-bottom: 1rem; overflow-wrap: anywhere }

@@ -33,7 +33,8 @@ pub fn Customer.number(self, n: Int) -> Number {
   @switchover().numbers().first_where(number => number.phone == phone(n)) else panic("not listed")
 }
 
-// Returns what's in one column of the table on the screen. The first is 1.
+// Returns what's in one column of the table on the screen. The first is 1, even if it has
+// checkboxes.
 pub fn column(tab: BrowserTab, position: Int) -> List<Text> {
   tab.texts(css("tbody tr > :nth-child({position})"))
 }

@@ -56,8 +56,8 @@ test "a customer pastes numbers, mends a mistake, and needn't type the paperwork
     expect tab.screen().contains("Line 2 has no whole number.")
     tab.type("Numbers, one on each line", "415 555 0101, Fax\n415 555 0100, Main")
     tab.click("Send for review")
-    expect column(tab, 1) == ["(415) 555-0100", "(415) 555-0101"]
-    expect column(tab, 2) == ["Main", "Fax"] and column(tab, 3) == ["In review", "In review"]
+    expect column(tab, 2) == ["(415) 555-0100", "(415) 555-0101"]
+    expect column(tab, 3) == ["Main", "Fax"] and column(tab, 4) == ["In review", "In review"]
 
     tab.click("Add numbers")
     tab.type("Numbers, one on each line", "415 555 0102")
@@ -75,7 +75,7 @@ test "numbers are added once, whatever the network does" with test_tabs {
     tab.set_network(each(:lost_request(1), :lost_reply(1), :repeat(5s)))
     tab.click("Send for review")
     wait(45s)
-    expect column(tab, 1).size == 2 and not tab.is_visible("Send for review")
+    expect column(tab, 2).size == 2 and not tab.is_visible("Send for review")
   })
 }
 
@@ -91,7 +91,7 @@ test "a customer renames a number and removes another, which a coordinator isn't
     tab.click("Change Main")
     tab.click("Remove")
     tab.click("Remove number")
-    expect column(tab, 2) == ["Alarm"]
+    expect column(tab, 3) == ["Alarm"]
 
     office = signed_in("admin").open_tab("/businesses/{ann.id}/numbers")
     expect office.is_visible("Alarm") and not office.is_visible("Change Alarm")

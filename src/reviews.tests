@@ -1,7 +1,8 @@
+import test_tabs { becomes_true, css, wait }
 import server/scenarios
 import ../share/numbers { Paperwork }
 import ./account { signed_in }
-import ./helpers { accept, coordinator, customer, reject }
+import ./helpers { accept, column, coordinator, customer, reject }
 import ./listing
 import ./main { play }
 import ./people
@@ -69,5 +70,87 @@ test "a coordinator is told when two businesses list the same number" {
     expect cora.send(Server.reviews.rivals(ann.id))
       == [Rival { phone: phone(0), business_id: bo.id, business: "Bo's Bikes" }]
     expect ann.client.send(Server.reviews.rivals(ann.id)) fails e and e.kind is :forbidden
+  })
+}
+
+// ## Through the page
+
+test "a coordinator rejects with a reason, the customer mends it, and it's accepted"
+    with test_tabs {
+  play(() => {
+    ann = customer("ann", "Harbor Dental", ["Main"])
+    (office, tab) = (coordinator("cora").open_tab("/paperwork"), ann.open("/numbers"))
+    office.click("Reject Main")
+    office.click("Reject paperwork")
+    expect office.is_visible("Give a reason, in up to 500 characters.")
+    office.type("Reason, which the customer will see", "The bill says Harbor Dental Inc.")
+    office.click("Reject paperwork")
+    expect office.is_visible("You're all caught up.")
+
+    expect becomes_true(5s, () => column(tab, 4) == ["Rejected"])
+    tab.click("Change Main")
+    tab.click("Change paperwork")
+    expect tab.is_visible("Rejected: The bill says Harbor Dental Inc.")
+    tab.type("Name on the bill", "Harbor Dental Inc.")
+    tab.click("Send for review")
+
+    wait(2s)
+    office.click("Accept Main")
+    expect office.texts(css("dialog dd")) == ["Harbor Dental Inc.", "Bayline", "88-204"]
+    office.click("Accept paperwork")
+    expect becomes_true(5s, () => column(tab, 4) == ["Accepted"])
+  })
+}
+
+test "the queue starts with the oldest, and just the selected rows are accepted" with test_tabs {
+  play(() => {
+    bo = customer("bo", "Bo's Bikes", ["Shop"])
+    wait(1h)
+    ann = customer("ann", "Harbor Dental", ["Main", "Fax"])
+    office = coordinator("cora").open_tab("/paperwork")
+    expect office.is_visible("3 numbers wait for a review.")
+    expect column(office, 3) == ["Bo's Bikes", "Harbor Dental", "Harbor Dental"]
+    expect office.count(css("small", text: "Another customer lists it too")) == 2
+
+    for row in [1, 3] { office.click(css("tbody tr:nth-child({row}) input")) }
+    office.click("Accept selected")
+    office.click("Accept paperwork")
+    expect office.is_visible("1 number waits for a review.")
+    expect [bo.number(0).review, ann.number(0).review, ann.number(1).review]
+      == [:accepted(""), :waiting, :accepted("")]
+
+    office.visit("/businesses/{ann.id}/numbers")
+    expect office.is_visible("(415) 555-0100 is also listed by Bo's Bikes.")
+  })
+}
+
+test "paperwork that changes while the coordinator reads it isn't accepted" with test_tabs {
+  play(() => {
+    ann = customer("ann", "Harbor Dental", ["Main"])
+    office = coordinator("cora").open_tab("/paperwork")
+    office.click("Accept Main")
+    ann.client.send(Server.listing.resend(Seen.of([ann.number(0)]), Paperwork {
+      ..papers,
+      holder: "Mal",
+    }))
+
+    wait(2s)
+    office.click("Accept paperwork")
+    expect office.screen().contains("This has changed since you opened it")
+    expect ann.number(0).review is :waiting
+  })
+}
+
+test "a customer mends several numbers' paperwork at once" with test_tabs {
+  play(() => {
+    ann = customer("ann", "Harbor Dental", ["Main", "Fax", "Alarm"])
+    reject(coordinator("cora"), ann, [0, 1, 2], "Wrong account")
+    tab = ann.open("/numbers")
+    for row in [1, 2] { tab.click(css("tbody tr:nth-child({row}) input")) }
+    tab.click("Change their paperwork")
+    tab.type("Account number", "99-1")
+    tab.click("Send for review")
+    expect column(tab, 4) == ["In review", "In review", "Rejected"]
+    expect column(tab, 8) == ["99-1", "99-1", "88-204"]
   })
 }

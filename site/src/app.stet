@@ -6,6 +6,7 @@ import ./account_screen
 import ./home_screen
 import ./numbers_screen
 import ./people_screen
+import ./queue_screen
 import ./reset_screens
 import ./sign_in { Welcome }
 

@@ -1,7 +1,9 @@
 // Goes around the screens of one business.
 import icons { Icon }
 import router
+import ../../share/phones
 import ../../src/businesses
+import ../../src/reviews
 import ./layout { NavLink, Shell }
 
 // A customer has these links in the top bar. A coordinator gets them here, with whose they are.
@@ -13,8 +15,24 @@ pub view BusinessLayout(id: Text, children: view()) at "/businesses/{id}" in She
       <strong><Icon name={icons.building}/>{@business.name}</strong>
       <nav aria-label="This customer"><BusinessLinks id={id}/></nav>
     </div>
+    <RivalWarnings id={id}/>
   }
   children()
+}
+
+view RivalWarnings(id: Text) {
+  live rivals = Server.reviews.rivals(id)
+
+  if @rivals is some(found) and not found.is_empty() {
+    <ul class="alert warning rivals">
+      for rival in found key (rival.phone, rival.business_id) {
+        <li>
+          "{phones.show(rival.phone)} is also listed by "
+          <a href="/businesses/{rival.business_id}/numbers">{rival.business}</a>"."
+        </li>
+      }
+    </ul>
+  }
 }
 
 pub view BusinessLinks(id: Str) {

@@ -56,6 +56,9 @@ pub view Brand() {
 view StaffLinks() {
   live section = router.segments().first() else ""
 
+  <NavLink href="/paperwork" is_current={@section == "paperwork"}>
+    <Icon name={icons.file_check}/>"Paperwork"
+  </NavLink>
   <NavLink href="/people" is_current={@section == "people"}>
     <Icon name={icons.users}/>"People"
   </NavLink>

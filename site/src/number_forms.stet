@@ -1,4 +1,5 @@
 // The forms in which a customer adds numbers and changes them.
+import calls { Seen }
 import editing { Draft }
 import icons { Icon }
 import widgets/toasts
@@ -6,7 +7,7 @@ import ../../share/numbers { Paperwork }
 import ../../share/switchover { Number, Switchover }
 import ../../src/listing
 import ./layout { Field }
-import ./parts { FormButtons, FormDialog }
+import ./parts { FormButtons, FormDialog, describe }
 
 pub view AddNumbersButton(business: Switchover, ...button) {
   var is_open = false
@@ -47,6 +48,30 @@ view AddNumbersDialog(usual: Paperwork?, on.close) {
         </small>
       </div>
       <PaperworkFields usual={usual}/>
+      <FormButtons accept="Send for review" on.cancel={on.close()}/>
+    </form>
+  </FormDialog>
+}
+
+// The numbers are as they were when the dialog opened, and the server checks that they still are.
+pub view PaperworkDialog(chosen: List<Number>, on.done, on.close) {
+  <FormDialog title="Paperwork for {describe(chosen)}" on.close={on.close()}>
+    <form
+      on.submit={
+        await Server.listing.resend(Seen.of(chosen), form)
+        on.done()
+        on.close()
+      }
+    >
+      if chosen.first()?.review is some(:rejected(reason)) {
+        <p class="alert danger">"Rejected: {reason}"</p>
+      }
+      if chosen.any(number => number.timing is :scheduled(_)) {
+        <p class="alert warning">
+          "Changed paperwork needs another review, which cancels its batch's date."
+        </p>
+      }
+      <PaperworkFields usual={chosen.first()?.paperwork}/>
       <FormButtons accept="Send for review" on.cancel={on.close()}/>
     </form>
   </FormDialog>

@@ -5,9 +5,9 @@ import widgets/dialog
 import widgets/menus
 import ../../share/switchover { Number }
 import ../../src/listing
-import ./number_forms { RenameDialog }
+import ./number_forms { PaperworkDialog, RenameDialog }
 
-type Form = closed | renaming
+type Form = closed | renaming | paperwork(Number)
 
 pub view NumberMenu(number: Number) {
   live decision = calls.deciding_on(number)
@@ -30,9 +30,12 @@ pub view NumberMenu(number: Number) {
   <menus.Menu class="ghost icon small" aria-label="Change {number.name()}">
     view label() { <Icon name={icons.ellipsis}/> }
     <menus.MenuItem on.click={@open_form = :renaming}>"Rename"</menus.MenuItem>
+    <menus.MenuItem on.click={@open_form = :paperwork(number)}>"Change paperwork"</menus.MenuItem>
     <menus.MenuItem on.click={remove()}>"Remove"</menus.MenuItem>
   </menus.Menu>
-  if @open_form is :renaming {
-    <RenameDialog number={number} on.close={@open_form = :closed}/>
+  match @open_form {
+    :closed => {}
+    :renaming => <RenameDialog number={number} on.close={@open_form = :closed}/>
+    :paperwork(seen) => <PaperworkDialog chosen={[seen]} on.close={@open_form = :closed}/>
   }
 }

@@ -6,7 +6,7 @@ import ../../share/phones
 import ../../share/switchover { Batch, Number }
 import ../../src/businesses
 import ./business_layout { BusinessLayout }
-import ./number_forms { AddNumbersButton }
+import ./number_forms { AddNumbersButton, PaperworkDialog }
 import ./number_menu { NumberMenu }
 import ./parts { StandingBadge, standing_of }
 
@@ -38,7 +38,16 @@ view NumbersScreen(id: Text) at "/businesses/{id}/numbers" in BusinessLayout {
     data_table.column("number.paperwork.holder", "Name on the bill", hidden: true),
     data_table.actions_column("Actions"),
   ]
-  live table = data_table.table(@rows, row => row.digits, @columns, default_sort: "digits")
+  live table = data_table.table(
+    @rows,
+    row => row.digits,
+    @columns,
+    default_sort: "digits",
+    selectable: @business.is_mine,
+  )
+  live selected =
+    @table.selected_rows().map(row => row.number).filter(number => not number.timing.has_moved())
+  var resending: List<Number>? = none
 
   <title>"Numbers · {@business.name}"</title>
   <header>
@@ -46,6 +55,11 @@ view NumbersScreen(id: Text) at "/businesses/{id}/numbers" in BusinessLayout {
     if @business.is_mine { <AddNumbersButton business={@business} class="primary"/> }
   </header>
   <DataTable table={@table} label="Numbers" empty="No numbers have been listed yet.">
+    view buttons() {
+      if not @selected.is_empty() {
+        <button on.click={@resending = @selected}>"Change their paperwork"</button>
+      }
+    }
     view cell(row, field) {
       match field {
         "status" => <StandingBadge standing={standing_of(row.number)}/>
@@ -56,4 +70,11 @@ view NumbersScreen(id: Text) at "/businesses/{id}/numbers" in BusinessLayout {
       }
     }
   </DataTable>
+  if @resending is some(chosen) {
+    <PaperworkDialog
+      chosen={chosen}
+      on.done={@table.clear_selection()}
+      on.close={@resending = none}
+    />
+  }
 }

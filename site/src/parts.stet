@@ -2,6 +2,7 @@
 import locale
 import time { Date }
 import widgets/dialog
+import ../../share/numbers { Paperwork }
 import ../../share/phones
 import ../../share/switchover { Number }
 
@@ -35,6 +36,17 @@ pub view NumberName(number: Number) {
       " " <span class="digits">{phones.show(number.phone)}</span>
     }
   </span>
+}
+
+pub view PaperworkFacts(paperwork: Paperwork) {
+  <dl class="facts">
+    <div><dt>"Name on the bill"</dt><dd>{paperwork.holder}</dd></div>
+    <div><dt>"Current provider"</dt><dd>{paperwork.provider}</dd></div>
+    <div><dt>"Account number"</dt><dd>{paperwork.account}</dd></div>
+    if not paperwork.note.is_blank() {
+      <div class="note"><dt>"Note"</dt><dd>{paperwork.note}</dd></div>
+    }
+  </dl>
 }
 
 // Names one number, and counts several.

@@ -1,0 +1,103 @@
+// The paperwork that waits for a coordinator, from every customer.
+import fields
+import extra/data_table { DataTable }
+import widgets/relative_time { RelativeTime }
+import ../../share/phones
+import ../../src/reviews { QueueItem, Submission }
+import ./layout { Shell }
+import ./review_dialog { Decision, ReviewButtons, ReviewDialog, Verdict }
+
+data Row { submission: Submission, business: Text, digits: Text, holds_up: Int, is_contested: Bool }
+
+Row is fields.Fields
+
+fn Row.new(item: QueueItem) -> Row {
+  QueueItem { submission, business, holds_up, is_contested } = item
+  Row { submission, business, digits: phones.show(submission.number.phone), holds_up, is_contested }
+}
+
+const columns = [
+  data_table.column("digits", "Number", also_shows: [
+    "submission.number.label", "submission.number.phone",
+  ]),
+  data_table.column("business", "Customer", filter: true, cell_class: "wrap"),
+  data_table.column(
+    "submission.number.paperwork.holder",
+    "Paperwork",
+    cell_class: "wrap",
+    also_shows: ["submission.number.paperwork.provider", "submission.number.paperwork.account"],
+  ),
+  data_table.column("holds_up", "Holds up"),
+  data_table.column("submission.number.sent_at", "Sent"),
+  data_table.actions_column("Decide", width: 170),
+]
+
+view QueueScreen() at "/paperwork" in Shell {
+  live queue = await Server.reviews.queue()
+  live table = data_table.table(
+    @queue.map(item => Row(item)),
+    row => "{row.submission.business_id} {row.digits}",
+    columns,
+    default_sort: "submission.number.sent_at",
+    selectable: true,
+  )
+  var decision: Decision? = none
+
+  fn decide(verdict: Verdict, rows: [Row]) {
+    @decision = Decision { verdict, submissions: rows.map(row => row.submission) }
+  }
+
+  <title>"Paperwork"</title>
+  <header>
+    <hgroup>
+      <h1>"Paperwork"</h1>
+      <p>"{@queue.size.with_noun("number waits", "numbers wait")} for a review."</p>
+    </hgroup>
+  </header>
+  <DataTable table={@table} label="Paperwork to review" empty="You're all caught up.">
+    view buttons() {
+      if not @table.selected.is_empty() {
+        <button on.click={decide(:reject, @table.selected_rows())}>"Reject selected"</button>
+        <button class="primary" on.click={decide(:accept, @table.selected_rows())}>
+          "Accept selected"
+        </button>
+      }
+    }
+    view cell(row, field) {
+      <Cell row={row} field={field} on.decide={decide(value, [row])}/>
+    }
+  </DataTable>
+  if @decision is some(decision) {
+    <ReviewDialog
+      decision={decision}
+      on.done={@table.clear_selection()}
+      on.close={@decision = none}
+    />
+  }
+}
+
+view Cell(row: Row, field: Str, on.decide: Verdict) {
+  live number = row.submission.number
+
+  match field {
+    "digits" => <div class="two-lines">
+      <a href="/businesses/{row.submission.business_id}/numbers">{row.digits}</a>
+      <small>{@number.label}</small>
+      if row.is_contested {
+        <small class="danger">"Another customer lists it too"</small>
+      }
+    </div>
+    "business" => "{row.business}"
+    "submission.number.paperwork.holder" => <div class="two-lines">
+      {@number.paperwork.holder}
+      <small>"{@number.paperwork.provider} · {@number.paperwork.account}"</small>
+    </div>
+    "holds_up" => if row.holds_up == 0 {
+      <span class="muted">"Only itself"</span>
+    } else {
+      "{row.holds_up} more"
+    }
+    "submission.number.sent_at" => <RelativeTime at={@number.sent_at} is_past={true}/>
+    else => <ReviewButtons number={@number} on.decide={on.decide(value)}/>
+  }
+}
