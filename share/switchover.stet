@@ -36,6 +36,13 @@ pub fn Batch.name(self) -> Text {
   if @numbers.size == 1 { @lead.name() } else { "{@lead.name()} + {@numbers.size - 1} more" }
 }
 
+// What a decision about a batch depends on.
+pub data Outline { phones: List<Phone>, timing: Timing }
+
+pub fn Batch.outline(self) -> Outline {
+  Outline { phones: @numbers.map(number => number.phone).sorted(), timing: @timing }
+}
+
 // `is_mine` is false for a coordinator.
 pub data Switchover { id: Text, name: Text, is_mine: Bool, batches: List<Batch> }
 

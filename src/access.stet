@@ -47,6 +47,10 @@ pub fn with_paperwork_waiting(db: State, staff: Staff) -> List<Viewer> {
   as_coordinator(staff, db.businesses.all_by(it => it.waiting).keys())
 }
 
+pub fn with_dates(db: State, staff: Staff) -> List<Viewer> {
+  as_coordinator(staff, db.businesses.all_by(it => it.next_move).keys())
+}
+
 // The businesses that have listed this number.
 pub fn who_lists(db: State, staff: Staff, phone: Phone) -> List<Viewer> {
   db.businesses

@@ -1,3 +1,4 @@
+import calls { Edit, Seen }
 import server/access_test { Customer }
 import server/scenarios { TestClient, anonymous }
 import server/two_worlds
@@ -7,6 +8,8 @@ import ./people { invited }
 import ./plan { papers, phone }
 import ./helpers
 import ./listing
+import ./dates
+import ./calendar
 
 // This fails if a user can see or change what's another's, or use what's only for staff. It finds
 // each export by itself.
@@ -51,17 +54,30 @@ fn set_up_users(name: Str) -> Customer {
   Customer {
     people: [user.client],
     staff: [copy admin, copy clerk],  // They may see every user's data.
-    staff_only: ["/_calls/people/*", "/_calls/reviews/*"],
-    refused: [(signed_out, "/_calls/account/me"), (clerk, only_for_admins)],
+    staff_only: [
+      "/_calls/people/*",
+      "/_calls/reviews/*",
+      "/_calls/moves/*",
+      "/_calls/calendar/* except /_calls/calendar/today",
+    ],
+    refused: [
+      (signed_out, "/_calls/account/me"),
+      (copy clerk, only_for_admins),
+      (clerk, "/_calls/calendar/* except /_calls/calendar/today"),
+    ],
     leavers: [(leaver, admin.new_call(Server.people.set_disabled(leaver_id, true)))],
   }
 }
 
 // Sends a request that works to each route whose arguments the test can't make up.
 fn use_every_feature(user: helpers.Customer, admin: TestClient) {
-  _ = user.client.send(Server.listing.rename(phone(0), calls.Edit.of(user.number(0).label, "Main")))
-  user.client.send(Server.listing.remove(calls.Seen.of(user.number(1))))
+  _ = user.client.send(Server.listing.rename(phone(0), Edit.of(user.number(0).label, "Main")))
+  user.client.send(Server.listing.remove(Seen.of(user.number(1))))
   helpers.reject(admin, user, [2], "Wrong name")
-  user.client.send(Server.listing.resend(calls.Seen.of([user.number(2)]), papers))
+  user.client.send(Server.listing.resend(Seen.of([user.number(2)]), papers))
   helpers.accept(admin, user, [2, 3, 4, 5])
+  for n in 2..=5 { user.schedule(n, 1) }
+  user.client.send(Server.dates.cancel(user.outline(2)))
+  helpers.record_move(admin, user, 3, 1)
+  admin.send(Server.calendar.set_time_zone("Europe/London"))
 }

@@ -3,12 +3,14 @@ import calls { Seen }
 import test_tabs { BrowserTab, css }
 import server/scenarios { TestClient }
 import ../share/numbers { Reason }
-import ../share/switchover { Number, Switchover }
+import ../share/switchover { Batch, Number, Outline, Switchover }
 import ./account { joined }
 import ./businesses
+import ./dates
 import ./listing
+import ./moves
 import ./people { invited }
-import ./plan { papers, phone }
+import ./plan { march, papers, phone }
 import ./reviews { Submission }
 
 pub type Customer { pub client: TestClient, pub id: Text }
@@ -52,3 +54,19 @@ pub fn reject(coordinator: TestClient, customer: Customer, chosen: [Int], reason
 }
 
 pub fn coordinator(name: Str) -> TestClient { invited(name, :coordinator).0 }
+
+pub fn Customer.batch(self, n: Int) -> Batch {
+  @switchover().batches.first_where(batch => batch.numbers.any(number => number.phone == phone(n)))
+    else panic("not listed")
+}
+
+pub fn Customer.outline(self, n: Int) -> Seen<List<Outline>> { Seen.of([@batch(n).outline()]) }
+
+// Scenes start on Monday, March 1.
+pub fn Customer.schedule(self, n: Int, day: Int) {
+  @client.send(Server.dates.pick(@outline(n), march(day)))
+}
+
+pub fn record_move(coordinator: TestClient, customer: Customer, n: Int, day: Int) {
+  coordinator.send(Server.moves.record(customer.id, customer.outline(n), march(day)))
+}

@@ -4,7 +4,10 @@ import server/http
 import ./account
 import ./account_mail
 import ./businesses
+import ./calendar
+import ./dates
 import ./listing
+import ./moves
 import ./people
 import ./reset
 import ./reviews
@@ -21,7 +24,10 @@ pub fn config() -> http.Config {
 pub fn add(edit router: backend.Router) {
   account.add_routes(edit router)
   businesses.add_routes(edit router)
+  calendar.add_routes(edit router)
+  dates.add_routes(edit router)
   listing.add_routes(edit router)
+  moves.add_routes(edit router)
   people.add_routes(edit router)
   reset.add_routes(edit router)
   reviews.add_routes(edit router)

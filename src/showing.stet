@@ -1,7 +1,7 @@
 // Turns a saved plan into what the screens show, and checks that a screen still matches it.
 import calls { Seen }
 import ../share/phones { Phone }
-import ../share/switchover { Batch, Number }
+import ../share/switchover { Batch, Number, Outline }
 import ./plan { Plan }
 
 pub fn number(saved: Plan, phone: Phone) -> Number {
@@ -33,4 +33,12 @@ pub fn unchanged_numbers(saved: Plan, seen: Seen<List<Number>>) -> List<Phone> {
   chosen = seen.value.map(shown => shown.phone)
   seen.check_unchanged(numbers(saved, chosen), has_changed)
   chosen
+}
+
+// Returns the numbers in the batches that someone chose, if each batch is still as they saw it.
+pub fn unchanged_batches(saved: Plan, seen: Seen<List<Outline>>) -> List<Phone> {
+  current =
+    saved.batches().map(found => Outline { phones: found.phones.sorted(), timing: found.timing })
+  seen.check_unchanged(seen.value.filter(outline => current.has(outline)), has_changed)
+  seen.value.flat_map(outline => outline.phones)
 }

@@ -19,8 +19,13 @@ pub type BusinessName = Text
 
 pub data Business { name: BusinessName, plan: Plan = Plan {} }
 
-// `waiting` is when the oldest paperwork that awaits a review was sent.
-pub data BusinessIndexes { phone: store.Index<Int>, waiting: store.Index<Moment> }
+// `waiting` is when the oldest paperwork that awaits a review was sent, and `next_move` is the
+// earliest date of a batch that hasn't moved.
+pub data BusinessIndexes {
+  phone: store.Index<Int>,
+  waiting: store.Index<Moment>,
+  next_move: store.Index<Date>,
+}
 
 pub BusinessIndexes is store.Indexes<Text, Private<Business>> {
   fn add_keys(edit self, _id: Text, stored: Private<Business>) {
@@ -28,6 +33,8 @@ pub BusinessIndexes is store.Indexes<Text, Private<Business>> {
     for phone, _ in lines { @phone.add(phone) }
     unreviewed = lines.values().filter(line => line.review is :waiting)
     if unreviewed.map(line => line.sent_at).min() is some(oldest) { @waiting.add(oldest) }
+    scheduled = lines.values().filter(line => line.timing is :scheduled(_))
+    if scheduled.filter_map(line => line.timing.day()).min() is some(day) { @next_move.add(day) }
   }
 }
 

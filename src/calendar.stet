@@ -1,0 +1,26 @@
+// What day it is for the provider, which decides whether a date has passed or a move is due.
+import calls
+import time { Date }
+import tzdata
+import server/backend { Now, Staff, User }
+import ./roles
+import ./state { State }
+
+// This is a query of its own, since one that takes `now` is run again every few seconds.
+export query today(_user: User, db: State, now: Now) -> Date { db.today(now) }
+
+pub data TimeZones { chosen: Text, all: List<Text> }
+
+export query time_zones(staff: Staff, db: State) -> TimeZones {
+  roles.check_at_least(staff.role, :admin)
+  TimeZones { chosen: db.time_zone, all: tzdata.names() }
+}
+
+export mutation set_time_zone(staff: Staff, edit db: State, zone: Text) {
+  roles.check_at_least(staff.role, :admin)
+  if tzdata.load(zone) is none {
+    fail calls.invalid("There's no such time zone.", field: "zone")
+  }
+
+  db.time_zone = zone
+}
