@@ -5,11 +5,12 @@ import server/two_worlds
 import ./account { joined, signed_in }
 import ./main { play }
 import ./people { invited }
-import ./plan { papers, phone }
+import ./plan { forward, papers, phone }
 import ./helpers
 import ./listing
 import ./dates
 import ./calendar
+import ./linking
 
 // This fails if a user can see or change what's another's, or use what's only for staff. It finds
 // each export by itself.
@@ -79,5 +80,8 @@ fn use_every_feature(user: helpers.Customer, admin: TestClient) {
   for n in 2..=5 { user.schedule(n, 1) }
   user.client.send(Server.dates.cancel(user.outline(2)))
   helpers.record_move(admin, user, 3, 1)
+  user.link(6, 7)
+  user.link(7, 6)
+  user.client.send(Server.linking.remove(forward(7, 6)))
   admin.send(Server.calendar.set_time_zone("Europe/London"))
 }

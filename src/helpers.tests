@@ -2,11 +2,13 @@
 import calls { Seen }
 import test_tabs { BrowserTab, css }
 import server/scenarios { TestClient }
+import ../share/links { Link, LinkKind }
 import ../share/numbers { Reason }
 import ../share/switchover { Batch, Number, Outline, Switchover }
 import ./account { joined }
 import ./businesses
 import ./dates
+import ./linking
 import ./listing
 import ./moves
 import ./people { invited }
@@ -69,4 +71,9 @@ pub fn Customer.schedule(self, n: Int, day: Int) {
 
 pub fn record_move(coordinator: TestClient, customer: Customer, n: Int, day: Int) {
   coordinator.send(Server.moves.record(customer.id, customer.outline(n), march(day)))
+}
+
+pub fn Customer.link(self, from: Int, to: Int, kind: LinkKind = :forwards) {
+  link = Link { from: phone(from), kind, to: phone(to) }
+  @client.send(Server.linking.add(link, Seen.of(@client.send(Server.linking.effect(link)))))
 }

@@ -6,6 +6,7 @@ import ./account_mail
 import ./businesses
 import ./calendar
 import ./dates
+import ./linking
 import ./listing
 import ./moves
 import ./people
@@ -26,6 +27,7 @@ pub fn add(edit router: backend.Router) {
   businesses.add_routes(edit router)
   calendar.add_routes(edit router)
   dates.add_routes(edit router)
+  linking.add_routes(edit router)
   listing.add_routes(edit router)
   moves.add_routes(edit router)
   people.add_routes(edit router)

@@ -1,0 +1,82 @@
+import tasks
+import server/scenarios { kill, start }
+import ./helpers { accept, coordinator, customer }
+import ./main { play }
+import ./plan { forward, march }
+import ./moves
+
+with scenarios
+
+test "a customer is told what a link would do to their dates" {
+  play(() => {
+    ann = customer("ann", "Harbor Dental", ["Main", "Desk", "Fax", "Alarm", "Spare"])
+    accept(coordinator("cora"), ann, [0, 1, 2])
+    ann.schedule(0, 5)
+    ann.schedule(1, 3)
+    for (link, expected) in [
+      (forward(2, 3), Effect.harmless),
+      (forward(2, 0), Effect.joins_date(march(5), [ann.number(2)])),
+      (forward(0, 1), Effect.cancels_dates([march(3), march(5)], [])),
+      (forward(0, 3), Effect.cancels_dates([march(5)], [ann.number(3)])),
+    ] {
+      expect ann.client.send(Server.linking.effect(link)) == expected
+    }
+  })
+}
+
+test "a link doesn't cancel a date that the customer wasn't warned about" {
+  play(() => {
+    ann = customer("ann", "Harbor Dental", ["Main", "Fax"])
+    accept(coordinator("cora"), ann, [0])
+    adding = Server.linking.add(
+      forward(0, 1),
+      Seen.of(ann.client.send(Server.linking.effect(forward(0, 1)))),
+    )
+    ann.schedule(0, 5)
+    expect ann.client.send(adding) fails e and e.code == "changed_elsewhere"
+    expect ann.batch(0).timing == :scheduled(march(5))
+  })
+}
+
+test "when a link races the recording of a move, just one of them is saved" {
+  play(() => {
+    simulate(only: [], () => {
+      (ann, cora) = (customer("ann", "Harbor Dental", ["Main", "Fax"]), coordinator("cora"))
+      accept(cora, ann, [0])
+      ann.schedule(0, 1)
+      linking = Server.linking.add(
+        forward(0, 1),
+        Seen.of(ann.client.send(Server.linking.effect(forward(0, 1)))),
+      )
+      recording = Server.moves.record(ann.id, ann.outline(0), march(1))
+      replies = tasks.map_index(2, i => if i == 0 {
+        ann.client.post_call(linking)
+      } else {
+        cora.post_call(recording)
+      })
+
+      expect replies.count(reply => reply.status() == 200) == 1
+      outcome = (ann.batch(0).numbers.size, ann.batch(0).timing)
+      expect outcome
+        == if replies[0].status() == 200 { (2, :unscheduled) } else { (1, :moved(march(1))) }
+    })
+  })
+}
+
+test "a link and the date that it cancels are saved together, even if the server crashes" {
+  play(() => {
+    ann = customer("ann", "Harbor Dental", ["Main", "Fax"])
+    accept(coordinator("cora"), ann, [0])
+    ann.schedule(0, 5)
+    linking = Server.linking.add(
+      forward(0, 1),
+      Seen.of(ann.client.send(Server.linking.effect(forward(0, 1)))),
+    )
+    same_call = ann.client.with_header("idempotency-key", "first-link")
+    _ = simulate(() => same_call.post_call(linking))
+    same_call.send(linking)
+    kill()
+    start([])
+    expect ann.batch(0).links == [forward(0, 1)] and ann.batch(0).timing is :unscheduled
+  })
+}
