@@ -44,6 +44,38 @@ fieldset[name=code] { display: contents }
 .facts dd { margin: 0; overflow-wrap: anywhere }
 .facts .note { flex-basis: 100% }
 
+/* Each stage of a batch, and each standing of a number, has a color for marks and one for behind text. */
+.rejected { --mark: var(--destructive); --soft: var(--destructive-soft) }
+.waiting, .stage-held_up { --mark: var(--warning-mark); --soft: var(--warning-soft) }
+.accepted, .stage-ready { --mark: var(--success-mark); --soft: var(--success-soft) }
+.scheduled, .stage-scheduled { --mark: var(--primary-text); --soft: var(--selected) }
+.moved, .stage-moved { --mark: var(--input); --soft: var(--muted) }
+:is(.progress dt, .chips li[title], .stage h2)::before { content: ""; display: inline-block; width: .5rem; height: .5rem; margin-inline-end: .4rem; border-radius: 50%; background: var(--mark); vertical-align: .08em }
+
+/* The batches screen */
+.steps { display: grid; grid-template-columns: repeat(auto-fit, minmax(14rem, 1fr)); gap: 1rem; padding: 0; list-style: none; counter-reset: step }
+.steps li { display: grid; gap: .4rem; align-content: start; margin: 0; counter-increment: step }
+.steps li::before { content: counter(step); display: grid; place-items: center; width: 2rem; height: 2rem; border-radius: 50%; background: var(--selected); color: var(--primary-text); font-weight: 650 }
+.steps p { color: var(--muted-foreground) }
+.progress { --gap: .75rem }
+.progress-bar { display: flex; gap: 3px; height: .625rem }
+.progress-bar span { min-width: .625rem; border-radius: 1rem; background: var(--mark) }
+.progress dl { display: grid; grid-template-columns: repeat(auto-fit, minmax(9rem, 1fr)); gap: .75rem; margin: 0 }
+.progress dt { color: var(--muted-foreground); font-weight: normal }
+.progress dd { margin: 0; font-size: 1.2rem; font-weight: 600 }
+.stage h2 small { margin-inline-start: .3rem; color: var(--muted-foreground); font-weight: normal }
+.stage > .link { justify-self: start; align-self: start }
+.cards { display: grid; grid-template-columns: repeat(auto-fill, minmax(min(20rem, 100%), 1fr)); gap: 1rem }
+.batch { display: flex; flex-direction: column; gap: .65rem; padding: 1rem }
+.batch h3 { overflow-wrap: anywhere }
+.batch h4 { margin-bottom: -.3rem; color: var(--muted-foreground); font-size: .85em; font-weight: 500 }
+.chips, .holdups { display: flex; flex-wrap: wrap; gap: .35rem; margin: 0; padding: 0; list-style: none }
+.chips li { max-width: 100%; margin: 0; padding: .1rem .55rem; overflow: hidden; border: 1px solid var(--border); border-radius: 1rem; font-size: .85em; text-overflow: ellipsis; white-space: nowrap }
+.holdup { display: flex; flex-basis: 100%; gap: .6rem; align-items: start; margin: 0; padding: .6rem .7rem; border-radius: var(--radius); background: var(--soft) }
+.holdup > svg { flex: none; margin-top: .2rem; color: var(--mark) }
+.holdup > div { flex: 1; min-width: 0 }
+.holdup p { font-size: .9em; overflow-wrap: anywhere }
+
 /* A dialog may be drawn in a table's cell, whose styles it would inherit. */
 .form-dialog { width: 34rem; white-space: normal; text-align: start; color: var(--foreground); font-size: var(--font-size); font-weight: normal }
 .form-dialog > h2 { margin-bottom: 1rem; overflow-wrap: anywhere }

@@ -1,6 +1,7 @@
 import test_tabs { css, open_tab }
 import server/scenarios { anonymous }
 import ./account { join_by_form, joined, signed_in }
+import ./helpers { accept, cards, coordinator, customer, record_move, reject }
 import ./main { play }
 
 with scenarios
@@ -43,5 +44,44 @@ test "only its customer and coordinators can open a business" {
     expect not signed_in("admin").send(opening).is_mine
     expect joined("bo").send(opening) fails e and e.kind is :not_found
     expect anonymous().send(opening) fails e and e.kind is :signed_out
+  })
+}
+
+test "the first screen counts each stage's numbers, and names just what holds up each batch"
+    with test_tabs {
+  play(() => {
+    labels: List<Text> = [
+      "Main", "Desk", "Billing", "Night", "Spare", "Sales", "Sales 2", "Fax", "Alarm", "Lift",
+    ]
+    (ann, cora) = (customer("ann", "Harbor Dental", labels), coordinator("cora"))
+    for (from, to) in [(0, 1), (1, 2), (3, 2), (5, 6)] { ann.link(from, to) }
+    accept(cora, ann, [0, 1, 5, 6, 7, 8, 9])
+    reject(cora, ann, [3], "Wrong name")
+    ann.schedule(8, 5)
+    ann.schedule(9, 1)
+    record_move(cora, ann, 9, 1)
+
+    tab = ann.client.open_tab("/")
+    expect tab.is_visible("1 of 10 numbers moved")
+    expect tab.texts(css(".progress dd")) == ["5 numbers", "3 numbers", "1 number", "1 number"]
+    expect cards(tab, "held_up") == ["Main + 3 more", "Spare"]
+    expect cards(tab, "ready") == ["Sales + 1 more", "Fax"]
+    expect cards(tab, "scheduled") == ["Alarm"] and cards(tab, "moved") == ["Lift"]
+    expect tab.texts(css("article:first-child .holdup strong")) == ["Night", "Billing"]
+    expect tab.texts(css("article:first-child .holdup p"))
+      == ["Rejected: Wrong name", "Waiting for the coordinator's review"]
+
+    tab.click("Fix Night")
+    tab.click("Send for review")
+    expect not tab.is_visible("Fix Night") and ann.number(3).review is :waiting
+  })
+}
+
+test "a long section shows the rest of its batches when it's asked to" with test_tabs {
+  play(() => {
+    tab = customer("ann", "Harbor Dental", List.filled_by(13, n => "Desk {n}")).open()
+    expect cards(tab, "held_up").size == 12
+    tab.click("Show all 13")
+    expect cards(tab, "held_up").size == 13
   })
 }

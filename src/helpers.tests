@@ -77,3 +77,8 @@ pub fn Customer.link(self, from: Int, to: Int, kind: LinkKind = :forwards) {
   link = Link { from: phone(from), kind, to: phone(to) }
   @client.send(Server.linking.add(link, Seen.of(@client.send(Server.linking.effect(link)))))
 }
+
+// Returns the titles of the cards under one of the batches screen's headings.
+pub fn cards(tab: BrowserTab, stage: Str) -> List<Text> {
+  tab.texts(css("section.stage-{stage} h3"))
+}

@@ -1,6 +1,7 @@
 import tasks
+import test_tabs { BrowserTab, css }
 import server/scenarios { kill, start }
-import ./helpers { accept, coordinator, customer }
+import ./helpers { accept, coordinator, customer, cards }
 import ./main { play }
 import ./plan { forward, march }
 import ./moves
@@ -78,5 +79,61 @@ test "a link and the date that it cancels are saved together, even if the server
     kill()
     start([])
     expect ann.batch(0).links == [forward(0, 1)] and ann.batch(0).timing is :unscheduled
+  })
+}
+
+// ## Through the page
+
+fn link_by_form(tab: BrowserTab, from: Str, kind: Str, to: Str) {
+  tab.click("Link numbers")
+  tab.type("This number", from)
+  tab.press("enter")
+  tab.click(kind)
+  tab.type("That number", to)
+  tab.press("enter")
+  tab.click("Add link")
+}
+
+test "a customer links two numbers, which they find by name or by digits" with test_tabs {
+  play(() => {
+    ann = customer("ann", "Harbor Dental", ["Main", "Desk", "Fax"])
+    tab = ann.open()
+    link_by_form(tab, "main", "rings with", "0102")
+    expect cards(tab, "held_up") == ["Main + 1 more", "Desk"]
+    expect ann.batch(0).links == [Link { ..forward(0, 2), kind: :rings }]
+
+    link_by_form(tab, "fax", "rings with", "main")
+    expect tab.is_visible("You've already noted that link.")
+  })
+}
+
+test "a link to an unready number cancels the date, once the customer agrees" with test_tabs {
+  play(() => {
+    ann = customer("ann", "Harbor Dental", ["Main", "Fax"])
+    accept(coordinator("cora"), ann, [0])
+    ann.schedule(0, 5)
+    tab = ann.open()
+    link_by_form(tab, "main", "forwards to", "fax")
+    expect tab.is_visible("Cancel the move on Fri, Mar 5, 2027?")
+    expect tab.screen().contains("would be held up by Fax (415) 555-0101.")
+    tab.click("Go back")
+    expect ann.batch(0).timing == :scheduled(march(5)) and ann.batch(0).links.is_empty()
+
+    tab.click("Add link")
+    tab.click("Link and cancel")
+    expect cards(tab, "held_up") == ["Main + 1 more"] and cards(tab, "scheduled").is_empty()
+  })
+}
+
+test "a link to a ready number shares the date, once the customer agrees" with test_tabs {
+  play(() => {
+    ann = customer("ann", "Harbor Dental", ["Main", "Fax"])
+    accept(coordinator("cora"), ann, [0, 1])
+    ann.schedule(0, 5)
+    tab = ann.open()
+    link_by_form(tab, "fax", "forwards to", "main")
+    expect tab.is_visible("Move Fax (415) 555-0101 on Fri, Mar 5, 2027 too?")
+    tab.click("Link and share the date")
+    expect cards(tab, "scheduled") == ["Main + 1 more"]
   })
 }

@@ -42,6 +42,9 @@ pub view BusinessLinks(id: Str) {
     ""
   }
 
+  <NavLink href="/businesses/{id}" is_current={@section == "batches"}>
+    <Icon name={icons.network}/>"Batches"
+  </NavLink>
   <NavLink href="/businesses/{id}/numbers" is_current={@section == "numbers"}>
     <Icon name={icons.phone}/>"Numbers"
   </NavLink>

@@ -1,4 +1,5 @@
-// The first screen, which depends on who is looking.
+// The first screen. It asks a new customer for their business, and sends anyone else to their work.
+import router
 import ../../src/account
 import ../../src/businesses
 import ./layout { Field, Shell }
@@ -6,17 +7,17 @@ import ./layout { Field, Shell }
 view HomeScreen() at "/" in Shell {
   live me = await Server.account.me()
 
-  if @me.has_business {
-    <BusinessName id={@me.id}/>
-  } else if not @me.is_staff {
-    <SetUpForm/>
+  task go_to_work {
+    restart on @me
+
+    if @me.is_staff {
+      router.replace("/paperwork")
+    } else if @me.has_business {
+      router.replace("/businesses/{@me.id}")
+    }
   }
-}
 
-view BusinessName(id: Text) {
-  live switchover = Server.businesses.get(id)
-
-  <h1>{@switchover?.name else ""}</h1>
+  if not @me.is_staff and not @me.has_business { <SetUpForm/> }
 }
 
 view SetUpForm() {

@@ -1,0 +1,149 @@
+// A business's first screen: how far along it is, and what each batch is waiting for.
+import icons { Icon }
+import ../../share/phones
+import ../../share/switchover { Batch, Switchover }
+import ../../src/businesses
+import ./batch_parts { Holdup, Stage, rejected_first, stage_of }
+import ./business_layout { BusinessLayout }
+import ./forms { Form, OpenForm }
+import ./number_forms { AddNumbersButton }
+import ./parts { standing_of }
+
+view BatchesScreen(id: Text) at "/businesses/{id}" in BusinessLayout {
+  live business = await Server.businesses.get(id)
+  live total = @business.numbers().size
+  live moved = count_numbers(@business, :moved)
+  var opened: Form? = none
+
+  <title>{@business.name}</title>
+  <header>
+    <hgroup>
+      <h1>{@business.name}</h1>
+      if @total > 0 {
+        <p>"{@moved} of {@total.with_noun("number", "numbers")} moved"</p>
+      }
+    </hgroup>
+    if @business.is_mine {
+      <div class="row">
+        if @total - @moved >= 2 {
+          <button on.click={@opened = :link(none)}><Icon name={icons.link}/>"Link numbers"</button>
+        }
+        <AddNumbersButton business={@business} class={if @total == 0 { "primary" }}/>
+      </div>
+    }
+  </header>
+  if @total == 0 {
+    <FirstSteps is_mine={@business.is_mine}/>
+  } else {
+    <Progress business={@business}/>
+    for stage in Stage.all {
+      <StageSection business={@business} stage={stage} on.open={@opened = value}/>
+    }
+  }
+  <OpenForm opened={edit @opened} business={@business}/>
+}
+
+fn batches_at(business: Switchover, stage: Stage) -> List<Batch> {
+  business.batches.filter(batch => stage_of(batch) == stage)
+}
+
+fn count_numbers(business: Switchover, stage: Stage) -> Int {
+  business.batches.sum(batch => if stage_of(batch) == stage { batch.numbers.size } else { 0 })
+}
+
+view FirstSteps(is_mine: Bool) {
+  if is_mine {
+    <ol class="steps">
+      <li class="card">
+        <h2>"List your numbers"</h2>
+        <p>"Add every one that's moving, with the details from your current bill."</p>
+      </li>
+      <li class="card">
+        <h2>"Link them"</h2>
+        <p>"Note which forward to which, or ring together. Those form a batch."</p>
+      </li>
+      <li class="card">
+        <h2>"Pick a date"</h2>
+        <p>"Once all of a batch's paperwork is accepted, choose the day that it moves."</p>
+      </li>
+    </ol>
+  } else {
+    <p class="empty">"No numbers have been listed yet."</p>
+  }
+}
+
+view Progress(business: Switchover) {
+  <div class="stack progress">
+    <div class="progress-bar" aria-hidden="true">
+      for stage in Stage.all if count_numbers(business, stage) > 0 {
+        <span class="stage-{stage.name}" style.flex-grow={count_numbers(business, stage)}></span>
+      }
+    </div>
+    <dl>
+      for stage in Stage.all {
+        <div class="stage-{stage.name}">
+          <dt>{stage.words}</dt>
+          <dd>{count_numbers(business, stage).with_noun("number", "numbers")}</dd>
+        </div>
+      }
+    </dl>
+  </div>
+}
+
+const first_cards = 12
+
+view StageSection(business: Switchover, stage: Stage, on.open: Form) {
+  live batches = batches_at(business, stage).sorted_by(batch => urgency(batch))
+  var shows_all = false
+
+  if not @batches.is_empty() {
+    <section class="stage stage-{stage.name}" aria-label={stage.words}>
+      <header>
+        <h2>{stage.words} " " <small>{@batches.size.with_noun("batch", "batches")}</small></h2>
+      </header>
+      <div class="cards">
+        for i, batch in @batches if @shows_all or i < first_cards key batch.lead.phone {
+          <BatchCard business={business} batch={batch} on.open={on.open(value)}/>
+        }
+      </div>
+      if @batches.size > first_cards and not @shows_all {
+        <button class="link" on.click={@shows_all = true}>"Show all {@batches.size}"</button>
+      }
+    </section>
+  }
+}
+
+// The earliest date comes first, then what the customer has to fix, and then the largest batch.
+fn urgency(batch: Batch) -> (Int, Bool, Int) {
+  is_rejected = batch.holdups.any(number => number.review is :rejected(_))
+  (batch.timing.day()?.day_number() else 0, not is_rejected, -batch.numbers.size)
+}
+
+const first_chips = 8
+const first_holdups = 3
+
+view BatchCard(business: Switchover, batch: Batch, on.open: Form) {
+  <article class="card batch">
+    <h3>{batch.name()}</h3>
+    <ul class="chips" aria-label="Numbers">
+      for i, number in batch.numbers if i < first_chips {
+        standing = standing_of(number)
+        <li class={standing.name} title="{number.full_name()}: {standing.words}">
+          {if batch.numbers.size == 1 { phones.show(number.phone) } else { number.name() }}
+        </li>
+      }
+      if batch.numbers.size > first_chips { <li>"+{batch.numbers.size - first_chips}"</li> }
+    </ul>
+    if not batch.holdups.is_empty() {
+      <h4>"Held up by"</h4>
+      <ul class="holdups">
+        for i, number in rejected_first(batch.holdups) if i < first_holdups {
+          <Holdup number={number} is_mine={business.is_mine} on.open={on.open(value)}/>
+        }
+      </ul>
+      if batch.holdups.size > first_holdups {
+        <p>"and {batch.holdups.size - first_holdups} more"</p>
+      }
+    }
+  </article>
+}

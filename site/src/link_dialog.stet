@@ -1,0 +1,99 @@
+// Where a customer notes that two numbers depend on each other.
+import calls { Seen }
+import locale
+import text_search
+import widgets/combobox
+import widgets/dialog
+import widgets/toasts
+import ../../share/links { Link, LinkKind }
+import ../../share/switchover { Number }
+import ../../src/linking { Effect }
+import ./parts { FormButtons, FormDialog, day_words, describe }
+
+pub view LinkDialog(numbers: List<Number>, from: Number?, on.close) {
+  live unmoved = numbers.filter(number => not number.timing.has_moved())
+
+  action add(link: Link) {
+    skip if running
+
+    effect = await Server.linking.effect(link)
+    if not await agrees_to(effect) { return }
+    await Server.linking.add(link, Seen.of(effect))
+    toasts.show("Linked. They'll move on the same day.", kind: :success)
+    await on.close()
+  }
+
+  <FormDialog title="Link two numbers" on.close={on.close()}>
+    <form on.submit={add(form)}>
+      <NumberPicker label="This number" name="from" numbers={@unmoved} initial={from}/>
+      <fieldset class="row" aria-label="How they're linked">
+        for kind in LinkKind.all {
+          <label>
+            <input type="radio" name="kind" value={kind} checked={kind is :forwards}/>{kind.words}
+          </label>
+        }
+      </fieldset>
+      <NumberPicker label="That number" name="to" numbers={@unmoved} initial={none}/>
+      <p class="muted">"Linked numbers join one batch, and move on the same day."</p>
+      <FormButtons accept="Add link" on.cancel={on.close()}/>
+    </form>
+  </FormDialog>
+}
+
+fn agrees_to(effect: Effect) -> Bool {
+  match effect {
+    :harmless => true
+    :joins_date(day, joining) => await dialog.confirm(
+      "Move {describe(joining)} on {day_words(day)} too?",
+      "The other batch already has that date, and linked numbers move together.",
+      accept: "Link and share the date",
+      decline: "Go back",
+    )
+    :cancels_dates(days, holdups) => await dialog.confirm(
+      "Cancel the move on {locale.list(days.map(day => day_words(day)))}?",
+      why_canceled(days.size, holdups),
+      accept: "Link and cancel",
+      decline: "Go back",
+      is_destructive: true,
+    )
+  }
+}
+
+fn why_canceled(day_count: Int, holdups: [Number]) -> Text {
+  if not holdups.is_empty() {
+    return "The joined batch would be held up by {describe(holdups)}. You can pick a date again once all of it is accepted."
+  }
+
+  reason = if day_count > 1 {
+    "Linked numbers can't move on different days."
+  } else {
+    "That date has passed."
+  }
+
+  "{reason} You can pick a new date for the joined batch straight away."
+}
+
+view NumberPicker(label: Str, name: HtmlName, numbers: List<Number>, initial: Number?) {
+  var typed = ""
+  live matches =
+    numbers.filter(number => text_search.contains("{number.full_name()} {number.phone}", @typed))
+
+  <div>
+    <label for="pick-{name}">{label}</label>
+    <combobox.SearchableSelect
+      id="pick-{name}"
+      name={name}
+      options={@matches[..min(100, @matches.size)].map(number => option_for(number))}
+      initial={initial.map(number => option_for(number))}
+      mode={:auto_highlight}
+      not_an_option="Choose one of your numbers."
+      placeholder="Search by name or digits"
+      on.search={@typed = value}
+      required
+    />
+  </div>
+}
+
+fn option_for(number: Number) -> combobox.Option {
+  combobox.Option { value: "{number.phone}", label: number.full_name() }
+}
