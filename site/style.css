@@ -76,6 +76,14 @@ fieldset[name=code] { display: contents }
 .holdup > div { flex: 1; min-width: 0 }
 .holdup p { font-size: .9em; overflow-wrap: anywhere }
 
+.batch-date { display: flex; flex-wrap: wrap; gap: .5rem 1rem; align-items: center; justify-content: space-between; margin-top: auto }
+.batch-date:empty { display: none }
+.batch-date p { display: flex; gap: .5rem; align-items: center }
+.batch-date p > svg { flex: none; color: var(--muted-foreground) }
+.batch-date strong { font-weight: 600 }
+.moving { max-height: 11rem; margin: 0; padding: .6rem 1rem; overflow: auto; border-radius: var(--radius); background: var(--muted); list-style: none }
+.at-start { margin-inline-end: auto }
+
 /* A dialog may be drawn in a table's cell, whose styles it would inherit. */
 .form-dialog { width: 34rem; white-space: normal; text-align: start; color: var(--foreground); font-size: var(--font-size); font-weight: normal }
 .form-dialog > h2 { margin-bottom: 1rem; overflow-wrap: anywhere }

@@ -9,6 +9,7 @@ import ./numbers_screen
 import ./people_screen
 import ./queue_screen
 import ./reset_screens
+import ./settings_screen
 import ./sign_in { Welcome }
 
 // The page's settings, which an ordinary app leaves as they are.

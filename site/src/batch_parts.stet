@@ -1,8 +1,10 @@
 // What's said about a batch, on its card and on its own screen.
 import icons { Icon }
+import locale
+import time { Date }
 import ../../share/switchover { Batch, Number }
 import ./forms { Form }
-import ./parts { NumberName, standing_of }
+import ./parts { NumberName, day_words, standing_of }
 
 pub table Stage | words: Str         | tone: Literal {
   held_up       | "Held up"          | "warning"
@@ -43,4 +45,59 @@ pub view Holdup(number: Number, is_mine: Bool, on.open: Form) {
       <div><NumberName number={number}/><p>"Waiting for the coordinator's review"</p></div>
     }
   </li>
+}
+
+// Names one batch, and counts several.
+pub fn describe_batches(batches: [Batch]) -> Text {
+  if batches is [only] { only.name() } else { batches.size.with_noun("batch", "batches") }
+}
+
+pub view MovingNumbers(batches: List<Batch>) {
+  <ul class="moving" aria-label="Numbers that move" tabindex="0">
+    for number in batches.flat_map(batch => batch.numbers) {
+      <li><NumberName number={number}/></li>
+    }
+  </ul>
+}
+
+// A batch's date, and the button for whatever this person can do about it next.
+pub view BatchDate(batch: Batch, is_mine: Bool, today: Date, on.open: Form) {
+  <div class="batch-date">
+    match batch.timing {
+      :moved(day) => <p><Icon name={icons.circle_check}/>"Moved on {day_words(day)}"</p>
+      :scheduled(day) => <p>
+        <Icon name={icons.calendar_check}/><DueDate day={day} today={today}/>
+      </p>
+      :unscheduled => if batch.canceled_day is some(day) {
+        <p class="muted">
+          <Icon name={icons.calendar_x}/>
+          "The move on {locale.date(day, :month_and_day)} was canceled"
+        </p>
+      }
+    }
+    if is_mine and stage_of(batch) is :ready | :scheduled {
+      words = if batch.timing is :unscheduled { "Pick a date" } else { "Change date" }
+      <button
+        class="small"
+        class.primary={batch.timing is :unscheduled}
+        aria-label="{words} for {batch.name()}"
+        on.click={on.open(:date([batch]))}
+      >
+        {words}
+      </button>
+    }
+  </div>
+}
+
+pub view DueDate(day: Date, today: Date) {
+  <span>
+    <strong>{day_words(day)}</strong>
+    " "
+    match time.days_between(today, day) {
+      0 => <span class="badge primary">"Today"</span>
+      1 => <span class="muted">"tomorrow"</span>
+      days if days > 1 => <span class="muted">"in {days} days"</span>
+      else => <span class="badge danger">"Overdue"</span>
+    }
+  </span>
 }

@@ -1,9 +1,11 @@
 // A business's first screen: how far along it is, and what each batch is waiting for.
 import icons { Icon }
+import time { Date }
 import ../../share/phones
 import ../../share/switchover { Batch, Switchover }
 import ../../src/businesses
-import ./batch_parts { Holdup, Stage, rejected_first, stage_of }
+import ../../src/calendar
+import ./batch_parts { BatchDate, Holdup, Stage, rejected_first, stage_of }
 import ./business_layout { BusinessLayout }
 import ./forms { Form, OpenForm }
 import ./number_forms { AddNumbersButton }
@@ -11,6 +13,7 @@ import ./parts { standing_of }
 
 view BatchesScreen(id: Text) at "/businesses/{id}" in BusinessLayout {
   live business = await Server.businesses.get(id)
+  live today = await Server.calendar.today()
   live total = @business.numbers().size
   live moved = count_numbers(@business, :moved)
   var opened: Form? = none
@@ -37,10 +40,10 @@ view BatchesScreen(id: Text) at "/businesses/{id}" in BusinessLayout {
   } else {
     <Progress business={@business}/>
     for stage in Stage.all {
-      <StageSection business={@business} stage={stage} on.open={@opened = value}/>
+      <StageSection business={@business} stage={stage} today={@today} on.open={@opened = value}/>
     }
   }
-  <OpenForm opened={edit @opened} business={@business}/>
+  <OpenForm opened={edit @opened} business={@business} today={@today}/>
 }
 
 fn batches_at(business: Switchover, stage: Stage) -> List<Batch> {
@@ -92,7 +95,7 @@ view Progress(business: Switchover) {
 
 const first_cards = 12
 
-view StageSection(business: Switchover, stage: Stage, on.open: Form) {
+view StageSection(business: Switchover, stage: Stage, today: Date, on.open: Form) {
   live batches = batches_at(business, stage).sorted_by(batch => urgency(batch))
   var shows_all = false
 
@@ -100,10 +103,13 @@ view StageSection(business: Switchover, stage: Stage, on.open: Form) {
     <section class="stage stage-{stage.name}" aria-label={stage.words}>
       <header>
         <h2>{stage.words} " " <small>{@batches.size.with_noun("batch", "batches")}</small></h2>
+        if stage is :ready and business.is_mine and @batches.size > 1 {
+          <button class="small" on.click={on.open(:date(@batches))}>"Pick one date for all"</button>
+        }
       </header>
       <div class="cards">
         for i, batch in @batches if @shows_all or i < first_cards key batch.lead.phone {
-          <BatchCard business={business} batch={batch} on.open={on.open(value)}/>
+          <BatchCard business={business} batch={batch} today={today} on.open={on.open(value)}/>
         }
       </div>
       if @batches.size > first_cards and not @shows_all {
@@ -122,7 +128,7 @@ fn urgency(batch: Batch) -> (Int, Bool, Int) {
 const first_chips = 8
 const first_holdups = 3
 
-view BatchCard(business: Switchover, batch: Batch, on.open: Form) {
+view BatchCard(business: Switchover, batch: Batch, today: Date, on.open: Form) {
   <article class="card batch">
     <h3>{batch.name()}</h3>
     <ul class="chips" aria-label="Numbers">
@@ -145,5 +151,6 @@ view BatchCard(business: Switchover, batch: Batch, on.open: Form) {
         <p>"and {batch.holdups.size - first_holdups} more"</p>
       }
     }
+    <BatchDate batch={batch} is_mine={business.is_mine} today={today} on.open={on.open(value)}/>
   </article>
 }

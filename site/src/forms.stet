@@ -1,14 +1,17 @@
 // The form that's open over a screen of batches. The screen keeps it, and not a batch's own view,
 // since someone else's change can move a batch or split it while a person is typing.
-import ../../share/switchover { Number, Switchover }
+import time { Date }
+import ../../share/switchover { Batch, Number, Switchover }
+import ./date_dialog { DateDialog }
 import ./link_dialog { LinkDialog }
 import ./number_forms { PaperworkDialog }
 
-pub type Form = link(from: Number?) | paperwork(Number)
+pub type Form = link(from: Number?) | paperwork(Number) | date(List<Batch>)
 
-pub view OpenForm(edit opened: Form?, business: Switchover) {
+pub view OpenForm(edit opened: Form?, business: Switchover, today: Date) {
   match @opened {
     none => {}
+    some(:date(batches)) => <DateDialog batches={batches} today={today} on.close={@opened = none}/>
     some(:link(from)) => <LinkDialog
       numbers={business.numbers()}
       from={from}

@@ -78,6 +78,7 @@ view AccountMenu(me: Me) {
         <span class="wide-only">{me.name}</span>
       }
       <menus.MenuLink href="/account">"Your account"</menus.MenuLink>
+      if me.is_admin { <menus.MenuLink href="/settings">"Settings"</menus.MenuLink> }
       <menus.MenuItem on.click={Server.sign_out("/")}>"Sign out"</menus.MenuItem>
     </menus.Menu>
   </div>
