@@ -84,6 +84,17 @@ fieldset[name=code] { display: contents }
 .moving { max-height: 11rem; margin: 0; padding: .6rem 1rem; overflow: auto; border-radius: var(--radius); background: var(--muted); list-style: none }
 .at-start { margin-inline-end: auto }
 
+/* The agenda */
+.agenda-day h2 .muted { font-weight: normal }
+.agenda-day h2 .badge { vertical-align: .1em }
+.booking { padding: .75rem 1rem .25rem }
+.booking header { display: flex; gap: 1rem; align-items: center; justify-content: space-between; min-height: 2rem }
+.booking li { border-bottom: 0; border-top: 1px solid var(--border) }
+.booking li:first-child { border-top: 0 }
+.booking small { white-space: normal; font-variant-numeric: tabular-nums }
+:is(.booking, .batch) h3 a { color: inherit; text-decoration: none }
+:is(.booking, .batch) h3 a:hover { text-decoration: underline }
+
 /* A dialog may be drawn in a table's cell, whose styles it would inherit. */
 .form-dialog { width: 34rem; white-space: normal; text-align: start; color: var(--foreground); font-size: var(--font-size); font-weight: normal }
 .form-dialog > h2 { margin-bottom: 1rem; overflow-wrap: anywhere }

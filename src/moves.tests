@@ -1,3 +1,4 @@
+import test_tabs { css }
 import server/scenarios { wait }
 import ./helpers { accept, coordinator, customer, record_move }
 import ./main { play }
@@ -27,5 +28,57 @@ test "a move isn't recorded if the customer has just put it off" {
     recording = Server.moves.record(ann.id, ann.outline(0), march(1))
     ann.schedule(0, 8)
     expect cora.send(recording) fails e and e.code == "changed_elsewhere"
+  })
+}
+
+// ## Through the page
+
+test "the agenda has each day's batches in order, and offers only those that are due"
+    with test_tabs {
+  play(() => {
+    ann = customer("ann", "Harbor Dental", ["Main", "Desk", "Fax", "Alarm", "Spare"])
+    (bo, cora) = (customer("bo", "Bo's Bikes", ["Shop"]), coordinator("cora"))
+    ann.link(0, 1)
+    accept(cora, ann, [0, 1, 2, 3, 4])
+    accept(cora, bo, [0])
+    for (n, day) in [(0, 2), (2, 9), (3, 2)] { ann.schedule(n, day) }
+    bo.schedule(0, 1)
+    wait(24h)
+
+    office = cora.open_tab("/moves")
+    expect office.is_visible("4 numbers are due, and 1 more to come.")
+    expect office.texts(css("section h2"))
+      == ["Mon, Mar 1, 2027 Overdue", "Tue, Mar 2, 2027 Today", "Tue, Mar 9, 2027 in 7 days"]
+    expect office.texts(css(".booking li div > :first-child"))
+      == ["Shop", "Main + 1 more", "Alarm", "Fax"]
+    expect office.is_visible("(415) 555-0100 · (415) 555-0101")
+    expect not office.is_visible("Record move for Fax")
+
+    office.click("Record all for Harbor Dental")
+    office.click("Record the move")
+    expect ann.switchover().batches.map(batch => batch.timing)
+      == [:moved(march(2)), :scheduled(march(9)), :moved(march(2)), :unscheduled]
+
+    office.click("Record move for Shop")
+    expect office.value("Moved on") == "2027-03-01"
+    office.type("Moved on", "2027-03-02")
+    office.click("Record the move")
+    expect bo.open().is_visible("Moved on Tue, Mar 2, 2027")
+    expect office.is_visible("0 numbers are due, and 1 more to come.")
+  })
+}
+
+test "a coordinator records a move from the customer's own screen" with test_tabs {
+  play(() => {
+    (ann, cora) = (customer("ann", "Harbor Dental", ["Main"]), coordinator("cora"))
+    accept(cora, ann, [0])
+    ann.schedule(0, 1)
+    expect not ann.open().is_visible("Record move for Main")
+    office = cora.open_tab("/businesses/{ann.id}")
+    expect not office.is_visible("Change date for Main")
+    office.click("Record move for Main")
+    office.click("Record the move")
+    office.click("Moves")
+    expect office.screen().contains("Nothing is scheduled.")
   })
 }

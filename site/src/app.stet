@@ -5,6 +5,7 @@ import ./layout { Layout }
 import ./account_screen
 import ./batches_screen
 import ./home_screen
+import ./moves_screen
 import ./numbers_screen
 import ./people_screen
 import ./queue_screen

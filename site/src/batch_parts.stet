@@ -86,6 +86,15 @@ pub view BatchDate(batch: Batch, is_mine: Bool, today: Date, on.open: Form) {
         {words}
       </button>
     }
+    if not is_mine and batch.timing is :scheduled(day) and day <= today {
+      <button
+        class="small primary"
+        aria-label="Record move for {batch.name()}"
+        on.click={on.open(:move(batch))}
+      >
+        "Record move"
+      </button>
+    }
   </div>
 }
 

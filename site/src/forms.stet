@@ -4,14 +4,21 @@ import time { Date }
 import ../../share/switchover { Batch, Number, Switchover }
 import ./date_dialog { DateDialog }
 import ./link_dialog { LinkDialog }
+import ./move_dialog { MoveDialog }
 import ./number_forms { PaperworkDialog }
 
-pub type Form = link(from: Number?) | paperwork(Number) | date(List<Batch>)
+pub type Form = link(from: Number?) | paperwork(Number) | date(List<Batch>) | move(Batch)
 
 pub view OpenForm(edit opened: Form?, business: Switchover, today: Date) {
   match @opened {
     none => {}
     some(:date(batches)) => <DateDialog batches={batches} today={today} on.close={@opened = none}/>
+    some(:move(batch)) => <MoveDialog
+      business_id={business.id}
+      batches={[batch]}
+      today={today}
+      on.close={@opened = none}
+    />
     some(:link(from)) => <LinkDialog
       numbers={business.numbers()}
       from={from}

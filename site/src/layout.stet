@@ -59,6 +59,9 @@ view StaffLinks() {
   <NavLink href="/paperwork" is_current={@section == "paperwork"}>
     <Icon name={icons.file_check}/>"Paperwork"
   </NavLink>
+  <NavLink href="/moves" is_current={@section == "moves"}>
+    <Icon name={icons.calendar_check}/>"Moves"
+  </NavLink>
   <NavLink href="/people" is_current={@section == "people"}>
     <Icon name={icons.users}/>"People"
   </NavLink>

@@ -1,0 +1,91 @@
+// The coordinators' agenda, which has every scheduled batch under its day.
+import ../../share/phones
+import ../../share/switchover { Batch }
+import ../../src/calendar
+import ../../src/moves { Booking }
+import ./batch_parts { DueDate }
+import ./layout { Shell }
+import ./move_dialog { MoveDialog }
+
+view MovesScreen() at "/moves" in Shell {
+  live agenda = await Server.moves.agenda()
+  live today = await Server.calendar.today()
+  live days = Set.of(@agenda.map(booking => booking.day))
+  live due = count_numbers(@agenda.filter(booking => booking.day <= @today))
+  var recording: Booking? = none
+
+  <title>"Moves"</title>
+  <header>
+    <hgroup>
+      <h1>"Moves"</h1>
+      <p>
+        "{@due.with_noun("number is", "numbers are")} due, and {count_numbers(@agenda) - @due} more to come."
+      </p>
+    </hgroup>
+  </header>
+  if @agenda.is_empty() {
+    <p class="empty">
+      "Nothing is scheduled. A batch appears here when its customer picks a date."
+    </p>
+  }
+  for day in @days {
+    <section class="agenda-day">
+      <h2><DueDate day={day} today={@today}/></h2>
+      for booking in @agenda if booking.day == day key booking.business_id {
+        <BookingCard
+          booking={booking}
+          is_due={day <= @today}
+          on.record={@recording = Booking { ..booking, batches: value }}
+        />
+      }
+    </section>
+  }
+  if @recording is some(booking) {
+    <MoveDialog
+      business_id={booking.business_id}
+      batches={booking.batches}
+      today={@today}
+      on.close={@recording = none}
+    />
+  }
+}
+
+fn count_numbers(bookings: [Booking]) -> Int {
+  bookings.sum(booking => booking.batches.sum(batch => batch.numbers.size))
+}
+
+view BookingCard(booking: Booking, is_due: Bool, on.record: List<Batch>) {
+  <article class="card booking">
+    <header>
+      <h3><a href="/businesses/{booking.business_id}">{booking.business}</a></h3>
+      if is_due and booking.batches.size > 1 {
+        <button
+          class="small ghost"
+          aria-label="Record all for {booking.business}"
+          on.click={on.record(booking.batches)}
+        >
+          "Record all"
+        </button>
+      }
+    </header>
+    <ul class="list">
+      for batch in booking.batches key batch.lead.phone {
+        <li>
+          <div>
+            <span>{batch.name()}</span>
+            <small>{batch.numbers.map(number => phones.show(number.phone)).join(" · ")}</small>
+          </div>
+          if is_due {
+            <button
+              class="small primary"
+              aria-label="Record move for {batch.name()}"
+              on.click={on.record([batch])}
+            >
+              "Record move"
+            </button>
+          }
+        </li>
+      }
+    </ul>
+  </article>
+}
