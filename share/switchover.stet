@@ -36,6 +36,14 @@ pub fn Batch.name(self) -> Text {
   if @numbers.size == 1 { @lead.name() } else { "{@lead.name()} + {@numbers.size - 1} more" }
 }
 
+pub fn Batch.number(self, phone: Phone) -> Number? {
+  @numbers.first_where(number => number.phone == phone)
+}
+
+pub fn Batch.words_for(self, link: Link) -> Text {
+  "{@number(link.from)?.name() else ""} {link.kind.words} {@number(link.to)?.name() else ""}"
+}
+
 // What a decision about a batch depends on.
 pub data Outline { phones: List<Phone>, timing: Timing }
 

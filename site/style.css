@@ -84,6 +84,26 @@ fieldset[name=code] { display: contents }
 .moving { max-height: 11rem; margin: 0; padding: .6rem 1rem; overflow: auto; border-radius: var(--radius); background: var(--muted); list-style: none }
 .at-start { margin-inline-end: auto }
 
+/* One batch */
+.back { display: inline-flex; gap: .35rem; align-items: center; justify-self: start; align-self: start; text-decoration: none }
+.batch-header h1 { overflow-wrap: anywhere }
+.batch-header h1 .badge { vertical-align: .3em; letter-spacing: normal }
+.batch-header .batch-date { margin: 0 }
+.side-by-side { display: grid; grid-template-columns: repeat(auto-fit, minmax(min(20rem, 100%), 1fr)); gap: .5rem }
+.numbers small, .links div { white-space: normal; overflow-wrap: anywhere }
+.call-map { margin: 0; overflow: hidden; border: 1px solid var(--border); border-radius: var(--radius); background: var(--muted) }
+.call-map figcaption { display: flex; gap: 1.5rem; margin: 0; padding: .4rem 1rem; border-top: 1px solid var(--border); background: var(--card) }
+.key::before { content: ""; display: inline-block; width: 1.5rem; margin-inline-end: .5rem; border-top: 2px solid var(--muted-foreground); vertical-align: middle }
+.key.rings::before { border-top: 2px dashed var(--primary-text) }
+.wire { fill: none; stroke: var(--muted-foreground); stroke-width: 1.5 }
+.wire.forwards { marker-end: url(#arrow) }
+.wire.rings { stroke: var(--primary-text); stroke-dasharray: 5 4 }
+#arrow { fill: var(--muted-foreground) }
+.box rect { fill: var(--card); stroke: var(--mark) }
+.box:is(.rejected, .waiting) rect { fill: var(--soft); stroke-width: 2 }
+.box text { fill: var(--muted-foreground); font-size: 11px }
+.box .name { fill: var(--foreground); font-size: 14px; font-weight: 600 }
+
 /* The agenda */
 .agenda-day h2 .muted { font-weight: normal }
 .agenda-day h2 .badge { vertical-align: .1em }

@@ -85,3 +85,45 @@ test "a long section shows the rest of its batches when it's asked to" with test
     expect cards(tab, "held_up").size == 13
   })
 }
+
+test "a batch's screen draws and lists its own numbers and links, and a link can be removed"
+    with test_tabs {
+  play(() => {
+    ann = customer("ann", "Harbor Dental", ["Main", "Desk", "Night", "Fax"])
+    ann.link(0, 1, :rings)
+    ann.link(2, 1)
+    accept(coordinator("cora"), ann, [0, 1])
+    tab = ann.open()
+    tab.click("Main + 2 more")
+    expect tab.texts(css(".holdup strong")) == ["Night"]
+    expect tab.texts(css(".box.accepted .name")) == ["Main", "Desk"]
+      and tab.texts(css(".box.waiting .name")) == ["Night"]
+    expect tab.attribute(css(".wire.forwards"), "d") == "M536 44 C496 44 496 44 456 44"
+    expect tab.texts(css(".numbers .badge")) == ["Accepted", "Accepted", "In review"]
+    expect tab.texts(css(".links li div")) == ["Main rings with Desk", "Night forwards to Desk"]
+
+    tab.click("Remove Night forwards to Desk")
+    tab.click("Remove link")
+    expect tab.texts(css("h1")) == ["Main + 1 more Ready for a date"]
+    tab.visit("/businesses/{ann.id}/batches/14155550199")
+    expect tab.texts(css("h1")) == ["(415) 555-0199 isn't on the list"]
+  })
+}
+
+test "a coordinator who rejects a scheduled number is warned, and the date goes" with test_tabs {
+  play(() => {
+    (ann, cora) = (customer("ann", "Harbor Dental", ["Main", "Desk"]), coordinator("cora"))
+    ann.link(0, 1)
+    accept(cora, ann, [0, 1])
+    ann.schedule(0, 5)
+    office = cora.open_tab("/businesses/{ann.id}/batches/14155550101")
+    expect not office.is_visible("Add a link")
+      and not office.is_visible("Remove Main forwards to Desk")
+    office.click("Reject Desk")
+    expect office.is_visible("This cancels its batch's move on Fri, Mar 5, 2027.")
+    office.type("Reason, which the customer will see", "The account is locked")
+    office.click("Reject paperwork")
+    expect office.texts(css("h1")) == ["Main + 1 more Held up"]
+    expect office.is_visible("The move on Mar 5 was canceled") and not office.is_visible("Fix Desk")
+  })
+}

@@ -3,6 +3,7 @@ import calls { CallError }
 import site
 import ./layout { Layout }
 import ./account_screen
+import ./batch_screen
 import ./batches_screen
 import ./home_screen
 import ./moves_screen

@@ -129,8 +129,10 @@ const first_chips = 8
 const first_holdups = 3
 
 view BatchCard(business: Switchover, batch: Batch, today: Date, on.open: Form) {
+  live address: Href = "/businesses/{business.id}/batches/{batch.lead.phone}"
+
   <article class="card batch">
-    <h3>{batch.name()}</h3>
+    <h3><a href={@address}>{batch.name()}</a></h3>
     <ul class="chips" aria-label="Numbers">
       for i, number in batch.numbers if i < first_chips {
         standing = standing_of(number)
@@ -148,7 +150,7 @@ view BatchCard(business: Switchover, batch: Batch, today: Date, on.open: Form) {
         }
       </ul>
       if batch.holdups.size > first_holdups {
-        <p>"and {batch.holdups.size - first_holdups} more"</p>
+        <a href={@address}>"See all {batch.holdups.size}"</a>
       }
     }
     <BatchDate batch={batch} is_mine={business.is_mine} today={today} on.open={on.open(value)}/>

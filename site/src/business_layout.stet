@@ -28,7 +28,7 @@ view RivalWarnings(id: Text) {
       for rival in found key (rival.phone, rival.business_id) {
         <li>
           "{phones.show(rival.phone)} is also listed by "
-          <a href="/businesses/{rival.business_id}/numbers">{rival.business}</a>"."
+          <a href="/businesses/{rival.business_id}/batches/{rival.phone}">{rival.business}</a>"."
         </li>
       }
     </ul>

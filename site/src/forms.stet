@@ -6,8 +6,14 @@ import ./date_dialog { DateDialog }
 import ./link_dialog { LinkDialog }
 import ./move_dialog { MoveDialog }
 import ./number_forms { PaperworkDialog }
+import ./review_dialog { Decision, ReviewDialog }
 
-pub type Form = link(from: Number?) | paperwork(Number) | date(List<Batch>) | move(Batch)
+pub type Form =
+  | link(from: Number?)
+  | paperwork(Number)
+  | date(List<Batch>)
+  | move(Batch)
+  | review(Decision)
 
 pub view OpenForm(edit opened: Form?, business: Switchover, today: Date) {
   match @opened {
@@ -19,6 +25,7 @@ pub view OpenForm(edit opened: Form?, business: Switchover, today: Date) {
       today={today}
       on.close={@opened = none}
     />
+    some(:review(decision)) => <ReviewDialog decision={decision} on.close={@opened = none}/>
     some(:link(from)) => <LinkDialog
       numbers={business.numbers()}
       from={from}

@@ -72,7 +72,9 @@ view BookingCard(booking: Booking, is_due: Bool, on.record: List<Batch>) {
       for batch in booking.batches key batch.lead.phone {
         <li>
           <div>
-            <span>{batch.name()}</span>
+            <a href="/businesses/{booking.business_id}/batches/{batch.lead.phone}">
+              {batch.name()}
+            </a>
             <small>{batch.numbers.map(number => phones.show(number.phone)).join(" · ")}</small>
           </div>
           if is_due {

@@ -62,6 +62,7 @@ view NumbersScreen(id: Text) at "/businesses/{id}/numbers" in BusinessLayout {
     }
     view cell(row, field) {
       match field {
+        "digits" => <a href="/businesses/{id}/batches/{row.number.phone}">{row.digits}</a>
         "status" => <StandingBadge standing={standing_of(row.number)}/>
         "actions" => if @business.is_mine and not row.number.timing.has_moved() {
           <NumberMenu number={row.number}/>

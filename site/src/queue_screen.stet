@@ -81,7 +81,7 @@ view Cell(row: Row, field: Str, on.decide: Verdict) {
 
   match field {
     "digits" => <div class="two-lines">
-      <a href="/businesses/{row.submission.business_id}/numbers">{row.digits}</a>
+      <a href="/businesses/{row.submission.business_id}/batches/{@number.phone}">{row.digits}</a>
       <small>{@number.label}</small>
       if row.is_contested {
         <small class="danger">"Another customer lists it too"</small>

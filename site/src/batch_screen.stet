@@ -1,0 +1,136 @@
+// One batch in full. Its address can name any of its numbers, so it outlasts joins and splits.
+import icons { Icon }
+import time { Date }
+import widgets/dialog
+import ../../share/links { Link }
+import ../../share/phones { Phone }
+import ../../share/switchover { Batch, Number, Switchover }
+import ../../src/businesses
+import ../../src/calendar
+import ../../src/linking
+import ../../src/reviews { Submission }
+import ./batch_parts { BatchDate, Holdup, rejected_first, stage_of }
+import ./business_layout { BusinessLayout }
+import ./call_map { CallMap }
+import ./forms { Form, OpenForm }
+import ./number_menu { NumberMenu }
+import ./parts { NumberName, StandingBadge, standing_of }
+import ./review_dialog { Decision, ReviewButtons }
+
+view BatchScreen(id: Text, phone: Phone) at "/businesses/{id}/batches/{phone}" in BusinessLayout {
+  live business = await Server.businesses.get(id)
+  live today = await Server.calendar.today()
+  var opened: Form? = none
+
+  <a class="back" href="/businesses/{id}"><Icon name={icons.arrow_left}/>"All batches"</a>
+  if @business.batches.first_where(batch => batch.number(phone) is not none) is some(batch) {
+    <title>"{batch.name()} · {@business.name}"</title>
+    <Summary batch={batch} is_mine={@business.is_mine} today={@today} on.open={@opened = value}/>
+    if not batch.links.is_empty() { <CallMap batch={batch}/> }
+    <div class="columns">
+      <section class="wide">
+        <h2>"Numbers"</h2>
+        <ul class="list numbers">
+          for number in batch.numbers {
+            <NumberRow business={@business} number={number} on.open={@opened = value}/>
+          }
+        </ul>
+      </section>
+      <LinkList
+        batch={batch}
+        may_change={@business.is_mine and not batch.timing.has_moved()}
+        on.add={@opened = :link(batch.number(phone))}
+      />
+    </div>
+  } else {
+    <h1>"{phones.show(phone)} isn't on the list"</h1>
+  }
+  <OpenForm opened={edit @opened} business={@business} today={@today}/>
+}
+
+view Summary(batch: Batch, is_mine: Bool, today: Date, on.open: Form) {
+  live stage = stage_of(batch)
+
+  <header class="batch-header">
+    <h1>{batch.name()} " " <span class="badge {@stage.tone}">{@stage.words}</span></h1>
+    <BatchDate batch={batch} is_mine={is_mine} today={today} on.open={on.open(value)}/>
+  </header>
+  if not batch.holdups.is_empty() {
+    <ul class="holdups side-by-side" aria-label="Held up by">
+      for number in rejected_first(batch.holdups) {
+        <Holdup number={number} is_mine={is_mine} on.open={on.open(value)}/>
+      }
+    </ul>
+  }
+}
+
+view NumberRow(business: Switchover, number: Number, on.open: Form) {
+  live paperwork = number.paperwork
+  live submissions = [Submission { business_id: business.id, number }]
+
+  <li>
+    <div>
+      <NumberName number={number}/>
+      <small>"{@paperwork.holder} · {@paperwork.provider} · {@paperwork.account}"</small>
+      if not @paperwork.note.is_blank() { <small>"Customer's note: {@paperwork.note}"</small> }
+      if number.review is :accepted(note) and not note.is_blank() {
+        <small>"Coordinator's note: {note}"</small>
+      }
+    </div>
+    <StandingBadge standing={standing_of(number)}/>
+    if not number.timing.has_moved() {
+      if business.is_mine {
+        <NumberMenu number={number}/>
+      } else {
+        <ReviewButtons
+          number={number}
+          on.decide={on.open(:review(Decision { verdict: value, submissions: @submissions }))}
+        />
+      }
+    }
+  </li>
+}
+
+view LinkList(batch: Batch, may_change: Bool, on.add) {
+  <section>
+    <header>
+      <h2>"Links"</h2>
+      if may_change {
+        <button class="small" on.click={on.add()}><Icon name={icons.link}/>"Add a link"</button>
+      }
+    </header>
+    if batch.links.is_empty() {
+      <p class="muted">"This number isn't linked to any other, so it moves by itself."</p>
+    }
+    <ul class="list links">
+      for link in batch.links key (link.from, link.kind.name, link.to) {
+        <LinkRow link={link} words={batch.words_for(link)} may_remove={may_change}/>
+      }
+    </ul>
+  </section>
+}
+
+view LinkRow(link: Link, words: Text, may_remove: Bool) {
+  action remove() {
+    skip if running
+
+    detail = "If nothing else joins these numbers, they can then move on different days. Only remove it if calls no longer pass between them."
+    if await dialog.confirm(
+      "Remove “{words}”?",
+      detail,
+      accept: "Remove link",
+      is_destructive: true,
+    ) {
+      await Server.linking.remove(link)
+    }
+  }
+
+  <li>
+    <div>{words}</div>
+    if may_remove {
+      <button class="ghost icon small" aria-label="Remove {words}" on.click={remove()}>
+        <Icon name={icons.x}/>
+      </button>
+    }
+  </li>
+}
