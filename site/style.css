@@ -3,10 +3,10 @@
 /* The build works out the page's colors from this one. */
 @palette { color: #3d4fc4 }
 
+main.flow section:not(.stage) { border-top: 1px solid var(--border) }
 .form-card { max-width: 32rem }
 .set-up { width: 100%; max-width: 30rem; margin: 3rem auto }
 .brand { display: inline-flex; align-items: center; gap: .5rem; font-weight: 650; text-decoration: none }
-.brand svg { color: var(--primary-text) }
 
 /* Signing in */
 .welcome { display: flex; flex-wrap: wrap; gap: 2rem 5rem; place-content: center; align-items: center; min-height: 100dvh; padding: 1.5rem }
@@ -50,37 +50,43 @@ fieldset[name=code] { display: contents }
 .accepted, .stage-ready { --mark: var(--success-mark); --soft: var(--success-soft) }
 .scheduled, .stage-scheduled { --mark: var(--primary-text); --soft: var(--selected) }
 .moved, .stage-moved { --mark: var(--input); --soft: var(--muted) }
-:is(.progress dt, .chips li[title], .stage h2)::before { content: ""; display: inline-block; width: .5rem; height: .5rem; margin-inline-end: .4rem; border-radius: 50%; background: var(--mark); vertical-align: .08em }
+:is(.dot, .stage h2)::before { content: ""; display: inline-block; width: .5rem; height: .5rem; margin-inline-end: .4rem; border-radius: 50%; background: var(--mark); vertical-align: .08em }
 
 /* The batches screen */
 .steps { display: grid; grid-template-columns: repeat(auto-fit, minmax(14rem, 1fr)); gap: 1rem; padding: 0; list-style: none; counter-reset: step }
 .steps li { display: grid; gap: .4rem; align-content: start; margin: 0; counter-increment: step }
 .steps li::before { content: counter(step); display: grid; place-items: center; width: 2rem; height: 2rem; border-radius: 50%; background: var(--selected); color: var(--primary-text); font-weight: 650 }
 .steps p { color: var(--muted-foreground) }
-.progress { --gap: .75rem }
 .progress-bar { display: flex; gap: 3px; height: .625rem }
 .progress-bar span { min-width: .625rem; border-radius: 1rem; background: var(--mark) }
-.progress dl { display: grid; grid-template-columns: repeat(auto-fit, minmax(9rem, 1fr)); gap: .75rem; margin: 0 }
-.progress dt { color: var(--muted-foreground); font-weight: normal }
-.progress dd { margin: 0; font-size: 1.2rem; font-weight: 600 }
-.stage h2 small { margin-inline-start: .3rem; color: var(--muted-foreground); font-weight: normal }
-.stage > .link { justify-self: start; align-self: start }
-.cards { display: grid; grid-template-columns: repeat(auto-fill, minmax(min(20rem, 100%), 1fr)); gap: 1rem }
-.batch { display: flex; flex-direction: column; gap: .65rem; padding: 1rem }
-.batch h3 { overflow-wrap: anywhere }
+.board { display: grid; grid-template-columns: minmax(0, 1.45fr) repeat(3, minmax(0, 1fr)); gap: .75rem; margin-top: 1rem }
+.stage { display: flex; flex-direction: column; gap: .5rem; margin: 0; padding: .5rem; border: 0; border-radius: calc(var(--radius) + .35rem); background: var(--muted) }
+.stage > *, .batch > *, .batch p { margin: 0 }
+.stage > header { display: flex; gap: .5rem; align-items: baseline; justify-content: space-between; padding: .35rem .5rem }
+.stage h2 { margin: 0; font-size: 1em }
+.stage small { color: var(--muted-foreground); white-space: nowrap }
+.stage > p { padding: 0 .5rem .5rem }
+@media (width < 64rem) { .board { grid-template-columns: repeat(2, minmax(0, 1fr)) } }
+@media (width < 40rem) { .board { grid-template-columns: minmax(0, 1fr) } }
+.batch { display: flex; flex-direction: column; gap: .55rem; padding: .75rem }
+.batch h3 a { display: flex; gap: .5rem; justify-content: space-between; color: inherit; text-decoration: none; overflow-wrap: anywhere }
+.batch h3 a:hover { color: var(--primary-text) }
+.batch h3 svg { flex: none; margin-top: .1rem; color: var(--muted-foreground) }
 .batch h4 { margin-bottom: -.3rem; color: var(--muted-foreground); font-size: .85em; font-weight: 500 }
 .chips, .holdups { display: flex; flex-wrap: wrap; gap: .35rem; margin: 0; padding: 0; list-style: none }
 .chips li { max-width: 100%; margin: 0; padding: .1rem .55rem; overflow: hidden; border: 1px solid var(--border); border-radius: 1rem; font-size: .85em; text-overflow: ellipsis; white-space: nowrap }
 .holdup { display: flex; flex-basis: 100%; gap: .6rem; align-items: start; margin: 0; padding: .6rem .7rem; border-radius: var(--radius); background: var(--soft) }
 .holdup > svg { flex: none; margin-top: .2rem; color: var(--mark) }
 .holdup > div { flex: 1; min-width: 0 }
+.holdup button { background: var(--card); box-shadow: 0 0 0 1px var(--mark) }
 .holdup p { font-size: .9em; overflow-wrap: anywhere }
 
-.batch-date { display: flex; flex-wrap: wrap; gap: .5rem 1rem; align-items: center; justify-content: space-between; margin-top: auto }
+.batch-date { display: flex; flex-wrap: wrap; gap: .5rem 1rem; align-items: center; justify-content: space-between }
 .batch-date:empty { display: none }
-.batch-date p { display: flex; gap: .5rem; align-items: center }
-.batch-date p > svg { flex: none; color: var(--muted-foreground) }
+.batch-date p { display: flex; gap: .5rem; margin: 0 }
+.batch-date p > svg { flex: none; margin-top: .15rem; color: var(--muted-foreground) }
 .batch-date strong { font-weight: 600 }
+.batch-date span span { white-space: nowrap }
 .moving { max-height: 11rem; margin: 0; padding: .6rem 1rem; overflow: auto; border-radius: var(--radius); background: var(--muted); list-style: none }
 .at-start { margin-inline-end: auto }
 
@@ -91,7 +97,7 @@ fieldset[name=code] { display: contents }
 .batch-header .batch-date { margin: 0 }
 .side-by-side { display: grid; grid-template-columns: repeat(auto-fit, minmax(min(20rem, 100%), 1fr)); gap: .5rem }
 .numbers small, .links div { white-space: normal; overflow-wrap: anywhere }
-.call-map { margin: 0; overflow: hidden; border: 1px solid var(--border); border-radius: var(--radius); background: var(--muted) }
+.call-map { margin: 1rem 0 0; overflow: hidden; border: 1px solid var(--border); border-radius: var(--radius); background: var(--muted) }
 .call-map figcaption { display: flex; gap: 1.5rem; margin: 0; padding: .4rem 1rem; border-top: 1px solid var(--border); background: var(--card) }
 .key::before { content: ""; display: inline-block; width: 1.5rem; margin-inline-end: .5rem; border-top: 2px solid var(--muted-foreground); vertical-align: middle }
 .key.rings::before { border-top: 2px dashed var(--primary-text) }
@@ -107,16 +113,16 @@ fieldset[name=code] { display: contents }
 /* The agenda */
 .agenda-day h2 .muted { font-weight: normal }
 .agenda-day h2 .badge { vertical-align: .1em }
-.booking { padding: .75rem 1rem .25rem }
-.booking header { display: flex; gap: 1rem; align-items: center; justify-content: space-between; min-height: 2rem }
-.booking li { border-bottom: 0; border-top: 1px solid var(--border) }
-.booking li:first-child { border-top: 0 }
+.booking { display: flex; flex-wrap: wrap; gap: 0 1.5rem; padding: .25rem 1rem }
+.booking header { display: grid; flex: 1 1 12rem; gap: .4rem; place-content: start; justify-items: start; margin: 0; padding-top: .7rem }
+.booking h3 a { color: inherit; text-decoration: none; overflow-wrap: anywhere }
+.booking ul { flex: 4 1 22rem; min-width: 0; margin: 0 }
 .booking small { white-space: normal; font-variant-numeric: tabular-nums }
-:is(.booking, .batch) h3 a { color: inherit; text-decoration: none }
-:is(.booking, .batch) h3 a:hover { text-decoration: underline }
 
 /* A dialog may be drawn in a table's cell, whose styles it would inherit. */
 .form-dialog { width: 34rem; white-space: normal; text-align: start; color: var(--foreground); font-size: var(--font-size); font-weight: normal }
 .form-dialog > h2 { margin-bottom: 1rem; overflow-wrap: anywhere }
+.picker { display: grid; gap: .35rem }
+.paperwork-fields legend { font-weight: 600 }
 .paperwork-fields { display: grid; grid-template-columns: 1fr 1fr; gap: .75rem; align-items: start }
 .paperwork-fields > div:nth-of-type(n + 3) { grid-column: 1 / -1 }

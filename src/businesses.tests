@@ -63,12 +63,14 @@ test "the first screen counts each stage's numbers, and names just what holds up
 
     tab = ann.client.open_tab("/")
     expect tab.is_visible("1 of 10 numbers moved")
-    expect tab.texts(css(".progress dd")) == ["5 numbers", "3 numbers", "1 number", "1 number"]
+    expect tab.texts(css(".stage header small"))
+      == ["5 numbers", "3 numbers", "1 number", "1 number"]
     expect cards(tab, "held_up") == ["Main + 3 more", "Spare"]
     expect cards(tab, "ready") == ["Sales + 1 more", "Fax"]
     expect cards(tab, "scheduled") == ["Alarm"] and cards(tab, "moved") == ["Lift"]
-    expect tab.texts(css("article:first-child .holdup strong")) == ["Night", "Billing"]
-    expect tab.texts(css("article:first-child .holdup p"))
+    expect tab.texts(css("article:first-of-type .holdup strong")) == ["Night", "Billing"]
+    expect tab.texts(css(".stage-held_up .chips .accepted")) == ["Main", "Desk"]
+    expect tab.texts(css("article:first-of-type .holdup p"))
       == ["Rejected: Wrong name", "Waiting for the coordinator's review"]
 
     tab.click("Fix Night")
@@ -98,7 +100,7 @@ test "a batch's screen draws and lists its own numbers and links, and a link can
     expect tab.texts(css(".holdup strong")) == ["Night"]
     expect tab.texts(css(".box.accepted .name")) == ["Main", "Desk"]
       and tab.texts(css(".box.waiting .name")) == ["Night"]
-    expect tab.attribute(css(".wire.forwards"), "d") == "M536 44 C496 44 496 44 456 44"
+    expect tab.attribute(css(".wire.forwards"), "d") == "M536 34 C496 34 496 34 456 34"
     expect tab.texts(css(".numbers .badge")) == ["Accepted", "Accepted", "In review"]
     expect tab.texts(css(".links li div")) == ["Main rings with Desk", "Night forwards to Desk"]
 

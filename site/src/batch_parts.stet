@@ -6,11 +6,11 @@ import ../../share/switchover { Batch, Number }
 import ./forms { Form }
 import ./parts { NumberName, day_words, standing_of }
 
-pub table Stage | words: Str         | tone: Literal {
-  held_up       | "Held up"          | "warning"
-  ready         | "Ready for a date" | "success"
-  scheduled     | "Scheduled"        | "primary"
-  moved         | "Moved"            | "done"
+pub table Stage | words: Str         | tone: Literal | when_empty: Str {
+  held_up       | "Held up"          | "warning"     | "Nothing is held up."
+  ready         | "Ready for a date" | "success"     | "A batch is ready once all its numbers are accepted."
+  scheduled     | "Scheduled"        | "primary"     | "No move is coming up."
+  moved         | "Moved"            | "done"        | "Nothing has moved yet."
 }
 
 pub fn stage_of(batch: Batch) -> Stage {

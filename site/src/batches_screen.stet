@@ -2,7 +2,7 @@
 import icons { Icon }
 import time { Date }
 import ../../share/phones
-import ../../share/switchover { Batch, Switchover }
+import ../../share/switchover { Batch, Number, Switchover }
 import ../../src/businesses
 import ../../src/calendar
 import ./batch_parts { BatchDate, Holdup, Stage, rejected_first, stage_of }
@@ -39,9 +39,11 @@ view BatchesScreen(id: Text) at "/businesses/{id}" in BusinessLayout {
     <FirstSteps is_mine={@business.is_mine}/>
   } else {
     <Progress business={@business}/>
-    for stage in Stage.all {
-      <StageSection business={@business} stage={stage} today={@today} on.open={@opened = value}/>
-    }
+    <div class="board">
+      for stage in Stage.all {
+        <StageColumn business={@business} stage={stage} today={@today} on.open={@opened = value}/>
+      }
+    </div>
   }
   <OpenForm opened={edit @opened} business={@business} today={@today}/>
 }
@@ -76,47 +78,35 @@ view FirstSteps(is_mine: Bool) {
 }
 
 view Progress(business: Switchover) {
-  <div class="stack progress">
-    <div class="progress-bar" aria-hidden="true">
-      for stage in Stage.all if count_numbers(business, stage) > 0 {
-        <span class="stage-{stage.name}" style.flex-grow={count_numbers(business, stage)}></span>
-      }
-    </div>
-    <dl>
-      for stage in Stage.all {
-        <div class="stage-{stage.name}">
-          <dt>{stage.words}</dt>
-          <dd>{count_numbers(business, stage).with_noun("number", "numbers")}</dd>
-        </div>
-      }
-    </dl>
+  <div class="progress-bar" aria-hidden="true">
+    for stage in Stage.all if count_numbers(business, stage) > 0 {
+      <span class="stage-{stage.name}" style.flex-grow={count_numbers(business, stage)}></span>
+    }
   </div>
 }
 
 const first_cards = 12
 
-view StageSection(business: Switchover, stage: Stage, today: Date, on.open: Form) {
+view StageColumn(business: Switchover, stage: Stage, today: Date, on.open: Form) {
   live batches = batches_at(business, stage).sorted_by(batch => urgency(batch))
   var shows_all = false
 
-  if not @batches.is_empty() {
-    <section class="stage stage-{stage.name}" aria-label={stage.words}>
-      <header>
-        <h2>{stage.words} " " <small>{@batches.size.with_noun("batch", "batches")}</small></h2>
-        if stage is :ready and business.is_mine and @batches.size > 1 {
-          <button class="small" on.click={on.open(:date(@batches))}>"Pick one date for all"</button>
-        }
-      </header>
-      <div class="cards">
-        for i, batch in @batches if @shows_all or i < first_cards key batch.lead.phone {
-          <BatchCard business={business} batch={batch} today={today} on.open={on.open(value)}/>
-        }
-      </div>
-      if @batches.size > first_cards and not @shows_all {
-        <button class="link" on.click={@shows_all = true}>"Show all {@batches.size}"</button>
-      }
-    </section>
-  }
+  <section class="stage stage-{stage.name}" aria-label={stage.words}>
+    <header>
+      <h2>{stage.words}</h2>
+      <small>{count_numbers(business, stage).with_noun("number", "numbers")}</small>
+    </header>
+    if @batches.is_empty() { <p class="muted wide-only">{stage.when_empty}</p> }
+    if stage is :ready and business.is_mine and @batches.size > 1 {
+      <button class="small" on.click={on.open(:date(@batches))}>"Pick one date for all"</button>
+    }
+    for i, batch in @batches if @shows_all or i < first_cards key batch.lead.phone {
+      <BatchCard business={business} batch={batch} today={today} on.open={on.open(value)}/>
+    }
+    if @batches.size > first_cards and not @shows_all {
+      <button class="small" on.click={@shows_all = true}>"Show all {@batches.size}"</button>
+    }
+  </section>
 }
 
 // The earliest date comes first, then what the customer has to fix, and then the largest batch.
@@ -125,25 +115,20 @@ fn urgency(batch: Batch) -> (Int, Bool, Int) {
   (batch.timing.day()?.day_number() else 0, not is_rejected, -batch.numbers.size)
 }
 
-const first_chips = 8
 const first_holdups = 3
 
 view BatchCard(business: Switchover, batch: Batch, today: Date, on.open: Form) {
   live address: Href = "/businesses/{business.id}/batches/{batch.lead.phone}"
 
   <article class="card batch">
-    <h3><a href={@address}>{batch.name()}</a></h3>
-    <ul class="chips" aria-label="Numbers">
-      for i, number in batch.numbers if i < first_chips {
-        standing = standing_of(number)
-        <li class={standing.name} title="{number.full_name()}: {standing.words}">
-          {if batch.numbers.size == 1 { phones.show(number.phone) } else { number.name() }}
-        </li>
-      }
-      if batch.numbers.size > first_chips { <li>"+{batch.numbers.size - first_chips}"</li> }
-    </ul>
+    <h3><a href={@address}>{batch.name()}<Icon name={icons.chevron_right}/></a></h3>
+    if batch.numbers.size > 1 {
+      <Chips numbers={batch.numbers}/>
+    } else if batch.holdups.is_empty() and not batch.lead.label.is_blank() {
+      <p class="digits">{phones.show(batch.lead.phone)}</p>
+    }
     if not batch.holdups.is_empty() {
-      <h4>"Held up by"</h4>
+      if batch.numbers.size > 1 { <h4>"Held up by"</h4> }
       <ul class="holdups">
         for i, number in rejected_first(batch.holdups) if i < first_holdups {
           <Holdup number={number} is_mine={business.is_mine} on.open={on.open(value)}/>
@@ -155,4 +140,15 @@ view BatchCard(business: Switchover, batch: Batch, today: Date, on.open: Form) {
     }
     <BatchDate batch={batch} is_mine={business.is_mine} today={today} on.open={on.open(value)}/>
   </article>
+}
+
+const first_chips = 8
+
+view Chips(numbers: List<Number>) {
+  <ul class="chips" aria-label="Numbers">
+    for i, number in numbers if i < first_chips {
+      <li class="dot {standing_of(number).name}">{number.name()}</li>
+    }
+    if numbers.size > first_chips { <li>"+{numbers.size - first_chips}"</li> }
+  </ul>
 }

@@ -78,7 +78,7 @@ view NumberPicker(label: Str, name: HtmlName, numbers: List<Number>, initial: Nu
   live matches =
     numbers.filter(number => text_search.contains("{number.full_name()} {number.phone}", @typed))
 
-  <div>
+  <div class="picker">
     <label for="pick-{name}">{label}</label>
     <combobox.SearchableSelect
       id="pick-{name}"

@@ -71,11 +71,19 @@ fn rows_needed(parents: [Size?]) -> List<Int> {
 }
 
 // The SVG path of a link's line, which runs in the link's direction.
-pub fn Layout.path(self, link: Link) -> Text {
+pub fn Layout.path(self, link: Link, links: [Link]) -> Text {
   (some(from), some(to)) = (@spots.get(link.from), @spots.get(link.to)) else return ""
 
-  // Two numbers can have three links, so each has a lane of its own.
-  lane = if link.kind is :rings { 0 } else if (from.x, from.y) < (to.x, to.y) { -10 } else { 10 }
+  // Two numbers can have up to three links, which then each need a lane of their own.
+  is_alone = links.count(other => other.joins(link.from, link.to)) == 1
+  lane = if is_alone or link.kind is :rings {
+    0
+  } else if (from.x, from.y) < (to.x, to.y) {
+    -10
+  } else {
+    10
+  }
+
   (y1, y2) = (from.y + box_height / 2 + lane, to.y + box_height / 2 + lane)
   if from.x == to.x {
     (x, bend) = (from.x + box_width, from.x + box_width + loop_width)

@@ -12,9 +12,14 @@ test "a number is one column past the one that it branches from, and level with 
   expect (layout.width, layout.height) == (768, 204)
 
   // A line starts at the number that forwards, and loops round if both are in one column.
-  expect layout.path(forward(0, 1)) == "M192 92 C232 92 232 58 272 58"
-  expect layout.path(forward(2, 0)) == "M272 180 C232 180 232 112 192 112"
-  expect layout.path(forward(3, 4)) == "M720 24 C768 24 768 92 720 92"
+  expect layout.path(forward(0, 1), links) == "M192 102 C232 102 232 68 272 68"
+  expect layout.path(forward(2, 0), links) == "M272 170 C232 170 232 102 192 102"
+  expect layout.path(forward(3, 4), links) == "M720 34 C768 34 768 102 720 102"
+
+  // Forwarding in both directions takes two lanes.
+  both_ways = links[..] + [forward(1, 0)]
+  expect layout.path(forward(0, 1), both_ways) == "M192 92 C232 92 232 58 272 58"
+  expect layout.path(forward(1, 0), both_ways) == "M272 78 C232 78 232 112 192 112"
 }
 
 test "no two boxes overlap, and all are on the map" (choices: List<u8>) {

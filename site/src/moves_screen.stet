@@ -60,7 +60,7 @@ view BookingCard(booking: Booking, is_due: Bool, on.record: List<Batch>) {
       <h3><a href="/businesses/{booking.business_id}">{booking.business}</a></h3>
       if is_due and booking.batches.size > 1 {
         <button
-          class="small ghost"
+          class="small"
           aria-label="Record all for {booking.business}"
           on.click={on.record(booking.batches)}
         >

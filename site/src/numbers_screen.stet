@@ -1,5 +1,6 @@
 // All of a business's numbers, in a table.
 import fields
+import locale
 import time { Date }
 import extra/data_table { DataTable }
 import ../../share/phones
@@ -63,6 +64,7 @@ view NumbersScreen(id: Text) at "/businesses/{id}/numbers" in BusinessLayout {
     view cell(row, field) {
       match field {
         "digits" => <a href="/businesses/{id}/batches/{row.number.phone}">{row.digits}</a>
+        "day" => if row.day is some(day) { "{locale.date(day)}" }
         "status" => <StandingBadge standing={standing_of(row.number)}/>
         "actions" => if @business.is_mine and not row.number.timing.has_moved() {
           <NumberMenu number={row.number}/>

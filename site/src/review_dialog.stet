@@ -89,13 +89,14 @@ const usual_reasons: List<Text> = [
 view ReasonField() {
   var reason = ""
 
-  <div>
+  <div class="picker">
     <label for="reason">"Reason, which the customer will see"</label>
     <combobox.Combobox
       id="reason"
       name="reason"
       text={@reason}
       options={usual_reasons.filter(usual => text_search.contains(usual, @reason))}
+      placeholder="Type one, or press ↓ for the usual ones"
       no_options=""
       on.input={@reason = value}
       on.pick={@reason = value}

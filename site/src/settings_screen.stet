@@ -23,7 +23,7 @@ view SettingsScreen() at "/settings" in Shell {
       toasts.show("The time zone has been saved.", kind: :success)
     }
   >
-    <div>
+    <div class="picker">
       <label for="zone">"Time zone"</label>
       <combobox.SearchableSelect
         id="zone"
