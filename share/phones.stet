@@ -54,6 +54,10 @@ pub fn show(phone: Phone) -> Text {
   shown
 }
 
+pub fn with_label(phone: Phone, label: Str) -> Text {
+  if label.is_blank() { show(phone) } else { "{label} {show(phone)}" }
+}
+
 table country_code_size(first_two_digits: Int) -> Int {
   10..=19 or 70..=79                    => 1
   20 or 27 or 30..=34 or 36 or 39..=41  => 2

@@ -119,6 +119,16 @@ fieldset[name=code] { display: contents }
 .booking ul { flex: 4 1 22rem; min-width: 0; margin: 0 }
 .booking small { white-space: normal; font-variant-numeric: tabular-nums }
 
+/* The history */
+.history { padding: 0; list-style: none }
+.history li { display: flex; gap: .75rem; align-items: start; margin: 0; padding-block: .6rem; border-bottom: 1px solid var(--border) }
+.history li > span { display: grid; flex: none; place-items: center; width: 1.75rem; height: 1.75rem; border-radius: 50%; background: var(--soft, var(--muted)); color: var(--mark, var(--muted-foreground)) }
+.history li > div { flex: 1; min-width: 0; padding-top: .2rem; overflow-wrap: anywhere }
+.history :is(q, details, time) { color: var(--muted-foreground) }
+.history :is(details, summary) { margin: 0; padding: 0; border: 0; font-weight: normal }
+.history summary { width: fit-content }
+.history time { padding-top: .25rem; font-size: .9em; white-space: nowrap }
+
 /* A dialog may be drawn in a table's cell, whose styles it would inherit. */
 .form-dialog { width: 34rem; white-space: normal; text-align: start; color: var(--foreground); font-size: var(--font-size); font-weight: normal }
 .form-dialog > h2 { margin-bottom: 1rem; overflow-wrap: anywhere }

@@ -3,10 +3,11 @@
 import calls
 import server/backend { Staff, User }
 import server/private_rows { Private, Reader }
+import server/store
 import ../share/phones { Phone }
 import ./plan { Plan }
 import ./roles { Role }
-import ./state { Business, State }
+import ./state { Business, Event, State }
 
 // Someone who may look at one business. Only this module can make one.
 pub check Viewer { reader: Reader, pub readonly is_customer: Bool }
@@ -70,8 +71,24 @@ pub fn Viewer.business(self, db: State) -> Business {
 
 pub fn Viewer.plan(self, db: State) -> Plan { @business(db).plan }
 
-pub fn Viewer.save(self, edit db: State, plan: Plan) {
+pub fn Viewer.put_plan(self, edit db: State, plan: Plan) {
   db.businesses.put(@business_id(), Private(@business_id(), Business { ..@business(db), plan }))
+}
+
+// Returns a page of the history, newest first, with each event's serial number.
+pub fn Viewer.events(self, db: State, cursor: Str) -> store.Page<(Int, Event)> {
+  newest_first = db.history.all().under(@business_id()).reversed()
+  newest_first.page(
+    cursor,
+    50,
+    ((_, serial), stored) => stored.read(@reader).map(event => (serial, copy event)),
+  )
+}
+
+// Each business counts its own events, since a shared count would show how busy the others are.
+pub fn Viewer.add_event(self, edit db: State, event: Event) {
+  latest = db.history.all().under(@business_id()).reversed().limit(1).keys().first()?.1 else 0
+  db.history.insert((@business_id(), latest + 1), Private(@business_id(), event))
 }
 
 pub fn check_may_set_up(user: User) {

@@ -4,6 +4,7 @@ import time { Date }
 import server/backend { Tx, User }
 import ../share/switchover { Outline }
 import ./access
+import ./changes
 import ./showing
 import ./state { State }
 
@@ -17,11 +18,11 @@ export mutation pick(
   customer = access.customer(db, user)
   plan = customer.plan(db)
   chosen = showing.unchanged_batches(plan, seen)
-  customer.save(edit db, plan.with_date(chosen, day, db.today(tx.now)))
+  changes.save(edit db, edit tx, customer, plan.with_date(chosen, day, db.today(tx.now)))
 }
 
-export mutation cancel(user: User, edit db: State, seen: Seen<List<Outline>>) {
+export mutation cancel(user: User, edit db: State, edit tx: Tx, seen: Seen<List<Outline>>) {
   customer = access.customer(db, user)
   plan = customer.plan(db)
-  customer.save(edit db, plan.without_date(showing.unchanged_batches(plan, seen)))
+  changes.save(edit db, edit tx, customer, plan.without_date(showing.unchanged_batches(plan, seen)))
 }

@@ -5,6 +5,7 @@ import server/backend { Now, Tx, User }
 import ../share/links { Link }
 import ../share/switchover { Number }
 import ./access
+import ./changes
 import ./plan { Plan }
 import ./showing
 import ./state { State }
@@ -29,12 +30,12 @@ export mutation add(user: User, edit db: State, edit tx: Tx, link: Link, agreed:
     effect_of(link, before, after),
     "Your dates have just changed, so the link wasn't added. Try again.",
   )
-  customer.save(edit db, after)
+  changes.save(edit db, edit tx, customer, after)
 }
 
-export mutation remove(user: User, edit db: State, link: Link) {
+export mutation remove(user: User, edit db: State, edit tx: Tx, link: Link) {
   customer = access.customer(db, user)
-  customer.save(edit db, customer.plan(db).without_link(link))
+  changes.save(edit db, edit tx, customer, customer.plan(db).without_link(link))
 }
 
 fn effect_of(link: Link, before: Plan, after: Plan) -> Effect {

@@ -6,6 +6,7 @@ import ../share/numbers { Label, Paperwork }
 import ../share/phones { Phone }
 import ../share/switchover { Number }
 import ./access
+import ./changes
 import ./showing
 import ./state { State }
 
@@ -19,23 +20,34 @@ export mutation add(
 ) -> Int {
   customer = access.customer(db, user)
   entries = number_list.parse(list)
-  customer.save(edit db, customer.plan(db).with_numbers(entries, paperwork, tx.now))
+  changes.save(
+    edit db,
+    edit tx,
+    customer,
+    customer.plan(db).with_numbers(entries, paperwork, tx.now),
+  )
   entries.size
 }
 
-export mutation rename(user: User, edit db: State, phone: Phone, change: Edit<Label>) -> Label {
+export mutation rename(
+  user: User,
+  edit db: State,
+  edit tx: Tx,
+  phone: Phone,
+  change: Edit<Label>,
+) -> Label {
   customer = access.customer(db, user)
   plan = customer.plan(db)
   label = change.over(plan.line(phone).label)
-  customer.save(edit db, plan.with_label(phone, label))
+  changes.save(edit db, edit tx, customer, plan.with_label(phone, label))
   label
 }
 
-export mutation remove(user: User, edit db: State, seen: Seen<Number>) {
+export mutation remove(user: User, edit db: State, edit tx: Tx, seen: Seen<Number>) {
   customer = access.customer(db, user)
   plan = customer.plan(db)
   seen.check_unchanged(showing.number(plan, seen.value.phone))
-  customer.save(edit db, plan.without_number(seen.value.phone))
+  changes.save(edit db, edit tx, customer, plan.without_number(seen.value.phone))
 }
 
 // Sends these numbers for review again. What was rejected may be resent as it is, as when the
@@ -57,5 +69,5 @@ export mutation resend(
     line.paperwork != paperwork or line.review is :rejected(_)
   })
 
-  customer.save(edit db, plan.with_paperwork(changed, paperwork, tx.now))
+  changes.save(edit db, edit tx, customer, plan.with_paperwork(changed, paperwork, tx.now))
 }

@@ -4,6 +4,7 @@ import time { Date }
 import server/backend { Staff, Tx }
 import ../share/switchover { Batch, Outline }
 import ./access
+import ./changes
 import ./showing
 import ./state { Business, State }
 
@@ -41,5 +42,5 @@ export mutation record(
   coordinator = access.coordinator(staff, business_id)
   plan = coordinator.plan(db)
   chosen = showing.unchanged_batches(plan, seen)
-  coordinator.save(edit db, plan.with_move(chosen, day, db.today(tx.now)))
+  changes.save(edit db, edit tx, coordinator, plan.with_move(chosen, day, db.today(tx.now)))
 }

@@ -1,10 +1,11 @@
 // Coordinators accept and reject paperwork.
 import calls { Seen }
-import server/backend { Staff }
+import server/backend { Staff, Tx }
 import ../share/numbers { Note, Reason, Review }
 import ../share/phones { Phone }
 import ../share/switchover { Number }
 import ./access
+import ./changes
 import ./showing
 import ./state { State }
 
@@ -54,15 +55,27 @@ export query rivals(staff: Staff, db: State, business_id: Text) -> List<Rival> {
   found
 }
 
-export mutation accept(staff: Staff, edit db: State, seen: Seen<List<Submission>>, note: Note) {
-  decide(edit db, staff, seen, :accepted(note))
+export mutation accept(
+  staff: Staff,
+  edit db: State,
+  edit tx: Tx,
+  seen: Seen<List<Submission>>,
+  note: Note,
+) {
+  decide(edit db, edit tx, staff, seen, :accepted(note))
 }
 
-export mutation reject(staff: Staff, edit db: State, seen: Seen<List<Submission>>, reason: Reason) {
-  decide(edit db, staff, seen, :rejected(reason))
+export mutation reject(
+  staff: Staff,
+  edit db: State,
+  edit tx: Tx,
+  seen: Seen<List<Submission>>,
+  reason: Reason,
+) {
+  decide(edit db, edit tx, staff, seen, :rejected(reason))
 }
 
-fn decide(edit db: State, staff: Staff, seen: Seen<List<Submission>>, review: Review) {
+fn decide(edit db: State, edit tx: Tx, staff: Staff, seen: Seen<List<Submission>>, review: Review) {
   var by_business = Map<Text, List<Number>>()
   for submission in seen.value {
     by_business.get_or_insert(submission.business_id, []).push(submission.number)
@@ -72,6 +85,6 @@ fn decide(edit db: State, staff: Staff, seen: Seen<List<Submission>>, review: Re
     coordinator = access.coordinator(staff, business_id)
     plan = coordinator.plan(db)
     chosen = showing.unchanged_numbers(plan, Seen.of(shown))
-    coordinator.save(edit db, plan.with_review(chosen, review))
+    changes.save(edit db, edit tx, coordinator, plan.with_review(chosen, review))
   }
 }

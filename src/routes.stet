@@ -6,6 +6,7 @@ import ./account_mail
 import ./businesses
 import ./calendar
 import ./dates
+import ./history
 import ./linking
 import ./listing
 import ./moves
@@ -27,6 +28,7 @@ pub fn add(edit router: backend.Router) {
   businesses.add_routes(edit router)
   calendar.add_routes(edit router)
   dates.add_routes(edit router)
+  history.add_routes(edit router)
   linking.add_routes(edit router)
   listing.add_routes(edit router)
   moves.add_routes(edit router)

@@ -1,11 +1,13 @@
-// What the server saves, and the rules that it follows. Rows are held in memory, and each change is
-// synced to a log on disk before the reply is sent.
+// What the server saves, and the rules that it follows. Each change is synced to disk before the
+// reply is sent.
 import time { Date }
 import tzdata
 import server/members
 import server/private_rows { Private }
 import server/saved_state
 import server/store
+import ../share/deeds { Deed }
+import ../share/phones { Phone }
 import ./plan { Plan }
 import ./plan_rules
 import ./roles { Role }
@@ -38,12 +40,16 @@ pub BusinessIndexes is store.Indexes<Text, Private<Business>> {
   }
 }
 
+pub data Event { at: Moment, user_id: Text, deed: Deed, phones: List<Phone> }
+
 // A business's id is its customer's user id, which is also the owner of its private rows.
 pub type State {
   // By user id. Show these to others, and not email addresses.
   pub names: store.Table<Text, UserName> = store.Table(),
   pub businesses: store.Table<Text, Private<Business>, store.InMemory, BusinessIndexes> =
     store.Table(),
+  // By business and serial number.
+  pub history: store.Table<(Text, Int), Private<Event>> = store.Table(),
   pub time_zone: Text = "UTC",  // The provider's, which says what day it is.
 }
 
@@ -73,7 +79,7 @@ pub State is saved_state.Stored {
   // This runs after every change, whichever mutation, job or sign-up made it. If a rule is broken,
   // nothing is saved.
   fn rules(before: State, after: State, edit tx: saved_state.Tx) {
-    State { names, businesses, time_zone } = after
+    State { names, businesses, history, time_zone } = after
 
     only_own_name = names.all_changes(before.names, (member_id, _, _) => member_id == tx.user_id)
     tx.guard_rule(
@@ -86,6 +92,11 @@ pub State is saved_state.Stored {
     })
 
     tx.guard_rule("a business is set up by its customer, and stays theirs", stays_with_its_customer)
+
+    tx.guard_rule(
+      "the history is never rewritten",
+      history.all_old_rows(before.history, _ => false),
+    )
 
     may_set_zone = tx.role >= Role.admin.rank() or time_zone == before.time_zone
     tx.guard_rule("only an admin sets the time zone", may_set_zone)

@@ -8,6 +8,7 @@ import ./plan { Line, accepted, forward, line_in, march, papers, plan_of }
 fn is_allowed(user_id: Str, make_edit: fn(edit State)) -> Bool {
   var before = State {}
   before.businesses.insert("ann", business_of("ann"))
+  before.history.insert(("ann", 1), event(:listed))
   role = if user_id == "cora" { Role.coordinator } else { Role.customer }
   var after = copy before, tx = saved_state.fake_tx(user_id, Moment.epoch(), role.rank())
   make_edit(edit after)
@@ -16,6 +17,17 @@ fn is_allowed(user_id: Str, make_edit: fn(edit State)) -> Bool {
 }
 
 fn business_of(owner: Str) -> Private<Business> { Private(owner, Business { name: "Dental" }) }
+
+fn event(deed: Deed) -> Private<Event> {
+  Private("ann", Event { at: Moment.epoch(), user_id: "ann", deed, phones: [] })
+}
+
+test "the history is never rewritten" {
+  user_id = each("ann", "cora")
+  expect is_allowed(user_id, current => current.history.put(("ann", 2), event(:removed)))
+  expect not is_allowed(user_id, current => current.history.put(("ann", 1), event(:removed)))
+  expect not is_allowed(user_id, current => current.history.remove(("ann", 1)))
+}
 
 test "only staff can set someone else's name" {
   expect is_allowed(each("ann", "cora"), current => current.names.put("ann", "Ann"))

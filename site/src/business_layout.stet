@@ -48,4 +48,7 @@ pub view BusinessLinks(id: Str) {
   <NavLink href="/businesses/{id}/numbers" is_current={@section == "numbers"}>
     <Icon name={icons.phone}/>"Numbers"
   </NavLink>
+  <NavLink href="/businesses/{id}/history" is_current={@section == "history"}>
+    <Icon name={icons.history}/>"History"
+  </NavLink>
 }

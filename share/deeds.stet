@@ -1,0 +1,17 @@
+// What can happen to a number, as a business's history tells it.
+import time { Date }
+import ./links { LinkKind }
+import ./numbers { Note, Reason }
+
+// A link's event has its two numbers in order. A cancellation has a note if a coordinator gave one.
+pub type Deed =
+  | listed
+  | removed
+  | linked(LinkKind)
+  | unlinked(LinkKind)
+  | resent
+  | accepted(Note)
+  | rejected(Reason)
+  | scheduled(Date)
+  | canceled(day: Date, note: Note)
+  | moved(Date)

@@ -1,0 +1,60 @@
+import calls { Seen }
+import test_tabs { css }
+import server/scenarios
+import ./helpers { accept, coordinator, customer, record_move, reject }
+import ./linking
+import ./listing
+import ./main { play }
+import ./plan { forward, papers }
+
+with scenarios
+
+test "the history tells who did what, including the date that a link canceled" with test_tabs {
+  play(() => {
+    (ann, cora) =
+      (customer("ann", "Harbor Dental", ["Main", "Fax", "Desk", "Lift"]), coordinator("cora"))
+    accept(cora, ann, [0])
+    ann.schedule(0, 5)
+    ann.link(1, 0)
+    reject(cora, ann, [1], "Wrong name")
+    ann.client.send(Server.listing.resend(Seen.of([ann.number(1)]), papers))
+    ann.client.send(Server.listing.remove(Seen.of(ann.number(1))))
+    ann.schedule(0, 1)
+    record_move(cora, ann, 0, 1)
+
+    tab = ann.open("/history")
+    (main, fax) = ("Main (415) 555-0100", "(415) 555-0101")
+    expect tab.texts(css(".history p")).reversed() == [
+      "ann listed 4 numbers",
+      "cora accepted the paperwork for {main}",
+      "ann scheduled {main} for Fri, Mar 5, 2027",
+      "ann noted that {fax} forwards to {main}",
+      "ann canceled the move of {main} on Fri, Mar 5, 2027",
+      "cora rejected the paperwork for {fax}",
+      "ann resent the paperwork for {fax}",
+      "ann removed the note that {fax} forwards to {main}",
+      "ann removed {fax}",
+      "ann scheduled {main} for Mon, Mar 1, 2027",
+      "cora recorded that {main} moved on Mon, Mar 1, 2027",
+    ]
+    expect tab.texts(css(".history q")) == ["Wrong name"]
+  })
+}
+
+test "the older entries start where the newer ones end" with test_tabs {
+  play(() => {
+    ann = customer("ann", "Harbor Dental")
+    tab = ann.open("/history")
+    expect tab.is_visible("Nothing has happened yet.")
+    _ = ann.client.send(Server.listing.add("415 555 0100\n415 555 0101", papers))
+    for _ in 0..25 {
+      ann.link(0, 1)
+      ann.client.send(Server.linking.remove(forward(0, 1)))
+    }
+
+    tab.reload()
+    expect tab.count(css(".history p")) == 50
+    tab.click("Older")
+    expect tab.texts(css(".history p")) == ["ann listed (415) 555-0100 and (415) 555-0101"]
+  })
+}
