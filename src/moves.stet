@@ -2,6 +2,7 @@
 import calls { Seen }
 import time { Date }
 import server/backend { Staff, Tx }
+import ../share/numbers { Reason }
 import ../share/switchover { Batch, Outline }
 import ./access
 import ./changes
@@ -43,4 +44,20 @@ export mutation record(
   plan = coordinator.plan(db)
   chosen = showing.unchanged_batches(plan, seen)
   changes.save(edit db, edit tx, coordinator, plan.with_move(chosen, day, db.today(tx.now)))
+}
+
+// For when the move can't happen on its day. The batch stays ready, for its customer to pick
+// another.
+export mutation call_off(
+  staff: Staff,
+  edit db: State,
+  edit tx: Tx,
+  business_id: Text,
+  seen: Seen<List<Outline>>,
+  reason: Reason,
+) {
+  coordinator = access.coordinator(staff, business_id)
+  plan = coordinator.plan(db)
+  chosen = showing.unchanged_batches(plan, seen)
+  changes.save(edit db, edit tx, coordinator, plan.without_date(chosen), note: reason)
 }

@@ -49,8 +49,7 @@ test "the agenda has each day's batches in order, and offers only those that are
     expect office.is_visible("4 numbers are due, and 1 more to come.")
     expect office.texts(css("section h2"))
       == ["Mon, Mar 1, 2027 Overdue", "Tue, Mar 2, 2027 Today", "Tue, Mar 9, 2027 in 7 days"]
-    expect office.texts(css(".booking li div > :first-child"))
-      == ["Shop", "Main + 1 more", "Alarm", "Fax"]
+    expect office.texts(css(".booking li a")) == ["Shop", "Main + 1 more", "Alarm", "Fax"]
     expect office.is_visible("(415) 555-0100 · (415) 555-0101")
     expect not office.is_visible("Record move for Fax")
 
@@ -80,5 +79,25 @@ test "a coordinator records a move from the customer's own screen" with test_tab
     office.click("Record the move")
     office.click("Moves")
     expect office.screen().contains("Nothing is scheduled.")
+  })
+}
+
+test "a coordinator calls off a move, and the customer sees why and can pick again" with test_tabs {
+  play(() => {
+    (ann, cora) = (customer("ann", "Harbor Dental", ["Main"]), coordinator("cora"))
+    accept(cora, ann, [0])
+    ann.schedule(0, 5)
+    expect ann.client.send(Server.moves.call_off(ann.id, ann.outline(0), "No")) fails e
+      and e.kind is :forbidden
+    office = cora.open_tab("/moves")
+    office.click("Call off Main")
+    office.type("Reason, which the customer will see", "Bayline is closed that day")
+    office.click("Call off the move")
+
+    tab = ann.open()
+    expect tab.is_visible("The move on Mar 5 was canceled")
+      and tab.is_visible("Pick a date for Main")
+    tab.click("History")
+    expect tab.texts(css(".history q")) == ["Bayline is closed that day"]
   })
 }

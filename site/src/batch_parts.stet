@@ -4,6 +4,7 @@ import locale
 import time { Date }
 import ../../share/switchover { Batch, Number }
 import ./forms { Form }
+import ./move_dialog { MoveButtons }
 import ./parts { NumberName, day_words, standing_of }
 
 pub table Stage | words: Str         | tone: Literal | when_empty: Str {
@@ -86,14 +87,8 @@ pub view BatchDate(batch: Batch, is_mine: Bool, today: Date, on.open: Form) {
         {words}
       </button>
     }
-    if not is_mine and batch.timing is :scheduled(day) and day <= today {
-      <button
-        class="small primary"
-        aria-label="Record move for {batch.name()}"
-        on.click={on.open(:move(batch))}
-      >
-        "Record move"
-      </button>
+    if not is_mine and batch.timing is :scheduled(day) {
+      <MoveButtons batch={batch} is_due={day <= today} on.report={on.open(:report(value, batch))}/>
     }
   </div>
 }

@@ -4,7 +4,7 @@ import time { Date }
 import ../../share/switchover { Batch, Number, Switchover }
 import ./date_dialog { DateDialog }
 import ./link_dialog { LinkDialog }
-import ./move_dialog { MoveDialog }
+import ./move_dialog { Outcome, Report, ReportDialog }
 import ./number_forms { PaperworkDialog }
 import ./review_dialog { Decision, ReviewDialog }
 
@@ -12,19 +12,14 @@ pub type Form =
   | link(from: Number?)
   | paperwork(Number)
   | date(List<Batch>)
-  | move(Batch)
+  | report(Outcome, Batch)
   | review(Decision)
 
 pub view OpenForm(edit opened: Form?, business: Switchover, today: Date) {
   match @opened {
     none => {}
     some(:date(batches)) => <DateDialog batches={batches} today={today} on.close={@opened = none}/>
-    some(:move(batch)) => <MoveDialog
-      business_id={business.id}
-      batches={[batch]}
-      today={today}
-      on.close={@opened = none}
-    />
+    some(:report(outcome, batch)) => <ReportDialog report={Report { outcome, business_id: business.id, batches: [batch] }} today={today} on.close={@opened = none}/>
     some(:review(decision)) => <ReviewDialog decision={decision} on.close={@opened = none}/>
     some(:link(from)) => <LinkDialog
       numbers={business.numbers()}

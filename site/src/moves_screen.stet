@@ -5,14 +5,14 @@ import ../../src/calendar
 import ../../src/moves { Booking }
 import ./batch_parts { DueDate }
 import ./layout { Shell }
-import ./move_dialog { MoveDialog }
+import ./move_dialog { MoveButtons, Outcome, Report, ReportDialog }
 
 view MovesScreen() at "/moves" in Shell {
   live agenda = await Server.moves.agenda()
   live today = await Server.calendar.today()
   live days = Set.of(@agenda.map(booking => booking.day))
   live due = count_numbers(@agenda.filter(booking => booking.day <= @today))
-  var recording: Booking? = none
+  var report: Report? = none
 
   <title>"Moves"</title>
   <header>
@@ -35,18 +35,13 @@ view MovesScreen() at "/moves" in Shell {
         <BookingCard
           booking={booking}
           is_due={day <= @today}
-          on.record={@recording = Booking { ..booking, batches: value }}
+          on.report={@report = value}
         />
       }
     </section>
   }
-  if @recording is some(booking) {
-    <MoveDialog
-      business_id={booking.business_id}
-      batches={booking.batches}
-      today={@today}
-      on.close={@recording = none}
-    />
+  if @report is some(report) {
+    <ReportDialog report={report} today={@today} on.close={@report = none}/>
   }
 }
 
@@ -54,7 +49,11 @@ fn count_numbers(bookings: [Booking]) -> Int {
   bookings.sum(booking => booking.batches.sum(batch => batch.numbers.size))
 }
 
-view BookingCard(booking: Booking, is_due: Bool, on.record: List<Batch>) {
+view BookingCard(booking: Booking, is_due: Bool, on.report: Report) {
+  fn report(outcome: Outcome, batches: List<Batch>) {
+    on.report(Report { outcome, business_id: booking.business_id, batches })
+  }
+
   <article class="card booking">
     <header>
       <h3><a href="/businesses/{booking.business_id}">{booking.business}</a></h3>
@@ -62,7 +61,7 @@ view BookingCard(booking: Booking, is_due: Bool, on.record: List<Batch>) {
         <button
           class="small"
           aria-label="Record all for {booking.business}"
-          on.click={on.record(booking.batches)}
+          on.click={report(:moved, booking.batches)}
         >
           "Record all"
         </button>
@@ -77,15 +76,7 @@ view BookingCard(booking: Booking, is_due: Bool, on.record: List<Batch>) {
             </a>
             <small>{batch.numbers.map(number => phones.show(number.phone)).join(" · ")}</small>
           </div>
-          if is_due {
-            <button
-              class="small primary"
-              aria-label="Record move for {batch.name()}"
-              on.click={on.record([batch])}
-            >
-              "Record move"
-            </button>
-          }
+          <MoveButtons batch={batch} is_due={is_due} on.report={report(value, [batch])}/>
         </li>
       }
     </ul>
