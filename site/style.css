@@ -38,6 +38,8 @@ fieldset[name=code] { display: contents }
 .two-lines { display: grid; padding-block: .25rem; line-height: 1.35 }
 .two-lines small:not(.danger) { color: var(--muted-foreground) }
 .actions { --gap: .25rem; flex-wrap: nowrap }
+.moved-share { display: inline-flex; gap: .75rem; align-items: center }
+.moved-share progress { width: 6rem }
 .rivals { display: block; max-height: 9rem; overflow: auto; list-style: none }
 .facts { display: flex; flex-wrap: wrap; gap: .5rem 1.75rem; margin: 0; padding: .75rem 1rem; border-radius: var(--radius); background: var(--muted) }
 .facts dt { color: var(--muted-foreground); font-size: .85em; font-weight: normal }

@@ -59,6 +59,7 @@ fn set_up_users(name: Str) -> Customer {
       "/_calls/people/*",
       "/_calls/reviews/*",
       "/_calls/moves/*",
+      "/_calls/customers/*",
       "/_calls/calendar/* except /_calls/calendar/today",
     ],
     refused: [

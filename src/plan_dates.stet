@@ -67,6 +67,12 @@ pub fn Plan.with_move(self, chosen: [Phone], day: Date, today: Date) -> Plan {
   Plan { lines: retimed(@lines, affected, :moved(day)), links: @links }
 }
 
+// The earliest date of a batch that hasn't moved yet.
+pub fn Plan.next_move(self) -> Date? {
+  scheduled = @lines.values().filter(line => line.timing is :scheduled(_))
+  scheduled.filter_map(line => line.timing.day()).min()
+}
+
 fn check_due(line: Line, day: Date, today: Date) {
   :scheduled(planned) = line.timing else fail calls.invalid("That batch has no date.")
   if today < planned {

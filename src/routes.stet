@@ -5,6 +5,7 @@ import ./account
 import ./account_mail
 import ./businesses
 import ./calendar
+import ./customers
 import ./dates
 import ./history
 import ./linking
@@ -27,6 +28,7 @@ pub fn add(edit router: backend.Router) {
   account.add_routes(edit router)
   businesses.add_routes(edit router)
   calendar.add_routes(edit router)
+  customers.add_routes(edit router)
   dates.add_routes(edit router)
   history.add_routes(edit router)
   linking.add_routes(edit router)

@@ -31,12 +31,11 @@ pub data BusinessIndexes {
 
 pub BusinessIndexes is store.Indexes<Text, Private<Business>> {
   fn add_keys(edit self, _id: Text, stored: Private<Business>) {
-    lines = stored.read_for_index(@phone).plan.lines
-    for phone, _ in lines { @phone.add(phone) }
-    unreviewed = lines.values().filter(line => line.review is :waiting)
+    saved = stored.read_for_index(@phone).plan
+    for phone, _ in saved.lines { @phone.add(phone) }
+    unreviewed = saved.lines.values().filter(line => line.review is :waiting)
     if unreviewed.map(line => line.sent_at).min() is some(oldest) { @waiting.add(oldest) }
-    scheduled = lines.values().filter(line => line.timing is :scheduled(_))
-    if scheduled.filter_map(line => line.timing.day()).min() is some(day) { @next_move.add(day) }
+    if saved.next_move() is some(day) { @next_move.add(day) }
   }
 }
 

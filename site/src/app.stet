@@ -5,6 +5,7 @@ import ./layout { Layout }
 import ./account_screen
 import ./batch_screen
 import ./batches_screen
+import ./customers_screen
 import ./history_screen
 import ./home_screen
 import ./moves_screen

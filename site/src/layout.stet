@@ -41,7 +41,7 @@ pub view Shell(children: view()) in Layout {
       <Brand/>
       <nav aria-label="Main">
         if @me.has_business { <BusinessLinks id={@me.id}/> }
-        if @me.is_staff { <StaffLinks/> }
+        if @me.is_staff { <StaffLinks own_id={@me.id}/> }
       </nav>
       <AccountMenu me={@me}/>
     </header>
@@ -53,14 +53,18 @@ pub view Brand() {
   <a class="brand" href="/"><Icon name={icons.phone_forwarded}/>"Switchover"</a>
 }
 
-view StaffLinks() {
+view StaffLinks(own_id: Str) {
   live section = router.segments().first() else ""
+  live is_at_a_customer = @section == "businesses" and router.segments().get(1) != own_id
 
   <NavLink href="/paperwork" is_current={@section == "paperwork"}>
     <Icon name={icons.file_check}/>"Paperwork"
   </NavLink>
   <NavLink href="/moves" is_current={@section == "moves"}>
     <Icon name={icons.calendar_check}/>"Moves"
+  </NavLink>
+  <NavLink href="/customers" is_current={@section == "customers" or @is_at_a_customer}>
+    <Icon name={icons.building}/>"Customers"
   </NavLink>
   <NavLink href="/people" is_current={@section == "people"}>
     <Icon name={icons.users}/>"People"
