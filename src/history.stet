@@ -1,7 +1,6 @@
 // Who did what to a business's numbers, and when.
 import server/backend { User }
 import ../share/deeds { Deed }
-import ../share/phones
 import ./access
 import ./account
 import ./state { State }
@@ -22,9 +21,7 @@ export query list(user: User, db: State, business_id: Text, before: Text?) -> Hi
     at: event.at,
     who: account.name_of(db, event.user_id),
     deed: event.deed,
-    numbers: event.phones.map(
-      phone => phones.with_label(phone, plan.lines.get(phone)?.label else "")
-    ),
+    numbers: event.phones.map(phone => plan.full_name(phone)),
   })
 
   HistoryPage { entries, next: page.next }

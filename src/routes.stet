@@ -11,6 +11,7 @@ import ./history
 import ./linking
 import ./listing
 import ./moves
+import ./notices
 import ./people
 import ./reset
 import ./reviews
@@ -40,6 +41,7 @@ pub fn add(edit router: backend.Router) {
   backend.add_sign_out(edit router, database)
   router.background(() => account_mail.send_codes(database))
   router.background(() => account_mail.send_links(database))
+  router.background(() => notices.send_queued())
 }
 
 // Says who sent each request.

@@ -1,0 +1,43 @@
+import server/scenarios { Checkpoint, checkpoint, last_as_reply, wait }
+import ./helpers { accept, coordinator, customer, record_move, reject }
+import ./main { play }
+
+// Returns each mail to Ann, without the link that ends it.
+fn mail_since(since: Checkpoint) -> List<Text> {
+  wait(1m)
+  since.outgoing_calls("MAIL ann@example.com").map(call => {
+    Text(last_as_reply([call]).body.replace("\r\n", "\n").cut_text("\n\nSee where").0)
+  })
+}
+
+test "a customer is mailed when a batch becomes ready, and not for each acceptance" with scenarios {
+  play(() => {
+    (ann, cora) = (customer("ann", "Harbor Dental", ["Main", "Fax"]), coordinator("cora"))
+    since = checkpoint()
+    ann.link(0, 1)
+    accept(cora, ann, [0])
+    expect mail_since(since).is_empty()
+    accept(cora, ann, [1])
+    ann.schedule(0, 1)
+    expect mail_since(since)
+      == ["You can now pick a date for Main (415) 555-0100, Fax (415) 555-0101."]
+  })
+}
+
+test "a customer is mailed about a rejection, the date that it cost, and a move" with scenarios {
+  play(() => {
+    (ann, cora) = (customer("ann", "Harbor Dental", ["Main", "Fax"]), coordinator("cora"))
+    accept(cora, ann, [0, 1])
+    ann.schedule(0, 5)
+    ann.schedule(1, 1)
+    wait(1m)
+    since = checkpoint()
+    reject(cora, ann, [0], "Wrong name")
+    wait(1m)
+    record_move(cora, ann, 1, 1)
+    expect mail_since(since) == [
+      "The paperwork for Main (415) 555-0100 was rejected: Wrong name\n\nThe move of Main (415) 555-0100 on 2027-03-05 is canceled.",
+      "Fax (415) 555-0101 moved on 2027-03-01.",
+    ]
+  })
+}
