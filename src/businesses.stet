@@ -1,5 +1,5 @@
-// Setting up a business, and looking at one.
-import calls
+// Setting up a business, renaming it, and looking at one.
+import calls { Edit }
 import server/backend { User }
 import server/private_rows { Private }
 import ../share/switchover { Switchover }
@@ -20,4 +20,11 @@ export mutation set_up(user: User, edit db: State, name: BusinessName) {
   access.check_may_set_up(user)
   if db.businesses.has(user.id) { fail calls.invalid("You've already set up your business.") }
   db.businesses.insert(user.id, Private(user.id, Business { name }))
+}
+
+export mutation rename(user: User, edit db: State, change: Edit<BusinessName>) -> BusinessName {
+  business = access.customer(db, user).business(db)
+  name = change.over(business.name)
+  db.businesses.put(user.id, Private(user.id, Business { ..business, name }))
+  name
 }

@@ -24,6 +24,16 @@ test "a new customer names their business, and a sign-out clears every tab" with
   })
 }
 
+test "a customer renames their business, and keeps its numbers" with test_tabs {
+  play(() => {
+    ann = customer("ann", "Harbor Dentl", ["Main"])
+    tab = ann.client.open_tab("/account")
+    tab.type("Business name", "Harbor Dental")
+    tab.click("Rename")
+    expect ann.switchover().name == "Harbor Dental" and ann.number(0).label == "Main"
+  })
+}
+
 test "a customer has one business, and a coordinator has none" {
   play(() => {
     ann = joined("ann")
