@@ -44,7 +44,9 @@ pub fn coordinator(staff: Staff, business_id: Str) -> Viewer {
   found
 }
 
-pub fn every_business(db: State, staff: Staff) -> List<Viewer> { as_coordinator(staff, db.businesses.all().keys()) }
+pub fn every_business(db: State, staff: Staff) -> List<Viewer> {
+  as_coordinator(staff, db.businesses.all().keys())
+}
 
 pub fn with_paperwork_waiting(db: State, staff: Staff) -> List<Viewer> {
   as_coordinator(staff, db.businesses.all_by(it => it.waiting).keys())

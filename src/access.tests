@@ -2,15 +2,22 @@ import calls { Edit, Seen }
 import server/access_test { Customer }
 import server/scenarios { TestClient, anonymous }
 import server/two_worlds
+import ../share/links { Link, LinkKind }
+import ../share/numbers { Timing }
+import ../share/switchover { Number, Outline }
 import ./account { joined, signed_in }
-import ./main { play }
-import ./people { invited }
-import ./plan { forward, papers, phone }
-import ./helpers
-import ./listing
-import ./dates
+import ./businesses
 import ./calendar
+import ./dates
+import ./helpers
+import ./history
 import ./linking
+import ./listing
+import ./main { play }
+import ./moves
+import ./people { invited }
+import ./plan { forward, march, papers, phone }
+import ./reviews { Submission }
 
 // This fails if a user can see or change what's another's, or use what's only for staff. It finds
 // each export by itself.
@@ -22,7 +29,7 @@ test "each route keeps users apart" with scenarios {
   ])
 }
 
-// The test above lets a `:shared` route send anything. This one plays a scene twice, changing only
+// The first test lets a `:shared` route send anything. This one plays a scene twice, changing only
 // a secret, and fails if any route then sends an outsider something different.
 test "only staff can tell what a member's email address is" with scenarios {
   set_time_limit(5m)
@@ -34,7 +41,59 @@ test "only staff can tell what a member's email address is" with scenarios {
       () => admin.post_call(Server.people.invite("Ann", "ann@example.com", :customer)),
       () => admin.post_call(Server.people.invite("Ann", "amy@example.com", :customer)),
     )
+    for outsider in [bo, anonymous()] { guess_at(outsider, "nobody") }
   })
+}
+
+// Mal lists the same numbers as Ann does, which is where a leak would be likeliest.
+test "a customer can't tell what another has listed, linked or scheduled" with scenarios {
+  set_time_limit(5m)
+  two_worlds.run(play, worlds => {
+    (admin, ann) = (signed_in("admin"), helpers.customer("ann", "Harbor Dental"))
+    mal = helpers.customer("mal", "Mal's Motors")
+    _ = worlds.secretly(owner: ann.client, outsiders: [mal.client, anonymous()], () => {
+      _ = ann.client.send(Server.listing.add("415 555 0100\n415 555 0101", papers))
+      ann.link(0, 1)
+      helpers.accept(admin, ann, [0, 1])
+      ann.client.post_call(Server.dates.pick(ann.outline(0), march(1)))
+    })
+
+    _ = mal.client.send(Server.listing.add("415 555 0100\n415 555 0101", papers))
+    for outsider in [mal.client, anonymous()] { guess_at(outsider, ann.id) }
+    _ = mal.client.send(Server.businesses.rename(Edit.of("Mal's Motors", "Harbor Dental")))
+    mal.client.send(Server.listing.resend(Seen.of([mal.number(0)]), papers))
+    mal.client.send(Server.listing.remove(Seen.of(mal.number(0))))
+  })
+}
+
+// Makes the calls whose arguments `two_worlds` can't make up, with good guesses at the secret.
+fn guess_at(outsider: TestClient, business_id: Text) {
+  timing = Timing.scheduled(march(1))
+  number = Number {
+    phone: phone(0),
+    label: "",
+    paperwork: papers,
+    sent_at: Moment.epoch(),
+    review: :accepted(""),
+    timing,
+  }
+
+  submissions = Seen.of(List.filled(1, Submission { business_id, number }))
+  batches = Seen.of(List.filled(1, Outline { phones: [phone(0), phone(1)], timing }))
+  _ = outsider.post_call(Server.businesses.get(business_id))
+  _ = outsider.post_call(Server.history.list(business_id, none))
+  _ = outsider.post_call(Server.reviews.accept(submissions, ""))
+  _ = outsider.post_call(Server.reviews.reject(submissions, "No"))
+  _ = outsider.post_call(Server.moves.record(business_id, batches, march(1)))
+  _ = outsider.post_call(Server.moves.call_off(business_id, batches, "No"))
+  _ = outsider.post_call(Server.dates.pick(batches, march(2)))
+  _ = outsider.post_call(Server.dates.cancel(batches))
+  _ = outsider.post_call(Server.linking.effect(forward(0, 1)))
+  _ = outsider.post_call(Server.linking.add(forward(0, 1), Seen.of(linking.Effect.harmless)))
+  _ = outsider.post_call(Server.linking.remove(forward(0, 1)))
+  _ = outsider.post_call(Server.listing.rename(phone(0), Edit.of("", "Main")))
+  _ = outsider.post_call(Server.listing.resend(Seen.of([copy number]), papers))
+  _ = outsider.post_call(Server.listing.remove(Seen.of(number)))
 }
 
 // List what a lower role may use after `except`, so that a route that's added later is refused too.
@@ -81,8 +140,14 @@ fn use_every_feature(user: helpers.Customer, admin: TestClient) {
   for n in 2..=5 { user.schedule(n, 1) }
   user.client.send(Server.dates.cancel(user.outline(2)))
   helpers.record_move(admin, user, 3, 1)
+  admin.send(Server.moves.call_off(user.id, user.outline(4), "Closed that day"))
   user.link(6, 7)
-  user.link(7, 6)
-  user.client.send(Server.linking.remove(forward(7, 6)))
+  for kind in LinkKind.all {
+    user.link(7, 6, kind)
+    user.client.send(Server.linking.remove(Link { ..forward(7, 6), kind }))
+  }
+
   admin.send(Server.calendar.set_time_zone("Europe/London"))
+  helpers.accept(admin, user, [6])
+  helpers.reject(admin, user, [7], "Wrong account")
 }
