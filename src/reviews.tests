@@ -55,6 +55,7 @@ test "a customer can't accept their own paperwork, even once they're made a coor
   play(() => {
     ann = customer("ann", "Harbor Dental", ["Main"])
     expect accept(ann.client, ann, [0]) fails e and e.kind is :forbidden
+    expect reject(ann.client, ann, [0], "No") fails e and e.kind is :forbidden
     signed_in("admin").send(Server.people.set_role(ann.id, :coordinator))
     expect accept(ann.client, ann, [0]) fails e and e.message.starts_with("Another coordinator")
     expect ann.client.send(Server.reviews.queue()).is_empty()
