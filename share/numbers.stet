@@ -1,15 +1,19 @@
 // What's known about one number. A form shows the message that follows each `where`.
 import time { Date }
+import unicode
 
 pub type Label = Text where it.char_count() <= 60, "Keep the name to 60 characters."
 
 pub type Detail = Text
-  where not it.is_blank() and it.char_count() <= 100, "Fill this in, with up to 100 characters."
+  where says_something(it) and it.char_count() <= 100, "Fill this in, with up to 100 characters."
 
 pub type Note = Text where it.char_count() <= 500, "Keep the note to 500 characters."
 
 pub type Reason = Text
-  where not it.is_blank() and it.char_count() <= 500, "Give a reason, in up to 500 characters."
+  where says_something(it) and it.char_count() <= 500, "Give a reason, in up to 500 characters."
+
+// `is_blank` would let through a space that isn't ASCII.
+fn says_something(text: Str) -> Bool { not unicode.trim(text).is_empty() }
 
 // What the current provider checks before it lets a number go.
 pub data Paperwork { provider: Detail, holder: Detail, account: Detail, note: Note = "" }

@@ -147,7 +147,8 @@ fn use_every_feature(user: helpers.Customer, admin: TestClient) {
     user.client.send(Server.linking.remove(Link { ..forward(7, 6), kind }))
   }
 
-  admin.send(Server.calendar.set_time_zone("Europe/London"))
+  zone = admin.send(Server.calendar.time_zones()).chosen
+  _ = admin.send(Server.calendar.set_time_zone(Edit.of(some(zone), "Europe/London")))
   helpers.accept(admin, user, [6])
   helpers.reject(admin, user, [7], "Wrong account")
 }

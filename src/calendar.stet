@@ -1,5 +1,5 @@
 // What day it is for the provider, which decides whether a date has passed or a move is due.
-import calls
+import calls { Edit }
 import time { Date }
 import tzdata
 import server/backend { Now, Staff, User }
@@ -16,11 +16,10 @@ export query time_zones(staff: Staff, db: State) -> TimeZones {
   TimeZones { chosen: db.time_zone, all: tzdata.names() }
 }
 
-export mutation set_time_zone(staff: Staff, edit db: State, zone: Text) {
+export mutation set_time_zone(staff: Staff, edit db: State, change: Edit<Text?>) -> Text? {
   roles.check_at_least(staff.role, :admin)
-  if tzdata.load(zone) is none {
-    fail calls.invalid("There's no such time zone.", field: "zone")
-  }
-
+  zone = change.over(db.time_zone) else ""
+  if tzdata.load(zone) is none { fail calls.invalid("Choose one of the time zones.") }
   db.time_zone = zone
+  zone
 }

@@ -2,7 +2,6 @@
 // no code with it. They have to agree on what's refused, and on every batch after every step.
 import calls { Seen }
 import server/scenarios { TestClient, kill, start, wait }
-import ../share/links { Link }
 import ./dates
 import ./helpers { Customer, accept, coordinator, customer, record_move, reject }
 import ./linking

@@ -1,3 +1,4 @@
+import calls { Edit }
 import test_tabs { becomes_true, css }
 import server/scenarios { wait }
 import ./account { signed_in }
@@ -48,10 +49,11 @@ test "a day has passed when it has in the provider's time zone, which only an ad
     wait(16h)
     expect ann.schedule(0, 1) fails e and e.message == "That date has passed."
 
-    setting = Server.calendar.set_time_zone("America/Los_Angeles")
+    setting = Server.calendar.set_time_zone(Edit.of(some("UTC"), "America/Los_Angeles"))
     expect cora.send(setting) fails e and e.kind is :forbidden
-    expect admin.send(Server.calendar.set_time_zone("Mars")) fails e and e.kind is :invalid
-    admin.send(setting)
+    expect admin.send(Server.calendar.set_time_zone(Edit.of(some("UTC"), "Mars"))) fails e
+      and e.kind is :invalid
+    _ = admin.send(setting)
     expect ann.client.send(Server.calendar.today()) == march(1)
     ann.schedule(0, 1)
   })

@@ -89,10 +89,13 @@ fn check_due(line: Line, day: Date, today: Date) {
 }
 
 fn Plan.check_unmoved(self, chosen: [Phone]) {
-  claim succeeds
-    == every phone in chosen { @timing_of(phone) is some(:unscheduled | :scheduled(_)) }
+  claim succeeds == every phone in chosen { @is_unmoved(phone) }
 
   for phone in chosen { _ = @unmoved_line(phone) }
+}
+
+pub spec fn Plan.is_unmoved(self, phone: Phone) -> Bool {
+  @timing_of(phone) is some(:unscheduled | :scheduled(_))
 }
 
 pub spec fn Plan.timing_of(self, phone: Phone) -> Timing? { @lines.get(phone)?.timing }

@@ -4,6 +4,12 @@ part of plan
 pub fn Plan.with_link(self, link: Link, today: Date) -> Plan {
   spec joined = grouping.group_of(link.from, @links + [link])
   claim never panics
+  claim succeeds
+    == (@is_unmoved(link.from)
+      and @is_unmoved(link.to)
+      and link.from != link.to
+      and @links.size < 2_000
+      and not @links.any(other => other.means_same_as(link)))
   claim if succeeds {
     result.links == @links + [link] and result.keeps_all_but(joined, self)
   }

@@ -4,6 +4,7 @@ part of plan
 pub fn Plan.with_review(self, chosen: [Phone], review: Review) -> Plan {
   spec around = grouping.with_linked(chosen, @links)
   claim never panics
+  claim succeeds == every phone in chosen { @is_unmoved(phone) }
   claim if succeeds {
     every phone in chosen { result.lines.get(phone)?.review == review }
   }
@@ -17,6 +18,12 @@ pub fn Plan.with_review(self, chosen: [Phone], review: Review) -> Plan {
   }
 
   @check_unmoved(chosen)
+
+  // What's linked to a number that hasn't moved hasn't moved either, so its date can be canceled.
+  spec unmoved = @lines.keys().filter(phone => @is_unmoved(phone))
+  prove grouping.is_closed(unmoved, @links) and chosen.all(phone => unmoved.has(phone))
+  prove every phone in around { unmoved.has(phone) }
+
   before = if review is :accepted(_) { copy self } else { @without_date(chosen) }
   Plan { lines: edited(before.lines, chosen, line => Line { ..line, review }), links: @links }
 }

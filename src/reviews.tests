@@ -153,5 +153,9 @@ test "a customer mends several numbers' paperwork at once" with test_tabs {
     tab.click("Send for review")
     expect column(tab, 4) == ["In review", "In review", "Rejected"]
     expect column(tab, 8) == ["99-1", "99-1", "88-204"]
+
+    for row in [1, 3] { tab.click(css("tbody tr:nth-child({row}) input")) }
+    tab.click("Change their paperwork")
+    expect tab.is_visible("Their paperwork differs now. This replaces it for all of them.")
   })
 }

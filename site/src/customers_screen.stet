@@ -1,7 +1,7 @@
 // Every customer, and how far along each one is.
-import extra/data_table { DataTable }
 import fields
 import locale
+import extra/data_table { DataTable }
 import ../../src/customers { Progress }
 import ./layout { Shell }
 
@@ -33,11 +33,17 @@ view CustomersScreen() at "/customers" in Shell {
     view cell(row, field) {
       progress = row.progress
       match field {
-        "progress.business" => <a class="row-link" href="/businesses/{progress.id}">{progress.business}</a>
+        "progress.business" => <a class="row-link" href="/businesses/{progress.id}">
+          {progress.business}
+        </a>
         "progress.next_move" => if progress.next_move is some(day) { "{locale.date(day)}" }
         "progress.moved" => <span class="moved-share">
           "{progress.moved} of {progress.listed}"
-          <progress max={max(progress.listed, 1)} value={progress.moved} aria-hidden="true"></progress>
+          <progress
+            max={max(progress.listed, 1)}
+            value={progress.moved}
+            aria-hidden="true"
+          ></progress>
         </span>
         else => "{@table.cell_text(row, field)}"
       }

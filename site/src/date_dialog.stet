@@ -10,6 +10,7 @@ import ./parts { FormDialog }
 
 // The batches are as they were when the dialog opened, and the server checks that they still are.
 pub view DateDialog(batches: List<Batch>, today: Date, on.close) {
+  // allow(unchecked-edit): no refresh changes this copy from when the dialog opened.
   live seen = Seen.of(batches.map(batch => batch.outline()))
   live current = batches.first()?.timing.day()
 

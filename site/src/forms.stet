@@ -19,7 +19,11 @@ pub view OpenForm(edit opened: Form?, business: Switchover, today: Date) {
   match @opened {
     none => {}
     some(:date(batches)) => <DateDialog batches={batches} today={today} on.close={@opened = none}/>
-    some(:report(outcome, batch)) => <ReportDialog report={Report { outcome, business_id: business.id, batches: [batch] }} today={today} on.close={@opened = none}/>
+    some(:report(outcome, batch)) => <ReportDialog
+      report={Report { outcome, business_id: business.id, batches: [batch] }}
+      today={today}
+      on.close={@opened = none}
+    />
     some(:review(decision)) => <ReviewDialog decision={decision} on.close={@opened = none}/>
     some(:link(from)) => <LinkDialog
       numbers={business.numbers()}

@@ -18,6 +18,8 @@ pub view LinkDialog(numbers: List<Number>, from: Number?, on.close) {
 
     effect = await Server.linking.effect(link)
     if not await agrees_to(effect) { return }
+
+    // allow(unchecked-edit): this is the effect that the customer has just agreed to.
     await Server.linking.add(link, Seen.of(effect))
     toasts.show("Linked. They'll move on the same day.", kind: :success)
     await on.close()

@@ -2,7 +2,7 @@
 import calls { Seen }
 import time { Date }
 import widgets/toasts
-import ../../share/switchover { Batch }
+import ../../share/switchover { Batch, Outline }
 import ../../src/moves
 import ./batch_parts { MovingNumbers, describe_batches }
 import ./layout { Field }
@@ -16,32 +16,46 @@ pub data Report { outcome: Outcome, business_id: Text, batches: List<Batch> }
 pub view MoveButtons(batch: Batch, is_due: Bool, on.report: Outcome) {
   <div class="row actions">
     if is_due {
-      <button class="small primary" aria-label="Record move for {batch.name()}" on.click={on.report(:moved)}>"Record move"</button>
+      <button
+        class="small primary"
+        aria-label="Record move for {batch.name()}"
+        on.click={on.report(:moved)}
+      >
+        "Record move"
+      </button>
     }
-    <button class="small ghost" aria-label="Call off {batch.name()}" on.click={on.report(:called_off)}>"Call off"</button>
+    <button
+      class="small ghost"
+      aria-label="Call off {batch.name()}"
+      on.click={on.report(:called_off)}
+    >
+      "Call off"
+    </button>
   </div>
 }
 
 pub view ReportDialog(report: Report, today: Date, on.close) {
-  Report { outcome, business_id, batches } = report
-  match outcome {
-    :moved => <MoveDialog business_id={business_id} batches={batches} today={today} on.close={on.close()}/>
-    :called_off => <CallOffDialog business_id={business_id} batches={batches} on.close={on.close()}/>
+  // allow(unchecked-edit): no refresh changes this copy from when the dialog opened.
+  live seen = Seen.of(report.batches.map(batch => batch.outline()))
+
+  match report.outcome {
+    :moved => <MoveDialog report={report} seen={@seen} today={today} on.close={on.close()}/>
+    :called_off => <CallOffDialog report={report} seen={@seen} on.close={on.close()}/>
   }
 }
 
-view MoveDialog(business_id: Text, batches: List<Batch>, today: Date, on.close) {
-  live planned = batches.first()?.timing.day()
+view MoveDialog(report: Report, seen: Seen<List<Outline>>, today: Date, on.close) {
+  live planned = report.batches.first()?.timing.day()
 
-  <FormDialog title="Record the move of {describe_batches(batches)}" on.close={on.close()}>
+  <FormDialog title="Record the move of {describe_batches(report.batches)}" on.close={on.close()}>
     <form
       on.submit={
-        await Server.moves.record(business_id, Seen.of(batches.map(batch => batch.outline())), form)
+        await Server.moves.record(report.business_id, seen, form)
         toasts.show("The move is recorded.", kind: :success)
         on.close()
       }
     >
-      <MovingNumbers batches={batches}/>
+      <MovingNumbers batches={report.batches}/>
       <Field
         label="Moved on"
         name="day"
@@ -57,16 +71,19 @@ view MoveDialog(business_id: Text, batches: List<Batch>, today: Date, on.close) 
   </FormDialog>
 }
 
-view CallOffDialog(business_id: Text, batches: List<Batch>, on.close) {
-  <FormDialog title="Call off the move of {describe_batches(batches)}?" on.close={on.close()}>
+view CallOffDialog(report: Report, seen: Seen<List<Outline>>, on.close) {
+  <FormDialog
+    title="Call off the move of {describe_batches(report.batches)}?"
+    on.close={on.close()}
+  >
     <form
       on.submit={
-        await Server.moves.call_off(business_id, Seen.of(batches.map(batch => batch.outline())), form)
+        await Server.moves.call_off(report.business_id, seen, form)
         toasts.show("The move is called off. The customer can pick another date.")
         on.close()
       }
     >
-      <MovingNumbers batches={batches}/>
+      <MovingNumbers batches={report.batches}/>
       <Field label="Reason, which the customer will see" name="reason" required autofocus/>
       <FormButtons accept="Call off the move" is_destructive={true} on.cancel={on.close()}/>
     </form>

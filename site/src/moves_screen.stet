@@ -32,11 +32,7 @@ view MovesScreen() at "/moves" in Shell {
     <section class="agenda-day">
       <h2><DueDate day={day} today={@today}/></h2>
       for booking in @agenda if booking.day == day key booking.business_id {
-        <BookingCard
-          booking={booking}
-          is_due={day <= @today}
-          on.report={@report = value}
-        />
+        <BookingCard booking={booking} is_due={day <= @today} on.report={@report = value}/>
       }
     </section>
   }

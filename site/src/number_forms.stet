@@ -27,6 +27,7 @@ view AddNumbersDialog(usual: Paperwork?, on.close) {
   <FormDialog title="Add numbers" on.close={on.close()}>
     <form
       on.submit={
+        // allow(unchecked-edit): the fields only suggest paperwork, and this replaces nothing.
         count = await Server.listing.add(form)
         toasts.show("{count.with_noun("number", "numbers")} sent for review.", kind: :success)
         on.close()
@@ -58,6 +59,7 @@ pub view PaperworkDialog(chosen: List<Number>, on.done, on.close) {
   <FormDialog title="Paperwork for {describe(chosen)}" on.close={on.close()}>
     <form
       on.submit={
+        // allow(unchecked-edit): no refresh changes this copy from when the dialog opened.
         await Server.listing.resend(Seen.of(chosen), form)
         on.done()
         on.close()
@@ -65,6 +67,11 @@ pub view PaperworkDialog(chosen: List<Number>, on.done, on.close) {
     >
       if chosen.first()?.review is some(:rejected(reason)) {
         <p class="alert danger">"Rejected: {reason}"</p>
+      }
+      if chosen.any(number => chosen.first()?.paperwork != number.paperwork) {
+        <p class="alert warning">
+          "Their paperwork differs now. This replaces it for all of them."
+        </p>
       }
       if chosen.any(number => number.timing is :scheduled(_)) {
         <p class="alert warning">

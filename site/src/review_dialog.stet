@@ -32,6 +32,8 @@ pub view ReviewButtons(number: Number, on.decide: Verdict) {
 
 pub view ReviewDialog(decision: Decision, on.done, on.close) {
   live numbers = decision.submissions.map(submission => submission.number)
+
+  // allow(unchecked-edit): no refresh changes this copy from when the dialog opened.
   live seen = Seen.of(decision.submissions)
   live subject = describe(@numbers)
 

@@ -1,4 +1,5 @@
 // What an admin sets for the whole provider.
+import editing { Draft }
 import text_search
 import widgets/combobox
 import widgets/toasts
@@ -9,6 +10,7 @@ import ./parts { day_words }
 view SettingsScreen() at "/settings" in Shell {
   live zones = await Server.calendar.time_zones()
   live today = await Server.calendar.today()
+  var draft = Draft.of(some(@zones.chosen))
   var typed = ""
   live matches = @zones.all
     .map(zone => option_for(zone))
@@ -18,6 +20,8 @@ view SettingsScreen() at "/settings" in Shell {
   <h1>"Settings"</h1>
   <form
     class="card form-card"
+    edits={edit @draft}
+    key={1}
     on.submit={
       await Server.calendar.set_time_zone(form)
       toasts.show("The time zone has been saved.", kind: :success)
@@ -25,11 +29,11 @@ view SettingsScreen() at "/settings" in Shell {
   >
     <div class="picker">
       <label for="zone">"Time zone"</label>
-      <combobox.SearchableSelect
+      <combobox.SelectField
         id="zone"
-        name="zone"
+        value={edit @draft}
         options={@matches[..min(100, @matches.size)]}
-        initial={option_for(@zones.chosen)}
+        saved={option_for(@zones.chosen)}
         mode={:auto_highlight}
         on.search={@typed = value}
       />
