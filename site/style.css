@@ -9,7 +9,7 @@ main.flow section:not(.stage) { border-top: 1px solid var(--border) }
 .brand { display: inline-flex; align-items: center; gap: .5rem; font-weight: 650; text-decoration: none }
 
 /* Signing in */
-.welcome { display: flex; flex-wrap: wrap; gap: 2rem 5rem; place-content: center; align-items: center; min-height: 100dvh; padding: 1.5rem }
+.welcome { display: flex; flex-wrap: wrap; gap: 2rem 5rem; place-content: center; align-items: center; min-height: 100dvh; padding: 1.5rem; background: linear-gradient(150deg, var(--selected), var(--background) 70%) }
 .welcome .sign-in { margin-inline: 0 }
 .pitch { max-width: 28rem; --gap: 1.5rem }
 .pitch h1 { font-size: clamp(1.75rem, 5vw, 2.5rem); line-height: 1.1 }
@@ -32,12 +32,15 @@ fieldset[name=code] { display: contents }
 
 /* Numbers */
 .digits { color: var(--muted-foreground); font-variant-numeric: tabular-nums; white-space: nowrap }
-.number-name strong { font-weight: 550; overflow-wrap: anywhere }
-.number-name .digits { margin-inline-start: .25rem }
+.number-name strong { margin-inline-end: .25rem; font-weight: 550; overflow-wrap: anywhere }
 
 .two-lines { display: grid; padding-block: .25rem; line-height: 1.35 }
 .two-lines small:not(.danger) { color: var(--muted-foreground) }
-.actions { --gap: .25rem; flex-wrap: nowrap }
+.actions { --gap: .25rem; flex: none; flex-wrap: nowrap }
+.list li:has(.actions) { align-items: center }
+.list li:has(.actions) > div:first-child { flex: 1 1 14rem }
+.list li .actions { min-width: 8.25rem; justify-content: end }
+@media (width < 40rem) { .list li:has(.actions) { flex-wrap: wrap } }
 .moved-share { display: inline-flex; gap: .75rem; align-items: center }
 .moved-share progress { width: 6rem }
 .rivals { display: block; max-height: 9rem; overflow: auto; list-style: none }
@@ -87,6 +90,7 @@ fieldset[name=code] { display: contents }
 .batch-date:empty { display: none }
 .batch-date p { display: flex; gap: .5rem; margin: 0 }
 .batch-date p > svg { flex: none; margin-top: .15rem; color: var(--muted-foreground) }
+.batch-date a { color: inherit }
 .batch-date strong { font-weight: 600 }
 .batch-date span span { white-space: nowrap }
 .moving { max-height: 11rem; margin: 0; padding: .6rem 1rem; overflow: auto; border-radius: var(--radius); background: var(--muted); list-style: none }
@@ -97,6 +101,9 @@ fieldset[name=code] { display: contents }
 .batch-header h1 { overflow-wrap: anywhere }
 .batch-header h1 .badge { vertical-align: .3em; letter-spacing: normal }
 .batch-header .batch-date { margin: 0 }
+.blockers h2 { margin: 0; font-size: 1em }
+.blockers > button { align-self: start; justify-self: start }
+.blockers { --gap: .5rem }
 .side-by-side { display: grid; grid-template-columns: repeat(auto-fit, minmax(min(20rem, 100%), 1fr)); gap: .5rem }
 .numbers small, .links div { white-space: normal; overflow-wrap: anywhere }
 .call-map { margin: 1rem 0 0; overflow: hidden; border: 1px solid var(--border); border-radius: var(--radius); background: var(--muted) }
@@ -125,10 +132,11 @@ fieldset[name=code] { display: contents }
 .history { padding: 0; list-style: none }
 .history li { display: flex; gap: .75rem; align-items: start; margin: 0; padding-block: .6rem; border-bottom: 1px solid var(--border) }
 .history li > span { display: grid; flex: none; place-items: center; width: 1.75rem; height: 1.75rem; border-radius: 50%; background: var(--soft, var(--muted)); color: var(--mark, var(--muted-foreground)) }
+.history p, .steps :is(h2, p) { margin: 0 }
 .history li > div { flex: 1; min-width: 0; padding-top: .2rem; overflow-wrap: anywhere }
 .history :is(q, details, time) { color: var(--muted-foreground) }
 .history :is(details, summary) { margin: 0; padding: 0; border: 0; font-weight: normal }
-.history summary { width: fit-content }
+.history summary { min-height: 0; width: fit-content }
 .history time { padding-top: .25rem; font-size: .9em; white-space: nowrap }
 
 /* A dialog may be drawn in a table's cell, whose styles it would inherit. */

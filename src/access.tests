@@ -17,6 +17,7 @@ import ./main { play }
 import ./moves
 import ./people { invited }
 import ./plan { forward, march, papers, phone }
+import ./reset
 import ./reviews { Submission }
 
 // This fails if a user can see or change what's another's, or use what's only for staff. It finds
@@ -82,6 +83,8 @@ fn guess_at(outsider: TestClient, business_id: Text) {
   batches = Seen.of(List.filled(1, Outline { phones: [phone(0), phone(1)], timing }))
   _ = outsider.post_call(Server.businesses.get(business_id))
   _ = outsider.post_call(Server.history.list(business_id, none))
+  _ = outsider.post_call(Server.calendar.set_time_zone(Edit.of(some("UTC"), "Asia/Tokyo")))
+  _ = outsider.post_call(Server.reset.set_password("a-guess", "a-password"))
   _ = outsider.post_call(Server.reviews.accept(submissions, ""))
   _ = outsider.post_call(Server.reviews.reject(submissions, "No"))
   _ = outsider.post_call(Server.moves.record(business_id, batches, march(1)))

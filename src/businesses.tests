@@ -1,7 +1,7 @@
 import test_tabs { css, open_tab }
 import server/scenarios { anonymous }
 import ./account { join_by_form, joined, signed_in }
-import ./helpers { accept, cards, coordinator, customer, record_move, reject }
+import ./helpers { accept, cards, column, coordinator, customer, record_move, reject }
 import ./main { play }
 
 with scenarios
@@ -83,9 +83,31 @@ test "the first screen counts each stage's numbers, and names just what holds up
     expect tab.texts(css("article:first-of-type .holdup p"))
       == ["Rejected: Wrong name", "Waiting for the coordinator's review"]
 
+    shares = ["held_up", "ready", "scheduled", "moved"].map(
+      stage => tab.attribute(css(".progress-bar .stage-{stage}"), "style") else ""
+    )
+    expect shares == [5, 3, 1, 1].map(share => "flex-grow: {share};")
+
     tab.click("Fix Night")
     tab.click("Send for review")
     expect not tab.is_visible("Fix Night") and ann.number(3).review is :waiting
+
+    tab.click("Numbers")
+    expect column(tab, 4)[6..] == ["Accepted", "Accepted", "Scheduled", "Moved"]
+    expect column(tab, 5)[3..6] == ["Main + 3 more", "By itself", "Sales + 1 more"]
+    expect column(tab, 6)[7..] == ["", "Mar 5, 2027", "Mar 1, 2027"]
+  })
+}
+
+test "a batch with many holdups names a few on its card, and all on its screen" with test_tabs {
+  play(() => {
+    ann = customer("ann", "Harbor Dental", List.filled_by(9, n => "Desk {n}"))
+    for n in 1..9 { ann.link(0, n, :rings) }
+    tab = ann.open()
+    expect tab.count(css(".holdup")) == 3 and tab.texts(css(".chips li")).last() == "+1"
+    tab.click("See all 9")
+    tab.click("Show all 9")
+    expect tab.texts(css(".holdup strong")) == List.filled_by(9, n => "Desk {n}")
   })
 }
 

@@ -108,7 +108,9 @@ test "the queue starts with the oldest, and just the selected rows are accepted"
     bo = customer("bo", "Bo's Bikes", ["Shop"])
     wait(1h)
     ann = customer("ann", "Harbor Dental", ["Main", "Fax"])
+    ann.link(0, 1)
     office = coordinator("cora").open_tab("/paperwork")
+    expect column(office, 5) == ["Only itself", "1 more", "1 more"]
     expect office.is_visible("3 numbers wait for a review.")
     expect column(office, 3) == ["Bo's Bikes", "Harbor Dental", "Harbor Dental"]
     expect office.count(css("small", text: "Another customer lists it too")) == 2

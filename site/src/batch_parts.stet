@@ -2,7 +2,7 @@
 import icons { Icon }
 import locale
 import time { Date }
-import ../../share/switchover { Batch, Number }
+import ../../share/switchover { Batch, Number, Switchover }
 import ./forms { Form }
 import ./move_dialog { MoveButtons }
 import ./parts { NumberName, day_words, standing_of }
@@ -62,7 +62,7 @@ pub view MovingNumbers(batches: List<Batch>) {
 }
 
 // A batch's date, and the button for whatever this person can do about it next.
-pub view BatchDate(batch: Batch, is_mine: Bool, today: Date, on.open: Form) {
+pub view BatchDate(business: Switchover, batch: Batch, today: Date, on.open: Form) {
   <div class="batch-date">
     match batch.timing {
       :moved(day) => <p><Icon name={icons.circle_check}/>"Moved on {day_words(day)}"</p>
@@ -72,11 +72,13 @@ pub view BatchDate(batch: Batch, is_mine: Bool, today: Date, on.open: Form) {
       :unscheduled => if batch.canceled_day is some(day) {
         <p class="muted">
           <Icon name={icons.calendar_x}/>
-          "The move on {locale.date(day, :month_and_day)} was canceled"
+          <a href="/businesses/{business.id}/history">
+            "The move on {locale.date(day, :month_and_day)} was canceled"
+          </a>
         </p>
       }
     }
-    if is_mine and stage_of(batch) is :ready | :scheduled {
+    if business.is_mine and stage_of(batch) is :ready | :scheduled {
       words = if batch.timing is :unscheduled { "Pick a date" } else { "Change date" }
       <button
         class="small"
@@ -87,7 +89,7 @@ pub view BatchDate(batch: Batch, is_mine: Bool, today: Date, on.open: Form) {
         {words}
       </button>
     }
-    if not is_mine and batch.timing is :scheduled(day) {
+    if not business.is_mine and batch.timing is :scheduled(day) {
       <MoveButtons batch={batch} is_due={day <= today} on.report={on.open(:report(value, batch))}/>
     }
   </div>

@@ -25,7 +25,7 @@ view BatchScreen(id: Text, phone: Phone) at "/businesses/{id}/batches/{phone}" i
   <a class="back" href="/businesses/{id}"><Icon name={icons.arrow_left}/>"All batches"</a>
   if @business.batches.first_where(batch => batch.number(phone) is not none) is some(batch) {
     <title>"{batch.name()} · {@business.name}"</title>
-    <Summary batch={batch} is_mine={@business.is_mine} today={@today} on.open={@opened = value}/>
+    <Summary business={@business} batch={batch} today={@today} on.open={@opened = value}/>
     if not batch.links.is_empty() { <CallMap batch={batch}/> }
     <div class="columns">
       <section class="wide">
@@ -48,19 +48,28 @@ view BatchScreen(id: Text, phone: Phone) at "/businesses/{id}/batches/{phone}" i
   <OpenForm opened={edit @opened} business={@business} today={@today}/>
 }
 
-view Summary(batch: Batch, is_mine: Bool, today: Date, on.open: Form) {
+const first_holdups = 6
+
+view Summary(business: Switchover, batch: Batch, today: Date, on.open: Form) {
   live stage = stage_of(batch)
+  var shows_all = false
 
   <header class="batch-header">
     <h1>{batch.name()} " " <span class="badge {@stage.tone}">{@stage.words}</span></h1>
-    <BatchDate batch={batch} is_mine={is_mine} today={today} on.open={on.open(value)}/>
+    <BatchDate business={business} batch={batch} today={today} on.open={on.open(value)}/>
   </header>
   if not batch.holdups.is_empty() {
-    <ul class="holdups side-by-side" aria-label="Held up by">
-      for number in rejected_first(batch.holdups) {
-        <Holdup number={number} is_mine={is_mine} on.open={on.open(value)}/>
+    <div class="stack blockers">
+      <h2>"Held up by"</h2>
+      <ul class="holdups side-by-side">
+        for i, number in rejected_first(batch.holdups) if @shows_all or i < first_holdups {
+          <Holdup number={number} is_mine={business.is_mine} on.open={on.open(value)}/>
+        }
+      </ul>
+      if batch.holdups.size > first_holdups and not @shows_all {
+        <button class="small" on.click={@shows_all = true}>"Show all {batch.holdups.size}"</button>
       }
-    </ul>
+    </div>
   }
 }
 

@@ -138,7 +138,7 @@ view BatchCard(business: Switchover, batch: Batch, today: Date, on.open: Form) {
         <a href={@address}>"See all {batch.holdups.size}"</a>
       }
     }
-    <BatchDate batch={batch} is_mine={business.is_mine} today={today} on.open={on.open(value)}/>
+    <BatchDate business={business} batch={batch} today={today} on.open={on.open(value)}/>
   </article>
 }
 

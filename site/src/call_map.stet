@@ -51,15 +51,17 @@ view NumberBox(number: Number, spot: Spot) {
 
   <g class="box {@standing.name}" transform="translate({spot.x} {spot.y})">
     <rect width={box_width} height={box_height} rx="9"/>
-    <text class="name" x="12" y="22">{shortened(number.name())}</text>
-    <text x="12" y="40">
-      if not number.label.is_blank() { "{phones.show(number.phone)} · " }
-      {@standing.words}
-    </text>
+    // An inner svg clips a name whose letters are unusually wide.
+    <svg width={box_width - 8} height={box_height}>
+      <text class="name" x="12" y="22">{shortened(number.name())}</text>
+      <text x="12" y="40">
+        if not number.label.is_blank() { "{phones.show(number.phone)} · " }
+        {@standing.words}
+      </text>
+    </svg>
   </g>
 }
 
-// SVG doesn't cut off text that's too long for its box.
 fn shortened(name: Str) -> Text {
   if name.size <= 22 { name } else { "{name.first_bytes(20)}…" }
 }
