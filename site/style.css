@@ -40,10 +40,13 @@ fieldset[name=code] { display: contents }
 .list li:has(.actions) { align-items: center }
 .list li:has(.actions) > div:first-child { flex: 1 1 14rem }
 .list li .actions { min-width: 8.25rem; justify-content: end }
-@media (width < 40rem) { .list li:has(.actions) { flex-wrap: wrap } }
+@media (width < 40rem) {
+  .list li:has(.actions) { flex-wrap: wrap }
+  .list li .actions { justify-content: start }
+}
 .moved-share { display: inline-flex; gap: .75rem; align-items: center }
 .moved-share progress { width: 6rem }
-.rivals { display: block; max-height: 9rem; overflow: auto; list-style: none }
+.rivals { display: block; margin-bottom: 1.25rem; max-height: 9rem; overflow: auto; list-style: none }
 .facts { display: flex; flex-wrap: wrap; gap: .5rem 1.75rem; margin: 0; padding: .75rem 1rem; border-radius: var(--radius); background: var(--muted) }
 .facts dt { color: var(--muted-foreground); font-size: .85em; font-weight: normal }
 .facts dd { margin: 0; overflow-wrap: anywhere }
@@ -143,6 +146,7 @@ fieldset[name=code] { display: contents }
 .form-dialog { width: 34rem; white-space: normal; text-align: start; color: var(--foreground); font-size: var(--font-size); font-weight: normal }
 .form-dialog > h2 { margin-bottom: 1rem; overflow-wrap: anywhere }
 .picker { display: grid; gap: .35rem }
+.picker input { width: 100% }
 .paperwork-fields legend { font-weight: 600 }
 .paperwork-fields { display: grid; grid-template-columns: 1fr 1fr; gap: .75rem; align-items: start }
 .paperwork-fields > div:nth-of-type(n + 3) { grid-column: 1 / -1 }

@@ -25,7 +25,7 @@ pub view MoveButtons(batch: Batch, is_due: Bool, on.report: Outcome) {
       </button>
     }
     <button
-      class="small ghost"
+      class="small"
       aria-label="Call off {batch.name()}"
       on.click={on.report(:called_off)}
     >

@@ -23,7 +23,7 @@ pub view ReviewButtons(number: Number, on.decide: Verdict) {
       </button>
     }
     if number.review is not :rejected(_) {
-      <button class="small ghost" aria-label="Reject {number.name()}" on.click={on.decide(:reject)}>
+      <button class="small" aria-label="Reject {number.name()}" on.click={on.decide(:reject)}>
         "Reject"
       </button>
     }
