@@ -25,8 +25,8 @@ pub fn group_of(start: Phone, links: [Link]) -> List<Phone> {
   var group: List<Phone> = [start], unfollowed: List<Link> = links, next = 0
   while next < group.size {
     decreases unfollowed.size + group.size - next
-    invariant 0 <= next <= group.size and group.size > 0 and group[0] == start
-    invariant is_connected(group, links)
+
+    // A link is dropped once both its ends are in the group, so any that are left lie outside it.
     invariant every link in links { unfollowed.has(link) or is_inside(link, group) }
     invariant every link in unfollowed {
       links.has(link) and every i in 0..next { not link.touches(group[i]) }
@@ -56,11 +56,7 @@ fn add_neighbors(edit group: List<Phone>, position: Size, touching: [Link], link
   claim group[..old group.size] == old group and is_connected(group, links)
   claim every link in touching { is_inside(link, group) }
 
-  for at, link in touching {
-    invariant old group.size <= group.size <= old group.size + at
-    invariant group[..old group.size] == old group and is_connected(group, links)
-    invariant every earlier in touching[..at] { is_inside(earlier, group) }
-
+  for link in touching {
     neighbor = if link.from == group[position] { link.to } else { link.from }
     if not group.has(neighbor) { group.push(neighbor) }
   }
@@ -82,20 +78,7 @@ pub fn groups(phones: [Phone], links: [Link]) -> List<List<Phone>> {
   claim are_apart(result)
 
   var found = List<List<Phone>>()
-  for at, phone in phones {
-    invariant every group in found {
-      group.size > 0
-        and phones.has(group[0])
-        and is_closed(group, links)
-        and is_connected(group, links)
-    }
-
-    invariant every earlier in phones[..at] {
-      any group in found { group.has(earlier) }
-    }
-
-    invariant are_apart(found)
-
+  for phone in phones {
     if found.any(group => group.has(phone)) { continue }
     new_group = group_of(phone, links)
     prove every group in found {

@@ -51,6 +51,7 @@ proof fn joins_two_timings(plan: Plan, link: Link, batch: [Phone]) {
     plan.has_timing_of_an_end(other.from, link) == plan.has_timing_of_an_end(other.to, link)
   }
 
+  // That then carries from each number to the next, since each is linked to an earlier one.
   prove every i in 0..batch.size { plan.has_timing_of_an_end(batch[i], link) }
 }
 
