@@ -8,6 +8,8 @@ The brief leaves these open. Each says what the app does today.
 - **Is an accepted number "unready" if its own batch is held up?** Yes. Linking to it cancels the date, since the joined batch has a number that isn't accepted.
 - **Does accepting need a reason too?** No. A rejection needs one, and an acceptance may have a note.
 - **What is the paperwork?** The current provider, the name on its bill, the account number and an optional note. No files are uploaded.
+- **Should a batch be frozen on its day?** It isn't. Until the move is recorded, the customer can still change the date, or add a link that cancels it, so a coordinator should record a move promptly.
+- **Can a move that was recorded by mistake be undone?** No. The coordinator is shown the numbers and asked first.
 - **Can colleagues share a business?** No. One account has one business.
 - **What if two businesses list the same number?** Both may, since a refusal would tell one about the other. Coordinators are warned, and decide.
 
@@ -31,8 +33,10 @@ The brief leaves these open. Each says what the app does today.
 - Anyone may join as a customer. An admin is a coordinator who can also give out roles and set the time zone. Coordinators can't set up a business.
 - "Today" is the provider's day, in the time zone that an admin sets. Until then it's UTC.
 - A date can be any day from today to a year ahead, and the customer can change or cancel it until the move is recorded.
-- A coordinator can cancel a date too, with a reason.
+- A coordinator can call off a move too, with a reason, which the customer sees in their history.
 - Rejecting or changing the paperwork of a scheduled number cancels its batch's date. Renaming a number doesn't.
+- Rejected paperwork can be resent as it is. Resending other paperwork unchanged does nothing.
+- A link has to be between two listed numbers that haven't moved. Forwarding can be noted in both directions.
 - A canceled date doesn't come back by itself.
 - Removing a link or a number may split a batch. Each part keeps the date.
 - Before a link changes any date, the customer is told how, and asked.
