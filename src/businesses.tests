@@ -123,7 +123,8 @@ test "a long section shows the rest of its batches when it's asked to" with test
 test "a batch's screen draws and lists its own numbers and links, and a link can be removed"
     with test_tabs {
   play(() => {
-    ann = customer("ann", "Harbor Dental", ["Main", "Desk", "Night", "Fax"])
+    ann = customer("ann", "Harbor Dental", ["Main", "Desk", "Night", "Fax", "Old fax"])
+    ann.link(4, 3)
     ann.link(0, 1, :rings)
     ann.link(2, 1)
     accept(coordinator("cora"), ann, [0, 1])

@@ -71,6 +71,8 @@ test "a coordinator records a move from the customer's own screen" with test_tab
   play(() => {
     (ann, cora) = (customer("ann", "Harbor Dental", ["Main"]), coordinator("cora"))
     accept(cora, ann, [0])
+    ann.schedule(0, 2)
+    expect not cora.open_tab("/businesses/{ann.id}").is_visible("Record move for Main")
     ann.schedule(0, 1)
     expect not ann.open().is_visible("Record move for Main")
     office = cora.open_tab("/businesses/{ann.id}")

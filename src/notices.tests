@@ -1,6 +1,8 @@
 import server/scenarios { Checkpoint, checkpoint, last_as_reply, wait }
 import ./helpers { accept, coordinator, customer, record_move, reject }
 import ./main { play }
+import ./reviews
+import ./people
 
 // Returns each mail to Ann, without the link that ends it.
 fn mail_since(since: Checkpoint) -> List<Text> {
@@ -39,5 +41,15 @@ test "a customer is mailed about a rejection, the date that it cost, and a move"
       "The paperwork for Main (415) 555-0100 was rejected: Wrong name\n\nThe move of Main (415) 555-0100 on 2027-03-05 is canceled.",
       "Fax (415) 555-0101 moved on 2027-03-01.",
     ]
+  })
+}
+
+test "a customer whose account is disabled isn't mailed" with scenarios {
+  play(() => {
+    (ann, cora) = (customer("ann", "Harbor Dental", ["Main"]), coordinator("cora"))
+    (rejecting, since) = (Server.reviews.reject(ann.submissions([0]), "Wrong name"), checkpoint())
+    cora.send(Server.people.set_disabled(ann.id, true))
+    cora.send(rejecting)
+    expect mail_since(since).is_empty()
   })
 }

@@ -24,11 +24,7 @@ pub view MoveButtons(batch: Batch, is_due: Bool, on.report: Outcome) {
         "Record move"
       </button>
     }
-    <button
-      class="small"
-      aria-label="Call off {batch.name()}"
-      on.click={on.report(:called_off)}
-    >
+    <button class="small" aria-label="Call off {batch.name()}" on.click={on.report(:called_off)}>
       "Call off"
     </button>
   </div>
