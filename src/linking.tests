@@ -41,15 +41,15 @@ test "a link doesn't cancel a date that the customer wasn't warned about" {
 
 test "when a link races the recording of a move, just one of them is saved" {
   play(() => {
+    (ann, cora) = (customer("ann", "Harbor Dental", ["Main", "Fax"]), coordinator("cora"))
+    accept(cora, ann, [0])
+    ann.schedule(0, 1)
+    linking = Server.linking.add(
+      forward(0, 1),
+      Seen.of(ann.client.send(Server.linking.effect(forward(0, 1)))),
+    )
+    recording = Server.moves.record(ann.id, ann.outline(0), march(1))
     simulate(only: [], () => {
-      (ann, cora) = (customer("ann", "Harbor Dental", ["Main", "Fax"]), coordinator("cora"))
-      accept(cora, ann, [0])
-      ann.schedule(0, 1)
-      linking = Server.linking.add(
-        forward(0, 1),
-        Seen.of(ann.client.send(Server.linking.effect(forward(0, 1)))),
-      )
-      recording = Server.moves.record(ann.id, ann.outline(0), march(1))
       replies = tasks.map_index(2, i => if i == 0 {
         ann.client.post_call(linking)
       } else {
