@@ -142,11 +142,31 @@ pub fn Plan.with_numbers(
   paperwork: Paperwork,
   now: Moment,
 ) -> Plan {
+  spec listed = entries.map(entry => entry.0)
   claim never panics
+  claim succeeds
+    == (entries.all_distinct(entry => entry.0)
+      and (every entry in entries { not @lines.has(entry.0) })
+      and (entries.is_empty() or @lines.size + entries.size <= 1_000))
+  claim if succeeds {
+    result.links == @links and result.keeps_all_but(listed, self)
+  }
+
+  // A new number waits for a review, and has no date.
+  claim if succeeds {
+    every (phone, label) in entries {
+      result.lines.get(phone)
+        == Line { label, paperwork, sent_at: now, review: :waiting, timing: :unscheduled }
+    }
+  }
 
   var lines = copy @lines
-  for (phone, label) in entries {
+  for at, (phone, label) in entries {
     invariant linked_numbers_share_a_day(lines, @links) and only_accepted_numbers_have_a_day(lines)
+    invariant lines.size == @lines.size + at
+    invariant every other: Phone {
+      lines.has(other) == (@lines.has(other) or any i in 0..at { entries[i].0 == other })
+    }
 
     if lines.has(phone) {
       fail calls.invalid("{phones.show(phone)} is already on your list.")
@@ -164,6 +184,14 @@ pub fn Plan.with_numbers(
 
 pub fn Plan.with_label(self, phone: Phone, label: Label) -> Plan {
   claim never panics
+  claim succeeds == @is_unmoved(phone)
+  claim if succeeds {
+    result.links == @links and result.keeps_all_but([phone], self)
+  }
+
+  claim if succeeds {
+    result.lines.get(phone) == @lines.get(phone).map(line => Line { ..line, label })
+  }
 
   var lines = copy @lines
   lines[phone] = Line { ..@unmoved_line(phone), label }
@@ -173,9 +201,15 @@ pub fn Plan.with_label(self, phone: Phone, label: Label) -> Plan {
 // Its links go with it. The other numbers keep their date, even if their batch splits.
 pub fn Plan.without_number(self, phone: Phone) -> Plan {
   claim never panics
-  claim if succeeds { not result.lines.has(phone) }
+  claim succeeds == @is_unmoved(phone)
   claim if succeeds {
-    every other, line in @lines { other == phone or result.lines.get(other) == line }
+    not result.lines.has(phone) and result.keeps_all_but([phone], self)
+  }
+
+  claim if succeeds {
+    every link: Link {
+      result.links.has(link) == (@links.has(link) and link.from != phone and link.to != phone)
+    }
   }
 
   _ = @unmoved_line(phone)

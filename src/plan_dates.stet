@@ -16,7 +16,11 @@ pub fn Plan.with_date(self, chosen: [Phone], day: Date, today: Date) -> Plan {
     every phone in moving { result.timing_of(phone) == :scheduled(day) }
   }
 
-  claim if succeeds { result.keeps_all_but(moving, self) }
+  claim if succeeds {
+    result.keeps_all_but(moving, self) and result.keeps_all_but_dates(self)
+  }
+
+  claim if succeeds { result.links == @links }
 
   affected = grouping.with_linked(chosen, @links)
   @check_unmoved(affected)
@@ -36,11 +40,16 @@ pub fn Plan.with_date(self, chosen: [Phone], day: Date, today: Date) -> Plan {
 pub fn Plan.without_date(self, chosen: [Phone]) -> Plan {
   spec staying = grouping.with_linked(chosen, @links)
   claim never panics
+  claim succeeds == every phone in staying { @is_unmoved(phone) }
   claim if succeeds {
     every phone in staying { result.timing_of(phone) == :unscheduled }
   }
 
-  claim if succeeds { result.keeps_all_but(staying, self) }
+  claim if succeeds {
+    result.keeps_all_but(staying, self) and result.keeps_all_but_dates(self)
+  }
+
+  claim if succeeds { result.links == @links }
 
   affected = grouping.with_linked(chosen, @links)
   @check_unmoved(affected)
@@ -60,7 +69,11 @@ pub fn Plan.with_move(self, chosen: [Phone], day: Date, today: Date) -> Plan {
     every phone in moving { result.timing_of(phone) == :moved(day) }
   }
 
-  claim if succeeds { result.keeps_all_but(moving, self) }
+  claim if succeeds {
+    result.keeps_all_but(moving, self) and result.keeps_all_but_dates(self)
+  }
+
+  claim if succeeds { result.links == @links }
 
   affected = grouping.with_linked(chosen, @links)
   for phone in affected { check_due(@unmoved_line(phone), day, today) }
@@ -105,6 +118,17 @@ pub spec fn Plan.keeps_all_but(self, changed: [Phone], before: Plan) -> Bool {
   every phone: Phone {
     changed.has(phone) or @lines.get(phone) == before.lines.get(phone)
   }
+}
+
+// The same numbers are listed, and each has the name, paperwork and review that it had.
+pub spec fn Plan.keeps_all_but_dates(self, before: Plan) -> Bool {
+  every phone: Phone {
+    @lines.get(phone).map(undated) == before.lines.get(phone).map(undated)
+  }
+}
+
+pub spec fn undated(line: Line) -> Line {
+  Line { ..line, timing: :unscheduled, canceled_day: none }
 }
 
 fn retimed(lines: Map<Phone, Line>, affected: [Phone], timing: Timing) -> Map<Phone, Line> {

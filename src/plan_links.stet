@@ -14,9 +14,23 @@ pub fn Plan.with_link(self, link: Link, today: Date) -> Plan {
     result.links == @links + [link] and result.keeps_all_but(joined, self)
   }
 
+  claim if succeeds { result.keeps_all_but_dates(self) }
+
   // A link to an unready number cancels the date.
   claim if succeeds and not joined.all(phone => @is_accepted(phone)) {
     every phone in joined { result.timing_of(phone) == :unscheduled }
+  }
+
+  // Two ready batches keep a date that they share, or that's the only one and hasn't passed.
+  claim if succeeds and joined.all(phone => @is_accepted(phone)) {
+    every phone in joined {
+      result.timing_of(phone) == match (@timing_of(link.from), @timing_of(link.to)) {
+        (a, b) if a == b => a
+        (some(:scheduled(day)), some(:unscheduled)) if day >= today => some(:scheduled(day))
+        (some(:unscheduled), some(:scheduled(day))) if day >= today => some(:scheduled(day))
+        else => some(:unscheduled)
+      }
+    }
   }
 
   // A link never gives a number a day that has passed, or swaps one day for another.
@@ -84,7 +98,13 @@ fn Plan.check_is_new(self, link: Link) {
 // If this splits the batch, both parts keep its date.
 pub fn Plan.without_link(self, link: Link) -> Plan {
   claim never panics
-  claim if succeeds { result.lines == @lines and not result.links.has(link) }
+  claim succeeds == (@links.has(link) and @is_unmoved(link.from) and @is_unmoved(link.to))
+  claim if succeeds { result.lines == @lines }
+  claim if succeeds {
+    every other: Link {
+      result.links.has(other) == (@links.has(other) and other != link)
+    }
+  }
 
   if not @links.has(link) { fail calls.not_found("That link has already been removed.") }
   @check_unmoved([link.from])

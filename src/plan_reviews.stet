@@ -5,11 +5,23 @@ pub fn Plan.with_review(self, chosen: [Phone], review: Review) -> Plan {
   spec around = grouping.with_linked(chosen, @links)
   claim never panics
   claim succeeds == every phone in chosen { @is_unmoved(phone) }
+  claim if succeeds { result.links == @links }
+
+  // The chosen numbers get the review. Apart from that, only dates can change.
   claim if succeeds {
-    every phone in chosen { result.lines.get(phone)?.review == review }
+    every phone: Phone {
+      result.lines.get(phone).map(undated) == @lines.get(phone).map(line => if chosen.has(phone) {
+        Line { ..undated(line), review }
+      } else {
+        undated(line)
+      })
+    }
   }
 
-  claim if succeeds and review is not :accepted(_) { result.keeps_all_but(around, self) }
+  claim if succeeds and review is not :accepted(_) {
+    result.keeps_all_but(around, self)
+      and every phone in around { result.timing_of(phone) == :unscheduled }
+  }
 
   // Accepting a number never costs anyone a date.
   claim if succeeds and review is :accepted(_) {
@@ -30,13 +42,25 @@ pub fn Plan.with_review(self, chosen: [Phone], review: Review) -> Plan {
 
 // The numbers wait to be reviewed again, so their batches lose any date.
 pub fn Plan.with_paperwork(self, chosen: [Phone], paperwork: Paperwork, now: Moment) -> Plan {
+  spec around = grouping.with_linked(chosen, @links)
   claim never panics
+  claim succeeds == every phone in chosen { @is_unmoved(phone) }
+  claim if succeeds { result.links == @links }
+
+  // The chosen numbers get the paperwork, and wait. Apart from that, only dates can change.
   claim if succeeds {
-    every phone in chosen {
-      result.lines.get(phone) is some(line)
-        and line.paperwork == paperwork
-        and line.review is :waiting
+    every phone: Phone {
+      result.lines.get(phone).map(undated) == @lines.get(phone).map(line => if chosen.has(phone) {
+        Line { label: line.label, paperwork, sent_at: now, review: :waiting }
+      } else {
+        undated(line)
+      })
     }
+  }
+
+  claim if succeeds {
+    result.keeps_all_but(around, self)
+      and every phone in around { result.timing_of(phone) == :unscheduled }
   }
 
   waiting = @with_review(chosen, :waiting)
