@@ -12,8 +12,7 @@ pub type BusinessName = state.BusinessName
 export query get(user: User, db: State, id: Text) -> Switchover {
   viewer = access.viewer(user, id)
   Business { name, plan } = viewer.business(db)
-  batches = plan.batches().map(batch => showing.batch(plan, batch))
-  Switchover { id, name, is_mine: viewer.is_customer, batches }
+  Switchover { id, name, is_mine: viewer.is_customer, batches: showing.batches(plan) }
 }
 
 export mutation set_up(user: User, edit db: State, name: BusinessName) {

@@ -16,11 +16,13 @@ pub spec fn is_connected(group: [Phone], links: [Link]) -> Bool {
   }
 }
 
+pub spec fn has_no_repeats(group: [Phone]) -> Bool { group.all_distinct(phone => phone) }
+
 // Returns `start` and every number that's linked to it, nearest first.
 pub fn group_of(start: Phone, links: [Link]) -> List<Phone> {
   claim terminates
   claim result.size > 0 and result[0] == start
-  claim is_closed(result, links) and is_connected(result, links)
+  claim is_closed(result, links) and is_connected(result, links) and has_no_repeats(result)
 
   var group: List<Phone> = [start], unfollowed: List<Link> = links, next = 0
   while next < group.size {
@@ -55,6 +57,7 @@ fn add_neighbors(edit group: List<Phone>, position: Size, touching: [Link], link
   claim old group.size <= group.size <= old group.size + touching.size
   claim group[..old group.size] == old group and is_connected(group, links)
   claim every link in touching { is_inside(link, group) }
+  claim if has_no_repeats(old group) { has_no_repeats(group) }
 
   for link in touching {
     neighbor = if link.from == group[position] { link.to } else { link.from }
@@ -69,6 +72,7 @@ pub fn groups(phones: [Phone], links: [Link]) -> List<List<Phone>> {
       and phones.has(group[0])
       and is_closed(group, links)
       and is_connected(group, links)
+      and has_no_repeats(group)
   }
 
   claim every phone in phones {

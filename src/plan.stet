@@ -88,9 +88,12 @@ pub fn Plan.batch_of(self, phone: Phone) -> Batch {
 }
 
 // The batch has just the numbers that are linked, names just those that aren't accepted, and has
-// the day of each one.
+// the day of each one. No number is in either list twice.
 pub spec fn Plan.is_true_of(self, batch: Batch) -> Bool {
-  grouping.is_closed(batch.phones, @links)
+  batch.phones.size > 0
+    and grouping.has_no_repeats(batch.phones)
+    and grouping.has_no_repeats(batch.holdups)
+    and grouping.is_closed(batch.phones, @links)
     and grouping.is_connected(batch.phones, @links)
     and (every phone in batch.phones { @lines.get(phone)?.timing == batch.timing })
     and (every phone: Phone {
@@ -102,6 +105,7 @@ pub spec fn Plan.is_true_of(self, batch: Batch) -> Bool {
 fn Plan.describe(self, group: [Phone]) -> Batch {
   proved require group.size > 0 and @lines.has(group[0])
   proved require grouping.is_closed(group, @links) and grouping.is_connected(group, @links)
+  proved require grouping.has_no_repeats(group)
   claim result.phones == group and @is_true_of(result)
 
   proof linked_numbers_move_together(self, group)
@@ -113,6 +117,8 @@ fn Plan.describe(self, group: [Phone]) -> Batch {
 }
 
 pub fn Plan.is_accepted(self, phone: Phone) -> Bool {
+  claim result == (@lines.get(phone)?.review is some(:accepted(_)))
+
   @lines.get(phone) is some(line) and line.is_accepted()
 }
 
