@@ -4,12 +4,19 @@ import server/backend { User }
 import server/private_rows { Private }
 import ../share/switchover { Switchover }
 import ./access
+import ./roles { Role }
 import ./showing
 import ./state { Business, State }
 
 pub type BusinessName = state.BusinessName
 
 export query get(user: User, db: State, id: Text) -> Switchover {
+  claim succeeds
+    == (db.plan_of(id) is not none and (user.id == id or user.role >= Role.coordinator.rank()))
+  claim if succeeds {
+    db.plan_of(id) is some(saved) and showing.shows_plan(result.batches, saved)
+  }
+
   viewer = access.viewer(user, id)
   Business { name, plan } = viewer.business(db)
   Switchover { id, name, is_mine: viewer.is_customer, batches: showing.batches(plan) }

@@ -6,6 +6,7 @@ import ../share/links { Link }
 import ../share/switchover { Number }
 import ./access
 import ./changes
+import ./grouping
 import ./plan { Plan }
 import ./showing
 import ./state { State }
@@ -39,15 +40,38 @@ export mutation remove(user: User, edit db: State, edit tx: Tx, link: Link) {
 }
 
 fn effect_of(link: Link, before: Plan, after: Plan) -> Effect {
+  proved require after.keeps_all_but(grouping.group_of(link.from, after.links), before)
+
+  // The customer is asked whenever a date would change, and is told each one that they'd lose.
+  claim if succeeds {
+    every phone, line in before.lines {
+      after.timing_of(phone) == line.timing or match result {
+        :harmless => false
+        :joins_date(day, joining) =>
+          after.timing_of(phone) == :scheduled(day) and joining.any(number => number.phone == phone)
+        :cancels_dates(days, _) => if line.timing is :scheduled(day) { days.has(day) }
+      }
+    }
+  }
+
   batch = after.batch_of(link.from)
   changed = showing.numbers(before, batch.phones).filter(number => number.timing != batch.timing)
   if changed.is_empty() { return :harmless }
   if batch.timing is :scheduled(day) { return :joins_date(day, changed) }
 
-  var days = List<Date>()
-  for day in changed.filter_map(number => number.timing.day()).sorted() {
-    if not days.has(day) { days.push(day) }
+  :cancels_dates(days_of(changed), showing.numbers(after, batch.holdups))
+}
+
+// Returns each of their dates once, earliest first.
+fn days_of(numbers: [Number]) -> List<Date> {
+  claim every number in numbers {
+    if number.timing is :scheduled(day) { result.has(day) }
   }
 
-  :cancels_dates(days, showing.numbers(after, batch.holdups))
+  var days = List<Date>()
+  for number in numbers {
+    if number.timing.day() is some(day) and not days.has(day) { days.push(day) }
+  }
+
+  days.sorted()
 }

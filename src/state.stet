@@ -56,6 +56,11 @@ pub fn State.today(self, now: Moment) -> Date {
   tzdata.load(@time_zone)?.to_local(now).date else panic("only a known time zone is saved")
 }
 
+// A business's saved plan, for claims to speak of. Code gets one from a Viewer.
+pub spec fn State.plan_of(self, id: Str) -> Plan? {
+  @businesses.row(id)?.read(private_rows.read_as(id))?.plan
+}
+
 pub State is store.Tables
 
 pub const database = saved_state.Database<State>.new()
