@@ -13,12 +13,23 @@ import server/http
 import server/private_rows
 import server/saved_state
 import ./access
+import ./changes
+import ./linking
+import ./listing
 import ./people
+import ./plan
 import ./routes
 import ./state { database }
 
 // Only a Viewer from `access.viewer` can look inside a business's rows, apart from the rules.
 claim never uses private_rows.read_as except [access.viewer, state.State.rules]
+
+// `State.rules` can't tell which mutation made a change, so these say which may remove anything.
+claim never uses plan.Plan.without_link except [linking.remove]
+claim never uses plan.Plan.without_number except [listing.remove]
+
+// Saving a plan this way also writes its history.
+claim never uses access.Viewer.put_plan except [changes.save]
 
 fn main() {
   system.private_file_modes()  // so that this machine's other users can't read what it saves

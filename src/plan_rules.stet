@@ -49,6 +49,40 @@ pub fn moves_only_when_due(before: Plan, after: Plan, today: Date) -> Bool {
   })
 }
 
+// A link that was lost would let its numbers move on different days, and one could be lost along
+// with a number. So neither may come about as a side effect of some other change.
+pub fn links_change_by_themselves(before: Plan, after: Plan) -> Bool {
+  if before.lines.any((phone, _) => not after.lines.has(phone)) {
+    return only_removes_numbers(before, after)
+  }
+
+  after.links == before.links
+    or only_adds_a_link(before, after)
+    or only_removes_a_link(before, after)
+}
+
+fn only_removes_numbers(before: Plan, after: Plan) -> Bool {
+  all_lines(before, after, (old_line, line) => old_line == line)
+    and after.links
+      == before.links.filter(link => after.lines.has(link.from) and after.lines.has(link.to))
+}
+
+// The new link may change the dates.
+fn only_adds_a_link(before: Plan, after: Plan) -> Bool {
+  after.links.size == before.links.size + 1
+    and after.links[..before.links.size] == before.links
+    and all_lines(before, after, (old_line, line) => {
+      old_line is some(was)
+        and line == Line { ..was, timing: line.timing, canceled_day: line.canceled_day }
+    })
+}
+
+fn only_removes_a_link(before: Plan, after: Plan) -> Bool {
+  kept = Set.of(after.links)
+  removed = before.links.first_where(link => not kept.has(link)) else return false
+  after.lines == before.lines and after.links == before.links.filter(link => link != removed)
+}
+
 pub fn keeps_what_has_moved(before: Plan, after: Plan) -> Bool {
   before.lines.all((phone, line) => line.timing is not :moved(_) or after.lines.get(phone) == line)
     and after.links.filter(link => has_moved(before, link.from) or has_moved(before, link.to))

@@ -102,6 +102,19 @@ pub State is saved_state.Stored {
       history.all_old_rows(before.history, _ => false),
     )
 
+    is_signed = history.all_changes(before.history, ((id, _), _, new_row) => {
+      stored = new_row else return true
+      stored.read(private_rows.read_as(id)) is some(event)
+        and event.user_id == tx.user_id
+        and event.at == tx.now
+        and (tx.user_id == id or tx.role >= Role.coordinator.rank())
+    })
+
+    tx.guard_rule(
+      "only its customer or a coordinator adds to a history, under their own name",
+      is_signed,
+    )
+
     may_set_zone = tx.role >= Role.admin.rank() or time_zone == before.time_zone
     tx.guard_rule("only an admin sets the time zone", may_set_zone)
 
@@ -150,6 +163,10 @@ fn guard_how(before: Plan, after: Plan, today: Date, edit tx: saved_state.Tx) {
   tx.guard_rule(
     "a move is only recorded when it's due",
     plan_rules.moves_only_when_due(before, after, today),
+  )
+  tx.guard_rule(
+    "no link is added or lost, and no number lost, as a side effect",
+    plan_rules.links_change_by_themselves(before, after),
   )
   tx.guard_rule("what has moved never changes", plan_rules.keeps_what_has_moved(before, after))
 }

@@ -1,5 +1,6 @@
 // These tests break each rule in `State.rules` on purpose. The mutations never do, so nothing else
 // would notice if a rule were weakened or removed.
+import ../share/links { Link }
 import ../share/numbers { Paperwork }
 import ./plan { Line, accepted, forward, line_in, march, papers, plan_of }
 
@@ -18,15 +19,34 @@ fn is_allowed(user_id: Str, make_edit: fn(edit State)) -> Bool {
 
 fn business_of(owner: Str) -> Private<Business> { Private(owner, Business { name: "Dental" }) }
 
-fn event(deed: Deed) -> Private<Event> {
-  Private("ann", Event { at: Moment.epoch(), user_id: "ann", deed, phones: [] })
+fn event(
+  deed: Deed,
+  user_id: Str = "ann",
+  owner: Str = "ann",
+  at: Moment = Moment.epoch(),
+) -> Private<Event> {
+  Private(owner, Event { at, user_id, deed, phones: [] })
 }
 
 test "the history is never rewritten" {
   user_id = each("ann", "cora")
-  expect is_allowed(user_id, current => current.history.put(("ann", 2), event(:removed)))
-  expect not is_allowed(user_id, current => current.history.put(("ann", 1), event(:removed)))
+  expect is_allowed(user_id, current => current.history.put(("ann", 2), event(:removed, user_id)))
+  expect not is_allowed(
+    user_id,
+    current => current.history.put(("ann", 1), event(:removed, user_id)),
+  )
   expect not is_allowed(user_id, current => current.history.remove(("ann", 1)))
+}
+
+test "an event can't be forged, dated otherwise, or given to another business" {
+  for (user_id, forged) in [
+    ("bo", event(:removed, user_id: "bo")),
+    ("cora", event(:removed, user_id: "ann")),
+    ("ann", event(:removed, at: march(1).start_of_day())),
+    ("ann", event(:removed, owner: "bo")),
+  ] {
+    expect not is_allowed(user_id, current => current.history.put(("ann", 2), forged))
+  }
 }
 
 test "only staff can set someone else's name" {
@@ -117,4 +137,28 @@ test "what has moved never changes" {
   expect who_may_change(moved, each(accepted(), Line { ..moved, label: "Fax" })) == []
   expect who_may(plan_of(pair), each(Plan {}, plan_of(pair, links))) == []
   expect who_may(plan_of(pair, links), plan_of(pair)) == []
+}
+
+// Four accepted numbers, of which the first has this line.
+fn four(links: List<Link>, first: Line = accepted()) -> Plan {
+  plan_of([first] + List.filled(3, accepted()), links)
+}
+
+test "a link is added or removed by itself, and never as a side effect" {
+  (a, b, c) = (forward(1, 2), forward(2, 3), forward(3, 1))
+  expect who_may(four([a, b]), four(each([a], [b], [a, b, c]))) == ["ann"]
+  expect who_may(four([a, b]), four(each([], [a, c], [b, a, c], [a, b, c, forward(0, 1)]))) == []
+  expect who_may(four([a]), four([Link { ..a, kind: :rings }])) == []
+
+  changed = each(Line { ..accepted(), label: "Fax" }, line_in(:waiting))
+  expect who_may(four([a, b]), four([a, b], changed)) != []
+  expect who_may(four([a, b]), four(each([a], [a, b, c]), changed)) == []
+  expect who_may(four([a, b]), four([a], accepted(:scheduled(march(5))))) == []
+}
+
+test "removing a number takes its own links, and changes nothing else" {
+  (before, three) = (four([forward(0, 1), forward(2, 3)]), List.filled(3, accepted()))
+  expect who_may(before, plan_of(three, [forward(0, 1)])) == ["ann"]
+  expect who_may(before, plan_of(three, each([], [forward(0, 1), forward(1, 2)]))) == []
+  expect who_may(four([]), plan_of([accepted(), accepted(), line_in(:waiting)])) == []
 }
