@@ -69,6 +69,9 @@ fn as_coordinator(staff: Staff, business_ids: [Text]) -> List<Viewer> {
 }
 
 pub fn Viewer.business(self, db: State) -> Business {
+  claim succeeds == (db.business(@business_id()) is not none)
+  claim if succeeds { identical(some(result), db.business(@business_id())) }
+
   stored = db.businesses.get(@business_id()) else fail calls.not_found()
   stored.read(@reader) else fail calls.not_found()
 }
@@ -76,6 +79,13 @@ pub fn Viewer.business(self, db: State) -> Business {
 pub fn Viewer.plan(self, db: State) -> Plan { @business(db).plan }
 
 pub fn Viewer.put_plan(self, edit db: State, plan: Plan) {
+  claim if succeeds {
+    identical(db, State { ..old db, businesses: db.businesses })
+      and db.businesses.differs_only_at(old db.businesses, @business_id())
+      and (old db).business(@business_id()) is some(was)
+      and identical(db.business(@business_id()), some(Business { ..was, plan }))
+  }
+
   db.businesses.put(@business_id(), Private(@business_id(), Business { ..@business(db), plan }))
 }
 
@@ -91,6 +101,9 @@ pub fn Viewer.events(self, db: State, cursor: Str) -> store.Page<(Int, Event)> {
 
 // Each business counts its own events, since a shared count would show how busy the others are.
 pub fn Viewer.add_event(self, edit db: State, event: Event) {
+  claim identical(db, State { ..old db, history: db.history })
+  claim db.only_adds_events(old db, @business_id(), event.user_id, event.at)
+
   latest = db.history.all().under(@business_id()).reversed().limit(1).keys().first()?.1 else 0
   db.history.insert((@business_id(), latest + 1), Private(@business_id(), event))
 }

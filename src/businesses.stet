@@ -12,9 +12,9 @@ pub type BusinessName = state.BusinessName
 
 export query get(user: User, db: State, id: Text) -> Switchover {
   claim succeeds
-    == (db.plan_of(id) is not none and (user.id == id or user.role >= Role.coordinator.rank()))
+    == (db.business(id) is not none and (user.id == id or user.role >= Role.coordinator.rank()))
   claim if succeeds {
-    db.plan_of(id) is some(saved) and showing.shows_plan(result.batches, saved)
+    db.business(id) is some(saved) and showing.shows_plan(result.batches, saved.plan)
   }
 
   viewer = access.viewer(user, id)

@@ -5,12 +5,35 @@ import ./access { Viewer }
 import ./differences
 import ./notices
 import ./plan { Plan }
-import ./state { Event, State }
+import ./plan_rules
+import ./state { Business, Event, State }
 
 // `note` says why any date was canceled.
 pub fn save(edit db: State, edit tx: Tx, viewer: Viewer, plan: Plan, note: Note = "") {
+  spec id = viewer.business_id()
+
+  // The server gives an export the user of its transaction, but a proof doesn't know that of staff.
+  require viewer.is_customer == (viewer.business_id() == tx.user_id)
+
+  // Each mutation shows here that its plan keeps `State.rules`.
+  proved require db.business(id) is some(was)
+    and plan_rules.allow(was.plan, plan, viewer.is_customer)
+  proved require db.business(id) is some(was)
+    and if db.day_at(tx.now) is some(today) { plan_rules.allow_on(was.plan, plan, today) }
+  claim (tx.user_id, tx.role, tx.now) == old (tx.user_id, tx.role, tx.now)
+  claim if succeeds {
+    identical(db, State { ..old db, businesses: db.businesses, history: db.history })
+      and db.businesses.differs_only_at(old db.businesses, id)
+      and (old db).business(id) is some(was)
+      and identical(db.business(id), some(Business { ..was, plan }))
+  }
+
+  claim if succeeds { db.only_adds_events(old db, id, tx.user_id, tx.now) }
+
   done = differences.between(viewer.plan(db), plan, note)
   for difference in done {
+    invariant db.only_adds_events(old db, id, tx.user_id, tx.now)
+
     differences.Difference { deed, phones } = difference
     viewer.add_event(edit db, Event { at: tx.now, user_id: tx.user_id, deed, phones })
   }

@@ -8,6 +8,7 @@ import ./access
 import ./changes
 import ./grouping
 import ./plan { Plan }
+import ./plan_rules
 import ./showing
 import ./state { State }
 
@@ -26,7 +27,9 @@ export query effect(user: User, db: State, now: Now, link: Link) -> Effect {
 export mutation add(user: User, edit db: State, edit tx: Tx, link: Link, agreed: Seen<Effect>) {
   customer = access.customer(db, user)
   before = customer.plan(db)
-  after = before.with_link(link, db.today(tx.now))
+  today = db.today(tx.now)
+  after = before.with_link(link, today)
+  proof plan_rules.linking_is_allowed(before, link, today, after)
   agreed.check_unchanged(
     effect_of(link, before, after),
     "Your dates have just changed, so the link wasn't added. Try again.",
@@ -36,7 +39,10 @@ export mutation add(user: User, edit db: State, edit tx: Tx, link: Link, agreed:
 
 export mutation remove(user: User, edit db: State, edit tx: Tx, link: Link) {
   customer = access.customer(db, user)
-  changes.save(edit db, edit tx, customer, customer.plan(db).without_link(link))
+  before = customer.plan(db)
+  after = before.without_link(link)
+  proof plan_rules.unlinking_is_allowed(before, link, after)
+  changes.save(edit db, edit tx, customer, after)
 }
 
 fn effect_of(link: Link, before: Plan, after: Plan) -> Effect {

@@ -7,6 +7,7 @@ import ../share/phones { Phone }
 import ../share/switchover { Number }
 import ./access
 import ./changes
+import ./plan_rules
 import ./showing
 import ./state { State }
 
@@ -47,7 +48,9 @@ export mutation remove(user: User, edit db: State, edit tx: Tx, seen: Seen<Numbe
   customer = access.customer(db, user)
   plan = customer.plan(db)
   seen.check_unchanged(showing.number(plan, seen.value.phone))
-  changes.save(edit db, edit tx, customer, plan.without_number(seen.value.phone))
+  after = plan.without_number(seen.value.phone)
+  proof plan_rules.removing_is_allowed(plan, seen.value.phone, after)
+  changes.save(edit db, edit tx, customer, after)
 }
 
 // Sends these numbers for review again. What was rejected may be resent as it is, as when the

@@ -213,9 +213,7 @@ pub fn Plan.without_number(self, phone: Phone) -> Plan {
   }
 
   claim if succeeds {
-    every link: Link {
-      result.links.has(link) == (@links.has(link) and link.from != phone and link.to != phone)
-    }
+    result.links == @links.filter(link => link.from != phone and link.to != phone)
   }
 
   _ = @unmoved_line(phone)

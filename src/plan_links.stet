@@ -15,6 +15,9 @@ pub fn Plan.with_link(self, link: Link, today: Date) -> Plan {
   }
 
   claim if succeeds { result.keeps_all_but_dates(self) }
+  claim if succeeds {
+    every phone in joined { @is_unmoved(phone) }
+  }
 
   // A link to an unready number cancels the date.
   claim if succeeds and not joined.all(phone => @is_accepted(phone)) {
@@ -99,12 +102,8 @@ fn Plan.check_is_new(self, link: Link) {
 pub fn Plan.without_link(self, link: Link) -> Plan {
   claim never panics
   claim succeeds == (@links.has(link) and @is_unmoved(link.from) and @is_unmoved(link.to))
-  claim if succeeds { result.lines == @lines }
-  claim if succeeds {
-    every other: Link {
-      result.links.has(other) == (@links.has(other) and other != link)
-    }
-  }
+  claim if succeeds { identical(result.lines, @lines) }
+  claim if succeeds { result.links == @links.filter(other => other != link) }
 
   if not @links.has(link) { fail calls.not_found("That link has already been removed.") }
   @check_unmoved([link.from])

@@ -1,8 +1,27 @@
 // How a saved plan may change. `State.rules` holds every mutation to these. They compare the plan
 // before and after, and share no code with the changes that they judge.
+part plan_rules_proofs
+
 import time { Date }
+import ../share/links { Link }
 import ../share/phones { Phone }
 import ./plan { Line, Plan }
+
+// All the rules below that hold on any day, for the customer or else for a coordinator.
+pub spec fn allow(before: Plan, after: Plan, is_customer: Bool) -> Bool {
+  new_paperwork_waits(before, after)
+    and links_change_by_themselves(before, after)
+    and keeps_what_has_moved(before, after)
+    and if is_customer {
+      leaves_coordinators_decisions(before, after)
+    } else {
+      leaves_customers_choices(before, after)
+    }
+}
+
+pub spec fn allow_on(before: Plan, after: Plan, today: Date) -> Bool {
+  picks_no_past_date(before, after, today) and moves_only_when_due(before, after, today)
+}
 
 // Whether each number that's there afterward passes. It has no old line if it's new.
 fn all_lines(before: Plan, after: Plan, rule: fn(Line?, Line) -> Bool) -> Bool {
@@ -78,15 +97,17 @@ fn only_adds_a_link(before: Plan, after: Plan) -> Bool {
 }
 
 fn only_removes_a_link(before: Plan, after: Plan) -> Bool {
-  kept = Set.of(after.links)
-  removed = before.links.first_where(link => not kept.has(link)) else return false
+  removed = before.links.first_where(link => not after.links.has(link)) else return false
   after.lines == before.lines and after.links == before.links.filter(link => link != removed)
 }
 
 pub fn keeps_what_has_moved(before: Plan, after: Plan) -> Bool {
   before.lines.all((phone, line) => line.timing is not :moved(_) or after.lines.get(phone) == line)
-    and after.links.filter(link => has_moved(before, link.from) or has_moved(before, link.to))
-      == before.links.filter(link => has_moved(before, link.from) or has_moved(before, link.to))
+    and moved_links(after.links, before) == moved_links(before.links, before)
+}
+
+fn moved_links(links: [Link], plan: Plan) -> List<Link> {
+  links.filter(link => has_moved(plan, link.from) or has_moved(plan, link.to))
 }
 
 fn has_moved(plan: Plan, phone: Phone) -> Bool { plan.lines.get(phone)?.timing is some(:moved(_)) }

@@ -6,6 +6,7 @@ import ../share/phones { Phone }
 import ../share/switchover { Number }
 import ./access
 import ./changes
+import ./plan_rules
 import ./showing
 import ./state { State }
 
@@ -82,6 +83,15 @@ fn decide(edit db: State, edit tx: Tx, staff: Staff, seen: Seen<List<Submission>
   }
 
   for business_id, shown in by_business {
+    // Each business is saved once, so the rules needn't allow for two steps.
+    invariant every id: Text {
+      identical(db.businesses.row(id), (old db).businesses.row(id))
+        or (not _rest.has(id)
+          and (old db).business(id) is some(was)
+          and db.business(id) is some(business)
+          and plan_rules.allow(was.plan, business.plan, false))
+    }
+
     coordinator = access.coordinator(staff, business_id)
     plan = coordinator.plan(db)
     chosen = showing.unchanged_numbers(plan, Seen.of(shown))

@@ -53,12 +53,32 @@ pub type State {
 }
 
 pub fn State.today(self, now: Moment) -> Date {
-  tzdata.load(@time_zone)?.to_local(now).date else panic("only a known time zone is saved")
+  @day_at(now) else panic("only a known time zone is saved")
 }
 
-// A business's saved plan, for claims to speak of. Code gets one from a Viewer.
-pub spec fn State.plan_of(self, id: Str) -> Plan? {
-  @businesses.row(id)?.read(private_rows.read_as(id))?.plan
+pub fn State.day_at(self, now: Moment) -> Date? { tzdata.load(@time_zone)?.to_local(now).date }
+
+// A saved business, for claims to speak of. Code gets one from a Viewer.
+pub spec fn State.business(self, id: Str) -> Business? {
+  @businesses.row(id)?.read(private_rows.read_as(id))
+}
+
+// The history is as it was, apart from new events that this user has just added to this business's.
+pub spec fn State.only_adds_events(
+  self,
+  before: State,
+  id: Str,
+  user_id: Str,
+  now: Moment,
+) -> Bool {
+  every key: (Text, Int) {
+    identical(@history.row(key), before.history.row(key))
+      or (before.history.row(key) is none
+        and key.0 == id
+        and @history.row(key)?.read(private_rows.read_as(id)) is some(event)
+        and event.user_id == user_id
+        and event.at == now)
+  }
 }
 
 pub State is store.Tables
@@ -81,26 +101,30 @@ pub State is saved_state.Stored {
   staff_role = Role.coordinator.rank()  // The lowest rank for an export that takes `Staff`.
 
   // This runs after every change, whichever mutation, job or sign-up made it. If a rule is broken,
-  // nothing is saved.
+  // nothing is saved. Each `proved require` also shows that no mutation can break its rule.
   fn rules(before: State, after: State, edit tx: saved_state.Tx) {
     State { names, businesses, history, time_zone } = after
 
     only_own_name = names.all_changes(before.names, (member_id, _, _) => member_id == tx.user_id)
-    tx.guard_rule(
+    kept_only_own_name = tx.keeps_rule(
       "only staff can set someone else's name",
       only_own_name or tx.role >= Role.coordinator.rank(),
     )
+    proved require kept_only_own_name
 
     stays_with_its_customer = businesses.all_changes(before.businesses, (id, old_row, new_row) => {
       new_row?.owner == id and (old_row is not none or id == tx.user_id)
     })
 
-    tx.guard_rule("a business is set up by its customer, and stays theirs", stays_with_its_customer)
-
-    tx.guard_rule(
-      "the history is never rewritten",
-      history.all_old_rows(before.history, _ => false),
+    kept_stays_with_its_customer = tx.keeps_rule(
+      "a business is set up by its customer, and stays theirs",
+      stays_with_its_customer,
     )
+    proved require kept_stays_with_its_customer
+
+    is_fixed = history.all_old_rows(before.history, _ => false)
+    kept_is_fixed = tx.keeps_rule("the history is never rewritten", is_fixed)
+    proved require kept_is_fixed
 
     is_signed = history.all_changes(before.history, ((id, _), _, new_row) => {
       stored = new_row else return true
@@ -110,63 +134,100 @@ pub State is saved_state.Stored {
         and (tx.user_id == id or tx.role >= Role.coordinator.rank())
     })
 
-    tx.guard_rule(
+    kept_is_signed = tx.keeps_rule(
       "only its customer or a coordinator adds to a history, under their own name",
       is_signed,
     )
+    proved require kept_is_signed
 
     may_set_zone = tx.role >= Role.admin.rank() or time_zone == before.time_zone
-    tx.guard_rule("only an admin sets the time zone", may_set_zone)
+    kept_may_set_zone = tx.keeps_rule("only an admin sets the time zone", may_set_zone)
+    proved require kept_may_set_zone
 
-    for id in changed_businesses(before, after) {
-      reader = private_rows.read_as(id)
-      business = businesses.get(id)?.read(reader) else continue
-      was = before.businesses.get(id)?.read(reader) else Business { name: business.name }
-      guard_who(was, business, id, edit tx)
-      guard_how(was.plan, business.plan, before.today(tx.now), edit tx)
-    }
+    guard_who(before, after, edit tx)
+    guard_how(before, after, edit tx)
   }
 }
 
-fn changed_businesses(before: State, after: State) -> List<Text> {
-  var ids = List<Text>()
-  _ = after.businesses.all_changes(before.businesses, (id, _, _) => {
-    ids.push(id)
-    true
+// Whether each business that changed passes, given its id, what it was and what it is. A new one
+// starts from an empty plan.
+inline fn all_businesses(
+  before: State,
+  after: State,
+  rule: fn(Str, Business, Business) -> Bool,
+) -> Bool {
+  after.businesses.all_changes(before.businesses, (id, old_row, new_row) => {
+    reader = private_rows.read_as(id)
+    business = new_row?.read(reader) else return true
+    if old_row?.read(reader) is some(was) {
+      rule(id, was, business)
+    } else {
+      rule(id, Business { name: business.name }, business)
+    }
+  })
+}
+
+inline fn all_plans(before: State, after: State, rule: fn(Plan, Plan) -> Bool) -> Bool {
+  all_businesses(before, after, (_, was, business) => rule(was.plan, business.plan))
+}
+
+inline fn guard_who(before: State, after: State, edit tx: saved_state.Tx) {
+  is_staff = tx.role >= Role.coordinator.rank()
+  no_stranger = all_businesses(before, after, (id, _, _) => id == tx.user_id or is_staff)
+  kept_no_stranger = tx.keeps_rule("a stranger can't change a business", no_stranger)
+  proved require kept_no_stranger
+
+  customer_chooses = all_businesses(before, after, (id, was, business) => {
+    id == tx.user_id
+      or (business.name == was.name
+        and plan_rules.leaves_customers_choices(was.plan, business.plan))
   })
 
-  ids
-}
-
-fn guard_who(before: Business, after: Business, id: Str, edit tx: saved_state.Tx) {
-  is_customer = tx.user_id == id
-  is_coordinator = not is_customer and tx.role >= Role.coordinator.rank()
-  tx.guard_rule("a stranger can't change a business", is_customer or is_coordinator)
-  tx.guard_rule(
+  kept_customer_chooses = tx.keeps_rule(
     "only the customer changes their name, numbers, links and paperwork, or picks a date",
-    is_customer
-      or (after.name == before.name
-        and plan_rules.leaves_customers_choices(before.plan, after.plan)),
+    customer_chooses,
   )
-  tx.guard_rule(
+  proved require kept_customer_chooses
+
+  coordinator_decides = all_businesses(before, after, (id, was, business) => {
+    (is_staff and id != tx.user_id)
+      or plan_rules.leaves_coordinators_decisions(was.plan, business.plan)
+  })
+
+  kept_coordinator_decides = tx.keeps_rule(
     "only a coordinator reviews paperwork or records a move, and never their own",
-    is_coordinator or plan_rules.leaves_coordinators_decisions(before.plan, after.plan),
+    coordinator_decides,
   )
+  proved require kept_coordinator_decides
 }
 
-fn guard_how(before: Plan, after: Plan, today: Date, edit tx: saved_state.Tx) {
-  tx.guard_rule("new paperwork waits for a review", plan_rules.new_paperwork_waits(before, after))
-  tx.guard_rule(
-    "nobody picks a date that has passed",
-    plan_rules.picks_no_past_date(before, after, today),
+inline fn guard_how(before: State, after: State, edit tx: saved_state.Tx) {
+  paperwork_waits = all_plans(before, after, plan_rules.new_paperwork_waits)
+  kept_paperwork_waits = tx.keeps_rule("new paperwork waits for a review", paperwork_waits)
+  proved require kept_paperwork_waits
+
+  no_past_date = all_plans(
+    before,
+    after,
+    (was, plan) => plan_rules.picks_no_past_date(was, plan, before.today(tx.now)),
   )
-  tx.guard_rule(
-    "a move is only recorded when it's due",
-    plan_rules.moves_only_when_due(before, after, today),
+  kept_no_past_date = tx.keeps_rule("nobody picks a date that has passed", no_past_date)
+  proved require kept_no_past_date
+
+  moves_are_due = all_plans(
+    before,
+    after,
+    (was, plan) => plan_rules.moves_only_when_due(was, plan, before.today(tx.now)),
   )
-  tx.guard_rule(
-    "no link is added or lost, and no number lost, as a side effect",
-    plan_rules.links_change_by_themselves(before, after),
-  )
-  tx.guard_rule("what has moved never changes", plan_rules.keeps_what_has_moved(before, after))
+  kept_moves_are_due = tx.keeps_rule("a move is only recorded when it's due", moves_are_due)
+  proved require kept_moves_are_due
+
+  no_side_effects = all_plans(before, after, plan_rules.links_change_by_themselves)
+  kept_no_side_effects =
+    tx.keeps_rule("no link is added or lost, and no number lost, as a side effect", no_side_effects)
+  proved require kept_no_side_effects
+
+  moves_are_final = all_plans(before, after, plan_rules.keeps_what_has_moved)
+  kept_moves_are_final = tx.keeps_rule("what has moved never changes", moves_are_final)
+  proved require kept_moves_are_final
 }
