@@ -49,19 +49,16 @@ pub fn every_business(db: State, staff: Staff) -> List<Viewer> {
 }
 
 pub fn with_paperwork_waiting(db: State, staff: Staff) -> List<Viewer> {
-  as_coordinator(staff, db.businesses.all_by(it => it.waiting).keys())
+  as_coordinator(staff, db.ids_by_longest_wait(staff))
 }
 
 pub fn with_dates(db: State, staff: Staff) -> List<Viewer> {
-  as_coordinator(staff, db.businesses.all_by(it => it.next_move).keys())
+  as_coordinator(staff, db.ids_by_next_move(staff))
 }
 
 // The businesses that have listed this number.
 pub fn who_lists(db: State, staff: Staff, phone: Phone) -> List<Viewer> {
-  db.businesses
-    .all_with_key(it => it.phone, phone)
-    .keys()
-    .map(id => viewer(User.of_staff(staff), id))
+  db.ids_that_list(staff, phone).map(id => viewer(User.of_staff(staff), id))
 }
 
 fn as_coordinator(staff: Staff, business_ids: [Text]) -> List<Viewer> {

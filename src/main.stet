@@ -18,6 +18,7 @@ import ./linking
 import ./listing
 import ./people
 import ./plan
+import ./privacy
 import ./routes
 import ./state { database }
 

@@ -2,6 +2,7 @@
 // reply is sent.
 import time { Date }
 import tzdata
+import server/backend { Staff }
 import server/members
 import server/private_rows { Private }
 import server/saved_state
@@ -22,8 +23,9 @@ pub type BusinessName = Text
 pub data Business { name: BusinessName, plan: Plan = Plan {} }
 
 // `waiting` is when the oldest paperwork that awaits a review was sent, and `next_move` is the
-// earliest date of a batch that hasn't moved.
-pub data BusinessIndexes {
+// earliest date of a batch that hasn't moved. An index isn't locked as a Private row is, so these
+// are private to this module, and each function that reads one takes a `Staff`.
+pub type BusinessIndexes {
   phone: store.Index<Int>,
   waiting: store.Index<Moment>,
   next_move: store.Index<Date>,
@@ -57,6 +59,18 @@ pub fn State.today(self, now: Moment) -> Date {
 }
 
 pub fn State.day_at(self, now: Moment) -> Date? { tzdata.load(@time_zone)?.to_local(now).date }
+
+pub fn State.ids_that_list(self, _: Staff, phone: Phone) -> List<Text> {
+  @businesses.all_with_key(it => it.phone, phone).keys()
+}
+
+pub fn State.ids_by_longest_wait(self, _: Staff) -> List<Text> {
+  @businesses.all_by(it => it.waiting).keys()
+}
+
+pub fn State.ids_by_next_move(self, _: Staff) -> List<Text> {
+  @businesses.all_by(it => it.next_move).keys()
+}
 
 // A saved business, for claims to speak of. Code gets one from a Viewer.
 pub spec fn State.business(self, id: Str) -> Business? {
