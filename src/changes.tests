@@ -1,112 +1,78 @@
-// Plays generated steps against the real server and against a plain model of NOTES.md, which shares
-// no code with it. They have to agree on what's refused, and on every batch after every step.
-import calls { Seen }
+// Plays steps against the real server and against the model in model.tests, for two customers who
+// list the same numbers. They have to agree on what's refused, and on what everyone is then shown.
+import calls { Edit, Seen }
+import time { Date }
 import server/scenarios { TestClient, kill, start, wait }
+import ../share/links { Link, LinkKind }
+import ../share/numbers { Paperwork, Timing }
+import ../share/phones { Phone }
+import ../share/switchover { Number, Outline }
+import ./customers
 import ./dates
-import ./helpers { Customer, accept, coordinator, customer, record_move, reject }
+import ./helpers { Customer, accept, coordinator, customer, reject }
 import ./linking
+import ./listing
 import ./main { play }
-import ./plan { forward, march, phone }
+import ./model { Account, Model, ModelNumber, Offset, Pair, Step, Which, count, members }
+import ./moves
+import ./plan { march, papers, phone }
+import ./reviews
 
-const count = 4
+with scenarios
 
-type Which = Int where 0 <= it < count
-type Offset = Int where -1 <= it <= 1
+type Turn = ann(Step) | bo(Step) | accept_for_both(Which) | next_day | restart
 
-type Step =
-  | link(Which, Which)
-  | unlink(Which, Which)
-  | accept(Which)
-  | reject(Which)
-  | pick(Which, Offset)
-  | cancel(Which)
-  | record(Which)
-  | next_day
-  | restart
+// `models` and `customers` have Ann's first, and then Bo's.
+type Game { customers: List<Customer>, models: List<Model>, cora: TestClient, today: Int = 2 }
 
-// Days are days of March.
-data ModelNumber { is_accepted: Bool = true, day: Int? = none, has_moved: Bool = false }
-
-data Model {
-  numbers: List<ModelNumber> = List.filled(count, ModelNumber {}),
-  links: List<(Int, Int)> = [],
-  today: Int = 2,
+fn new_game() -> Game {
+  wait(24h)
+  Game {
+    customers: [customer("ann", "Ann's"), customer("bo", "Bo's")],
+    models: [Model {}, Model {}],
+    cora: coordinator("cora"),
+  }
 }
 
-fn Model.batch(self, first: Int) -> List<Int> {
-  var found = Set.of([first])
-  for _ in 0..count {
-    for (a, b) in @links {
-      if found.has(a) { found.add(b) }
-      if found.has(b) { found.add(a) }
-    }
+// Returns whether the turn was allowed.
+fn Game.play(edit self, turn: Turn) -> Bool {
+  expected = @models_after(turn)
+  var is_saved = true
+  @send(turn) catch error {
+    expect error.kind is :invalid | :not_found
+    is_saved = false
   }
 
-  List.filled_by(count, n => n).filter(n => found.has(n))
+  expect is_saved == (expected is not none)
+  if expected is some(models) { @models = models }
+  if turn is :next_day { @today += 1 }
+  for i, model in @models { check_batches(model, @customers[i]) }
+  @check_coordinators_lists()
+  is_saved
 }
 
-fn Model.is_ready(self, n: Int) -> Bool { @batch(n).all(member => @numbers[member].is_accepted) }
-
-fn Model.set_day(edit self, n: Int, day: Int?) {
-  for member in @batch(n) { @numbers[member].day = day }
-}
-
-// Returns false if the step should be refused.
-fn Model.apply(edit self, step: Step) -> Bool {
-  if step is :link(n, _)
-        | :unlink(n, _)
-        | :accept(n)
-        | :reject(n)
-        | :pick(n, _)
-        | :cancel(n)
-        | :record(n)
-      and @numbers[n].has_moved {
-    return false
+fn Game.models_after(self, turn: Turn) -> List<Model>? {
+  var models = copy @models
+  match turn {
+    :ann(step) => models[0] = try models[0].after(step, @today)
+    :bo(step) => models[1] = try models[1].after(step, @today)
+    :accept_for_both(n) => for edit model in models {
+      model = try model.after(:accept((n, n)), @today)
+    }
+    :next_day | :restart => {}
   }
 
-  match step {
-    :link(a, b) => return @link(a, b)
-    :unlink(a, b) => _ = @links.remove(@links.find((a, b)) else return false)
-    :accept(n) => @numbers[n].is_accepted = true
-    :reject(n) => {
-      @numbers[n].is_accepted = false
-      @set_day(n, none)
-    }
-    :pick(n, offset) if offset >= 0 and @is_ready(n) => @set_day(n, @today + offset)
-    :cancel(n) => @set_day(n, none)
-    :record(n) if @numbers[n].day is some(day) and day <= @today => {
-      @set_day(n, @today)
-      for member in @batch(n) { @numbers[member].has_moved = true }
-    }
-    :pick(_, _) | :record(_) => return false
-    :next_day => @today += 1
-    :restart => {}
-  }
-
-  true
+  models
 }
 
-fn Model.link(edit self, a: Int, b: Int) -> Bool {
-  if a == b or @links.has((a, b)) or @numbers[b].has_moved { return false }
-  @links.push((a, b))
-  if @numbers[a].day == @numbers[b].day { return true }
-  days = [@numbers[a].day, @numbers[b].day].filter_map(day => day)
-  @set_day(
-    a,
-    if days.size == 1 and days[0] >= @today and @is_ready(a) { some(days[0]) } else { none },
-  )
-  true
-}
-
-fn send(step: Step, ann: Customer, cora: TestClient, today: Int) {
-  match step {
-    :link(a, b) => ann.link(a, b)
-    :unlink(a, b) => ann.client.send(Server.linking.remove(forward(a, b)))
-    :accept(n) => accept(cora, ann, [n])
-    :reject(n) => reject(cora, ann, [n], "Wrong name")
-    :pick(n, offset) => ann.schedule(n, today + offset)
-    :cancel(n) => ann.client.send(Server.dates.cancel(ann.outline(n)))
-    :record(n) => record_move(cora, ann, n, today)
+fn Game.send(self, turn: Turn) {
+  match turn {
+    :ann(step) => @send_step(step, @customers[0], @models[0])
+    :bo(step) => @send_step(step, @customers[1], @models[1])
+    :accept_for_both(n) => {
+      both = [0, 1].flat_map(i => @customers[i].submissions(@models[i].listed((n, n))).value)
+      @cora.send(Server.reviews.accept(Seen.of(both), ""))
+    }
     :next_day => wait(24h)
     :restart => {
       kill()
@@ -115,39 +81,188 @@ fn send(step: Step, ann: Customer, cora: TestClient, today: Int) {
   }
 }
 
-fn check_agrees(model: Model, ann: Customer) {
-  batches = ann.switchover().batches
-  for n, expected in model.numbers {
-    [batch] = batches.filter(it => it.number(phone(n)) is not none) else panic("not in one batch")
-    expect batch.outline().phones == model.batch(n).map(member => phone(member))
-    expect batch.holdups.map(number => number.phone).sorted()
-      == model.batch(n)
-        .filter(member => not model.numbers[member].is_accepted)
-        .map(member => phone(member))
-    expect batch.timing.day() == expected.day.map(day => march(day))
-    expect batch.timing.has_moved() == expected.has_moved
+fn Game.send_step(self, step: Step, who: Customer, model: Model) {
+  match step {
+    :list(pair) => {
+      list = members(pair).map(n => "{phone(n)}, Desk").join("\n")
+      added = who.client.send(Server.listing.add(list, papers))
+      expect added == members(pair).size
+    }
+    :rename(n) => {
+      label = model.numbers.get(n)?.label else ""
+      _ = who.client.send(Server.listing.rename(phone(n), Edit.of(label, "{label}!")))
+    }
+    :remove(n) => who.client.send(Server.listing.remove(Seen.of(as_seen(who, model, n))))
+    :resend(pair, account) => {
+      seen = Seen.of(model.listed(pair).map(n => who.number(n)))
+      who.client.send(Server.listing.resend(seen, paperwork(account)))
+    }
+    :link(a, kind, b) => who.link(a, b, kind)
+    :unlink(a, kind, b) => who.client.send(Server.linking.remove(link_of((a, kind, b))))
+    :accept(pair) => accept(@cora, who, model.listed(pair))
+    :reject(pair) => reject(@cora, who, model.listed(pair), "Wrong name")
+    :pick(pair, offset) =>
+      who.client.send(Server.dates.pick(outlines(who, model, pair), march(@today + offset)))
+    :cancel(pair) => who.client.send(Server.dates.cancel(outlines(who, model, pair)))
+    :call_off(pair) =>
+      @cora.send(Server.moves.call_off(who.id, outlines(who, model, pair), "Closed"))
+    :record(pair, offset) =>
+      @cora.send(Server.moves.record(who.id, outlines(who, model, pair), march(@today + offset)))
   }
 }
 
-// Random steps would seldom get a number as far as a date, so `first_dates` starts some there.
-test "the server agrees with a plain model" (first_dates: [Offset; count], steps: [Step; 14])
-    with scenarios {
+// A number that isn't listed is made up, as if the screen were out of date.
+fn as_seen(who: Customer, model: Model, n: Int) -> Number {
+  if model.numbers.has(n) { return who.number(n) }
+  Number {
+    phone: phone(n),
+    label: "",
+    paperwork: papers,
+    sent_at: Moment.epoch(),
+    review: :waiting,
+    timing: :unscheduled,
+  }
+}
+
+fn outlines(who: Customer, model: Model, pair: Pair) -> Seen<List<Outline>> {
+  Seen.of(model.listed(pair).map(n => who.batch(n).outline()))
+}
+
+fn paperwork(account: Account) -> Paperwork {
+  if account is :usual { papers } else { Paperwork { ..papers, account: "99-1" } }
+}
+
+fn link_of(link: (Int, LinkKind, Int)) -> Link {
+  Link { from: phone(link.0), kind: link.1, to: phone(link.2) }
+}
+
+fn timing_of(number: ModelNumber) -> Timing {
+  day = number.day else return :unscheduled
+  if number.has_moved { :moved(march(day)) } else { :scheduled(march(day)) }
+}
+
+fn digits(numbers: [Number]) -> List<Int> {
+  numbers.map(number => number.phone - phone(0)).sorted()
+}
+
+fn check_batches(model: Model, who: Customer) {
+  batches = who.switchover().batches
+  expect batches.map(batch => digits(batch.numbers)) == model.batches().map(batch => batch.sorted())
+  for i, expected in model.batches() {
+    (batch, lead) = (batches[i], expected[0])
+    expect batch.lead.phone == phone(lead) and batch.timing == timing_of(model.numbers[lead])
+    expect digits(batch.holdups) == model.holdups(lead).sorted()
+    expect batch.links == model.links.filter(link => expected.has(link.0)).map(link_of)
+    expect batch.canceled_day
+      == expected.filter_map(n => model.numbers[n].lost_day).max().map(march)
+    for number in batch.numbers {
+      it = model.numbers[number.phone - phone(0)]
+      expect (number.label, number.paperwork, number.review, number.timing)
+        == (it.label, paperwork(it.account), it.review, timing_of(it))
+    }
+  }
+}
+
+// These lists come from the store's indexes, which have to follow every kind of change.
+fn Game.check_coordinators_lists(self) {
+  (queue, agenda) = (@cora.send(Server.reviews.queue()), @cora.send(Server.moves.agenda()))
+  expect agenda.map(booking => booking.day) == agenda.map(booking => booking.day).sorted()
+  for i, model in @models {
+    (id, rival) = (@customers[i].id, @models[1 - i])
+    waiting = model.numbers.keys().filter(n => model.numbers[n].review is :waiting).sorted()
+    items = queue
+      .filter(item => item.submission.business_id == id)
+      .sorted_by(item => item.submission.number.phone)
+    expect items.map(item => (item.submission.number.phone, item.holds_up, item.is_contested))
+      == waiting.map(n => (phone(n), model.batch(n).size - 1, rival.numbers.has(n)))
+
+    booked = agenda
+      .filter(booking => booking.business_id == id)
+      .flat_map(
+        booking => booking.batches.map(batch => (Int(booking.day.day), digits(batch.numbers)))
+      )
+    due = model.batches().filter(batch => timing_of(model.numbers[batch[0]]) is :scheduled(_))
+    expect booked.sorted()
+      == due.map(batch => (model.numbers[batch[0]].day else 0, batch.sorted())).sorted()
+  }
+}
+
+// Random steps would seldom get a number as far as a date, so `first_dates` starts some there, and
+// `first_links` gives them links to lose. Each round is a step of Ann's, and then any turn.
+test "the server agrees with a plain model" (
+  first_links: [(Which, LinkKind, Which); 2],
+  first_dates: [Offset; count],
+  is_late: Bool,
+  rounds: [(Step, Turn); 14],
+) {
   set_time_limit(5m)
   play(() => {
-    (ann, cora) =
-      (customer("ann", "Harbor Dental", List.filled(count, Text("Desk"))), coordinator("cora"))
-    accept(cora, ann, [0, 1, 2, 3])
-    wait(24h)
-    var model = Model {}
-    for step in List.filled_by(count, n => Step.pick(n, first_dates[n])) + steps[..] {
-      var is_saved = true
-      send(step, ann, cora, model.today) catch error {
-        expect error.kind is :invalid | :not_found
-        is_saved = false
-      }
-
-      expect is_saved == model.apply(step)
-      check_agrees(model, ann)
+    var game = new_game()
+    var opening: List<Step> = [:list((0, 1)), :list((2, 3)), :accept((0, 1)), :accept((2, 3))]
+    for (a, kind, b) in first_links { opening.push(:link(a, kind, b)) }
+    for n in 0..count { opening.push(:pick((n, n), first_dates[n])) }
+    for step in opening { _ = game.play(:ann(step)) }
+    for step in opening[..3] { _ = game.play(:bo(step)) }
+    if is_late { _ = game.play(:next_day) }
+    for (step, turn) in rounds {
+      _ = game.play(:ann(step))
+      _ = game.play(turn)
     }
+  })
+}
+
+// A server and a model that both refused everything would agree too.
+test "every kind of step is allowed when it should be" {
+  play(() => {
+    var game = new_game()
+    turns: List<Turn> = [
+      :ann(:list((3, 1))),
+      :ann(:list((0, 2))),
+      :bo(:list((0, 1))),
+      :ann(:link(0, :rings, 1)),
+      :ann(:link(1, :forwards, 0)),
+      :accept_for_both(0),
+      :ann(:reject((1, 2))),
+      :ann(:resend((1, 2), :usual)),
+      :ann(:accept((1, 2))),
+      :ann(:accept((3, 3))),
+      :ann(:pick((0, 2), 1)),
+      :ann(:link(3, :forwards, 2)),
+      :ann(:rename(3)),
+      :ann(:call_off((1, 3))),
+      :ann(:pick((1, 3), 0)),
+      :ann(:resend((0, 0), :corrected)),
+      :accept_for_both(0),
+      :ann(:cancel((2, 2))),
+      :ann(:pick((0, 3), 0)),
+      :bo(:pick((0, 0), 1)),
+      :ann(:unlink(0, :rings, 1)),
+      :ann(:remove(3)),
+      :next_day,
+      :restart,
+      :ann(:record((1, 2), -1)),
+      :bo(:record((0, 0), 0)),
+      :ann(:list((3, 3))),
+    ]
+
+    for turn in turns { expect game.play(turn) }
+    expect game.customers[0].switchover().batches
+        .map(batch => (digits(batch.numbers), batch.timing))
+      == [([0, 1], :moved(march(2))), ([2], :moved(march(2))), ([3], :unscheduled)]
+  })
+}
+
+test "a step about several numbers or businesses is saved for all of them or for none" {
+  play(() => {
+    var game = new_game()
+    opening: List<Step> = [:list((0, 1)), :accept((0, 1)), :pick((0, 1), 0), :record((1, 1), 0)]
+    for step in opening { expect game.play(:bo(step)) }
+    expect game.play(:ann(:list((1, 1)))) and not game.play(:accept_for_both(1))
+
+    refused: List<Step> = [
+      :list((2, 1)), :resend((0, 1), :corrected), :reject((0, 1)), :pick((0, 1), 1),
+      :cancel((0, 1)), :call_off((0, 1)), :record((0, 1), 0),
+    ]
+    for step in refused { expect not game.play(:bo(step)) }
   })
 }

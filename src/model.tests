@@ -1,0 +1,159 @@
+// A plain model of one business, written from NOTES.md. It shares no code with the server, which
+// changes.tests compares it with. Numbers go by their last digit, and days are days of March.
+import ../share/links { LinkKind }
+import ../share/numbers { Review }
+
+pub const count = 4
+
+pub type Which = Int where 0 <= it < count
+pub type Offset = Int where -1 <= it <= 1  // from today
+pub type Account = usual | corrected
+
+// One number if they're the same, and otherwise two. Any that isn't listed is left out.
+pub type Pair = (Which, Which)
+
+pub type Step =
+  | list(Pair)
+  | rename(Which)
+  | remove(Which)
+  | resend(Pair, Account)
+  | link(Which, LinkKind, Which)
+  | unlink(Which, LinkKind, Which)
+  | accept(Pair)
+  | reject(Pair)
+  | pick(Pair, Offset)
+  | cancel(Pair)
+  | call_off(Pair)
+  | record(Pair, Offset)
+
+pub data ModelNumber {
+  label: Text = "Desk",
+  account: Account = :usual,
+  review: Review = :waiting,
+  day: Int? = none,
+  has_moved: Bool = false,
+  lost_day: Int? = none,
+}
+
+// The numbers are in the order that they were listed.
+pub data Model { numbers: Map<Int, ModelNumber> = Map(), links: List<(Int, LinkKind, Int)> = [] }
+
+pub fn members(pair: Pair) -> List<Int> {
+  if pair.0 == pair.1 { [pair.0] } else { [pair.0, pair.1] }
+}
+
+pub fn Model.listed(self, pair: Pair) -> List<Int> { members(pair).filter(n => @numbers.has(n)) }
+
+// Returns the numbers in the order that they were listed.
+pub fn Model.batch(self, first: Int) -> List<Int> {
+  var found = Set.of([first])
+  for _ in 0..count {
+    for (a, _, b) in @links {
+      if found.has(a) { found.add(b) }
+      if found.has(b) { found.add(a) }
+    }
+  }
+
+  @numbers.keys().filter(n => found.has(n))
+}
+
+pub fn Model.batches(self) -> List<List<Int>> {
+  @numbers.keys().filter(n => @batch(n)[0] == n).map(n => @batch(n))
+}
+
+pub fn Model.holdups(self, n: Int) -> List<Int> {
+  @batch(n).filter(member => @numbers[member].review is not :accepted(_))
+}
+
+// Returns none if the step should be refused.
+pub fn Model.after(self, step: Step, today: Int) -> Model? {
+  var next = copy self
+  if next.apply(step, today) { next } else { none }
+}
+
+fn Model.apply(edit self, step: Step, today: Int) -> Bool {
+  match step {
+    :list(pair) => for n in members(pair) {
+      if @numbers.has(n) { return false }
+      @numbers[n] = ModelNumber {}
+    }
+    :rename(n) if @is_open(n) => @numbers[n].label.add("!")
+    :remove(n) if @is_open(n) => {
+      @numbers.retain((other, _) => other != n)
+      @links.retain(((a, _, b)) => a != n and b != n)
+    }
+    :resend(pair, account) => for n in @listed(pair) {
+      if @numbers[n].account == account and @numbers[n].review is not :rejected(_) { continue }
+      if not @review(n, :waiting) { return false }
+      @numbers[n].account = account
+    }
+    :link(a, kind, b) if @is_open(a) and @is_open(b) => return @link(a, kind, b, today)
+    :unlink(a, kind, b) if @is_open(a) =>
+      _ = @links.remove(@links.find((a, kind, b)) else return false)
+    :accept(pair) => for n in @listed(pair) {
+      if not @review(n, :accepted("")) { return false }
+    }
+    :reject(pair) => for n in @listed(pair) {
+      if not @review(n, :rejected("Wrong name")) { return false }
+    }
+    :pick(pair, offset) if offset >= 0 => for n in @listed(pair) {
+      if not @is_open(n) or not @holdups(n).is_empty() { return false }
+      @set_day(n, today + offset)
+    }
+    :cancel(pair) | :call_off(pair) => for n in @listed(pair) {
+      if not @is_open(n) { return false }
+      @set_day(n, none)
+    }
+    :record(pair, offset) => return @record(@listed(pair), today + offset, today)
+    else => return false
+  }
+
+  true
+}
+
+fn Model.is_open(self, n: Int) -> Bool { @numbers.get(n)?.has_moved == false }
+
+fn Model.set_day(edit self, n: Int, day: Int?) {
+  for member in @batch(n) {
+    edit number = @numbers[member]
+    if day is not none {
+      number.lost_day = none
+    } else if number.day is not none {
+      number.lost_day = number.day
+    }
+
+    number.day = day
+  }
+}
+
+fn Model.review(edit self, n: Int, review: Review) -> Bool {
+  if not @is_open(n) { return false }
+  @numbers[n].review = review
+  if not @holdups(n).is_empty() { @set_day(n, none) }
+  true
+}
+
+fn Model.link(edit self, a: Int, kind: LinkKind, b: Int, today: Int) -> Bool {
+  if a == b or @links.has((a, kind, b)) or (kind is :rings and @links.has((b, kind, a))) {
+    return false
+  }
+
+  @links.push((a, kind, b))
+  if @numbers[a].day == @numbers[b].day { return true }
+  days = [@numbers[a].day, @numbers[b].day].filter_map(day => day)
+  is_kept = days.size == 1 and days[0] >= today and @holdups(a).is_empty()
+  @set_day(a, if is_kept { some(days[0]) } else { none })
+  true
+}
+
+fn Model.record(edit self, chosen: [Int], day: Int, today: Int) -> Bool {
+  are_due =
+    chosen.all(n => @is_open(n) and @numbers[n].day is some(planned) and planned <= day <= today)
+  if not are_due { return false }
+  for n in chosen {
+    @set_day(n, day)
+    for member in @batch(n) { @numbers[member].has_moved = true }
+  }
+
+  true
+}
