@@ -1,6 +1,7 @@
 // Plays steps against the real server and against the model in model.tests, for two customers who
 // list the same numbers. They have to agree on what's refused, and on what everyone is then shown.
 import calls { Edit, Seen }
+import tasks
 import time { Date }
 import server/scenarios { TestClient, kill, start, wait }
 import ../share/links { Link, LinkKind }
@@ -264,5 +265,67 @@ test "a step about several numbers or businesses is saved for all of them or for
       :cancel((0, 1)), :call_off((0, 1)), :record((0, 1), 0),
     ]
     for step in refused { expect not game.play(:bo(step)) }
+  })
+}
+
+// ## Races
+
+// Number 0 moves today, 1 is ready and 2 waits. Each of these is allowed by itself.
+const rivals: List<Step> = [
+  :link(0, :forwards, 1),
+  :link(1, :rings, 2),
+  :link(2, :forwards, 0),
+  :pick((0, 1), 1),
+  :cancel((0, 0)),
+  :resend((0, 0), :corrected),
+  :accept((2, 2)),
+  :reject((1, 1)),
+  :record((0, 0), 0),
+]
+
+type Rival = Int where 0 <= it < 9
+
+// Returns what the steps could lead to, in any order that allows them all.
+fn outcomes(model: Model, steps: [Step], today: Int) -> List<Model> {
+  if steps.is_empty() { return [model] }
+  var found = List<Model>()
+  for i, step in steps {
+    next = model.after(step, today) else continue
+    found.append(outcomes(next, steps[..i] + steps[i + 1..], today))
+  }
+
+  found
+}
+
+test "steps that are taken at the same time act as if they took turns" (chosen: [Rival; 3]) {
+  set_time_limit(5m)
+  play(() => {
+    var game = new_game()
+    opening: List<Step> = [:list((0, 1)), :list((2, 2)), :accept((0, 1)), :pick((0, 0), 0)]
+    for step in opening { expect game.play(:ann(step)) }
+
+    replies = tasks.map(chosen, i => {
+      game.send(:ann(rivals[i])) catch error {
+        expect error.kind is :invalid or error.code == "changed_elsewhere"
+        return none
+      }
+
+      some(rivals[i])
+    })
+
+    saved = replies.filter_map(step => step)
+    shown = game.customers[0].switchover().batches
+      .map(batch => (digits(batch.numbers), digits(batch.holdups), batch.timing, batch.links.size))
+    expect not saved.is_empty()
+    expect outcomes(game.models[0], saved, game.today).any(model => {
+      shown == model.batches().map(
+        batch => (
+          batch.sorted(),
+          model.holdups(batch[0]).sorted(),
+          timing_of(model.numbers[batch[0]]),
+          model.links.count(link => batch.has(link.0)),
+        )
+      )
+    })
   })
 }

@@ -1,7 +1,9 @@
 import test_tabs { css }
 import server/scenarios { wait }
+import ./account { signed_in }
 import ./helpers { accept, coordinator, customer, record_move }
 import ./main { play }
+import ./people
 import ./plan { march }
 
 with scenarios
@@ -17,6 +19,19 @@ test "only a coordinator records a move, once, and not before its day" {
     record_move(cora, ann, 0, 2)
     expect ann.number(0).timing == :moved(march(2)) and cora.send(Server.moves.agenda()).is_empty()
     expect record_move(cora, ann, 0, 2) fails e and e.message.contains("already moved")
+  })
+}
+
+test "a customer who is made a coordinator can't record or call off their own move" {
+  play(() => {
+    (ann, admin) = (customer("ann", "Harbor Dental", ["Main"]), signed_in("admin"))
+    accept(admin, ann, [0])
+    ann.schedule(0, 1)
+    admin.send(Server.people.set_role(ann.id, :coordinator))
+    expect record_move(ann.client, ann, 0, 1) fails e and e.kind is :forbidden
+    expect ann.client.send(Server.moves.call_off(ann.id, ann.outline(0), "No")) fails e
+      and e.kind is :forbidden
+    record_move(admin, ann, 0, 1)
   })
 }
 

@@ -62,6 +62,23 @@ test "a customer can't accept their own paperwork, even once they're made a coor
   })
 }
 
+test "the server refuses a rejection with no reason, whatever the page has checked" {
+  play(() => {
+    (ann, cora) = (customer("ann", "Harbor Dental", ["Main"]), coordinator("cora"))
+    seen = cora.post("/_calls/reviews/queue", "\{}").body
+        .cut_text(`"submission":`).1
+        ?.cut_text(`,"business":`).0
+      else panic("nothing waits")
+    for (reason, status) in [("", 400), (" ", 400), ("\u{a0}\u{3000}", 400), ("No", 200)] {
+      expect ann.number(0).review is :waiting
+      expect cora.post(
+        "/_calls/reviews/reject",
+        `{"seen":[` + seen + `],"reason":"` + reason + `"}`,
+      ).status() == status
+    }
+  })
+}
+
 test "a coordinator is told when two businesses list the same number" {
   play(() => {
     (ann, bo) =
