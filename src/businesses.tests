@@ -24,13 +24,15 @@ test "a new customer names their business, and a sign-out clears every tab" with
   })
 }
 
-test "a customer renames their business, and keeps its numbers" with test_tabs {
+test "a customer renames their business, and keeps its numbers and links" with test_tabs {
   play(() => {
-    ann = customer("ann", "Harbor Dentl", ["Main"])
+    ann = customer("ann", "Harbor Dentl", ["Main", "Fax"])
+    ann.link(0, 1)
     tab = ann.client.open_tab("/account")
     tab.type("Business name", "Harbor Dental")
     tab.click("Rename")
     expect ann.switchover().name == "Harbor Dental" and ann.number(0).label == "Main"
+    expect ann.batch(0).links.size == 1
   })
 }
 

@@ -2,13 +2,10 @@
 // list the same numbers. They have to agree on what's refused, and on what everyone is then shown.
 import calls { Edit, Seen }
 import tasks
-import time { Date }
 import server/scenarios { TestClient, kill, start, wait }
 import ../share/links { Link, LinkKind }
 import ../share/numbers { Paperwork, Timing }
-import ../share/phones { Phone }
 import ../share/switchover { Number, Outline }
-import ./customers
 import ./dates
 import ./helpers { Customer, accept, coordinator, customer, reject }
 import ./linking

@@ -1,6 +1,9 @@
+import calls { Seen }
 import server/scenarios { Checkpoint, checkpoint, last_as_reply, wait }
 import ./helpers { accept, coordinator, customer, record_move, reject }
 import ./main { play }
+import ./moves
+import ./plan { accepted, forward, line_in, march, phone, plan_of }
 import ./reviews
 import ./people
 
@@ -42,6 +45,44 @@ test "a customer is mailed about a rejection, the date that it cost, and a move"
       "Fax (415) 555-0101 moved on 2027-03-01.",
     ]
   })
+}
+
+test "a customer is mailed the reason when their move is called off" with scenarios {
+  play(() => {
+    (ann, cora) = (customer("ann", "Harbor Dental", ["Main"]), coordinator("cora"))
+    accept(cora, ann, [0])
+    ann.schedule(0, 5)
+    wait(1m)
+    since = checkpoint()
+    cora.send(Server.moves.call_off(ann.id, ann.outline(0), "Bayline is closed."))
+    expect mail_since(since)
+      == ["The move of Main (415) 555-0100 on 2027-03-05 is canceled. Bayline is closed."]
+  })
+}
+
+test "when two businesses are decided on at once, each is mailed only about its own"
+    with scenarios {
+  play(() => {
+    (ann, bo) = (customer("ann", "Harbor Dental", ["Main"]), customer("bo", "Bo's Bikes", ["Shop"]))
+    (cora, seen) =
+      (coordinator("cora"), Seen.of(bo.submissions([0]).value + ann.submissions([0]).value))
+    since = checkpoint()
+    cora.send(Server.reviews.reject(seen, "Wrong name"))
+    expect mail_since(since) == ["The paperwork for Main (415) 555-0100 was rejected: Wrong name"]
+  })
+}
+
+test "only a batch that an acceptance has left ready, with no date, is news" {
+  lines = [accepted(), accepted(), accepted(:scheduled(march(5))), accepted(), line_in(:waiting)]
+  saved = plan_of(lines, [forward(3, 4)])
+  expect readiness(saved, [phone(1), phone(2), phone(3)])
+    == "You can now pick a date for (415) 555-0101."
+  expect readiness(saved, [phone(2), phone(3)]) is none
+}
+
+test "a mail names ten numbers, and counts the rest" {
+  expect name_some(Plan {}, List.filled_by(10, phone)).ends_with("(415) 555-0109")
+  expect name_some(Plan {}, List.filled_by(12, phone)).ends_with("(415) 555-0109 and 2 more")
 }
 
 test "a customer whose account is disabled isn't mailed" with scenarios {

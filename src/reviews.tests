@@ -51,6 +51,29 @@ test "a late acceptance doesn't undo a colleague's rejection, even after a resen
   })
 }
 
+test "a late resend doesn't cost a number the acceptance that it has just been given" {
+  play(() => {
+    ann = customer("ann", "Harbor Dental", ["Main"])
+    late = Server.listing.resend(Seen.of([ann.number(0)]), Paperwork { ..papers, account: "99-1" })
+    accept(coordinator("cora"), ann, [0])
+    expect ann.client.send(late) fails e and e.code == "changed_elsewhere"
+  })
+}
+
+test "a customer keeps their place in the queue when they list more numbers" with test_tabs {
+  play(() => {
+    ann = customer("ann", "Harbor Dental", ["Main"])
+    wait(1h)
+    _ = customer("bo", "Bo's Bikes", ["Shop"])
+    wait(1h)
+    _ = ann.client.send(Server.listing.add("415 555 0101, Fax", papers))
+    expect coordinator("cora")
+        .send(Server.reviews.queue())
+        .map(item => item.submission.number.label)
+      == ["Main", "Fax", "Shop"]
+  })
+}
+
 test "a customer can't accept their own paperwork, even once they're made a coordinator" {
   play(() => {
     ann = customer("ann", "Harbor Dental", ["Main"])

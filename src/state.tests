@@ -103,6 +103,7 @@ test "only the customer lists, renames, links and removes numbers, or picks a da
   expect who_may(plan_of(pair), plan_of(pair, [forward(0, 1)])) == ["ann"]
   expect who_may_change(accepted(), Line { ..accepted(), label: "Fax" }) == ["ann"]
   expect who_may_change(accepted(), accepted(:scheduled(march(5)))) == ["ann"]
+  expect who_may_change(accepted(:scheduled(march(5))), accepted(:scheduled(march(6)))) == ["ann"]
   expect who_may_change(accepted(:scheduled(march(5))), accepted()) == ["ann", "cora"]
 }
 
@@ -110,6 +111,8 @@ test "only a coordinator reviews paperwork or records a move" {
   expect who_may_change(line_in(:waiting), line_in(each(:accepted(""), :rejected("No"))))
     == ["cora"]
   expect who_may_change(accepted(:scheduled(march(4))), accepted(:moved(march(each(4, 5)))))
+    == ["cora"]
+  expect who_may_change(line_in(:rejected("No")), line_in(each(:accepted(""), :rejected("Yes"))))
     == ["cora"]
   expect who_may(Plan {}, plan_of([accepted()])) == []
 }
@@ -122,7 +125,7 @@ test "new paperwork waits for a review" {
 
 test "nobody picks a date that has passed, but one that passes may stay" {
   overdue = accepted(:scheduled(march(4)))
-  expect who_may_change(accepted(), overdue) == []
+  expect who_may_change(accepted(each(:unscheduled, :scheduled(march(9)))), overdue) == []
   expect who_may_change(overdue, Line { ..overdue, label: "Fax" }) == ["ann"]
 }
 
