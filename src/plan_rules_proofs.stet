@@ -14,6 +14,14 @@ pub proof fn linking_is_allowed(before: Plan, link: Link, today: Date, after: Pl
     line.timing is not :moved(_) or after.lines.get(phone) == line
   }
 
+  prove every phone, line in after.lines {
+    before.timing_of(phone) == line.timing
+      or line.timing is :unscheduled
+      or (line.timing is :scheduled(day) and day >= today)
+  }
+
+  prove picks_no_past_date(before, after, today) and moves_only_when_due(before, after, today)
+
   filter_join(
     before.links,
     [link],
