@@ -27,7 +27,8 @@ The brief leaves these open. Each says what the app does today.
 11. Nobody picks a date that has passed.
 12. A move is recorded only for a scheduled batch, on a day from its date up to today.
 13. A number that has moved never changes again, and nor do its links.
-14. The history is never rewritten.
+14. The history is never rewritten, and each event names who made it and when.
+15. A link is added or removed, and a number removed, only when the customer asks for that. It's never a side effect, except that a number's own links go with it.
 
 ## Other rules
 - Anyone may join as a customer. An admin is a coordinator who can also give out roles and set the time zone. Coordinators can't set up a business.

@@ -18,16 +18,33 @@ Open http://127.0.0.1:8081, and sign in as that admin, who is also a coordinator
 
 **Proved,** for every input, of the functions in src/plan*.stet and src/grouping.stet:
 - Numbers that are linked, directly or through others, have the same date, and only an accepted number has one. Every change to a plan keeps both rules. They're also part of the saved type, so they're checked on every call.
-- A batch has just the numbers that are linked, every number is in exactly one batch, and a batch's holdups are exactly its numbers that aren't accepted.
+- A batch has just the numbers that are linked, every number is in exactly one batch, and a batch's holdups are exactly its numbers that aren't accepted. Neither list has a number twice.
 - A date is given exactly when the whole batch is accepted and hasn't moved, and the day is from today to 365 days ahead. A move is recorded exactly when the batch has a date, and the day is from that date up to today. Each reaches the whole batch, and no other number.
-- A link to an unready number cancels the date. No link swaps one date for another, or gives a number one that has passed.
-- Resent paperwork waits for a review, and accepting a number changes no date.
+- A link to an unready number cancels the date. Two ready batches keep a date that they share, or that's the only one and hasn't passed, and otherwise lose it.
+- A new number waits for a review, and so does resent paperwork. Rejecting or resending cancels that batch's date and no other, and accepting changes no date.
+- Each change is refused only for the reasons in its claim, and leaves alone every link, name, paperwork, review and date that it isn't about. Removing a number takes just its own links. Which canceled date a batch shows is only tested.
 
-It's also proved that `access.viewer` lets in only a business's customer and coordinators, and the compiler checks that nothing but it and the store's rules can unlock a business's rows. The indexes hold each business's digits and two dates outside that lock, so that those don't leak is only tested.
+**Proved of every mutation,** including any that's added later, and also checked on every save by `State.rules`:
+- Only the customer changes their numbers, links and paperwork, or picks a date. Only a coordinator accepts, rejects or records a move. That it's never for their own business is checked on every call, since the proof rests on a test in `changes.save`.
+- Changed paperwork waits for a review, no past date is picked, no move is recorded early, and what has moved never changes.
+- A save that adds or removes a link, or removes a number, changes nothing else in the plan, apart from the dates that a new link affects. So neither is lost as a side effect. The rule can't tell who meant to remove one, so the compiler checks that only `linking.remove` and `listing.remove` call the functions for that.
+- The history is never rewritten, and each event names who really made it, and when.
 
-**Checked on every save,** by `State.rules`, and tested by breaking each rule: who may change what, that nobody reviews their own paperwork, that changed paperwork waits for a review, that no past date is picked or early move recorded, that what has moved never changes, and that the history is never rewritten.
+These cover this build's changes, and not rows that were saved by another. A rule that allowed too much would be proved too, so src/state.tests breaks each one.
 
-**Only tested:** that each mutation passes those functions the right numbers and the right "today", that a ready batch joins another's date, reading phone numbers, the history, the mail, and all that the screens show. The tests compare the server with a plain model on generated steps, and play scenes with stale screens, a race, lost replies and crashes. They check that a stranger's replies are the same whatever another customer has listed. test/largest.py takes 1,000 numbers and 2,000 links through the built server.
+**Proved of what people are sent:**
+- A business is sent to its customer and to coordinators, and to nobody else. It has exactly those batches and holdups, with their numbers and links as they're saved.
+- The warning about a new link leaves out no date that would be lost, and no number that would be given one.
+- Adding, changing or removing another customer's business makes no difference to a customer's reply, or refusal, from the five queries that src/privacy.stet lists. Those are all that a customer can call. It says nothing of timing.
+
+The compiler also checks that nothing but `access.viewer` and the store's rules can unlock a business's rows, and that the indexes are only searched in src/state.stet, where each function that does so takes a `Staff`. The proofs take the store's and the sign-in's word for what they do.
+
+**Only tested:**
+- That a mutation's reply tells a customer nothing about another, and that no reply depends on another's history. The tests check that a stranger's replies are the same whatever another customer has listed, linked or scheduled.
+- That each mutation passes on the numbers and the day that were asked for, works out "today", and refuses a stale screen. The server is compared with a plain model, for two customers, on generated steps of every kind and on steps that race. Scenes add lost replies and crashes.
+- Reading phone numbers, the coordinators' lists, what the history and the mail say, and all that the screens draw. That a rejection has a reason is part of its type, and is checked as each request is read.
+
+test/largest.py takes 1,000 numbers and 2,000 links through the built server.
 
 Coordinators' lists are sent whole, and all the data is held in memory. That hasn't been tried with thousands of customers.
 
