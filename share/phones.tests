@@ -20,6 +20,35 @@ test "a 0 that's only dialed from inside a country doesn't make another number" 
   expect parse(typed) == expected
 }
 
+// The digits that follow the country's code and any 0.
+type Subscriber = Int where 10_000_000 <= it <= 9_999_999_999
+
+// The ways in which people write the 0.
+fn with_zero(subscriber: Subscriber) -> List<Text> {
+  (area, rest) = (subscriber / 1_000_000, (subscriber % 1_000_000).zero_pad(6))
+  ["0{area} {rest}", "(0){area} {rest}", "( 0 ) {area}-{rest}", "(0{area}) {rest}"]
+}
+
+test "the 0 is dropped where it's a prefix, however it's written" (subscriber: Subscriber) {
+  for code in [27, 33, 44, 49, 61, 81, 91, 234, 353, 972] {
+    for national in with_zero(subscriber) {
+      expect parse("+{code} {national}") == "{code}{subscriber}".to_int()
+    }
+  }
+}
+
+test "the 0 is kept where it's part of the number" (subscriber: Subscriber) {
+  for code in [39, 225, 242, 378] {
+    for national in with_zero(subscriber) {
+      expect parse("+{code} {national}") == "{code}0{subscriber}".to_int()
+    }
+  }
+}
+
+test "a number that starts with 0 has no country, and is refused" (subscriber: Subscriber) {
+  for national in with_zero(subscriber) { expect parse(national) is none }
+}
+
 expect show(14155550100) == "(415) 555-0100"
 expect show(442079460000) == "+44 20 7946 0000"
 expect show(61298765432) == "+61 2 9876 5432"
