@@ -7,9 +7,10 @@ pub type Phone = Int where 1_000_000 <= it <= 999_999_999_999_999, "That isn't a
 
 // Reads "(415) 555-0100", "1 415 555 0100" or "+44 20 7946 0000".
 pub fn parse(typed: Str) -> Phone? {
-  // In "+44 (0)20", the 0 is only dialed from inside the country.
-  text = unicode.trim(typed).replace("(0)", "")
-  if text.strip_prefix("+") is some(rest) { return from_digits(try digits_of(rest)) }
+  text = unicode.trim(typed)
+  if text.strip_prefix("+") is some(rest) {
+    return from_digits(try without_prefix(try digits_of(rest)))
+  }
 
   digits = try digits_of(text)
   if digits.size == 10 { return from_digits("1{digits}") }
@@ -27,6 +28,17 @@ fn digits_of(text: Str) -> Text? {
 }
 
 fn is_separator(c: Char) -> Bool { c.is_space() or c is '(' | ')' | '.' | '-' | '‑' | '–' }
+
+// The countries, starting with Italy, where a 0 after the code is part of the number.
+const keep_their_zero: List<Text> = ["39", "225", "226", "227", "229", "241", "242", "378", "992"]
+
+// In "+44 (0)20" or "+44 020", the 0 is only dialed from inside the country.
+fn without_prefix(digits: Str) -> Text? {
+  code = digits.first_bytes(country_code_size(try digits.first_bytes(2).to_int()))
+  if keep_their_zero.has(code) { return digits }
+  national = digits.strip_prefix("{code}0") else return digits
+  if national.starts_with("0") { none } else { "{code}{national}" }
+}
 
 fn from_digits(digits: Str) -> Phone? {
   if digits.starts_with("0") { return none }

@@ -7,7 +7,9 @@ test "each spelling of a number is the same number" {
 
 test "what isn't a whole number is refused" {
   expect parse(each("", "+", "1", "555-0100", "415 555 010", "415 555 01000", "+1 415 555")) is none
-  expect parse(each("020 7946 0000", "+020 7946 0000", "015 555 0100", "+44 20")) is none
+  expect parse(
+    each("020 7946 0000", "+020 7946 0000", "+44 0020 7946 0000", "015 555 0100", "+44 20")
+  ) is none
   expect parse(each("415 555 0100 x2", "call me", "+44 1234 5678 9012 34")) is none
 }
 
@@ -55,5 +57,9 @@ expect show(61298765432) == "+61 2 9876 5432"
 expect show(35312345678) == "+353 1234 5678"
 
 test "a number reads back as it's shown" (phone: Phone) {
-  if parse("+{phone}") is not none { expect parse(show(phone)) == phone }
+  listed = parse("+{phone}") else return
+  expect parse(show(listed)) == listed
+
+  has_zero_after_code = show(phone).cut(' ').1?.starts_with("0") == true
+  expect listed == phone or has_zero_after_code or "{phone}".starts_with("10")
 }
