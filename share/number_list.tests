@@ -13,3 +13,8 @@ test "a mistake is named by its line" {
     expect parse(text) fails e and e.message.starts_with(start)
   }
 }
+
+test "a second number on a line isn't taken for the first one's name" {
+  expect parse("415 555 0100, 415 555 0101, 415 555 0102") fails e
+    and e.message == "Line 1 has more than one number. Give each a line of its own."
+}
