@@ -18,3 +18,28 @@ test "a second number on a line isn't taken for the first one's name" {
   expect parse("415 555 0100, 415 555 0101, 415 555 0102") fails e
     and e.message == "Line 1 has more than one number. Give each a line of its own."
 }
+
+type Which = Int where 0 <= it < 3
+type Cell = name | blank | number(Which)
+
+test "a list that's accepted has every number that was typed" (cells: [Cell; 3]) {
+  separator = each(",", ", ", "\t", "; ")
+  line = cells
+    .map(cell => match cell {
+      :name => "Fax"
+      :blank => ""
+      :number(n) => "415 555 010{n}"
+    })
+    .join(separator)
+
+  listed = parse(line).map(entry => entry.0) catch _ { return }
+  for cell in cells {
+    if cell is :number(n) { expect listed.has(14155550100 + n) }
+  }
+}
+
+test "a line with one number is accepted, even if its name has digits or repeats it" {
+  name = each("Room 12", "2024", "(415) 555-0100", "Was 415 555 0199", "Sales; west")
+  expect parse(each("415 555 0100, {name}", "{name}\t415 555 0100")).map(entry => entry.0)
+    == [14155550100]
+}
