@@ -13,6 +13,10 @@ pub fn parse(text: Str) -> List<(Phone, Label)> {
       index,
       "has no whole number. Write it as “415 555 0100, Front desk”, or start it with + and its country's code",
     )
+    if has_another(name, phone) {
+      fail problem(index, "has more than one number. Give each a line of its own")
+    }
+
     label =
       Label.of(unicode.trim(name)) else fail problem(index, "has a name of over 60 characters")
     if seen.has(phone) { fail problem(index, "repeats {phones.show(phone)}") }
@@ -32,6 +36,12 @@ fn split(line: Str) -> (Phone, Text)? {
   if phones.parse(first) is some(phone) { return (phone, Text(after_first else "")) }
   (before_last, last) = line.cut_last(',')
   (try phones.parse(try last), Text(before_last))
+}
+
+// A number that was taken for part of a name would be left behind when the others move.
+fn has_another(name: Str, listed: Phone) -> Bool {
+  cells = name.replace(";", ",")
+  cells.split(',').list().any(cell => phones.parse(cell) is some(phone) and phone != listed)
 }
 
 fn problem(index: Size, words: Str) -> calls.CallError {
