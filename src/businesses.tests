@@ -3,6 +3,7 @@ import server/scenarios { anonymous }
 import ./account { join_by_form, joined, signed_in }
 import ./helpers { accept, cards, column, coordinator, customer, record_move, reject }
 import ./main { play }
+import ./plan { forward }
 
 with scenarios
 
@@ -144,6 +145,21 @@ test "a batch's screen draws and lists its own numbers and links, and a link can
     expect tab.texts(css("h1")) == ["Main + 1 more Ready for a date"]
     tab.visit("/businesses/{ann.id}/batches/14155550199")
     expect tab.texts(css("h1")) == ["(415) 555-0199 isn't on the list"]
+  })
+}
+
+test "links to numbers that share a name can be told apart, and the right one removed"
+    with test_tabs {
+  play(() => {
+    ann = customer("ann", "Harbor Dental", ["Main", "Desk", "Desk"])
+    ann.link(0, 1)
+    ann.link(0, 2)
+    tab = ann.open("/batches/14155550100")
+    words = "Main (415) 555-0100 forwards to Desk (415) 555-0102"
+    tab.click("Remove {words}")
+    expect tab.is_visible("Remove “{words}”?")
+    tab.click("Remove link")
+    expect ann.batch(0).links == [forward(0, 1)]
   })
 }
 
