@@ -38,8 +38,11 @@ pub fn Batch.number(self, phone: Phone) -> Number? {
   @numbers.first_where(number => number.phone == phone)
 }
 
+// This has the digits, since numbers can share a name.
 pub fn Batch.words_for(self, link: Link) -> Text {
-  "{@number(link.from)?.name() else ""} {link.kind.words} {@number(link.to)?.name() else ""}"
+  (some(from), some(to)) =
+    (@number(link.from), @number(link.to)) else panic("a batch has both ends of its links")
+  "{from.full_name()} {link.kind.words} {to.full_name()}"
 }
 
 // What a decision about a batch depends on.

@@ -138,9 +138,12 @@ test "a batch's screen draws and lists its own numbers and links, and a link can
       and tab.texts(css(".box.waiting .name")) == ["Night"]
     expect tab.attribute(css(".wire.forwards"), "d") == "M536 34 C496 34 496 34 456 34"
     expect tab.texts(css(".numbers .badge")) == ["Accepted", "Accepted", "In review"]
-    expect tab.texts(css(".links li div")) == ["Main rings with Desk", "Night forwards to Desk"]
+    expect tab.texts(css(".links li div")) == [
+      "Main (415) 555-0100 rings with Desk (415) 555-0101",
+      "Night (415) 555-0102 forwards to Desk (415) 555-0101",
+    ]
 
-    tab.click("Remove Night forwards to Desk")
+    tab.click("Remove Night (415) 555-0102 forwards to Desk (415) 555-0101")
     tab.click("Remove link")
     expect tab.texts(css("h1")) == ["Main + 1 more Ready for a date"]
     tab.visit("/businesses/{ann.id}/batches/14155550199")
@@ -171,7 +174,7 @@ test "a coordinator who rejects a scheduled number is warned, and the date goes"
     ann.schedule(0, 5)
     office = cora.open_tab("/businesses/{ann.id}/batches/14155550101")
     expect not office.is_visible("Add a link")
-      and not office.is_visible("Remove Main forwards to Desk")
+      and not office.is_visible("Remove Main (415) 555-0100 forwards to Desk (415) 555-0101")
     office.click("Reject Desk")
     expect office.is_visible("This cancels its batch's move on Fri, Mar 5, 2027.")
     office.type("Reason, which the customer will see", "The account is locked")
