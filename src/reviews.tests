@@ -201,3 +201,22 @@ test "a customer mends several numbers' paperwork at once" with test_tabs {
     expect tab.is_visible("Their paperwork differs now. This replaces it for all of them.")
   })
 }
+
+// ## Rows that change after they're selected
+
+test "paperwork that's swapped after its row was selected isn't accepted" with test_tabs {
+  play(() => {
+    ann = customer("ann", "Harbor Dental", ["Main", "Fax"])
+    office = coordinator("cora").open_tab("/paperwork")
+    office.click("Select all rows shown")
+    ann.client.send(Server.listing.resend(Seen.of([ann.number(0)]), Paperwork {
+      ..papers,
+      holder: "Mal",
+    }))
+
+    wait(2s)
+    office.click("Accept selected")
+    office.click("Accept paperwork")
+    expect [ann.number(0).review, ann.number(1).review] == [:waiting, :accepted("")]
+  })
+}
