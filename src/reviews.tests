@@ -1,3 +1,4 @@
+import calls { Edit }
 import test_tabs { becomes_true, css, wait }
 import server/scenarios
 import ../share/numbers { Paperwork }
@@ -218,5 +219,36 @@ test "paperwork that's swapped after its row was selected isn't accepted" with t
     office.click("Accept selected")
     office.click("Accept paperwork")
     expect [ann.number(0).review, ann.number(1).review] == [:waiting, :accepted("")]
+  })
+}
+
+type Meanwhile = new_paperwork | renamed | rejected | accepted | linked
+
+test "in either table, a number stays selected just while it's as it was when it was ticked"
+    with test_tabs {
+  (is_office, meanwhile) = (each(true, false), each(Meanwhile.all))
+  play(() => {
+    (ann, cora) = (customer("ann", "Harbor Dental", ["Main", "Fax"]), coordinator("cora"))
+    tab = if is_office { cora.open_tab("/paperwork") } else { ann.open("/numbers") }
+    tab.click("Select all rows shown")
+    ticked = ann.number(0)
+    match meanwhile {
+      :new_paperwork => ann.client.send(Server.listing.resend(Seen.of([ann.number(0)]), Paperwork {
+        ..papers,
+        holder: "Mal",
+      }))
+      :renamed => _ = ann.client.send(Server.listing.rename(phone(0), Edit.of("Main", "Alarm")))
+      :rejected => reject(cora, ann, [0], "Wrong name")
+      :accepted => accept(cora, ann, [0])
+      :linked => ann.link(0, 1)
+    }
+
+    wait(2s)
+    is_same = ann.number(0) == ticked
+    is_listed = not is_office or ann.number(0).review is :waiting
+    expect tab.is_visible("(415) 555-0100 has changed, so it's no longer selected.")
+      == (is_listed and not is_same)
+    tab.click(if is_office { "Accept selected" } else { "Change their paperwork" })
+    expect tab.has_text(css("dialog h2"), if is_same { "2 numbers" } else { "Fax (415) 555-0101" })
   })
 }
