@@ -42,7 +42,7 @@ The brief leaves these open. Each says what the app does today.
 - Removing a link or a number may split a batch. Each part keeps the date.
 - Before a link changes any date, the customer is told how, and asked.
 - A date that passes with no move recorded stays, and is shown as overdue.
-- A decision is refused if what it's about has changed since the person saw it. One about several numbers or batches is saved for all of them or for none.
+- A decision is refused if what it's about has changed since the person saw it. A selected row that changes is unselected, with a notice. A decision about several numbers or batches is saved for all of them or for none.
 - Ten digits are a North American number. Any other starts with + and its country's code. Two spellings of a number are the same number, so a 0 just after the code is dropped, except in Italy and the few other countries that share/phones.stet lists. Nothing checks that a number has the right length for a country outside North America.
 - A pasted list has one number on each line. A line with a second one, past a comma, a semicolon or a tab, is refused.
 - A business can list up to 1,000 numbers and 2,000 links.

@@ -196,6 +196,7 @@ test "a customer mends several numbers' paperwork at once" with test_tabs {
     tab.click("Send for review")
     expect column(tab, 4) == ["In review", "In review", "Rejected"]
     expect column(tab, 8) == ["99-1", "99-1", "88-204"]
+    expect not tab.screen().contains("no longer selected")
 
     for row in [1, 3] { tab.click(css("tbody tr:nth-child({row}) input")) }
     tab.click("Change their paperwork")

@@ -10,6 +10,7 @@ import ./business_layout { BusinessLayout }
 import ./number_forms { AddNumbersButton, PaperworkDialog }
 import ./number_menu { NumberMenu }
 import ./parts { StandingBadge, standing_of }
+import ./selections { DropChangedRows }
 
 data Row { number: Number, digits: Text, batch: Text, status: Text, day: Date? }
 
@@ -46,8 +47,9 @@ view NumbersScreen(id: Text) at "/businesses/{id}/numbers" in BusinessLayout {
     default_sort: "digits",
     selectable: @business.is_mine,
   )
-  live selected =
-    @table.selected_rows().map(row => row.number).filter(number => not number.timing.has_moved())
+  live selected = @table.rows_when_selected()
+    .map(row => row.number)
+    .filter(number => not number.timing.has_moved())
   var resending: List<Number>? = none
 
   <title>"Numbers · {@business.name}"</title>
@@ -73,6 +75,12 @@ view NumbersScreen(id: Text) at "/businesses/{id}/numbers" in BusinessLayout {
       }
     }
   </DataTable>
+  <DropChangedRows
+    table={@table}
+    id_of={row => row.digits}
+    number_of={row => row.number}
+    is_paused={@resending is not none}
+  />
   if @resending is some(chosen) {
     <PaperworkDialog
       chosen={chosen}

@@ -6,6 +6,7 @@ import ../../share/phones
 import ../../src/reviews { QueueItem, Submission }
 import ./layout { Shell }
 import ./review_dialog { Decision, ReviewButtons, ReviewDialog, Verdict }
+import ./selections { DropChangedRows }
 
 data Row { submission: Submission, business: Text, digits: Text, holds_up: Int, is_contested: Bool }
 
@@ -15,6 +16,8 @@ fn Row.new(item: QueueItem) -> Row {
   QueueItem { submission, business, holds_up, is_contested } = item
   Row { submission, business, digits: phones.show(submission.number.phone), holds_up, is_contested }
 }
+
+fn Row.id(self) -> Text { "{@submission.business_id} {@digits}" }
 
 const columns = [
   data_table.column("digits", "Number", also_shows: [
@@ -36,7 +39,7 @@ view QueueScreen() at "/paperwork" in Shell {
   live queue = await Server.reviews.queue()
   live table = data_table.table(
     @queue.map(item => Row(item)),
-    row => "{row.submission.business_id} {row.digits}",
+    row => row.id(),
     columns,
     default_sort: "submission.number.sent_at",
     selectable: true,
@@ -57,8 +60,8 @@ view QueueScreen() at "/paperwork" in Shell {
   <DataTable table={@table} label="Paperwork to review" empty="You're all caught up.">
     view buttons() {
       if not @table.selected.is_empty() {
-        <button on.click={decide(:reject, @table.selected_rows())}>"Reject selected"</button>
-        <button class="primary" on.click={decide(:accept, @table.selected_rows())}>
+        <button on.click={decide(:reject, @table.rows_when_selected())}>"Reject selected"</button>
+        <button class="primary" on.click={decide(:accept, @table.rows_when_selected())}>
           "Accept selected"
         </button>
       }
@@ -67,6 +70,12 @@ view QueueScreen() at "/paperwork" in Shell {
       <Cell row={row} field={field} on.decide={decide(value, [row])}/>
     }
   </DataTable>
+  <DropChangedRows
+    table={@table}
+    id_of={row => row.id()}
+    number_of={row => row.submission.number}
+    is_paused={@decision is not none}
+  />
   if @decision is some(decision) {
     <ReviewDialog
       decision={decision}
