@@ -253,3 +253,21 @@ test "in either table, a number stays selected just while it's as it was when it
     expect tab.has_text(css("dialog h2"), if is_same { "2 numbers" } else { "Fax (415) 555-0101" })
   })
 }
+
+// ## Numbers that two businesses list
+
+test "a coordinator who accepts every page at once is warned about a number on the last"
+    with test_tabs {
+  play(() => {
+    ann = customer("ann", "Harbor Dental", List.filled_by(30, n => "Desk {n}"))
+    wait(1h)
+    _ = customer("mal", "Mal's Motors").client.send(Server.listing.add("{phone(29)}", papers))
+    office = coordinator("cora").open_tab("/paperwork")
+    office.click("Select all rows shown")
+    office.click("Select all 31")
+    office.click("Accept selected")
+    expect office.texts(css("dialog .warning"))
+      == ["More than one customer lists (415) 555-0129. Check whose it is."]
+    expect ann.number(29).review is :waiting
+  })
+}
