@@ -271,3 +271,35 @@ test "a coordinator who accepts every page at once is warned about a number on t
     expect ann.number(29).review is :waiting
   })
 }
+
+type Way = row | selection | batch_screen
+type Rivalry = no_rival | earlier | while_deciding
+
+test "each way of accepting a number warns just when another business lists it" with test_tabs {
+  (way, rivalry) = (each(Way.all), each(Rivalry.all))
+  play(() => {
+    (ann, mal) = (customer("ann", "Harbor Dental", ["Main"]), customer("mal", "Mal's Motors"))
+    if rivalry is :earlier {
+      _ = mal.client.send(Server.listing.add("{phone(0)}", papers))
+    }
+
+    address = if way is :batch_screen {
+      "/businesses/{ann.id}/batches/{phone(0)}"
+    } else {
+      "/paperwork"
+    }
+
+    office = coordinator("cora").open_tab(address)
+    if way is :selection { office.click("Select all rows shown") }
+    office.click(if way is :selection { "Accept selected" } else { "Accept Main" })
+    if rivalry is :while_deciding {
+      _ = mal.client.send(Server.listing.add("{phone(0)}", papers))
+    }
+
+    wait(2s)
+    expect office.is_visible("More than one customer lists (415) 555-0100. Check whose it is.")
+      == (rivalry is not :no_rival)
+    office.click("Accept paperwork")
+    expect ann.number(0).review is :accepted(_)
+  })
+}
