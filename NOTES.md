@@ -11,7 +11,7 @@ The brief leaves these open. Each says what the app does today.
 - **Should a batch be frozen on its day?** It isn't. Until the move is recorded, the customer can still change the date, or add a link that cancels it, so a coordinator should record a move promptly.
 - **Can a move that was recorded by mistake be undone?** No. The coordinator is shown the numbers and asked first.
 - **Can colleagues share a business?** No. One account has one business.
-- **What if two businesses list the same number?** Both may, since a refusal would tell one about the other. Coordinators are warned, and decide.
+- **What if two businesses list the same number?** Both may, since a refusal would tell one about the other. Coordinators are warned, in the queue, on the business's screens and as they accept, and decide.
 
 ## Rules that always hold
 1. Numbers that are linked, directly or through others, move on the same day.

@@ -28,7 +28,7 @@ export query queue(staff: Staff, db: State) -> List<QueueItem> {
       for number in showing.numbers(plan, batch.holdups) {
         if number.review is not :waiting { continue }
         items.push(QueueItem {
-          is_contested: access.who_lists(db, staff, number.phone).size > 1,
+          is_contested: db.count_that_list(staff, number.phone) > 1,
           submission: Submission { business_id: viewer.business_id(), number },
           business: name,
           holds_up: batch.phones.size - 1,
@@ -38,6 +38,16 @@ export query queue(staff: Staff, db: State) -> List<QueueItem> {
   }
 
   items
+}
+
+// Those of these numbers that more than one business has listed, each once.
+export query contested(staff: Staff, db: State, phones: List<Phone>) -> List<Phone> {
+  var found = Set<Phone>()
+  for phone in phones {
+    if db.count_that_list(staff, phone) > 1 { found.add(phone) }
+  }
+
+  found.keys()
 }
 
 export query rivals(staff: Staff, db: State, business_id: Text) -> List<Rival> {

@@ -64,6 +64,10 @@ pub fn State.ids_that_list(self, _: Staff, phone: Phone) -> List<Text> {
   @businesses.all_with_key(it => it.phone, phone).keys()
 }
 
+pub fn State.count_that_list(self, _: Staff, phone: Phone) -> Int {
+  @businesses.count_by(it => it.phone, phone)
+}
+
 pub fn State.ids_by_longest_wait(self, _: Staff) -> List<Text> {
   @businesses.all_by(it => it.waiting).keys()
 }

@@ -1,9 +1,11 @@
 // Where a coordinator accepts or rejects paperwork.
 import calls { Seen }
+import locale
 import text_search
 import widgets/combobox
 import widgets/toasts
 import ../../share/numbers { Paperwork }
+import ../../share/phones
 import ../../share/switchover { Number }
 import ../../src/reviews { Submission }
 import ./layout { Field }
@@ -51,9 +53,7 @@ pub view ReviewDialog(decision: Decision, on.done, on.close) {
           finish("Accepted")
         }
       >
-        <SharedPaperwork all={@numbers.map(number => number.paperwork)}/>
-        <Field label="Note for the customer (optional)" name="note" autofocus/>
-        <FormButtons accept="Accept paperwork" on.cancel={on.close()}/>
+        <AcceptFields numbers={@numbers} on.cancel={on.close()}/>
       </form>
     </FormDialog>
     :reject => <FormDialog title="Reject {@subject}?" on.close={on.close()}>
@@ -72,6 +72,21 @@ pub view ReviewDialog(decision: Decision, on.done, on.close) {
       </form>
     </FormDialog>
   }
+}
+
+// Nothing can be accepted until it's known whether another business lists it.
+view AcceptFields(numbers: List<Number>, on.cancel) {
+  live contested = Server.reviews.contested(numbers.map(number => number.phone))
+
+  if @contested.failure is some(error) { <p class="alert danger">{error.message}</p> }
+  if @contested is some(found) and not found.is_empty() {
+    <p class="alert warning rivals" tabindex="0">
+      "More than one customer lists {locale.list(found.map(phone => phones.show(phone)))}. Check whose {if found.size == 1 { "it" } else { "each" }} is."
+    </p>
+  }
+  <SharedPaperwork all={numbers.map(number => number.paperwork)}/>
+  <Field label="Note for the customer (optional)" name="note" autofocus/>
+  <FormButtons accept="Accept paperwork" is_ready={@contested is not none} on.cancel={on.cancel()}/>
 }
 
 // Numbers on one bill have the same paperwork, which is shown once.
