@@ -1,57 +1,10 @@
 #!/usr/bin/env python3
 """Takes the largest allowed business through the built server, from listing to moving."""
-import http.cookiejar
-import json
-import os
-import re
-import subprocess
-import time
-import urllib.request
-
-URL = os.environ["URL"]
-PASSWORD = "a-long-password"
-PHONES = [14155550000 + n for n in range(1000)]
-slowest = {}
+from harness import PHONES, customer, server
 
 
-def client():
-    cookies = urllib.request.HTTPCookieProcessor(http.cookiejar.CookieJar())
-    opener = urllib.request.build_opener(urllib.request.ProxyHandler({}), cookies)
-
-    def call(export, /, **arguments):
-        headers = {"content-type": "application/json", "origin": URL}
-        request = urllib.request.Request(f"{URL}/_calls/{export}", json.dumps(arguments).encode(), headers)
-        began = time.monotonic()
-        with opener.open(request, timeout=30) as reply:
-            body = reply.read()
-        slowest[export] = max(slowest.get(export, 0), time.monotonic() - began)
-        return json.loads(body)
-
-    return call
-
-
-def logged(pattern):
-    for _ in range(300):
-        with open("server.log") as log:
-            if found := re.search(pattern, log.read()):
-                return found
-        time.sleep(0.1)
-    raise SystemExit(f"the server never logged {pattern}")
-
-
-def join():
-    ann = client()
-    account = dict(name="Ann", email="ann@example.com", password=PASSWORD)
-    ann("account/join", **account, code=None)
-    ann("account/join", **account, code=logged(r"mail: +(\w{4}-\w{4}-\w{4})")[1])
-    ann("businesses/set_up", name="Harbor Dental")
-    return ann, ann("account/me")["id"]
-
-
-def play():
-    cora = client()
-    cora("account/sign_in", email="cora@example.com", password=PASSWORD)
-    ann, business_id = join()
+def play(cora):
+    ann, business_id = customer("ann")
 
     def batches():
         return ann("businesses/get", id=business_id)["batches"]
@@ -77,15 +30,5 @@ def play():
     assert [row["moved"] for row in cora("customers/list")] == [1000]
 
 
-settings = dict(SMTP="log", ADMIN_EMAIL="cora@example.com", ADMIN_PASSWORD=PASSWORD)
-with open("server.log", "w") as output:
-    server = subprocess.Popen([os.environ["PROGRAM"]], env=os.environ | settings, stdout=output, stderr=output)
-try:
-    logged("ready")
-    play()
-finally:
-    server.terminate()
-    server.wait()
-
-for export, seconds in slowest.items():
-    print(f"{export}: at most {seconds * 1000:.0f} ms")
+with server() as cora:
+    play(cora)
