@@ -12,6 +12,7 @@ import urllib.request
 URL = os.environ["URL"]
 PASSWORD = "a-long-password"
 PHONES = [14155550000 + n for n in range(1000)]
+LONGEST = dict(provider="📞" * 100, holder="📞" * 100, account="📞" * 100, note="📞" * 500)
 slowest = {}
 
 
