@@ -1,5 +1,9 @@
 #!/usr/bin/env python3
 """Anyone can join, so coordinators have to be able to work whatever a crowd of accounts has listed."""
+import json
+import pathlib
+import re
+
 from harness import LONGEST, PHONES, customer, server
 
 
@@ -10,7 +14,38 @@ def list_the_most(name):
     return call, business_id
 
 
+def schedule_half(cora, name):
+    call, business_id = list_the_most(name)
+    numbers = [batch["lead"] for batch in call("businesses/get", id=business_id)["batches"][:500]]
+    cora("reviews/accept", seen=[dict(business_id=business_id, number=number) for number in numbers], note="")
+    outlines = [dict(phones=[number["phone"]], timing="unscheduled") for number in numbers]
+    call("dates/pick", seen=outlines, day=call("calendar/today"))
+    return business_id
+
+
+def staff_queries():
+    """Finds them in the source, so that one which is added later is tried too."""
+    return [
+        f"{path.stem}/{name}"
+        for path in sorted((pathlib.Path(__file__).parent.parent / "src").glob("*.stet"))
+        for name in re.findall(r"export query (\w+)\(\s*\w+: Staff", path.read_text())
+    ]
+
+
+def reply_sizes(cora, business_id):
+    arguments = {"reviews/contested": dict(phones=PHONES), "reviews/rivals": dict(business_id=business_id)}
+    return {query: len(json.dumps(cora(query, **arguments.get(query, {})))) for query in staff_queries()}
+
+
 with server() as cora:
+    # A reply may have a line for each account, but mustn't grow with what they've listed.
+    first = [schedule_half(cora, f"ann{n}") for n in range(5)][0]
+    before = reply_sizes(cora, first)
+    for n in range(5):
+        schedule_half(cora, f"bo{n}")
+    growth = {query: size - before[query] for query, size in reply_sizes(cora, first).items()}
+    assert "reviews/queue" in growth and max(growth.values()) <= 5 * 1000, growth
+
     crowd = [list_the_most(f"mal{n}") for n in range(40)]
     assert cora("reviews/queue")
     assert cora("reviews/rivals", business_id=crowd[0][1])
