@@ -56,9 +56,9 @@ pub fn with_dates(db: State, staff: Staff) -> List<Viewer> {
   as_coordinator(staff, db.ids_by_next_move(staff))
 }
 
-// The businesses that have listed this number.
-pub fn who_lists(db: State, staff: Staff, phone: Phone) -> List<Viewer> {
-  db.ids_that_list(staff, phone).map(id => viewer(User.of_staff(staff), id))
+// The first few of the businesses that have listed this number, in the order that they joined.
+pub fn who_lists(db: State, staff: Staff, phone: Phone, most: Size) -> List<Viewer> {
+  db.ids_that_list(staff, phone, most).map(id => viewer(User.of_staff(staff), id))
 }
 
 fn as_coordinator(staff: Staff, business_ids: [Text]) -> List<Viewer> {

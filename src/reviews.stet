@@ -16,8 +16,10 @@ pub data Submission { business_id: Text, number: Number }
 // `holds_up` counts the other numbers in its batch.
 pub data QueueItem { submission: Submission, business: Text, holds_up: Int, is_contested: Bool }
 
-// Another business that has listed the same number.
-pub data Rival { phone: Phone, business_id: Text, business: Text }
+// A number that other businesses have listed too. `unnamed` counts those that `rivals` leaves out.
+pub data Contest { key phone: Phone, rivals: List<Rival>, unnamed: Int }
+
+pub data Rival { key business_id: Text, business: Text }
 
 // Every number that waits for a review, from the customer who has waited longest.
 export query queue(staff: Staff, db: State) -> List<QueueItem> {
@@ -50,17 +52,23 @@ export query contested(staff: Staff, db: State, phones: List<Phone>) -> List<Pho
   found.keys()
 }
 
-export query rivals(staff: Staff, db: State, business_id: Text) -> List<Rival> {
-  var found = List<Rival>()
+const most_named = 3
+
+export query rivals(staff: Staff, db: State, business_id: Text) -> List<Contest> {
+  // Reading a name copies its whole business, so each is read once.
+  var names = Map<Text, Text>(), found = List<Contest>()
   for phone, _ in access.coordinator(staff, business_id).plan(db).lines {
-    for other in access.who_lists(db, staff, phone) {
-      if other.business_id() == business_id { continue }
-      found.push(Rival {
-        phone,
-        business_id: other.business_id(),
-        business: other.business(db).name,
-      })
+    var named = List<Rival>()
+    for other in access.who_lists(db, staff, phone, most_named + 1) {
+      id = other.business_id()
+      if id == business_id or named.size == most_named { continue }
+      if not names.has(id) { names[id] = other.business(db).name }
+      named.push(Rival { business_id: id, business: names[id] })
     }
+
+    if named.is_empty() { continue }
+    unnamed = db.count_that_list(staff, phone) - 1 - named.size
+    found.push(Contest { phone, rivals: named, unnamed })
   }
 
   found

@@ -109,8 +109,13 @@ test "a coordinator is told when two businesses list the same number" {
       (customer("ann", "Harbor Dental", ["Main", "Fax"]), customer("bo", "Bo's Bikes", ["Shop"]))
     cora = coordinator("cora")
     expect cora.send(Server.reviews.queue()).map(item => item.is_contested) == [true, false, true]
-    expect cora.send(Server.reviews.rivals(ann.id))
-      == [Rival { phone: phone(0), business_id: bo.id, business: "Bo's Bikes" }]
+    expect cora.send(Server.reviews.rivals(ann.id)) == [
+      Contest {
+        phone: phone(0),
+        rivals: [Rival { business_id: bo.id, business: "Bo's Bikes" }],
+        unnamed: 0,
+      },
+    ]
     expect ann.client.send(Server.reviews.rivals(ann.id)) fails e and e.kind is :forbidden
   })
 }
@@ -301,5 +306,18 @@ test "each way of accepting a number warns just when another business lists it" 
       == (rivalry is not :no_rival)
     office.click("Accept paperwork")
     expect ann.number(0).review is :accepted(_)
+  })
+}
+
+test "a business's screens name its first three rivals for a number, and count the rest"
+    with test_tabs {
+  play(() => {
+    all = ["a", "b", "c", "d", "e"].map(name => customer(name, name.upper_ascii(), ["Main"]))
+    office = coordinator("cora").open_tab("/businesses/{all[1].id}")
+    expect office.texts(css(".rivals li"))
+      == ["(415) 555-0100 is also listed by A, C, D and 1 more."]
+    office.visit("/businesses/{all[4].id}")
+    expect office.texts(css(".rivals li"))
+      == ["(415) 555-0100 is also listed by A, B, C and 1 more."]
   })
 }

@@ -60,8 +60,8 @@ pub fn State.today(self, now: Moment) -> Date {
 
 pub fn State.day_at(self, now: Moment) -> Date? { tzdata.load(@time_zone)?.to_local(now).date }
 
-pub fn State.ids_that_list(self, _: Staff, phone: Phone) -> List<Text> {
-  @businesses.all_with_key(it => it.phone, phone).keys()
+pub fn State.ids_that_list(self, _: Staff, phone: Phone, most: Size) -> List<Text> {
+  @businesses.all_with_key(it => it.phone, phone).limit(most).keys()
 }
 
 pub fn State.count_that_list(self, _: Staff, phone: Phone) -> Int {

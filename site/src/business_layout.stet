@@ -21,14 +21,22 @@ pub view BusinessLayout(id: Text, children: view()) at "/businesses/{id}" in She
 }
 
 view RivalWarnings(id: Text) {
-  live rivals = Server.reviews.rivals(id)
+  live contests = Server.reviews.rivals(id)
 
-  if @rivals is some(found) and not found.is_empty() {
+  if @contests.failure is not none {
+    <p class="alert danger">"Couldn't check whether other customers list these numbers."</p>
+  }
+  if @contests is some(found) and not found.is_empty() {
     <ul class="alert warning rivals">
-      for rival in found key (rival.phone, rival.business_id) {
+      for contest in found {
         <li>
-          "{phones.show(rival.phone)} is also listed by "
-          <a href="/businesses/{rival.business_id}/batches/{rival.phone}">{rival.business}</a>"."
+          "{phones.show(contest.phone)} is also listed by "
+          for i, rival in contest.rivals {
+            if i > 0 { ", " }
+            <a href="/businesses/{rival.business_id}/batches/{contest.phone}">{rival.business}</a>
+          }
+          if contest.unnamed > 0 { " and {contest.unnamed.with_commas()} more" }
+          "."
         </li>
       }
     </ul>
