@@ -21,21 +21,38 @@ pub data Contest { key phone: Phone, rivals: List<Rival>, unnamed: Int }
 
 pub data Rival { key business_id: Text, business: Text }
 
-// Every number that waits for a review, from the customer who has waited longest.
-export query queue(staff: Staff, db: State) -> List<QueueItem> {
+// `behind` counts the customers after this page, and `next` is what to pass as `skip` for them.
+pub data Queue { items: List<QueueItem>, behind: Size, next: Size? }
+
+// The numbers that wait for a review, from the customer who has waited longest. Anyone can join, so
+// a page has only as many whole customers as fit.
+export query queue(staff: Staff, db: State, skip: Size) -> Queue {
+  customers = access.with_paperwork_waiting(db, staff)
   var items = List<QueueItem>()
-  for viewer in access.with_paperwork_waiting(db, staff) {
-    state.Business { name, plan } = viewer.business(db)
-    for batch in plan.batches() {
-      for number in showing.numbers(plan, batch.holdups) {
-        if number.review is not :waiting { continue }
-        items.push(QueueItem {
-          is_contested: db.count_that_list(staff, number.phone) > 1,
-          submission: Submission { business_id: viewer.business_id(), number },
-          business: name,
-          holds_up: batch.phones.size - 1,
-        })
-      }
+  for position in skip..customers.size {
+    theirs = waiting_items(staff, db, customers[position])
+    if not showing.fits_on_page(items.size, theirs.size) {
+      return Queue { items, behind: customers.size - position, next: position }
+    }
+
+    items.append(theirs)
+  }
+
+  Queue { items, behind: 0, next: none }
+}
+
+fn waiting_items(staff: Staff, db: State, viewer: access.Viewer) -> List<QueueItem> {
+  state.Business { name, plan } = viewer.business(db)
+  var items = List<QueueItem>()
+  for batch in plan.batches() {
+    for number in showing.numbers(plan, batch.holdups) {
+      if number.review is not :waiting { continue }
+      items.push(QueueItem {
+        is_contested: db.count_that_list(staff, number.phone) > 1,
+        submission: Submission { business_id: viewer.business_id(), number },
+        business: name,
+        holds_up: batch.phones.size - 1,
+      })
     }
   }
 

@@ -16,12 +16,13 @@ test "a rejected number leaves the queue, and comes back when it's resent" {
     (ann, cora) = (customer("ann", "Harbor Dental", ["Main", "Fax", "Alarm"]), coordinator("cora"))
     accept(cora, ann, [0])
     reject(cora, ann, [1], "Wrong name")
-    expect cora.send(Server.reviews.queue()).map(item => item.submission.number.label) == ["Alarm"]
+    expect cora.send(Server.reviews.queue(0)).items.map(item => item.submission.number.label)
+      == ["Alarm"]
     expect ann.number(1).review == :rejected("Wrong name")
 
     // The accepted number's paperwork is the same, so it stays accepted.
     ann.client.send(Server.listing.resend(Seen.of([ann.number(0), ann.number(1)]), papers))
-    expect cora.send(Server.reviews.queue()).map(item => item.submission.number.label)
+    expect cora.send(Server.reviews.queue(0)).items.map(item => item.submission.number.label)
       == ["Fax", "Alarm"]
   })
 }
@@ -69,7 +70,7 @@ test "a customer keeps their place in the queue when they list more numbers" wit
     wait(1h)
     _ = ann.client.send(Server.listing.add("415 555 0101, Fax", papers))
     expect coordinator("cora")
-        .send(Server.reviews.queue())
+        .send(Server.reviews.queue(0)).items
         .map(item => item.submission.number.label)
       == ["Main", "Fax", "Shop"]
   })
@@ -82,14 +83,14 @@ test "a customer can't accept their own paperwork, even once they're made a coor
     expect reject(ann.client, ann, [0], "No") fails e and e.kind is :forbidden
     signed_in("admin").send(Server.people.set_role(ann.id, :coordinator))
     expect accept(ann.client, ann, [0]) fails e and e.message.starts_with("Another coordinator")
-    expect ann.client.send(Server.reviews.queue()).is_empty()
+    expect ann.client.send(Server.reviews.queue(0)).items.is_empty()
   })
 }
 
 test "the server refuses a rejection with no reason, whatever the page has checked" {
   play(() => {
     (ann, cora) = (customer("ann", "Harbor Dental", ["Main"]), coordinator("cora"))
-    seen = cora.post("/_calls/reviews/queue", "\{}").body
+    seen = cora.post("/_calls/reviews/queue", `{"skip":0}`).body
         .cut_text(`"submission":`).1
         ?.cut_text(`,"business":`).0
       else panic("nothing waits")
@@ -108,7 +109,8 @@ test "a coordinator is told when two businesses list the same number" {
     (ann, bo) =
       (customer("ann", "Harbor Dental", ["Main", "Fax"]), customer("bo", "Bo's Bikes", ["Shop"]))
     cora = coordinator("cora")
-    expect cora.send(Server.reviews.queue()).map(item => item.is_contested) == [true, false, true]
+    expect cora.send(Server.reviews.queue(0)).items.map(item => item.is_contested)
+      == [true, false, true]
     expect cora.send(Server.reviews.rivals(ann.id)) == [
       Contest {
         phone: phone(0),
@@ -319,5 +321,30 @@ test "a business's screens name its first three rivals for a number, and count t
     office.visit("/businesses/{all[4].id}")
     expect office.texts(css(".rivals li"))
       == ["(415) 555-0100 is also listed by A, B, C and 1 more."]
+  })
+}
+
+// ## A long queue
+
+test "a page of the queue has whole customers, and the pages leave nobody out" with test_tabs {
+  set_time_limit(5m)
+  play(() => {
+    for (name, count) in [("ann", 999), ("bo", 1), ("cy", 2), ("di", 1)] {
+      _ = customer(name, name, List.filled(count, "Desk"))
+      wait(1m)
+    }
+
+    office = coordinator("cora").open_tab("/paperwork")
+    expect office.is_visible(
+      "1,000 numbers wait for a review on this page, ahead of 2 more customers."
+    )
+    office.click("Next customers")
+    expect column(office, 3) == ["cy", "cy", "di"] and not office.is_visible("Next customers")
+    office.click("Select all rows shown")
+    office.click("Accept selected")
+    office.click("Accept paperwork")
+    expect office.is_visible("Nobody is this far back in the queue.")
+    office.click("Longest waiting")
+    expect office.is_visible("1,000 numbers wait for a review.")
   })
 }

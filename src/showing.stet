@@ -74,6 +74,12 @@ pub fn batch(saved: Plan, found: plan.Batch) -> Batch {
   }
 }
 
+// Whether a page of a coordinator's list has room for more numbers. It has as many as one business
+// may, and an empty page takes anything, so that nothing is passed over.
+pub fn fits_on_page(so_far: Size, more: Size) -> Bool {
+  so_far == 0 or so_far + more <= plan.max_numbers
+}
+
 const has_changed =
   "This has changed since you opened it, so nothing was saved. Close it and take another look."
 

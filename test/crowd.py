@@ -33,7 +33,11 @@ def staff_queries():
 
 
 def reply_sizes(cora, business_id):
-    arguments = {"reviews/contested": dict(phones=PHONES), "reviews/rivals": dict(business_id=business_id)}
+    arguments = {
+        "reviews/contested": dict(phones=PHONES),
+        "reviews/queue": dict(skip=0),
+        "reviews/rivals": dict(business_id=business_id),
+    }
     return {query: len(json.dumps(cora(query, **arguments.get(query, {})))) for query in staff_queries()}
 
 
@@ -47,5 +51,5 @@ with server() as cora:
     assert "reviews/queue" in growth and max(growth.values()) <= 5 * 1000, growth
 
     crowd = [list_the_most(f"mal{n}") for n in range(40)]
-    assert cora("reviews/queue")
+    assert cora("reviews/queue", skip=0)["items"]
     assert cora("reviews/rivals", business_id=crowd[0][1])

@@ -22,7 +22,7 @@ def play(cora):
             ann("linking/add", link={"from": PHONES[at - 1], "kind": kind, "to": phone}, agreed="harmless")
     assert [(len(batch["holdups"]), len(batch["links"])) for batch in batches()] == [(1000, 2000)]
 
-    cora("reviews/accept", seen=[item["submission"] for item in cora("reviews/queue")], note="")
+    cora("reviews/accept", seen=[item["submission"] for item in cora("reviews/queue", skip=0)["items"]], note="")
     today = ann("calendar/today")
     ann("dates/pick", seen=outlines(), day=today)
     assert len(cora("moves/agenda")) == 1

@@ -35,10 +35,10 @@ const columns = [
   data_table.actions_column("Decide", width: 170),
 ]
 
-view QueueScreen() at "/paperwork" in Shell {
-  live queue = await Server.reviews.queue()
+view QueueScreen(skip: Size = 0) at "/paperwork" in Shell {
+  live queue = await Server.reviews.queue(skip)
   live table = data_table.table(
-    @queue.map(item => Row(item)),
+    @queue.items.map(item => Row(item)),
     row => row.id(),
     columns,
     default_sort: "submission.number.sent_at",
@@ -54,10 +54,19 @@ view QueueScreen() at "/paperwork" in Shell {
   <header>
     <hgroup>
       <h1>"Paperwork"</h1>
-      <p>"{@queue.size.with_noun("number waits", "numbers wait")} for a review."</p>
+      <p>
+        "{@queue.items.size.with_noun("number waits", "numbers wait")} for a review"
+        if skip > 0 or @queue.behind > 0 { " on this page" }
+        if @queue.behind > 0 { ", ahead of {@queue.behind.with_noun("more customer", "more customers")}" }
+        "."
+      </p>
     </hgroup>
+    <nav class="row" aria-label="Customers in the queue">
+      if skip > 0 { <a href="/paperwork">"Longest waiting"</a> }
+      if @queue.next is some(next) { <a href="/paperwork?skip={next}">"Next customers"</a> }
+    </nav>
   </header>
-  <DataTable table={@table} label="Paperwork to review" empty="You're all caught up.">
+  <DataTable table={@table} label="Paperwork to review" empty={if skip == 0 { "You're all caught up." } else { "Nobody is this far back in the queue." }}>
     view buttons() {
       if not @table.selected.is_empty() {
         <button on.click={decide(:reject, @table.rows_when_selected())}>"Reject selected"</button>
