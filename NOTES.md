@@ -41,6 +41,7 @@ The brief leaves these open. Each says what the app does today.
 - A canceled date doesn't come back by itself.
 - Removing a link or a number may split a batch. Each part keeps the date.
 - Before a link changes any date, the customer is told how, and asked.
+- Coordinators get the queue and the agenda in pages of up to 1,000 numbers, and the queue's search covers just its page. A page never splits a customer in the queue, or a customer's day in the agenda.
 - A date that passes with no move recorded stays, and is shown as overdue.
 - A decision is refused if what it's about has changed since the person saw it. A selected row that changes is unselected, with a notice. A decision about several numbers or batches is saved for all of them or for none.
 - Ten digits are a North American number. Any other starts with + and its country's code. Two spellings of a number are the same number, so a 0 just after the code is dropped, except in Italy and the few other countries that share/phones.stet lists. Nothing checks that a number has the right length for a country outside North America.

@@ -163,7 +163,8 @@ fn check_batches(model: Model, who: Customer) {
 
 // These lists come from the store's indexes, which have to follow every kind of change.
 fn Game.check_coordinators_lists(self) {
-  (queue, agenda) = (@cora.send(Server.reviews.queue(0)).items, @cora.send(Server.moves.agenda()))
+  (queue, agenda) =
+    (@cora.send(Server.reviews.queue(0)).items, @cora.send(Server.moves.agenda(0)).bookings)
   expect agenda.map(booking => booking.day) == agenda.map(booking => booking.day).sorted()
   for i, model in @models {
     (id, rival) = (@customers[i].id, @models[1 - i])

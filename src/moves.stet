@@ -4,7 +4,7 @@ import time { Date }
 import server/backend { Staff, Tx }
 import ../share/numbers { Reason }
 import ../share/switchover { Batch, Outline }
-import ./access
+import ./access { Viewer }
 import ./changes
 import ./showing
 import ./state { Business, State }
@@ -12,24 +12,73 @@ import ./state { Business, State }
 // One customer's batches on one day.
 pub data Booking { day: Date, business_id: Text, business: Text, batches: List<Batch> }
 
-// Everything that's scheduled, earliest first.
-export query agenda(staff: Staff, db: State) -> List<Booking> {
-  var bookings = List<Booking>()
-  for viewer in access.with_dates(db, staff) {
-    Business { name, plan } = viewer.business(db)
-    var by_day = Map<Date, List<Batch>>()
-    for batch in plan.batches() {
-      if batch.timing is :scheduled(day) {
-        by_day.get_or_insert(day, []).push(showing.batch(plan, batch))
-      }
+// `numbers_by_day` counts all that's scheduled, and not just this page. `next` is what to pass as
+// `skip` for the following one.
+pub data Agenda { bookings: List<Booking>, numbers_by_day: List<(Date, Int)>, next: Size? }
+
+// What's scheduled, earliest first. A page has as many whole bookings as fit.
+export query agenda(staff: Staff, db: State, skip: Size) -> Agenda {
+  customers = access.with_dates(db, staff)
+  slots = all_slots(db, customers)
+  var on_page = List<Slot>(), numbers: Size = 0, next: Size? = none
+  for position in skip..slots.size {
+    slot = slots[position]
+    if not showing.fits_on_page(numbers, slot.numbers) {
+      next = position
+      break
     }
 
-    for day, batches in by_day {
-      bookings.push(Booking { day, business_id: viewer.business_id(), business: name, batches })
+    numbers += slot.numbers
+    on_page.push(slot)
+  }
+
+  var totals = Map<Date, Int>()
+  for slot in slots { totals.get_or_insert(slot.day, 0) += slot.numbers }
+  Agenda {
+    bookings: bookings_for(db, customers, on_page),
+    numbers_by_day: totals.map((day, count) => (day, count)),
+    next,
+  }
+}
+
+// A booking without its batches, which are most of its size. `customer` is a position in a list.
+data Slot { day: Date, business: Text, customer: Size, numbers: Size }
+
+fn all_slots(db: State, customers: [Viewer]) -> List<Slot> {
+  var slots = List<Slot>()
+  for customer, viewer in customers {
+    Business { name, plan } = viewer.business(db)
+    var by_day = Map<Date, Size>()
+    for _, line in plan.lines {
+      if line.timing is :scheduled(day) { by_day.get_or_insert(day, 0) += 1 }
+    }
+
+    for day, numbers in by_day { slots.push(Slot { day, business: name, customer, numbers }) }
+  }
+
+  slots.sorted_by(slot => (slot.day.day_number(), slot.business[..]))
+}
+
+fn bookings_for(db: State, customers: [Viewer], slots: [Slot]) -> List<Booking> {
+  var bookings = slots.map(slot => Booking {
+    day: slot.day,
+    business_id: customers[slot.customer].business_id(),
+    business: slot.business,
+    batches: [],
+  })
+
+  // A customer may have many days on the page, and their batches are only worked out once.
+  for customer in Set.of(slots.map(slot => slot.customer)) {
+    plan = customers[customer].plan(db)
+    for batch in plan.batches() {
+      :scheduled(day) = batch.timing else continue
+      position =
+        slots.find_where(slot => slot.customer == customer and slot.day == day) else continue
+      bookings[position].batches.push(showing.batch(plan, batch))
     }
   }
 
-  bookings.sorted_by(booking => (booking.day.day_number(), booking.business[..]))
+  bookings
 }
 
 export mutation record(

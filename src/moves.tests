@@ -4,7 +4,9 @@ import ./account { signed_in }
 import ./helpers { accept, coordinator, customer, record_move }
 import ./main { play }
 import ./people
+import ./dates
 import ./plan { march }
+import ./reviews { Submission }
 
 with scenarios
 
@@ -17,7 +19,8 @@ test "only a coordinator records a move, once, and not before its day" {
     wait(24h)
     expect record_move(ann.client, ann, 0, 2) fails e and e.kind is :forbidden
     record_move(cora, ann, 0, 2)
-    expect ann.number(0).timing == :moved(march(2)) and cora.send(Server.moves.agenda()).is_empty()
+    expect ann.number(0).timing == :moved(march(2))
+      and cora.send(Server.moves.agenda(0)).bookings.is_empty()
     expect record_move(cora, ann, 0, 2) fails e and e.message.contains("already moved")
   })
 }
@@ -118,5 +121,29 @@ test "a coordinator calls off a move, and the customer sees why and can pick aga
       and tab.is_visible("Pick a date for Main")
     tab.click("History")
     expect tab.texts(css(".history q")) == ["Bayline is closed that day"]
+  })
+}
+
+test "a page of the agenda has whole bookings, and its heading counts every page" with test_tabs {
+  set_time_limit(5m)
+  play(() => {
+    (ann, cora) = (customer("ann", "Harbor Dental", List.filled(1000, "Desk")), coordinator("cora"))
+    bo = customer("bo", "Bo's Bikes", ["Shop", "Yard"])
+    all = ann.switchover().numbers().map(number => Submission { business_id: ann.id, number })
+    cora.send(Server.reviews.accept(Seen.of(all), ""))
+    accept(cora, bo, [0, 1])
+    outlines = ann.switchover().batches.map(batch => batch.outline())
+    ann.client.send(Server.dates.pick(Seen.of(outlines[1..].list()), march(1)))
+    bo.schedule(0, 1)
+    bo.schedule(1, 2)
+    ann.schedule(0, 3)
+
+    office = cora.open_tab("/moves")
+    expect office.is_visible("1,000 numbers are due, and 2 more to come.")
+    expect office.texts(css(".booking h3")) == ["Bo's Bikes", "Harbor Dental"]
+    expect office.count(css(".booking li")) == 1000
+    office.click("Later moves")
+    expect office.texts(css(".booking li a")) == ["Yard", "Desk"]
+    expect not office.is_visible("Later moves") and office.is_visible("Earliest moves")
   })
 }

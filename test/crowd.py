@@ -34,6 +34,7 @@ def staff_queries():
 
 def reply_sizes(cora, business_id):
     arguments = {
+        "moves/agenda": dict(skip=0),
         "reviews/contested": dict(phones=PHONES),
         "reviews/queue": dict(skip=0),
         "reviews/rivals": dict(business_id=business_id),

@@ -25,7 +25,7 @@ def play(cora):
     cora("reviews/accept", seen=[item["submission"] for item in cora("reviews/queue", skip=0)["items"]], note="")
     today = ann("calendar/today")
     ann("dates/pick", seen=outlines(), day=today)
-    assert len(cora("moves/agenda")) == 1
+    assert len(cora("moves/agenda", skip=0)["bookings"]) == 1
     cora("moves/record", business_id=business_id, seen=outlines(), day=today)
     assert [row["moved"] for row in cora("customers/list")] == [1000]
 

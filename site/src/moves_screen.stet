@@ -7,11 +7,12 @@ import ./batch_parts { DueDate }
 import ./layout { Shell }
 import ./move_dialog { MoveButtons, Outcome, Report, ReportDialog }
 
-view MovesScreen() at "/moves" in Shell {
-  live agenda = await Server.moves.agenda()
+view MovesScreen(skip: Size = 0) at "/moves" in Shell {
+  live agenda = await Server.moves.agenda(skip)
   live today = await Server.calendar.today()
-  live days = Set.of(@agenda.map(booking => booking.day))
-  live due = count_numbers(@agenda.filter(booking => booking.day <= @today))
+  live days = Set.of(@agenda.bookings.map(booking => booking.day))
+  live total = @agenda.numbers_by_day.sum(((_, count)) => count)
+  live due = @agenda.numbers_by_day.sum(((day, count)) => if day <= @today { count } else { 0 })
   var report: Report? = none
 
   <title>"Moves"</title>
@@ -19,11 +20,11 @@ view MovesScreen() at "/moves" in Shell {
     <hgroup>
       <h1>"Moves"</h1>
       <p>
-        "{@due.with_noun("number is", "numbers are")} due, and {count_numbers(@agenda) - @due} more to come."
+        "{@due.with_noun("number is", "numbers are")} due, and {@total - @due} more to come."
       </p>
     </hgroup>
   </header>
-  if @agenda.is_empty() {
+  if @total == 0 {
     <p class="empty">
       "Nothing is scheduled. A batch appears here when its customer picks a date."
     </p>
@@ -31,18 +32,18 @@ view MovesScreen() at "/moves" in Shell {
   for day in @days {
     <section class="agenda-day">
       <h2><DueDate day={day} today={@today}/></h2>
-      for booking in @agenda if booking.day == day key booking.business_id {
+      for booking in @agenda.bookings if booking.day == day key booking.business_id {
         <BookingCard booking={booking} is_due={day <= @today} on.report={@report = value}/>
       }
     </section>
   }
+  <nav class="row" aria-label="Pages">
+    if skip > 0 { <a href="/moves">"Earliest moves"</a> }
+    if @agenda.next is some(next) { <a href="/moves?skip={next}" class="end">"Later moves"</a> }
+  </nav>
   if @report is some(report) {
     <ReportDialog report={report} today={@today} on.close={@report = none}/>
   }
-}
-
-fn count_numbers(bookings: [Booking]) -> Int {
-  bookings.sum(booking => booking.batches.sum(batch => batch.numbers.size))
 }
 
 view BookingCard(booking: Booking, is_due: Bool, on.report: Report) {
