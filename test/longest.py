@@ -1,9 +1,43 @@
 #!/usr/bin/env python3
 """A decision sends back what it's about, so it has to fit when every number has the longest text."""
-from harness import LONGEST, PHONES, customer, server
+from harness import PHONES, customer, server
+
+
+def play(cora, name, letter):
+    """Makes each call that takes many numbers, with 1,000 of them and every text at its limit."""
+    ann, business_id = customer(name)
+    paperwork = dict(provider=letter * 100, holder=letter * 100, account=letter * 100, note=letter * 500)
+
+    def batches():
+        return ann("businesses/get", id=business_id)["batches"]
+
+    def numbers():
+        return [batch["lead"] for batch in batches()]
+
+    def submissions():
+        return [dict(business_id=business_id, number=number) for number in numbers()]
+
+    def outlines():
+        return [dict(phones=[batch["lead"]["phone"]], timing=batch["timing"]) for batch in batches()]
+
+    ann("listing/add", list="".join(f"{phone}, {letter * 60}\n" for phone in PHONES), paperwork=paperwork)
+    cora("reviews/accept", seen=submissions(), note=letter * 500)
+    cora("reviews/reject", seen=submissions(), reason=letter * 500)
+    ann("listing/resend", seen=numbers(), paperwork=paperwork)
+    assert [number["review"] for number in numbers()] == ["waiting"] * 1000
+
+    cora("reviews/accept", seen=submissions(), note=letter * 500)
+    today = ann("calendar/today")
+    ann("dates/pick", seen=outlines(), day=today)
+    ann("dates/cancel", seen=outlines())
+    ann("dates/pick", seen=outlines(), day=today)
+    cora("moves/call_off", business_id=business_id, seen=outlines(), reason=letter * 500)
+    ann("dates/pick", seen=outlines(), day=today)
+    cora("moves/record", business_id=business_id, seen=outlines(), day=today)
+    assert [row["moved"] for row in cora("customers/list") if row["id"] == business_id] == [1000]
+
 
 with server() as cora:
-    ann, _ = customer("ann")
-    ann("listing/add", list="".join(f"{phone}\n" for phone in PHONES), paperwork=LONGEST)
-    cora("reviews/accept", seen=[item["submission"] for item in cora("reviews/queue", skip=0)["items"]], note="")
-    assert cora("reviews/queue", skip=0)["items"] == []
+    # In JSON these take 1, 3, 4 and 6 bytes, and no character takes more.
+    for n, letter in enumerate("a電📞\x01"):
+        play(cora, f"ann{n}", letter)
