@@ -11,12 +11,15 @@ import ./plan_rules
 import ./showing
 import ./state { State }
 
+// This is room for 1,000 numbers with the longest names. Others' changes wait while it's read.
+pub type NumberList = Text where it.size <= 500_000, "That list is too long."
+
 // Adds every number in the list or none, and returns how many.
 export mutation add(
   user: User,
   edit db: State,
   edit tx: Tx,
-  list: Text,
+  list: NumberList,
   paperwork: Paperwork,
 ) -> Int {
   customer = access.customer(db, user)

@@ -13,6 +13,7 @@ import ./listing
 import ./moves
 import ./notices
 import ./people
+import ./plan
 import ./reset
 import ./reviews
 import ./state { database }
@@ -24,6 +25,10 @@ pub fn config() -> http.Config {
   }
 }
 
+// A decision sends back the numbers that it's about. With every text at its limit, each can take
+// 8.4 KB of JSON.
+const largest_decision = plan.max_numbers * 9_000
+
 // A file's add_routes serves its queries and mutations.
 pub fn add(edit router: backend.Router) {
   account.add_routes(edit router)
@@ -33,11 +38,14 @@ pub fn add(edit router: backend.Router) {
   dates.add_routes(edit router)
   history.add_routes(edit router)
   linking.add_routes(edit router)
-  listing.add_routes(edit router)
   moves.add_routes(edit router)
   people.add_routes(edit router)
   reset.add_routes(edit router)
-  reviews.add_routes(edit router)
+  router.with(http.Options { max_body: largest_decision }, group => {
+    listing.add_routes(edit group)
+    reviews.add_routes(edit group)
+  })
+
   backend.add_sign_out(edit router, database)
   router.background(() => account_mail.send_codes(database))
   router.background(() => account_mail.send_links(database))
