@@ -4,7 +4,7 @@ import json
 import pathlib
 import re
 
-from harness import LONGEST, PHONES, customer, server
+from harness import LONGEST, PHONES, Refused, customer, server
 
 
 def list_the_most(name):
@@ -42,6 +42,21 @@ def reply_sizes(cora, business_id):
     return {query: len(json.dumps(cora(query, **arguments.get(query, {})))) for query in staff_queries()}
 
 
+def check_history_is_limited():
+    """Each resend adds 1,000 numbers to a history that's kept in memory for good."""
+    call, business_id = customer("busy")
+    paperwork = dict(provider="Bayline", holder="Busy", account="1", note="")
+    call("listing/add", list="".join(f"{phone}\n" for phone in PHONES), paperwork=paperwork)
+    try:
+        for n in range(100):
+            numbers = [batch["lead"] for batch in call("businesses/get", id=business_id)["batches"]]
+            call("listing/resend", seen=numbers, paperwork=paperwork | dict(note=str(n)))
+    except Refused as refusal:
+        assert "in the last 24 hours" in str(refusal), refusal
+        return
+    raise SystemExit("one account can add to its history without end")
+
+
 with server() as cora:
     # A reply may have a line for each account, but mustn't grow with what they've listed.
     first = [schedule_half(cora, f"ann{n}") for n in range(5)][0]
@@ -54,3 +69,5 @@ with server() as cora:
     crowd = [list_the_most(f"mal{n}") for n in range(40)]
     assert cora("reviews/queue", skip=0)["items"]
     assert cora("reviews/rivals", business_id=crowd[0][1])
+
+    check_history_is_limited()
