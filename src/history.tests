@@ -1,11 +1,13 @@
 import calls { Seen }
 import test_tabs { css }
-import server/scenarios
-import ./helpers { accept, coordinator, customer, record_move, reject }
+import server/scenarios { wait }
+import ../share/numbers { Paperwork }
+import ./dates
+import ./helpers { Customer, accept, coordinator, customer, record_move, reject }
 import ./linking
 import ./listing
 import ./main { play }
-import ./plan { forward, papers }
+import ./plan { forward, march, papers, phone }
 
 with scenarios
 
@@ -56,5 +58,53 @@ test "the older entries start where the newer ones end" with test_tabs {
     expect tab.count(css(".history p")) == 50
     tab.click("Older")
     expect tab.texts(css(".history p")) == ["ann listed (415) 555-0100 and (415) 555-0101"]
+  })
+}
+
+// ## How much a customer can add in a day
+
+type Change = list | remove | resend | link | unlink | pick
+
+fn make(ann: Customer, change: Change) {
+  match change {
+    :list => _ = ann.client.send(Server.listing.add("{phone(2000)}", papers))
+    :remove => ann.client.send(Server.listing.remove(Seen.of(ann.number(9))))
+    :resend => ann.client.send(Server.listing.resend(Seen.of([ann.number(8)]), Paperwork {
+      ..papers,
+      note: "New",
+    }))
+    :link => ann.link(4, 5)
+    :unlink => ann.client.send(Server.linking.remove(forward(2, 3)))
+    :pick => ann.schedule(1, 9)
+  }
+}
+
+test "a customer who has added 50,000 numbers to their history can only cancel, for a day" {
+  set_time_limit(5m)
+  play(() => {
+    (ann, cora) = (customer("ann", "Harbor Dental", List.filled(999, "Desk")), coordinator("cora"))
+    bo = customer("bo", "Bo's Bikes")
+    for round in 0..49 {
+      everything = Seen.of(ann.switchover().numbers())
+      ann.client.send(Server.listing.resend(everything, Paperwork { ..papers, note: "{round}" }))
+    }
+
+    // That's 49,950 so far. What a coordinator does isn't counted.
+    accept(cora, ann, [0, 1])
+    ann.link(2, 3)
+    for round in 0..48 { ann.schedule(0, 5 + round % 2) }
+
+    for change in Change.all {
+      expect make(ann, change) fails e and e.message.contains("in the last 24 hours")
+    }
+
+    ann.client.send(Server.dates.cancel(ann.outline(0)))
+    reject(cora, ann, [7], "Wrong name")
+    make(bo, :list)
+
+    wait(23h)
+    expect make(ann, :list) fails e and e.message.contains("in the last 24 hours")
+    wait(1h)
+    for change in Change.all { make(ann, change) }
   })
 }
