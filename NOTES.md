@@ -47,3 +47,4 @@ The brief leaves these open. Each says what the app does today.
 - Ten digits are a North American number. Any other starts with + and its country's code. Two spellings of a number are the same number, so a 0 just after the code is dropped, except in Italy and the few other countries that share/phones.stet lists. Nothing checks that a number has the right length for a country outside North America.
 - A pasted list has one number on each line. A line with a second one, past a comma, a semicolon or a tab, is refused.
 - A business can list up to 1,000 numbers and 2,000 links.
+- In any 24 hours, a customer's changes can name up to 50,000 numbers in their history, which is like 50 changes to each of 1,000. Past that they can only cancel a date, or rename a number or their business. Coordinators have no limit.

@@ -96,6 +96,19 @@ pub fn Viewer.events(self, db: State, cursor: Str) -> store.Page<(Int, Event)> {
   )
 }
 
+// How many numbers the customer's own events have named since then, counting each every time.
+pub fn Viewer.named_by_customer(self, db: State, since: Moment) -> Int {
+  var count = 0
+  for row in db.history.all().under(@business_id()).reversed() {
+    stored = row.value()
+    event = stored.read(@reader) else panic("an event belongs to its business")
+    if event.at <= since { break }
+    if event.user_id == @business_id() { count += event.phones.size }
+  }
+
+  count
+}
+
 // Each business counts its own events, since a shared count would show how busy the others are.
 pub fn Viewer.add_event(self, edit db: State, event: Event) {
   claim identical(db, State { ..old db, history: db.history })

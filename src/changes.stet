@@ -1,8 +1,9 @@
 // Every mutation saves a plan through here, so that what it did is recorded and its customer told.
+import calls
 import server/backend { Tx }
 import ../share/numbers { Note }
 import ./access { Viewer }
-import ./differences
+import ./differences { Difference }
 import ./notices
 import ./plan { Plan }
 import ./plan_rules
@@ -31,13 +32,27 @@ pub fn save(edit db: State, edit tx: Tx, viewer: Viewer, plan: Plan, note: Note 
   claim if succeeds { db.only_adds_events(old db, id, tx.user_id, tx.now) }
 
   done = differences.between(viewer.plan(db), plan, note)
+  if viewer.is_customer { check_daily_limit(db, viewer, done, tx.now) }
   for difference in done {
     invariant db.only_adds_events(old db, id, tx.user_id, tx.now)
 
-    differences.Difference { deed, phones } = difference
+    Difference { deed, phones } = difference
     viewer.add_event(edit db, Event { at: tx.now, user_id: tx.user_id, deed, phones })
   }
 
   if not viewer.is_customer { notices.add(edit tx, viewer.business_id(), plan, done) }
   viewer.put_plan(edit db, plan)
+}
+
+// The history is kept in memory for good, and anyone can join. The largest business needs about
+// 6,000 of these to list, link and schedule everything.
+const most_named_in_a_day = 50_000
+
+// A move can always be canceled. That adds little, since each date had to be picked first.
+fn check_daily_limit(db: State, customer: Viewer, done: [Difference], now: Moment) {
+  if done.all(difference => difference.deed is :canceled(_, _)) { return }
+  adding = done.sum(difference => difference.phones.size)
+  if customer.named_by_customer(db, now - 24h) + adding > most_named_in_a_day {
+    fail calls.invalid("You've made too many changes in the last 24 hours. Try again tomorrow.")
+  }
 }
