@@ -57,7 +57,9 @@ view QueueScreen(skip: Size = 0) at "/paperwork" in Shell {
       <p>
         "{@queue.items.size.with_noun("number waits", "numbers wait")} for a review"
         if skip > 0 or @queue.behind > 0 { " on this page" }
-        if @queue.behind > 0 { ", ahead of {@queue.behind.with_noun("more customer", "more customers")}" }
+        if @queue.behind > 0 {
+          ", ahead of {@queue.behind.with_noun("more customer", "more customers")}"
+        }
         "."
       </p>
     </hgroup>
@@ -66,7 +68,13 @@ view QueueScreen(skip: Size = 0) at "/paperwork" in Shell {
       if @queue.next is some(next) { <a href="/paperwork?skip={next}">"Next customers"</a> }
     </nav>
   </header>
-  <DataTable table={@table} label="Paperwork to review" empty={if skip == 0 { "You're all caught up." } else { "Nobody is this far back in the queue." }}>
+  <DataTable
+    table={@table}
+    label="Paperwork to review"
+    empty={
+      if skip == 0 { "You're all caught up." } else { "Nobody is this far back in the queue." }
+    }
+  >
     view buttons() {
       if not @table.selected.is_empty() {
         <button on.click={decide(:reject, @table.rows_when_selected())}>"Reject selected"</button>
