@@ -48,14 +48,16 @@ export mutation remove(user: User, edit db: State, edit tx: Tx, link: Link) {
 fn effect_of(link: Link, before: Plan, after: Plan) -> Effect {
   proved require after.keeps_all_but(grouping.group_of(link.from, after.links), before)
 
-  // The customer is asked whenever a date would change, and is told each one that they'd lose.
+  // The customer is asked whenever a date would change. They're told each one that they'd lose, and
+  // each number that would be given one.
   claim if succeeds {
     every phone, line in before.lines {
       after.timing_of(phone) == line.timing or match result {
         :harmless => false
         :joins_date(day, joining) =>
           after.timing_of(phone) == :scheduled(day) and joining.any(number => number.phone == phone)
-        :cancels_dates(days, _) => if line.timing is :scheduled(day) { days.has(day) }
+        :cancels_dates(days, _) => after.timing_of(phone) is not some(:scheduled(_))
+          and if line.timing is :scheduled(day) { days.has(day) }
       }
     }
   }
