@@ -1,10 +1,12 @@
 // How a saved plan may change. `State.rules` holds every mutation to these. They compare the plan
-// before and after, and share no code with the changes that they judge.
+// before and after, and share no code with the changes that they judge but `grouping.group_of`,
+// which is proved.
 part plan_rules_proofs
 
 import time { Date }
 import ../share/links { Link }
 import ../share/phones { Phone }
+import ./grouping
 import ./plan { Line, Plan }
 
 // All the rules below that hold on any day, for the customer or else for a coordinator.
@@ -86,7 +88,7 @@ fn only_removes_numbers(before: Plan, after: Plan) -> Bool {
       == before.links.filter(link => after.lines.has(link.from) and after.lines.has(link.to))
 }
 
-// The new link may change the dates.
+// The new link may change the date of the batch that it's in.
 fn only_adds_a_link(before: Plan, after: Plan) -> Bool {
   after.links.size == before.links.size + 1
     and after.links[..before.links.size] == before.links
@@ -94,6 +96,12 @@ fn only_adds_a_link(before: Plan, after: Plan) -> Bool {
       old_line is some(was)
         and line == Line { ..was, timing: line.timing, canceled_day: line.canceled_day }
     })
+    and only_changes_batch_of(after.links[before.links.size].from, before, after)
+}
+
+fn only_changes_batch_of(member: Phone, before: Plan, after: Plan) -> Bool {
+  batch = grouping.group_of(member, after.links)
+  after.lines.all((phone, line) => before.lines.get(phone) == line or batch.has(phone))
 }
 
 fn only_removes_a_link(before: Plan, after: Plan) -> Bool {

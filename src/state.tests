@@ -159,6 +159,13 @@ test "a link is added or removed by itself, and never as a side effect" {
   expect who_may(four([a, b]), four([a], accepted(:scheduled(march(5))))) == []
 }
 
+test "a new link may change the date of its own batch, and of no other" {
+  (dated, undated) = (accepted(:scheduled(march(5))), accepted())
+  (was, now) = each((copy dated, copy undated), (undated, dated))
+  expect who_may(four([], was), four([forward(1, 2)], now)) == []
+  expect who_may(four([], accepted(:scheduled(march(5)))), four([forward(1, 0)])) == ["ann"]
+}
+
 test "removing a number takes its own links, and changes nothing else" {
   (before, three) = (four([forward(0, 1), forward(2, 3)]), List.filled(3, accepted()))
   expect who_may(before, plan_of(three, [forward(0, 1)])) == ["ann"]
