@@ -113,6 +113,9 @@ pub fn Viewer.named_by_customer(self, db: State, since: Moment) -> Int {
 pub fn Viewer.add_event(self, edit db: State, event: Event) {
   claim identical(db, State { ..old db, history: db.history })
   claim db.only_adds_events(old db, @business_id(), event.user_id, event.at)
+  claim any serial: Int {
+    (old db).event(@business_id(), serial) is none and db.event(@business_id(), serial) == event
+  }
 
   latest = db.history.all().under(@business_id()).reversed().limit(1).keys().first()?.1 else 0
   db.history.insert((@business_id(), latest + 1), Private(@business_id(), event))

@@ -81,6 +81,10 @@ pub spec fn State.business(self, id: Str) -> Business? {
   @businesses.row(id)?.read(private_rows.read_as(id))
 }
 
+pub spec fn State.event(self, id: Str, serial: Int) -> Event? {
+  @history.row((id, serial))?.read(private_rows.read_as(id))
+}
+
 // The history is as it was, apart from new events that this user has just added to this business's.
 pub spec fn State.only_adds_events(
   self,
