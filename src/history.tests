@@ -61,6 +61,25 @@ test "the older entries start where the newer ones end" with test_tabs {
   })
 }
 
+test "a customer's history is the same whatever their neighbors do, even from a neighbor's cursor" {
+  play(() => {
+    all = ["ann", "bo", "cy"].map(name => customer(name, name, ["Main", "Fax"]))
+    own = all[1].client.send(Server.history.list(all[1].id, none))
+    for neighbor in [all[0], all[2]] {
+      for _ in 0..25 {
+        neighbor.link(0, 1)
+        neighbor.client.send(Server.linking.remove(forward(0, 1)))
+      }
+
+      cursor = neighbor.client.send(Server.history.list(neighbor.id, none)).next
+      expect cursor is not none
+      expect all[1].client.send(Server.history.list(all[1].id, none)) == own
+      expect all[1].client.send(Server.history.list(all[1].id, cursor)).entries
+        .all(entry => own.entries.has(entry))
+    }
+  })
+}
+
 // ## How much a customer can add in a day
 
 type Change = list | remove | resend | link | unlink | pick
