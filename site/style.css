@@ -47,6 +47,7 @@ fieldset[name=code] { display: contents }
 .moved-share { display: inline-flex; gap: .75rem; align-items: center }
 .moved-share progress { width: 6rem }
 .rivals { display: block; margin-bottom: 1.25rem; max-height: 9rem; overflow: auto; list-style: none }
+dialog .rivals { margin-bottom: 0 }
 .facts { display: flex; flex-wrap: wrap; gap: .5rem 1.75rem; margin: 0; padding: .75rem 1rem; border-radius: var(--radius); background: var(--muted) }
 .facts dt { color: var(--muted-foreground); font-size: .85em; font-weight: normal }
 .facts dd { margin: 0; overflow-wrap: anywhere }
