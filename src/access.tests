@@ -152,6 +152,7 @@ fn use_every_feature(user: helpers.Customer, admin: TestClient) {
 
   zone = admin.send(Server.calendar.time_zones()).chosen
   _ = admin.send(Server.calendar.set_time_zone(Edit.of(some(zone), "Europe/London")))
+  _ = admin.send(Server.reviews.contested([phone(0), phone(2)]))
   helpers.accept(admin, user, [6])
   helpers.reject(admin, user, [7], "Wrong account")
 }

@@ -87,6 +87,17 @@ test "a customer can't accept their own paperwork, even once they're made a coor
   })
 }
 
+// The access test can't send these as a second customer, since each only works once.
+test "a customer can't review another's paperwork, or ask who lists a number" {
+  play(() => {
+    (ann, bo) = (customer("ann", "Harbor Dental", ["Main"]), customer("bo", "Bo's Bikes"))
+    expect accept(bo.client, ann, [0]) fails e and e.kind is :forbidden
+    expect reject(bo.client, ann, [0], "No") fails e and e.kind is :forbidden
+    expect bo.client.send(Server.reviews.contested([phone(0)])) fails e and e.kind is :forbidden
+    expect ann.number(0).review is :waiting
+  })
+}
+
 test "the server refuses a rejection with no reason, whatever the page has checked" {
   play(() => {
     (ann, cora) = (customer("ann", "Harbor Dental", ["Main"]), coordinator("cora"))
