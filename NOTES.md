@@ -8,10 +8,13 @@ The brief leaves these open. Each says what the app does today.
 - **Is an accepted number "unready" if its own batch is held up?** Yes. Linking to it cancels the date, since the joined batch has a number that isn't accepted.
 - **Does accepting need a reason too?** No. A rejection needs one, and an acceptance may have a note.
 - **What is the paperwork?** The current provider, the name on its bill, the account number and an optional note. No files are uploaded.
-- **Should a batch be frozen on its day?** It isn't. Until the move is recorded, the customer can still change the date, or add a link that cancels it, so a coordinator should record a move promptly.
+- **Should a batch be frozen on its day?** It isn't. Until the move is recorded, the customer can still change the date, or add a link that cancels it, so a coordinator should record a move promptly. If the numbers had really moved by then, that can't be recorded until the customer picks a date again, and never for a day that has passed. The alternative is to lock a batch from the start of its day.
 - **Can a move that was recorded by mistake be undone?** No. The coordinator is shown the numbers and asked first.
 - **Can colleagues share a business?** No. One account has one business.
-- **What if two businesses list the same number?** Both may, since a refusal would tell one about the other. Coordinators are warned, in the queue, on the business's screens and as they accept, and decide.
+- **What if two businesses list the same number?** Both may, since a refusal would tell one about the other. Coordinators are warned, in the queue, on the business's screens and as they accept, and decide. Nothing stops them from accepting it for both, and the agenda doesn't warn. It can then move for one business on a different day from the numbers that the other has linked it to. The alternative is to refuse a second acceptance.
+- **Should anyone be able to join?** They can, with an address that gets mail. One account can list about 4 MB, and nothing deletes a business, so thousands of accounts could fill the server's memory. The alternative is invitations only (share/joining.stet).
+- **Should a disabled customer's numbers leave the queue and the agenda?** They stay, and keep their dates, until a coordinator rejects them or calls the move off.
+- **Does mail have to arrive in order?** It may not, as after the relay has been down. So each mail links to where things stand now.
 
 ## Rules that always hold
 1. Numbers that are linked, directly or through others, move on the same day.
@@ -38,7 +41,7 @@ The brief leaves these open. Each says what the app does today.
 - Rejecting or changing the paperwork of a scheduled number cancels its batch's date. Renaming a number doesn't.
 - Rejected paperwork can be resent as it is. Resending other paperwork unchanged does nothing.
 - A link has to be between two listed numbers that haven't moved. Forwarding can be noted in both directions.
-- A canceled date doesn't come back by itself.
+- A canceled date doesn't come back by itself. If a batch's numbers have lost different dates, it shows the latest in the calendar.
 - Removing a link or a number may split a batch. Each part keeps the date.
 - Before a link changes any date, the customer is told how, and asked.
 - Coordinators get the queue and the agenda in pages of up to 1,000 numbers, and the queue's search covers just its page. A page never splits a customer in the queue, or a customer's day in the agenda.

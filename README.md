@@ -27,8 +27,8 @@ Open http://127.0.0.1:8081, and sign in as that admin, who is also a coordinator
 **Proved of every mutation,** including any that's added later, and also checked on every save by `State.rules`:
 - Only the customer changes their numbers, links and paperwork, or picks a date. Only a coordinator accepts, rejects or records a move. That it's never for their own business is checked on every call, since the proof rests on a test in `changes.save`.
 - Changed paperwork waits for a review, no past date is picked, no move is recorded early, and what has moved never changes.
-- A save that adds or removes a link, or removes a number, changes nothing else in the plan, apart from the dates that a new link affects. So neither is lost as a side effect. The rule can't tell who meant to remove one, so the compiler checks that only `linking.remove` and `listing.remove` call the functions for that.
-- The history is never rewritten, and each event names who really made it, and when.
+- A save that adds or removes a link, or removes a number, changes nothing else in the plan, apart from the dates in the batch that a new link is in. So neither is lost as a side effect. The rule can't tell who meant to remove one, so the compiler checks that only `linking.remove` and `listing.remove` call the functions for that.
+- The history is never rewritten, and each event names who really made it, and when. That no change is left out of it is only tested.
 
 These cover this build's changes, and not rows that were saved by another. A rule that allowed too much would be proved too, so src/state.tests breaks each one.
 
@@ -41,12 +41,12 @@ The compiler also checks that nothing but `access.viewer` and the store's rules 
 
 **Only tested:**
 - That a mutation's reply tells a customer nothing about another, and that no reply depends on another's history. The tests check that a stranger's replies are the same whatever another customer has listed, linked or scheduled.
-- That each mutation passes on the numbers and the day that were asked for, works out "today", and refuses a stale screen. The server is compared with a plain model, for two customers, on generated steps of every kind and on steps that race. Scenes add lost replies and crashes.
-- Reading phone numbers, the coordinators' lists, what the history and the mail say, and all that the screens draw. That a rejection has a reason is part of its type, and is checked as each request is read.
+- That each mutation passes on the numbers and the day that were asked for, works out "today", and refuses a stale screen, and that the page sends what the person saw. The server is compared with a plain model, for two customers, on generated steps of every kind and on steps that race. Scenes add lost replies and crashes.
+- Reading phone numbers, the coordinators' lists and their pages, the warnings about a number that two businesses list, the daily limit on a history, what the history and the mail say, and all that the screens draw. That a rejection has a reason is part of its type, and is checked as each request is read.
 
-test/largest.py takes 1,000 numbers and 2,000 links through the built server.
+Three scripts in test/ use the built server. largest.py takes 1,000 numbers and 2,000 links through it, and longest.py gives each number the longest text. crowd.py checks that no coordinator's query grows with what more accounts list.
 
-Coordinators' lists are sent whole, and all the data is held in memory. That hasn't been tried with thousands of customers.
+All the data is held in memory. With 3,000 customers of 40 numbers each, the server used 92 MB, and each of the coordinators' lists took under 40 ms. Customers and People are sent whole, with a line for each.
 
 ## Finding your way
 - src/plan.stet and its parts are the rules, as pure functions. Start there.
