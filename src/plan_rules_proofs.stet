@@ -5,6 +5,11 @@ pub proof fn linking_is_allowed(before: Plan, link: Link, today: Date, after: Pl
   require before.with_link(link, today) returns linked and identical(linked, after)
   claim allow(before, after, true) and allow_on(before, after, today)
 
+  // Only the joined batch changes, and none of it has moved.
+  joined = grouping.group_of(link.from, before.links + [link])
+  prove after.keeps_all_but(joined, before)
+  prove every phone, line in before.lines { line.timing is not :moved(_) or not joined.has(phone) }
+
   prove only_adds_a_link(before, after)
   prove every phone, line in after.lines {
     line.timing is not :moved(_) or before.lines.get(phone) == line
