@@ -3,18 +3,8 @@
 ## Open questions
 The brief leaves these open. Each says what the app does today.
 
-- **What if a scheduled batch is linked to a ready one that has no date?** The ready numbers join the date, unless it has passed, in which case it's canceled.
-- **What if two batches with different dates are linked?** Both dates are canceled, and the customer picks one. The app doesn't guess which they'd prefer.
-- **Is an accepted number "unready" if its own batch is held up?** Yes. Linking to it cancels the date, since the joined batch has a number that isn't accepted.
-- **Does accepting need a reason too?** No. A rejection needs one, and an acceptance may have a note.
-- **What is the paperwork?** The current provider, the name on its bill, the account number and an optional note. No files are uploaded.
 - **Should a batch be frozen on its day?** It isn't. Until the move is recorded, the customer can still change the date, or add a link that cancels it, so a coordinator should record a move promptly. If the numbers had really moved by then, that can't be recorded until the customer picks a date again, and never for a day that has passed. The alternative is to lock a batch from the start of its day.
-- **Can a move that was recorded by mistake be undone?** No. The coordinator is shown the numbers and asked first.
-- **Can colleagues share a business?** No. One account has one business.
 - **What if two businesses list the same number?** Both may, since a refusal would tell one about the other. Coordinators are warned, in the queue, on the business's screens and as they accept, and decide. Nothing stops them from accepting it for both, and the agenda doesn't warn. It can then move for one business on a different day from the numbers that the other has linked it to. The alternative is to refuse a second acceptance.
-- **Should anyone be able to join?** They can, with an address that gets mail. One account can list about 4 MB, and nothing deletes a business, so thousands of accounts could fill the server's memory. The alternative is invitations only (share/joining.stet).
-- **Should a disabled customer's numbers leave the queue and the agenda?** They stay, and keep their dates, until a coordinator rejects them or calls the move off.
-- **Does mail have to arrive in order?** It may not, as after the relay has been down. So each mail links to where things stand now.
 
 ## Rules that always hold
 1. Numbers that are linked, directly or through others, move on the same day.
@@ -34,18 +24,27 @@ The brief leaves these open. Each says what the app does today.
 15. A link is added or removed, and a number removed, only when the customer asks for that. It's never a side effect, except that a number's own links go with it.
 
 ## Other rules
-- Anyone may join as a customer. An admin is a coordinator who can also give out roles and set the time zone. Coordinators can't set up a business.
+- Anyone may join as a customer, with an address that gets mail. One account has one business, which colleagues can't share and nothing deletes.
+- An admin is a coordinator who can also give out roles and set the time zone. Coordinators can't set up a business.
+- A disabled customer's numbers stay in the queue and the agenda, and keep their dates, until a coordinator rejects them or calls the move off.
+- The paperwork is the current provider, the name on its bill, the account number and an optional note. No files are uploaded.
+- An acceptance needs no reason, and may have a note.
 - "Today" is the provider's day, in the time zone that an admin sets. Until then it's UTC.
 - A date can be any day from today to a year ahead, and the customer can change or cancel it until the move is recorded.
 - A coordinator can call off a move too, with a reason, which the customer sees in their history.
 - Rejecting or changing the paperwork of a scheduled number cancels its batch's date. Renaming a number doesn't.
 - Rejected paperwork can be resent as it is. Resending other paperwork unchanged does nothing.
 - A link has to be between two listed numbers that haven't moved. Forwarding can be noted in both directions.
+- If a scheduled batch is linked to a ready one that has no date, the ready numbers join the date, unless it has passed, in which case it's canceled.
+- If two batches with different dates are linked, both dates are canceled, and the customer picks one.
+- An accepted number is unready if its own batch is held up, so linking to it cancels the date.
 - A canceled date doesn't come back by itself. If a batch's numbers have lost different dates, it shows the latest in the calendar.
 - Removing a link or a number may split a batch. Each part keeps the date.
 - Before a link changes any date, the customer is told how, and asked.
 - Coordinators get the queue and the agenda in pages of up to 1,000 numbers, and the queue's search covers just its page. A page never splits a customer in the queue, or a customer's day in the agenda.
 - A date that passes with no move recorded stays, and is shown as overdue.
+- A recorded move can't be undone, so the coordinator is shown the numbers and asked first.
+- Mail may arrive out of order, so each mail links to where things stand now.
 - A decision is refused if what it's about has changed since the person saw it. A selected row that changes is unselected, with a notice. A decision about several numbers or batches is saved for all of them or for none.
 - Ten digits are a North American number. Any other starts with + and its country's code. Two spellings of a number are the same number, so a 0 just after the code is dropped, except in Italy and the few other countries that share/phones.stet lists. Nothing checks that a number has the right length for a country outside North America.
 - A pasted list has one number on each line. A line with a second one, past a comma, a semicolon or a tab, is refused.

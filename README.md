@@ -46,7 +46,7 @@ The compiler also checks that nothing but `access.viewer` and the store's rules 
 
 Three scripts in test/ use the built server. largest.py takes 1,000 numbers and 2,000 links through it, and longest.py gives each number the longest text. crowd.py checks that no coordinator's query grows with what more accounts list.
 
-All the data is held in memory. With 3,000 customers of 40 numbers each, the server used 92 MB, and each of the coordinators' lists took under 40 ms. Customers and People are sent whole, with a line for each.
+All the data is held in memory. Anyone may join, and one account can list about 4 MB, so thousands of full accounts could fill it. With 3,000 customers of 40 numbers each, the server used 92 MB, and each of the coordinators' lists took under 40 ms. Customers and People are sent whole, with a line for each.
 
 ## Finding your way
 - src/plan.stet and its parts are the rules, as pure functions. Start there.
