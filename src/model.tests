@@ -6,7 +6,7 @@ import ../share/numbers { Review }
 pub const count = 4
 
 pub type Which = Int where 0 <= it < count
-pub type Offset = Int where -1 <= it <= 1  // from today
+pub type Offset = Int where -1 <= it <= 2  // from today
 pub type Account = usual | corrected
 
 // One number if they're the same, and otherwise two. Any that isn't listed is left out.
@@ -67,8 +67,24 @@ pub fn Model.holdups(self, n: Int) -> List<Int> {
 
 // Returns none if the step should be refused.
 pub fn Model.after(self, step: Step, today: Int) -> Model? {
+  if @changed_by_customer(step).any(n => @is_locked(n, today)) { return none }
   var next = copy self
   if next.apply(step, today) { next } else { none }
+}
+
+// The numbers whose batches the customer would change, apart from their names.
+fn Model.changed_by_customer(self, step: Step) -> List<Int> {
+  match step {
+    :remove(n) => [n]
+    :resend(pair, account) => @listed(pair).filter(n => @numbers[n].account != account)
+    :link(a, _, b) | :unlink(a, _, b) => [a, b]
+    :pick(pair, _) | :cancel(pair) => @listed(pair)
+    :list(_) | :rename(_) | :accept(_) | :reject(_) | :call_off(_) | :record(_, _) => []
+  }
+}
+
+fn Model.is_locked(self, n: Int, today: Int) -> Bool {
+  @is_open(n) and @numbers[n].day is some(day) and day <= today
 }
 
 fn Model.apply(edit self, step: Step, today: Int) -> Bool {
@@ -87,7 +103,7 @@ fn Model.apply(edit self, step: Step, today: Int) -> Bool {
       if not @review(n, :waiting) { return false }
       @numbers[n].account = account
     }
-    :link(a, kind, b) if @is_open(a) and @is_open(b) => return @link(a, kind, b, today)
+    :link(a, kind, b) if @is_open(a) and @is_open(b) => return @link(a, kind, b)
     :unlink(a, kind, b) if @is_open(a) =>
       _ = @links.remove(@links.find((a, kind, b)) else return false)
     :accept(pair) => for n in @listed(pair) {
@@ -133,7 +149,7 @@ fn Model.review(edit self, n: Int, review: Review) -> Bool {
   true
 }
 
-fn Model.link(edit self, a: Int, kind: LinkKind, b: Int, today: Int) -> Bool {
+fn Model.link(edit self, a: Int, kind: LinkKind, b: Int) -> Bool {
   if a == b or @links.has((a, kind, b)) or (kind is :rings and @links.has((b, kind, a))) {
     return false
   }
@@ -141,7 +157,7 @@ fn Model.link(edit self, a: Int, kind: LinkKind, b: Int, today: Int) -> Bool {
   @links.push((a, kind, b))
   if @numbers[a].day == @numbers[b].day { return true }
   days = [@numbers[a].day, @numbers[b].day].filter_map(day => day)
-  is_kept = days.size == 1 and days[0] >= today and @holdups(a).is_empty()
+  is_kept = days.size == 1 and @holdups(a).is_empty()
   @set_day(a, if is_kept { some(days[0]) } else { none })
   true
 }

@@ -3,7 +3,7 @@ part of plan_rules
 
 pub proof fn linking_is_allowed(before: Plan, link: Link, today: Date, after: Plan) {
   require before.with_link(link, today) returns linked and identical(linked, after)
-  claim allow(before, after, true) and allow_on(before, after, today)
+  claim allow(before, after, true) and allow_on(before, after, today, true)
 
   // Only the joined batch changes, and none of it has moved.
   joined = grouping.group_of(link.from, before.links + [link])

@@ -221,6 +221,17 @@ inline fn guard_who(before: State, after: State, edit tx: saved_state.Tx) {
     coordinator_decides,
   )
   proved require kept_coordinator_decides
+
+  locked_on_its_day = all_businesses(before, after, (id, was, business) => {
+    id != tx.user_id
+      or plan_rules.only_renames_what_is_due(was.plan, business.plan, before.today(tx.now))
+  })
+
+  kept_locked_on_its_day = tx.keeps_rule(
+    "from the start of a batch's day, its customer changes nothing in it but names",
+    locked_on_its_day,
+  )
+  proved require kept_locked_on_its_day
 }
 
 inline fn guard_how(before: State, after: State, edit tx: saved_state.Tx) {

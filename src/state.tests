@@ -103,8 +103,8 @@ test "only the customer lists, renames, links and removes numbers, or picks a da
   expect who_may(plan_of(pair), plan_of(pair, [forward(0, 1)])) == ["ann"]
   expect who_may_change(accepted(), Line { ..accepted(), label: "Fax" }) == ["ann"]
   expect who_may_change(accepted(), accepted(:scheduled(march(5)))) == ["ann"]
-  expect who_may_change(accepted(:scheduled(march(5))), accepted(:scheduled(march(6)))) == ["ann"]
-  expect who_may_change(accepted(:scheduled(march(5))), accepted()) == ["ann", "cora"]
+  expect who_may_change(accepted(:scheduled(march(6))), accepted(:scheduled(march(7)))) == ["ann"]
+  expect who_may_change(accepted(:scheduled(march(6))), accepted()) == ["ann", "cora"]
 }
 
 test "only a coordinator reviews paperwork or records a move" {
@@ -142,6 +142,17 @@ test "what has moved never changes" {
   expect who_may(plan_of(pair, links), plan_of(pair)) == []
 }
 
+test "from the start of a batch's day, its customer changes nothing in it but names" {
+  due = accepted(:scheduled(march(each(4, 5))))
+  (pair, links) = ([copy due, copy due], [forward(0, 1)])
+  expect who_may_change(due, Line { ..due, label: "Fax" }) == ["ann"]
+  expect who_may_change(due, each(accepted(), line_in(:waiting))) == ["cora"]
+  expect who_may_change(due, accepted(:scheduled(march(6)))) == []
+  expect who_may(plan_of(pair), each(plan_of([copy due]), plan_of(pair, links))) == []
+  expect who_may(plan_of(pair, links), plan_of(pair)) == []
+  expect who_may(four([], due), four([forward(1, 2)], due)) == ["ann"]
+}
+
 // Four accepted numbers, of which the first has this line.
 fn four(links: List<Link>, first: Line = accepted()) -> Plan {
   plan_of([first] + List.filled(3, accepted()), links)
@@ -160,10 +171,10 @@ test "a link is added or removed by itself, and never as a side effect" {
 }
 
 test "a new link may change the date of its own batch, and of no other" {
-  (dated, undated) = (accepted(:scheduled(march(5))), accepted())
+  (dated, undated) = (accepted(:scheduled(march(6))), accepted())
   (was, now) = each((copy dated, copy undated), (undated, dated))
   expect who_may(four([], was), four([forward(1, 2)], now)) == []
-  expect who_may(four([], accepted(:scheduled(march(5)))), four([forward(1, 0)])) == ["ann"]
+  expect who_may(four([], accepted(:scheduled(march(6)))), four([forward(1, 0)])) == ["ann"]
 }
 
 test "removing a number takes its own links, and changes nothing else" {
