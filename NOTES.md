@@ -3,13 +3,12 @@
 ## Open questions
 The brief leaves these open. Each says what the app does today.
 
-- **Should a batch be frozen on its day?** It isn't. Until the move is recorded, the customer can still change the date, or add a link that cancels it, so a coordinator should record a move promptly. If the numbers had really moved by then, that can't be recorded until the customer picks a date again, and never for a day that has passed. The alternative is to lock a batch from the start of its day.
 - **What if two businesses list the same number?** Both may, since a refusal would tell one about the other. Coordinators are warned, in the queue, on the business's screens and as they accept, and decide. Nothing stops them from accepting it for both, and the agenda doesn't warn. It can then move for one business on a different day from the numbers that the other has linked it to. The alternative is to refuse a second acceptance.
 
 ## Rules that always hold
 1. Numbers that are linked, directly or through others, move on the same day.
 2. A batch has a date only while every number in it is accepted.
-3. Linking a batch to an unready number cancels its date.
+3. Linking a batch to an unready number cancels its date. A locked batch can't be linked.
 4. A batch has just the numbers that are linked to each other, and every number is in one batch.
 5. The numbers that are shown as holding up a batch are exactly those in it that aren't accepted.
 6. A customer sees only their own business, and can't tell what any other has listed. Coordinators see them all.
@@ -22,6 +21,7 @@ The brief leaves these open. Each says what the app does today.
 13. A number that has moved never changes again, and nor do its links.
 14. The history is never rewritten, and each event names who made it and when.
 15. A link is added or removed, and a number removed, only when the customer asks for that. It's never a side effect, except that a number's own links go with it.
+16. From the start of a batch's day until a coordinator acts, it's locked: its customer can change nothing about it but names.
 
 ## Other rules
 - Anyone may join as a customer, with an address that gets mail. One account has one business, which colleagues can't share and nothing deletes.
@@ -30,19 +30,21 @@ The brief leaves these open. Each says what the app does today.
 - The paperwork is the current provider, the name on its bill, the account number and an optional note. No files are uploaded.
 - An acceptance needs no reason, and may have a note.
 - "Today" is the provider's day, in the time zone that an admin sets. Until then it's UTC.
-- A date can be any day from today to a year ahead, and the customer can change or cancel it until the move is recorded.
+- A date can be any day from today to a year ahead, and the customer can change or cancel it until that day starts.
+- A request that would change a locked batch's date, links, numbers or paperwork is refused whole, and says to contact a coordinator. So is picking the date that it already has. Calling off its move or rejecting one of its numbers unlocks it.
+- The lock follows "today", so an admin who changes the time zone also changes when it starts.
 - A coordinator can call off a move too, with a reason, which the customer sees in their history.
 - Rejecting or changing the paperwork of a scheduled number cancels its batch's date. Renaming a number doesn't.
 - Rejected paperwork can be resent as it is. Resending other paperwork unchanged does nothing.
 - A link has to be between two listed numbers that haven't moved. Forwarding can be noted in both directions.
-- If a scheduled batch is linked to a ready one that has no date, the ready numbers join the date, unless it has passed, in which case it's canceled.
+- If a scheduled batch is linked to a ready one that has no date, the ready numbers join the date.
 - If two batches with different dates are linked, both dates are canceled, and the customer picks one.
 - An accepted number is unready if its own batch is held up, so linking to it cancels the date.
 - A canceled date doesn't come back by itself. If a batch's numbers have lost different dates, it shows the latest in the calendar.
 - Removing a link or a number may split a batch. Each part keeps the date.
 - Before a link changes any date, the customer is told how, and asked.
 - Coordinators get the queue and the agenda in pages of up to 1,000 numbers, and the queue's search covers just its page. A page never splits a customer in the queue, or a customer's day in the agenda.
-- A date that passes with no move recorded stays, and is shown as overdue.
+- A date that passes with no move recorded stays, and is shown as overdue. Its batch stays locked.
 - A recorded move can't be undone, so the coordinator is shown the numbers and asked first.
 - Mail may arrive out of order, so each mail links to where things stand now.
 - A decision is refused if what it's about has changed since the person saw it. A selected row that changes is unselected, with a notice. A decision about several numbers or batches is saved for all of them or for none.

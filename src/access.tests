@@ -140,7 +140,8 @@ fn use_every_feature(user: helpers.Customer, admin: TestClient) {
   helpers.reject(admin, user, [2], "Wrong name")
   user.client.send(Server.listing.resend(Seen.of([user.number(2)]), papers))
   helpers.accept(admin, user, [2, 3, 4, 5])
-  for n in 2..=5 { user.schedule(n, 1) }
+  for n in 3..=5 { user.schedule(n, 1) }
+  user.schedule(2, 2)
   user.client.send(Server.dates.cancel(user.outline(2)))
   helpers.record_move(admin, user, 3, 1)
   admin.send(Server.moves.call_off(user.id, user.outline(4), "Closed that day"))

@@ -20,7 +20,10 @@ pub fn save(edit db: State, edit tx: Tx, viewer: Viewer, plan: Plan, note: Note 
   proved require db.business(id) is some(was)
     and plan_rules.allow(was.plan, plan, viewer.is_customer)
   proved require db.business(id) is some(was)
-    and if db.day_at(tx.now) is some(today) { plan_rules.allow_on(was.plan, plan, today, viewer.is_customer) }
+    and if db.day_at(tx.now) is some(today) {
+      plan_rules.allow_on(was.plan, plan, today, viewer.is_customer)
+    }
+
   claim (tx.user_id, tx.role, tx.now) == old (tx.user_id, tx.role, tx.now)
   claim if succeeds {
     identical(db, State { ..old db, businesses: db.businesses, history: db.history })
@@ -48,7 +51,7 @@ pub fn save(edit db: State, edit tx: Tx, viewer: Viewer, plan: Plan, note: Note 
 // 6,000 of these to list, link and schedule everything.
 const most_named_in_a_day = 50_000
 
-// A move can always be canceled. That adds little, since each date had to be picked first.
+// This never stops a cancellation. That adds little, since each date had to be picked first.
 fn check_daily_limit(db: State, customer: Viewer, done: [Difference], now: Moment) {
   if done.all(difference => difference.deed is :canceled(_, _)) { return }
   adding = done.sum(difference => difference.phones.size)

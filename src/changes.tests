@@ -229,14 +229,16 @@ test "every kind of step is allowed when it should be" {
       :ann(:link(3, :forwards, 2)),
       :ann(:rename(3)),
       :ann(:call_off((1, 3))),
-      :ann(:pick((1, 3), 0)),
+      :ann(:pick((1, 3), 1)),
       :ann(:resend((0, 0), :corrected)),
       :accept_for_both(0),
       :ann(:cancel((2, 2))),
-      :ann(:pick((0, 3), 0)),
+      :ann(:pick((0, 3), 1)),
       :bo(:pick((0, 0), 1)),
       :ann(:unlink(0, :rings, 1)),
       :ann(:remove(3)),
+      :ann(:pick((0, 2), 0)),
+      :ann(:rename(0)),
       :next_day,
       :restart,
       :ann(:record((1, 2), -1)),
@@ -268,7 +270,8 @@ test "a step about several numbers or businesses is saved for all of them or for
 
 // ## Races
 
-// Number 0 moves today, 1 is ready and 2 waits. Each of these is allowed by itself.
+// Number 0 moves tomorrow, 1 is ready, 2 waits and 3 is locked, since it moves today. Each of these
+// is allowed by itself, but for the last two, which need 3 to be called off first.
 const rivals: List<Step> = [
   :link(0, :forwards, 1),
   :link(1, :rings, 2),
@@ -278,10 +281,14 @@ const rivals: List<Step> = [
   :resend((0, 0), :corrected),
   :accept((2, 2)),
   :reject((1, 1)),
-  :record((0, 0), 0),
+  :pick((0, 0), 0),
+  :record((3, 3), 0),
+  :call_off((3, 3)),
+  :link(3, :forwards, 2),
+  :pick((3, 3), 1),
 ]
 
-type Rival = Int where 0 <= it < 9
+type Rival = Int where 0 <= it < 13
 
 // Returns what the steps could lead to, in any order that allows them all.
 fn outcomes(model: Model, steps: [Step], today: Int) -> List<Model> {
@@ -299,7 +306,10 @@ test "steps that are taken at the same time act as if they took turns" (chosen: 
   set_time_limit(5m)
   play(() => {
     var game = new_game()
-    opening: List<Step> = [:list((0, 1)), :list((2, 2)), :accept((0, 1)), :pick((0, 0), 0)]
+    opening: List<Step> = [
+      :list((0, 1)), :list((2, 3)), :accept((0, 1)), :accept((3, 3)), :pick((0, 0), 1),
+      :pick((3, 3), 0),
+    ]
     for step in opening { expect game.play(:ann(step)) }
 
     replies = tasks.map(chosen, i => {
@@ -314,7 +324,7 @@ test "steps that are taken at the same time act as if they took turns" (chosen: 
     saved = replies.filter_map(step => step)
     shown = game.customers[0].switchover().batches
       .map(batch => (digits(batch.numbers), digits(batch.holdups), batch.timing, batch.links.size))
-    expect not saved.is_empty()
+    expect saved.is_empty() == chosen.all(i => game.models[0].after(rivals[i], game.today) is none)
     expect outcomes(game.models[0], saved, game.today).any(model => {
       shown == model.batches().map(
         batch => (

@@ -5,6 +5,8 @@ import server/backend { Tx, User }
 import ../share/switchover { Outline }
 import ./access
 import ./changes
+import ./grouping
+import ./plan_rules
 import ./showing
 import ./state { State }
 
@@ -18,11 +20,19 @@ export mutation pick(
   customer = access.customer(db, user)
   plan = customer.plan(db)
   chosen = showing.unchanged_batches(plan, seen)
-  changes.save(edit db, edit tx, customer, plan.with_date(chosen, day, db.today(tx.now)))
+  today = db.today(tx.now)
+  after = plan.with_date(chosen, day, today)
+  proof plan_rules.lock_is_kept(plan, grouping.with_linked(chosen, plan.links), today, after)
+  changes.save(edit db, edit tx, customer, after)
 }
 
 export mutation cancel(user: User, edit db: State, edit tx: Tx, seen: Seen<List<Outline>>) {
   customer = access.customer(db, user)
   plan = customer.plan(db)
-  changes.save(edit db, edit tx, customer, plan.without_date(showing.unchanged_batches(plan, seen)))
+  chosen = showing.unchanged_batches(plan, seen)
+  today = db.today(tx.now)
+  plan.check_open(chosen, today)  // A coordinator can still call off a locked batch.
+  after = plan.without_date(chosen)
+  proof plan_rules.lock_is_kept(plan, grouping.with_linked(chosen, plan.links), today, after)
+  changes.save(edit db, edit tx, customer, after)
 }

@@ -40,8 +40,9 @@ export mutation add(user: User, edit db: State, edit tx: Tx, link: Link, agreed:
 export mutation remove(user: User, edit db: State, edit tx: Tx, link: Link) {
   customer = access.customer(db, user)
   before = customer.plan(db)
-  after = before.without_link(link)
-  proof plan_rules.unlinking_is_allowed(before, link, after)
+  today = db.today(tx.now)
+  after = before.without_link(link, today)
+  proof plan_rules.unlinking_is_allowed(before, link, today, after)
   changes.save(edit db, edit tx, customer, after)
 }
 

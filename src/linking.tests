@@ -1,6 +1,6 @@
 import tasks
 import test_tabs { BrowserTab, css }
-import server/scenarios { kill, start }
+import server/scenarios { kill, move_clock, start }
 import ./helpers { accept, coordinator, customer, cards }
 import ./main { play }
 import ./plan { forward, march }
@@ -39,16 +39,17 @@ test "a link doesn't cancel a date that the customer wasn't warned about" {
   })
 }
 
-test "when a link races the recording of a move, just one of them is saved" {
+test "when a link races the recording of a move, just the move is saved" {
   play(() => {
     (ann, cora) = (customer("ann", "Harbor Dental", ["Main", "Fax"]), coordinator("cora"))
     accept(cora, ann, [0])
-    ann.schedule(0, 1)
+    ann.schedule(0, 2)
     linking = Server.linking.add(
       forward(0, 1),
       Seen.of(ann.client.send(Server.linking.effect(forward(0, 1)))),
     )
-    recording = Server.moves.record(ann.id, ann.outline(0), march(1))
+    recording = Server.moves.record(ann.id, ann.outline(0), march(2))
+    move_clock(24h)
     simulate(only: [], () => {
       replies = tasks.map_index(2, i => if i == 0 {
         ann.client.post_call(linking)
@@ -56,10 +57,8 @@ test "when a link races the recording of a move, just one of them is saved" {
         cora.post_call(recording)
       })
 
-      expect replies.count(reply => reply.status() == 200) == 1
-      outcome = (ann.batch(0).numbers.size, ann.batch(0).timing)
-      expect outcome
-        == if replies[0].status() == 200 { (2, :unscheduled) } else { (1, :moved(march(1))) }
+      expect replies.map(reply => reply.status()) == [400, 200]
+      expect (ann.batch(0).numbers.size, ann.batch(0).timing) == (1, :moved(march(2)))
     })
   })
 }

@@ -7,6 +7,7 @@ import ../share/phones { Phone }
 import ../share/switchover { Number }
 import ./access
 import ./changes
+import ./grouping
 import ./plan_rules
 import ./showing
 import ./state { State }
@@ -51,8 +52,9 @@ export mutation remove(user: User, edit db: State, edit tx: Tx, seen: Seen<Numbe
   customer = access.customer(db, user)
   plan = customer.plan(db)
   seen.check_unchanged(showing.number(plan, seen.value.phone))
-  after = plan.without_number(seen.value.phone)
-  proof plan_rules.removing_is_allowed(plan, seen.value.phone, after)
+  today = db.today(tx.now)
+  after = plan.without_number(seen.value.phone, today)
+  proof plan_rules.removing_is_allowed(plan, seen.value.phone, today, after)
   changes.save(edit db, edit tx, customer, after)
 }
 
@@ -75,5 +77,8 @@ export mutation resend(
     line.paperwork != paperwork or line.review is :rejected(_)
   })
 
-  changes.save(edit db, edit tx, customer, plan.with_paperwork(changed, paperwork, tx.now))
+  today = db.today(tx.now)
+  after = plan.with_paperwork(changed, paperwork, tx.now, today)
+  proof plan_rules.lock_is_kept(plan, grouping.with_linked(changed, plan.links), today, after)
+  changes.save(edit db, edit tx, customer, after)
 }

@@ -48,10 +48,11 @@ test "a move isn't recorded or called off if the customer has just put it off" {
   play(() => {
     (ann, cora) = (customer("ann", "Harbor Dental", ["Main"]), coordinator("cora"))
     accept(cora, ann, [0])
-    ann.schedule(0, 1)
-    recording = Server.moves.record(ann.id, ann.outline(0), march(1))
+    ann.schedule(0, 2)
+    recording = Server.moves.record(ann.id, ann.outline(0), march(2))
     calling_off = Server.moves.call_off(ann.id, ann.outline(0), "Closed today")
     ann.schedule(0, 8)
+    wait(24h)
     expect cora.send(recording) fails e and e.code == "changed_elsewhere"
     expect cora.send(calling_off) fails e and e.code == "changed_elsewhere"
   })

@@ -205,9 +205,9 @@ pub fn Plan.with_label(self, phone: Phone, label: Label) -> Plan {
 }
 
 // Its links go with it. The other numbers keep their date, even if their batch splits.
-pub fn Plan.without_number(self, phone: Phone) -> Plan {
+pub fn Plan.without_number(self, phone: Phone, today: Date) -> Plan {
   claim never panics
-  claim succeeds == @is_unmoved(phone)
+  claim succeeds == @is_open(phone, today)
   claim if succeeds {
     not result.lines.has(phone) and result.keeps_all_but([phone], self)
   }
@@ -216,7 +216,7 @@ pub fn Plan.without_number(self, phone: Phone) -> Plan {
     result.links == @links.filter(link => link.from != phone and link.to != phone)
   }
 
-  _ = @unmoved_line(phone)
+  @check_open([phone], today)
   var lines = copy @lines
   lines.retain((other, _) => other != phone)
   Plan { lines, links: @links.filter(link => not link.touches(phone)) }

@@ -60,7 +60,7 @@ test "a number is listed once, and a list has a limit" {
 
 test "removing the middle of a chain splits its batch, and both parts keep the date" {
   chain = plan_of(List.filled(3, accepted(:scheduled(march(5)))), [forward(0, 1), forward(1, 2)])
-  left = chain.without_number(phone(1))
+  left = chain.without_number(phone(1), today: march(4))
   expect left.batches().map(batch => batch.phones) == [[phone(0)], [phone(2)]]
   expect timings(left) == [:scheduled(march(5)), :scheduled(march(5))]
 }
@@ -69,5 +69,5 @@ test "a number that has moved can't be renamed or removed" {
   moved = plan_of([accepted(:moved(march(5)))])
   expect moved.with_label(phone(0), "Fax") fails e
     and e.message == "(415) 555-0100 has already moved."
-  expect moved.without_number(phone(0)) fails _
+  expect moved.without_number(phone(0), march(5)) fails _
 }

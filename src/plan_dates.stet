@@ -7,7 +7,7 @@ pub const max_days_ahead = 365
 pub fn Plan.with_date(self, chosen: [Phone], day: Date, today: Date) -> Plan {
   spec moving = grouping.with_linked(chosen, @links)
   spec is_ready = every phone in moving {
-    @lines.get(phone) is some(line) and line.review is :accepted(_) and line.timing is not :moved(_)
+    @lines.get(phone) is some(line) and line.review is :accepted(_) and @is_open(phone, today)
   }
 
   claim never panics
@@ -23,7 +23,7 @@ pub fn Plan.with_date(self, chosen: [Phone], day: Date, today: Date) -> Plan {
   claim if succeeds { result.links == @links }
 
   affected = grouping.with_linked(chosen, @links)
-  @check_unmoved(affected)
+  @check_open(affected, today)
   if affected.first_where(phone => not @is_accepted(phone)) is some(holdup) {
     fail calls.invalid("That batch is held up by {phones.show(holdup)}, which isn't accepted.")
   }
@@ -109,6 +109,32 @@ fn Plan.check_unmoved(self, chosen: [Phone]) {
 
 pub spec fn Plan.is_unmoved(self, phone: Phone) -> Bool {
   @timing_of(phone) is some(:unscheduled | :scheduled(_))
+}
+
+// Fails unless their customer may still change these numbers' batches.
+pub fn Plan.check_open(self, chosen: [Phone], today: Date) {
+  claim succeeds == every phone in chosen { @is_open(phone, today) }
+  claim if succeeds {
+    every phone in grouping.with_linked(chosen, @links) { @is_open(phone, today) }
+  }
+
+  for phone in chosen {
+    if @unmoved_line(phone).timing.is_locked(today) {
+      fail calls.invalid(
+        "The batch with {phones.show(phone)} is locked, because its day has come. To change it, contact a coordinator."
+      )
+    }
+  }
+
+  // Linked numbers share a day, so the rest of each batch is open too.
+  spec open = @lines.keys().filter(phone => @is_open(phone, today))
+  prove grouping.is_closed(open, @links) and chosen.all(phone => open.has(phone))
+}
+
+// It's listed, and has no date or one that's still to come.
+pub spec fn Plan.is_open(self, phone: Phone, today: Date) -> Bool {
+  @timing_of(phone) is some(:unscheduled)
+    or (@timing_of(phone) is some(:scheduled(day)) and today < day)
 }
 
 pub spec fn Plan.timing_of(self, phone: Phone) -> Timing? { @lines.get(phone)?.timing }

@@ -5,8 +5,8 @@ pub fn Plan.with_link(self, link: Link, today: Date) -> Plan {
   spec joined = grouping.group_of(link.from, @links + [link])
   claim never panics
   claim succeeds
-    == (@is_unmoved(link.from)
-      and @is_unmoved(link.to)
+    == (@is_open(link.from, today)
+      and @is_open(link.to, today)
       and link.from != link.to
       and @links.size < 2_000
       and not @links.any(other => other.means_same_as(link)))
@@ -16,7 +16,7 @@ pub fn Plan.with_link(self, link: Link, today: Date) -> Plan {
 
   claim if succeeds { result.keeps_all_but_dates(self) }
   claim if succeeds {
-    every phone in joined { @is_unmoved(phone) }
+    every phone in joined { @is_open(phone, today) }
   }
 
   // A link to an unready number cancels the date.
@@ -24,35 +24,36 @@ pub fn Plan.with_link(self, link: Link, today: Date) -> Plan {
     every phone in joined { result.timing_of(phone) == :unscheduled }
   }
 
-  // Two ready batches keep a date that they share, or that's the only one and hasn't passed.
+  // Two ready batches keep a date that they share, or that's the only one.
   claim if succeeds and joined.all(phone => @is_accepted(phone)) {
     every phone in joined {
       result.timing_of(phone) == match (@timing_of(link.from), @timing_of(link.to)) {
         (a, b) if a == b => a
-        (some(:scheduled(day)), some(:unscheduled)) if day >= today => some(:scheduled(day))
-        (some(:unscheduled), some(:scheduled(day))) if day >= today => some(:scheduled(day))
+        (some(:scheduled(day)), some(:unscheduled)) => some(:scheduled(day))
+        (some(:unscheduled), some(:scheduled(day))) => some(:scheduled(day))
         else => some(:unscheduled)
       }
     }
   }
 
-  // A link never gives a number a day that has passed, or swaps one day for another.
+  // A link never gives a number a day that has come, or swaps one day for another.
   claim if succeeds {
     every phone, line in @lines {
       if result.timing_of(phone) is some(timing)
           and timing != line.timing
           and timing is not :unscheduled {
-        line.timing is :unscheduled and timing is :scheduled(day) and day >= today
+        line.timing is :unscheduled and timing is :scheduled(day) and day > today
       }
     }
   }
 
-  (from, to) = (@unmoved_line(link.from), @unmoved_line(link.to))
+  @check_open([link.from, link.to], today)
+  (from, to) = (@line(link.from), @line(link.to))
   @check_is_new(link)
   links = @links + [link]
   batch = grouping.group_of(link.from, links)
   is_ready = batch.all(phone => @is_accepted(phone))
-  timing = if is_ready { shared_timing(from.timing, to.timing, today) } else { :unscheduled }
+  timing = if is_ready { shared_timing(from.timing, to.timing) } else { :unscheduled }
   proof joins_two_timings(self, link, batch)
   Plan { lines: retimed(@lines, batch, timing), links }
 }
@@ -78,11 +79,10 @@ spec fn Plan.has_timing_of_an_end(self, phone: Phone, link: Link) -> Bool {
 
 // What becomes of the dates when two ready batches are joined. If they have different ones, only
 // the customer can say which to keep.
-fn shared_timing(a: Timing, b: Timing, today: Date) -> Timing {
+fn shared_timing(a: Timing, b: Timing) -> Timing {
   match (a, b) {
     _ if a == b => a
-    (:scheduled(day), :unscheduled) | (:unscheduled, :scheduled(day)) if day >= today =>
-      :scheduled(day)
+    (:scheduled(day), :unscheduled) | (:unscheduled, :scheduled(day)) => :scheduled(day)
     else => :unscheduled
   }
 }
@@ -99,13 +99,13 @@ fn Plan.check_is_new(self, link: Link) {
 }
 
 // If this splits the batch, both parts keep its date.
-pub fn Plan.without_link(self, link: Link) -> Plan {
+pub fn Plan.without_link(self, link: Link, today: Date) -> Plan {
   claim never panics
-  claim succeeds == (@links.has(link) and @is_unmoved(link.from) and @is_unmoved(link.to))
+  claim succeeds == (@links.has(link) and @is_open(link.from, today) and @is_open(link.to, today))
   claim if succeeds { identical(result.lines, @lines) }
   claim if succeeds { result.links == @links.filter(other => other != link) }
 
   if not @links.has(link) { fail calls.not_found("That link has already been removed.") }
-  @check_unmoved([link.from])
+  @check_open([link.from], today)
   Plan { lines: @lines, links: @links.filter(other => other != link) }
 }

@@ -14,15 +14,19 @@ test "a link to an unready number cancels the date, even if that's through an ac
   expect join_pairs(ready_pair(:scheduled(march(5))), held_up) == all_four(:unscheduled)
 }
 
-test "a ready batch joins the other's date, unless that has passed" {
-  coming = Timing.scheduled(march(each(3, 5)))
+test "a ready batch joins the other's date" {
+  coming = Timing.scheduled(march(each(4, 5)))
   expect join_pairs(ready_pair(coming), ready_pair(:unscheduled)) == all_four(coming)
-  expect join_pairs(ready_pair(:scheduled(march(2))), ready_pair(:unscheduled))
-    == all_four(:unscheduled)
+}
+
+test "no link joins a batch whose day has come, even to one that has the same day" {
+  due = Timing.scheduled(march(each(2, 3)))
+  other = each(due, :unscheduled, :scheduled(march(9)))
+  expect join_pairs(ready_pair(due), ready_pair(other)) fails e and e.message.contains("is locked")
 }
 
 test "two batches keep a date that they share, and lose two that differ" {
-  timing = Timing.scheduled(march(each(2, 5)))
+  timing = Timing.scheduled(march(each(4, 5)))
   expect join_pairs(ready_pair(timing), ready_pair(timing)) == all_four(timing)
   expect join_pairs(ready_pair(timing), ready_pair(:scheduled(march(9)))) == all_four(:unscheduled)
 }
@@ -52,11 +56,13 @@ test "links have a limit" {
 }
 
 test "removing a link splits a batch only if nothing else joins it, and keeps the date" {
-  timing = Timing.scheduled(march(5))
+  (timing, today) = (Timing.scheduled(march(5)), march(3))
   ring = plan_of(List.filled(3, accepted(timing)), [forward(0, 1), forward(1, 2), forward(2, 0)])
-  chain = ring.without_link(forward(2, 0))
+  chain = ring.without_link(forward(2, 0), today)
   expect chain.batches().size == 1
-  expect chain.without_link(forward(0, 1)).batches().map(batch => batch.timing) == [timing, timing]
-  expect chain.without_link(forward(2, 0)) fails e and e.kind is :not_found
-  expect plan_of(ready_pair(:moved(march(1))), [forward(0, 1)]).without_link(forward(0, 1)) fails _
+  expect chain.without_link(forward(0, 1), today).batches().map(batch => batch.timing)
+    == [timing, timing]
+  expect chain.without_link(forward(2, 0), today) fails e and e.kind is :not_found
+  expect plan_of(ready_pair(:moved(march(1))), [forward(0, 1)])
+    .without_link(forward(0, 1), today) fails _
 }

@@ -41,10 +41,16 @@ pub fn Plan.with_review(self, chosen: [Phone], review: Review) -> Plan {
 }
 
 // The numbers wait to be reviewed again, so their batches lose any date.
-pub fn Plan.with_paperwork(self, chosen: [Phone], paperwork: Paperwork, now: Moment) -> Plan {
+pub fn Plan.with_paperwork(
+  self,
+  chosen: [Phone],
+  paperwork: Paperwork,
+  now: Moment,
+  today: Date,
+) -> Plan {
   spec around = grouping.with_linked(chosen, @links)
   claim never panics
-  claim succeeds == every phone in chosen { @is_unmoved(phone) }
+  claim succeeds == every phone in chosen { @is_open(phone, today) }
   claim if succeeds { result.links == @links }
 
   // The chosen numbers get the paperwork, and wait. Apart from that, only dates can change.
@@ -63,6 +69,7 @@ pub fn Plan.with_paperwork(self, chosen: [Phone], paperwork: Paperwork, now: Mom
       and every phone in around { result.timing_of(phone) == :unscheduled }
   }
 
+  @check_open(chosen, today)
   waiting = @with_review(chosen, :waiting)
   Plan {
     lines: edited(waiting.lines, chosen, line => Line { ..line, paperwork, sent_at: now }),

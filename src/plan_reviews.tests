@@ -14,7 +14,7 @@ test "rejecting one number cancels its batch's date, and no other" {
 
 test "new paperwork has to be accepted again" {
   (corrected, now) = (Paperwork { ..papers, account: "88-205" }, march(2).start_of_day())
-  resent = scheduled_plan().with_paperwork([phone(0)], corrected, now)
+  resent = scheduled_plan().with_paperwork([phone(0)], corrected, now, march(2))
   expect timings(resent) == [:unscheduled, :unscheduled, :scheduled(march(5))]
   expect resent.line(phone(0))
     == Line { label: "", paperwork: corrected, sent_at: now, canceled_day: march(5) }
@@ -24,5 +24,5 @@ test "new paperwork has to be accepted again" {
 test "the paperwork of a number that has moved is closed" {
   moved = plan_of([accepted(:moved(march(5)))])
   expect moved.with_review([phone(0)], each(:accepted("Late"), :rejected("Late"))) fails _
-  expect moved.with_paperwork([phone(0)], papers, Moment.epoch()) fails _
+  expect moved.with_paperwork([phone(0)], papers, Moment.epoch(), march(5)) fails _
 }

@@ -127,8 +127,7 @@ pub fn only_renames_what_is_due(before: Plan, after: Plan, today: Date) -> Bool 
   before.lines.all((phone, was) => {
     not is_due(before, phone, today)
       or (after.lines.get(phone) is some(line) and line == Line { ..was, label: line.label })
-  })
-    and due_links(after.links, before, today) == due_links(before.links, before, today)
+  }) and due_links(after.links, before, today) == due_links(before.links, before, today)
 }
 
 fn due_links(links: [Link], plan: Plan, today: Date) -> List<Link> {

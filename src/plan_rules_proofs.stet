@@ -33,33 +33,51 @@ pub proof fn linking_is_allowed(before: Plan, link: Link, today: Date, after: Pl
     other => has_moved(before, other.from) or has_moved(before, other.to),
   )
   prove moved_links(after.links, before) == moved_links(before.links, before)
+
+  filter_join(
+    before.links,
+    [link],
+    other => is_due(before, other.from, today) or is_due(before, other.to, today),
+  )
+  lock_is_kept(before, joined, today, after)
 }
 
-pub proof fn unlinking_is_allowed(before: Plan, link: Link, after: Plan) {
-  require before.without_link(link) returns unlinked and identical(unlinked, after)
-  claim allow(before, after, true)
+pub proof fn unlinking_is_allowed(before: Plan, link: Link, today: Date, after: Plan) {
+  require before.without_link(link, today) returns unlinked and identical(unlinked, after)
+  claim allow(before, after, true) and allow_on(before, after, today, true)
 
   prove every other in before.links { after.links.has(other) == (other != link) }
   prove only_removes_a_link(before, after)
 
-  filter_keeps_moved_links(before.links, before, other => other != link)
+  filter_keeps_closed_links(before.links, before, today, other => other != link)
+  lock_is_kept(before, [], today, after)
 }
 
-pub proof fn removing_is_allowed(before: Plan, phone: Phone, after: Plan) {
-  require before.without_number(phone) returns removed and identical(removed, after)
-  claim allow(before, after, true)
+pub proof fn removing_is_allowed(before: Plan, phone: Phone, today: Date, after: Plan) {
+  require before.without_number(phone, today) returns removed and identical(removed, after)
+  claim allow(before, after, true) and allow_on(before, after, today, true)
 
-  filter_keeps_moved_links(before.links, before, link => link.from != phone and link.to != phone)
+  filter_keeps_closed_links(before.links, before, today, link => link.from != phone and link.to != phone)
+  lock_is_kept(before, [phone], today, after)
 }
 
-proof fn filter_keeps_moved_links(links: [Link], plan: Plan, keep: fn(Link) -> Bool) {
+// This is all that a change needs if it leaves the links alone.
+pub proof fn lock_is_kept(before: Plan, changed: [Phone], today: Date, after: Plan) {
+  require every phone in changed { before.is_open(phone, today) }
+  require after.keeps_all_but(changed, before)
+  require due_links(after.links, before, today) == due_links(before.links, before, today)
+  claim only_renames_what_is_due(before, after, today)
+}
+
+proof fn filter_keeps_closed_links(links: [Link], plan: Plan, today: Date, keep: fn(Link) -> Bool) {
   require every link in links {
-    keep(link) or not (has_moved(plan, link.from) or has_moved(plan, link.to))
+    keep(link) or (plan.is_open(link.from, today) and plan.is_open(link.to, today))
   }
 
   claim moved_links(links.filter(keep), plan) == moved_links(links, plan)
+  claim due_links(links.filter(keep), plan, today) == due_links(links, plan, today)
 
   if links.size > 0 {
-    filter_keeps_moved_links(links[..links.size - 1], plan, keep)
+    filter_keeps_closed_links(links[..links.size - 1], plan, today, keep)
   }
 }

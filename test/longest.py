@@ -1,5 +1,7 @@
 #!/usr/bin/env python3
 """A decision sends back what it's about, so it has to fit when every number has the longest text."""
+from datetime import date, timedelta
+
 from harness import PHONES, customer, server
 
 
@@ -28,7 +30,7 @@ def play(cora, name, letter):
 
     cora("reviews/accept", seen=submissions(), note=letter * 500)
     today = ann("calendar/today")
-    ann("dates/pick", seen=outlines(), day=today)
+    ann("dates/pick", seen=outlines(), day=str(date.fromisoformat(today) + timedelta(days=7)))
     ann("dates/cancel", seen=outlines())
     ann("dates/pick", seen=outlines(), day=today)
     cora("moves/call_off", business_id=business_id, seen=outlines(), reason=letter * 500)
