@@ -32,6 +32,7 @@ The brief leaves these open. Each says what the app does today.
 - "Today" is the provider's day, in the time zone that an admin sets. Until then it's UTC.
 - A date can be any day from today to a year ahead, and the customer can change or cancel it until that day starts.
 - A request that would change a locked batch's date, links, numbers or paperwork is refused whole, and says to contact a coordinator. So is picking the date that it already has. Calling off its move or rejecting one of its numbers unlocks it.
+- The customer's screens say why a batch is locked, and offer only renaming for it. Changing the paperwork of selected rows leaves out the locked ones, and says so. Before today is picked, the customer is told that it locks the batch at once, and asked.
 - The lock follows "today", so an admin who changes the time zone also changes when it starts.
 - A coordinator can call off a move too, with a reason, which the customer sees in their history.
 - Rejecting or changing the paperwork of a scheduled number cancels its batch's date. Renaming a number doesn't.

@@ -34,3 +34,5 @@ pub fn Timing.has_moved(self) -> Bool { self is :moved(_) }
 // From the start of its day, a batch may have moved before a coordinator has recorded that. So its
 // customer can then change nothing but names.
 pub fn Timing.is_locked(self, today: Date) -> Bool { self is :scheduled(day) and day <= today }
+
+pub fn Timing.is_open(self, today: Date) -> Bool { not @has_moved() and not @is_locked(today) }

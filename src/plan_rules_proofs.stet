@@ -57,7 +57,12 @@ pub proof fn removing_is_allowed(before: Plan, phone: Phone, today: Date, after:
   require before.without_number(phone, today) returns removed and identical(removed, after)
   claim allow(before, after, true) and allow_on(before, after, today, true)
 
-  filter_keeps_closed_links(before.links, before, today, link => link.from != phone and link.to != phone)
+  filter_keeps_closed_links(
+    before.links,
+    before,
+    today,
+    link => link.from != phone and link.to != phone,
+  )
   lock_is_kept(before, [phone], today, after)
 }
 

@@ -78,7 +78,12 @@ pub view BatchDate(business: Switchover, batch: Batch, today: Date, on.open: For
         </p>
       }
     }
-    if business.is_mine and stage_of(batch) is :ready | :scheduled {
+    if business.is_mine and batch.timing.is_locked(today) {
+      <p class="muted">
+        <Icon name={icons.lock}/>
+        "Locked, because its day has come. To change it, contact a coordinator."
+      </p>
+    } else if business.is_mine and stage_of(batch) is :ready | :scheduled {
       words = if batch.timing is :unscheduled { "Pick a date" } else { "Change date" }
       <button
         class="small"

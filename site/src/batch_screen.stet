@@ -32,13 +32,18 @@ view BatchScreen(id: Text, phone: Phone) at "/businesses/{id}/batches/{phone}" i
         <h2>"Numbers"</h2>
         <ul class="list numbers">
           for number in batch.numbers {
-            <NumberRow business={@business} number={number} on.open={@opened = value}/>
+            <NumberRow
+              business={@business}
+              number={number}
+              today={@today}
+              on.open={@opened = value}
+            />
           }
         </ul>
       </section>
       <LinkList
         batch={batch}
-        may_change={@business.is_mine and not batch.timing.has_moved()}
+        may_change={@business.is_mine and batch.timing.is_open(@today)}
         on.add={@opened = :link(batch.number(phone))}
       />
     </div>
@@ -73,7 +78,7 @@ view Summary(business: Switchover, batch: Batch, today: Date, on.open: Form) {
   }
 }
 
-view NumberRow(business: Switchover, number: Number, on.open: Form) {
+view NumberRow(business: Switchover, number: Number, today: Date, on.open: Form) {
   live paperwork = number.paperwork
   live submissions = [Submission { business_id: business.id, number }]
 
@@ -89,7 +94,7 @@ view NumberRow(business: Switchover, number: Number, on.open: Form) {
     <StandingBadge standing={standing_of(number)}/>
     if not number.timing.has_moved() {
       if business.is_mine {
-        <NumberMenu number={number}/>
+        <NumberMenu number={number} today={today}/>
       } else {
         <ReviewButtons
           number={number}

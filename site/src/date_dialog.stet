@@ -1,8 +1,10 @@
 // Where a customer picks a date, changes it or cancels it.
 import calls { Seen }
 import time { Date }
+import widgets/dialog
 import widgets/toasts
 import ../../share/switchover { Batch }
+import ../../src/calendar
 import ../../src/dates
 import ./batch_parts { MovingNumbers, describe_batches }
 import ./layout { Field }
@@ -14,14 +16,18 @@ pub view DateDialog(batches: List<Batch>, today: Date, on.close) {
   live seen = Seen.of(batches.map(batch => batch.outline()))
   live current = batches.first()?.timing.day()
 
+  action pick(day: Date) {
+    skip if running
+
+    // This asks afresh, since midnight may have passed while the page was asleep or offline.
+    if day == await Server.calendar.today() and not await agrees_to_lock(batches) { return }
+    await Server.dates.pick(@seen, day)
+    toasts.show("The move is scheduled.", kind: :success)
+    await on.close()
+  }
+
   <FormDialog title="Pick a date for {describe_batches(batches)}" on.close={on.close()}>
-    <form
-      on.submit={
-        await Server.dates.pick(@seen, form)
-        toasts.show("The move is scheduled.", kind: :success)
-        on.close()
-      }
-    >
+    <form on.submit={pick(form)}>
       <MovingNumbers batches={batches}/>
       <Field
         label="Move on"
@@ -50,4 +56,13 @@ pub view DateDialog(batches: List<Batch>, today: Date, on.close) {
       </footer>
     </form>
   </FormDialog>
+}
+
+fn agrees_to_lock(batches: [Batch]) -> Bool {
+  await dialog.confirm(
+    "Move {describe_batches(batches)} today?",
+    "Picking today locks a batch at once. You can then change nothing in it but names, and only a coordinator can call off its move.",
+    accept: "Schedule and lock",
+    decline: "Go back",
+  )
 }

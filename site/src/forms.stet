@@ -28,6 +28,7 @@ pub view OpenForm(edit opened: Form?, business: Switchover, today: Date) {
     some(:link(from)) => <LinkDialog
       numbers={business.numbers()}
       from={from}
+      today={today}
       on.close={@opened = none}
     />
     some(:paperwork(number)) => <PaperworkDialog chosen={[number]} on.close={@opened = none}/>

@@ -2,6 +2,7 @@
 import calls { Seen }
 import locale
 import text_search
+import time { Date }
 import widgets/combobox
 import widgets/dialog
 import widgets/toasts
@@ -10,8 +11,8 @@ import ../../share/switchover { Number }
 import ../../src/linking { Effect }
 import ./parts { FormButtons, FormDialog, day_words, describe }
 
-pub view LinkDialog(numbers: List<Number>, from: Number?, on.close) {
-  live unmoved = numbers.filter(number => not number.timing.has_moved())
+pub view LinkDialog(numbers: List<Number>, from: Number?, today: Date, on.close) {
+  live linkable = numbers.filter(number => number.timing.is_open(today))
 
   action add(link: Link) {
     skip if running
@@ -27,7 +28,7 @@ pub view LinkDialog(numbers: List<Number>, from: Number?, on.close) {
 
   <FormDialog title="Link two numbers" on.close={on.close()}>
     <form on.submit={add(form)}>
-      <NumberPicker label="This number" name="from" numbers={@unmoved} initial={from}/>
+      <NumberPicker label="This number" name="from" numbers={@linkable} initial={from}/>
       <fieldset class="row" aria-label="How they're linked">
         for kind in LinkKind.all {
           <label>
@@ -35,8 +36,13 @@ pub view LinkDialog(numbers: List<Number>, from: Number?, on.close) {
           </label>
         }
       </fieldset>
-      <NumberPicker label="That number" name="to" numbers={@unmoved} initial={none}/>
-      <p class="muted">"Linked numbers join one batch, and move on the same day."</p>
+      <NumberPicker label="That number" name="to" numbers={@linkable} initial={none}/>
+      <p class="muted">
+        "Linked numbers join one batch, and move on the same day."
+        if numbers.any(number => number.timing.is_locked(today)) {
+          " Those whose day has come are locked, so they aren't offered."
+        }
+      </p>
       <FormButtons accept="Add link" on.cancel={on.close()}/>
     </form>
   </FormDialog>
@@ -53,7 +59,7 @@ fn agrees_to(effect: Effect) -> Bool {
     )
     :cancels_dates(days, holdups) => await dialog.confirm(
       "Cancel the move on {locale.list(days.map(day => day_words(day)))}?",
-      why_canceled(days.size, holdups),
+      why_canceled(holdups),
       accept: "Link and cancel",
       decline: "Go back",
       is_destructive: true,
@@ -61,18 +67,12 @@ fn agrees_to(effect: Effect) -> Bool {
   }
 }
 
-fn why_canceled(day_count: Int, holdups: [Number]) -> Text {
+fn why_canceled(holdups: [Number]) -> Text {
   if not holdups.is_empty() {
     return "The joined batch would be held up by {describe(holdups)}. You can pick a date again once all of it is accepted."
   }
 
-  reason = if day_count > 1 {
-    "Linked numbers can't move on different days."
-  } else {
-    "That date has passed."
-  }
-
-  "{reason} You can pick a new date for the joined batch straight away."
+  "Linked numbers can't move on different days. You can pick a new date for the joined batch straight away."
 }
 
 view NumberPicker(label: Str, name: HtmlName, numbers: List<Number>, initial: Number?) {

@@ -1,6 +1,7 @@
 // What a customer can do to one number.
 import calls
 import icons { Icon }
+import time { Date }
 import widgets/dialog
 import widgets/menus
 import ../../share/switchover { Number }
@@ -9,7 +10,7 @@ import ./number_forms { PaperworkDialog, RenameDialog }
 
 type Form = closed | renaming | paperwork(Number)
 
-pub view NumberMenu(number: Number) {
+pub view NumberMenu(number: Number, today: Date) {
   live decision = calls.deciding_on(number)
   var open_form = Form.closed
 
@@ -30,8 +31,10 @@ pub view NumberMenu(number: Number) {
   <menus.Menu class="ghost icon small" aria-label="Change {number.name()}">
     view label() { <Icon name={icons.ellipsis}/> }
     <menus.MenuItem on.click={@open_form = :renaming}>"Rename"</menus.MenuItem>
-    <menus.MenuItem on.click={@open_form = :paperwork(number)}>"Change paperwork"</menus.MenuItem>
-    <menus.MenuItem on.click={remove()}>"Remove"</menus.MenuItem>
+    if not number.timing.is_locked(today) {
+      <menus.MenuItem on.click={@open_form = :paperwork(number)}>"Change paperwork"</menus.MenuItem>
+      <menus.MenuItem on.click={remove()}>"Remove"</menus.MenuItem>
+    }
   </menus.Menu>
   match @open_form {
     :closed => {}

@@ -6,6 +6,7 @@ import extra/data_table { DataTable }
 import ../../share/phones
 import ../../share/switchover { Batch, Number }
 import ../../src/businesses
+import ../../src/calendar
 import ./business_layout { BusinessLayout }
 import ./number_forms { AddNumbersButton, PaperworkDialog }
 import ./number_menu { NumberMenu }
@@ -28,6 +29,7 @@ fn Row.new(number: Number, batch: Batch) -> Row {
 
 view NumbersScreen(id: Text) at "/businesses/{id}/numbers" in BusinessLayout {
   live business = await Server.businesses.get(id)
+  live today = await Server.calendar.today()
   live rows = @business.batches.flat_map(batch => batch.numbers.map(number => Row(number, batch)))
   live columns = [
     data_table.column("digits", "Number", also_shows: ["number.phone"]),
@@ -49,7 +51,8 @@ view NumbersScreen(id: Text) at "/businesses/{id}/numbers" in BusinessLayout {
   )
   live selected = @table.rows_when_selected()
     .map(row => row.number)
-    .filter(number => not number.timing.has_moved())
+    .filter(number => number.timing.is_open(@today))
+  live locked = @rows.count(row => row.number.timing.is_locked(@today))
   var resending: List<Number>? = none
 
   <title>"Numbers · {@business.name}"</title>
@@ -57,19 +60,32 @@ view NumbersScreen(id: Text) at "/businesses/{id}/numbers" in BusinessLayout {
     <h1>"Numbers"</h1>
     if @business.is_mine { <AddNumbersButton business={@business} class="primary"/> }
   </header>
+  if @business.is_mine and @locked > 0 {
+    <p class="alert">
+      "{@locked.with_noun("number is", "numbers are")} locked, because the day of the move has come. To change anything but a name, contact a coordinator."
+    </p>
+  }
   <DataTable table={@table} label="Numbers" empty="No numbers have been listed yet.">
     view buttons() {
       if not @selected.is_empty() {
+        if @table.selected_rows().any(row => row.number.timing.is_locked(@today)) {
+          <small class="muted">"Locked numbers are left out."</small>
+        }
         <button on.click={@resending = @selected}>"Change their paperwork"</button>
       }
     }
     view cell(row, field) {
       match field {
         "digits" => <a href="/businesses/{id}/batches/{row.number.phone}">{row.digits}</a>
-        "day" => if row.day is some(day) { "{locale.date(day)}" }
+        "day" => if row.day is some(day) {
+          "{locale.date(day)}"
+          if row.number.timing.is_locked(@today) {
+            <span class="muted">" · Locked"</span>
+          }
+        }
         "status" => <StandingBadge standing={standing_of(row.number)}/>
         "actions" => if @business.is_mine and not row.number.timing.has_moved() {
-          <NumberMenu number={row.number}/>
+          <NumberMenu number={row.number} today={@today}/>
         }
         else => "{@table.cell_text(row, field)}"
       }
