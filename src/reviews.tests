@@ -1,9 +1,11 @@
 import calls { Edit }
+import tasks
 import test_tabs { becomes_true, css, wait }
-import server/scenarios
+import server/scenarios { checkpoint }
 import ../share/numbers { Paperwork }
 import ./account { signed_in }
-import ./helpers { accept, column, coordinator, customer, reject }
+import ./helpers { accept, column, coordinator, customer, record_move, reject }
+import ./history
 import ./listing
 import ./main { play }
 import ./people
@@ -130,6 +132,90 @@ test "a coordinator is told when two businesses list the same number" {
       },
     ]
     expect ann.client.send(Server.reviews.rivals(ann.id)) fails e and e.kind is :forbidden
+  })
+}
+
+// ## A number is accepted for one business
+
+test "a number that another business has accepted stops the whole decision, until that ends" {
+  play(() => {
+    (ann, bob) =
+      (customer("ann", "Harbor Dental", ["Main"]), customer("bob", "Bob's Bikes", ["Shop", "Yard"]))
+    cora = coordinator("cora")
+    accept(cora, ann, [0])
+    (since, events) = (checkpoint(), bob.client.send(Server.history.list(bob.id, none)))
+    expect accept(cora, bob, [1, 0]) fails e
+      and e.message == "(415) 555-0100 is already accepted for Harbor Dental, so nothing was saved."
+    scenarios.wait(1m)
+    expect [0, 1].all(n => bob.number(n).review is :waiting)
+    expect bob.client.send(Server.history.list(bob.id, none)) == events
+    expect since.outgoing_calls("MAIL bob@example.com").is_empty()
+
+    reject(cora, ann, [0], "Wrong name")
+    accept(cora, bob, [1, 0])
+    scenarios.wait(1m)
+    expect since.outgoing_calls("MAIL bob@example.com").size == 1
+    ann.client.send(Server.listing.resend(Seen.of([ann.number(0)]), papers))
+    expect accept(cora, ann, [0]) fails e and e.message.contains("accepted for Bob's Bikes")
+    expect ann.number(0).review is :waiting
+  })
+}
+
+test "one decision can't accept a number for two businesses" with test_tabs {
+  play(() => {
+    (ann, bob) =
+      (customer("ann", "Harbor Dental", ["Main"]), customer("bob", "Bob's Bikes", ["Shop"]))
+    office = coordinator("cora").open_tab("/paperwork")
+    office.click("Select all rows shown")
+    office.click("Accept selected")
+    office.click("Accept paperwork")
+    expect ann.number(0).review is :waiting and bob.number(0).review is :waiting
+    expect office.is_visible(
+      "(415) 555-0100 can't be accepted for both Harbor Dental and Bob's Bikes, so nothing was saved."
+    )
+  })
+}
+
+test "when two coordinators accept a number for two businesses at once, just one succeeds" {
+  play(() => {
+    both = ["ann", "bob"].map(name => customer(name, name, ["Main"]))
+    staff = ["cora", "cy"].map(name => coordinator(name))
+    decisions = both.map(who => Server.reviews.accept(who.submissions([0]), ""))
+    statuses =
+      simulate(only: [], () => tasks.map_index(2, i => staff[i].post_call(decisions[i]).status()))
+    expect statuses.sorted() == [200, 400]
+
+    (winner, loser) = if statuses[0] == 200 { (both[0], both[1]) } else { (both[1], both[0]) }
+    expect loser.number(0).review is :waiting
+    winner.schedule(0, 1)
+    record_move(staff[0], winner, 0, 1)
+    expect accept(staff[0], loser, [0]) fails e and e.message.contains("is already accepted")
+    reject(staff[0], loser, [0], "The number isn't on that account.")
+  })
+}
+
+type Afterward = disabled | promoted | new_paperwork | removed
+
+test "an acceptance outlasts its customer's role, but not new paperwork or a removal" {
+  afterward = each(Afterward.all)
+  play(() => {
+    (ann, bob) =
+      (customer("ann", "Harbor Dental", ["Main"]), customer("bob", "Bob's Bikes", ["Shop"]))
+    (admin, corrected) = (signed_in("admin"), Paperwork { ..papers, account: "99-1" })
+    accept(admin, ann, [0])
+    match afterward {
+      :disabled => admin.send(Server.people.set_disabled(ann.id, true))
+      :promoted => admin.send(Server.people.set_role(ann.id, :coordinator))
+      :new_paperwork => ann.client.send(Server.listing.resend(Seen.of([ann.number(0)]), corrected))
+      :removed => ann.client.send(Server.listing.remove(Seen.of(ann.number(0))))
+    }
+
+    if afterward is :disabled | :promoted {
+      expect accept(if afterward is :promoted { ann.client } else { admin }, bob, [0]) fails e
+        and e.message.contains("accepted for Harbor Dental")
+    } else {
+      accept(admin, bob, [0])
+    }
   })
 }
 
