@@ -60,7 +60,9 @@ fn Game.models_after(self, turn: Turn) -> List<Model>? {
     :next_day | :restart => {}
   }
 
-  models
+  is_accepted_twice = models[0].numbers.keys()
+    .any(n => models.all(model => model.numbers.get(n)?.review is some(:accepted(_))))
+  if is_accepted_twice { none } else { models }
 }
 
 fn Game.send(self, turn: Turn) {

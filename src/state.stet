@@ -24,9 +24,10 @@ pub data Business { name: BusinessName, plan: Plan = Plan {} }
 
 // `waiting` is when the oldest paperwork that awaits a review was sent, and `next_move` is the
 // earliest date of a batch that hasn't moved. An index isn't locked as a Private row is, so these
-// are private to this module, and each function that reads one takes a `Staff`.
+// are private to this module, and each function that reads one takes a `Staff`, or is a rule.
 pub type BusinessIndexes {
   phone: store.Index<Int>,
+  accepted: store.Index<Int>,  // This isn't unique, since older data may have a number twice.
   waiting: store.Index<Moment>,
   next_move: store.Index<Date>,
 }
@@ -34,7 +35,11 @@ pub type BusinessIndexes {
 pub BusinessIndexes is store.Indexes<Text, Private<Business>> {
   fn add_keys(edit self, _id: Text, stored: Private<Business>) {
     saved = stored.read_for_index(@phone).plan
-    for phone, _ in saved.lines { @phone.add(phone) }
+    for phone, line in saved.lines {
+      @phone.add(phone)
+      if line.is_accepted() { @accepted.add(phone) }
+    }
+
     unreviewed = saved.lines.values().filter(line => line.review is :waiting)
     if unreviewed.map(line => line.sent_at).min() is some(oldest) { @waiting.add(oldest) }
     if saved.next_move() is some(day) { @next_move.add(day) }
@@ -263,4 +268,14 @@ inline fn guard_how(before: State, after: State, edit tx: saved_state.Tx) {
   moves_are_final = all_plans(before, after, plan_rules.keeps_what_has_moved)
   kept_moves_are_final = tx.keeps_rule("what has moved never changes", moves_are_final)
   proved require kept_moves_are_final
+
+  accepted_once = all_plans(before, after, (was, plan) => plan.lines.all((phone, line) => {
+    not line.is_accepted()
+      or was.is_accepted(phone)
+      or after.businesses.count_by(it => it.accepted, phone) <= 1
+  }))
+
+  kept_accepted_once =
+    tx.keeps_rule("no number is newly accepted for two businesses", accepted_once)
+  proved require kept_accepted_once
 }

@@ -183,3 +183,34 @@ test "removing a number takes its own links, and changes nothing else" {
   expect who_may(before, plan_of(three, each([], [forward(0, 1), forward(1, 2)]))) == []
   expect who_may(four([]), plan_of([accepted(), accepted(), line_in(:waiting)])) == []
 }
+
+// Ann and Bo list the same number, and each pair has Ann's line first.
+fn coordinator_may(old_lines: (Line, Line), new_lines: (Line, Line)) -> Bool {
+  var tx = saved_state.fake_tx("cora", march(5).start_of_day(), Role.coordinator.rank())
+  saved_state.run_rules(listed_by_both(old_lines), listed_by_both(new_lines), edit tx)
+  tx.broken_rule is none
+}
+
+fn listed_by_both(lines: (Line, Line)) -> State {
+  var db = State {}
+  for (id, line) in [("ann", lines.0), ("bo", lines.1)] {
+    db.businesses.put(id, Private(id, Business { name: "Dental", plan: plan_of([line]) }))
+  }
+
+  db
+}
+
+test "no number is newly accepted for two businesses" {
+  (waiting, rejected) = (line_in(:waiting), line_in(:rejected("No")))
+  taken = accepted(each(:unscheduled, :scheduled(march(4)), :moved(march(4))))
+  expect coordinator_may((waiting, waiting), (waiting, accepted()))
+  expect coordinator_may((accepted(), waiting), (rejected, accepted()))
+  expect not coordinator_may((waiting, waiting), (accepted(), accepted()))
+  expect not coordinator_may((taken, each(waiting, rejected)), (taken, accepted()))
+}
+
+test "a number that two businesses already have accepted can still move, or be rejected" {
+  due = accepted(:scheduled(march(5)))
+  next = each(accepted(), accepted(:moved(march(5))), line_in(:rejected("No")))
+  expect coordinator_may((due, due), (due, next))
+}
