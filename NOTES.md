@@ -1,9 +1,7 @@
 # Notes
 
 ## Open questions
-The brief leaves these open. Each says what the app does today.
-
-- **What if two businesses list the same number?** Both may, since a refusal would tell one about the other. Coordinators are warned, in the queue, on the business's screens and as they accept, and decide. Nothing stops them from accepting it for both, and the agenda doesn't warn. It can then move for one business on a different day from the numbers that the other has linked it to. The alternative is to refuse a second acceptance.
+None.
 
 ## Rules that always hold
 1. Numbers that are linked, directly or through others, move on the same day.
@@ -22,12 +20,16 @@ The brief leaves these open. Each says what the app does today.
 14. The history is never rewritten, and each event names who made it and when.
 15. A link is added or removed, and a number removed, only when the customer asks for that. It's never a side effect, except that a number's own links go with it.
 16. From the start of a batch's day until a coordinator acts, it's locked: its customer can change nothing about it but names.
+17. No change leaves a number newly accepted for two businesses, even when coordinators act at once.
 
 ## Other rules
 - Anyone may join as a customer, with an address that gets mail. One account has one business, which colleagues can't share and nothing deletes.
 - An admin is a coordinator who can also give out roles and set the time zone. Coordinators can't set up a business.
 - A disabled customer's numbers stay in the queue and the agenda, and keep their dates, until a coordinator rejects them or calls the move off.
 - The paperwork is the current provider, the name on its bill, the account number and an optional note. No files are uploaded.
+- Two businesses may list the same number, and neither customer is told of the other. Coordinators are warned, in the queue, on the business's screens and as they accept.
+- A number can't be accepted while another business has it accepted, even if it has moved there or that customer is disabled, or for two in one decision. The refusal names one such number and the other business, and nothing is saved or mailed. A rejection, changed paperwork or removal ends an acceptance.
+- Older data in which two businesses have a number accepted stays so until one acceptance ends. Each can still schedule and move it.
 - An acceptance needs no reason, and may have a note.
 - "Today" is the provider's day, in the time zone that an admin sets. Until then it's UTC.
 - A date can be any day from today to a year ahead, and the customer can change or cancel it until that day starts.

@@ -4,6 +4,9 @@ A phone provider's portal for businesses that are moving their numbers to it. A 
 
 [NOTES.md](NOTES.md) has the rules, and the questions that the brief leaves open.
 
+## Limits
+- A number that has moved can never be accepted for another business, since nothing ends its acceptance.
+
 ## Starting it
 
     ADMIN_EMAIL=you@example.com ADMIN_PASSWORD=a-long-password stet run --watch

@@ -61,6 +61,11 @@ pub fn who_lists(db: State, staff: Staff, phone: Phone, most: Size) -> List<View
   db.ids_that_list(staff, phone, most).map(id => viewer(User.of_staff(staff), id))
 }
 
+// This includes the coordinator's own business.
+pub fn who_has_accepted(db: State, staff: Staff, phone: Phone) -> List<Viewer> {
+  db.ids_that_have_accepted(staff, phone).map(id => viewer(User.of_staff(staff), id))
+}
+
 fn as_coordinator(staff: Staff, business_ids: [Text]) -> List<Viewer> {
   business_ids.filter(id => id != staff.id).map(id => coordinator(staff, id))
 }

@@ -108,12 +108,13 @@ const only_for_admins = """
 // This is called for each of two users, on one server. If the test can't make an export work, it
 // prints a line to add here, and a release waits for that.
 fn set_up_users(name: Str) -> Customer {
-  user = helpers.customer(name, "{name} Dental", List.filled_by(8, n => "{name} line {n}"))
+  first = if name == access_test.names[0] { 0 } else { 8 }  // A number is only accepted for one.
+  user = helpers.customer(name, "{name} Dental", List.filled_by(8, n => "{name} line {n}"), first)
   (signed_out, admin) = (joined("old-{name}"), signed_in("admin"))
   expect signed_out.post("/_calls/sign_out", "").status() == 204
   ((clerk, _), (leaver, leaver_id)) =
     (invited("clerk-{name}", :coordinator), invited("left-{name}", :coordinator))
-  use_every_feature(user, admin)
+  use_every_feature(user, admin, List.filled_by(8, i => first + i))
   Customer {
     people: [user.client],
     staff: [copy admin, copy clerk],  // They may see every user's data.
@@ -133,27 +134,28 @@ fn set_up_users(name: Str) -> Customer {
   }
 }
 
-// Sends a request that works to each route whose arguments the test can't make up.
-fn use_every_feature(user: helpers.Customer, admin: TestClient) {
-  _ = user.client.send(Server.listing.rename(phone(0), Edit.of(user.number(0).label, "Main")))
-  user.client.send(Server.listing.remove(Seen.of(user.number(1))))
-  helpers.reject(admin, user, [2], "Wrong name")
-  user.client.send(Server.listing.resend(Seen.of([user.number(2)]), papers))
-  helpers.accept(admin, user, [2, 3, 4, 5])
-  for n in 3..=5 { user.schedule(n, 1) }
-  user.schedule(2, 2)
-  user.client.send(Server.dates.cancel(user.outline(2)))
-  helpers.record_move(admin, user, 3, 1)
-  admin.send(Server.moves.call_off(user.id, user.outline(4), "Closed that day"))
-  user.link(6, 7)
+// Sends a request that works to each route whose arguments the test can't make up. `n` has the
+// user's eight numbers.
+fn use_every_feature(user: helpers.Customer, admin: TestClient, n: [Int]) {
+  _ = user.client.send(Server.listing.rename(phone(n[0]), Edit.of(user.number(n[0]).label, "Main")))
+  user.client.send(Server.listing.remove(Seen.of(user.number(n[1]))))
+  helpers.reject(admin, user, [n[2]], "Wrong name")
+  user.client.send(Server.listing.resend(Seen.of([user.number(n[2])]), papers))
+  helpers.accept(admin, user, n[2..6])
+  for due in n[3..6] { user.schedule(due, 1) }
+  user.schedule(n[2], 2)
+  user.client.send(Server.dates.cancel(user.outline(n[2])))
+  helpers.record_move(admin, user, n[3], 1)
+  admin.send(Server.moves.call_off(user.id, user.outline(n[4]), "Closed that day"))
+  user.link(n[6], n[7])
   for kind in LinkKind.all {
-    user.link(7, 6, kind)
-    user.client.send(Server.linking.remove(Link { ..forward(7, 6), kind }))
+    user.link(n[7], n[6], kind)
+    user.client.send(Server.linking.remove(Link { ..forward(n[7], n[6]), kind }))
   }
 
   zone = admin.send(Server.calendar.time_zones()).chosen
   _ = admin.send(Server.calendar.set_time_zone(Edit.of(some(zone), "Europe/London")))
-  _ = admin.send(Server.reviews.contested([phone(0), phone(2)]))
-  helpers.accept(admin, user, [6])
-  helpers.reject(admin, user, [7], "Wrong account")
+  _ = admin.send(Server.reviews.contested([phone(n[0]), phone(n[2])]))
+  helpers.accept(admin, user, [n[6]])
+  helpers.reject(admin, user, [n[7]], "Wrong account")
 }

@@ -18,7 +18,8 @@ import ./reviews
 
 with scenarios
 
-type Turn = ann(Step) | bo(Step) | accept_for_both(Which) | next_day | restart
+// `accept_for_both` is one decision about a number of Ann's and a number of Bo's.
+type Turn = ann(Step) | bo(Step) | accept_for_both([Which; 2]) | next_day | restart
 
 // `models` and `customers` have Ann's first, and then Bo's.
 type Game { customers: List<Customer>, models: List<Model>, cora: TestClient, today: Int = 2 }
@@ -54,8 +55,8 @@ fn Game.models_after(self, turn: Turn) -> List<Model>? {
   match turn {
     :ann(step) => models[0] = try models[0].after(step, @today)
     :bo(step) => models[1] = try models[1].after(step, @today)
-    :accept_for_both(n) => for edit model in models {
-      model = try model.after(:accept((n, n)), @today)
+    :accept_for_both(chosen) => for i, n in chosen {
+      models[i] = try models[i].after(:accept((n, n)), @today)
     }
     :next_day | :restart => {}
   }
@@ -69,8 +70,10 @@ fn Game.send(self, turn: Turn) {
   match turn {
     :ann(step) => @send_step(step, @customers[0], @models[0])
     :bo(step) => @send_step(step, @customers[1], @models[1])
-    :accept_for_both(n) => {
-      both = [0, 1].flat_map(i => @customers[i].submissions(@models[i].listed((n, n))).value)
+    :accept_for_both(chosen) => {
+      both = [0, 1].flat_map(
+        i => @customers[i].submissions(@models[i].listed((chosen[i], chosen[i]))).value
+      )
       @cora.send(Server.reviews.accept(Seen.of(both), ""))
     }
     :next_day => wait(24h)
@@ -219,10 +222,11 @@ test "every kind of step is allowed when it should be" {
     turns: List<Turn> = [
       :ann(:list((3, 1))),
       :ann(:list((0, 2))),
-      :bo(:list((0, 1))),
+      :bo(:list((3, 1))),
       :ann(:link(0, :rings, 1)),
       :ann(:link(1, :forwards, 0)),
-      :accept_for_both(0),
+      :accept_for_both([0, 1]),
+      :bo(:reject((1, 1))),
       :ann(:reject((1, 2))),
       :ann(:resend((1, 2), :usual)),
       :ann(:accept((1, 2))),
@@ -233,18 +237,19 @@ test "every kind of step is allowed when it should be" {
       :ann(:call_off((1, 3))),
       :ann(:pick((1, 3), 1)),
       :ann(:resend((0, 0), :corrected)),
-      :accept_for_both(0),
+      :ann(:accept((0, 0))),
       :ann(:cancel((2, 2))),
       :ann(:pick((0, 3), 1)),
-      :bo(:pick((0, 0), 1)),
       :ann(:unlink(0, :rings, 1)),
       :ann(:remove(3)),
+      :bo(:accept((3, 3))),
+      :bo(:pick((3, 3), 1)),
       :ann(:pick((0, 2), 0)),
       :ann(:rename(0)),
       :next_day,
       :restart,
       :ann(:record((1, 2), -1)),
-      :bo(:record((0, 0), 0)),
+      :bo(:record((3, 3), 0)),
       :ann(:list((3, 3))),
     ]
 
@@ -260,7 +265,8 @@ test "a step about several numbers or businesses is saved for all of them or for
     var game = new_game()
     opening: List<Step> = [:list((0, 1)), :accept((0, 1)), :pick((0, 1), 0), :record((1, 1), 0)]
     for step in opening { expect game.play(:bo(step)) }
-    expect game.play(:ann(:list((1, 1)))) and not game.play(:accept_for_both(1))
+    expect game.play(:ann(:list((1, 2))))
+    for anns in [1, 2] { expect not game.play(:accept_for_both([anns, 1])) }
 
     refused: List<Step> = [
       :list((2, 1)), :resend((0, 1), :corrected), :reject((0, 1)), :pick((0, 1), 1),

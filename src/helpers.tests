@@ -17,12 +17,12 @@ import ./reviews { Submission }
 
 pub type Customer { pub client: TestClient, pub id: Text }
 
-// Someone who has joined, and listed a number for each label, starting with (415) 555-0100.
-pub fn customer(name: Str, business: Str, labels: List<Text> = []) -> Customer {
+// Someone who has joined, and listed a number for each label, counting up from `first`.
+pub fn customer(name: Str, business: Str, labels: List<Text> = [], first: Int = 0) -> Customer {
   client = joined(name)
   client.send(Server.businesses.set_up(business))
   var list = ""
-  for n, label in labels { list.add("{phone(n)}, {label}\n") }
+  for n, label in labels { list.add("{phone(first + n)}, {label}\n") }
   if not labels.is_empty() { _ = client.send(Server.listing.add(list, papers)) }
   Customer { id: client.send(Server.account.me()).id, client }
 }

@@ -155,12 +155,12 @@ test "the agenda has each day's batches in order, and offers only those that are
     with test_tabs {
   play(() => {
     ann = customer("ann", "Harbor Dental", ["Main", "Desk", "Fax", "Alarm", "Spare"])
-    (bo, cora) = (customer("bo", "Bo's Bikes", ["Shop"]), coordinator("cora"))
+    (bo, cora) = (customer("bo", "Bo's Bikes", ["Shop"], first: 5), coordinator("cora"))
     ann.link(0, 1)
     accept(cora, ann, [0, 1, 2, 3, 4])
-    accept(cora, bo, [0])
+    accept(cora, bo, [5])
     for (n, day) in [(0, 2), (2, 9), (3, 2)] { ann.schedule(n, day) }
-    bo.schedule(0, 1)
+    bo.schedule(5, 1)
     wait(24h)
 
     office = cora.open_tab("/moves")
@@ -226,14 +226,14 @@ test "a page of the agenda has whole bookings, and its heading counts every page
   set_time_limit(5m)
   play(() => {
     (ann, cora) = (customer("ann", "Harbor Dental", List.filled(1000, "Desk")), coordinator("cora"))
-    bo = customer("bo", "Bo's Bikes", ["Shop", "Yard"])
+    bo = customer("bo", "Bo's Bikes", ["Shop", "Yard"], first: 1000)
     all = ann.switchover().numbers().map(number => Submission { business_id: ann.id, number })
     cora.send(Server.reviews.accept(Seen.of(all), ""))
-    accept(cora, bo, [0, 1])
+    accept(cora, bo, [1000, 1001])
     outlines = ann.switchover().batches.map(batch => batch.outline())
     ann.client.send(Server.dates.pick(Seen.of(outlines[1..].list()), march(1)))
-    bo.schedule(0, 1)
-    bo.schedule(1, 2)
+    bo.schedule(1000, 1)
+    bo.schedule(1001, 2)
     ann.schedule(0, 3)
 
     office = cora.open_tab("/moves")

@@ -99,6 +99,34 @@ export mutation accept(
   note: Note,
 ) {
   decide(edit db, edit tx, staff, seen, :accepted(note))
+
+  // Looking afterward also finds a clash within the decision. Failing undoes all of it, and its
+  // mail.
+  for submission in seen.value {
+    if db.count_that_have_accepted(staff, submission.number.phone) > 1 {
+      fail calls.invalid(
+        "{describe_clash(db, staff, submission, seen.value)}, so nothing was saved."
+      )
+    }
+  }
+}
+
+fn describe_clash(db: State, staff: Staff, refused: Submission, decision: [Submission]) -> Text {
+  phone = refused.number.phone
+  other = access.who_has_accepted(db, staff, phone)
+      .first_where(viewer => viewer.business_id() != refused.business_id)
+    else panic("a clash has two businesses")
+  is_in_decision = decision.any(submission => {
+    (submission.business_id, submission.number.phone) == (other.business_id(), phone)
+  })
+
+  rival = other.business(db).name
+  if not is_in_decision {
+    return "{phones.show(phone)} is already accepted for {rival}"
+  }
+
+  name = access.coordinator(staff, refused.business_id).business(db).name
+  "{phones.show(phone)} can't be accepted for both {name} and {rival}"
 }
 
 export mutation reject(
@@ -114,6 +142,10 @@ export mutation reject(
 fn decide(edit db: State, edit tx: Tx, staff: Staff, seen: Seen<List<Submission>>, review: Review) {
   var by_business = Map<Text, List<Number>>()
   for submission in seen.value {
+    invariant every _, shown in by_business {
+      every number in shown { is_about(seen.value, number.phone) }
+    }
+
     by_business.get_or_insert(submission.business_id, []).push(submission.number)
   }
 
@@ -127,9 +159,21 @@ fn decide(edit db: State, edit tx: Tx, staff: Staff, seen: Seen<List<Submission>
           and plan_rules.allow(was.plan, business.plan, false))
     }
 
+    invariant every id: Text {
+      every phone: Phone {
+        if db.has_accepted(id, phone) and not (old db).has_accepted(id, phone) {
+          review is :accepted(_) and is_about(seen.value, phone)
+        }
+      }
+    }
+
     coordinator = access.coordinator(staff, business_id)
     plan = coordinator.plan(db)
     chosen = showing.unchanged_numbers(plan, Seen.of(shown))
     changes.save(edit db, edit tx, coordinator, plan.with_review(chosen, review))
   }
+}
+
+spec fn is_about(decision: [Submission], phone: Phone) -> Bool {
+  any submission in decision { submission.number.phone == phone }
 }

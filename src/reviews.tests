@@ -394,7 +394,7 @@ test "each way of accepting a number warns just when another business lists it" 
     }
 
     office = coordinator("cora").open_tab(address)
-    if way is :selection { office.click("Select all rows shown") }
+    if way is :selection { office.click(css("tbody tr:nth-child(1) input")) }
     office.click(if way is :selection { "Accept selected" } else { "Accept Main" })
     if rivalry is :while_deciding {
       _ = mal.client.send(Server.listing.add("{phone(0)}", papers))
@@ -426,8 +426,8 @@ test "a business's screens name its first three rivals for a number, and count t
 test "a page of the queue has whole customers, and the pages leave nobody out" with test_tabs {
   set_time_limit(5m)
   play(() => {
-    for (name, count) in [("ann", 999), ("bo", 1), ("cy", 2), ("di", 1)] {
-      _ = customer(name, name, List.filled(count, "Desk"))
+    for i, (name, count) in [("ann", 999), ("bo", 1), ("cy", 2), ("di", 1)] {
+      _ = customer(name, name, List.filled(count, "Desk"), first: i * 1000)
       wait(1m)
     }
 

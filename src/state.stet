@@ -73,6 +73,14 @@ pub fn State.count_that_list(self, _: Staff, phone: Phone) -> Int {
   @businesses.count_by(it => it.phone, phone)
 }
 
+pub fn State.ids_that_have_accepted(self, _: Staff, phone: Phone) -> List<Text> {
+  @businesses.all_with_key(it => it.accepted, phone).keys()
+}
+
+pub fn State.count_that_have_accepted(self, _: Staff, phone: Phone) -> Int {
+  @businesses.count_by(it => it.accepted, phone)
+}
+
 pub fn State.ids_by_longest_wait(self, _: Staff) -> List<Text> {
   @businesses.all_by(it => it.waiting).keys()
 }
@@ -84,6 +92,10 @@ pub fn State.ids_by_next_move(self, _: Staff) -> List<Text> {
 // A saved business, for claims to speak of. Code gets one from a Viewer.
 pub spec fn State.business(self, id: Str) -> Business? {
   @businesses.row(id)?.read(private_rows.read_as(id))
+}
+
+pub spec fn State.has_accepted(self, id: Str, phone: Phone) -> Bool {
+  @business(id) is some(business) and business.plan.is_accepted(phone)
 }
 
 pub spec fn State.event(self, id: Str, serial: Int) -> Event? {

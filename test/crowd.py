@@ -4,18 +4,18 @@ import json
 import pathlib
 import re
 
-from harness import LONGEST, PHONES, Refused, customer, server
+from harness import LONGEST, PHONES, Refused, customer, own_phones, server
 
 
-def list_the_most(name):
-    """Every account lists the same numbers, with the longest paperwork."""
+def list_the_most(name, phones=PHONES):
+    """An account lists 1,000 numbers, with the longest paperwork."""
     call, business_id = customer(name)
-    call("listing/add", list="".join(f"{phone}\n" for phone in PHONES), paperwork=LONGEST)
+    call("listing/add", list="".join(f"{phone}\n" for phone in phones), paperwork=LONGEST)
     return call, business_id
 
 
 def schedule_half(cora, name):
-    call, business_id = list_the_most(name)
+    call, business_id = list_the_most(name, own_phones()[:500] + PHONES[:500])
     numbers = [batch["lead"] for batch in call("businesses/get", id=business_id)["batches"][:500]]
     cora("reviews/accept", seen=[dict(business_id=business_id, number=number) for number in numbers], note="")
     outlines = [dict(phones=[number["phone"]], timing="unscheduled") for number in numbers]

@@ -1,6 +1,7 @@
 """Starts the built server and calls its exports, for the scripts beside this file."""
 import contextlib
 import http.cookiejar
+import itertools
 import json
 import os
 import re
@@ -14,6 +15,13 @@ PASSWORD = "a-long-password"
 PHONES = [14155550000 + n for n in range(1000)]
 LONGEST = dict(provider="📞" * 100, holder="📞" * 100, account="📞" * 100, note="📞" * 500)
 slowest = {}
+blocks = itertools.count(1)
+
+
+def own_phones():
+    """Returns 1,000 numbers that no other business has, since only one can have each accepted."""
+    offset = 1000 * next(blocks)
+    return [phone + offset for phone in PHONES]
 
 
 class Refused(Exception):

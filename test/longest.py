@@ -2,7 +2,7 @@
 """A decision sends back what it's about, so it has to fit when every number has the longest text."""
 from datetime import date, timedelta
 
-from harness import PHONES, customer, server
+from harness import customer, own_phones, server
 
 
 def play(cora, name, letter):
@@ -22,7 +22,7 @@ def play(cora, name, letter):
     def outlines():
         return [dict(phones=[batch["lead"]["phone"]], timing=batch["timing"]) for batch in batches()]
 
-    ann("listing/add", list="".join(f"{phone}, {letter * 60}\n" for phone in PHONES), paperwork=paperwork)
+    ann("listing/add", list="".join(f"{phone}, {letter * 60}\n" for phone in own_phones()), paperwork=paperwork)
     cora("reviews/accept", seen=submissions(), note=letter * 500)
     cora("reviews/reject", seen=submissions(), reason=letter * 500)
     ann("listing/resend", seen=numbers(), paperwork=paperwork)
