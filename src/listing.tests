@@ -66,6 +66,20 @@ test "a customer pastes numbers, mends a mistake, and needn't type the paperwork
   })
 }
 
+test "an account number that can't be seen is refused at its field" with test_tabs {
+  play(() => {
+    ann = customer("ann", "Harbor Dental", ["Main"])
+    tab = ann.open("/numbers")
+    tab.click("Add numbers")
+    tab.type("Numbers, one on each line", "415 555 0102")
+    tab.type("Account number", each(" ", "\u{200b}"))
+    tab.click("Send for review")
+    expect ann.switchover().numbers().size == 1
+    expect tab.texts(css(".field-error")) == ["Fill this in, with up to 100 characters."]
+    expect tab.attribute(css("[name=account]"), "aria-invalid") == "true"
+  })
+}
+
 test "numbers are added once, whatever the network does" with test_tabs {
   play(() => {
     ann = customer("ann", "Harbor Dental", ["Main"])

@@ -211,6 +211,10 @@ test "a coordinator calls off a move, and the customer sees why and can pick aga
       and e.kind is :forbidden
     office = cora.open_tab("/moves")
     office.click("Call off Main")
+    office.type("Reason, which the customer will see", "\u{2060} \u{202c}")
+    office.click("Call off the move")
+    expect ann.batch(0).timing == :scheduled(march(5))
+    expect office.is_visible("Give a reason, in up to 500 characters.")
     office.type("Reason, which the customer will see", "Bayline is closed that day")
     office.click("Call off the move")
 

@@ -107,7 +107,13 @@ test "the server refuses a rejection with no reason, whatever the page has check
         .cut_text(`"submission":`).1
         ?.cut_text(`,"business":`).0
       else panic("nothing waits")
-    for (reason, status) in [("", 400), (" ", 400), ("\u{a0}\u{3000}", 400), ("No", 200)] {
+    for (reason, status) in [
+      ("", 400),
+      (" ", 400),
+      ("\u{a0}\u{3000}", 400),
+      ("\u{200b}", 400),
+      ("No", 200),
+    ] {
       expect ann.number(0).review is :waiting
       expect cora.post(
         "/_calls/reviews/reject",
