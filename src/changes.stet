@@ -2,6 +2,7 @@
 import calls
 import server/backend { Tx }
 import ../share/numbers { Note }
+import ../share/visible
 import ./access { Viewer }
 import ./differences { Difference }
 import ./notices
@@ -15,6 +16,9 @@ pub fn save(edit db: State, edit tx: Tx, viewer: Viewer, plan: Plan, note: Note 
 
   // The server gives an export the user of its transaction, but a proof doesn't know that of staff.
   require viewer.is_customer == (viewer.business_id() == tx.user_id)
+
+  // A move that's called off has its reason only in the history and the mail.
+  proved require note == "" or visible.shows_something(note)
 
   // Each mutation shows here that its plan keeps `State.rules`.
   proved require db.business(id) is some(was)

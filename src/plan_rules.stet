@@ -5,13 +5,16 @@ part plan_rules_proofs
 
 import time { Date }
 import ../share/links { Link }
+import ../share/numbers { Paperwork, Review }
 import ../share/phones { Phone }
+import ../share/visible { shows_something }
 import ./grouping
 import ./plan { Line, Plan }
 
 // All the rules below that hold on any day, for the customer or else for a coordinator.
 pub spec fn allow(before: Plan, after: Plan, is_customer: Bool) -> Bool {
   new_paperwork_waits(before, after)
+    and new_text_is_visible(before, after)
     and links_change_by_themselves(before, after)
     and keeps_what_has_moved(before, after)
     and if is_customer {
@@ -53,6 +56,23 @@ pub fn new_paperwork_waits(before: Plan, after: Plan) -> Bool {
   all_lines(before, after, (old_line, line) => {
     line.review is :waiting or old_line?.paperwork == line.paperwork
   })
+}
+
+// Older data may have a reason or paperwork that shows nothing, so its types can't say this.
+pub fn new_text_is_visible(before: Plan, after: Plan) -> Bool {
+  all_lines(before, after, (old_line, line) => {
+    (old_line?.paperwork == line.paperwork or is_filled_in(line.paperwork))
+      and (old_line?.review == line.review or is_explained(line.review))
+  })
+}
+
+fn is_filled_in(paperwork: Paperwork) -> Bool {
+  shows_something(paperwork.provider) and shows_something(paperwork.holder) and shows_something(paperwork.account)
+}
+
+fn is_explained(review: Review) -> Bool {
+  :rejected(reason) = review else return true
+  shows_something(reason)
 }
 
 pub fn picks_no_past_date(before: Plan, after: Plan, today: Date) -> Bool {

@@ -256,6 +256,11 @@ inline fn guard_how(before: State, after: State, edit tx: saved_state.Tx) {
   kept_paperwork_waits = tx.keeps_rule("new paperwork waits for a review", paperwork_waits)
   proved require kept_paperwork_waits
 
+  text_is_visible = all_plans(before, after, plan_rules.new_text_is_visible)
+  kept_text_is_visible =
+    tx.keeps_rule("a new reason or paperwork field shows something", text_is_visible)
+  proved require kept_text_is_visible
+
   no_past_date = all_plans(
     before,
     after,

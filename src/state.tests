@@ -123,6 +123,20 @@ test "new paperwork waits for a review" {
   expect who_may_change(accepted(), Line { ..changed, review: :waiting }) == ["ann"]
 }
 
+test "a new reason or paperwork field shows something, but one that's saved may stay" {
+  blank = "\u{200b}"
+  paperwork = each(
+    Paperwork { ..papers, provider: blank },
+    Paperwork { ..papers, holder: blank },
+    Paperwork { ..papers, account: blank },
+  )
+  (waiting, rejected) = (Line { ..line_in(:waiting), paperwork }, line_in(:rejected(blank)))
+  expect who_may(Plan {}, plan_of([copy waiting])) == []
+  expect who_may_change(line_in(:waiting), each(waiting, rejected)) == []
+  expect who_may_change(waiting, Line { ..waiting, review: :accepted("") }) == ["cora"]
+  expect who_may_change(rejected, Line { ..rejected, label: "Fax" }) == ["ann"]
+}
+
 test "nobody picks a date that has passed, but one that passes may stay" {
   overdue = accepted(:scheduled(march(4)))
   expect who_may_change(accepted(each(:unscheduled, :scheduled(march(9)))), overdue) == []

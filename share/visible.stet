@@ -1,0 +1,9 @@
+// Text that's pasted can have characters that draw nothing.
+import unicode
+
+// These include zero-width spaces and joiners, direction marks and soft hyphens.
+pub fn is_invisible(c: Char) -> Bool { unicode.is_default_ignorable(c) }
+
+pub fn shows_something(text: Str) -> Bool {
+  not unicode.trim_where(text, c => c.is_space() or is_invisible(c)).is_empty()
+}
