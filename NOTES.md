@@ -12,7 +12,7 @@ None.
 6. A customer sees only their own business, and can't tell what any other has listed. Coordinators see them all.
 7. Only the customer lists, renames, links and removes their numbers, writes their paperwork and picks their dates.
 8. Only a coordinator accepts or rejects paperwork or records a move, and never for their own business.
-9. A rejection always has a reason.
+9. A rejection always has a reason, and a new one has something visible in it.
 10. Paperwork that changes has to be accepted again.
 11. Nobody picks a date that has passed.
 12. A move is recorded only for a scheduled batch, on a day from its date up to today.
@@ -27,6 +27,8 @@ None.
 - An admin is a coordinator who can also give out roles and set the time zone. Coordinators can't set up a business.
 - A disabled customer's numbers stay in the queue and the agenda, and keep their dates, until a coordinator rejects them or calls the move off.
 - The paperwork is the current provider, the name on its bill, the account number and an optional note. No files are uploaded.
+- A required reason or paperwork field that has only spaces and invisible characters is refused like an empty one. Other text is kept as it's typed. Invisible means Unicode's default ignorable characters, which include U+200B to U+200F, U+202A to U+202E, U+2060 to U+2069 and U+FEFF.
+- Older data may have such a blank. Its number can still be reviewed and removed, but the field has to be filled in for its paperwork to be resent.
 - Two businesses may list the same number, and neither customer is told of the other. Coordinators are warned, in the queue, on the business's screens and as they accept.
 - A number can't be accepted while another business has it accepted, even if it has moved there or that customer is disabled, or for two in one decision. The refusal names one such number and the other business, and nothing is saved or mailed. A rejection, changed paperwork or removal ends an acceptance.
 - Older data in which two businesses have a number accepted stays so until one acceptance ends. Each can still schedule and move it.

@@ -1,6 +1,8 @@
 // What's known about one number. A form shows the message that follows each `where`.
+import calls
 import time { Date }
 import unicode
+import ./visible { shows_something }
 
 pub type Label = Text where it.char_count() <= 60, "Keep the name to 60 characters."
 
@@ -12,11 +14,37 @@ pub type Note = Text where it.char_count() <= 500, "Keep the note to 500 charact
 pub type Reason = Text
   where says_something(it) and it.char_count() <= 500, "Give a reason, in up to 500 characters."
 
-// `is_blank` would let through a space that isn't ASCII.
+// `is_blank` would let through a space that isn't ASCII. Text that's only invisible has to pass,
+// since older data has some, and a decision sends back what it's about.
 fn says_something(text: Str) -> Bool { not unicode.trim(text).is_empty() }
 
 // What the current provider checks before it lets a number go.
 pub data Paperwork { provider: Detail, holder: Detail, account: Detail, note: Note = "" }
+
+// New paperwork has to pass this too. The refusal is shown as an empty field's is.
+pub fn Paperwork.check_filled_in(self) {
+  claim succeeds
+    == (shows_something(@provider) and shows_something(@account) and shows_something(@holder))
+
+  check_shown(@provider, "provider")
+  check_shown(@account, "account")
+  check_shown(@holder, "holder")
+}
+
+fn check_shown(detail: Str, field: Str) {
+  if not shows_something(detail) {
+    fail calls.invalid("Fill this in, with up to 100 characters.", field: field)
+  }
+}
+
+// The same for a new reason.
+pub fn check_reason(reason: Str) {
+  claim succeeds == shows_something(reason)
+
+  if not shows_something(reason) {
+    fail calls.invalid("Give a reason, in up to 500 characters.", field: "reason")
+  }
+}
 
 pub type Review = waiting | accepted(Note) | rejected(Reason)
 

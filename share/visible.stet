@@ -5,5 +5,8 @@ import unicode
 pub fn is_invisible(c: Char) -> Bool { unicode.is_default_ignorable(c) }
 
 pub fn shows_something(text: Str) -> Bool {
+  claim never panics
+  claim terminates
+
   not unicode.trim_where(text, c => c.is_space() or is_invisible(c)).is_empty()
 }

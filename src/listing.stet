@@ -24,6 +24,7 @@ export mutation add(
   paperwork: Paperwork,
 ) -> Int {
   customer = access.customer(db, user)
+  paperwork.check_filled_in()
   entries = number_list.parse(list)
   changes.save(
     edit db,
@@ -68,6 +69,7 @@ export mutation resend(
   paperwork: Paperwork,
 ) {
   customer = access.customer(db, user)
+  paperwork.check_filled_in()
   plan = customer.plan(db)
   chosen = showing.unchanged_numbers(plan, seen)
 

@@ -39,6 +39,28 @@ test "nobody else can change a customer's list" {
   })
 }
 
+test "each required field has to show something, and is then kept as it was typed" {
+  text = each("\u{200e} \u{2069}", "\u{200e}88\u{200b} ")
+  paperwork = each(
+    Paperwork { ..papers, provider: text },
+    Paperwork { ..papers, holder: text },
+    Paperwork { ..papers, account: text },
+  )
+  play(() => {
+    ann = customer("ann", "Harbor Dental", ["Main"])
+    statuses = [
+      ann.client.post_call(Server.listing.resend(Seen.of([ann.number(0)]), paperwork)).status(),
+      ann.client.post_call(Server.listing.add("415 555 0101", paperwork)).status(),
+    ]
+    saved = ann.switchover().numbers().map(number => number.paperwork)
+    if text.contains("88") {
+      expect statuses == [200, 200] and saved == [paperwork, paperwork]
+    } else {
+      expect statuses == [400, 400] and saved == [papers]
+    }
+  })
+}
+
 // ## Through the page
 
 test "a customer pastes numbers, mends a mistake, and needn't type the paperwork twice"

@@ -11,10 +11,10 @@ import ../share/visible { shows_something }
 import ./grouping
 import ./plan { Line, Plan }
 
-// All the rules below that hold on any day, for the customer or else for a coordinator.
+// The rules that are proved of the store and hold on any day, for the customer or else for a
+// coordinator.
 pub spec fn allow(before: Plan, after: Plan, is_customer: Bool) -> Bool {
   new_paperwork_waits(before, after)
-    and new_text_is_visible(before, after)
     and links_change_by_themselves(before, after)
     and keeps_what_has_moved(before, after)
     and if is_customer {
@@ -67,7 +67,9 @@ pub fn new_text_is_visible(before: Plan, after: Plan) -> Bool {
 }
 
 fn is_filled_in(paperwork: Paperwork) -> Bool {
-  shows_something(paperwork.provider) and shows_something(paperwork.holder) and shows_something(paperwork.account)
+  shows_something(paperwork.provider)
+    and shows_something(paperwork.holder)
+    and shows_something(paperwork.account)
 }
 
 fn is_explained(review: Review) -> Bool {

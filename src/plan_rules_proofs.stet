@@ -1,4 +1,4 @@
-// Shows that the changes which edit a plan's links keep the rules. The others need no lemma.
+// Shows that the changes to a plan keep the rules. Listing, renaming and reviewing need no lemma.
 part of plan_rules
 
 pub proof fn linking_is_allowed(before: Plan, link: Link, today: Date, after: Plan) {
@@ -57,6 +57,8 @@ pub proof fn removing_is_allowed(before: Plan, phone: Phone, today: Date, after:
   require before.without_number(phone, today) returns removed and identical(removed, after)
   claim allow(before, after, true) and allow_on(before, after, today, true)
 
+  prove only_removes_numbers(before, after)
+
   filter_keeps_closed_links(
     before.links,
     before,
@@ -66,7 +68,7 @@ pub proof fn removing_is_allowed(before: Plan, phone: Phone, today: Date, after:
   lock_is_kept(before, [phone], today, after)
 }
 
-// This is all that a change needs if it leaves the links alone.
+// A change that reaches only open numbers leaves the locked ones alone.
 pub proof fn lock_is_kept(before: Plan, changed: [Phone], today: Date, after: Plan) {
   require every phone in changed { before.is_open(phone, today) }
   require after.keeps_all_but(changed, before)

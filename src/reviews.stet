@@ -1,7 +1,7 @@
 // Coordinators accept and reject paperwork.
 import calls { Seen }
 import server/backend { Staff, Tx }
-import ../share/numbers { Note, Reason, Review }
+import ../share/numbers { Note, Reason, Review, check_reason }
 import ../share/phones { Phone }
 import ../share/switchover { Number }
 import ./access
@@ -136,6 +136,7 @@ export mutation reject(
   seen: Seen<List<Submission>>,
   reason: Reason,
 ) {
+  check_reason(reason)
   decide(edit db, edit tx, staff, seen, :rejected(reason))
 }
 

@@ -235,6 +235,9 @@ test "a coordinator rejects with a reason, the customer mends it, and it's accep
     office.click("Reject Main")
     office.click("Reject paperwork")
     expect office.is_visible("Give a reason, in up to 500 characters.")
+    office.type("Reason, which the customer will see", "\u{200b}")
+    office.click("Reject paperwork")
+    expect office.texts(css(".field-error")) == ["Give a reason, in up to 500 characters."]
     office.type("Reason, which the customer will see", "The bill says Harbor Dental Inc.")
     office.click("Reject paperwork")
     expect office.is_visible("You're all caught up.")

@@ -257,9 +257,7 @@ inline fn guard_how(before: State, after: State, edit tx: saved_state.Tx) {
   proved require kept_paperwork_waits
 
   text_is_visible = all_plans(before, after, plan_rules.new_text_is_visible)
-  kept_text_is_visible =
-    tx.keeps_rule("a new reason or paperwork field shows something", text_is_visible)
-  proved require kept_text_is_visible
+  tx.guard_rule("a new reason or paperwork field shows something", text_is_visible)
 
   no_past_date = all_plans(
     before,
