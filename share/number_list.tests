@@ -43,3 +43,14 @@ test "a line with one number is accepted, even if its name has digits or repeats
   expect parse(each("415 555 0100, {name}", "{name}\t415 555 0100")).map(entry => entry.0)
     == [14155550100]
 }
+
+test "empty cells at a line's ends, and direction marks around a number, are ignored" {
+  pasted = "4155550152\tDesk\t\t\n,,\n\tLee, Dr\t4155550153\t\n\u{202a}(415) 555-0154\u{202c}"
+  expect parse(pasted) == [(14155550152, "Desk"), (14155550153, "Lee, Dr"), (14155550154, "")]
+  expect parse("Desk\t4155550152\t\t") == [(14155550152, "Desk")]
+}
+
+test "a line that's skipped is still counted, and direction marks don't hide a second number" {
+  expect parse(",,\n415 555 0100, \u{202a}415 555 0101\u{202c}") fails e
+    and e.message == "Line 2 has more than one number. Give each a line of its own."
+}
