@@ -1,3 +1,5 @@
+import ./visible { marks }
+
 test "a name may come before or after its number, or be left out" {
   pasted = "415 555 0100, Sales, west\r\n\nFax\t(415) 555-0101\n+44 20 7946 0000\n"
   expect parse(pasted) == [(14155550100, "Sales, west"), (14155550101, "Fax"), (442079460000, "")]
@@ -53,4 +55,24 @@ test "empty cells at a line's ends, and direction marks around a number, are ign
 test "a line that's skipped is still counted, and direction marks don't hide a second number" {
   expect parse(",,\n415 555 0100, \u{202a}415 555 0101\u{202c}") fails e
     and e.message == "Line 2 has more than one number. Give each a line of its own."
+}
+
+type Position = Int where 0 <= it <= 15
+
+test "what can't be seen makes no difference to what's listed" (
+  at: Position,
+  before: Which,
+  after: Which,
+  is_name_first: Bool,
+  has_tabs: Bool,
+) {
+  // The last name ends with an invisible character that's part of it.
+  (number, name) = ("+1 415 555 0100", each("", "Lee, Dr", "Care ❤\u{fe0f}"))
+  separator = if has_tabs { "\t" } else { "," }
+  for mark in marks() + ["", " "] {
+    marked = "{number.first_bytes(at)}{mark}{number.bytes[at..].utf8_lossy()}"
+    middle = if is_name_first { "{name}{separator}{marked}" } else { "{marked}{separator}{name}" }
+    (start, end) = ("{mark}{separator}".repeat(before), "{separator}{mark}".repeat(after))
+    expect parse("{start}{mark}{end}\n{start}{middle}{end}") == [(14155550100, name)]
+  }
 }
