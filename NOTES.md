@@ -1,7 +1,7 @@
 # Notes
 
 ## Open questions
-None.
+- **Should an empty cell between a number and its name be ignored too?** Only those at a line's ends are, so "4155550152,,Desk" is named ",Desk".
 
 ## Rules that always hold
 1. Numbers that are linked, directly or through others, move on the same day.
@@ -55,5 +55,6 @@ None.
 - A decision is refused if what it's about has changed since the person saw it. A selected row that changes is unselected, with a notice. A decision about several numbers or batches is saved for all of them or for none.
 - Ten digits are a North American number. Any other starts with + and its country's code. Two spellings of a number are the same number, so a 0 just after the code is dropped, except in Italy and the few other countries that share/phones.stet lists. Nothing checks that a number has the right length for a country outside North America.
 - A pasted list has one number on each line. A line with a second one, past a comma, a semicolon or a tab, is refused.
+- Empty cells at either end of a pasted line are ignored, and so are invisible characters in or around a number. A line that has nothing else is skipped, but counts in line numbers.
 - A business can list up to 1,000 numbers and 2,000 links.
 - In any 24 hours, a customer's changes can name up to 50,000 numbers in their history, which is like 50 changes to each of 1,000. Past that they can only cancel a date, or rename a number or their business. Coordinators have no limit.

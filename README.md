@@ -6,6 +6,7 @@ A phone provider's portal for businesses that are moving their numbers to it. A 
 
 ## Limits
 - A number that has moved can never be accepted for another business, since nothing ends its acceptance.
+- The list of countries whose numbers keep a 0 after the code, in share/phones.stet, hasn't been checked against their numbering plans.
 
 ## Starting it
 

@@ -3,13 +3,14 @@ import calls
 import unicode
 import ./numbers { Label }
 import ./phones { Phone }
+import ./visible { shows_something }
 
 // Each line has a number, and may have a name on either side of it, past a comma or a tab.
 pub fn parse(text: Str) -> List<(Phone, Label)> {
   var entries = List<(Phone, Label)>(), seen = Set<Phone>()
   for index, line in text.lines() {
-    if unicode.trim(line).is_empty() { continue }
-    (phone, name) = split(line.replace("\t", ",")) else fail problem(
+    cells = without_empty_ends(line.replace("\t", ",")) else continue
+    (phone, name) = split(cells) else fail problem(
       index,
       "has no whole number. Write it as “415 555 0100, Front desk”, or start it with + and its country's code",
     )
@@ -29,6 +30,14 @@ pub fn parse(text: Str) -> List<(Phone, Label)> {
   }
 
   entries
+}
+
+// Returns none if every cell is empty.
+fn without_empty_ends(line: Str) -> Text? {
+  cells = line.split(',').list()
+  first = try cells.find_where(cell => shows_something(cell))
+  last = try cells.find_last_where(cell => shows_something(cell))
+  cells[first..last + 1].join(",")
 }
 
 fn split(line: Str) -> (Phone, Text)? {

@@ -1,5 +1,6 @@
 // Phone numbers, as people type and read them.
 import unicode
+import ./visible { without_invisible }
 
 // A number's digits in international form, so that two spellings of it are equal. The standard
 // (E.164) allows up to 15, and no country's code starts with 0.
@@ -7,7 +8,8 @@ pub type Phone = Int where 1_000_000 <= it <= 999_999_999_999_999, "That isn't a
 
 // Reads "(415) 555-0100", "1 415 555 0100" or "+44 20 7946 0000".
 pub fn parse(typed: Str) -> Phone? {
-  text = unicode.trim(typed)
+  shown = without_invisible(typed)
+  text = unicode.trim(shown)
   if text.strip_prefix("+") is some(rest) {
     return from_digits(try without_prefix(try digits_of(rest)))
   }

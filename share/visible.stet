@@ -2,7 +2,7 @@
 import unicode
 
 // These include zero-width spaces and joiners, direction marks and soft hyphens.
-pub fn is_invisible(c: Char) -> Bool { unicode.is_default_ignorable(c) }
+fn is_invisible(c: Char) -> Bool { unicode.is_default_ignorable(c) }
 
 pub fn shows_something(text: Str) -> Bool {
   claim never panics
@@ -10,3 +10,5 @@ pub fn shows_something(text: Str) -> Bool {
 
   not unicode.trim_where(text, c => c.is_space() or is_invisible(c)).is_empty()
 }
+
+pub fn without_invisible(text: Str) -> Text { unicode.split_where(text, is_invisible).join("") }
