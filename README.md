@@ -50,7 +50,7 @@ The compiler also checks that nothing but `access.viewer` and the store's rules 
 **Only tested:**
 - That a mutation's reply tells a customer nothing about another, and that no reply depends on another's history. The tests check that a stranger's replies are the same whatever another customer has listed, linked or scheduled.
 - That each mutation passes on the numbers and the day that were asked for, works out "today", and refuses a stale screen, and that the page sends what the person saw. The server is compared with a plain model, for two customers, on generated steps of every kind and on steps that race. Scenes add lost replies and crashes.
-- That an acceptance isn't refused without a clash, that a refusal names the other business, and that older data with a blank or with two acceptances still works.
+- That an acceptance isn't refused without a clash, that a refusal names the other business, and that the store's rules let older data with a blank or with two acceptances be changed.
 - Reading phone numbers and pasted lists, the coordinators' lists and their pages, the warnings about a number that two businesses list, the daily limit on a history, what the history and the mail say, and all that the screens draw. That a rejection has a reason is part of its type, and is checked as each request is read.
 
 Three scripts in test/ use the built server. largest.py takes 1,000 numbers and 2,000 links through it, and longest.py gives each number the longest text. crowd.py checks that no coordinator's query grows with what more accounts list.
