@@ -1,4 +1,4 @@
-// Shows that the changes to a plan keep the rules. Listing, renaming and reviewing need no lemma.
+// Shows that the changes to a plan keep the rules. Listing and renaming need no lemma.
 part of plan_rules
 
 pub proof fn linking_is_allowed(before: Plan, link: Link, today: Date, after: Plan) {
@@ -66,6 +66,16 @@ pub proof fn removing_is_allowed(before: Plan, phone: Phone, today: Date, after:
     link => link.from != phone and link.to != phone,
   )
   lock_is_kept(before, [phone], today, after)
+}
+
+pub proof fn reviewing_is_allowed(before: Plan, chosen: [Phone], review: Review, after: Plan) {
+  require before.with_review(chosen, review) returns reviewed and identical(reviewed, after)
+  claim allow(before, after, false)
+  claim every today: Date { allow_on(before, after, today, false) }
+
+  prove new_paperwork_waits(before, after)
+  prove keeps_what_has_moved(before, after)
+  prove leaves_customers_choices(before, after)
 }
 
 // A change that reaches only open numbers leaves the locked ones alone.

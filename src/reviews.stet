@@ -136,8 +136,10 @@ export mutation reject(
   seen: Seen<List<Submission>>,
   reason: Reason,
 ) {
-  check_reason(reason)
   decide(edit db, edit tx, staff, seen, :rejected(reason))
+
+  // Failing undoes the decision. With this line first, the proofs of `State.rules` aren't found.
+  check_reason(reason)
 }
 
 fn decide(edit db: State, edit tx: Tx, staff: Staff, seen: Seen<List<Submission>>, review: Review) {
@@ -171,7 +173,9 @@ fn decide(edit db: State, edit tx: Tx, staff: Staff, seen: Seen<List<Submission>
     coordinator = access.coordinator(staff, business_id)
     plan = coordinator.plan(db)
     chosen = showing.unchanged_numbers(plan, Seen.of(shown))
-    changes.save(edit db, edit tx, coordinator, plan.with_review(chosen, review))
+    after = plan.with_review(chosen, review)
+    proof plan_rules.reviewing_is_allowed(plan, chosen, review, after)
+    changes.save(edit db, edit tx, coordinator, after)
   }
 }
 
