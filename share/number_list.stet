@@ -18,8 +18,9 @@ pub fn parse(text: Str) -> List<(Phone, Label)> {
       fail problem(index, "has more than one number. Give each a line of its own")
     }
 
+    words = without_empty_ends(name) else ""
     label =
-      Label.of(unicode.trim(name)) else fail problem(index, "has a name of over 60 characters")
+      Label.of(unicode.trim(words)) else fail problem(index, "has a name of over 60 characters")
     if seen.has(phone) { fail problem(index, "repeats {phones.show(phone)}") }
     seen.add(phone)
     entries.push((phone, label))

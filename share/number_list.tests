@@ -52,6 +52,12 @@ test "empty cells at a line's ends, and direction marks around a number, are ign
   expect parse("Desk\t4155550152\t\t") == [(14155550152, "Desk")]
 }
 
+test "empty cells between a number and its name are ignored, but not those inside the name" {
+  expect parse("4155550152,,Desk\nLee, Dr,,4155550153\n4155550154\t \t\tSales,,west")
+    == [(14155550152, "Desk"), (14155550153, "Lee, Dr"), (14155550154, "Sales,,west")]
+  expect parse("4155550152,,4155550153") fails e and e.message.contains("more than one number")
+}
+
 test "a line that's skipped is still counted, and direction marks don't hide a second number" {
   expect parse(",,\n415 555 0100, \u{202a}415 555 0101\u{202c}") fails e
     and e.message == "Line 2 has more than one number. Give each a line of its own."
@@ -62,6 +68,7 @@ type Position = Int where 0 <= it <= 15
 test "what can't be seen makes no difference to what's listed" (
   at: Position,
   before: Which,
+  between: Which,
   after: Which,
   is_name_first: Bool,
   has_tabs: Bool,
@@ -71,7 +78,8 @@ test "what can't be seen makes no difference to what's listed" (
   separator = if has_tabs { "\t" } else { "," }
   for mark in marks() + ["", " "] {
     marked = "{number.first_bytes(at)}{mark}{number.bytes[at..].utf8_lossy()}"
-    middle = if is_name_first { "{name}{separator}{marked}" } else { "{marked}{separator}{name}" }
+    gap = separator + "{mark}{separator}".repeat(between)
+    middle = if is_name_first { "{name}{gap}{marked}" } else { "{marked}{gap}{name}" }
     (start, end) = ("{mark}{separator}".repeat(before), "{separator}{mark}".repeat(after))
     expect parse("{start}{mark}{end}\n{start}{middle}{end}") == [(14155550100, name)]
   }
