@@ -185,6 +185,16 @@ test "the agenda has each day's batches in order, and offers only those that are
   })
 }
 
+test "the agenda's heading doesn't speak of more to come when there's none" with test_tabs {
+  play(() => {
+    (ann, cora) = (customer("ann", "Harbor Dental", ["Main"]), coordinator("cora"))
+    accept(cora, ann, [0])
+    expect cora.open_tab("/moves").texts(css("hgroup p")) == ["0 numbers are due."]
+    ann.schedule(0, 1)
+    expect cora.open_tab("/moves").texts(css("hgroup p")) == ["1 number is due."]
+  })
+}
+
 test "a coordinator records a move from the customer's own screen" with test_tabs {
   play(() => {
     (ann, cora) = (customer("ann", "Harbor Dental", ["Main"]), coordinator("cora"))

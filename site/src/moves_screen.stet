@@ -19,7 +19,11 @@ view MovesScreen(skip: Size = 0) at "/moves" in Shell {
   <header>
     <hgroup>
       <h1>"Moves"</h1>
-      <p>"{@due.with_noun("number is", "numbers are")} due, and {@total - @due} more to come."</p>
+      <p>
+        "{@due.with_noun("number is", "numbers are")} due"
+        if @total > @due { ", and {@total - @due} more to come" }
+        "."
+      </p>
     </hgroup>
   </header>
   if @total == 0 {
