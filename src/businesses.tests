@@ -102,6 +102,19 @@ test "the first screen counts each stage's numbers, and names just what holds up
   })
 }
 
+test "a lone number that's held up is named once on its card, with its digits" with test_tabs {
+  play(() => {
+    ann = customer("ann", "Harbor Dental", ["Fax", ""])
+    reject(coordinator("cora"), ann, [0], "Wrong name")
+    tab = ann.open()
+    expect tab.texts(css(".batch :is(h3, strong, .digits, .holdup p)")) == [
+      "Fax", "(415) 555-0100", "Rejected: Wrong name",
+      "(415) 555-0101", "Waiting for the coordinator's review",
+    ]
+    expect tab.is_visible("Fix Fax")
+  })
+}
+
 test "a batch with many holdups names a few on its card, and all on its screen" with test_tabs {
   play(() => {
     ann = customer("ann", "Harbor Dental", List.filled_by(9, n => "Desk {n}"))

@@ -27,11 +27,14 @@ pub fn rejected_first(numbers: [Number]) -> List<Number> {
   numbers.sorted_by(number => number.review is not :rejected(_))
 }
 
-pub view Holdup(number: Number, is_mine: Bool, on.open: Form) {
+pub view Holdup(number: Number, is_mine: Bool, is_named: Bool = true, on.open: Form) {
   <li class="holdup {standing_of(number).name}">
     if number.review is :rejected(reason) {
       <Icon name={icons.circle_x}/>
-      <div><NumberName number={number}/><p>"Rejected: {reason}"</p></div>
+      <div>
+        if is_named { <NumberName number={number}/> }
+        <p>"Rejected: {reason}"</p>
+      </div>
       if is_mine {
         <button
           class="small"
@@ -43,7 +46,10 @@ pub view Holdup(number: Number, is_mine: Bool, on.open: Form) {
       }
     } else {
       <Icon name={icons.hourglass}/>
-      <div><NumberName number={number}/><p>"Waiting for the coordinator's review"</p></div>
+      <div>
+        if is_named { <NumberName number={number}/> }
+        <p>"Waiting for the coordinator's review"</p>
+      </div>
     }
   </li>
 }

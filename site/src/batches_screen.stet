@@ -124,14 +124,14 @@ view BatchCard(business: Switchover, batch: Batch, today: Date, on.open: Form) {
     <h3><a href={@address}>{batch.name()}<Icon name={icons.chevron_right}/></a></h3>
     if batch.numbers.size > 1 {
       <Chips numbers={batch.numbers}/>
-    } else if batch.holdups.is_empty() and not batch.lead.label.is_blank() {
+    } else if not batch.lead.label.is_blank() {
       <p class="digits">{phones.show(batch.lead.phone)}</p>
     }
     if not batch.holdups.is_empty() {
       if batch.numbers.size > 1 { <h4>"Held up by"</h4> }
       <ul class="holdups">
         for i, number in rejected_first(batch.holdups) if i < first_holdups {
-          <Holdup number={number} is_mine={business.is_mine} on.open={on.open(value)}/>
+          <Holdup number={number} is_mine={business.is_mine} is_named={batch.numbers.size > 1} on.open={on.open(value)}/>
         }
       </ul>
       if batch.holdups.size > first_holdups {
