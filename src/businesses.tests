@@ -1,5 +1,5 @@
 import test_tabs { css, open_tab }
-import server/scenarios { anonymous }
+import server/scenarios { anonymous, wait }
 import ./account { join_by_form, joined, signed_in }
 import ./helpers { accept, cards, column, coordinator, customer, record_move, reject }
 import ./main { play }
@@ -161,6 +161,30 @@ test "a batch's screen draws and lists its own numbers and links, and a link can
     expect tab.texts(css("h1")) == ["Main + 1 more Ready for a date"]
     tab.visit("/businesses/{ann.id}/batches/14155550199")
     expect tab.texts(css("h1")) == ["(415) 555-0199 isn't on the list"]
+  })
+}
+
+test "on a phone, a batch's map starts at its lead, and large enough to read" with test_tabs {
+  (size, is_chain) = each((2, true), (50, true), (12, false))
+  set_time_limit(5m)
+  play(() => {
+    ann = customer("ann", "Harbor Dental", List.filled_by(size, n => "Desk {n}"))
+    for n in 1..size {
+      ann.link(if is_chain { n - 1 } else { 0 }, n)
+    }
+
+    tab = ann.open()
+    tab.resize(390, 800)
+    tab.click("Desk 0 + {size - 1} more")
+    wait(1s)
+
+    // A box is 52 high at a scale of 1, where its smallest text is 11.
+    (frame, lead) =
+      (tab.bounding_box(css(".call-map > div")), tab.bounding_boxes(css(".box rect"))[0])
+    expect 11.0 * lead.height / 52.0 >= 12.0
+    expect frame.x <= lead.x and lead.x + lead.width <= frame.x + frame.width
+    expect frame.y <= lead.y and lead.y + lead.height <= frame.y + frame.height
+    expect not tab.overflows_horizontally(css("html"))
   })
 }
 
