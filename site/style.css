@@ -132,6 +132,13 @@ dialog .rivals { margin-bottom: 0 }
 .booking ul { flex: 4 1 22rem; min-width: 0; margin: 0 }
 .booking small { white-space: normal; font-variant-numeric: tabular-nums }
 
+/* The provider's calendar */
+.calendar-form h2 { margin: 0 }
+.closed-dates ul { display: flex; flex-wrap: wrap; gap: .5rem 1rem; margin: 0; padding: 0; list-style: none }
+.closed-dates li { display: flex; flex-wrap: wrap; gap: .25rem; align-items: center; margin: 0 }
+.closed-dates input { width: auto }
+.closed-dates > button { justify-self: start; align-self: start }
+
 /* The history */
 .history { padding: 0; list-style: none }
 .history li { display: flex; gap: .75rem; align-items: start; margin: 0; padding-block: .6rem; border-bottom: 1px solid var(--border) }

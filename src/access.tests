@@ -2,6 +2,7 @@ import calls { Edit, Seen }
 import server/access_test { Customer }
 import server/scenarios { TestClient, anonymous }
 import server/two_worlds
+import ../share/calendars { Calendar, always_open }
 import ../share/links { Link, LinkKind }
 import ../share/numbers { Timing }
 import ../share/switchover { Number, Outline }
@@ -84,6 +85,7 @@ fn guess_at(outsider: TestClient, business_id: Text) {
   _ = outsider.post_call(Server.businesses.get(business_id))
   _ = outsider.post_call(Server.history.list(business_id, none))
   _ = outsider.post_call(Server.calendar.set_time_zone(Edit.of(some("UTC"), "Asia/Tokyo")))
+  _ = outsider.post_call(Server.calendar.set(Edit.of(always_open, helpers.office_days())))
   _ = outsider.post_call(Server.reset.set_password("a-guess", "a-password"))
   _ = outsider.post_call(Server.reviews.accept(submissions, ""))
   _ = outsider.post_call(Server.reviews.reject(submissions, "No"))
@@ -158,4 +160,5 @@ fn use_every_feature(user: helpers.Customer, admin: TestClient, n: [Int]) {
   _ = admin.send(Server.reviews.contested([phone(n[0]), phone(n[2])]))
   helpers.accept(admin, user, [n[6]])
   helpers.reject(admin, user, [n[7]], "Wrong account")
+  helpers.set_calendar(admin, Calendar { ..always_open, limit: calendars.Limit.of(100 + n[0]) })
 }

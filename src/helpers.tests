@@ -1,12 +1,14 @@
 // What the scenes share. As in plan.tests, they name a number by its last digits.
-import calls { Seen }
+import calls { Edit, Seen }
 import test_tabs { BrowserTab, css }
 import server/scenarios { TestClient }
+import ../share/calendars { Calendar }
 import ../share/links { Link, LinkKind }
 import ../share/numbers { Reason }
 import ../share/switchover { Batch, Number, Outline, Switchover }
 import ./account { joined }
 import ./businesses
+import ./calendar
 import ./dates
 import ./linking
 import ./listing
@@ -76,6 +78,15 @@ pub fn record_move(coordinator: TestClient, customer: Customer, n: Int, day: Int
 pub fn Customer.link(self, from: Int, to: Int, kind: LinkKind = :forwards) {
   link = Link { from: phone(from), kind, to: phone(to) }
   @client.send(Server.linking.add(link, Seen.of(@client.send(Server.linking.effect(link)))))
+}
+
+// Numbers move from Monday to Friday, apart from March 4. So on March 1 the earliest date is March 5.
+pub fn office_days() -> Calendar {
+  Calendar { weekdays: [1, 2, 3, 4, 5], closed: [march(4)], notice: 3, limit: 5 }
+}
+
+pub fn set_calendar(admin: TestClient, chosen: Calendar = office_days()) {
+  _ = admin.send(Server.calendar.set(Edit.of(admin.send(Server.calendar.get()), chosen)))
 }
 
 // Returns the titles of the cards under one of the batches screen's headings.

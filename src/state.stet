@@ -7,6 +7,7 @@ import server/members
 import server/private_rows { Private }
 import server/saved_state
 import server/store
+import ../share/calendars { Calendar }
 import ../share/deeds { Deed }
 import ../share/phones { Phone }
 import ./plan { Plan }
@@ -57,6 +58,7 @@ pub type State {
   // By business and serial number.
   pub history: store.Table<(Text, Int), Private<Event>> = store.Table(),
   pub time_zone: Text = "UTC",  // The provider's, which says what day it is.
+  pub calendar: Calendar = calendars.always_open,
 }
 
 pub fn State.today(self, now: Moment) -> Date {
@@ -142,7 +144,7 @@ pub State is saved_state.Stored {
   // This runs after every change, whichever mutation, job or sign-up made it. If a rule is broken,
   // nothing is saved. Each `proved require` also shows that no mutation can break its rule.
   fn rules(before: State, after: State, edit tx: saved_state.Tx) {
-    State { names, businesses, history, time_zone } = after
+    State { names, businesses, history, time_zone, calendar } = after
 
     only_own_name = names.all_changes(before.names, (member_id, _, _) => member_id == tx.user_id)
     kept_only_own_name = tx.keeps_rule(
@@ -182,6 +184,10 @@ pub State is saved_state.Stored {
     may_set_zone = tx.role >= Role.admin.rank() or time_zone == before.time_zone
     kept_may_set_zone = tx.keeps_rule("only an admin sets the time zone", may_set_zone)
     proved require kept_may_set_zone
+
+    may_set_calendar = tx.role >= Role.admin.rank() or calendar == before.calendar
+    kept_may_set_calendar = tx.keeps_rule("only an admin sets the calendar", may_set_calendar)
+    proved require kept_may_set_calendar
 
     guard_who(before, after, edit tx)
     guard_how(before, after, edit tx)

@@ -65,6 +65,11 @@ test "only an admin sets the time zone" {
   expect not is_allowed(each("ann", "cora"), current => current.time_zone = "Asia/Tokyo")
 }
 
+test "only an admin sets the calendar" {
+  limited = Calendar { ..calendars.always_open, limit: 5 }
+  expect not is_allowed(each("ann", "cora"), current => current.calendar = limited)
+}
+
 test "only the customer renames a business" {
   renamed = Private("ann", Business { name: "Braces" })
   expect is_allowed("ann", current => current.businesses.put("ann", renamed))

@@ -4,12 +4,14 @@ import text_search
 import widgets/combobox
 import widgets/toasts
 import ../../src/calendar
+import ./calendar_form { CalendarForm }
 import ./layout { Shell }
 import ./parts { day_words }
 
 view SettingsScreen() at "/settings" in Shell {
   live zones = await Server.calendar.time_zones()
   live today = await Server.calendar.today()
+  live saved_calendar = await Server.calendar.get()
   var draft = Draft.of(some(@zones.chosen))
   var typed = ""
   live matches = @zones.all
@@ -43,6 +45,7 @@ view SettingsScreen() at "/settings" in Shell {
     </p>
     <footer><button class="primary">"Save"</button></footer>
   </form>
+  <CalendarForm saved={@saved_calendar}/>
 }
 
 fn option_for(zone: Str) -> combobox.Option {
