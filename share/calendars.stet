@@ -20,5 +20,43 @@ pub data Calendar { weekdays: Weekdays, closed: ClosedDates, notice: Notice, lim
 // An admin sees and sets all of it.
 pub Calendar is Json
 
-pub const always_open =
-  Calendar { weekdays: [1, 2, 3, 4, 5, 6, 7], closed: [], notice: 0, limit: none }
+pub const always_open = Calendar {
+  weekdays: [1, 2, 3, 4, 5, 6, 7],
+  closed: [],
+  notice: 0,
+  limit: none,
+}
+
+pub fn Calendar.is_open(self, day: Date) -> Bool {
+  @weekdays.has(day.weekday()) and not @closed.has(day)
+}
+
+// Of an open day that hasn't passed, this says whether it's before the earliest date.
+pub fn Calendar.is_too_soon(self, day: Date, today: Date) -> Bool {
+  claim never panics
+  claim terminates
+  claim result == (@open_days(today.day_number() + 1, day.day_number() + 1) < @notice)
+
+  var found = 0
+  for number in today.day_number() + 1..day.day_number() + 1 {
+    if found == @notice { return false }
+    if @is_open(Date.from_day_number(number)) { found += 1 }
+  }
+
+  found < @notice
+}
+
+// How many days are open, from the day with the number `start` to the one before `end`.
+pub spec fn Calendar.open_days(self, start: Int, end: Int) -> Int {
+  range_list(start, end)
+    .count(n => time.DayNumber.of(n) is some(number) and @is_open(Date.from_day_number(number)))
+}
+
+pub fn Calendar.is_over_limit(self, load: Int) -> Bool { @limit is some(limit) and load > limit }
+
+// Why some numbers can't be given a day.
+pub table Obstacle | words: Str {
+  closed           | "closed"
+  too_soon         | "too soon"
+  full             | "full"
+}

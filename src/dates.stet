@@ -21,7 +21,7 @@ export mutation pick(
   plan = customer.plan(db)
   chosen = showing.unchanged_batches(plan, seen)
   today = db.today(tx.now)
-  after = plan.with_date(chosen, day, today)
+  after = plan.with_date(chosen, day, today, db.calendar, db.load_on(day))
   proof plan_rules.lock_is_kept(plan, grouping.with_linked(chosen, plan.links), today, after)
   changes.save(edit db, edit tx, customer, after)
 }

@@ -1,12 +1,18 @@
 import calls { Edit }
+import tasks
 import test_tabs { becomes_true, css }
 import server/scenarios { move_clock, wait }
+import ../share/calendars { Calendar }
 import ./account { signed_in }
 import ./calendar
-import ./helpers { accept, cards, column, coordinator, customer, reject }
+import ./helpers {
+  Customer, accept, batches_of, cards, column, coordinator, customer, office_days, record_move,
+  reject, set_calendar,
+}
+import ./linking
 import ./main { play }
 import ./moves
-import ./plan { march }
+import ./plan { forward, march }
 
 with scenarios
 
@@ -57,6 +63,121 @@ test "a day has passed when it has in the provider's time zone, which only an ad
     _ = admin.send(setting)
     expect ann.client.send(Server.calendar.today()) == march(1)
     ann.schedule(0, 1)
+  })
+}
+
+// ## The provider's calendar
+
+// Returns why these numbers' batches are refused that day of March, or "" if they get it.
+fn try_day(who: Customer, chosen: [Int], day: Int) -> Text {
+  seen = Seen.of(chosen.map(n => who.batch(n).outline()))
+  who.client.send(Server.dates.pick(seen, march(day))) catch error {
+    expect error.kind is :invalid
+    expect seen.value == chosen.map(n => who.batch(n).outline())
+    return error.message.replace("That day is ", "").replace(". Pick another.", "")
+  }
+
+  expect chosen.all(n => who.batch(n).timing == :scheduled(march(day)))
+  ""
+}
+
+test "a day that's closed or too soon is refused, and closed comes first" {
+  play(() => {
+    admin = signed_in("admin")
+    set_calendar(admin)
+    ann = batches_of("ann", admin, [1, 1])
+    expect [1, 3, 4, 6, 5].map(day => try_day(ann, [0], day))
+      == ["too soon", "too soon", "closed", "closed", ""]
+
+    wait(24h * 5)
+    expect [5, 6, 9, 10].map(day => try_day(ann, [1], day))
+      == ["That date has passed.", "closed", "too soon", ""]
+  })
+}
+
+test "a batch that's refused a full day keeps its date, and its own numbers count once" {
+  play(() => {
+    admin = signed_in("admin")
+    set_calendar(admin)
+    (ann, bob) = (batches_of("ann", admin, [3, 2]), batches_of("bob", admin, [3], first: 10))
+    bob.schedule(10, 9)
+    ann.schedule(0, 10)
+    expect try_day(ann, [0], 9) == "full" and ann.batch(0).timing == :scheduled(march(10))
+    expect try_day(ann, [3], 9) == "" and try_day(ann, [3], 9) == ""
+    bob.client.send(Server.dates.cancel(bob.outline(10)))
+    expect try_day(ann, [0, 3], 9) == ""
+  })
+}
+
+test "batches that are picked together all get the date, or none does" {
+  play(() => {
+    admin = signed_in("admin")
+    set_calendar(admin)
+    (ann, bob) = (batches_of("ann", admin, [1, 2, 3]), batches_of("bob", admin, [3], first: 10))
+    bob.schedule(10, 9)
+    expect try_day(ann, [0, 1], 9) == "full"
+
+    // Only one batch may go over the limit, even on a day that's empty.
+    expect try_day(ann, [0, 1, 3], 10) == "full"
+    expect try_day(ann, [1, 3], 10) == ""
+  })
+}
+
+test "when two customers pick the last places at once, exactly one gets them" {
+  play(() => {
+    admin = signed_in("admin")
+    set_calendar(admin)
+    batches_of("bob", admin, [3], first: 10).schedule(10, 9)
+    rivals = [batches_of("ann", admin, [2]), batches_of("cy", admin, [2], first: 2)]
+    picks = [0, 1].map(i => Server.dates.pick(rivals[i].outline(2 * i), march(9)))
+    simulate(only: [], () => {
+      statuses = tasks.map_index(2, i => rivals[i].client.post_call(picks[i]).status())
+      expect statuses.sorted() == [200, 400]
+      for i, rival in rivals {
+        expect (rival.batch(2 * i).timing == :scheduled(march(9))) == (statuses[i] == 200)
+      }
+    })
+  })
+}
+
+test "a batch that's larger than the limit needs a day to itself, and keeps it if it splits" {
+  play(() => {
+    admin = signed_in("admin")
+    set_calendar(admin)
+    (ann, bob) = (batches_of("ann", admin, [7]), batches_of("bob", admin, [1], first: 10))
+    bob.schedule(10, 9)
+    expect try_day(ann, [0], 9) == "full" and try_day(ann, [0], 10) == ""
+    expect try_day(bob, [10], 10) == "full"
+    ann.client.send(Server.linking.remove(forward(3, 4)))
+    expect ann.switchover().batches.map(batch => (batch.numbers.size, batch.timing.day()))
+      == [(4, march(10)), (3, march(10))]
+    expect try_day(ann, [0, 4], 10) == ""
+  })
+}
+
+test "a date outlasts a change to the calendar, which stops only new ones" {
+  play(() => {
+    admin = signed_in("admin")
+    set_calendar(admin)
+    ann = batches_of("ann", admin, [4, 1])
+    ann.schedule(0, 9)
+    set_calendar(admin, Calendar { ..office_days(), closed: [march(9)], limit: 2 })
+    expect ann.batch(0).timing == :scheduled(march(9))
+    expect try_day(ann, [0], 9) == "" and try_day(ann, [0, 4], 9) == "closed"
+    wait(24h * 8)
+    record_move(admin, ann, 0, 9)
+    expect ann.batch(0).timing == :moved(march(9))
+  })
+}
+
+test "numbers that have moved still count toward their day's load" {
+  play(() => {
+    admin = signed_in("admin")
+    set_calendar(admin, Calendar { ..office_days(), notice: 0 })
+    (ann, bob) = (batches_of("ann", admin, [2, 1]), batches_of("bob", admin, [4], first: 10))
+    bob.schedule(10, 1)
+    record_move(admin, bob, 10, 1)
+    expect try_day(ann, [0], 1) == "full" and try_day(ann, [2], 1) == ""
   })
 }
 

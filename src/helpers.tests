@@ -89,6 +89,21 @@ pub fn set_calendar(admin: TestClient, chosen: Calendar = office_days()) {
   _ = admin.send(Server.calendar.set(Edit.of(admin.send(Server.calendar.get()), chosen)))
 }
 
+// A customer whose numbers are all accepted, and are linked into chains of these sizes. They count
+// up from `first`, and are named A, B, C and so on.
+pub fn batches_of(name: Str, staff: TestClient, sizes: [Int], first: Int = 0) -> Customer {
+  labels = List.filled_by(sizes.sum(), n => "{Char(u8(65 + n))}")
+  who = customer(name, "{name}'s", labels, first)
+  var lead = first
+  for size in sizes {
+    for n in lead + 1..lead + size { who.link(n - 1, n) }
+    lead += size
+  }
+
+  accept(staff, who, List.filled_by(labels.size, n => first + n))
+  who
+}
+
 // Returns the titles of the cards under one of the batches screen's headings.
 pub fn cards(tab: BrowserTab, stage: Str) -> List<Text> {
   tab.texts(css("section.stage-{stage} h3"))

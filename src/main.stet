@@ -14,6 +14,7 @@ import server/private_rows
 import server/saved_state
 import ./access
 import ./changes
+import ./dates
 import ./linking
 import ./listing
 import ./people
@@ -24,6 +25,9 @@ import ./state { database }
 
 // Only a Viewer from `access.viewer` can look inside a business's rows, apart from the rules.
 claim never uses private_rows.read_as except [access.viewer, state.State.rules]
+
+// A day's load comes from other businesses, and these tell a customer only whether there's room.
+claim never uses state.State.load_on except [dates.pick]
 
 // `State.rules` can't tell which mutation made a change, so these say which may remove anything.
 claim never uses plan.Plan.without_link except [linking.remove]

@@ -1,11 +1,13 @@
 // A business's numbers and links, and the batches that they form. Each change to a Plan returns a
 // new one, or fails with words for the person who asked.
+part plan_calendar
 part plan_dates
 part plan_links
 part plan_reviews
 
 import calls
 import time { Date }
+import ../share/calendars { Calendar, Obstacle }
 import ../share/links { Link }
 import ../share/numbers { Label, Paperwork, Review, Timing }
 import ../share/phones { Phone }

@@ -4,14 +4,25 @@ part of plan
 
 pub const max_days_ahead = 365
 
-pub fn Plan.with_date(self, chosen: [Phone], day: Date, today: Date) -> Plan {
+pub fn Plan.with_date(
+  self,
+  chosen: [Phone],
+  day: Date,
+  today: Date,
+  calendar: Calendar,
+  load: Size,
+) -> Plan {
   spec moving = grouping.with_linked(chosen, @links)
+  spec is_one_batch = grouping.groups(chosen, @links).size == 1
   spec is_ready = every phone in moving {
     @lines.get(phone) is some(line) and line.review is :accepted(_) and @is_open(phone, today)
   }
 
   claim never panics
-  claim succeeds == (is_ready and 0 <= time.days_between(today, day) <= 365)
+  claim succeeds
+    == (is_ready
+      and 0 <= time.days_between(today, day) <= 365
+      and @may_have(moving, is_one_batch, day, today, calendar, load))
   claim if succeeds {
     every phone in moving { result.timing_of(phone) == :scheduled(day) }
   }
@@ -22,19 +33,29 @@ pub fn Plan.with_date(self, chosen: [Phone], day: Date, today: Date) -> Plan {
 
   claim if succeeds { result.links == @links }
 
-  affected = grouping.with_linked(chosen, @links)
-  @check_open(affected, today)
-  if affected.first_where(phone => not @is_accepted(phone)) is some(holdup) {
-    fail calls.invalid("That batch is held up by {phones.show(holdup)}, which isn't accepted.")
-  }
-
+  party = @ready_party(chosen, today)
   days_ahead = time.days_between(today, day)
   if days_ahead < 0 { fail calls.invalid("That date has passed.", field: "day") }
   if days_ahead > max_days_ahead {
     fail calls.invalid("Pick a date within a year.", field: "day")
   }
 
-  Plan { lines: retimed(@lines, affected, :scheduled(day)), links: @links }
+  if @obstacle(party, day, today, calendar, load) is some(obstacle) {
+    fail calls.invalid("That day is {obstacle.words}. Pick another.", field: "day")
+  }
+
+  Plan { lines: retimed(@lines, party.phones, :scheduled(day)), links: @links }
+}
+
+// Fails unless each of these numbers' batches is accepted, and may still be changed.
+pub fn Plan.ready_party(self, chosen: [Phone], today: Date) -> Party {
+  affected = grouping.with_linked(chosen, @links)
+  @check_open(affected, today)
+  if affected.first_where(phone => not @is_accepted(phone)) is some(holdup) {
+    fail calls.invalid("That batch is held up by {phones.show(holdup)}, which isn't accepted.")
+  }
+
+  Party { phones: affected, is_one_batch: grouping.groups(chosen, @links).size == 1 }
 }
 
 pub fn Plan.without_date(self, chosen: [Phone]) -> Plan {

@@ -25,22 +25,27 @@ pub data Business { name: BusinessName, plan: Plan = Plan {} }
 
 // `waiting` is when the oldest paperwork that awaits a review was sent, and `next_move` is the
 // earliest date of a batch that hasn't moved. An index isn't locked as a Private row is, so these
-// are private to this module, and each function that reads one takes a `Staff`, or is a rule.
+// are private to this module, and each function that reads one takes a `Staff`, or is a rule. The
+// one exception is `load_on`.
 pub type BusinessIndexes {
   phone: store.Index<Int>,
   accepted: store.Index<Int>,  // This isn't unique, since older data may have a number twice.
   waiting: store.Index<Moment>,
   next_move: store.Index<Date>,
+  load: store.Index<Date>,
 }
 
 pub BusinessIndexes is store.Indexes<Text, Private<Business>> {
   fn add_keys(edit self, _id: Text, stored: Private<Business>) {
     saved = stored.read_for_index(@phone).plan
+    var by_day = Map<Date, Size>()
     for phone, line in saved.lines {
       @phone.add(phone)
       if line.is_accepted() { @accepted.add(phone) }
+      if line.timing.day() is some(day) { by_day.get_or_insert(day, 0) += 1 }
     }
 
+    for day, numbers in by_day { @load.add_amount(day, numbers) }
     unreviewed = saved.lines.values().filter(line => line.review is :waiting)
     if unreviewed.map(line => line.sent_at).min() is some(oldest) { @waiting.add(oldest) }
     if saved.next_move() is some(day) { @next_move.add(day) }
@@ -66,6 +71,10 @@ pub fn State.today(self, now: Moment) -> Date {
 }
 
 pub fn State.day_at(self, now: Moment) -> Date? { tzdata.load(@time_zone)?.to_local(now).date }
+
+// How many numbers, of all businesses, are scheduled for the day or have moved on it. This mustn't
+// be sent to a customer, so src/main.stet lists what may call it.
+pub fn State.load_on(self, day: Date) -> Size { @businesses.sum_by(it => it.load, day) }
 
 pub fn State.ids_that_list(self, _: Staff, phone: Phone, most: Size) -> List<Text> {
   @businesses.all_with_key(it => it.phone, phone).limit(most).keys()
