@@ -1,10 +1,13 @@
 import tasks
 import test_tabs { BrowserTab, css }
 import server/scenarios { kill, move_clock, start }
-import ./helpers { accept, coordinator, customer, cards }
+import ../share/calendars { Calendar }
+import ./account { signed_in }
+import ./helpers { accept, batches_of, cards, coordinator, customer, office_days, set_calendar }
 import ./main { play }
 import ./plan { forward, march }
 import ./moves
+import ./dates
 
 with scenarios
 
@@ -81,6 +84,63 @@ test "a link and the date that it cancels are saved together, even if the server
   })
 }
 
+// ## The provider's calendar
+
+test "a link is refused if the day fills before the customer agrees to join it" {
+  play(() => {
+    admin = signed_in("admin")
+    set_calendar(admin)
+    (ann, bob) = (batches_of("ann", admin, [2, 1]), batches_of("bob", admin, [2, 1], first: 10))
+    ann.schedule(0, 9)
+    bob.schedule(10, 9)
+    told = ann.client.send(Server.linking.effect(forward(2, 0)))
+    expect told == :joins_date(march(9), [ann.number(2)])
+    bob.schedule(12, 9)
+    expect ann.client.send(Server.linking.add(forward(2, 0), Seen.of(told))) fails e
+      and e.code == "changed_elsewhere"
+    expect (ann.batch(0).numbers.size, ann.batch(0).timing) == (2, :scheduled(march(9)))
+  })
+}
+
+test "when a link races another customer's pick for the last place, just one is saved" {
+  play(() => {
+    admin = signed_in("admin")
+    set_calendar(admin)
+    (ann, bob) = (batches_of("ann", admin, [2, 1]), batches_of("bob", admin, [2, 1], first: 10))
+    ann.schedule(0, 9)
+    bob.schedule(10, 9)
+    joining =
+      Server.linking.add(forward(2, 0), Seen.of(Effect.joins_date(march(9), [ann.number(2)])))
+    picking = Server.dates.pick(bob.outline(12), march(9))
+    simulate(only: [], () => {
+      saved = tasks.map_index(2, i => {
+        reply = if i == 0 { ann.client.post_call(joining) } else { bob.client.post_call(picking) }
+        reply.status() == 200
+      })
+
+      expect saved[0] != saved[1] and ann.batch(0).timing == :scheduled(march(9))
+      expect [ann.number(2), bob.number(12)].map(number => number.timing.day() == march(9)) == saved
+    })
+  })
+}
+
+test "a batch may grow past the limit while it has its day to itself" {
+  play(() => {
+    admin = signed_in("admin")
+    set_calendar(admin)
+    ann = batches_of("ann", admin, [5, 2, 1])
+    ann.schedule(0, 9)
+    ann.link(0, 5)
+    expect ann.batch(6).timing == :scheduled(march(9))
+
+    // Once it has split, neither part has the day to itself, but they can be linked again.
+    ann.client.send(Server.linking.remove(forward(0, 5)))
+    expect ann.client.send(Server.linking.effect(forward(0, 7)))
+      == :cannot_join(march(9), [ann.number(7)], :full)
+    expect ann.client.send(Server.linking.effect(forward(0, 5))) == :harmless
+  })
+}
+
 // ## Through the page
 
 fn link_by_form(tab: BrowserTab, from: Str, kind: Str, to: Str) {
@@ -134,5 +194,50 @@ test "a link to a ready number shares the date, once the customer agrees" with t
     expect tab.is_visible("Move Fax (415) 555-0101 on Fri, Mar 5, 2027 too?")
     tab.click("Link and share the date")
     expect cards(tab, "scheduled") == ["Main + 1 more"]
+  })
+}
+
+test "numbers join a date while it has room, and then a link cancels it" with test_tabs {
+  play(() => {
+    admin = signed_in("admin")
+    set_calendar(admin)
+    (ann, bob) = (batches_of("ann", admin, [2, 1, 1]), batches_of("bob", admin, [2], first: 10))
+    ann.schedule(0, 9)
+    bob.schedule(10, 9)
+    tab = ann.open()
+    link_by_form(tab, "0102", "forwards to", "0100")
+    tab.click("Link and share the date")
+    expect ann.number(2).timing == :scheduled(march(9))
+
+    link_by_form(tab, "0103", "forwards to", "0100")
+    expect tab.is_visible("Cancel the move on Tue, Mar 9, 2027?")
+    expect tab.screen().contains("That day is full, so D (415) 555-0103 can't join it.")
+    tab.click("Link and cancel")
+    expect cards(tab, "ready") == ["A + 3 more"] and bob.batch(10).timing == :scheduled(march(9))
+  })
+}
+
+test "batches keep a date that they share, but no more numbers join one that's too soon or closed"
+    with test_tabs {
+  reason = each("too soon", "closed")
+  play(() => {
+    admin = signed_in("admin")
+    set_calendar(admin)
+    ann = batches_of("ann", admin, [1, 1, 1])
+    for n in [0, 1] { ann.schedule(n, 5) }
+    move_clock(24h)
+    if reason == "closed" {
+      set_calendar(admin, Calendar { ..office_days(), closed: [march(5)] })
+    }
+
+    tab = ann.open()
+    link_by_form(tab, "0100", "forwards to", "0101")
+    expect cards(tab, "scheduled") == ["A + 1 more"] and ann.batch(1).timing == :scheduled(march(5))
+
+    link_by_form(tab, "0102", "forwards to", "0100")
+    expect tab.is_visible("Cancel the move on Fri, Mar 5, 2027?")
+    expect tab.screen().contains("That day is {reason}, so C (415) 555-0102 can't join it.")
+    tab.click("Link and cancel")
+    expect cards(tab, "ready") == ["A + 2 more"] and cards(tab, "scheduled").is_empty()
   })
 }

@@ -47,3 +47,24 @@ pub spec fn Plan.may_have(
   (every phone in moving { @timing_of(phone) == :scheduled(day) })
     or (calendar.is_open(day) and not calendar.is_too_soon(day, today) and has_room)
 }
+
+// The date that one end of a new link has, if the other has none.
+pub fn Plan.day_to_join(self, link: Link) -> Date? {
+  match (@lines.get(link.from)?.timing, @lines.get(link.to)?.timing) {
+    (some(:scheduled(day)), some(:unscheduled)) | (some(:unscheduled), some(:scheduled(day))) => day
+    else => none
+  }
+}
+
+// Why the numbers with no date can't join that one. `load` is that day's.
+pub fn Plan.obstacle_to_link(
+  self,
+  link: Link,
+  today: Date,
+  calendar: Calendar,
+  load: Size,
+) -> Obstacle? {
+  day = try @day_to_join(link)
+  joined = Party { phones: grouping.group_of(link.from, @links + [link]), is_one_batch: true }
+  @obstacle(joined, day, today, calendar, load)
+}

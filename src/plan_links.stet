@@ -1,7 +1,8 @@
 // Adding and removing links, which joins and splits batches.
 part of plan
 
-pub fn Plan.with_link(self, link: Link, today: Date) -> Plan {
+// `load` is that of the `day_to_join`, if there is one.
+pub fn Plan.with_link(self, link: Link, today: Date, calendar: Calendar, load: Size) -> Plan {
   spec joined = grouping.group_of(link.from, @links + [link])
   claim never panics
   claim succeeds
@@ -24,25 +25,31 @@ pub fn Plan.with_link(self, link: Link, today: Date) -> Plan {
     every phone in joined { result.timing_of(phone) == :unscheduled }
   }
 
-  // Two ready batches keep a date that they share, or that's the only one.
+  // Two ready batches keep a date that they share, or the only one if the calendar lets both have
+  // it.
   claim if succeeds and joined.all(phone => @is_accepted(phone)) {
     every phone in joined {
       result.timing_of(phone) == match (@timing_of(link.from), @timing_of(link.to)) {
         (a, b) if a == b => a
-        (some(:scheduled(day)), some(:unscheduled)) => some(:scheduled(day))
-        (some(:unscheduled), some(:scheduled(day))) => some(:scheduled(day))
+        (some(:scheduled(day)), some(:unscheduled)) | (some(:unscheduled), some(:scheduled(day)))
+          if @may_have(joined, true, day, today, calendar, load) => some(:scheduled(day))
         else => some(:unscheduled)
       }
     }
   }
 
-  // A link never gives a number a day that has come, or swaps one day for another.
+  // A link never gives a number a day that has come, is closed or is too soon, or swaps one day for
+  // another.
   claim if succeeds {
     every phone, line in @lines {
       if result.timing_of(phone) is some(timing)
           and timing != line.timing
           and timing is not :unscheduled {
-        line.timing is :unscheduled and timing is :scheduled(day) and day > today
+        line.timing is :unscheduled
+          and timing is :scheduled(day)
+          and day > today
+          and calendar.is_open(day)
+          and not calendar.is_too_soon(day, today)
       }
     }
   }
@@ -52,8 +59,9 @@ pub fn Plan.with_link(self, link: Link, today: Date) -> Plan {
   @check_is_new(link)
   links = @links + [link]
   batch = grouping.group_of(link.from, links)
-  is_ready = batch.all(phone => @is_accepted(phone))
-  timing = if is_ready { shared_timing(from.timing, to.timing) } else { :unscheduled }
+  may_share = batch.all(phone => @is_accepted(phone))
+    and @obstacle_to_link(link, today, calendar, load) is none
+  timing = if may_share { shared_timing(from.timing, to.timing) } else { :unscheduled }
   proof joins_two_timings(self, link, batch)
   Plan { lines: retimed(@lines, batch, timing), links }
 }

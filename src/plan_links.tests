@@ -1,7 +1,12 @@
+// Adds a link in a calendar that refuses nothing.
+fn Plan.linked(self, link: Link, today: Date) -> Plan {
+  @with_link(link, today, calendars.always_open, load: 0)
+}
+
 // Links the ends of two pairs, and returns what becomes of all four numbers. Today is March 3.
 fn join_pairs(first: [Line], second: [Line]) -> List<Timing> {
   pairs = plan_of(first + second, [forward(0, 1), forward(2, 3)])
-  timings(pairs.with_link(each(forward(1, 2), forward(2, 1)), today: march(3)))
+  timings(pairs.linked(each(forward(1, 2), forward(2, 1)), today: march(3)))
 }
 
 fn ready_pair(timing: Timing) -> List<Line> { List.filled(2, accepted(timing)) }
@@ -42,16 +47,16 @@ test "a link has to be new, and between two listed numbers that haven't moved" {
     (forward(2, 0), "(415) 555-0102 has already moved."),
     (forward(0, 3), "(415) 555-0103 isn't on the list."),
   ] {
-    expect plan.with_link(link, march(3)) fails e and e.message == message
+    expect plan.linked(link, march(3)) fails e and e.message == message
   }
 
-  expect plan.with_link(forward(1, 0), march(3)).links.size == 3
+  expect plan.linked(forward(1, 0), march(3)).links.size == 3
 }
 
 test "links have a limit" {
   full =
     plan_of(List.filled(100, accepted()), List.filled_by(2_000, n => forward(n / 50, 50 + n % 50)))
-  expect full.with_link(forward(0, 1), march(3)) fails e
+  expect full.linked(forward(0, 1), march(3)) fails e
     and e.message == "A business can note up to 2,000 links."
 }
 

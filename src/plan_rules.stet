@@ -4,6 +4,7 @@
 part plan_rules_proofs
 
 import time { Date }
+import ../share/calendars { Calendar }
 import ../share/links { Link }
 import ../share/numbers { Paperwork, Review }
 import ../share/phones { Phone }

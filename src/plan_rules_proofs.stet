@@ -1,8 +1,8 @@
 // Shows that the changes to a plan keep the rules. Listing and renaming need no lemma.
 part of plan_rules
 
-pub proof fn linking_is_allowed(before: Plan, link: Link, today: Date, after: Plan) {
-  require before.with_link(link, today) returns linked and identical(linked, after)
+pub proof fn linking_is_allowed(before: Plan, link: Link, today: Date, calendar: Calendar, load: Size, after: Plan) {
+  require before.with_link(link, today, calendar, load) returns linked and identical(linked, after)
   claim allow(before, after, true) and allow_on(before, after, today, true)
 
   // Only the joined batch changes, and none of it has moved.

@@ -57,14 +57,22 @@ fn agrees_to(effect: Effect) -> Bool {
       accept: "Link and share the date",
       decline: "Go back",
     )
-    :cancels_dates(days, holdups) => await dialog.confirm(
-      "Cancel the move on {locale.list(days.map(day => day_words(day)))}?",
-      why_canceled(holdups),
-      accept: "Link and cancel",
-      decline: "Go back",
-      is_destructive: true,
+    :cannot_join(day, joining, obstacle) => await agrees_to_cancel(
+      [day],
+      "That day is {obstacle.words}, so {describe(joining)} can't join it. You can pick a new date for the joined batch straight away.",
     )
+    :cancels_dates(days, holdups) => await agrees_to_cancel(days, why_canceled(holdups))
   }
+}
+
+fn agrees_to_cancel(days: [Date], why: Str) -> Bool {
+  await dialog.confirm(
+    "Cancel the move on {locale.list(days.map(day => day_words(day)))}?",
+    why,
+    accept: "Link and cancel",
+    decline: "Go back",
+    is_destructive: true,
+  )
 }
 
 fn why_canceled(holdups: [Number]) -> Text {
