@@ -25,7 +25,7 @@ pub fn save(edit db: State, edit tx: Tx, viewer: Viewer, plan: Plan, note: Note 
     and plan_rules.allow(was.plan, plan, viewer.is_customer)
   proved require db.business(id) is some(was)
     and if db.day_at(tx.now) is some(today) {
-      plan_rules.allow_on(was.plan, plan, today, viewer.is_customer)
+      plan_rules.allow_on(was.plan, plan, today, db.calendar, viewer.is_customer)
     }
 
   claim (tx.user_id, tx.role, tx.now) == old (tx.user_id, tx.role, tx.now)

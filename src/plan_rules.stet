@@ -1,6 +1,6 @@
 // How a saved plan may change. `State.rules` holds every mutation to these. They compare the plan
 // before and after, and share no code with the changes that they judge but `grouping.group_of`,
-// which is proved.
+// which is proved, and the calendar's own tests of a day.
 part plan_rules_proofs
 
 import time { Date }
@@ -25,8 +25,9 @@ pub spec fn allow(before: Plan, after: Plan, is_customer: Bool) -> Bool {
     }
 }
 
-pub spec fn allow_on(before: Plan, after: Plan, today: Date, is_customer: Bool) -> Bool {
+pub spec fn allow_on(before: Plan, after: Plan, today: Date, calendar: Calendar, is_customer: Bool) -> Bool {
   picks_no_past_date(before, after, today)
+    and follows_calendar(before, after, today, calendar)
     and moves_only_when_due(before, after, today)
     and (not is_customer or only_renames_what_is_due(before, after, today))
 }
@@ -83,6 +84,26 @@ pub fn picks_no_past_date(before: Plan, after: Plan, today: Date) -> Bool {
     :scheduled(day) = line.timing else return true
     day >= today or old_line?.timing == line.timing
   })
+}
+
+pub fn follows_calendar(before: Plan, after: Plan, today: Date, calendar: Calendar) -> Bool {
+  all_lines(before, after, (old_line, line) => {
+    :scheduled(day) = line.timing else return true
+    old_line?.timing == line.timing or (calendar.is_open(day) and not calendar.is_too_soon(day, today))
+  })
+}
+
+// Returns each day that's newly given to any number, with the size of one such number's batch.
+pub fn newly_picked(before: Plan, after: Plan) -> Map<Date, Size> {
+  var found = Map<Date, Size>()
+  for phone, line in after.lines {
+    :scheduled(day) = line.timing else continue
+    if before.lines.get(phone)?.timing != line.timing and not found.has(day) {
+      found[day] = grouping.group_of(phone, after.links).size
+    }
+  }
+
+  found
 }
 
 pub fn moves_only_when_due(before: Plan, after: Plan, today: Date) -> Bool {

@@ -3,7 +3,7 @@ part of plan_rules
 
 pub proof fn linking_is_allowed(before: Plan, link: Link, today: Date, calendar: Calendar, load: Size, after: Plan) {
   require before.with_link(link, today, calendar, load) returns linked and identical(linked, after)
-  claim allow(before, after, true) and allow_on(before, after, today, true)
+  claim allow(before, after, true) and allow_on(before, after, today, calendar, true)
 
   // Only the joined batch changes, and none of it has moved.
   joined = grouping.group_of(link.from, before.links + [link])
@@ -44,7 +44,8 @@ pub proof fn linking_is_allowed(before: Plan, link: Link, today: Date, calendar:
 
 pub proof fn unlinking_is_allowed(before: Plan, link: Link, today: Date, after: Plan) {
   require before.without_link(link, today) returns unlinked and identical(unlinked, after)
-  claim allow(before, after, true) and allow_on(before, after, today, true)
+  claim allow(before, after, true)
+  claim every calendar: Calendar { allow_on(before, after, today, calendar, true) }
 
   prove every other in before.links { after.links.has(other) == (other != link) }
   prove only_removes_a_link(before, after)
@@ -55,7 +56,8 @@ pub proof fn unlinking_is_allowed(before: Plan, link: Link, today: Date, after: 
 
 pub proof fn removing_is_allowed(before: Plan, phone: Phone, today: Date, after: Plan) {
   require before.without_number(phone, today) returns removed and identical(removed, after)
-  claim allow(before, after, true) and allow_on(before, after, today, true)
+  claim allow(before, after, true)
+  claim every calendar: Calendar { allow_on(before, after, today, calendar, true) }
 
   prove only_removes_numbers(before, after)
 
@@ -71,7 +73,7 @@ pub proof fn removing_is_allowed(before: Plan, phone: Phone, today: Date, after:
 pub proof fn reviewing_is_allowed(before: Plan, chosen: [Phone], review: Review, after: Plan) {
   require before.with_review(chosen, review) returns reviewed and identical(reviewed, after)
   claim allow(before, after, false)
-  claim every today: Date { allow_on(before, after, today, false) }
+  claim every today: Date { every calendar: Calendar { allow_on(before, after, today, calendar, false) } }
 
   prove new_paperwork_waits(before, after)
   prove keeps_what_has_moved(before, after)

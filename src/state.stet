@@ -200,6 +200,7 @@ pub State is saved_state.Stored {
 
     guard_who(before, after, edit tx)
     guard_how(before, after, edit tx)
+    guard_calendar(before, after, edit tx)
   }
 }
 
@@ -308,4 +309,28 @@ inline fn guard_how(before: State, after: State, edit tx: saved_state.Tx) {
   kept_accepted_once =
     tx.keeps_rule("no number is newly accepted for two businesses", accepted_once)
   proved require kept_accepted_once
+}
+
+inline fn guard_calendar(before: State, after: State, edit tx: saved_state.Tx) {
+  days_are_open = all_plans(
+    before,
+    after,
+    (was, plan) => plan_rules.follows_calendar(was, plan, before.today(tx.now), before.calendar),
+  )
+  kept_days_are_open =
+    tx.keeps_rule("no number is newly given a date that's closed or too soon", days_are_open)
+  proved require kept_days_are_open
+
+  // Only a customer gives a number a date, and they have no other way to raise a load.
+  days_have_room = all_plans(before, after, (was, plan) => {
+    plan_rules.newly_picked(was, plan).all((day, batch_size) => {
+      load = after.load_on(day)
+      load <= before.load_on(day) or not before.calendar.is_over_limit(load) or load == batch_size
+    })
+  })
+
+  tx.guard_rule(
+    "a customer raises no day's load past the limit, but with one batch",
+    days_have_room,
+  )
 }

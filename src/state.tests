@@ -233,3 +233,50 @@ test "a number that two businesses already have accepted can still move, or be r
   next = each(accepted(), accepted(:moved(march(5))), line_in(:rejected("No")))
   expect coordinator_may((due, due), (due, next))
 }
+
+// Returns whether Ann may change her plan on Monday, March 1. Numbers move on weekdays but March 4,
+// with a notice of 3 and a limit of 3. Bo has a number scheduled for March 9, and one moved on it.
+fn calendar_allows(old_plan: Plan, new_plan: Plan) -> Bool {
+  var before = State {
+    calendar: Calendar { weekdays: [1, 2, 3, 4, 5], closed: [march(4)], notice: 3, limit: 3 },
+  }
+
+  bos = plan_of([accepted(:scheduled(march(9))), accepted(:moved(march(9)))])
+  before.businesses.put("bo", Private("bo", Business { name: "Bikes", plan: bos }))
+  before.businesses.put("ann", Private("ann", Business { name: "Dental", plan: old_plan }))
+  var after = copy before
+  var tx = saved_state.fake_tx("ann", march(1).start_of_day(), Role.customer.rank())
+  after.businesses.put("ann", Private("ann", Business { name: "Dental", plan: new_plan }))
+  saved_state.run_rules(before, after, edit tx)
+  tx.broken_rule is none
+}
+
+// A number for each of these days of March, where 0 is no date.
+fn dated(days: [Int], links: List<Link> = []) -> Plan {
+  plan_of(
+    days.map(day => accepted(if day == 0 { :unscheduled } else { :scheduled(march(day)) })),
+    links,
+  )
+}
+
+test "no number is newly given a date that's closed or too soon, but one may keep it" {
+  day = each(3, 4, 6)
+  expect calendar_allows(dated([0]), dated([5]))
+  expect not calendar_allows(dated([each(0, 5)]), dated([day]))
+  expect not calendar_allows(dated([day, 0]), dated([day, day], [forward(0, 1)]))
+  expect calendar_allows(dated([day, day]), dated([day, day], [forward(0, 1)]))
+}
+
+test "a customer raises no day's load past the limit, but with one batch" {
+  chain = [forward(0, 1), forward(1, 2), forward(2, 3)]
+  expect calendar_allows(dated([0, 0]), dated([9, 0]))
+  expect not calendar_allows(dated([each(0, 9), 0]), dated([9, 9]))
+  expect not calendar_allows(dated([9, 0]), dated([9, 9], [forward(0, 1)]))
+
+  expect calendar_allows(dated([0, 0, 0, 0], chain), dated([10, 10, 10, 10], chain))
+  expect not calendar_allows(dated([0, 0, 0, 0], chain), dated([9, 9, 9, 9], chain))
+  expect not calendar_allows(dated([0, 0, 0, 0], chain[..2]), dated([10, 10, 10, 10], chain[..2]))
+
+  // A day that's over the limit may stay so, or lose numbers.
+  expect calendar_allows(dated([9, 9, 9, 0]), dated([9, 9, each(0, 9), 10]))
+}
