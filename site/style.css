@@ -100,6 +100,21 @@ dialog .rivals { margin-bottom: 0 }
 .moving { max-height: 11rem; margin: 0; padding: .6rem 1rem; overflow: auto; border-radius: var(--radius); background: var(--muted); list-style: none }
 .at-start { margin-inline-end: auto }
 
+/* Picking a date */
+.day-picker.skeleton { height: 21rem }
+.day-picker header { display: flex; align-items: center; justify-content: space-between; margin: 0 }
+.day-picker header > * { margin: 0 }
+.day-picker [role=row] { display: grid; grid-template-columns: repeat(7, minmax(0, 1fr)); gap: 2px; margin-top: 2px; text-align: center }
+.day-picker [role=columnheader] { color: var(--muted-foreground); font-size: .85em }
+.day-picker [role=grid] button { display: flex; flex-direction: column; gap: 0; align-items: center; justify-content: center; width: 100%; height: 100%; min-height: 2.9rem; padding: .15rem 0; border-radius: var(--radius); background: var(--selected); font-weight: 600; line-height: 1.1; text-align: center; white-space: normal }
+.day-picker [role=grid] button[aria-disabled=true] { background: none; color: var(--muted-foreground); font-weight: normal; opacity: 1 }
+.day-picker [role=grid] button[aria-pressed=true]:not([aria-disabled=true]) { background: var(--primary); color: var(--primary-foreground) }
+.day-picker button:focus-visible { position: relative }
+.day-picker [aria-current] span { text-decoration: underline }
+.day-picker small { font-size: .75rem; line-height: 1 }
+.day-picker ~ p { margin: 0 }
+@media (width < 40rem) { .day-picker { margin-inline: -1rem } }
+
 /* One batch */
 .back { display: inline-flex; gap: .35rem; align-items: center; justify-self: start; align-self: start; text-decoration: none }
 .batch-header h1 { overflow-wrap: anywhere }

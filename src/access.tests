@@ -68,6 +68,42 @@ test "a customer can't tell what another has listed, linked or scheduled" with s
   })
 }
 
+test "a customer is told the same whichever business's numbers fill a day" with scenarios {
+  play(() => {
+    admin = signed_in("admin")
+    helpers.set_calendar(admin)
+    ann = helpers.batches_of("ann", admin, [1, 2, 1])
+    bob = helpers.batches_of("bob", admin, [3], first: 10)
+    cy = helpers.batches_of("cy", admin, [1, 2, 1], first: 20)
+    ann.schedule(3, 9)
+    with_room = replies_about_march_9(ann, [])
+
+    bob.schedule(10, 9)
+    beside_bob = replies_about_march_9(ann, [0, 1])
+    expect beside_bob[0] != with_room[0] and beside_bob[1] != with_room[1]
+    expect beside_bob[3].contains("That day is full.")
+    bob.client.send(Server.dates.cancel(bob.outline(10)))
+    for n in [20, 21] { cy.schedule(n, 9) }
+    expect replies_about_march_9(ann, [0, 1]) == beside_bob
+
+    // Nor does it show how full the day is.
+    cy.schedule(23, 9)
+    expect replies_about_march_9(ann, [0, 1]) == beside_bob
+  })
+}
+
+fn replies_about_march_9(ann: helpers.Customer, picked: [Int]) -> List<Text> {
+  outlines = Seen.of(picked.map(n => ann.batch(n).outline()))
+  [
+    ann.client.post_call(Server.dates.choices([phone(0), phone(1)])),
+    ann.client.post_call(Server.linking.effect(forward(1, 3))),
+    ann.client.post_call(Server.businesses.get(ann.id)),
+    ann.client.post_call(Server.dates.pick(outlines, march(9))),
+    ann.client.post_call(Server.linking.add(forward(1, 3), Seen.of(linking.Effect.harmless))),
+    ann.client.post_call(Server.history.list(ann.id, none)),
+  ].map(reply => "{reply.status()} {reply.body}")
+}
+
 // Makes the calls whose arguments `two_worlds` can't make up, with good guesses at the secret.
 fn guess_at(outsider: TestClient, business_id: Text) {
   timing = Timing.scheduled(march(1))
@@ -92,6 +128,7 @@ fn guess_at(outsider: TestClient, business_id: Text) {
   _ = outsider.post_call(Server.moves.record(business_id, batches, march(1)))
   _ = outsider.post_call(Server.moves.call_off(business_id, batches, "No"))
   _ = outsider.post_call(Server.dates.pick(batches, march(2)))
+  _ = outsider.post_call(Server.dates.choices([phone(0)]))
   _ = outsider.post_call(Server.dates.cancel(batches))
   _ = outsider.post_call(Server.linking.effect(forward(0, 1)))
   _ = outsider.post_call(Server.linking.add(forward(0, 1), Seen.of(linking.Effect.harmless)))
@@ -145,6 +182,7 @@ fn use_every_feature(user: helpers.Customer, admin: TestClient, n: [Int]) {
   user.client.send(Server.listing.resend(Seen.of([user.number(n[2])]), papers))
   helpers.accept(admin, user, n[2..6])
   for due in n[3..6] { user.schedule(due, 1) }
+  _ = user.client.send(Server.dates.choices([phone(n[2])]))
   user.schedule(n[2], 2)
   user.client.send(Server.dates.cancel(user.outline(n[2])))
   helpers.record_move(admin, user, n[3], 1)

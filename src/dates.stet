@@ -1,14 +1,34 @@
 // A customer picks and cancels the dates of their batches.
 import calls { Seen }
 import time { Date }
-import server/backend { Tx, User }
+import server/backend { Now, Tx, User }
+import ../share/calendars { Obstacle }
+import ../share/phones { Phone }
 import ../share/switchover { Outline }
 import ./access
 import ./changes
 import ./grouping
+import ./plan { max_days_ahead, max_numbers }
 import ./plan_rules
 import ./showing
 import ./state { State }
+
+// `obstacle` is none if the batches can have the day.
+pub data Choice { day: Date, obstacle: Obstacle? }
+
+// Every day from today to a year ahead. `chosen` has a number from each batch, and those have to
+// be the customer's own and ready for a date, so this tells them no more than picking would.
+export query choices(user: User, db: State, now: Now, chosen: List<Phone>) -> List<Choice> {
+  if chosen.size > max_numbers { fail calls.invalid("No business has that many numbers.") }
+  plan = access.customer(db, user).plan(db)
+  today = db.today(now)
+  party = plan.ready_party(chosen, today)
+  last = today.plus_days(max_days_ahead) else panic("it's before the year 9999")
+  today.through(last).map(day => Choice {
+    day,
+    obstacle: plan.obstacle(party, day, today, db.calendar, db.load_on(day)),
+  })
+}
 
 export mutation pick(
   user: User,

@@ -1,6 +1,7 @@
 import calls { Edit }
 import tasks
-import test_tabs { becomes_true, css }
+import test_tabs { BrowserTab, becomes_true, css }
+import unicode
 import server/scenarios { move_clock, wait }
 import ../share/calendars { Calendar }
 import ./account { signed_in }
@@ -12,7 +13,7 @@ import ./helpers {
 import ./linking
 import ./main { play }
 import ./moves
-import ./plan { forward, march }
+import ./plan { forward, march, phone }
 
 with scenarios
 
@@ -192,15 +193,13 @@ test "a customer picks a date for a ready batch, changes it and cancels it" with
     expect not tab.is_visible("Pick a date for Fax")
     tab.click("Pick a date for Main + 1 more")
     expect tab.texts(css(".moving strong")) == ["Main", "Desk"]
-    tab.type("Move on", "2029-03-05")
-    tab.click("Schedule")
-    expect tab.is_visible("Pick a date within a year.")
-    tab.type("Move on", "2027-03-05")
+    expect tab.is_disabled("Schedule")
+    tab.click("Friday, March 5, 2027")
     tab.click("Schedule")
     expect tab.texts(css(".batch-date p")) == ["Fri, Mar 5, 2027 in 4 days"]
 
     tab.click("Change date for Main + 1 more")
-    tab.type("Move on", "2027-03-02")
+    tab.click("Tuesday, March 2, 2027")
     tab.click("Schedule")
     expect tab.texts(css(".batch-date p")) == ["Tue, Mar 2, 2027 tomorrow"]
 
@@ -218,7 +217,7 @@ test "one date can be picked for all the ready batches, and no others" with test
     ann.schedule(3, 9)
     tab = ann.open()
     tab.click("Pick one date for all")
-    tab.type("Move on", "2027-03-05")
+    tab.click("Friday, March 5, 2027")
     tab.click("Schedule")
     expect ann.switchover().batches.map(batch => batch.timing.day())
       == [march(5), march(5), none, march(9)]
@@ -232,7 +231,7 @@ test "a date isn't given to a batch that grew while the form was open" with test
     accept(coordinator("cora"), ann, [0, 1])
     tab = ann.open()
     tab.click("Pick a date for Desk")
-    tab.type("Move on", "2027-03-05")
+    tab.click("Friday, March 5, 2027")
     ann.link(0, 1)
     wait(2s)
     tab.click("Schedule")
@@ -257,6 +256,140 @@ test "an admin sets the time zone, and an open screen's date becomes overdue" wi
   })
 }
 
+// ## The month of days
+
+// Returns what each day in the month that's shown is marked with, or "" if it can be picked.
+fn marks(tab: BrowserTab) -> List<Text> {
+  tab.texts(css("[role=grid] button"))
+    .map(text => Text(unicode.trim_where(text, c => c.is_digit() or c.is_space())))
+}
+
+fn focused_day(tab: BrowserTab) -> Text { tab.attribute(css("[role=grid] :focus"), "id") else "" }
+
+test "the month starts at the first day on offer, and says why others aren't" with test_tabs {
+  play(() => {
+    admin = signed_in("admin")
+    set_calendar(admin)
+    (ann, bob) = (batches_of("ann", admin, [3, 2]), batches_of("bob", admin, [3], first: 10))
+    bob.schedule(10, 9)
+    tab = ann.open()
+    tab.click("Pick a date for A + 2 more")
+    expect focused_day(tab) == "day-2027-03-05" and marks(tab).size == 31
+    expect marks(tab)[..10]
+      == ["too soon", "too soon", "too soon", "closed", "", "closed", "closed", "", "full", ""]
+    expect tab.texts(css("[role=columnheader]"))[2] == "Tue"
+    expect tab.attribute(css("[role=row]:nth-child(3) > :nth-child(3) button"), "aria-label")
+      == "Tuesday, March 9, 2027, full"
+    tab.click("Friday, March 5, 2027")
+    tab.click("Schedule")
+    expect ann.batch(0).timing == :scheduled(march(5))
+
+    move_clock(24h * 5)
+    tab.reload()
+    tab.click("Pick a date for D + 1 more")
+    expect focused_day(tab) == "day-2027-03-10"
+    expect marks(tab)[4..10] == ["past", "closed", "closed", "too soon", "too soon", ""]
+  })
+}
+
+test "a date is picked by keyboard, in a later month if that has the first day" with test_tabs {
+  play(() => {
+    admin = signed_in("admin")
+    set_calendar(admin, Calendar { ..office_days(), notice: 30 })
+    ann = batches_of("ann", admin, [1])
+    tab = ann.open()
+    tab.press_in("Pick a date for A", "enter")
+    expect tab.is_visible("April 2027") and focused_day(tab) == "day-2027-04-13"
+    for (key, day) in [
+      ("up", "04-06"), ("up", "03-30"), ("pageup", "03-01"), ("left", "03-01"),
+      ("pagedown", "04-01"), ("down", "04-08"), ("home", "04-04"), ("down", "04-11"),
+      ("end", "04-17"),
+    ] {
+      tab.press(key)
+      expect focused_day(tab) == "day-2027-{day}"
+    }
+
+    tab.press("enter")  // It's a Saturday.
+    expect tab.is_disabled("Schedule")
+    for key in ["right", "right", "enter", "tab", "tab", "enter"] { tab.press(key) }
+    expect ann.batch(0).timing.day() == Date.of(2027, 4, 19)
+  })
+}
+
+test "the months end a year ahead, and fit on a phone" with test_tabs {
+  play(() => {
+    admin = signed_in("admin")
+    set_calendar(admin)
+    ann = batches_of("ann", admin, [1])
+    move_clock(24h * 3)
+    tab = ann.open()
+    tab.resize(360, 740)
+    tab.click("Pick a date for A")
+    expect not tab.overflows_horizontally(css("dialog[open]"))
+    expect tab.bounding_boxes(css("[role=grid] button"))
+      .all(box => box.width >= 36.0 and box.height >= 44.0)
+    expect tab.is_disabled("Previous month")
+    for _ in 0..12 { tab.click("Next month") }
+    expect tab.is_disabled("Next month") and marks(tab)[1..4] == ["", "", "too far"]
+    tab.click("Friday, March 3, 2028")
+    tab.click("Schedule")
+    expect ann.batch(0).timing.day() == Date.of(2028, 3, 3)
+  })
+}
+
+test "with no day on offer, a customer is told to contact a coordinator" with test_tabs {
+  play(() => {
+    admin = signed_in("admin")
+    ann = batches_of("ann", admin, [1, 1])
+    ann.schedule(1, 9)
+    mondays = List.filled_by(53, week => march(1).plus_days(7 * week) else never)
+    set_calendar(admin, Calendar { weekdays: [1], closed: mondays, notice: 0, limit: none })
+    tab = ann.open()
+    tab.click("Pick a date for A")
+    expect tab.screen().contains("contact a coordinator") and tab.is_disabled("Schedule")
+    tab.click("Close")
+
+    // A batch can always have the date that it has.
+    tab.click("Change date for B")
+    expect focused_day(tab) == "day-2027-03-09" and marks(tab).count(mark => mark == "") == 1
+  })
+}
+
+test "a day that fills while the month is open is marked, and refused" with test_tabs {
+  play(() => {
+    admin = signed_in("admin")
+    set_calendar(admin)
+    (ann, bob) = (batches_of("ann", admin, [1, 2]), batches_of("bob", admin, [3], first: 10))
+    tab = ann.open()
+    tab.click("Pick one date for all")
+    tab.click("Tuesday, March 9, 2027")
+    bob.schedule(10, 9)
+    expect becomes_true(10s, () => marks(tab)[8] == "full")
+    tab.click("Schedule")
+    expect tab.is_visible("That day is full. Pick another.")
+    tab.click("Wednesday, March 10, 2027")
+    expect not tab.is_visible("That day is full. Pick another.")
+    tab.click("Schedule")
+    expect cards(tab, "scheduled").size == 2
+  })
+}
+
+test "only batches that could be scheduled are told which days have room" {
+  play(() => {
+    (ann, cora) = (customer("ann", "Harbor Dental", ["Main", "Desk"]), coordinator("cora"))
+    _ = batches_of("bob", cora, [1], first: 10)
+    accept(cora, ann, [0])
+    expect ann.client.send(Server.dates.choices([phone(0)])).size == 366
+    for n in [1, 10] {
+      expect ann.client.send(Server.dates.choices([phone(0), phone(n)])) fails _
+    }
+
+    expect ann.client.send(
+      Server.dates.pick(ann.outline(0), Date.of(2029, 3, 5) else never)
+    ) fails e and e.message == "Pick a date within a year."
+  })
+}
+
 // ## The lock, on the customer's screens
 
 test "a customer is told that today locks a batch, before it's picked" with test_tabs {
@@ -265,7 +398,7 @@ test "a customer is told that today locks a batch, before it's picked" with test
     accept(coordinator("cora"), ann, [0])
     tab = ann.open()
     tab.click("Pick a date for Main")
-    tab.type("Move on", "2027-03-02")
+    tab.click("Tuesday, March 2, 2027")
     move_clock(24h)  // The day comes while the form is open.
     tab.click("Schedule")
     expect tab.screen().contains("Picking today locks a batch at once.")

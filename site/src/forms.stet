@@ -18,7 +18,7 @@ pub type Form =
 pub view OpenForm(edit opened: Form?, business: Switchover, today: Date) {
   match @opened {
     none => {}
-    some(:date(batches)) => <DateDialog batches={batches} today={today} on.close={@opened = none}/>
+    some(:date(batches)) => <DateDialog batches={batches} on.close={@opened = none}/>
     some(:report(outcome, batch)) => <ReportDialog
       report={Report { outcome, business_id: business.id, batches: [batch] }}
       today={today}
