@@ -139,6 +139,8 @@ dialog .rivals { margin-bottom: 0 }
 .box .name { fill: var(--foreground); font-size: 14px; font-weight: 600 }
 
 /* The agenda */
+.agenda-day > header { flex-wrap: wrap; gap: .25rem 1rem }
+.day-load { --gap: .5rem; margin: 0 }
 .agenda-day h2 .muted { font-weight: normal }
 .agenda-day h2 .badge { vertical-align: .1em }
 .booking { display: flex; flex-wrap: wrap; gap: 0 1.5rem; padding: .25rem 1rem }

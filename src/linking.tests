@@ -213,7 +213,8 @@ test "numbers join a date while it has room, and then a link cancels it" with te
     expect tab.is_visible("Cancel the move on Tue, Mar 9, 2027?")
     expect tab.screen().contains("That day is full, so D (415) 555-0103 can't join it.")
     tab.click("Link and cancel")
-    expect cards(tab, "ready") == ["A + 3 more"] and bob.batch(10).timing == :scheduled(march(9))
+    expect cards(tab, "ready") == ["A + 3 more"]
+    expect admin.send(Server.moves.agenda(0)).days.map(it => (it.day, it.load)) == [(march(9), 2)]
   })
 }
 

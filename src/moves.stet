@@ -12,9 +12,17 @@ import ./state { Business, State }
 // One customer's batches on one day.
 pub data Booking { day: Date, business_id: Text, business: Text, batches: List<Batch> }
 
+// `load` has every business's numbers, including those that have moved or aren't on this page.
+pub data DayLoad { key day: Date, load: Int, limit: Int?, is_closed: Bool, is_over_limit: Bool }
+
 // `numbers_by_day` counts all that's scheduled, and not just this page. `next` is what to pass as
 // `skip` for the following one.
-pub data Agenda { bookings: List<Booking>, numbers_by_day: List<(Date, Int)>, next: Size? }
+pub data Agenda {
+  days: List<DayLoad>,
+  bookings: List<Booking>,
+  numbers_by_day: List<(Date, Int)>,
+  next: Size?,
+}
 
 // What's scheduled, earliest first. A page has as many whole bookings as fit.
 export query agenda(staff: Staff, db: State, skip: Size) -> Agenda {
@@ -35,9 +43,21 @@ export query agenda(staff: Staff, db: State, skip: Size) -> Agenda {
   var totals = Map<Date, Int>()
   for slot in slots { totals.get_or_insert(slot.day, 0) += slot.numbers }
   Agenda {
+    days: Set.of(on_page.map(slot => slot.day)).keys().map(day => day_load(db, staff, day)),
     bookings: bookings_for(db, customers, on_page),
     numbers_by_day: totals.map((day, count) => (day, count)),
     next,
+  }
+}
+
+fn day_load(db: State, _: Staff, day: Date) -> DayLoad {
+  (calendar, load) = (db.calendar, db.load_on(day))
+  DayLoad {
+    day,
+    load,
+    limit: calendar.limit,
+    is_closed: not calendar.is_open(day),
+    is_over_limit: calendar.is_over_limit(load),
   }
 }
 

@@ -1,13 +1,17 @@
 import calls { Edit }
 import test_tabs { css }
 import server/scenarios { checkpoint, wait }
+import ../share/calendars { Calendar }
 import ../share/numbers { Paperwork }
 import ./account { signed_in }
 import ./calendar
 import ./history
 import ./linking
 import ./listing
-import ./helpers { Customer, accept, coordinator, customer, record_move, reject }
+import ./helpers {
+  Customer, accept, batches_of, coordinator, customer, office_days, record_move, reject,
+  set_calendar,
+}
 import ./main { play }
 import ./people
 import ./dates
@@ -195,6 +199,47 @@ test "the agenda's heading doesn't speak of more to come when there's none" with
   })
 }
 
+test "each day shows its whole load against the limit, and is marked if it's over" with test_tabs {
+  play(() => {
+    admin = signed_in("admin")
+    set_calendar(admin, Calendar { ..office_days(), notice: 0 })
+    (ann, bob) = (batches_of("ann", admin, [7, 1]), batches_of("bob", admin, [4, 1], first: 10))
+    bob.schedule(10, 1)
+    record_move(admin, bob, 10, 1)
+    ann.schedule(7, 1)
+    bob.schedule(14, 9)
+    ann.schedule(0, 10)
+    ann.client.send(Server.linking.remove(forward(3, 4)))
+    expect coordinator("cora").open_tab("/moves").texts(css(".day-load > span")) == [
+      "5 numbers, against a limit of 5",
+      "1 number, against a limit of 5",
+      "Over the limit",
+      "7 numbers, against a limit of 5",
+    ]
+  })
+}
+
+test "a day that's closed afterward is marked, and the calendar stops nothing from leaving it"
+    with test_tabs {
+  play(() => {
+    admin = signed_in("admin")
+    set_calendar(admin)
+    ann = batches_of("ann", admin, [1, 1, 1, 1])
+    for n in 0..4 { ann.schedule(n, 9) }
+    office = admin.open_tab("/moves")
+    set_calendar(admin, Calendar { ..office_days(), closed: [march(9)], limit: 2 })
+    wait(5s)
+    expect office.texts(css(".day-load > span"))
+      == ["Closed", "Over the limit", "4 numbers, against a limit of 2"]
+
+    ann.client.send(Server.dates.cancel(ann.outline(0)))
+    ann.client.send(Server.listing.remove(Seen.of(ann.number(1))))
+    reject(admin, ann, [2], "Wrong name")
+    wait(5s)
+    expect office.texts(css(".day-load > span")) == ["Closed", "1 number, against a limit of 2"]
+  })
+}
+
 test "a coordinator records a move from the customer's own screen" with test_tabs {
   play(() => {
     (ann, cora) = (customer("ann", "Harbor Dental", ["Main"]), coordinator("cora"))
@@ -254,7 +299,9 @@ test "a page of the agenda has whole bookings, and its heading counts every page
     expect office.is_visible("1,000 numbers are due, and 2 more to come.")
     expect office.texts(css(".booking h3")) == ["Bo's Bikes", "Harbor Dental"]
     expect office.count(css(".booking li")) == 1000
+    expect office.texts(css(".day-load")) == ["1,000 numbers"]
     office.click("Later moves")
+    expect office.texts(css(".day-load")) == ["1 number", "1 number"]
     expect office.texts(css(".booking li a")) == ["Yard", "Desk"]
     expect not office.is_visible("Later moves") and office.is_visible("Earliest moves")
   })

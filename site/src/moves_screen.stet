@@ -2,7 +2,7 @@
 import ../../share/phones
 import ../../share/switchover { Batch }
 import ../../src/calendar
-import ../../src/moves { Booking }
+import ../../src/moves { Booking, DayLoad }
 import ./batch_parts { DueDate }
 import ./layout { Shell }
 import ./move_dialog { MoveButtons, Outcome, Report, ReportDialog }
@@ -10,7 +10,6 @@ import ./move_dialog { MoveButtons, Outcome, Report, ReportDialog }
 view MovesScreen(skip: Size = 0) at "/moves" in Shell {
   live agenda = await Server.moves.agenda(skip)
   live today = await Server.calendar.today()
-  live days = Set.of(@agenda.bookings.map(booking => booking.day))
   live total = @agenda.numbers_by_day.sum(((_, count)) => count)
   live due = @agenda.numbers_by_day.sum(((day, count)) => if day <= @today { count } else { 0 })
   var report: Report? = none
@@ -31,9 +30,10 @@ view MovesScreen(skip: Size = 0) at "/moves" in Shell {
       "Nothing is scheduled. A batch appears here when its customer picks a date."
     </p>
   }
-  for day in @days {
+  for listed in @agenda.days {
+    day = listed.day
     <section class="agenda-day">
-      <h2><DueDate day={day} today={@today}/></h2>
+      <header><h2><DueDate day={day} today={@today}/></h2><Load listed={listed}/></header>
       for booking in @agenda.bookings if booking.day == day key booking.business_id {
         <BookingCard booking={booking} is_due={day <= @today} on.report={@report = value}/>
       }
@@ -46,6 +46,17 @@ view MovesScreen(skip: Size = 0) at "/moves" in Shell {
   if @report is some(report) {
     <ReportDialog report={report} today={@today} on.close={@report = none}/>
   }
+}
+
+view Load(listed: DayLoad) {
+  <p class="row day-load">
+    if listed.is_closed { <span class="badge danger">"Closed"</span> }
+    if listed.is_over_limit { <span class="badge danger">"Over the limit"</span> }
+    <span class="muted">
+      {listed.load.with_noun("number", "numbers")}
+      if listed.limit is some(limit) { ", against a limit of {limit.with_commas()}" }
+    </span>
+  </p>
 }
 
 view BookingCard(booking: Booking, is_due: Bool, on.report: Report) {
