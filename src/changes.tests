@@ -3,15 +3,19 @@
 import calls { Edit, Seen }
 import tasks
 import server/scenarios { TestClient, kill, start, wait }
+import ../share/calendars { Calendar }
 import ../share/links { Link, LinkKind }
 import ../share/numbers { Paperwork, Timing }
 import ../share/switchover { Number, Outline }
+import ./account { signed_in }
 import ./dates
-import ./helpers { Customer, accept, coordinator, customer, reject }
+import ./helpers { Customer, accept, coordinator, customer, reject, set_calendar }
 import ./linking
 import ./listing
 import ./main { play }
-import ./model { Account, Model, ModelNumber, Offset, Pair, Step, Which, count, members }
+import ./model {
+  Account, Model, ModelCalendar, ModelNumber, Offset, Pair, Step, Which, World, count, members,
+}
 import ./moves
 import ./plan { march, papers, phone }
 import ./reviews
@@ -19,10 +23,26 @@ import ./reviews
 with scenarios
 
 // `accept_for_both` is one decision about a number of Ann's and a number of Bo's.
-type Turn = ann(Step) | bo(Step) | accept_for_both([Which; 2]) | next_day | restart
+type Turn =
+  | ann(Step)
+  | bo(Step)
+  | accept_for_both([Which; 2])
+  | set_calendar(ModelCalendar)
+  | next_day
+  | restart
 
 // `models` and `customers` have Ann's first, and then Bo's.
-type Game { customers: List<Customer>, models: List<Model>, cora: TestClient, today: Int = 2 }
+type Game {
+  customers: List<Customer>,
+  models: List<Model>,
+  cora: TestClient,
+  today: Int = 2,
+  calendar: ModelCalendar = ModelCalendar {},
+}
+
+fn Game.world_of(self, i: Int) -> World {
+  World { today: @today, calendar: @calendar, other: @models[1 - i] }
+}
 
 fn new_game() -> Game {
   wait(24h)
@@ -45,6 +65,7 @@ fn Game.play(edit self, turn: Turn) -> Bool {
   expect is_saved == (expected is not none)
   if expected is some(models) { @models = models }
   if turn is :next_day { @today += 1 }
+  if turn is :set_calendar(chosen) { @calendar = chosen }
   for i, model in @models { check_batches(model, @customers[i]) }
   @check_coordinators_lists()
   is_saved
@@ -53,12 +74,12 @@ fn Game.play(edit self, turn: Turn) -> Bool {
 fn Game.models_after(self, turn: Turn) -> List<Model>? {
   var models = copy @models
   match turn {
-    :ann(step) => models[0] = try models[0].after(step, @today)
-    :bo(step) => models[1] = try models[1].after(step, @today)
+    :ann(step) => models[0] = try models[0].after(step, @world_of(0))
+    :bo(step) => models[1] = try models[1].after(step, @world_of(1))
     :accept_for_both(chosen) => for i, n in chosen {
-      models[i] = try models[i].after(:accept((n, n)), @today)
+      models[i] = try models[i].after(:accept((n, n)), @world_of(i))
     }
-    :next_day | :restart => {}
+    :set_calendar(_) | :next_day | :restart => {}
   }
 
   is_accepted_twice = models[0].numbers.keys()
@@ -76,6 +97,12 @@ fn Game.send(self, turn: Turn) {
       )
       @cora.send(Server.reviews.accept(Seen.of(both), ""))
     }
+    :set_calendar(chosen) => set_calendar(signed_in("admin"), Calendar {
+      weekdays: if chosen.has_weekends { [1, 2, 3, 4, 5, 6, 7] } else { [1, 2, 3, 4, 5] },
+      closed: if chosen.closed is some(day) { [march(day)] } else { [] },
+      notice: chosen.notice else 0,
+      limit: chosen.limit.map(limit => calendars.Limit(limit)),
+    })
     :next_day => wait(24h)
     :restart => {
       kill()
@@ -168,8 +195,15 @@ fn check_batches(model: Model, who: Customer) {
 
 // These lists come from the store's indexes, which have to follow every kind of change.
 fn Game.check_coordinators_lists(self) {
-  (queue, agenda) =
-    (@cora.send(Server.reviews.queue(0)).items, @cora.send(Server.moves.agenda(0)).bookings)
+  queue = @cora.send(Server.reviews.queue(0)).items
+  moves.Agenda { bookings: agenda, days, .. } = @cora.send(Server.moves.agenda(0))
+  expect days.map(listed => listed.day) == Set.of(agenda.map(booking => booking.day)).keys()
+  for listed in days {
+    load = @models.sum(model => model.load(listed.day.day))
+    expect (listed.load, listed.is_closed, listed.is_over_limit)
+      == (load, not @calendar.is_open(listed.day.day), load > (@calendar.limit else load))
+  }
+
   expect agenda.map(booking => booking.day) == agenda.map(booking => booking.day).sorted()
   for i, model in @models {
     (id, rival) = (@customers[i].id, @models[1 - i])
@@ -213,6 +247,72 @@ test "the server agrees with a plain model" (
       _ = game.play(turn)
     }
   })
+}
+
+type Ahead = Int where 0 <= it <= 2
+type Anns = Int where 0 <= it < 3
+
+// The turns that the calendar has a say in, or that change what it says.
+type DatedTurn =
+  | pick(Anns, Anns, Ahead)
+  | link(Anns, Anns)
+  | unlink(Anns, Anns)
+  | bo_picks(Ahead)
+  | bo_moves
+  | set_calendar(ModelCalendar)
+  | next_day
+
+// Ann has three numbers accepted and Bo has one, so these reach the limit far more often.
+test "the server agrees with a plain model about the calendar" (
+  first_days: [Ahead; 2],
+  first: ModelCalendar,
+  turns: [DatedTurn; 10],
+) {
+  set_time_limit(5m)
+  play(() => {
+    var game = new_game()
+    opening: List<Turn> = [
+      :ann(:list((0, 1))), :ann(:list((2, 2))), :ann(:accept((0, 1))), :ann(:accept((2, 2))),
+      :bo(:list((3, 3))), :bo(:accept((3, 3))),
+      :ann(:pick((0, 0), first_days[0])), :bo(:pick((3, 3), first_days[1])), :set_calendar(first),
+    ]
+    for turn in opening { expect game.play(turn) }
+    for turn in turns {
+      game.check_what_ann_is_told(turn)
+      _ = game.play(match turn {
+        :pick(a, b, ahead) => :ann(:pick((a, b), ahead))
+        :link(a, b) => :ann(:link(a, :rings, b))
+        :unlink(a, b) => :ann(:unlink(a, :rings, b))
+        :bo_picks(ahead) => :bo(:pick((3, 3), ahead))
+        :bo_moves => :bo(:record((3, 3), 0))
+        :set_calendar(chosen) => :set_calendar(chosen)
+        :next_day => :next_day
+      })
+    }
+  })
+}
+
+// The month of days, and the warning about a link, give the model's reasons.
+fn Game.check_what_ann_is_told(self, turn: DatedTurn) {
+  (ann, model) = (@customers[0].client, @models[0])
+  if turn is :pick(a, b, _) {
+    choices = ann.send(Server.dates.choices([phone(a), phone(b)])) catch error {
+      expect error.message.contains("is locked")
+      return
+    }
+
+    for ahead in 0..=2 {
+      expect choices[ahead].day == march(@today + ahead)
+      expect choices[ahead].obstacle.map(it => Text(it.words))
+        == model.obstacle(:pick((a, b), ahead), @world_of(0))
+    }
+  }
+
+  if turn is :link(a, b) and model.after(:link(a, :rings, b), @world_of(0)) is not none {
+    effect = ann.send(Server.linking.effect(link_of((a, :rings, b))))
+    reason = if effect is :cannot_join(_, _, obstacle) { some(Text(obstacle.words)) } else { none }
+    expect reason == model.obstacle(:link(a, :rings, b), @world_of(0))
+  }
 }
 
 // A server and a model that both refused everything would agree too.
@@ -299,12 +399,12 @@ const rivals: List<Step> = [
 type Rival = Int where 0 <= it < 13
 
 // Returns what the steps could lead to, in any order that allows them all.
-fn outcomes(model: Model, steps: [Step], today: Int) -> List<Model> {
+fn outcomes(model: Model, steps: [Step], world: World) -> List<Model> {
   if steps.is_empty() { return [model] }
   var found = List<Model>()
   for i, step in steps {
-    next = model.after(step, today) else continue
-    found.append(outcomes(next, steps[..i] + steps[i + 1..], today))
+    next = model.after(step, world) else continue
+    found.append(outcomes(next, steps[..i] + steps[i + 1..], world))
   }
 
   found
@@ -332,8 +432,9 @@ test "steps that are taken at the same time act as if they took turns" (chosen: 
     saved = replies.filter_map(step => step)
     shown = game.customers[0].switchover().batches
       .map(batch => (digits(batch.numbers), digits(batch.holdups), batch.timing, batch.links.size))
-    expect saved.is_empty() == chosen.all(i => game.models[0].after(rivals[i], game.today) is none)
-    expect outcomes(game.models[0], saved, game.today).any(model => {
+    expect saved.is_empty()
+      == chosen.all(i => game.models[0].after(rivals[i], game.world_of(0)) is none)
+    expect outcomes(game.models[0], saved, game.world_of(0)).any(model => {
       shown == model.batches().map(
         batch => (
           batch.sorted(),

@@ -38,6 +38,29 @@ pub data ModelNumber {
 // The numbers are in the order that they were listed.
 pub data Model { numbers: Map<Int, ModelNumber> = Map(), links: List<(Int, LinkKind, Int)> = [] }
 
+pub type Few = Int where 1 <= it <= 3
+pub type Soon = Int where 2 <= it <= 8
+
+pub data ModelCalendar {
+  has_weekends: Bool = true,
+  closed: Soon? = none,
+  notice: Few? = none,
+  limit: Few? = none,
+}
+
+// March 6 and 7 are a Saturday and a Sunday.
+pub fn ModelCalendar.is_open(self, day: Int) -> Bool {
+  (@has_weekends or day % 7 is 1..=5) and @closed != day
+}
+
+fn ModelCalendar.earliest(self, today: Int) -> Int {
+  open = List.filled_by(14, n => today + n).filter(day => @is_open(day))
+  if @notice is some(notice) { open.filter(day => day > today)[notice - 1] } else { open[0] }
+}
+
+// All that lies outside the business, including the only other one.
+pub data World { today: Int, calendar: ModelCalendar, other: Model }
+
 pub fn members(pair: Pair) -> List<Int> {
   if pair.0 == pair.1 { [pair.0] } else { [pair.0, pair.1] }
 }
@@ -66,7 +89,33 @@ pub fn Model.holdups(self, n: Int) -> List<Int> {
 }
 
 // Returns none if the step should be refused.
-pub fn Model.after(self, step: Step, today: Int) -> Model? {
+pub fn Model.after(self, step: Step, world: World) -> Model? {
+  next = try @after_any_day(step, world.today)
+  if @obstacle(step, world) is none { return next }
+  :link(a, kind, b) = step else return none
+  var canceled = copy self
+  canceled.links.push((a, kind, b))
+  canceled.set_day(a, none)
+  canceled
+}
+
+pub fn Model.load(self, day: Int) -> Int { @numbers.count((_, number) => number.day == day) }
+
+// Returns the word for why the calendar doesn't let a customer's step give a date.
+pub fn Model.obstacle(self, step: Step, world: World) -> Text? {
+  if step is not (:pick(_, _) | :link(_, _, _)) { return none }
+  next = try @after_any_day(step, world.today)
+  n = try next.numbers.keys().first_where(n => next.numbers[n].day is some(day) and @numbers[n].day != day)
+  day = try next.numbers[n].day
+  load = next.load(day) + world.other.load(day)
+  if not world.calendar.is_open(day) { return "closed" }
+  if day < world.calendar.earliest(world.today) { return "too soon" }
+  if world.calendar.limit is some(limit) and load > limit and load > next.batch(n).size { return "full" }
+  none
+}
+
+// What the step would do if there were no calendar.
+fn Model.after_any_day(self, step: Step, today: Int) -> Model? {
   if @changed_by_customer(step).any(n => @is_locked(n, today)) { return none }
   var next = copy self
   if next.apply(step, today) { next } else { none }
