@@ -2,13 +2,13 @@
 import calls { Seen }
 import time { Date }
 import server/backend { Now, Tx, User }
-import ../share/calendars { Obstacle }
+import ../share/calendars { Calendar, Obstacle }
 import ../share/phones { Phone }
 import ../share/switchover { Outline }
 import ./access
 import ./changes
 import ./grouping
-import ./plan { max_days_ahead, max_numbers }
+import ./plan { Party, Plan, max_days_ahead, max_numbers }
 import ./plan_rules
 import ./showing
 import ./state { State }
@@ -24,9 +24,19 @@ export query choices(user: User, db: State, now: Now, chosen: List<Phone>) -> Li
   today = db.today(now)
   party = plan.ready_party(chosen, today)
   last = today.plus_days(max_days_ahead) else panic("it's before the year 9999")
-  today.through(last).map(day => Choice {
+  choices_for(plan, party, today, db.calendar, db.loads_on(today.through(last)))
+}
+
+fn choices_for(
+  plan: Plan,
+  party: Party,
+  today: Date,
+  calendar: Calendar,
+  loads: [(Date, Size)],
+) -> List<Choice> {
+  loads.map(((day, load)) => Choice {
     day,
-    obstacle: plan.obstacle(party, day, today, db.calendar, db.load_on(day)),
+    obstacle: plan.obstacle(party, day, today, calendar, load),
   })
 }
 

@@ -80,7 +80,8 @@ pub fn Customer.link(self, from: Int, to: Int, kind: LinkKind = :forwards) {
   @client.send(Server.linking.add(link, Seen.of(@client.send(Server.linking.effect(link)))))
 }
 
-// Numbers move from Monday to Friday, apart from March 4. So on March 1 the earliest date is March 5.
+// Numbers move from Monday to Friday, apart from March 4. So on March 1 the earliest date is
+// March 5.
 pub fn office_days() -> Calendar {
   Calendar { weekdays: [1, 2, 3, 4, 5], closed: [march(4)], notice: 3, limit: 5 }
 }

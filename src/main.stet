@@ -28,7 +28,13 @@ import ./state { database }
 claim never uses private_rows.read_as except [access.viewer, state.State.rules]
 
 // A day's load comes from other businesses, and these tell a customer only whether there's room.
-claim never uses state.State.load_on except [dates.choices, dates.pick, linking.load_to_join, moves.day_load, state.State.rules]
+claim never uses state.State.load_on except [
+  dates.choices,
+  dates.pick,
+  linking.load_to_join,
+  moves.day_load,
+  state.State.rules,
+]
 
 // `State.rules` can't tell which mutation made a change, so these say which may remove anything.
 claim never uses plan.Plan.without_link except [linking.remove]

@@ -105,12 +105,16 @@ pub fn Model.load(self, day: Int) -> Int { @numbers.count((_, number) => number.
 pub fn Model.obstacle(self, step: Step, world: World) -> Text? {
   if step is not (:pick(_, _) | :link(_, _, _)) { return none }
   next = try @after_any_day(step, world.today)
-  n = try next.numbers.keys().first_where(n => next.numbers[n].day is some(day) and @numbers[n].day != day)
+  n = try next.numbers.keys()
+    .first_where(n => next.numbers[n].day is some(day) and @numbers[n].day != day)
   day = try next.numbers[n].day
   load = next.load(day) + world.other.load(day)
   if not world.calendar.is_open(day) { return "closed" }
   if day < world.calendar.earliest(world.today) { return "too soon" }
-  if world.calendar.limit is some(limit) and load > limit and load > next.batch(n).size { return "full" }
+  if world.calendar.limit is some(limit) and load > limit and load > next.batch(n).size {
+    return "full"
+  }
+
   none
 }
 

@@ -64,6 +64,10 @@ pub fn Plan.obstacle_to_link(
   calendar: Calendar,
   load: Size,
 ) -> Obstacle? {
+  spec joining = grouping.group_of(link.from, @links + [link])
+  claim (result is none)
+    == if @day_to_join(link) is some(day) { @may_have(joining, true, day, today, calendar, load) }
+
   day = try @day_to_join(link)
   joined = Party { phones: grouping.group_of(link.from, @links + [link]), is_one_batch: true }
   @obstacle(joined, day, today, calendar, load)

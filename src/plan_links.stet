@@ -63,7 +63,10 @@ pub fn Plan.with_link(self, link: Link, today: Date, calendar: Calendar, load: S
     and @obstacle_to_link(link, today, calendar, load) is none
   timing = if may_share { shared_timing(from.timing, to.timing) } else { :unscheduled }
   proof joins_two_timings(self, link, batch)
-  Plan { lines: retimed(@lines, batch, timing), links }
+  lines = retimed(@lines, batch, timing)
+  prove only_accepted_numbers_have_a_day(lines)
+  prove linked_numbers_share_a_day(lines, links)
+  Plan { lines, links }
 }
 
 // Each number in the joined batch comes from the batch at one end of the link or the other.

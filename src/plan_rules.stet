@@ -25,7 +25,13 @@ pub spec fn allow(before: Plan, after: Plan, is_customer: Bool) -> Bool {
     }
 }
 
-pub spec fn allow_on(before: Plan, after: Plan, today: Date, calendar: Calendar, is_customer: Bool) -> Bool {
+pub spec fn allow_on(
+  before: Plan,
+  after: Plan,
+  today: Date,
+  calendar: Calendar,
+  is_customer: Bool,
+) -> Bool {
   picks_no_past_date(before, after, today)
     and follows_calendar(before, after, today, calendar)
     and moves_only_when_due(before, after, today)
@@ -89,7 +95,8 @@ pub fn picks_no_past_date(before: Plan, after: Plan, today: Date) -> Bool {
 pub fn follows_calendar(before: Plan, after: Plan, today: Date, calendar: Calendar) -> Bool {
   all_lines(before, after, (old_line, line) => {
     :scheduled(day) = line.timing else return true
-    old_line?.timing == line.timing or (calendar.is_open(day) and not calendar.is_too_soon(day, today))
+    old_line?.timing == line.timing
+      or (calendar.is_open(day) and not calendar.is_too_soon(day, today))
   })
 }
 

@@ -1,7 +1,14 @@
 // Shows that the changes to a plan keep the rules. Listing and renaming need no lemma.
 part of plan_rules
 
-pub proof fn linking_is_allowed(before: Plan, link: Link, today: Date, calendar: Calendar, load: Size, after: Plan) {
+pub proof fn linking_is_allowed(
+  before: Plan,
+  link: Link,
+  today: Date,
+  calendar: Calendar,
+  load: Size,
+  after: Plan,
+) {
   require before.with_link(link, today, calendar, load) returns linked and identical(linked, after)
   claim allow(before, after, true) and allow_on(before, after, today, calendar, true)
 
@@ -26,6 +33,7 @@ pub proof fn linking_is_allowed(before: Plan, link: Link, today: Date, calendar:
   }
 
   prove picks_no_past_date(before, after, today) and moves_only_when_due(before, after, today)
+  prove follows_calendar(before, after, today, calendar)
 
   filter_join(
     before.links,
@@ -73,7 +81,9 @@ pub proof fn removing_is_allowed(before: Plan, phone: Phone, today: Date, after:
 pub proof fn reviewing_is_allowed(before: Plan, chosen: [Phone], review: Review, after: Plan) {
   require before.with_review(chosen, review) returns reviewed and identical(reviewed, after)
   claim allow(before, after, false)
-  claim every today: Date { every calendar: Calendar { allow_on(before, after, today, calendar, false) } }
+  claim every today: Date {
+    every calendar: Calendar { allow_on(before, after, today, calendar, false) }
+  }
 
   prove new_paperwork_waits(before, after)
   prove keeps_what_has_moved(before, after)

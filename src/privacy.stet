@@ -1,4 +1,5 @@
-// Proves that no query tells a customer anything about another business. Nothing runs this code.
+// Proves that no query tells a customer anything about another business, apart from what follows
+// from the days' loads. Nothing runs this code.
 import time { Date }
 import server/backend { Now, User }
 import server/private_rows { Private }
@@ -14,11 +15,11 @@ import ./linking
 import ./roles { Role }
 import ./state { Business, State }
 
-// Every query that a customer can call, with its arguments. Add a case for each new one.
-pub type Query = me | today | business(id: Text) | history(id: Text, before: Text?) | effect(Link) | choices(List<Phone>)
+// Every query that a customer can call, with its arguments, but for the two about room below. Add
+// a case for each new one.
+pub type Query = me | today | business(id: Text) | history(id: Text, before: Text?)
 
-// Adding, replacing or removing someone else's business makes no difference to any reply, except
-// that the two queries about room may follow a change to some day's load, if there's a limit.
+// Adding, replacing or removing someone else's business makes no difference to any reply.
 pub fn another_business_changes_no_reply(
   edit db: State,
   user: User,
@@ -32,24 +33,68 @@ pub fn another_business_changes_no_reply(
   // This doesn't ask src/access.stet, or a mistake there would change the rule along with the code.
   if user.id == other_id or user.role >= Role.coordinator.rank() { return proof_only(true) }
 
-  earlier = copy db
   before = outcome(() => reply_to(query, user, db, now))
-  if other is some(row) { db.businesses.put(other_id, row) } else { db.businesses.remove(other_id) }
+  replace_business(edit db, other_id, other)
   after = outcome(() => reply_to(query, user, db, now))
-  proof_only(identical(before, after) or (query is :effect(_) | :choices(_) and may_change_room(earlier, db)))
+  proof_only(identical(before, after))
 }
 
-spec fn may_change_room(earlier: State, later: State) -> Bool {
-  earlier.calendar.limit is not none and any day: Date { earlier.load_on(day) != later.load_on(day) }
+// Nor does it to the warning about a link, unless it changes the load of `day`, which is the date
+// that the link would share, if there's one.
+pub fn only_loads_change_an_effect(
+  edit db: State,
+  user: User,
+  now: Now,
+  link: Link,
+  day: Date,
+  other_id: Text,
+  other: Private<Business>?,
+) -> ProofOnly<Bool> fails nothing {
+  claim result
+
+  if user.id == other_id { return proof_only(true) }
+
+  load = db.load_on(day)
+  before = outcome(() => linking.effect(user, db, now, link))
+  replace_business(edit db, other_id, other)
+  after = outcome(() => linking.effect(user, db, now, link))
+  if db.load_on(day) != load { return proof_only(true) }
+  proof_only(
+    identical(before, after)
+      or (db.business(user.id) is some(own)
+        and own.plan.day_to_join(link) is some(shared)
+        and shared != day)
+  )
 }
 
-type Reply =
-  | me(account.Me)
-  | today(Date)
-  | business(Switchover)
-  | history(history.HistoryPage)
-  | effect(linking.Effect)
-  | choices(List<dates.Choice>)
+// Nor does it to the days on offer, unless it changes the load of one in the coming year.
+pub fn only_loads_change_the_choices(
+  edit db: State,
+  user: User,
+  now: Now,
+  chosen: List<Phone>,
+  other_id: Text,
+  other: Private<Business>?,
+) -> ProofOnly<Bool> fails nothing {
+  claim result
+
+  if user.id == other_id { return proof_only(true) }
+
+  today = db.today(now)
+  year = today.through(today.plus_days(365) else return proof_only(true))
+  loads = db.loads_on(year)
+  before = outcome(() => dates.choices(user, db, now, chosen))
+  replace_business(edit db, other_id, other)
+  after = outcome(() => dates.choices(user, db, now, chosen))
+  if db.loads_on(year) != loads { return proof_only(true) }
+  proof_only(identical(before, after))
+}
+
+inline fn replace_business(edit db: State, id: Text, other: Private<Business>?) {
+  if other is some(row) { db.businesses.put(id, row) } else { db.businesses.remove(id) }
+}
+
+type Reply = me(account.Me) | today(Date) | business(Switchover) | history(history.HistoryPage)
 
 fn reply_to(query: Query, user: User, db: State, now: Now) -> Reply {
   match query {
@@ -57,8 +102,6 @@ fn reply_to(query: Query, user: User, db: State, now: Now) -> Reply {
     :today => :today(calendar.today(user, db, now))
     :business(id) => :business(businesses.get(user, db, id))
     :history(id, before) => :history(history.list(user, db, id, before))
-    :effect(link) => :effect(linking.effect(user, db, now, link))
-    :choices(chosen) => :choices(dates.choices(user, db, now, chosen))
   }
 }
 

@@ -76,6 +76,10 @@ pub fn State.day_at(self, now: Moment) -> Date? { tzdata.load(@time_zone)?.to_lo
 // be sent to a customer, so src/main.stet lists what may call it.
 pub fn State.load_on(self, day: Date) -> Size { @businesses.sum_by(it => it.load, day) }
 
+pub fn State.loads_on(self, days: [Date]) -> List<(Date, Size)> {
+  days.map(day => (day, @load_on(day)))
+}
+
 pub fn State.ids_that_list(self, _: Staff, phone: Phone, most: Size) -> List<Text> {
   @businesses.all_with_key(it => it.phone, phone).limit(most).keys()
 }

@@ -131,7 +131,12 @@ view BatchCard(business: Switchover, batch: Batch, today: Date, on.open: Form) {
       if batch.numbers.size > 1 { <h4>"Held up by"</h4> }
       <ul class="holdups">
         for i, number in rejected_first(batch.holdups) if i < first_holdups {
-          <Holdup number={number} is_mine={business.is_mine} is_named={batch.numbers.size > 1} on.open={on.open(value)}/>
+          <Holdup
+            number={number}
+            is_mine={business.is_mine}
+            is_named={batch.numbers.size > 1}
+            on.open={on.open(value)}
+          />
         }
       </ul>
       if batch.holdups.size > first_holdups {

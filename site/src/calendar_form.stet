@@ -50,7 +50,9 @@ pub view CalendarForm(saved: Calendar) {
           <Icon name={icons.plus}/>"Add a closed date"
         </button>
       } else {
-        <p class="muted">"Up to {max_closed_dates} dates can be closed. To add one, remove another."</p>
+        <p class="muted">
+          "Up to {max_closed_dates} dates can be closed. To add one, remove another."
+        </p>
       }
     </fieldset>
     <div>

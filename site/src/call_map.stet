@@ -46,7 +46,12 @@ pub view CallMap(batch: Batch) {
 
   <figure class="call-map">
     <div style.height="{@frame_height}px">
-      <Zoomable label="Map of this batch's links" fills={true} zoom={edit @zoom} most={max(40.0, 2.0 * @first_scale)}>
+      <Zoomable
+        label="Map of this batch's links"
+        fills={true}
+        zoom={edit @zoom}
+        most={max(40.0, 2.0 * @first_scale)}
+      >
         <svg
           viewBox="0 0 {@layout.width} {@layout.height}"
           width={@layout.width}

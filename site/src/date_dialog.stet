@@ -46,7 +46,11 @@ pub view DateDialog(batches: List<Batch>, on.close) {
             <DayPicker choices={days} start={first.day} picked={edit @picked}/>
             <input type="hidden" id="picked-day" name="day" value={@picked}/>
             <p role="status">
-              if @picked is some(day) { "Move on " <strong>{day_words(day)}</strong> } else { "Choose a day." }
+              if @picked is some(day) {
+                "Move on " <strong>{day_words(day)}</strong>
+              } else {
+                "Choose a day."
+              }
             </p>
           </fieldset>
         } else {
