@@ -170,6 +170,7 @@ pub fn Plan.with_numbers(
 
   var lines = copy @lines
   for at, (phone, label) in entries {
+    // It's a valid plan after each number.
     invariant linked_numbers_share_a_day(lines, @links) and only_accepted_numbers_have_a_day(lines)
     invariant lines.size == @lines.size + at
     invariant every other: Phone {

@@ -56,10 +56,10 @@ pub proof fn unlinking_is_allowed(before: Plan, link: Link, today: Date, after: 
   claim every calendar: Calendar { allow_on(before, after, today, calendar, true) }
 
   prove every other in before.links { after.links.has(other) == (other != link) }
-  prove only_removes_a_link(before, after)
+  prove only_removes_a_link(before, after)  // So it's no side effect.
 
   filter_keeps_closed_links(before.links, before, today, other => other != link)
-  lock_is_kept(before, [], today, after)
+  lock_is_kept(before, [], today, after)  // No number changes.
 }
 
 pub proof fn removing_is_allowed(before: Plan, phone: Phone, today: Date, after: Plan) {
