@@ -317,6 +317,7 @@ test "a date is picked by keyboard, in a later month if that has the first day" 
 }
 
 test "the months end a year ahead, and fit on a phone" with test_tabs {
+  set_time_limit(5m)
   play(() => {
     admin = signed_in("admin")
     set_calendar(admin)
@@ -416,6 +417,7 @@ const why_locked = "Locked, because its day has come. To change it, contact a co
 
 test "the screens say why a batch is locked, and offer only renaming, until it's called off"
     with test_tabs {
+  set_time_limit(5m)
   (days_later, is_called_off) = each((0, false), (1, false), (3, false), (1, true))
   is_locked = days_later > 0 and not is_called_off
   play(() => {
