@@ -1,7 +1,7 @@
 # Notes
 
 ## Open questions
-None.
+- Should correcting an accepted number keep its acceptance and its date? The ticket only speaks of a rejected one. For now it keeps neither, since no coordinator has accepted the right number, and another business may have it accepted (rules 2, 8 and 17).
 
 ## Rules that always hold
 1. Numbers that are linked, directly or through others, move on the same day.
@@ -10,7 +10,7 @@ None.
 4. A batch has just the numbers that are linked to each other, and every number is in one batch.
 5. The numbers that are shown as holding up a batch are exactly those in it that aren't accepted.
 6. A customer sees only their own business, and is never sent a day's load. Apart from the days' loads, nothing about one business makes any difference to what another's customer is told. Coordinators see them all.
-7. Only the customer lists, renames, links and removes their numbers, writes their paperwork and picks their dates.
+7. Only the customer lists, renames, corrects, links and removes their numbers, writes their paperwork and picks their dates.
 8. Only a coordinator accepts or rejects paperwork or records a move, and never for their own business.
 9. A rejection always has a reason, and a new one has something visible in it.
 10. Paperwork that changes has to be accepted again.
@@ -18,13 +18,15 @@ None.
 12. A move is recorded only for a scheduled batch, on a day from its date up to today.
 13. A number that has moved never changes again, and nor do its links.
 14. The history is never rewritten, and each event names who made it and when.
-15. A link is added or removed, and a number removed, only when the customer asks for that. It's never a side effect, except that a number's own links go with it.
+15. A link is added or removed, and a number removed, only when the customer asks for that. It's never a side effect, except that a number's own links go with it when it's removed or corrected.
 16. From the start of a batch's day until a coordinator acts, it's locked: its customer can change nothing about it but names.
 17. No change leaves a number newly accepted for two businesses, even when coordinators act at once.
 18. No number is newly given a date that's closed or too soon, whether by a pick or by a link.
 19. No customer's change raises a day's load past the limit, unless it's all one batch, even when customers act at once.
 20. Only an admin changes the calendar, and that never changes a date that's been picked.
 21. The calendar never stops a cancellation, a removal, a rejection or the recording of a move.
+22. After a correction, the right number has exactly the name, paperwork and links that the wrong one had, and the wrong one is off the list.
+23. A correction that's refused changes nothing.
 
 ## Other rules
 - Anyone may join as a customer, with an address that gets mail. One account has one business, which colleagues can't share and nothing deletes.
@@ -32,9 +34,9 @@ None.
 - A disabled customer's numbers stay in the queue and the agenda, and keep their dates, until a coordinator rejects them or calls the move off.
 - The paperwork is the current provider, the name on its bill, the account number and an optional note. No files are uploaded.
 - A required reason or paperwork field that has only spaces and invisible characters is refused like an empty one. Other text is kept as it's typed. Invisible means Unicode's default ignorable characters, which include U+200B to U+200F, U+202A to U+202E, U+2060 to U+2069 and U+FEFF.
-- Older data may have such a blank. Its number can still be reviewed and removed, but the field has to be filled in for its paperwork to be resent.
+- Older data may have such a blank. Its number can still be reviewed, corrected and removed, but the field has to be filled in for its paperwork to be resent.
 - Two businesses may list the same number, and neither customer is told of the other. Coordinators are warned, in the queue, on the business's screens and as they accept.
-- A number can't be accepted while another business has it accepted, even if it has moved there or that customer is disabled, or for two in one decision. The refusal names one such number and the other business, and nothing is saved or mailed. A rejection, changed paperwork or removal ends an acceptance.
+- A number can't be accepted while another business has it accepted, even if it has moved there or that customer is disabled, or for two in one decision. The refusal names one such number and the other business, and nothing is saved or mailed. A rejection, changed paperwork, a correction or removal ends an acceptance.
 - Older data in which two businesses have a number accepted stays so until one acceptance ends. Each can still schedule and move it.
 - An acceptance needs no reason, and may have a note.
 - "Today" is the provider's day, in the time zone that an admin sets. Until then it's UTC.
@@ -44,13 +46,17 @@ None.
 - A day's load counts the numbers, of all businesses, that are scheduled for it or recorded as moved on it. A day has room for a change that leaves its load within the limit, or all in one batch.
 - A new date is from today to a year ahead, open, no sooner than the earliest, and has room. A refusal says "closed", "too soon" or "full", the first that applies, unless another rule refuses it too. The customer can change or cancel a date until that day starts.
 - Batches that are picked together all get the date, or all keep what they had. The calendar never refuses a batch the date that it already has, and its numbers count once.
-- Picking a date shows a month at a time, and starts at the first day that those batches can have, even if they already have a later one. Other days are marked with the reason. If there's none within the year, it says to contact a coordinator. Only batches that could be scheduled are told which days have room.
+- Picking a date shows a month at a time, and starts at the first day that those batches can have, even if they already have a later one. Other days are marked with the reason. If there's none within the year, it says to contact a coordinator, or for several batches, to pick their dates separately. Only batches that could be scheduled are told which days have room.
 - A request that would change a locked batch's date, links, numbers or paperwork is refused whole, and says to contact a coordinator. So is picking the date that it already has. Calling off its move or rejecting one of its numbers unlocks it.
 - The customer's screens say why a batch is locked, and offer only renaming for it. Changing the paperwork of selected rows leaves out the locked ones, and says so. Before today is picked, the customer is told that it locks the batch at once, and asked.
 - The lock follows "today", so an admin who changes the time zone also changes when it starts.
 - A coordinator can call off a move too, with a reason, which the customer sees in their history.
-- Rejecting or changing the paperwork of a scheduled number cancels its batch's date. Renaming a number doesn't.
+- Correcting a scheduled number, or rejecting or changing its paperwork, cancels its batch's date. Renaming a number doesn't.
 - Rejected paperwork can be resent as it is. Resending other paperwork unchanged does nothing.
+- A correction takes one number, spelled as in a pasted list but with no name, that isn't another on the business's list. The limits on numbers and links never stop one. The same number changes nothing, even if it's rejected.
+- The right number takes the wrong one's place in the list, and waits for a review as if its paperwork had just been resent. The form says so first if that ends an acceptance or cancels a date. A number that's locked or has moved can't be corrected.
+- A correction is one event in the history, with both numbers, and a date that it cancels is another. Earlier events keep the wrong number.
+- A customer who corrects a number on its batch's page stays on that batch. Any other tab or bookmark whose address has the wrong number says that it isn't on the list.
 - A link has to be between two listed numbers that haven't moved. Forwarding can be noted in both directions.
 - If a scheduled batch is linked to a ready one that has no date, the ready numbers join the date if that day is open, isn't too soon, and has room once they're linked. Otherwise the link cancels the date. Batches that already share a date keep it.
 - If two batches with different dates are linked, both dates are canceled, and the customer picks one.
