@@ -356,6 +356,23 @@ test "with no day on offer, a customer is told to contact a coordinator" with te
   })
 }
 
+test "batches with no day in common are told to pick their dates separately" with test_tabs {
+  play(() => {
+    admin = signed_in("admin")
+    set_calendar(admin)
+    tab = batches_of("bo", admin, [3, 3]).open()
+    tab.click("Pick one date for all")
+    expect tab.texts(css("dialog .alert"))
+      == ["These batches have no day in common within a year. Please pick their dates separately."]
+    expect marks(tab).is_empty() and tab.is_disabled("Schedule")
+    for batch in ["A + 2 more", "D + 2 more"] {
+      tab.click("Close")
+      tab.click("Pick a date for {batch}")
+      expect focused_day(tab) == "day-2027-03-05"
+    }
+  })
+}
+
 test "a day that fills while the month is open is marked, and refused" with test_tabs {
   play(() => {
     admin = signed_in("admin")

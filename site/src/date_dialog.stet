@@ -55,7 +55,11 @@ pub view DateDialog(batches: List<Batch>, on.close) {
           </fieldset>
         } else {
           <p class="alert warning" role="status">
-            "There's no day for this move within a year. Please contact a coordinator."
+            if batches.size > 1 {
+              "These batches have no day in common within a year. Please pick their dates separately."
+            } else {
+              "There's no day for this move within a year. Please contact a coordinator."
+            }
           </p>
         }
       } else {
