@@ -113,7 +113,10 @@ dialog .rivals { margin-bottom: 0 }
 .day-picker [aria-current] span { text-decoration: underline }
 .day-picker small { font-size: .75rem; line-height: 1 }
 .day-picker ~ p { margin: 0 }
-@media (width < 40rem) { .day-picker { margin-inline: -1rem } }
+@media (width < 40rem) {
+  .day-picker { margin-inline: -1rem }
+  .day-picker small { width: min-content }
+}
 
 /* One batch */
 .back { display: inline-flex; gap: .35rem; align-items: center; justify-self: start; align-self: start; text-decoration: none }

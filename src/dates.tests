@@ -338,6 +338,24 @@ test "the months end a year ahead, and fit on a phone" with test_tabs {
   })
 }
 
+test "on a phone, there's a clear gap between neighboring days' marks" with test_tabs {
+  set_time_limit(5m)
+  play(() => {
+    admin = signed_in("admin")
+    set_calendar(admin)
+    tab = batches_of("ann", admin, [1]).open()
+    tab.click("Pick a date for A")
+    expect marks(tab)[..4] == ["too soon", "too soon", "too soon", "closed"]
+    for width in [360, 375, 390, 430] {
+      tab.resize(width, 800)
+      boxes = tab.bounding_boxes(css("[role=grid] small"))
+      for i in 1..4 {
+        expect boxes[i].x - (boxes[i - 1].x + boxes[i - 1].width) >= 8.0
+      }
+    }
+  })
+}
+
 test "with no day on offer, a customer is told to contact a coordinator" with test_tabs {
   play(() => {
     admin = signed_in("admin")
