@@ -150,7 +150,7 @@ dialog .rivals { margin-bottom: 0 }
 .booking header { display: grid; flex: 1 1 12rem; gap: .4rem; place-content: start; justify-items: start; margin: 0; padding-top: .7rem }
 .booking h3 a { color: inherit; text-decoration: none; overflow-wrap: anywhere }
 .booking ul { flex: 4 1 22rem; min-width: 0; margin: 0 }
-.booking small { white-space: normal; font-variant-numeric: tabular-nums }
+.booking small { white-space: normal }
 
 /* The provider's calendar */
 .calendar-form h2 { margin: 0 }

@@ -189,6 +189,22 @@ test "the agenda has each day's batches in order, and offers only those that are
   })
 }
 
+test "the agenda wraps a batch's numbers, and breaks none across two lines" with test_tabs {
+  set_time_limit(5m)
+  play(() => {
+    cora = coordinator("cora")
+    batches_of("ann", cora, [12]).schedule(0, 1)
+    office = cora.open_tab("/moves")
+    for width in [360, 390, 700, 1200] {
+      office.resize(width, 800)
+      boxes = office.bounding_boxes(css(".booking .digits"))
+      expect boxes.size == 12 and boxes[11].y > boxes[0].y
+      expect boxes.all(box => box.height == boxes[0].height)
+      expect not office.overflows_horizontally(css(".booking"))
+    }
+  })
+}
+
 test "the agenda's heading doesn't speak of more to come when there's none" with test_tabs {
   play(() => {
     (ann, cora) = (customer("ann", "Harbor Dental", ["Main"]), coordinator("cora"))

@@ -84,7 +84,13 @@ view BookingCard(booking: Booking, is_due: Bool, on.report: Report) {
             <a href="/businesses/{booking.business_id}/batches/{batch.lead.phone}">
               {batch.name()}
             </a>
-            <small>{batch.numbers.map(number => phones.show(number.phone)).join(" · ")}</small>
+            <small>
+              for i, number in batch.numbers {
+                dot = if i < batch.numbers.size - 1 { " ·" } else { "" }
+                <span class="digits">"{phones.show(number.phone)}{dot}"</span>
+                " "
+              }
+            </small>
           </div>
           <MoveButtons batch={batch} is_due={is_due} on.report={report(value, [batch])}/>
         </li>
