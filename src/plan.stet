@@ -1,6 +1,7 @@
 // A business's numbers and links, and the batches that they form. Each change to a Plan returns a
 // new one, or fails with words for the person who asked.
 part plan_calendar
+part plan_corrections
 part plan_dates
 part plan_links
 part plan_reviews
