@@ -66,12 +66,13 @@ pub fn new_paperwork_waits(before: Plan, after: Plan) -> Bool {
   })
 }
 
-// Older data may have a reason or paperwork that shows nothing, so its types can't say this.
+// Older data may have a reason or paperwork that shows nothing, so its types can't say this. A
+// correction only carries paperwork over.
 pub fn new_text_is_visible(before: Plan, after: Plan) -> Bool {
   all_lines(before, after, (old_line, line) => {
     (old_line?.paperwork == line.paperwork or is_filled_in(line.paperwork))
       and (old_line?.review == line.review or is_explained(line.review))
-  })
+  }) or only_corrects_a_number(before, after)
 }
 
 fn is_filled_in(paperwork: Paperwork) -> Bool {
@@ -127,7 +128,7 @@ pub fn moves_only_when_due(before: Plan, after: Plan, today: Date) -> Bool {
 // with a number. So neither may come about as a side effect of some other change.
 pub fn links_change_by_themselves(before: Plan, after: Plan) -> Bool {
   if before.lines.any((phone, _) => not after.lines.has(phone)) {
-    return only_removes_numbers(before, after)
+    return only_removes_numbers(before, after) or only_corrects_a_number(before, after)
   }
 
   after.links == before.links
@@ -139,6 +140,28 @@ fn only_removes_numbers(before: Plan, after: Plan) -> Bool {
   all_lines(before, after, (old_line, line) => old_line == line)
     and after.links
       == before.links.filter(link => after.lines.has(link.from) and after.lines.has(link.to))
+}
+
+// One number takes another's name, paperwork and links. The rest of its batch may lose its date.
+fn only_corrects_a_number(before: Plan, after: Plan) -> Bool {
+  wrong = before.lines.keys().first_where(phone => not after.lines.has(phone)) else return false
+  right = after.lines.keys().first_where(phone => not before.lines.has(phone)) else return false
+  batch = grouping.group_of(wrong, before.links)
+  before.lines.all((phone, _) => phone == wrong or after.lines.has(phone))
+    and after.links == before.links.map(link => Link {
+      from: if link.from == wrong { right } else { link.from },
+      kind: link.kind,
+      to: if link.to == wrong { right } else { link.to },
+    })
+    and after.lines.all((phone, line) => if phone == right {
+      before.lines.get(wrong) is some(was)
+        and (line.label, line.paperwork, line.review) == (was.label, was.paperwork, :waiting)
+    } else {
+      before.lines.get(phone) is some(was)
+        and (line == was
+          or (batch.has(phone)
+            and line == Line { ..was, timing: :unscheduled, canceled_day: line.canceled_day }))
+    })
 }
 
 // The new link may change the date of the batch that it's in.

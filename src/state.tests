@@ -2,7 +2,7 @@
 // would notice if a rule were weakened or removed.
 import ../share/links { Link }
 import ../share/numbers { Paperwork }
-import ./plan { Line, accepted, forward, line_in, march, papers, plan_of }
+import ./plan { Line, accepted, forward, line_in, march, papers, phone, plan_of }
 
 // Returns whether the rules let `user_id` make this edit, in a State where Ann has a business. Cora
 // is a coordinator, and everyone else is a customer.
@@ -201,6 +201,50 @@ test "removing a number takes its own links, and changes nothing else" {
   expect who_may(before, plan_of(three, [forward(0, 1)])) == ["ann"]
   expect who_may(before, plan_of(three, each([], [forward(0, 1), forward(1, 2)]))) == []
   expect who_may(four([]), plan_of([accepted(), accepted(), line_in(:waiting)])) == []
+}
+
+// Ann's plan with 9 where 0 was, before the numbers 1 to 3.
+fn with_nine(line: Line, links: List<Link>, rest: [Line] = List.filled(3, accepted())) -> Plan {
+  var lines = Map<Phone, Line>()
+  lines[phone(9)] = line
+  for at, other in rest { lines[phone(at + 1)] = other }
+  Plan { lines, links }
+}
+
+test "a corrected number has just the name, paperwork and links that the wrong one had" {
+  (before, waiting) = (four([forward(0, 1), forward(2, 0)]), line_in(:waiting))
+  (a, b) = (forward(9, 1), forward(2, 9))
+  expect who_may(before, with_nine(waiting, [a, b])) == ["ann"]
+  expect who_may(
+    before,
+    each(
+      with_nine(waiting, each([], [a], [a, forward(9, 2)], [a, b, forward(9, 3)])),
+      with_nine(waiting, [a, Link { ..b, kind: :rings }]),
+      with_nine(Line { ..waiting, label: "Fax" }, [a, b]),
+      with_nine(Line { ..waiting, paperwork: Paperwork { ..papers, note: "New" } }, [a, b]),
+      with_nine(accepted(), [a, b]),
+    ),
+  ) == []
+}
+
+test "a correction loses, adds or changes no other number" {
+  (two, waiting) = (List.filled(2, accepted()), line_in(:waiting))
+  rest = two + each(List<Line>(), [accepted(), copy waiting], [copy waiting])
+  expect who_may(four([]), with_nine(waiting, [], rest)) == []
+}
+
+test "a correction cancels only its own batch's date, and none that's locked or has moved" {
+  (dated, due) =
+    (accepted(:scheduled(march(6))), accepted(each(:scheduled(march(5)), :moved(march(5)))))
+  (before, waiting) = (plan_of(List.filled(3, dated), [forward(0, 1)]), line_in(:waiting))
+  expect who_may(before, with_nine(waiting, [forward(9, 1)], [accepted(), dated])) == ["ann"]
+  expect who_may(before, with_nine(waiting, [forward(9, 1)], [accepted(), accepted()])) == []
+  expect who_may(plan_of([due]), with_nine(waiting, [], [])) == []
+}
+
+test "a number whose older paperwork has a blank can be corrected" {
+  blank = Line { ..line_in(:waiting), paperwork: Paperwork { ..papers, holder: "\u{200b}" } }
+  expect who_may(four([], blank), with_nine(blank, [])) == ["ann"]
 }
 
 // Ann and Bo list the same number, and each pair has Ann's line first.
