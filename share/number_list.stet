@@ -9,7 +9,7 @@ import ./visible { shows_something }
 pub fn parse(text: Str) -> List<(Phone, Label)> {
   var entries = List<(Phone, Label)>(), seen = Set<Phone>()
   for index, line in text.lines() {
-    cells = without_empty_ends(line.replace("\t", ",")) else continue
+    cells = cells_of(line) else continue
     (phone, name) = split(cells) else fail problem(
       index,
       "has no whole number. Write it as “415 555 0100, Front desk”, or start it with + and its country's code",
@@ -32,6 +32,14 @@ pub fn parse(text: Str) -> List<(Phone, Label)> {
 
   entries
 }
+
+// Reads what would be a list of one number with no name.
+pub fn parse_one(text: Str) -> Phone? {
+  [only] = text.lines().filter_map(line => cells_of(line)) else return none
+  phones.parse(only)
+}
+
+fn cells_of(line: Str) -> Text? { without_empty_ends(line.replace("\t", ",")) }
 
 // Returns none if every cell is empty.
 fn without_empty_ends(line: Str) -> Text? {

@@ -63,6 +63,25 @@ test "a line that's skipped is still counted, and direction marks don't hide a s
     and e.message == "Line 2 has more than one number. Give each a line of its own."
 }
 
+test "one number is read in any spelling that a list takes" {
+  text = each(
+    "(415) 555-0100",
+    "+1 415.555.0100",
+    "\u{202a}1 415 555 0100\u{202c}",
+    "\t415 555 0100,\r\n\n",
+  )
+  expect parse_one(text) == 14155550100 and parse(text) == [(14155550100, "")]
+  expect parse_one("+44 (0)20 7946 0100") == 442079460100
+}
+
+test "anything but one number isn't read as one" {
+  expect parse_one(each("", " ,\u{200b}", "415 555", "Main", "415 555 0100, Main")) is none
+  expect parse_one("415 555 0100{each(", ", ";", "\t", "\n", " ")}415 555 0103") is none
+
+  // The next cell or line mustn't be taken for more digits.
+  expect parse_one("+44 20 7946 0100{each("\t", "\n")}12") is none
+}
+
 type Position = Int where 0 <= it <= 15
 
 test "what can't be seen makes no difference to what's listed" (
