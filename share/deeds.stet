@@ -3,7 +3,8 @@ import time { Date }
 import ./links { LinkKind }
 import ./numbers { Note, Reason }
 
-// A link's event has its two numbers in order. A cancellation has a note if a coordinator gave one.
+// A link's event has its two numbers in order, and a correction's has the wrong one and then the
+// right one. A cancellation has a note if a coordinator gave one.
 pub type Deed =
   | listed
   | removed
@@ -15,3 +16,4 @@ pub type Deed =
   | scheduled(Date)
   | canceled(day: Date, note: Note)
   | moved(Date)
+  | corrected

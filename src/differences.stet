@@ -10,6 +10,15 @@ pub data Difference { deed: Deed, phones: List<Phone> }
 
 // Causes come before their effects on the dates. `note` says why any date was canceled.
 pub fn between(before: Plan, after: Plan, note: Note) -> List<Difference> {
+  // `State.rules` lets nothing else change along with a correction, apart from its batch's date.
+  if (first_missing_from(after, before), first_missing_from(before, after))
+      is (some(wrong), some(right)) {
+    return [Difference { deed: :corrected, phones: [wrong, right] }]
+      + gathered(after, (phone, line) => {
+        date_deed(before.lines.get(if phone == right { wrong } else { phone }), line, note)
+      })
+  }
+
   links_missing_from(after, before, link => :unlinked(link.kind))
     + gathered(before, (phone, _) => if not after.lines.has(phone) {
       some(Deed.removed)
@@ -19,6 +28,10 @@ pub fn between(before: Plan, after: Plan, note: Note) -> List<Difference> {
     + gathered(after, (phone, line) => paperwork_deed(before.lines.get(phone), line))
     + links_missing_from(before, after, link => :linked(link.kind))
     + gathered(after, (phone, line) => date_deed(before.lines.get(phone), line, note))
+}
+
+fn first_missing_from(other: Plan, plan: Plan) -> Phone? {
+  plan.lines.keys().first_where(phone => not other.lines.has(phone))
 }
 
 fn links_missing_from(other: Plan, plan: Plan, deed_for: fn(Link) -> Deed) -> List<Difference> {

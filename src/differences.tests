@@ -1,4 +1,4 @@
-import ../share/numbers { Paperwork }
+import ../share/numbers { Paperwork, Timing }
 import ./plan { accepted, forward, line_in, march, papers, phone, plan_of }
 
 fn deeds(was: Line, line: Line) -> List<Deed> {
@@ -21,4 +21,17 @@ test "a link is recorded with its kind and its direction" {
   (apart, linked, phones) = (plan_of(pair), plan_of(pair, [link]), [phone(1), phone(0)])
   expect between(apart, linked, "") == [Difference { deed: :linked(link.kind), phones }]
   expect between(linked, apart, "") == [Difference { deed: :unlinked(link.kind), phones }]
+}
+
+test "a correction is one entry, and a date that it cancels is another" {
+  timing = each(Timing.unscheduled, Timing.scheduled(march(5)))
+  before = plan_of(List.filled(3, accepted(timing)), [forward(0, 1), forward(1, 0)])
+  done = between(before, before.with_correction(phone(0), phone(9), Moment.epoch(), march(1)), "")
+  expect done[0] == Difference { deed: :corrected, phones: [phone(0), phone(9)] }
+  expect done[1..]
+    == if timing is :scheduled(day) {
+      [Difference { deed: :canceled(day, ""), phones: [phone(9), phone(1)] }]
+    } else {
+      List<Difference>()
+    }
 }

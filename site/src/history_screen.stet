@@ -45,6 +45,7 @@ fn sentence(deed: Deed, numbers: [Text]) -> Text {
   match deed {
     :listed => "listed {them}"
     :removed => "removed {them}"
+    :corrected => "corrected {numbers.join(" to ")}"
     :linked(kind) => "noted that {numbers.join(" {kind.words} ")}"
     :unlinked(kind) => "removed the note that {numbers.join(" {kind.words} ")}"
     :resent => "resent the paperwork for {them}"
@@ -68,6 +69,7 @@ view DeedIcon(deed: Deed) {
   match deed {
     :listed => <span><Icon name={icons.plus}/></span>
     :removed => <span><Icon name={icons.minus}/></span>
+    :corrected => <span><Icon name={icons.pencil}/></span>
     :linked(_) => <span><Icon name={icons.link}/></span>
     :unlinked(_) => <span><Icon name={icons.unlink}/></span>
     :resent => <span class="waiting"><Icon name={icons.hourglass}/></span>
