@@ -65,6 +65,7 @@ test "a customer can't tell what another has listed, linked or scheduled" with s
     _ = mal.client.send(Server.businesses.rename(Edit.of("Mal's Motors", "Harbor Dental")))
     mal.client.send(Server.listing.resend(Seen.of([mal.number(0)]), papers))
     mal.client.send(Server.listing.remove(Seen.of(mal.number(0))))
+    mal.correct(1, "415 555 0100")
   })
 }
 
@@ -135,6 +136,7 @@ fn guess_at(outsider: TestClient, business_id: Text) {
   _ = outsider.post_call(Server.linking.remove(forward(0, 1)))
   _ = outsider.post_call(Server.listing.rename(phone(0), Edit.of("", "Main")))
   _ = outsider.post_call(Server.listing.resend(Seen.of([copy number]), papers))
+  _ = outsider.post_call(Server.listing.correct(Seen.of(number), "415 555 0109"))
   _ = outsider.post_call(Server.listing.remove(Seen.of(number)))
 }
 
@@ -177,7 +179,8 @@ fn set_up_users(name: Str) -> Customer {
 // user's eight numbers.
 fn use_every_feature(user: helpers.Customer, admin: TestClient, n: [Int]) {
   _ = user.client.send(Server.listing.rename(phone(n[0]), Edit.of(user.number(n[0]).label, "Main")))
-  user.client.send(Server.listing.remove(Seen.of(user.number(n[1]))))
+  user.correct(n[1], "{phone(100 + n[1])}")
+  user.client.send(Server.listing.remove(Seen.of(user.number(100 + n[1]))))
   helpers.reject(admin, user, [n[2]], "Wrong name")
   user.client.send(Server.listing.resend(Seen.of([user.number(n[2])]), papers))
   helpers.accept(admin, user, n[2..6])

@@ -80,6 +80,10 @@ pub fn Customer.link(self, from: Int, to: Int, kind: LinkKind = :forwards) {
   @client.send(Server.linking.add(link, Seen.of(@client.send(Server.linking.effect(link)))))
 }
 
+pub fn Customer.correct(self, n: Int, typed: Str) {
+  _ = @client.send(Server.listing.correct(Seen.of(@number(n)), typed))
+}
+
 // Numbers move from Monday to Friday, apart from March 4. So on March 1 the earliest date is
 // March 5.
 pub fn office_days() -> Calendar {

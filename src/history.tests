@@ -82,7 +82,7 @@ test "a customer's history is the same whatever their neighbors do, even from a 
 
 // ## How much a customer can add in a day
 
-type Change = list | remove | resend | link | unlink | pick
+type Change = list | remove | resend | link | unlink | pick | correct
 
 fn make(ann: Customer, change: Change) {
   match change {
@@ -95,6 +95,7 @@ fn make(ann: Customer, change: Change) {
     :link => ann.link(4, 5)
     :unlink => ann.client.send(Server.linking.remove(forward(2, 3)))
     :pick => ann.schedule(1, 9)
+    :correct => ann.correct(6, "{phone(2001)}")
   }
 }
 

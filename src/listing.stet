@@ -49,6 +49,27 @@ export mutation rename(
   label
 }
 
+// Puts the number that was typed in this one's place, and returns it.
+export mutation correct(
+  user: User,
+  edit db: State,
+  edit tx: Tx,
+  seen: Seen<Number>,
+  number: NumberList,
+) -> Phone {
+  customer = access.customer(db, user)
+  plan = customer.plan(db)
+  seen.check_unchanged(showing.number(plan, seen.value.phone), showing.has_changed)
+  right = number_list.parse_one(number) else fail calls.invalid(
+    "Enter one whole number. Write it as “415 555 0100”, or start it with + and its country's code.",
+    field: "number",
+  )
+  today = db.today(tx.now)
+  after = plan.with_correction(seen.value.phone, right, tx.now, today)
+  changes.save(edit db, edit tx, customer, after)
+  right
+}
+
 export mutation remove(user: User, edit db: State, edit tx: Tx, seen: Seen<Number>) {
   customer = access.customer(db, user)
   plan = customer.plan(db)

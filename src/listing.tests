@@ -1,9 +1,13 @@
+import tasks
 import test_tabs { css, wait }
-import server/scenarios
+import server/scenarios { TestClient, kill, start }
+import ../share/links { Link }
 import ./account { signed_in }
-import ./helpers { column, customer }
+import ./helpers { Customer, accept, batches_of, column, coordinator, customer, reject }
+import ./history
 import ./main { play }
-import ./plan { papers, phone }
+import ./plan { forward, march, papers, phone }
+import ./reviews
 
 with scenarios
 
@@ -35,7 +39,10 @@ test "nobody else can change a customer's list" {
     removing = Server.listing.remove(Seen.of(ann.number(0)))
     expect bo.client.send(removing) fails e and e.kind is :not_found
     expect signed_in("admin").send(removing) fails e and e.kind is :forbidden
-    expect ann.switchover().numbers().size == 1
+    correcting = Server.listing.correct(Seen.of(ann.number(0)), "415 555 0109")
+    expect bo.client.send(correcting) fails e and e.kind is :not_found
+    expect signed_in("admin").send(correcting) fails e and e.kind is :forbidden
+    expect ann.switchover().numbers().map(number => number.phone) == [phone(0)]
   })
 }
 
@@ -58,6 +65,113 @@ test "each required field has to show something, and is then kept as it was type
     } else {
       expect statuses == [400, 400] and saved == [papers]
     }
+  })
+}
+
+// ## Correcting a number
+
+const typo = -90  // 415 555 0010
+
+fn mistyped() -> Customer {
+  ann = customer("ann", "Harbor Dental")
+  list = "415 555 0010, Main\n415 555 0101, Desk\n415 555 0102, Fax"
+  _ = ann.client.send(Server.listing.add(list, papers))
+  ann.link(typo, 1)
+  ann.link(1, typo)
+  ann.link(2, typo, :rings)
+  ann
+}
+
+fn events(who: Customer) -> List<history.Entry> {
+  who.client.send(Server.history.list(who.id, none)).entries
+}
+
+fn queued(staff: TestClient) -> List<Phone> {
+  staff.send(Server.reviews.queue(0)).items.map(item => item.submission.number.phone)
+}
+
+test "a corrected number keeps its name, paperwork and links, even after a restart" {
+  play(() => {
+    (ann, cora) = (mistyped(), coordinator("cora"))
+    earlier = events(ann).size
+    ann.correct(typo, "(415) 555-0100")
+    if each(false, true) {
+      kill()
+      start([])
+    }
+
+    [batch] = ann.switchover().batches else panic("there's one batch")
+    expect batch.numbers.map(number => (number.phone, number.label, number.paperwork))
+      == [(phone(0), "Main", papers), (phone(1), "Desk", papers), (phone(2), "Fax", papers)]
+    expect batch.links == [forward(0, 1), forward(1, 0), Link { ..forward(2, 0), kind: :rings }]
+    expect queued(cora) == [0, 1, 2].map(phone)
+    expect events(ann).size == earlier + 1 and events(ann)[0].deed is :corrected
+    expect events(ann)[0].numbers == ["(415) 555-0010", "Main (415) 555-0100"]
+  })
+}
+
+test "a correction that's refused, or is to the same number, changes nothing" {
+  play(() => {
+    ann = mistyped()
+    if each(false, true) { reject(coordinator("cora"), ann, [typo], "Not on the bill") }
+    before = (ann.switchover(), events(ann))
+    expect ann.correct(typo, "+1 415 555 0101") fails e
+      and e.message == "(415) 555-0101 is already on your list."
+    for typed in ["415 555", "", "415 555 0100, 415 555 0103"] {
+      expect ann.correct(typo, typed) fails e and e.message.starts_with("Enter one whole number.")
+    }
+
+    ann.correct(typo, "+1 415-555-0010")
+    expect (ann.switchover(), events(ann)) == before
+  })
+}
+
+test "correcting a rejected number sends it back for review" {
+  play(() => {
+    (ann, cora) = (mistyped(), coordinator("cora"))
+    reject(cora, ann, [typo], "Not on the bill")
+    ann.correct(typo, "415 555 0100")
+    expect ann.number(0).review is :waiting and queued(cora).has(phone(0))
+    accept(cora, ann, [0, 1, 2])
+    expect ann.batch(0).holdups.is_empty()
+    ann.schedule(0, 5)
+  })
+}
+
+test "a correction can't take a number that's accepted for another business" {
+  play(() => {
+    cora = coordinator("cora")
+    (ann, bo) = (batches_of("ann", cora, [2]), batches_of("bo", cora, [1], first: 9))
+    ann.schedule(0, 5)
+    ann.correct(0, "415 555 0109")
+    expect ann.number(9).review is :waiting and ann.number(1).review is :accepted(_)
+    expect (ann.batch(9).timing, ann.batch(9).canceled_day) == (:unscheduled, march(5))
+    expect events(ann)[..2].map(entry => entry.deed) == [:canceled(march(5), ""), :corrected]
+    expect accept(cora, ann, [9]) fails e and e.message.contains("already accepted for bo's")
+
+    // The wrong number's acceptance has ended, so its real owner can have it.
+    bo.correct(9, "415 555 0100")
+    accept(cora, bo, [0])
+  })
+}
+
+test "when a correction races an acceptance, just one is saved" {
+  play(() => {
+    (ann, cora) = (customer("ann", "Harbor Dental", ["Main"]), coordinator("cora"))
+    correcting = Server.listing.correct(Seen.of(ann.number(0)), "415 555 0109")
+    accepting = Server.reviews.accept(ann.submissions([0]), "")
+    simulate(only: [], () => {
+      replies = tasks.map_index(2, i => if i == 0 {
+        ann.client.post_call(correcting)
+      } else {
+        cora.post_call(accepting)
+      })
+
+      expect replies.count(reply => reply.status() == 200) == 1
+      expect ann.switchover().numbers().map(number => (number.phone, number.review)) == [
+        if replies[0].status() == 200 { (phone(9), :waiting) } else { (phone(0), :accepted("")) },
+      ]
+    })
   })
 }
 

@@ -64,7 +64,7 @@ test "a move isn't recorded or called off if the customer has just put it off" {
 
 // ## The lock on a batch's day
 
-type Change = link | cancel | pick | unlink | remove | resend
+type Change = link | cancel | pick | unlink | remove | resend | correct
 
 fn make(ann: Customer, change: Change) {
   corrected = Paperwork { ..papers, account: "99-1" }
@@ -75,6 +75,7 @@ fn make(ann: Customer, change: Change) {
     :unlink => ann.client.send(Server.linking.remove(forward(0, 1)))
     :remove => ann.client.send(Server.listing.remove(Seen.of(ann.number(1))))
     :resend => ann.client.send(Server.listing.resend(Seen.of([ann.number(0)]), corrected))
+    :correct => ann.correct(0, "415 555 0109")
   }
 }
 

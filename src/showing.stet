@@ -80,7 +80,7 @@ pub fn fits_on_page(so_far: Size, more: Size) -> Bool {
   so_far == 0 or so_far + more <= plan.max_numbers
 }
 
-const has_changed =
+pub const has_changed =
   "This has changed since you opened it, so nothing was saved. Close it and take another look."
 
 // Returns the numbers that someone chose, if each is still as they saw it.
