@@ -479,8 +479,9 @@ test "the screens say why a batch is locked, and offer only renaming, until it's
     for screen in ["/batches/14155550100", "/numbers"] {
       tab.visit("/businesses/{ann.id}{screen}")
       tab.click("Change Desk")
-      expect ["Rename", "Change paperwork", "Remove"].map(offer => tab.is_visible(offer))
-        == [true, not is_locked, not is_locked]
+      expect ["Rename", "Correct the number", "Change paperwork", "Remove"].map(
+        offer => tab.is_visible(offer)
+      ) == [true, not is_locked, not is_locked, not is_locked]
     }
 
     expect tab.screen().contains("2 numbers are locked, because the day") == is_locked

@@ -1,5 +1,5 @@
 import tasks
-import test_tabs { css, wait }
+import test_tabs { BrowserTab, css, wait }
 import server/scenarios { TestClient, kill, start }
 import ../share/links { Link }
 import ./account { signed_in }
@@ -246,5 +246,101 @@ test "a customer renames a number and removes another, which a coordinator isn't
     office = signed_in("admin").open_tab("/businesses/{ann.id}/numbers")
     expect office.is_visible("Alarm") and not office.is_visible("Change Alarm")
     expect not office.is_visible("Add numbers")
+  })
+}
+
+fn type_correction(tab: BrowserTab, name: Str, typed: Str) {
+  tab.click("Change {name}")
+  tab.click("Correct the number")
+  tab.type("The right number", typed)
+}
+
+test "a customer corrects a number in the table, after two refusals at its field" with test_tabs {
+  play(() => {
+    ann = mistyped()
+    tab = ann.open("/numbers")
+    type_correction(tab, "Main", "415 555")
+    tab.click("Correct it")
+    expect tab.texts(css(".field-error"))[0].starts_with("Enter one whole number.")
+    tab.type("The right number", "+1 415 555 0101")
+    tab.click("Correct it")
+    expect tab.texts(css(".field-error")) == ["(415) 555-0101 is already on your list."]
+    tab.type("The right number", "(415) 555-0100")
+    tab.click("Correct it")
+    expect column(tab, 2) == ["(415) 555-0100", "(415) 555-0101", "(415) 555-0102"]
+    expect column(tab, 3) == ["Main", "Desk", "Fax"] and not tab.is_visible("Correct it")
+
+    // The next form starts from its own number, and saving that does nothing.
+    tab.click("Change Fax")
+    tab.click("Correct the number")
+    expect tab.value("The right number") == "(415) 555-0102"
+    tab.click("Correct it")
+    tab.click("History")
+    expect tab.texts(css(".history p"))[0] == "ann corrected (415) 555-0010 to Main (415) 555-0100"
+  })
+}
+
+test "a customer who corrects a number on its batch's page stays on that batch" with test_tabs {
+  play(() => {
+    ann = mistyped()
+    tab = ann.open()
+    tab.visit("/businesses/{ann.id}/batches/{phone(each(typo, 2))}")
+    type_correction(tab, "Main", "+44 20 7946 0100")
+    tab.click("Correct it")
+    expect tab.texts(css(".box")).map(box => box.contains("+44 20 7946 0100"))
+      == [true, false, false]
+    expect tab.count(css(".wire")) == 3
+      and tab.texts(css(".links li")) == [
+        "Main +44 20 7946 0100 forwards to Desk (415) 555-0101",
+        "Desk (415) 555-0101 forwards to Main +44 20 7946 0100",
+        "Fax (415) 555-0102 rings with Main +44 20 7946 0100",
+      ]
+
+    _ = ann.client.send(Server.listing.add("415 555 0010", papers))
+    expect ann.batch(typo).numbers.size == 1 and ann.batch(typo).links.is_empty()
+    tab.reload()
+    expect tab.texts(css("h1")) == ["Main + 2 more Held up"]
+    tab.back()
+    expect tab.address() == "/businesses/{ann.id}"
+  })
+}
+
+test "a lone number stays on show as it's corrected, whatever the network does" with test_tabs {
+  play(() => {
+    ann = customer("ann", "Harbor Dental", ["Main"])
+    tab = ann.open("/batches/{phone(0)}")
+    type_correction(tab, "Main", "415 555 0109")
+    tab.set_network(each(:late_reply(2s), :lost_request(1), :lost_reply(1), :repeat(5s)))
+    tab.click("Correct it")
+    for _ in 0..30 {
+      expect tab.texts(css("h1")) == ["Main Held up"]
+      wait(500ms)
+
+      // Any later request is slow too, including those for the new address.
+      tab.set_network(:late_reply(1s), optional: true)
+    }
+
+    expect tab.address().ends_with("/{phone(9)}") and events(ann).size == 2
+  })
+}
+
+test "a customer is told that a correction cancels the date, and isn't surprised by one"
+    with test_tabs {
+  play(() => {
+    ann = batches_of("ann", coordinator("cora"), [2])
+    tab = ann.open("/numbers")
+    type_correction(tab, "B", "415 555 0109")
+    expect tab.texts(css("dialog .warning")) == ["A corrected number needs another review."]
+    ann.schedule(0, 5)
+    tab.click("Correct it")
+    expect tab.screen().contains("This has changed since you opened it")
+    expect ann.number(1).timing == :scheduled(march(5))
+
+    tab.click("Cancel")
+    type_correction(tab, "B", "415 555 0109")
+    expect tab.texts(css("dialog .warning"))
+      == ["A corrected number needs another review, which cancels its batch's date."]
+    tab.click("Correct it")
+    expect column(tab, 4) == ["Accepted", "In review"]
   })
 }

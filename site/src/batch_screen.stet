@@ -1,5 +1,6 @@
 // One batch in full. Its address can name any of its numbers, so it outlasts joins and splits.
 import icons { Icon }
+import router
 import time { Date }
 import widgets/dialog
 import ../../share/links { Link }
@@ -13,6 +14,7 @@ import ./batch_parts { BatchDate, Holdup, rejected_first, stage_of }
 import ./business_layout { BusinessLayout }
 import ./call_map { CallMap }
 import ./forms { Form, OpenForm }
+import ./number_forms { CorrectionDialog }
 import ./number_menu { NumberMenu }
 import ./parts { NumberName, StandingBadge, standing_of }
 import ./review_dialog { Decision, ReviewButtons }
@@ -21,6 +23,12 @@ view BatchScreen(id: Text, phone: Phone) at "/businesses/{id}/batches/{phone}" i
   live business = await Server.businesses.get(id)
   live today = await Server.calendar.today()
   var opened: Form? = none
+  var correcting: Number? = none
+
+  // If the address names the number that was corrected, it has to follow.
+  fn follow(wrong: Phone, right: Phone) {
+    if wrong == phone { router.replace("/businesses/{id}/batches/{right}") }
+  }
 
   <a class="back" href="/businesses/{id}"><Icon name={icons.arrow_left}/>"All batches"</a>
   if @business.batches.first_where(batch => batch.number(phone) is not none) is some(batch) {
@@ -37,6 +45,7 @@ view BatchScreen(id: Text, phone: Phone) at "/businesses/{id}/batches/{phone}" i
               number={number}
               today={@today}
               on.open={@opened = value}
+              on.correct={@correcting = number}
             />
           }
         </ul>
@@ -51,6 +60,9 @@ view BatchScreen(id: Text, phone: Phone) at "/businesses/{id}/batches/{phone}" i
     <h1>"{phones.show(phone)} isn't on the list"</h1>
   }
   <OpenForm opened={edit @opened} business={@business} today={@today}/>
+  if @correcting is some(wrong) {
+    <CorrectionDialog wrong={wrong} on.replace={follow(wrong.phone, value)} on.close={@correcting = none}/>
+  }
 }
 
 const first_holdups = 6
@@ -78,7 +90,7 @@ view Summary(business: Switchover, batch: Batch, today: Date, on.open: Form) {
   }
 }
 
-view NumberRow(business: Switchover, number: Number, today: Date, on.open: Form) {
+view NumberRow(business: Switchover, number: Number, today: Date, on.open: Form, on.correct) {
   live paperwork = number.paperwork
   live submissions = [Submission { business_id: business.id, number }]
 
@@ -94,7 +106,7 @@ view NumberRow(business: Switchover, number: Number, today: Date, on.open: Form)
     <StandingBadge standing={standing_of(number)}/>
     if not number.timing.has_moved() {
       if business.is_mine {
-        <NumberMenu number={number} today={today}/>
+        <NumberMenu number={number} today={today} on.correct={on.correct()}/>
       } else {
         <ReviewButtons
           number={number}

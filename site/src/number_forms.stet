@@ -4,6 +4,7 @@ import editing { Draft }
 import icons { Icon }
 import widgets/toasts
 import ../../share/numbers { Paperwork }
+import ../../share/phones { Phone }
 import ../../share/switchover { Number, Switchover }
 import ../../src/listing
 import ./layout { Field }
@@ -108,6 +109,46 @@ pub view RenameDialog(number: Number, on.close) {
     >
       <Field label="Name" value={edit @draft} autofocus/>
       <FormButtons accept="Save" on.cancel={on.close()}/>
+    </form>
+  </FormDialog>
+}
+
+// The number is as it was when the dialog opened, and the server checks that it still is.
+pub view CorrectionDialog(wrong: Number, on.replace: Phone, on.close) {
+  <FormDialog title="Correct {wrong.full_name()}" on.close={on.close()}>
+    <form
+      key={wrong.phone}
+      on.submit={
+        // allow(unchecked-edit): no refresh changes this copy from when the dialog opened.
+        right = await Server.listing.correct(Seen.of(wrong), form)
+        if right != wrong.phone {
+          toasts.show("Corrected to {phones.show(right)}, and sent for review.", kind: :success)
+          on.replace(right)
+        }
+
+        on.close()
+      }
+    >
+      if wrong.review is :accepted(_) {
+        <p class="alert warning">
+          if wrong.timing is :scheduled(_) {
+            "A corrected number needs another review, which cancels its batch's date."
+          } else {
+            "A corrected number needs another review."
+          }
+        </p>
+      }
+      <Field
+        label="The right number"
+        name="number"
+        type="tel"
+        value={phones.show(wrong.phone)}
+        autocomplete="off"
+        required
+        autofocus
+      />
+      <p class="muted">"It keeps its name, its paperwork and all of its links."</p>
+      <FormButtons accept="Correct it" on.cancel={on.close()}/>
     </form>
   </FormDialog>
 }

@@ -10,7 +10,8 @@ import ./number_forms { PaperworkDialog, RenameDialog }
 
 type Form = closed | renaming | paperwork(Number)
 
-pub view NumberMenu(number: Number, today: Date) {
+// The screen keeps the form for a correction, since that replaces the row that this menu is in.
+pub view NumberMenu(number: Number, today: Date, on.correct) {
   live decision = calls.deciding_on(number)
   var open_form = Form.closed
 
@@ -32,6 +33,7 @@ pub view NumberMenu(number: Number, today: Date) {
     view label() { <Icon name={icons.ellipsis}/> }
     <menus.MenuItem on.click={@open_form = :renaming}>"Rename"</menus.MenuItem>
     if not number.timing.is_locked(today) {
+      <menus.MenuItem on.click={on.correct()}>"Correct the number"</menus.MenuItem>
       <menus.MenuItem on.click={@open_form = :paperwork(number)}>"Change paperwork"</menus.MenuItem>
       <menus.MenuItem on.click={remove()}>"Remove"</menus.MenuItem>
     }

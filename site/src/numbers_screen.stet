@@ -8,7 +8,7 @@ import ../../share/switchover { Batch, Number }
 import ../../src/businesses
 import ../../src/calendar
 import ./business_layout { BusinessLayout }
-import ./number_forms { AddNumbersButton, PaperworkDialog }
+import ./number_forms { AddNumbersButton, CorrectionDialog, PaperworkDialog }
 import ./number_menu { NumberMenu }
 import ./parts { StandingBadge, standing_of }
 import ./selections { DropChangedRows }
@@ -54,6 +54,7 @@ view NumbersScreen(id: Text) at "/businesses/{id}/numbers" in BusinessLayout {
     .filter(number => number.timing.is_open(@today))
   live locked = @rows.count(row => row.number.timing.is_locked(@today))
   var resending: List<Number>? = none
+  var correcting: Number? = none
 
   <title>"Numbers · {@business.name}"</title>
   <header>
@@ -85,7 +86,7 @@ view NumbersScreen(id: Text) at "/businesses/{id}/numbers" in BusinessLayout {
         }
         "status" => <StandingBadge standing={standing_of(row.number)}/>
         "actions" => if @business.is_mine and not row.number.timing.has_moved() {
-          <NumberMenu number={row.number} today={@today}/>
+          <NumberMenu number={row.number} today={@today} on.correct={@correcting = row.number}/>
         }
         else => "{@table.cell_text(row, field)}"
       }
@@ -97,6 +98,7 @@ view NumbersScreen(id: Text) at "/businesses/{id}/numbers" in BusinessLayout {
     number_of={row => row.number}
     is_paused={@resending is not none}
   />
+  if @correcting is some(wrong) { <CorrectionDialog wrong={wrong} on.close={@correcting = none}/> }
   if @resending is some(chosen) {
     <PaperworkDialog
       chosen={chosen}
