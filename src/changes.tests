@@ -14,7 +14,8 @@ import ./linking
 import ./listing
 import ./main { play }
 import ./model {
-  Account, Model, ModelCalendar, ModelNumber, Offset, Pair, Step, Which, World, count, members,
+  Account, Model, ModelCalendar, ModelNumber, Offset, OrSpare, Pair, Step, Which, World, count,
+  members,
 }
 import ./moves
 import ./plan { march, papers, phone }
@@ -121,6 +122,11 @@ fn Game.send_step(self, step: Step, who: Customer, model: Model) {
     :rename(n) => {
       label = model.numbers.get(n)?.label else ""
       _ = who.client.send(Server.listing.rename(phone(n), Edit.of(label, "{label}!")))
+    }
+    :correct(wrong, right) => {
+      seen = Seen.of(as_seen(who, model, wrong))
+      saved = who.client.send(Server.listing.correct(seen, "{phone(right)}"))
+      expect saved == phone(right)
     }
     :remove(n) => who.client.send(Server.listing.remove(Seen.of(as_seen(who, model, n))))
     :resend(pair, account) => {
@@ -351,12 +357,34 @@ test "every kind of step is allowed when it should be" {
       :ann(:record((1, 2), -1)),
       :bo(:record((3, 3), 0)),
       :ann(:list((3, 3))),
+      :ann(:correct(3, 4)),
     ]
 
     for turn in turns { expect game.play(turn) }
     expect game.customers[0].switchover().batches
         .map(batch => (digits(batch.numbers), batch.timing))
-      == [([0, 1], :moved(march(2))), ([2], :moved(march(2))), ([3], :unscheduled)]
+      == [([0, 1], :moved(march(2))), ([2], :moved(march(2))), ([4], :unscheduled)]
+  })
+}
+
+// Random steps seldom correct a number that has both a date and links, so here every round tries.
+test "the server agrees with a plain model about corrections" (
+  first_links: [(Which, LinkKind, Which); 3],
+  first_dates: [Offset; 2],
+  rounds: [(OrSpare, Turn); 4],
+) {
+  set_time_limit(5m)
+  play(() => {
+    var game = new_game()
+    var opening: List<Step> = [:list((0, 1)), :list((2, 3)), :accept((0, 1)), :accept((2, 3))]
+    for (a, kind, b) in first_links { opening.push(:link(a, kind, b)) }
+    for n, offset in first_dates { opening.push(:pick((n, n + 2), offset)) }
+    for step in opening { _ = game.play(:ann(step)) }
+    for (wrong, turn) in rounds {
+      unlisted = [0, 1, 2, 3, 4].first_where(n => not game.models[0].numbers.has(n)) else 0
+      _ = game.play(:ann(:correct(wrong, OrSpare(unlisted))))
+      _ = game.play(turn)
+    }
   })
 }
 

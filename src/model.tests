@@ -6,6 +6,7 @@ import ../share/numbers { Review }
 pub const count = 4
 
 pub type Which = Int where 0 <= it < count
+pub type OrSpare = Int where 0 <= it <= count  // Only a correction lists the last.
 pub type Offset = Int where -1 <= it <= 2  // from today
 pub type Account = usual | corrected
 
@@ -15,6 +16,7 @@ pub type Pair = (Which, Which)
 pub type Step =
   | list(Pair)
   | rename(Which)
+  | correct(wrong: OrSpare, right: OrSpare)
   | remove(Which)
   | resend(Pair, Account)
   | link(Which, LinkKind, Which)
@@ -128,6 +130,7 @@ fn Model.after_any_day(self, step: Step, today: Int) -> Model? {
 // The numbers whose batches the customer would change, apart from their names.
 fn Model.changed_by_customer(self, step: Step) -> List<Int> {
   match step {
+    :correct(wrong, right) => if wrong == right { [] } else { [wrong] }
     :remove(n) => [n]
     :resend(pair, account) => @listed(pair).filter(n => @numbers[n].account != account)
     :link(a, _, b) | :unlink(a, _, b) => [a, b]
@@ -147,6 +150,7 @@ fn Model.apply(edit self, step: Step, today: Int) -> Bool {
       @numbers[n] = ModelNumber {}
     }
     :rename(n) if @is_open(n) => @numbers[n].label.add("!")
+    :correct(wrong, right) if @numbers.has(wrong) => return wrong == right or @correct(wrong, right)
     :remove(n) if @is_open(n) => {
       @numbers.retain((other, _) => other != n)
       @links.retain(((a, _, b)) => a != n and b != n)
@@ -199,6 +203,17 @@ fn Model.review(edit self, n: Int, review: Review) -> Bool {
   if not @is_open(n) { return false }
   @numbers[n].review = review
   if not @holdups(n).is_empty() { @set_day(n, none) }
+  true
+}
+
+fn Model.correct(edit self, wrong: Int, right: Int) -> Bool {
+  if @numbers.has(right) or not @review(wrong, :waiting) { return false }
+  @numbers = Map.of(@numbers.keys(), n => (if n == wrong { right } else { n }, copy @numbers[n]))
+  for edit link in @links {
+    if link.0 == wrong { link.0 = right }
+    if link.2 == wrong { link.2 = right }
+  }
+
   true
 }
 
