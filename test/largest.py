@@ -24,6 +24,16 @@ def play(cora):
             ann("linking/add", link={"from": PHONES[at - 1], "kind": kind, "to": phone}, agreed="harmless")
     assert [(len(batch["holdups"]), len(batch["links"])) for batch in batches()] == [(1000, 2000)]
 
+    # A correction works at both limits, and correcting it back leaves every link as it was.
+    links, spare = batches()[0]["links"], 442079460100
+    for wrong, right in [(PHONES[500], spare), (spare, PHONES[500])]:
+        [seen] = [number for number in batches()[0]["numbers"] if number["phone"] == wrong]
+        assert ann("listing/correct", seen=seen, number=f"+{right}") == right
+        [batch] = batches()
+        assert (len(batch["numbers"]), len(batch["links"])) == (1000, 2000)
+        assert sum(right in link.values() for link in batch["links"]) == 4
+    assert batch["links"] == links
+
     cora("reviews/accept", seen=[item["submission"] for item in cora("reviews/queue", skip=0)["items"]], note="")
     today = ann("calendar/today")
     assert len(ann("dates/choices", chosen=PHONES)) == 366
