@@ -66,6 +66,7 @@ export mutation correct(
   )
   today = db.today(tx.now)
   after = plan.with_correction(seen.value.phone, right, tx.now, today)
+  proof plan_rules.correcting_is_allowed(plan, seen.value.phone, right, tx.now, today, after)
   changes.save(edit db, edit tx, customer, after)
   right
 }

@@ -36,7 +36,8 @@ claim never uses state.State.load_on except [
   state.State.rules,
 ]
 
-// `State.rules` can't tell which mutation made a change, so these say which may remove or replace anything.
+// `State.rules` can't tell which mutation made a change, so these say which may remove or replace
+// anything.
 claim never uses plan.Plan.without_link except [linking.remove]
 claim never uses plan.Plan.without_number except [listing.remove]
 claim never uses plan.Plan.with_correction except [listing.correct]

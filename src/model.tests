@@ -7,7 +7,7 @@ pub const count = 4
 
 pub type Which = Int where 0 <= it < count
 pub type OrSpare = Int where 0 <= it <= count  // Only a correction lists the last.
-pub type Offset = Int where -1 <= it <= 2  // from today
+pub type Offset = Int where -1 <= it <= 2      // from today
 pub type Account = usual | corrected
 
 // One number if they're the same, and otherwise two. Any that isn't listed is left out.

@@ -62,16 +62,41 @@ pub fn Plan.with_correction(self, wrong: Phone, right: Phone, now: Moment, today
     fail calls.invalid("{phones.show(right)} is already on your list.", field: "number")
   }
 
-  // It keeps its place in the list, since a batch goes by its first number.
-  var lines = Map<Phone, Line>()
-  for phone, kept in waiting.lines { lines[corrected(phone, wrong, right)] = kept }
+  lines = rekeyed(waiting.lines, wrong, right)
   links = @links.map(link => Link {
     ..link,
     from: corrected(link.from, wrong, right),
     to: corrected(link.to, wrong, right),
   })
 
+  prove only_accepted_numbers_have_a_day(lines)
+  prove linked_numbers_share_a_day(lines, links)
   Plan { lines, links }
+}
+
+// The line keeps its place in the list, since a batch goes by its first number.
+fn rekeyed(lines: Map<Phone, Line>, wrong: Phone, right: Phone) -> Map<Phone, Line> {
+  proved require lines.has(wrong) and not lines.has(right)
+  claim result.size == lines.size
+  claim not result.has(wrong) and result.get(right) == lines.get(wrong)
+  claim every phone: Phone {
+    phone == wrong or phone == right or result.get(phone) == lines.get(phone)
+  }
+
+  var changed = Map<Phone, Line>()
+  for phone, line in lines {
+    invariant changed.size + _rest.size() == lines.size and not changed.has(wrong)
+    invariant changed.get(right) == if _rest.has(wrong) { none } else { lines.get(wrong) }
+    invariant every other: Phone {
+      other == wrong
+        or other == right
+        or changed.get(other) == if _rest.has(other) { none } else { lines.get(other) }
+    }
+
+    changed[corrected(phone, wrong, right)] = line
+  }
+
+  changed
 }
 
 fn corrected(phone: Phone, wrong: Phone, right: Phone) -> Phone {

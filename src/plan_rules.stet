@@ -1,5 +1,5 @@
 // How a saved plan may change. `State.rules` holds every mutation to these. They compare the plan
-// before and after, and share no code with the changes that they judge but `grouping.group_of`,
+// before and after, and share no code with the changes that they judge but src/grouping.stet,
 // which is proved, and the calendar's own tests of a day.
 part plan_rules_proofs
 
@@ -146,7 +146,7 @@ fn only_removes_numbers(before: Plan, after: Plan) -> Bool {
 fn only_corrects_a_number(before: Plan, after: Plan) -> Bool {
   wrong = before.lines.keys().first_where(phone => not after.lines.has(phone)) else return false
   right = after.lines.keys().first_where(phone => not before.lines.has(phone)) else return false
-  batch = grouping.group_of(wrong, before.links)
+  batch = grouping.with_linked([wrong], before.links)
   before.lines.all((phone, _) => phone == wrong or after.lines.has(phone))
     and after.links == before.links.map(link => Link {
       from: if link.from == wrong { right } else { link.from },

@@ -29,7 +29,10 @@ pub proof fn linking_is_allowed(
   prove every phone, line in after.lines {
     before.timing_of(phone) == line.timing
       or line.timing is :unscheduled
-      or (line.timing is :scheduled(day) and day >= today)
+      or (line.timing is :scheduled(day)
+        and day >= today
+        and calendar.is_open(day)
+        and not calendar.is_too_soon(day, today))
   }
 
   prove picks_no_past_date(before, after, today) and moves_only_when_due(before, after, today)
@@ -78,6 +81,52 @@ pub proof fn removing_is_allowed(before: Plan, phone: Phone, today: Date, after:
   lock_is_kept(before, [phone], today, after)
 }
 
+pub proof fn correcting_is_allowed(
+  before: Plan,
+  wrong: Phone,
+  right: Phone,
+  now: Moment,
+  today: Date,
+  after: Plan,
+) {
+  require before.with_correction(wrong, right, now, today) returns corrected
+    and identical(corrected, after)
+  claim allow(before, after, true)
+  claim every calendar: Calendar { allow_on(before, after, today, calendar, true) }
+
+  if right == wrong { return }
+  around = grouping.with_linked([wrong], before.links)
+  prove every phone in around { before.is_open(phone, today) }
+  prove every phone, line in after.lines {
+    if phone == right {
+      before.lines.get(phone) is none
+        and before.lines.get(wrong) is some(was)
+        and (line.label, line.paperwork) == (was.label, was.paperwork)
+        and line.review is :waiting
+        and line.timing is :unscheduled
+    } else {
+      before.lines.get(phone) is some(was)
+        and (line == was
+          or (around.has(phone)
+            and line == Line { ..was, timing: :unscheduled, canceled_day: line.canceled_day }))
+    }
+  }
+
+  prove every phone, line in before.lines {
+    after.lines.get(phone) == line
+      or (before.is_open(phone, today) and (phone == wrong or after.lines.has(phone)))
+  }
+
+  prove before.lines.keys().first_where(phone => not after.lines.has(phone)) == wrong
+  prove after.lines.keys().first_where(phone => not before.lines.has(phone)) == right
+  prove only_corrects_a_number(before, after)
+  prove new_paperwork_waits(before, after) and leaves_coordinators_decisions(before, after)
+
+  same_closed_links(before.links, after.links, before, today)
+  prove keeps_what_has_moved(before, after)
+  prove only_renames_what_is_due(before, after, today)
+}
+
 pub proof fn reviewing_is_allowed(before: Plan, chosen: [Phone], review: Review, after: Plan) {
   require before.with_review(chosen, review) returns reviewed and identical(reviewed, after)
   claim allow(before, after, false)
@@ -109,4 +158,26 @@ proof fn filter_keeps_closed_links(links: [Link], plan: Plan, today: Date, keep:
   if links.size > 0 {
     filter_keeps_closed_links(links[..links.size - 1], plan, today, keep)
   }
+}
+
+// Swapping links for others changes none that has moved or is due, if neither side has one.
+proof fn same_closed_links(links: [Link], others: [Link], plan: Plan, today: Date) {
+  require links.size == others.size
+  require every i in 0..links.size {
+    links[i] == others[i] or (is_free(plan, links[i], today) and is_free(plan, others[i], today))
+  }
+
+  claim moved_links(others, plan) == moved_links(links, plan)
+  claim due_links(others, plan, today) == due_links(links, plan, today)
+
+  if links.size > 0 {
+    same_closed_links(links[..links.size - 1], others[..links.size - 1], plan, today)
+  }
+}
+
+spec fn is_free(plan: Plan, link: Link, today: Date) -> Bool {
+  not (has_moved(plan, link.from)
+    or has_moved(plan, link.to)
+    or is_due(plan, link.from, today)
+    or is_due(plan, link.to, today))
 }

@@ -61,7 +61,11 @@ view BatchScreen(id: Text, phone: Phone) at "/businesses/{id}/batches/{phone}" i
   }
   <OpenForm opened={edit @opened} business={@business} today={@today}/>
   if @correcting is some(wrong) {
-    <CorrectionDialog wrong={wrong} on.replace={follow(wrong.phone, value)} on.close={@correcting = none}/>
+    <CorrectionDialog
+      wrong={wrong}
+      on.replace={follow(wrong.phone, value)}
+      on.close={@correcting = none}
+    />
   }
 }
 

@@ -98,7 +98,9 @@ view NumbersScreen(id: Text) at "/businesses/{id}/numbers" in BusinessLayout {
     number_of={row => row.number}
     is_paused={@resending is not none}
   />
-  if @correcting is some(wrong) { <CorrectionDialog wrong={wrong} on.close={@correcting = none}/> }
+  if @correcting is some(wrong) {
+    <CorrectionDialog wrong={wrong} on.close={@correcting = none}/>
+  }
   if @resending is some(chosen) {
     <PaperworkDialog
       chosen={chosen}
