@@ -53,7 +53,7 @@
 - A coordinator can call off a move too, with a reason, which the customer sees in their history.
 - Correcting a scheduled number, or rejecting or changing its paperwork, cancels its batch's date. Renaming a number doesn't.
 - Rejected paperwork can be resent as it is. Resending other paperwork unchanged does nothing.
-- A correction takes one number, spelled as in a pasted list but with no name, that isn't another on the business's list. The limits on numbers and links never stop one. The same number changes nothing, even if it's rejected.
+- A correction takes one number, spelled as in a pasted list but with no name, that isn't another on the business's list. The limits on numbers and links never stop one. The same number changes nothing, even if it's rejected or locked.
 - The right number takes the wrong one's place in the list, and waits for a review as if its paperwork had just been resent. The form says so first if that ends an acceptance or cancels a date. A number that's locked or has moved can't be corrected.
 - A correction is one event in the history, with both numbers, and a date that it cancels is another. Earlier events keep the wrong number.
 - A customer who corrects a number on its batch's page stays on that batch. Any other tab or bookmark whose address has the wrong number says that it isn't on the list.

@@ -1,6 +1,6 @@
 # Switchover
 
-A phone provider's portal for businesses that are moving their numbers to it. A customer lists their numbers, and notes which forward to which or ring together. The app gathers linked numbers into batches, draws each one, and names the numbers that are holding it up. Coordinators accept or reject each number's paperwork, the customer picks a date for any ready batch, and a coordinator records the move. An admin's calendar says which days are open, how much notice a date needs, and how many numbers can move in a day. A batch is locked from the start of its day, and a number is accepted for one business only. Customers get an email when a batch is ready, rejected, called off or moved, and each business has a history.
+A phone provider's portal for businesses that are moving their numbers to it. A customer lists their numbers, and notes which forward to which or ring together. A mistyped number can be corrected, and keeps its links. The app gathers linked numbers into batches, draws each one, and names the numbers that are holding it up. Coordinators accept or reject each number's paperwork, the customer picks a date for any ready batch, and a coordinator records the move. An admin's calendar says which days are open, how much notice a date needs, and how many numbers can move in a day. A batch is locked from the start of its day, and a number is accepted for one business only. Customers get an email when a batch is ready, rejected, called off or moved, and each business has a history.
 
 [NOTES.md](NOTES.md) has the rules, and any open question.
 
@@ -28,6 +28,7 @@ Open http://127.0.0.1:8081, and sign in as that admin, who is also a coordinator
 - The calendar allows a day that all those numbers already have. Otherwise the day has to be open, have as many open days after today and up to it as the notice asks, and have room, given its load. The reason for a refusal is the first of those that fails. Adding up the load is only tested, and so is the test of whether a day is open.
 - A link that touches a locked batch is refused. Otherwise, a link to an unready number cancels the date. Two ready batches keep a date that they share, or the only one if the calendar allows it for the joined batch, and otherwise lose it.
 - A new number waits for a review, and so does resent paperwork. Rejecting or resending cancels that batch's date and no other, and accepting changes no date.
+- A correction gives the right number exactly the wrong one's name, paperwork and links, with their kinds and directions, and takes the wrong one off the list. The right one waits for a review, its batch loses any date, and no other number changes. The same number changes nothing. Any other is refused exactly when it's already listed, or the wrong one is locked, has moved or isn't listed, so the limits on numbers and links never stop it. Reading what was typed, and keeping the number's place in the list, are only tested.
 - Each change is refused only for the reasons in its claim, and leaves alone every link, name, paperwork, review and date that it isn't about. Removing a number takes just its own links. Which canceled date a batch shows is only tested.
 
 **Proved of every mutation,** including any that's added later, and also checked on every save by `State.rules`:
@@ -36,12 +37,12 @@ Open http://127.0.0.1:8081, and sign in as that admin, who is also a coordinator
 - No number is newly given a date that's closed or too soon. Only an admin changes the calendar, and `calendar.set` changes nothing else.
 - No save leaves a number newly accepted if the store's index counts more than one business that has it accepted. That the index has every accepted number is only tested.
 - Changed paperwork waits for a review, no past date is picked, no move is recorded early, and what has moved never changes.
-- A save that adds or removes a link, or removes a number, changes nothing else in the plan, apart from the dates in the batch that a new link is in. So neither is lost as a side effect. The rule can't tell who meant to remove one, so the compiler checks that only `linking.remove` and `listing.remove` call the functions for that.
+- A save that adds or removes a link, or removes a number, changes nothing else in the plan, apart from the dates in the batch that a new link is in. The one exception is a correction, where a single new number takes exactly the name, paperwork and links of the one that goes, and its batch may lose its date. So no link or number is lost as a side effect. The rule can't tell who meant to remove or correct one, so the compiler checks that only `linking.remove`, `listing.remove` and `listing.correct` call the functions for that.
 - The history is never rewritten, and each event names who really made it, and when. That no change is left out of it is only tested.
 
 **Checked on every save, and not proved:**
 - No customer's change raises a day's load past the limit, unless it's all one batch. Loads come from an index, and that it counts the right numbers is only tested.
-- A new rejection's reason, and each required field of new paperwork, has something visible in it. Which characters are invisible is only tested.
+- A new rejection's reason, and each required field of new paperwork, has something visible in it. Paperwork that a correction carries over isn't new. Which characters are invisible is only tested.
 
 These cover this build's changes, and not rows that were saved by another. A rule that allowed too much would be proved too, so src/state.tests breaks each one.
 
@@ -55,11 +56,12 @@ The compiler also checks that nothing but `access.viewer` and the store's rules 
 **Only tested:**
 - That a mutation's reply tells a customer nothing about another, and that no reply depends on another's history. The tests check that a stranger's replies are the same whatever another customer has listed, linked or scheduled, if there's no limit, and whoever's numbers fill a day, if there is.
 - That each mutation passes on the numbers and the day that were asked for, with the calendar and that day's load, works out "today", and refuses a stale screen, and that the page sends what the person saw. The server is compared with a plain model, for two customers, on generated steps of every kind and on steps that race. Scenes add lost replies and crashes.
+- That a refused correction changes nothing, which rests on the store's undoing any change that fails.
 - That the month of days marks just those that would be refused, that Moves has the right loads and marks, and that the calendar never stops a cancellation, a removal, a rejection or the recording of a move.
 - That an acceptance isn't refused without a clash, that a refusal names the other business, and that the store's rules let older data with a blank or with two acceptances be changed.
 - Reading phone numbers and pasted lists, the coordinators' lists and their pages, the warnings about a number that two businesses list, the daily limit on a history, what the history and the mail say, and all that the screens draw. That a rejection has a reason is part of its type, and is checked as each request is read.
 
-Three scripts in test/ use the built server. largest.py takes 1,000 numbers and 2,000 links through it, and then 1,000 batches with the longest calendar. longest.py gives each number the longest text. crowd.py checks that no coordinator's query grows with what more accounts list.
+Three scripts in test/ use the built server. largest.py takes 1,000 numbers and 2,000 links through it, correcting one on the way, and then 1,000 batches with the longest calendar. longest.py gives each number the longest text. crowd.py checks that no coordinator's query grows with what more accounts list.
 
 All the data is held in memory. Anyone may join, and one account can list about 4 MB, so thousands of full accounts could fill it. With 3,000 customers of 40 numbers each, the server used 92 MB, and each of the coordinators' lists took under 40 ms. Customers and People are sent whole, with a line for each.
 
