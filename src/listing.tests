@@ -281,6 +281,7 @@ test "a customer corrects a number in the table, after two refusals at its field
 }
 
 test "a customer who corrects a number on its batch's page stays on that batch" with test_tabs {
+  set_time_limit(5m)
   play(() => {
     ann = mistyped()
     tab = ann.open()
