@@ -21,24 +21,36 @@ Open http://127.0.0.1:8081, and sign in as that admin, who is also a coordinator
 
 ## How sure each rule is
 
-**Proved,** for every input, of the functions in src/plan*.stet and src/grouping.stet:
-- Numbers that are linked, directly or through others, have the same date, and only an accepted number has one. Every change to a plan keeps both rules. They're also part of the saved type, so they're checked on every call.
-- A batch has just the numbers that are linked, every number is in exactly one batch, and a batch's holdups are exactly its numbers that aren't accepted. Neither list has a number twice.
-- A date is given exactly when the whole batch is accepted, hasn't moved and isn't locked, the day is from today to 365 days ahead, and the calendar allows it. A move is recorded exactly when the batch has a date, and the day is from that date up to today. Each reaches the whole batch, and no other number.
-- The calendar allows a day that all those numbers already have. Otherwise the day has to be open, have as many open days after today and up to it as the notice asks, and have room, given its load. The reason for a refusal is the first of those that fails. Adding up the load is only tested, and so is the test of whether a day is open.
-- A link that touches a locked batch is refused. Otherwise, a link to an unready number cancels the date. Two ready batches keep a date that they share, or the only one if the calendar allows it for the joined batch, and otherwise lose it.
-- A new number waits for a review, and so does resent paperwork. Rejecting or resending cancels that batch's date and no other, and accepting changes no date.
-- A correction gives the right number exactly the wrong one's name, paperwork and links, with their kinds and directions, and takes the wrong one off the list. The right one waits for a review, its batch loses any date, and no other number changes. The same number changes nothing. Any other is refused exactly when it's already listed, or the wrong one is locked, has moved or isn't listed, so the limits on numbers and links never stop it. Reading what was typed, and keeping the number's place in the list, are only tested.
-- Each change is refused only for the reasons in its claim, and leaves alone every link, name, paperwork, review and date that it isn't about. Removing a number takes just its own links. Which canceled date a batch shows is only tested.
+A day's *load* is how many numbers, of all businesses, are scheduled for it or have moved on it. A batch is *locked* from the start of its day until a coordinator acts.
 
-**Proved of every mutation,** including any that's added later, and also checked on every save by `State.rules`:
-- Only the customer changes their numbers, links and paperwork, or picks a date. Only a coordinator accepts, rejects or records a move. That it's never for their own business is checked on every call, since the proof rests on a test in `changes.save`.
-- From the start of a batch's day, and while it's overdue, no save by its customer changes its date, numbers, links, paperwork or reviews.
-- No number is newly given a date that's closed or too soon. Only an admin changes the calendar, and `calendar.set` changes nothing else.
-- No save leaves a number newly accepted if the store's index counts more than one business that has it accepted. That the index has every accepted number is only tested.
-- Changed paperwork waits for a review, no past date is picked, no move is recorded early, and what has moved never changes.
-- A save that adds or removes a link, or removes a number, changes nothing else in the plan, apart from the dates in the batch that a new link is in. The one exception is a correction, where a single new number takes exactly the name, paperwork and links of the one that goes, and its batch may lose its date. So no link or number is lost as a side effect. The rule can't tell who meant to remove or correct one, so the compiler checks that only `linking.remove`, `listing.remove` and `listing.correct` call the functions for that.
-- The history is never rewritten, and each event names who really made it, and when. That no change is left out of it is only tested.
+The proofs leave three things to the tests: working out today's date, telling whether a day is open, and adding up a day's load.
+
+**Proved of a business's numbers, links and dates,** for every input to the functions in src/plan*.stet and src/grouping.stet:
+- Numbers that are linked, directly or through others, have the same date, and only an accepted number has one. Every change keeps both rules, and they're also checked on every call.
+- A batch has just the numbers that are linked, and every number is in exactly one batch. Its holdups are exactly its numbers that aren't accepted. Neither list has a number twice.
+- A batch is given a date exactly when all of it is accepted, it hasn't moved and isn't locked, the day is from today to 365 days ahead, and the calendar allows it.
+- A move is recorded exactly when the batch has a date, and the day is from that date up to today. A date or a move reaches the whole batch, and no other number.
+- The calendar allows a day that's open, gives enough notice and has room, and a refusal names the first of those that fails. A day has room if its load stays within the limit, or is all one batch. Numbers may always keep a day that they all have already.
+- A link to a locked batch is refused. Otherwise, a link to an unready number cancels the date.
+- Two ready batches that are linked keep a date that they share. If only one has a date, both get it if the calendar allows that. In any other case they have none.
+- A new number waits for a review, and so does one whose paperwork is resent. Resending or rejecting cancels that batch's date, and no other. Accepting changes no date.
+- A correction gives the right number exactly the wrong one's name, paperwork and links, with their kinds and directions, and takes the wrong one off the list. The right one waits for a review, its batch loses any date, and no other number changes.
+- Correcting a number to itself changes nothing. Any other correction is refused exactly when the right number is already listed, or the wrong one is locked, has moved or isn't listed. So the limits on numbers and links never stop one.
+- The other changes are refused only for a number that's locked, has moved or isn't listed, a number or link that's there already, a link that's missing or from a number to itself, or the limits on numbers and links.
+- Each change leaves alone every link, name, paperwork, review and date that it isn't about. Removing a number takes just its own links.
+
+Reading what was typed, and handing it to those functions, is only tested. The server can also refuse a change that they allow: if the screen was out of date, a required field is blank, another business has the number accepted, or the customer has reached the daily limit on their history.
+
+**Proved of every change that the server can save,** including any that's added later, and also checked on every save by `State.rules`:
+- Only the customer changes their numbers, links and paperwork, or picks a date. Only a coordinator accepts, rejects or records a move. That it's never for their own business is checked on every call, and not proved.
+- A customer can't change a locked batch's date, numbers, links, paperwork or reviews.
+- No number is newly given a date that has passed, is closed or is too soon. Only an admin changes the calendar, and saving it under Settings changes nothing else.
+- No number is newly accepted while the store's index shows that another business has it accepted. That the index has every accepted number is only tested.
+- Changed paperwork waits for a review, no move is recorded early, and what has moved never changes.
+- No link or number is lost along with some other change. A save that removes numbers takes just them and their links, and one that removes a link changes nothing else. A new link can change only its own batch's date. A correction can only replace one number, as above.
+- The saved history is never rewritten, and each event has the account that really made it, and the time. That no change is left out is only tested, and so are the names that the history shows.
+
+Those rules can't tell whether a customer meant to remove or correct something. So the compiler checks that only `linking.remove`, `listing.remove` and `listing.correct` call the functions for that.
 
 **Checked on every save, and not proved:**
 - No customer's change raises a day's load past the limit, unless it's all one batch. Loads come from an index, and that it counts the right numbers is only tested.
@@ -46,20 +58,23 @@ Open http://127.0.0.1:8081, and sign in as that admin, who is also a coordinator
 
 These cover this build's changes, and not rows that were saved by another. A rule that allowed too much would be proved too, so src/state.tests breaks each one.
 
-**Proved of what people are sent:**
-- A business is sent to its customer and to coordinators, and to nobody else. It has exactly those batches and holdups, with their numbers and links as they're saved.
-- The warning about a new link leaves out no date that would be lost, and no number that would be given one. The reason that it gives is only tested.
-- Adding, changing or removing another customer's business makes no difference to a customer's reply, or refusal, from four of the six queries that they can call. It makes none to the warning about a link unless it changes that date's load, or to the days on offer unless it changes the load of one of them. That no load is sent is only tested. None of this covers timing.
+**Proved of what the page is sent:**
+- Only its customer and coordinators can open a business. They get exactly its batches and holdups, with their numbers and links as they're saved.
+- The warning about a new link leaves out no date that would be lost, and no number that would be given one. Its reason, and that it's never a false alarm, are only tested.
+- Another customer's business makes no difference to what a customer is told, or refused, when they ask for their account, today's date, a business or a history.
+- Another customer's business changes the days on offer, or the warning about a link, only by changing the load of one of those days. That the load itself is never sent is only tested. How long a reply takes isn't covered.
 
 The compiler also checks that nothing but `access.viewer` and the store's rules can unlock a business's rows, and that the indexes are only searched in src/state.stet, where each function that does so takes a `Staff`, is one of those rules or gives a day's load. src/main.stet lists what may ask for a load. The proofs take the store's and the sign-in's word for what they do.
 
 **Only tested:**
 - That a mutation's reply tells a customer nothing about another, and that no reply depends on another's history. The tests check that a stranger's replies are the same whatever another customer has listed, linked or scheduled, if there's no limit, and whoever's numbers fill a day, if there is.
-- That each mutation passes on the numbers and the day that were asked for, with the calendar and that day's load, works out "today", and refuses a stale screen, and that the page sends what the person saw. The server is compared with a plain model, for two customers, on generated steps of every kind and on steps that race. Scenes add lost replies and crashes.
+- That each call passes on the numbers, link and day that were asked for, with the calendar and that day's load, and refuses a stale screen, and that the page sends what the person saw. The server is compared with a plain model, for two customers, on generated steps of every kind and on steps that race. Scenes add lost replies and crashes.
 - That a refused correction changes nothing, which rests on the store's undoing any change that fails.
+- That resending paperwork unchanged does nothing, unless it was rejected.
+- That a corrected number keeps its place in the list, which number a batch is named after, and which canceled date it shows.
 - That the month of days marks just those that would be refused, that Moves has the right loads and marks, and that the calendar never stops a cancellation, a removal, a rejection or the recording of a move.
 - That an acceptance isn't refused without a clash, that a refusal names the other business, and that the store's rules let older data with a blank or with two acceptances be changed.
-- Reading phone numbers and pasted lists, the coordinators' lists and their pages, the warnings about a number that two businesses list, the daily limit on a history, what the history and the mail say, and all that the screens draw. That a rejection has a reason is part of its type, and is checked as each request is read.
+- Reading phone numbers and pasted lists, the coordinators' lists and their pages, the warnings about a number that two businesses list, the daily limit on a history, what the history and the mail say, whom the mail goes to, and all that the screens draw. That a rejection has a reason is part of its type, and is checked as each request is read.
 
 Three scripts in test/ use the built server. largest.py takes 1,000 numbers and 2,000 links through it, correcting one on the way, and then 1,000 batches with the longest calendar. longest.py gives each number the longest text. crowd.py checks that no coordinator's query grows with what more accounts list.
 
