@@ -55,3 +55,48 @@ I saw each of these. They're documented or look deliberate, but could hurt someo
 - **A disabled customer's numbers stay on Moves,** with nothing to say that the account is disabled.
 - **The 24-hour limit on a history stops a correction too.** After listing 1,000 numbers and changing all their paperwork 49 times, a correction gets "Try again tomorrow."
 - **Remove is refused once after a coordinator's decision,** if the customer's screen was open at the time. It says "this has changed since you opened it", though the screen was up to date a minute before the menu was opened. A second try works.
+
+## 2027-01-09, a second review, of 16d47ff
+
+The code is the same as for the review above, so its bugs still stand. I looked where it didn't.
+
+**Tried,** through the built server, a mail relay and Chromium:
+- Data saved by three earlier builds (412c850, e34f9ce and c8bb5b5). Numbers, links, dates and history came through, and the loads were right. A store that's cut short stops the server, which says why.
+- Roles, repeated invitations, and being demoted, disabled, signed out or swapped for another account with a page open.
+- Mail with odd text, and one full or missing mailbox among good ones.
+- The map, the calendar form, double clicks, Back with a dialog open, other browser languages, and the main screens at 360 px.
+- Paging Moves and a history of 1,365 events, and calls that repeat one number tens of thousands of times. Those calls took under 0.2 s.
+
+I found no lost data, and no way to split a batch's date or see another business. I didn't try `stet deploy` or a backup.
+
+### Bugs, worst first
+
+1. **A number that the first build saved with a 0 after its country's code can be accepted for a second business.**
+   - Input: on 412c850, Ann lists `+44 020 7946 0100, London`, has it accepted, and picks a date. Start today's build on that data. Bo lists the very same line, and a coordinator accepts it.
+   - Right: a warning, and then a refusal, as there is with data from the other two builds. NOTES.md says "Two spellings of a number are the same number", and rule 17 is that no change leaves one newly accepted for two businesses.
+   - It did: neither the queue nor "Accept…?" warned, and it was accepted. Moves then had "+44 020 7946 0100" for Ann on January 14, and "+44 20 7946 0100" for Bo on January 18.
+   - Ann can also list it a second time. And if she saves "Correct the number" without touching it, she loses her acceptance and her date, though "The same number changes nothing".
+
+2. **The map shows forwarding that was never noted.**
+   - Input: list Main, Fax, Desk and Shop. Note, in this order, that Fax forwards to Main, Main forwards to Desk, and Shop forwards to Main. Open the batch.
+   - Right: the line between Main and Desk points only at Desk. Someone who checks their links against the map has to be able to see which way calls go.
+   - It did: it drew one straight line with an arrowhead at each end, so Desk seems to forward to Main too. The list under Links is right.
+   - It also happens further out. With Main to A, Main to B, A to B and B to C, among other links, the line from B to C had two heads.
+
+3. **"Add numbers" changes its paperwork while it's being filled in.**
+   - Input: a customer whose numbers are with Bayline, billed to Harbor LLC, opens "Add numbers", which suggests those. They type a number, and change the account number to 89. In another tab, or as a colleague with the same login, they list a number with Coastal, billed to Harbor Labs. They then send the first form.
+   - Right: Bayline, Harbor LLC and 89, which is what they had checked, or else a notice. "Rename" gives one when its name changes elsewhere.
+   - It did: the two fields that they hadn't typed in changed with no notice, and it saved Coastal, Harbor Labs and 89, which is on neither bill. Changing a number's paperwork in the other tab swaps the fields too.
+
+4. **On a desktop, the map of a very large batch can't be zoomed in far enough to read.**
+   - Input: 999 numbers each ring with Main. Open the batch in a window that's 1,280 or 1,920 px wide, and press + until it's disabled.
+   - Right: names and digits that can be read. At 390 px, the same map starts with its digits 12 px high.
+   - It did: it stopped with the digits 3 px high. With 501 numbers they're 6.5 px, and with 301 they can still be read.
+
+### For the owner to decide
+
+I saw each of these.
+- **A coordinator can't tell a business from someone posing as it.** Anyone can join with the same name and business name, and list the same numbers. The warning then says that Harbor Dental's number "is also listed by Harbor Dental". No screen ties a business to an email address, so there's no telling whom to ask, or whom to disable under People.
+- **"Cancel the move" takes one click, and doesn't ask.** It's in the form for changing a date, in the same row as "Close". With a notice of 10, a date that was two days off couldn't be picked again, as it was "too soon".
+- **Disabling an admin leaves their invitations working.** Someone whom they had invited as an admin used the link afterward, and became one.
+- **Setting the time zone can unlock a batch on its day,** and the admin isn't told. At 02:00 UTC, going from UTC to Los Angeles let a customer cancel a move that had been locked a moment before.
