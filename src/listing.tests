@@ -20,6 +20,27 @@ test "a list that has a number which is already there adds nothing" {
   })
 }
 
+test "a list that has a second number in a name adds nothing" {
+  play(() => {
+    ann = customer("ann", "Harbor Dental")
+    for line in [
+      "415 555 0300, 415 555 0301 and 415 555 0302",
+      "Bar 415 555 0400, 415 555 0401",
+      "415 555 0200\tShop\t415 555 0201 (fax)",
+      `415 555 0100,Main,"415 555 0101"`,
+      `415 555 0100,"415 555 0101"`,
+      "415 555 0100, Main / 415-555-0101",
+      "415 555 0100, Or +683 4002",
+      "415 555 0100, Acct 1234567890",
+    ] {
+      expect ann.client.send(Server.listing.add("415 555 0900, Lab\n{line}", papers)) fails e
+        and e.message.starts_with("Line 2 has more than one number")
+    }
+
+    expect ann.switchover().numbers().is_empty()
+  })
+}
+
 test "a number is renamed and removed, but not from a screen that's behind" {
   play(() => {
     ann = customer("ann", "Harbor Dental", ["Main", "Fax"])
