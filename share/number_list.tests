@@ -40,6 +40,57 @@ test "a list that's accepted has every number that was typed" (cells: [Cell; 3])
   }
 }
 
+type Length = Int where 1 <= it <= 12
+type Digits = own | other(has_plus: Bool, length: Length)
+
+table Joiner | text: Str {
+  nothing    | ""
+  space      | " "
+  wide_space | "\u{a0}"
+  dot        | "."
+  dash       | "-"
+  long_dash  | "—"
+  minus      | "−"
+  opening    | "("
+  closing    | ")"
+  invisible  | "\u{200b}"
+}
+
+// Some digits in a name, and what follows each of them in turn.
+data Run { digits: Digits, joiners: [Joiner; 3] }
+
+fn Run.typed(self) -> Text {
+  plain = match @digits {
+    :own => "4155550100"
+    :other(has_plus, length) =>
+      "{if has_plus { "+" } else { "" }}{"987654321098".first_bytes(length)}"
+  }
+
+  var typed = ""
+  for at, c in plain.char_list() { typed.add("{c}{@joiners[at % 3].text}") }
+  typed
+}
+
+fn Run.is_another_number(self) -> Bool {
+  @digits is :other(has_plus, length) and length >= if has_plus { 7 } else { 10 }
+}
+
+test "a line is refused just if its name has a long run of digits that isn't its own number" (
+  first: Run,
+  second: Run,
+) {
+  for between in ["x", " or ", "/", ",", ";", "\t"] {
+    name = "{first.typed()}{between}{second.typed()}!"
+    for line in ["415 555 0100, A{name}", "A {name}\t415 555 0100"] {
+      if first.is_another_number() or second.is_another_number() {
+        expect parse(line) fails e and e.message.contains("more than one number")
+      } else {
+        expect parse(line).map(entry => entry.0) == [14155550100]
+      }
+    }
+  }
+}
+
 test "a line with one number is accepted, even if its name has digits or repeats it" {
   name = each("Room 12", "2024", "(415) 555-0100", "Was 415 555 0199", "Sales; west")
   expect parse(each("415 555 0100, {name}", "{name}\t415 555 0100")).map(entry => entry.0)
