@@ -27,6 +27,7 @@
 21. The calendar never stops a cancellation, a removal, a rejection or the recording of a move.
 22. After a correction, the right number has exactly the name, paperwork and links that the wrong one had, and the wrong one is off the list.
 23. A correction that's refused changes nothing.
+24. A pasted list that's accepted has no other number in any name, by the rule below.
 
 ## Other rules
 - Anyone may join as a customer, with an address that gets mail. One account has one business, which colleagues can't share and nothing deletes.
@@ -71,7 +72,7 @@
 - Mail may arrive out of order, so each mail links to where things stand now.
 - A decision is refused if what it's about has changed since the person saw it. A selected row that changes is unselected, with a notice. A decision about several numbers or batches is saved for all of them or for none.
 - Ten digits are a North American number. Any other starts with + and its country's code. Two spellings of a number are the same number, so a 0 just after the code is dropped, except in Italy and the few other countries that share/phones.stet lists. Nothing checks that a number has the right length for a country outside North America.
-- A pasted list has one number on each line. A line with a second one, past a comma, a semicolon or a tab, is refused.
+- A pasted list has one number on each line. A line is refused if its name has a run of ten or more digits, or of seven or more after a +, unless a list would read that run as the line's own number. A run's digits can be in any script, and it continues across spaces, dots, dashes, parentheses and invisible characters. Renaming takes any name.
 - Empty cells at either end of a pasted line, or between its number and its name, are ignored, and so are invisible characters in or around a number. A line that has nothing else is skipped, but counts in line numbers.
 - A business can list up to 1,000 numbers and 2,000 links.
 - In any 24 hours, a customer's changes can name up to 50,000 numbers in their history, which is like 50 changes to each of 1,000. Past that they can only cancel a date, or rename a number or their business. Coordinators have no limit.

@@ -7,6 +7,7 @@ A phone provider's portal for businesses that are moving their numbers to it. A 
 ## Limits
 - A customer is never sent a day's load, but is told whether the day has room for their own numbers. So by trying batches of different sizes, they can work out its load.
 - A number that has moved can never be accepted for another business, since nothing ends its acceptance.
+- Nobody can always tell a name from a number. A pasted line is refused if its name has a run of ten or more digits, or of seven or more after a +, that isn't its own number. So a shorter number such as "555 0101", or one that's broken up as in "415/555/0101", is taken as part of the name and isn't listed. And a name such as "Acct 1234567890" is refused, though the number can be given it by renaming.
 - The list of countries whose numbers keep a 0 after the code, in share/phones.stet, hasn't been checked against their numbering plans.
 
 ## Starting it

@@ -58,8 +58,7 @@ fn split(line: Str) -> (Phone, Text)? {
 
 // A number that was taken for part of a name would be left behind when the others move.
 fn has_another(name: Str, listed: Phone) -> Bool {
-  cells = name.replace(";", ",")
-  cells.split(',').list().any(cell => phones.parse(cell) is some(phone) and phone != listed)
+  phones.runs_in(name).any(run => phones.parse(run.dialed) != listed)
 }
 
 fn problem(index: Size, words: Str) -> calls.CallError {

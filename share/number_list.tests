@@ -92,9 +92,16 @@ test "a line is refused just if its name has a long run of digits that isn't its
 }
 
 test "a line with one number is accepted, even if its name has digits or repeats it" {
-  name = each("Room 12", "2024", "(415) 555-0100", "Was 415 555 0199", "Sales; west")
+  name = each("Room 12", "Since 2024-01-15", "2024", "(415) 555-0100", "Sales; west")
   expect parse(each("415 555 0100, {name}", "{name}\t415 555 0100")).map(entry => entry.0)
     == [14155550100]
+}
+
+test "a run in a name can be in any script's digits, and its own number in any spelling" {
+  expect parse("415 555 0100, {each("Was 415 555 0199", "٤١٥ ٥٥٥ ٠١٩٩", "+415 555 0100")}") fails e
+    and e.message.contains("more than one number")
+  expect parse("415 555 0100, Main {each("+1 415 555 0100", "٤١٥ ٥٥٥ ٠١٠٠")}").size == 1
+  expect parse("+44 20 7946 0100, London +44 (0)20 7946 0100").size == 1
 }
 
 test "empty cells at a line's ends, and direction marks around a number, are ignored" {

@@ -1,6 +1,6 @@
 // Phone numbers, as people type and read them.
 import unicode
-import ./visible { without_invisible }
+import ./visible { is_invisible, without_invisible }
 
 // A number's digits in international form, so that two spellings of it are equal. The standard
 // (E.164) allows up to 15, and no country's code starts with 0.
@@ -48,6 +48,33 @@ fn from_digits(digits: Str) -> Phone? {
   // A North American number has ten digits, and its area code doesn't start with 0 or 1.
   if digits.starts_with("1") and (digits.size != 11 or digits[1] is '0' | '1') { return none }
   Phone.of(try digits.to_int())
+}
+
+// Digits in some other text that could be a number. `dialed` has them in ASCII, after any +.
+pub data Run { dialed: Text }
+
+// Returns each run of ten or more digits, or of seven or more after a +.
+pub fn runs_in(text: Str) -> List<Run> {
+  var found = List<Run>(), run = Run { dialed: "" }
+  for c in text.chars {
+    if unicode.digit_value(c) is some(digit) {
+      run.dialed.add("{digit}")
+    } else if not continues_a_run(c) {
+      if run.is_long() { found.push(run) }
+      run = Run { dialed: if c == '+' { "+" } else { "" } }
+    }
+  }
+
+  if run.is_long() { found.push(run) }
+  found
+}
+
+fn Run.is_long(self) -> Bool {
+  if @dialed.strip_prefix("+") is some(digits) { digits.size >= 7 } else { @dialed.size >= 10 }
+}
+
+fn continues_a_run(c: Char) -> Bool {
+  is_separator(c) or is_invisible(c) or c == '−' or unicode.category(c) is :dash_punctuation
 }
 
 // Writes "(415) 555-0100" for North America, and "+44 20 7946 0000" for anywhere else.

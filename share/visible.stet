@@ -2,7 +2,7 @@
 import unicode
 
 // These include zero-width spaces and joiners, direction marks and soft hyphens.
-fn is_invisible(c: Char) -> Bool { unicode.is_default_ignorable(c) }
+pub fn is_invisible(c: Char) -> Bool { unicode.is_default_ignorable(c) }
 
 pub fn shows_something(text: Str) -> Bool {
   claim never panics
