@@ -41,6 +41,26 @@ test "a list that has a second number in a name adds nothing" {
   })
 }
 
+test "names may have digits and quotes, and renaming takes one that a paste doesn't" {
+  lines: List<(Text, Label)> = [
+    ("415 555 0100, Room 12", "Room 12"),
+    ("415 555 0101, Since 2024-01-15", "Since 2024-01-15"),
+    ("415 555 0102, Main (415) 555-0102", "Main (415) 555-0102"),
+    (`4155550153,"Lee, Dr"`, "Lee, Dr"),
+    (`"4155550154","Desk",""`, "Desk"),
+    (`"The ""red"" phone",4155550155`, `The "red" phone`),
+    (`415 555 0156, Rack 19" left`, `Rack 19" left`),
+  ]
+  play(() => {
+    ann = customer("ann", "Harbor Dental")
+    _ = ann.client.send(Server.listing.add(lines.map(line => line.0).join("\n"), papers))
+    expect ann.switchover().numbers().map(number => (number.phone, number.label))
+      == List.filled_by(7, i => (phone(if i < 3 { i } else { 50 + i }), lines[i].1))
+    _ = ann.client.send(Server.listing.rename(phone(0), Edit.of("Room 12", "Was 415 555 0199")))
+    expect ann.number(0).label == "Was 415 555 0199"
+  })
+}
+
 test "a number is renamed and removed, but not from a screen that's behind" {
   play(() => {
     ann = customer("ann", "Harbor Dental", ["Main", "Fax"])
