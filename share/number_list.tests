@@ -161,3 +161,33 @@ test "what can't be seen makes no difference to what's listed" (
     expect parse("{start}{mark}{end}\n{start}{middle}{end}") == [(14155550100, name)]
   }
 }
+
+table Piece | text: Str {
+  letter    | "a"
+  space     | " "
+  comma     | ","
+  tab       | "\t"
+  quote     | `"`
+}
+
+fn quoted(cell: Str) -> Text { `"` + cell.replace(`"`, `""`) + `"` }
+
+test "a name that a spreadsheet has quoted is read back as it was" (
+  pieces: [Piece; 5],
+  is_number_quoted: Bool,
+  is_name_first: Bool,
+) {
+  name = pieces.map(piece => piece.text).join("")
+  number = if is_number_quoted { quoted("415 555 0100") } else { "415 555 0100" }
+  cells = if is_name_first { [quoted(name), number] } else { [number, quoted(name)] }
+  for separator in [",", ", ", " ,", "\t", `,"",`] {
+    for (start, end) in [("", ""), ("\u{feff}", `,""`)] {
+      expect parse("{start}{cells.join(separator)}{end}") == [(14155550100, name.trim())]
+    }
+  }
+}
+
+test "quotes that don't wrap a whole cell are kept as they're typed" {
+  name = each(`19" or 21"`, `"A" and "B"`, `"Red" phone`, `"Lee, Dr`, `Lee, Dr"`, `a ""b""`, `"`)
+  expect parse(each("415 555 0100, {name}", "{name}, 415 555 0100")) == [(14155550100, name)]
+}
