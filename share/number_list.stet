@@ -3,13 +3,14 @@ import calls
 import unicode
 import ./numbers { Label }
 import ./phones { Phone }
-import ./visible { shows_something }
+import ./visible { without_invisible }
 
 // Each line has a number, and may have a name on either side of it, past a comma or a tab.
 pub fn parse(text: Str) -> List<(Phone, Label)> {
   var entries = List<(Phone, Label)>(), seen = Set<Phone>()
   for index, line in text.lines() {
-    cells = cells_of(line) else continue
+    cells = cells_of(line)
+    if cells.is_empty() { continue }
     (phone, name) = split(cells) else fail problem(
       index,
       "has no whole number. Write it as “415 555 0100, Front desk”, or start it with + and its country's code",
@@ -18,9 +19,8 @@ pub fn parse(text: Str) -> List<(Phone, Label)> {
       fail problem(index, "has more than one number. Give each a line of its own")
     }
 
-    words = without_empty_ends(name) else ""
     label =
-      Label.of(unicode.trim(words)) else fail problem(index, "has a name of over 60 characters")
+      Label.of(unicode.trim(name)) else fail problem(index, "has a name of over 60 characters")
     if seen.has(phone) { fail problem(index, "repeats {phones.show(phone)}") }
     seen.add(phone)
     entries.push((phone, label))
@@ -35,26 +35,65 @@ pub fn parse(text: Str) -> List<(Phone, Label)> {
 
 // Reads what would be a list of one number with no name.
 pub fn parse_one(text: Str) -> Phone? {
-  [only] = text.lines().filter_map(line => cells_of(line)) else return none
+  [only] = text.lines().flat_map(line => cells_of(line)) else return none
   phones.parse(only)
 }
 
-fn cells_of(line: Str) -> Text? { without_empty_ends(line.replace("\t", ",")) }
+const separators = ascii_set(",\t")
 
-// Returns none if every cell is empty.
-fn without_empty_ends(line: Str) -> Text? {
-  cells = line.split(',').list()
-  first = try cells.find_where(cell => shows_something(cell))
-  last = try cells.find_last_where(cell => shows_something(cell))
-  cells[first..last + 1].join(",")
+// Leaves out the empty cells at either end.
+fn cells_of(line: Str) -> List<Text> {
+  var cells = List<Text>(), rest = line
+  loop {
+    (cell, after) = cut_quoted(rest) else cut_plain(rest)
+    cells.push(cell)
+    rest = after else break
+  }
+
+  without_empty_ends(cells)
 }
 
-fn split(line: Str) -> (Phone, Text)? {
-  (first, after_first) = line.cut(',')
-  if phones.parse(first) is some(phone) { return (phone, Text(after_first else "")) }
-  (before_last, last) = line.cut_last(',')
-  (try phones.parse(try last), Text(before_last))
+// Returns the first cell, and what follows its separator.
+fn cut_plain(text: Str) -> (Text, Str?) {
+  (cell, after) = text.cut_in(separators)
+  (Text(cell), after)
 }
+
+// The same, if that cell is wrapped in double quotes.
+fn cut_quoted(text: Str) -> (Text, Str?)? {
+  (opening, _) = text.cut_in(separators)
+  (before, some(_)) = opening.cut('"') else return none
+  if not is_empty(before) { return none }
+  var inside = "", rest = try text.cut('"').1
+  loop {
+    (part, after_quote) = rest.cut('"')
+    inside.add(part)
+    rest = try after_quote
+    rest = rest.strip_prefix(`"`) else break
+    inside.add(`"`)
+  }
+
+  (closing, after) = rest.cut_in(separators)
+  if not is_empty(closing) { return none }
+  ("{without_invisible(before)}{inside}{without_invisible(closing)}", after)
+}
+
+fn is_empty(cell: Str) -> Bool { unicode.trim(without_invisible(cell)).is_empty() }
+
+fn without_empty_ends(cells: [Text]) -> List<Text> {
+  first = cells.find_where(cell => not is_empty(cell)) else return []
+  last = cells.find_last_where(cell => not is_empty(cell)) else return []
+  copy cells[first..last + 1]
+}
+
+// Returns a line's number and its name.
+fn split(cells: [Text]) -> (Phone, Text)? {
+  last = cells.size - 1
+  if phones.parse(cells[0]) is some(phone) { return (phone, name_of(cells[1..])) }
+  (try phones.parse(cells[last]), name_of(cells[..last]))
+}
+
+fn name_of(cells: [Text]) -> Text { without_empty_ends(cells).join(",") }
 
 // A number that was taken for part of a name would be left behind when the others move.
 fn has_another(name: Str, listed: Phone) -> Bool {

@@ -127,6 +127,7 @@ test "one number is read in any spelling that a list takes" {
     "+1 415.555.0100",
     "\u{202a}1 415 555 0100\u{202c}",
     "\t415 555 0100,\r\n\n",
+    `"415 555 0100",""`,
   )
   expect parse_one(text) == 14155550100 and parse(text) == [(14155550100, "")]
   expect parse_one("+44 (0)20 7946 0100") == 442079460100
