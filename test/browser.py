@@ -56,11 +56,12 @@ class Tab:
             if "exceptionDetails" not in reply and (value := reply.get("result", {}).get("value")):
                 return value
             time.sleep(0.05)
-        raise SystemExit(f"the page never had {arguments}")
+        raise AssertionError(f"the page never had {arguments}: {reply}")
 
     def visit(self, path):
+        self.until("() => window.isLeaving = true")
         self.send("Page.navigate", url=URL + path)
-        self.until("path => location.pathname == path", path)
+        self.until("path => !window.isLeaving && location.pathname == path", path)
 
     def sign_in(self, email):
         self.visit("/healthz")
@@ -68,8 +69,9 @@ class Tab:
                        body=json.dumps(dict(email=email, password=PASSWORD)))
         self.until("async request => (await fetch('/_calls/account/sign_in', request)).ok", request)
 
-    def click(self, selector):
-        self.until("selector => (document.querySelector(selector).click(), true)", selector)
+    def open_dialog(self, button):
+        """The server draws a screen before its script has come, and a click by code is lost until then."""
+        self.until("button => !!document.querySelector('dialog[open]') || document.querySelector(button).click()", button)
 
     def drawn(self, selector):
         return self.until(f"selector => {{ const all = ({DRAWN})(selector); return all.every(Boolean) && all }}", selector)

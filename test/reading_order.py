@@ -30,7 +30,7 @@ def play(cora, tab):
             tab.visit(f"{business}/batches/{lead}")
             expect(tab.drawn(".holdup .number-name"), numbers)
             expect(tab.drawn(".numbers .number-name"), numbers)
-            tab.click(f".numbers li:nth-child({position}) [aria-label^=Accept]")
+            tab.open_dialog(f".numbers li:nth-child({position}) [aria-label^=Accept]")
             expect(tab.drawn("dialog h2"), [f"Accept {number}?"])
     expect(tab.drawn("h1"), [f"{ARABIC[::-1]} + 1 more Held up"])
     expect(tab.drawn(".links li"), [f"{reception} forwards to {lab}"])
@@ -42,10 +42,34 @@ def play(cora, tab):
     outlines = [dict(phones=phones, timing="unscheduled") for phones in [[RECEPTION, LABORATORY], [OFFICE]]]
     ann("dates/pick", seen=outlines, day=ann("calendar/today"))
     tab.visit("/moves")
-    tab.click("[aria-label^='Record all']")
+    tab.open_dialog("[aria-label^='Record all']")
     expect(tab.drawn("dialog .moving li"), [reception, lab, office])
+
+
+def play_the_worst(tab):
+    """Each name tries to escape from its isolate, or has a number of its own."""
+    bo, business_id = customer("bo")
+    paperwork = dict(provider="ب", holder="\u202eab", account="88-204", note="")
+    bo("listing/add", list="415 555 0300", paperwork=paperwork)
+    label = ""
+    for typed, drawn in [
+        ("a\u2069\u2069\u202e", "a"),
+        ("\u2069א\u2067", "א"),
+        ("א\u2029ب", "ب א"),
+        ("א\x85ب\x1cא\nب", "ب א ب א"),
+        ("\u202e415 555 0199", "415 555 0199"),
+        ("415\u200f 555\u200f 0199", "415 555 0199"),
+        ("كان (415) 555-0199", "(415) 555-0199 ناك"),
+        ("היה +972 3 123 4567", "+972 3 123 4567 היה"),
+    ]:
+        label = bo("listing/rename", phone=14155550300, change=dict(was=label, now=typed))
+        tab.visit(f"/businesses/{business_id}/batches/14155550300")
+        expect(tab.drawn(".numbers small"), ["ab · ب · 88-204"])
+        tab.open_dialog("[aria-label^=Accept]")
+        expect(tab.drawn("dialog h2"), [f"Accept {drawn} (415) 555-0300?"])
 
 
 with browser.tab() as tab, server() as cora:
     tab.sign_in("cora@example.com")
     play(cora, tab)
+    play_the_worst(tab)
