@@ -28,6 +28,7 @@
 22. After a correction, the right number has exactly the name, paperwork and links that the wrong one had, and the wrong one is off the list.
 23. A correction that's refused changes nothing.
 24. A pasted list that's accepted has no other number in any name, by the rule below.
+25. A number's digits are always shown in their true order. Nothing that anyone types reorders a number or the app's words around it, on a screen or in a mail.
 
 ## Other rules
 - Anyone may join as a customer, with an address that gets mail. One account has one business, which colleagues can't share and nothing deletes.
@@ -35,6 +36,7 @@
 - A disabled customer's numbers stay in the queue and the agenda, and keep their dates, until a coordinator rejects them or calls the move off.
 - The paperwork is the current provider, the name on its bill, the account number and an optional note. No files are uploaded.
 - A required reason or paperwork field that has only spaces and invisible characters is refused like an empty one. Other text is kept as it's typed. Invisible means Unicode's default ignorable characters, which include U+200B to U+200F, U+202A to U+202E, U+2060 to U+2069 and U+FEFF.
+- Text is saved as it's typed, but shown without the invisible characters that could reverse it, which are U+061C, U+200F, U+202A to U+202E and U+2066 to U+2069. Text with Arabic, Hebrew or the like is shown on one line, in the direction of its first letter, and a number in it reads from left to right. A field that's being edited has the text as it was typed.
 - Older data may have such a blank. Its number can still be reviewed, corrected and removed, but the field has to be filled in for its paperwork to be resent.
 - Two businesses may list the same number, and neither customer is told of the other. Coordinators are warned, in the queue, on the business's screens and as they accept.
 - A number can't be accepted while another business has it accepted, even if it has moved there or that customer is disabled, or for two in one decision. The refusal names one such number and the other business, and nothing is saved or mailed. A rejection, changed paperwork, a correction or removal ends an acceptance.

@@ -1,5 +1,6 @@
 // Phone numbers, as people type and read them.
 import unicode
+import ./direction { isolated }
 import ./visible { is_invisible, without_invisible }
 
 // A number's digits in international form, so that two spellings of it are equal. The standard
@@ -50,22 +51,32 @@ fn from_digits(digits: Str) -> Phone? {
   Phone.of(try digits.to_int())
 }
 
-// Digits in some other text that could be a number. `dialed` has them in ASCII, after any +.
-pub data Run { dialed: Text }
+// Digits in some other text that could be a number, from its byte `start` up to `end`. `dialed` has
+// them in ASCII, after any +.
+pub data Run { start: Size, end: Size, dialed: Text }
 
 // Returns each run of ten or more digits, or of seven or more after a +.
 pub fn runs_in(text: Str) -> List<Run> {
-  var found = List<Run>(), run = Run { dialed: "" }
-  for c in text.chars {
+  var found = List<Run>(), run = Run { start: 0, end: 0, dialed: "" }
+  for (at, c) in unicode.char_indices(text) {
     if unicode.digit_value(c) is some(digit) {
+      if run.dialed.is_empty() { run.start = at }
+      run.end = at + c.utf8_size()
       run.dialed.add("{digit}")
     } else if not continues_a_run(c) {
       if run.is_long() { found.push(run) }
-      run = Run { dialed: if c == '+' { "+" } else { "" } }
+      run = Run { start: at, end: at, dialed: if c == '+' { "+" } else { "" } }
     }
   }
 
   if run.is_long() { found.push(run) }
+
+  // One such as "(415) 555-0100" starts at its parenthesis.
+  for edit each_run in found {
+    closes_first = text[each_run.start..each_run.end].cut('(').0.has(')')
+    if closes_first and text[..each_run.start].ends_with("(") { each_run.start -= 1 }
+  }
+
   found
 }
 
@@ -73,8 +84,13 @@ fn Run.is_long(self) -> Bool {
   if @dialed.strip_prefix("+") is some(digits) { digits.size >= 7 } else { @dialed.size >= 10 }
 }
 
+// As a constant, this spares the page from loading a table of every character.
+const dashes = unicode.property_ranges("Dash") else panic("Unicode has that property")
+
 fn continues_a_run(c: Char) -> Bool {
-  is_separator(c) or is_invisible(c) or c == '−' or unicode.category(c) is :dash_punctuation
+  is_separator(c)
+    or is_invisible(c)
+    or dashes.chunks(2).any(range => range[0] <= Int(c) <= range[1])
 }
 
 // Writes "(415) 555-0100" for North America, and "+44 20 7946 0000" for anywhere else.
@@ -96,7 +112,7 @@ pub fn show(phone: Phone) -> Text {
 }
 
 pub fn with_label(phone: Phone, label: Str) -> Text {
-  if label.is_blank() { show(phone) } else { "{label} {show(phone)}" }
+  if label.is_blank() { show(phone) } else { "{isolated(label)} {show(phone)}" }
 }
 
 table country_code_size(first_two_digits: Int) -> Int {

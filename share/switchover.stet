@@ -1,5 +1,6 @@
 // A business's numbers and batches, as its screens show them.
 import time { Date }
+import ./direction { isolated }
 import ./links { Link }
 import ./numbers { Label, Paperwork, Review, Timing }
 import ./phones { Phone }
@@ -13,8 +14,9 @@ pub data Number {
   timing: Timing,
 }
 
+// These names are ready to show, so don't pass them to `isolated`.
 pub fn Number.name(self) -> Text {
-  if @label.is_blank() { phones.show(@phone) } else { @label }
+  if @label.is_blank() { phones.show(@phone) } else { isolated(@label) }
 }
 
 pub fn Number.full_name(self) -> Text { phones.with_label(@phone, @label) }

@@ -5,6 +5,7 @@ import smtp
 import server/backend { Tx }
 import server/jobs
 import server/mail
+import ../share/direction { isolated }
 import ../share/phones { Phone }
 import ./differences { Difference }
 import ./mail_settings { Mailer }
@@ -34,8 +35,8 @@ fn news_of(plan: Plan, difference: Difference) -> Text? {
   them = name_some(plan, difference.phones)
   match difference.deed {
     :accepted(_) => readiness(plan, difference.phones)
-    :rejected(reason) => "The paperwork for {them} was rejected: {reason}"
-    :canceled(day, note) => "The move of {them} on {day} is canceled. {note}".trim()
+    :rejected(reason) => "The paperwork for {them} was rejected: {isolated(reason)}"
+    :canceled(day, note) => "The move of {them} on {day} is canceled. {isolated(note)}".trim()
     :moved(day) => "{them} moved on {day}."
     else => none
   }

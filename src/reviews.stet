@@ -1,6 +1,7 @@
 // Coordinators accept and reject paperwork.
 import calls { Seen }
 import server/backend { Staff, Tx }
+import ../share/direction { isolated }
 import ../share/numbers { Note, Reason, Review, check_reason }
 import ../share/phones { Phone }
 import ../share/switchover { Number }
@@ -120,12 +121,12 @@ fn describe_clash(db: State, staff: Staff, refused: Submission, decision: [Submi
     (submission.business_id, submission.number.phone) == (other.business_id(), phone)
   })
 
-  rival = other.business(db).name
+  rival = isolated(other.business(db).name)
   if not is_in_decision {
     return "{phones.show(phone)} is already accepted for {rival}"
   }
 
-  name = access.coordinator(staff, refused.business_id).business(db).name
+  name = isolated(access.coordinator(staff, refused.business_id).business(db).name)
   "{phones.show(phone)} can't be accepted for both {name} and {rival}"
 }
 

@@ -2,6 +2,7 @@
 import icons { Icon }
 import locale
 import time { Date }
+import ../../share/direction { isolated }
 import ../../share/switchover { Batch, Number, Switchover }
 import ./forms { Form }
 import ./move_dialog { MoveButtons }
@@ -33,7 +34,7 @@ pub view Holdup(number: Number, is_mine: Bool, is_named: Bool = true, on.open: F
       <Icon name={icons.circle_x}/>
       <div>
         if is_named { <NumberName number={number}/> }
-        <p>"Rejected: {reason}"</p>
+        <p>"Rejected: {isolated(reason)}"</p>
       </div>
       if is_mine {
         <button

@@ -3,6 +3,7 @@ import icons { Icon }
 import router
 import time { Date }
 import widgets/dialog
+import ../../share/direction { isolated }
 import ../../share/links { Link }
 import ../../share/phones { Phone }
 import ../../share/switchover { Batch, Number, Switchover }
@@ -32,7 +33,7 @@ view BatchScreen(id: Text, phone: Phone) at "/businesses/{id}/batches/{phone}" i
 
   <a class="back" href="/businesses/{id}"><Icon name={icons.arrow_left}/>"All batches"</a>
   if @business.batches.first_where(batch => batch.number(phone) is not none) is some(batch) {
-    <title>"{batch.name()} · {@business.name}"</title>
+    <title>"{batch.name()} · {isolated(@business.name)}"</title>
     <Summary business={@business} batch={batch} today={@today} on.open={@opened = value}/>
     if not batch.links.is_empty() { <CallMap batch={batch}/> }
     <div class="columns">
@@ -101,10 +102,14 @@ view NumberRow(business: Switchover, number: Number, today: Date, on.open: Form,
   <li>
     <div>
       <NumberName number={number}/>
-      <small>"{@paperwork.holder} · {@paperwork.provider} · {@paperwork.account}"</small>
-      if not @paperwork.note.is_blank() { <small>"Customer's note: {@paperwork.note}"</small> }
+      <small>
+        "{isolated(@paperwork.holder)} · {isolated(@paperwork.provider)} · {isolated(@paperwork.account)}"
+      </small>
+      if not @paperwork.note.is_blank() {
+        <small>"Customer's note: {isolated(@paperwork.note)}"</small>
+      }
       if number.review is :accepted(note) and not note.is_blank() {
-        <small>"Coordinator's note: {note}"</small>
+        <small>"Coordinator's note: {isolated(note)}"</small>
       }
     </div>
     <StandingBadge standing={standing_of(number)}/>

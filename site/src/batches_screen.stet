@@ -1,6 +1,7 @@
 // A business's first screen: how far along it is, and what each batch is waiting for.
 import icons { Icon }
 import time { Date }
+import ../../share/direction { isolated }
 import ../../share/phones
 import ../../share/switchover { Batch, Number, Switchover }
 import ../../src/businesses
@@ -18,10 +19,10 @@ view BatchesScreen(id: Text) at "/businesses/{id}" in BusinessLayout {
   live moved = count_numbers(@business, :moved)
   var opened: Form? = none
 
-  <title>{@business.name}</title>
+  <title>{isolated(@business.name)}</title>
   <header>
     <hgroup>
-      <h1>{@business.name}</h1>
+      <h1>{isolated(@business.name)}</h1>
       if @total > 0 {
         <p>"{@moved} of {@total.with_noun("number", "numbers")} moved"</p>
       }

@@ -1,6 +1,7 @@
 // Goes around the screens of one business.
 import icons { Icon }
 import router
+import ../../share/direction { isolated }
 import ../../share/phones
 import ../../src/businesses
 import ../../src/reviews
@@ -12,7 +13,7 @@ pub view BusinessLayout(id: Text, children: view()) at "/businesses/{id}" in She
 
   if not @business.is_mine {
     <div class="business-bar">
-      <strong><Icon name={icons.building}/>{@business.name}</strong>
+      <strong><Icon name={icons.building}/>{isolated(@business.name)}</strong>
       <nav aria-label="This customer"><BusinessLinks id={id}/></nav>
     </div>
     <RivalWarnings id={id}/>
@@ -33,7 +34,9 @@ view RivalWarnings(id: Text) {
           "{phones.show(contest.phone)} is also listed by "
           for i, rival in contest.rivals {
             if i > 0 { ", " }
-            <a href="/businesses/{rival.business_id}/batches/{contest.phone}">{rival.business}</a>
+            <a href="/businesses/{rival.business_id}/batches/{contest.phone}">
+              {isolated(rival.business)}
+            </a>
           }
           if contest.unnamed > 0 { " and {contest.unnamed.with_commas()} more" }
           "."

@@ -2,6 +2,7 @@
 import page
 import extra/zoomable { Zoomable }
 import extra/zoomable/zoom { Zoom }
+import ../../share/direction { isolated }
 import ../../share/phones
 import ../../share/switchover { Batch, Number }
 import ./map_layout { Spot, box_height, box_width }
@@ -99,7 +100,7 @@ view NumberBox(number: Number, spot: Spot) {
     <rect width={box_width} height={box_height} rx="9"/>
     // An inner svg clips a name whose letters are unusually wide.
     <svg width={box_width - 8} height={box_height}>
-      <text class="name" x="12" y="22">{shortened(number.name())}</text>
+      <text class="name" x="12" y="22">{short_name(number)}</text>
       <text x="12" y="40">
         if not number.label.is_blank() { "{phones.show(number.phone)} · " }
         {@standing.words}
@@ -108,6 +109,7 @@ view NumberBox(number: Number, spot: Spot) {
   </g>
 }
 
-fn shortened(name: Str) -> Text {
-  if name.size <= 22 { name } else { "{name.first_bytes(20)}…" }
+fn short_name(number: Number) -> Text {
+  if number.label.is_blank() or number.label.size <= 22 { return number.name() }
+  isolated("{number.label.first_bytes(20)}…")
 }

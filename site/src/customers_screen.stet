@@ -2,6 +2,7 @@
 import fields
 import locale
 import extra/data_table { DataTable }
+import ../../share/direction { isolated }
 import ../../src/customers { Progress }
 import ./layout { Shell }
 
@@ -34,7 +35,7 @@ view CustomersScreen() at "/customers" in Shell {
       progress = row.progress
       match field {
         "progress.business" => <a class="row-link" href="/businesses/{progress.id}">
-          {progress.business}
+          {isolated(progress.business)}
         </a>
         "progress.next_move" => if progress.next_move is some(day) { "{locale.date(day)}" }
         "progress.moved" => <span class="moved-share">
@@ -45,7 +46,7 @@ view CustomersScreen() at "/customers" in Shell {
             aria-hidden="true"
           ></progress>
         </span>
-        else => "{@table.cell_text(row, field)}"
+        else => "{isolated(@table.cell_text(row, field))}"
       }
     }
   </DataTable>

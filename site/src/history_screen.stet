@@ -3,6 +3,7 @@ import icons { Icon }
 import locale
 import widgets/relative_time { RelativeTime }
 import ../../share/deeds { Deed }
+import ../../share/direction { isolated }
 import ../../src/history { Entry }
 import ./business_layout { BusinessLayout }
 import ./parts { day_words }
@@ -30,8 +31,8 @@ view EntryRow(entry: Entry) {
   <li>
     <DeedIcon deed={entry.deed}/>
     <div>
-      <p><strong>{entry.who}</strong> " {sentence(entry.deed, entry.numbers)}"</p>
-      if not note_of(entry.deed).is_blank() { <q>{note_of(entry.deed)}</q> }
+      <p><strong>{isolated(entry.who)}</strong> " {sentence(entry.deed, entry.numbers)}"</p>
+      if not note_of(entry.deed).is_blank() { <q>{isolated(note_of(entry.deed))}</q> }
       if entry.numbers.size > most_named {
         <details><summary>"Which numbers"</summary>{entry.numbers.join(", ")}</details>
       }

@@ -5,6 +5,7 @@ import router
 import widgets/dialog
 import widgets/menus
 import widgets/toasts
+import ../../share/direction { isolated }
 import ../../src/account { Me }
 import ./business_layout { BusinessLinks }
 import ./sign_in { SignInAgain }
@@ -82,7 +83,7 @@ view AccountMenu(me: Me) {
     <menus.Menu class="ghost" aria-label="Account menu">
       view label() {
         <Avatar name={me.name}/>
-        <span class="wide-only">{me.name}</span>
+        <span class="wide-only">{isolated(me.name)}</span>
       }
       <menus.MenuLink href="/account">"Your account"</menus.MenuLink>
       if me.is_admin { <menus.MenuLink href="/settings">"Settings"</menus.MenuLink> }

@@ -1,4 +1,5 @@
 // The coordinators' agenda, which has every scheduled batch under its day.
+import ../../share/direction { isolated }
 import ../../share/phones
 import ../../share/switchover { Batch }
 import ../../src/calendar
@@ -66,11 +67,11 @@ view BookingCard(booking: Booking, is_due: Bool, on.report: Report) {
 
   <article class="card booking">
     <header>
-      <h3><a href="/businesses/{booking.business_id}">{booking.business}</a></h3>
+      <h3><a href="/businesses/{booking.business_id}">{isolated(booking.business)}</a></h3>
       if is_due and booking.batches.size > 1 {
         <button
           class="small"
-          aria-label="Record all for {booking.business}"
+          aria-label="Record all for {isolated(booking.business)}"
           on.click={report(:moved, booking.batches)}
         >
           "Record all"

@@ -3,6 +3,7 @@ import calls { Seen }
 import editing { Draft }
 import icons { Icon }
 import widgets/toasts
+import ../../share/direction { isolated }
 import ../../share/numbers { Paperwork }
 import ../../share/phones { Phone }
 import ../../share/switchover { Number, Switchover }
@@ -67,7 +68,7 @@ pub view PaperworkDialog(chosen: List<Number>, on.done, on.close) {
       }
     >
       if chosen.first()?.review is some(:rejected(reason)) {
-        <p class="alert danger">"Rejected: {reason}"</p>
+        <p class="alert danger">"Rejected: {isolated(reason)}"</p>
       }
       if chosen.any(number => chosen.first()?.paperwork != number.paperwork) {
         <p class="alert warning">

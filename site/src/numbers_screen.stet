@@ -3,6 +3,7 @@ import fields
 import locale
 import time { Date }
 import extra/data_table { DataTable }
+import ../../share/direction { isolated }
 import ../../share/phones
 import ../../share/switchover { Batch, Number }
 import ../../src/businesses
@@ -13,7 +14,17 @@ import ./number_menu { NumberMenu }
 import ./parts { StandingBadge, standing_of }
 import ./selections { DropChangedRows }
 
-data Row { number: Number, digits: Text, batch: Text, status: Text, day: Date? }
+// `batch` and `provider` are as they're shown. The search also reads them as they were typed, which
+// is what `lead` is for.
+data Row {
+  number: Number,
+  digits: Text,
+  batch: Text,
+  lead: Text,
+  provider: Text,
+  status: Text,
+  day: Date?,
+}
 
 Row is fields.Fields
 
@@ -22,6 +33,8 @@ fn Row.new(number: Number, batch: Batch) -> Row {
     number,
     digits: phones.show(number.phone),
     batch: if batch.numbers.size == 1 { "By itself" } else { batch.name() },
+    lead: if batch.numbers.size == 1 { "" } else { batch.lead.label },
+    provider: isolated(number.paperwork.provider),
     status: standing_of(number).words,
     day: number.timing.day(),
   }
@@ -35,9 +48,11 @@ view NumbersScreen(id: Text) at "/businesses/{id}/numbers" in BusinessLayout {
     data_table.column("digits", "Number", also_shows: ["number.phone"]),
     data_table.column("number.label", "Name"),
     data_table.column("status", "Status", filter: true),
-    data_table.column("batch", "Batch"),
+    data_table.column("batch", "Batch", also_shows: ["lead"]),
     data_table.column("day", "Date"),
-    data_table.column("number.paperwork.provider", "Current provider", filter: true),
+    data_table.column("provider", "Current provider", filter: true, also_shows: [
+      "number.paperwork.provider",
+    ]),
     data_table.column("number.paperwork.account", "Account"),
     data_table.column("number.paperwork.holder", "Name on the bill", hidden: true),
     data_table.actions_column("Actions"),
@@ -56,7 +71,7 @@ view NumbersScreen(id: Text) at "/businesses/{id}/numbers" in BusinessLayout {
   var resending: List<Number>? = none
   var correcting: Number? = none
 
-  <title>"Numbers · {@business.name}"</title>
+  <title>"Numbers · {isolated(@business.name)}"</title>
   <header>
     <h1>"Numbers"</h1>
     if @business.is_mine { <AddNumbersButton business={@business} class="primary"/> }
@@ -88,7 +103,9 @@ view NumbersScreen(id: Text) at "/businesses/{id}/numbers" in BusinessLayout {
         "actions" => if @business.is_mine and not row.number.timing.has_moved() {
           <NumberMenu number={row.number} today={@today} on.correct={@correcting = row.number}/>
         }
-        else => "{@table.cell_text(row, field)}"
+        "batch" => "{row.batch}"
+        "provider" => "{row.provider}"
+        else => "{isolated(@table.cell_text(row, field))}"
       }
     }
   </DataTable>

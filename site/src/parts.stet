@@ -2,6 +2,7 @@
 import locale
 import time { Date }
 import widgets/dialog
+import ../../share/direction { isolated }
 import ../../share/numbers { Paperwork }
 import ../../share/phones
 import ../../share/switchover { Number }
@@ -40,11 +41,11 @@ pub view NumberName(number: Number) {
 
 pub view PaperworkFacts(paperwork: Paperwork) {
   <dl class="facts">
-    <div><dt>"Name on the bill"</dt><dd>{paperwork.holder}</dd></div>
-    <div><dt>"Current provider"</dt><dd>{paperwork.provider}</dd></div>
-    <div><dt>"Account number"</dt><dd>{paperwork.account}</dd></div>
+    <div><dt>"Name on the bill"</dt><dd>{isolated(paperwork.holder)}</dd></div>
+    <div><dt>"Current provider"</dt><dd>{isolated(paperwork.provider)}</dd></div>
+    <div><dt>"Account number"</dt><dd>{isolated(paperwork.account)}</dd></div>
     if not paperwork.note.is_blank() {
-      <div class="note"><dt>"Note"</dt><dd>{paperwork.note}</dd></div>
+      <div class="note"><dt>"Note"</dt><dd>{isolated(paperwork.note)}</dd></div>
     }
   </dl>
 }

@@ -2,19 +2,35 @@
 import fields
 import extra/data_table { DataTable }
 import widgets/relative_time { RelativeTime }
+import ../../share/direction { isolated }
 import ../../share/phones
 import ../../src/reviews { QueueItem, Submission }
 import ./layout { Shell }
 import ./review_dialog { Decision, ReviewButtons, ReviewDialog, Verdict }
 import ./selections { DropChangedRows }
 
-data Row { submission: Submission, business: Text, digits: Text, holds_up: Int, is_contested: Bool }
+// `customer` is the business's name as it's shown. The search also reads it as it was typed.
+data Row {
+  submission: Submission,
+  business: Text,
+  customer: Text,
+  digits: Text,
+  holds_up: Int,
+  is_contested: Bool,
+}
 
 Row is fields.Fields
 
 fn Row.new(item: QueueItem) -> Row {
   QueueItem { submission, business, holds_up, is_contested } = item
-  Row { submission, business, digits: phones.show(submission.number.phone), holds_up, is_contested }
+  Row {
+    submission,
+    business,
+    customer: isolated(business),
+    digits: phones.show(submission.number.phone),
+    holds_up,
+    is_contested,
+  }
 }
 
 fn Row.id(self) -> Text { "{@submission.business_id} {@digits}" }
@@ -23,7 +39,9 @@ const columns = [
   data_table.column("digits", "Number", also_shows: [
     "submission.number.label", "submission.number.phone",
   ]),
-  data_table.column("business", "Customer", filter: true, cell_class: "wrap"),
+  data_table.column("customer", "Customer", filter: true, cell_class: "wrap", also_shows: [
+    "business",
+  ]),
   data_table.column(
     "submission.number.paperwork.holder",
     "Paperwork",
@@ -108,15 +126,17 @@ view Cell(row: Row, field: Str, on.decide: Verdict) {
   match field {
     "digits" => <div class="two-lines">
       <a href="/businesses/{row.submission.business_id}/batches/{@number.phone}">{row.digits}</a>
-      <small>{@number.label}</small>
+      <small>{isolated(@number.label)}</small>
       if row.is_contested {
         <small class="danger">"Another customer lists it too"</small>
       }
     </div>
-    "business" => "{row.business}"
+    "customer" => "{row.customer}"
     "submission.number.paperwork.holder" => <div class="two-lines">
-      {@number.paperwork.holder}
-      <small>"{@number.paperwork.provider} · {@number.paperwork.account}"</small>
+      {isolated(@number.paperwork.holder)}
+      <small>
+        "{isolated(@number.paperwork.provider)} · {isolated(@number.paperwork.account)}"
+      </small>
     </div>
     "holds_up" => if row.holds_up == 0 {
       <span class="muted">"Only itself"</span>
