@@ -37,6 +37,22 @@ test "a customer renames their business, and keeps its numbers and links" with t
   })
 }
 
+test "a business's name that can't be seen is refused like an empty one" with test_tabs {
+  play(() => {
+    tab = joined("ann").open_tab("/")
+    tab.type("Business name", "\u{3164}")
+    tab.click("Get started")
+    expect tab.texts(css(".field-error")) == ["Enter a name of up to 100 characters."]
+
+    bo = customer("bo", "Bo's Bikes")
+    account = bo.client.open_tab("/account")
+    account.type("Business name", each("\u{200e}", "\u{ad}"))
+    account.click("Rename")
+    expect account.texts(css(".field-error")) == ["Enter a name of up to 100 characters."]
+    expect bo.switchover().name == "Bo's Bikes"
+  })
+}
+
 test "a customer has one business, and a coordinator has none" {
   play(() => {
     ann = joined("ann")

@@ -112,6 +112,7 @@ test "the server refuses a rejection with no reason, whatever the page has check
       (" ", 400),
       ("\u{a0}\u{3000}", 400),
       ("\u{200b}", 400),
+      (`\u0001`, 400),
       ("No", 200),
     ] {
       expect ann.number(0).review is :waiting
