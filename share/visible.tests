@@ -16,3 +16,14 @@ test "text shows something just if it has more than spaces and invisible charact
     }
   }
 }
+
+test "no space, control character or character that Unicode says to ignore shows anything" {
+  for property in ["White_Space", "Cc", "Default_Ignorable_Code_Point"] {
+    ranges = unicode.property_ranges(property) else panic("Unicode has that property")
+    for range in ranges.chunks(2) {
+      for code in range[0]..=range[1] {
+        expect not shows_something("{Char.of(u32(code)) else panic("it's a character")}")
+      }
+    }
+  }
+}

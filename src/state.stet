@@ -10,6 +10,7 @@ import server/store
 import ../share/calendars { Calendar }
 import ../share/deeds { Deed }
 import ../share/phones { Phone }
+import ../share/visible { shows_something }
 import ./plan { Plan }
 import ./plan_rules
 import ./roles { Role }
@@ -166,6 +167,8 @@ pub State is saved_state.Stored {
     )
     proved require kept_only_own_name
 
+    guard_names(before, after, edit tx)
+
     stays_with_its_customer = businesses.all_changes(before.businesses, (id, old_row, new_row) => {
       new_row?.owner == id and (old_row is not none or id == tx.user_id)
     })
@@ -228,6 +231,22 @@ inline fn all_businesses(
 
 inline fn all_plans(before: State, after: State, rule: fn(Plan, Plan) -> Bool) -> Bool {
   all_businesses(before, after, (_, was, business) => rule(was.plan, business.plan))
+}
+
+// Older data may have a name that shows nothing, so their types can't say this.
+inline fn guard_names(before: State, after: State, edit tx: saved_state.Tx) {
+  of_people = after.names.all_changes(before.names, (_, old_name, new_name) => {
+    name = new_name else return true
+    old_name == name or shows_something(name)
+  })
+
+  of_businesses = after.businesses.all_changes(before.businesses, (id, old_row, new_row) => {
+    reader = private_rows.read_as(id)
+    business = new_row?.read(reader) else return true
+    old_row?.read(reader)?.name == business.name or shows_something(business.name)
+  })
+
+  tx.guard_rule("a new name of a person or a business shows something", of_people and of_businesses)
 }
 
 inline fn guard_who(before: State, after: State, edit tx: saved_state.Tx) {

@@ -76,6 +76,27 @@ test "only the customer renames a business" {
   expect not is_allowed(each("bo", "cora"), current => current.businesses.put("ann", renamed))
 }
 
+test "a new name shows something, but one that's saved may stay" {
+  blank: BusinessName = "\u{3164}"
+  for id in ["ann", "bo"] {
+    expect not is_allowed(id, current => current.names.put(id, blank))
+    expect not is_allowed(id, current => current.businesses.put(id, Private(id, Business {
+      name: blank,
+    })))
+  }
+
+  var before = State {}
+  before.businesses.put("ann", Private("ann", Business { name: blank }))
+  var after = copy before, tx = saved_state.fake_tx("ann", Moment.epoch(), Role.customer.rank())
+  changed = each(
+    Business { name: blank, plan: plan_of([line_in(:waiting)]) },
+    Business { name: "Harbor Dental" },
+  )
+  after.businesses.put("ann", Private("ann", changed))
+  saved_state.run_rules(before, after, edit tx)
+  expect tx.broken_rule is none
+}
+
 // Returns who may turn Ann's plan from one into the other on March 5. Ann is also tried as a
 // coordinator, which mustn't let her do any more.
 fn who_may(old_plan: Plan, new_plan: Plan) -> List<Text> {
