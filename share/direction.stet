@@ -1,6 +1,7 @@
 // Text that someone has typed can run from right to left, and would then take its neighbors along.
 import unicode
 import ./phones
+import ./visible { is_control }
 
 // Returns the text as it should be shown, on a screen or in a mail, where it can't reorder anything
 // around it. Pass it just what was typed, and not a sentence that has some of that in it.
@@ -9,7 +10,7 @@ pub fn isolated(typed: Str) -> Text {
   if not plain.char_list().any(runs_right_to_left) { return plain }
 
   // The end of a paragraph would end the isolate too.
-  line = unicode.split_where(plain, is_control_or_break).join(" ")
+  line = unicode.split_where(plain, c => is_control(c) or c is '\u{2028}' | '\u{2029}').join(" ")
 
   // Among such letters, a number's groups of digits would run from right to left as well.
   var shown = "", at: Size = 0
@@ -35,8 +36,4 @@ fn sets_direction(c: Char) -> Bool {
 fn runs_right_to_left(c: Char) -> Bool {
   c is '\u{590}'..='\u{8ff}' | '\u{fb1d}'..='\u{fdff}' | '\u{fe70}'..='\u{fefe}'
     or c is '\u{10800}'..='\u{10fff}' | '\u{1e800}'..='\u{1efff}'
-}
-
-fn is_control_or_break(c: Char) -> Bool {
-  c is '\u{0}'..='\u{1f}' | '\u{7f}'..='\u{9f}' | '\u{2028}' | '\u{2029}'
 }

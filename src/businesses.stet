@@ -6,7 +6,7 @@ import ../share/switchover { Switchover }
 import ./access
 import ./roles { Role }
 import ./showing
-import ./state { Business, State }
+import ./state { Business, State, check_name }
 
 pub type BusinessName = state.BusinessName
 
@@ -25,12 +25,14 @@ export query get(user: User, db: State, id: Text) -> Switchover {
 export mutation set_up(user: User, edit db: State, name: BusinessName) {
   access.check_may_set_up(user)
   if db.businesses.has(user.id) { fail calls.invalid("You've already set up your business.") }
+  check_name(name)
   db.businesses.insert(user.id, Private(user.id, Business { name }))
 }
 
 export mutation rename(user: User, edit db: State, change: Edit<BusinessName>) -> BusinessName {
   business = access.customer(db, user).business(db)
   name = change.over(business.name)
+  check_name(name, field: none)
   db.businesses.put(user.id, Private(user.id, Business { ..business, name }))
   name
 }

@@ -48,7 +48,7 @@ test "a business's name that can't be seen is refused like an empty one" with te
     account = bo.client.open_tab("/account")
     account.type("Business name", each("\u{200e}", "\u{ad}"))
     account.click("Rename")
-    expect account.texts(css(".field-error")) == ["Enter a name of up to 100 characters."]
+    expect account.texts(css(".form-error")) == ["Enter a name of up to 100 characters."]
     expect bo.switchover().name == "Bo's Bikes"
   })
 }

@@ -88,7 +88,7 @@ test "nobody else can change a customer's list" {
 }
 
 test "each required field has to show something, and is then kept as it was typed" {
-  text = each("\u{200e} \u{2069}", "\u{200e}88\u{200b} ")
+  text = each("\u{200e} \u{2069}", "\u{1}", "\u{200e}88\u{200b} ")
   paperwork = each(
     Paperwork { ..papers, provider: text },
     Paperwork { ..papers, holder: text },

@@ -57,3 +57,12 @@ test "an admin can disable another, even the first, but not themselves" with sce
     expect ann.send(Server.people.set_disabled(ann_id, true)) fails e and e.kind is :forbidden
   })
 }
+
+test "nobody joins or is invited under a name that can't be seen" with scenarios {
+  play(() => {
+    joining = Server.account.join("\u{3164}", "ann@example.com", "a-password", none)
+    expect anonymous().send(joining) fails e and e.field == "name"
+    inviting = Server.people.invite("\u{1}", "ann@example.com", :customer)
+    expect signed_in("admin").send(inviting) fails e and e.field == "name"
+  })
+}

@@ -1,5 +1,6 @@
 // What the server saves, and the rules that it follows. Each change is synced to disk before the
 // reply is sent.
+import calls
 import time { Date }
 import tzdata
 import server/backend { Staff }
@@ -21,6 +22,13 @@ pub type UserName = Text
 
 pub type BusinessName = Text
   where not it.is_blank() and it.char_count() <= 100, "Enter a name of up to 100 characters."
+
+// A new name of either kind has to pass this too. The refusal is shown as an empty field's is.
+pub fn check_name(name: Str, field: Str? = "name") {
+  if not shows_something(name) {
+    fail calls.invalid("Enter a name of up to 100 characters.", field: field)
+  }
+}
 
 pub data Business { name: BusinessName, plan: Plan = Plan {} }
 

@@ -8,7 +8,11 @@ from harness import customer, own_phones, server
 def play(cora, name, letter):
     """Makes each call that takes many numbers, with 1,000 of them and every text at its limit."""
     ann, business_id = customer(name)
-    paperwork = dict(provider=letter * 100, holder=letter * 100, account=letter * 100, note=letter * 500)
+
+    # A required text has to show something, which a control character doesn't.
+    first = letter if letter.isprintable() else "📞"
+    detail, reason = first + letter * 99, first + letter * 499
+    paperwork = dict(provider=detail, holder=detail, account=detail, note=letter * 500)
 
     def batches():
         return ann("businesses/get", id=business_id)["batches"]
@@ -24,7 +28,7 @@ def play(cora, name, letter):
 
     ann("listing/add", list="".join(f"{phone}, {letter * 60}\n" for phone in own_phones()), paperwork=paperwork)
     cora("reviews/accept", seen=submissions(), note=letter * 500)
-    cora("reviews/reject", seen=submissions(), reason=letter * 500)
+    cora("reviews/reject", seen=submissions(), reason=reason)
     ann("listing/resend", seen=numbers(), paperwork=paperwork)
     assert [number["review"] for number in numbers()] == ["waiting"] * 1000
 
@@ -33,7 +37,7 @@ def play(cora, name, letter):
     ann("dates/pick", seen=outlines(), day=str(date.fromisoformat(today) + timedelta(days=7)))
     ann("dates/cancel", seen=outlines())
     ann("dates/pick", seen=outlines(), day=today)
-    cora("moves/call_off", business_id=business_id, seen=outlines(), reason=letter * 500)
+    cora("moves/call_off", business_id=business_id, seen=outlines(), reason=reason)
     ann("dates/pick", seen=outlines(), day=today)
     cora("moves/record", business_id=business_id, seen=outlines(), day=today)
     assert [row["moved"] for row in cora("customers/list") if row["id"] == business_id] == [1000]
