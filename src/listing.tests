@@ -243,6 +243,53 @@ test "a customer pastes numbers, mends a mistake, and needn't type the paperwork
   })
 }
 
+const harbor = Paperwork { provider: "Bayline", holder: "Harbor LLC", account: "88" }
+const labs = Paperwork { provider: "Coastal", holder: "Harbor Labs", account: "5" }
+
+fn paperwork_in(tab: BrowserTab) -> List<Text> {
+  ["Current provider", "Name on the bill", "Account number"].map(field => tab.value(field))
+}
+
+fn send_paperwork(tab: BrowserTab, paperwork: Paperwork) {
+  tab.type("Current provider", paperwork.provider)
+  tab.type("Name on the bill", paperwork.holder)
+  tab.type("Account number", paperwork.account)
+  tab.click("Send for review")
+}
+
+test "an open form keeps the paperwork that it suggested, and the next one suggests the latest"
+    with test_tabs {
+  play(() => {
+    ann = customer("ann", "Harbor Dental")
+    _ = ann.client.send(Server.listing.add("415 555 0100, Main", harbor))
+    tab = ann.open(each("", "/numbers"))
+    tab.click("Add numbers")
+    tab.type("Numbers, one on each line", "415 555 0300")
+    tab.type("Account number", "89")
+    wait(1m)
+
+    other = ann.open("/numbers")
+    if each(true, false) {
+      other.click("Add numbers")
+      other.type("Numbers, one on each line", "415 555 0400")
+    } else {
+      other.click("Change Main")
+      other.click("Change paperwork")
+    }
+
+    send_paperwork(other, labs)
+    wait(2m)
+    expect paperwork_in(tab) == ["Bayline", "Harbor LLC", "89"]
+    other.click("Add numbers")
+    expect paperwork_in(other) == ["Coastal", "Harbor Labs", "5"]
+
+    tab.click("Send for review")
+    expect ann.number(200).paperwork == Paperwork { ..harbor, account: "89" }
+    tab.click("Add numbers")
+    expect paperwork_in(tab) == ["Bayline", "Harbor LLC", "89"]
+  })
+}
+
 test "an account number that can't be seen is refused at its field" with test_tabs {
   play(() => {
     ann = customer("ann", "Harbor Dental", ["Main"])
