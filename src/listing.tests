@@ -290,6 +290,45 @@ test "an open form keeps the paperwork that it suggested, and the next one sugge
   })
 }
 
+// Whatever is in the open form's fields.
+fn entries_in(tab: BrowserTab) -> List<Text> {
+  tab.screen().split('<').list()[1..].map(field => Text(field.cut('>').0))
+}
+
+test "nothing that's done elsewhere changes a field of an open form" with test_tabs {
+  set_time_limit(5m)
+  (screen, buttons): (Text, List<Text>) = each(
+    ("", ["Add numbers"]),
+    ("/numbers", ["Add numbers"]),
+    ("", ["Fix Main"]),
+    ("/numbers", ["Change Main", "Change paperwork"]),
+    ("/numbers", ["Change Main", "Correct the number"]),
+    ("/batches/{phone(0)}", ["Add a link"]),
+  )
+  play(() => {
+    (ann, cora) = (customer("ann", "Harbor Dental", ["Main", "Fax"]), coordinator("cora"))
+    reject(cora, ann, [0], "Wrong name")
+    tab = ann.open(screen)
+    for button in buttons { tab.click(button) }
+    at_first = entries_in(tab)
+    expect at_first.any(entry => entry.contains("Bayline") or entry.contains("555-0100"))
+    for change in 0..7 {
+      match change {
+        0 => _ = ann.client.send(Server.listing.add("{phone(2)}", labs))
+        1 => ann.correct(1, "{phone(3)}")
+        2 => ann.client.send(Server.listing.resend(Seen.of([ann.number(0)]), harbor))
+        3 => _ = ann.client.send(Server.listing.rename(phone(0), Edit.of("Main", "Desk")))
+        4 => ann.link(2, 0)
+        5 => accept(cora, ann, [0])
+        else => ann.client.send(Server.listing.remove(Seen.of(ann.number(3))))
+      }
+
+      wait(1m)
+      expect entries_in(tab) == at_first
+    }
+  })
+}
+
 test "an account number that can't be seen is refused at its field" with test_tabs {
   play(() => {
     ann = customer("ann", "Harbor Dental", ["Main"])
