@@ -35,6 +35,7 @@
 - An admin is a coordinator who can also give out roles, and set the time zone and the calendar. Coordinators can't set up a business.
 - A disabled customer's numbers stay in the queue and the agenda, and keep their dates, until a coordinator rejects them or calls the move off.
 - The paperwork is the current provider, the name on its bill, the account number and an optional note. No files are uploaded.
+- "Add numbers" suggests the latest paperwork as it opens, and its fields then change only when the customer edits them.
 - A person's or a business's name, a reason or a required paperwork field that has only spaces, control characters and invisible characters is refused like an empty one. Other text is kept as it's typed. Invisible means Unicode's default ignorable characters, which include U+200B to U+200F, U+202A to U+202E, U+2060 to U+2069 and U+FEFF.
 - Older data may have such a blank, which stays. A business with one for its name works as any other does, and can be renamed. A number with one can still be reviewed, corrected and removed, but the field has to be filled in for its paperwork to be resent.
 - Text is saved as it's typed, but shown without the invisible characters that could reverse it, which are U+061C, U+200F, U+202A to U+202E and U+2066 to U+2069. Text with Arabic, Hebrew or the like is shown on one line, in the direction of its first letter, and a number in it reads from left to right. A field that's being edited has the text as it was typed.

@@ -26,6 +26,9 @@ pub view AddNumbersButton(business: Switchover, ...button) {
 }
 
 view AddNumbersDialog(usual: Paperwork?, on.close) {
+  // A field follows its default until it's typed in, so a later one would mix two bills.
+  var suggested = usual
+
   <FormDialog title="Add numbers" on.close={on.close()}>
     <form
       on.submit={
@@ -50,7 +53,7 @@ view AddNumbersDialog(usual: Paperwork?, on.close) {
           "Put a name after a comma, or paste two columns from a spreadsheet."
         </small>
       </div>
-      <PaperworkFields usual={usual}/>
+      <PaperworkFields usual={@suggested}/>
       <FormButtons accept="Send for review" on.cancel={on.close()}/>
     </form>
   </FormDialog>
