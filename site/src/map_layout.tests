@@ -1,3 +1,5 @@
+import ../../src/grouping
+
 fn phone(n: Int) -> Phone { 14155550100 + n }
 
 fn forward(from: Int, to: Int) -> Link {
@@ -30,5 +32,77 @@ test "no two boxes overlap, and all are on the map" (choices: List<u8>) {
   for i, spot in spots {
     expect spot.x + box_width <= layout.width and spot.y + box_height <= layout.height
     expect spots[..i].all(other => other.x != spot.x or (other.y - spot.y).abs() > box_height)
+  }
+}
+
+// ## Arrowheads
+
+fn rings(from: Int, to: Int) -> Link { Link { ..forward(from, to), kind: :rings } }
+
+data Point { x: F64, y: F64 }
+
+// Follows an SVG path of lines and curves, in small steps.
+fn points_on(path: Str) -> List<Point> {
+  var points = List<Point>(), controls = List<Point>(), needed = 0
+  for pair in path.words().list().chunks(2) {
+    if pair[0][0] is 'M' | 'L' | 'C' {
+      needed = if pair[0][0] == 'C' { 3 } else { 1 }
+    }
+
+    (some(x), some(y)) = (pair[0].trim_start_chars(ascii_set("MLC")).to_float(), pair[1].to_float())
+      else panic("{path}")
+    controls.push(Point { x, y })
+    if controls.size < needed { continue }
+    controls.insert(0, points.last() else controls[0])
+    for step in 0..=100 { points.push(point_at(controls, F64(step) / 100.0)) }
+    controls.clear()
+  }
+
+  points
+}
+
+fn point_at(controls: [Point], share: F64) -> Point {
+  if controls is [only] { return only }
+  (a, b) = (point_at(controls[..controls.size - 1], share), point_at(controls[1..], share))
+  Point { x: a.x + (b.x - a.x) * share, y: a.y + (b.y - a.y) * share }
+}
+
+// Each link's line, on the map of a batch whose lead is number 0.
+fn lines_of(links: [Link]) -> List<List<Point>> {
+  layout = lay_out(grouping.group_of(phone(0), links), links)
+  links.map(link => points_on(layout.path(link, links)))
+}
+
+// An arrowhead is 9 long and 9 wide, and has its tip at the end of its line.
+fn touches_arrowhead(point: Point, line: [Point]) -> Bool {
+  (tip, behind) = (line[line.size - 1], line[line.size - 2])
+  back = if behind.x < tip.x { tip.x - point.x } else { point.x - tip.x }
+  -1.0 <= back <= 10.0 and (point.y - tip.y).abs() <= 5.5
+}
+
+test "no arrowhead is at the wrong end of a line, or on a dashed one" {
+  (main, fax, desk, shop) = (0, 1, 2, 3)
+  (links, plain): (List<Link>, Size) = each(
+    ([forward(fax, main), forward(main, desk), forward(shop, main)], 1),
+    ([forward(main, fax), forward(main, desk), forward(fax, desk), forward(desk, shop)], 3),
+    ([forward(fax, main), rings(main, desk), forward(shop, main)], 1),
+  )
+  lines = lines_of(links)
+  ends = [lines[plain][0], lines[plain][lines[plain].size - 1]]
+  for at, link in links {
+    if link.kind is :rings { continue }
+    expect not touches_arrowhead(ends[0], lines[at])
+    expect at == plain or not touches_arrowhead(ends[1], lines[at])
+  }
+}
+
+test "three links between two numbers stay apart, in one column or in two" {
+  others: List<Link> = each([], [rings(1, 0), rings(2, 0)])
+  (a, b) = if others.is_empty() { (0, 1) } else { (1, 2) }
+  lines = lines_of(others + [forward(a, b), forward(b, a), rings(a, b)])[others.size..]
+  for at, line in lines {
+    for other in lines[..at] {
+      expect line.all(p => other.all(q => (p.x - q.x).abs() + (p.y - q.y).abs() > 5.0))
+    }
   }
 }
