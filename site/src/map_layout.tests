@@ -106,3 +106,54 @@ test "three links between two numbers stay apart, in one column or in two" {
     }
   }
 }
+
+// Every line runs from its first number's box to its second's, and an arrowhead touches no line but
+// those that forward to its number.
+fn check_map(links: [Link]) {
+  spots = lay_out(grouping.group_of(phone(0), links), links).spots
+  lines = lines_of(links)
+  for at, link in links {
+    line = lines[at]
+    expect is_on_a_side(line[0], spots[link.from])
+    expect is_on_a_side(line[line.size - 1], spots[link.to])
+    if link.kind is :rings { continue }
+    for other_at, other in links {
+      if other.kind is :forwards and other.to == link.to { continue }
+      expect not lines[other_at].any(point => touches_arrowhead(point, line))
+    }
+  }
+}
+
+fn is_on_a_side(point: Point, spot: Spot) -> Bool {
+  (point.x == F64(spot.x) or point.x == F64(spot.x + box_width))
+    and F64(spot.y) < point.y < F64(spot.y + box_height)
+}
+
+type Way = outward | inward | ringing
+
+fn Way.link(self, near: Int, far: Int) -> Link {
+  match self {
+    :outward => forward(near, far)
+    :inward => forward(far, near)
+    :ringing => rings(near, far)
+  }
+}
+
+test "on any map, an arrowhead meets only lines that forward to its number" (
+  tree: [(u8, Way); 7],
+  more: [(u8, u8, Way); 6],
+) {
+  var links = List<Link>()
+  for n, (parent, way) in tree { links.push(way.link(Int(parent) % (n + 1), n + 1)) }
+  for (near, far, way) in more {
+    link = way.link(near % 8, far % 8)
+    if link.from != link.to and not links.any(it => it.means_same_as(link)) { links.push(link) }
+  }
+
+  check_map(links)
+}
+
+test "a steep line doesn't cross an arrowhead on its way out" {
+  branches = List.filled_by(60, n => Way.all[n % 3].link(0, n + 1))
+  check_map(branches + [forward(1, 60), forward(60, 2), rings(1, 59), forward(3, 1)])
+}
