@@ -29,6 +29,7 @@
 23. A correction that's refused changes nothing.
 24. A pasted list that's accepted has no other number in any name, by the rule below.
 25. A number's digits are always shown in their true order. Nothing that anyone types reorders a number or the app's words around it, on a screen or in a mail.
+26. No line on the map seems to forward in a direction that wasn't noted. An arrowhead meets only the ends of lines that forward to its number.
 
 ## Other rules
 - Anyone may join as a customer, with an address that gets mail. One account has one business, which colleagues can't share and nothing deletes.

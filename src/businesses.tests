@@ -165,7 +165,8 @@ test "a batch's screen draws and lists its own numbers and links, and a link can
     expect tab.texts(css(".holdup strong")) == ["Night"]
     expect tab.texts(css(".box.accepted .name")) == ["Main", "Desk"]
       and tab.texts(css(".box.waiting .name")) == ["Night"]
-    expect tab.attribute(css(".wire.forwards"), "d") == "M536 34 C496 34 496 34 456 34"
+    expect tab.attribute(css(".wire.forwards"), "d")
+      == "M536 48 L524 48 C496 48 496 48 468 48 L456 48"
     expect tab.texts(css(".numbers .badge")) == ["Accepted", "Accepted", "In review"]
     expect tab.texts(css(".links li div")) == [
       "Main (415) 555-0100 rings with Desk (415) 555-0101",

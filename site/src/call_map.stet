@@ -71,7 +71,7 @@ pub view CallMap(batch: Batch) {
             <path d="M0 0 L8 4 L0 8 Z"/>
           </marker>
           for i, link in batch.links key i {
-            <path class="wire {link.kind.name}" d={@layout.path(link, batch.links)}/>
+            <path class="wire {link.kind.name}" d={@layout.path(link)}/>
           }
           for number in batch.numbers {
             spot = @layout.spots.get(number.phone) else continue

@@ -70,27 +70,40 @@ fn rows_needed(parents: [Size?]) -> List<Int> {
   rows
 }
 
+// How far apart the lines are where they meet a box. An arrowhead is 9 long and 9 wide.
+const lane = 14
+
+// A line runs straight for this far from a box, so that it can't cut across an arrowhead.
+const straight = 12
+
 // The SVG path of a link's line, which runs in the link's direction.
-pub fn Layout.path(self, link: Link, links: [Link]) -> Text {
+pub fn Layout.path(self, link: Link) -> Text {
   (some(from), some(to)) = (@spots.get(link.from), @spots.get(link.to)) else return ""
 
-  // Two numbers can have up to three links, which then each need a lane of their own.
-  is_alone = links.count(other => other.joins(link.from, link.to)) == 1
-  lane = if is_alone or link.kind is :rings {
-    0
-  } else if (from.x, from.y) < (to.x, to.y) {
-    -10
-  } else {
-    10
+  // On each side of a box, forwarding arrives in one lane and leaves in another, with ringing
+  // between them. So a line that shares an arrowhead forwards to the same number.
+  shift = if link.kind is :rings { 0 } else { lane }
+  (y1, y2) = (from.y + box_height / 2, to.y + box_height / 2)
+  if from.x < to.x {
+    return across(from.x + box_width, y1 - shift, to.x, y2 - shift)
   }
 
-  (y1, y2) = (from.y + box_height / 2 + lane, to.y + box_height / 2 + lane)
-  if from.x == to.x {
-    (x, bend) = (from.x + box_width, from.x + box_width + loop_width)
-    return "M{x} {y1} C{bend} {y1} {bend} {y2} {x} {y2}"
+  if from.x > to.x {
+    return across(from.x, y1 + shift, to.x + box_width, y2 + shift)
   }
 
-  (x1, x2) = if from.x < to.x { (from.x + box_width, to.x) } else { (from.x, to.x + box_width) }
-  middle = (x1 + x2) / 2
-  "M{x1} {y1} C{middle} {y1} {middle} {y2} {x2} {y2}"
+  // Within a column it loops out to the right, and further if it's in the outer lanes.
+  x = from.x + box_width
+  reach = straight + 2 * lane + if y1 < y2 { shift } else { -shift }
+  curve(x, y1 - shift, x + straight, x + reach, x + straight, x, y2 + shift)
+}
+
+fn across(x1: Int, y1: Int, x2: Int, y2: Int) -> Text {
+  out = if x1 < x2 { straight } else { -straight }
+  curve(x1, y1, x1 + out, (x1 + x2) / 2, x2 - out, x2, y2)
+}
+
+// Runs level as far as `start`, curves by way of `bend`, and is level again from `end`.
+fn curve(x1: Int, y1: Int, start: Int, bend: Int, end: Int, x2: Int, y2: Int) -> Text {
+  "M{x1} {y1} L{start} {y1} C{bend} {y1} {bend} {y2} {end} {y2} L{x2} {y2}"
 }

@@ -14,14 +14,12 @@ test "a number is one column past the one that it branches from, and level with 
   expect (layout.width, layout.height) == (768, 204)
 
   // A line starts at the number that forwards, and loops round if both are in one column.
-  expect layout.path(forward(0, 1), links) == "M192 102 C232 102 232 68 272 68"
-  expect layout.path(forward(2, 0), links) == "M272 170 C232 170 232 102 192 102"
-  expect layout.path(forward(3, 4), links) == "M720 34 C768 34 768 102 720 102"
+  expect layout.path(forward(0, 1)) == "M192 88 L204 88 C232 88 232 54 260 54 L272 54"
+  expect layout.path(forward(2, 0)) == "M272 184 L260 184 C232 184 232 116 204 116 L192 116"
+  expect layout.path(forward(3, 4)) == "M720 20 L732 20 C774 20 774 116 732 116 L720 116"
 
-  // Forwarding in both directions takes two lanes.
-  both_ways = links[..] + [forward(1, 0)]
-  expect layout.path(forward(0, 1), both_ways) == "M192 92 C232 92 232 58 272 58"
-  expect layout.path(forward(1, 0), both_ways) == "M272 78 C232 78 232 112 192 112"
+  // Forwarding in the other direction takes the other lane.
+  expect layout.path(forward(1, 0)) == "M272 82 L260 82 C232 82 232 116 204 116 L192 116"
 }
 
 test "no two boxes overlap, and all are on the map" (choices: List<u8>) {
@@ -70,7 +68,7 @@ fn point_at(controls: [Point], share: F64) -> Point {
 // Each link's line, on the map of a batch whose lead is number 0.
 fn lines_of(links: [Link]) -> List<List<Point>> {
   layout = lay_out(grouping.group_of(phone(0), links), links)
-  links.map(link => points_on(layout.path(link, links)))
+  links.map(link => points_on(layout.path(link)))
 }
 
 // An arrowhead is 9 long and 9 wide, and has its tip at the end of its line.
@@ -110,12 +108,13 @@ test "three links between two numbers stay apart, in one column or in two" {
 // Every line runs from its first number's box to its second's, and an arrowhead touches no line but
 // those that forward to its number.
 fn check_map(links: [Link]) {
-  spots = lay_out(grouping.group_of(phone(0), links), links).spots
+  Layout { spots, width, .. } = lay_out(grouping.group_of(phone(0), links), links)
   lines = lines_of(links)
   for at, link in links {
     line = lines[at]
     expect is_on_a_side(line[0], spots[link.from])
     expect is_on_a_side(line[line.size - 1], spots[link.to])
+    expect line.all(point => point.x < F64(width - 1))
     if link.kind is :rings { continue }
     for other_at, other in links {
       if other.kind is :forwards and other.to == link.to { continue }
