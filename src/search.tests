@@ -1,0 +1,54 @@
+// The three places where a number is searched for.
+import test_tabs { BrowserTab, css }
+import server/scenarios
+import ./helpers { Customer, coordinator, customer }
+import ./listing
+import ./main { play }
+import ./plan { papers }
+
+with scenarios
+
+type Place = this_number | that_number | numbers | queue
+
+fn Place.open(self, ann: Customer) -> BrowserTab {
+  if self is :queue { return coordinator("cora").open_tab("/paperwork") }
+  if self is :numbers { return ann.open("/numbers") }
+  tab = ann.open()
+  tab.click("Link numbers")
+  tab
+}
+
+// Returns the last four digits of each number that's found.
+fn Place.find(self, tab: BrowserTab, search: Str) -> List<Text> {
+  (field, results) = match self {
+    :this_number => ("This number", "[role=option]")
+    :that_number => ("That number", "[role=option]")
+    :numbers | :queue => ("Search", "tbody a")
+  }
+
+  tab.type(field, search)
+  tab.texts(css(results)).map(result => Text(result.last_bytes(4))).sorted()
+}
+
+fn listed(list: Str) -> Customer {
+  ann = customer("ann", "Harbor Dental")
+  _ = ann.client.send(Server.listing.add(list, papers))
+  ann
+}
+
+test "each search finds a number in other spellings, by a part, and by its name" with test_tabs {
+  set_time_limit(5m)
+  place = Place.all[each(0..4)]
+  play(() => {
+    tab = place.open(listed("415 555 0100, Main\n415 555 0101, Desk\n+44 20 7946 0200, London"))
+    for search in [
+      "415 555 0101", "415-555-0101", "+1 415 555 0101", "+14155550101", "4155550101", "555 0101",
+      "desk",
+    ] {
+      expect place.find(tab, search) == ["0101"]
+    }
+
+    expect place.find(tab, "+44 (0)20 7946 0200") == ["0200"]
+    expect place.find(tab, "415 555 0177").is_empty()
+  })
+}
