@@ -1,6 +1,7 @@
 // The three places where a number is searched for.
 import test_tabs { BrowserTab, css }
 import server/scenarios
+import ../share/number_list
 import ./helpers { Customer, coordinator, customer }
 import ./listing
 import ./main { play }
@@ -50,5 +51,38 @@ test "each search finds a number in other spellings, by a part, and by its name"
 
     expect place.find(tab, "+44 (0)20 7946 0200") == ["0200"]
     expect place.find(tab, "415 555 0177").is_empty()
+  })
+}
+
+test "each search finds a number by whatever a list reads as it, and by either end of that"
+    with test_tabs {
+  set_time_limit(5m)
+  place = Place.all[each(0, 2, 3)]
+  play(() => {
+    tab = place.open(listed("415 555 0101\n+44 20 7946 0200\n+39 06 6982 1234"))
+    for spelling in ["1 (415) 555 0101", "+44 020 7946 0200", "+ 39 (0)6 6982 1234"] {
+      for (gap, around) in [("", "\u{202a}"), (".", `"`), (" – ", ","), ("\u{a0}\u{200b}", " ")] {
+        groups = spelling.split(' ').list()
+        whole = "{around}{groups.join(gap)}{around}"
+        wanted = "{number_list.parse(whole)[0].0}".last_bytes(4)
+        for search in [whole, groups[..3].join(gap), groups[1..].join(gap)] {
+          expect place.find(tab, search) == [wanted]
+        }
+      }
+    }
+  })
+}
+
+test "each search finds a name as it was typed, and digits that are only in a name" with test_tabs {
+  set_time_limit(5m)
+  place = Place.all[each(0, 2, 3)]
+  play(() => {
+    tab = place.open(listed("415 555 0100, משרד\u{200f} ראשי\n415 555 0101, Room 7-77"))
+    for search in ["משרד\u{200f} ראשי", "ראשי (415) 555-0100"] {
+      expect place.find(tab, search) == ["0100"]
+    }
+
+    expect place.find(tab, "7-77") == ["0101"] and place.find(tab, "+").is_empty()
+    expect place.find(tab, "(415)") == ["0100", "0101"]
   })
 }
