@@ -14,17 +14,8 @@ import ./number_menu { NumberMenu }
 import ./parts { StandingBadge, standing_of }
 import ./selections { DropChangedRows }
 
-// `batch` and `provider` are as they're shown. The search also reads them as they were typed, which
-// is what `lead` is for.
-data Row {
-  number: Number,
-  digits: Text,
-  batch: Text,
-  lead: Text,
-  provider: Text,
-  status: Text,
-  day: Date?,
-}
+// `batch` and `provider` have been through `isolated`, since a filter shows its values as they are.
+data Row { number: Number, digits: Text, batch: Text, provider: Text, status: Text, day: Date? }
 
 Row is fields.Fields
 
@@ -33,7 +24,6 @@ fn Row.new(number: Number, batch: Batch) -> Row {
     number,
     digits: phones.show(number.phone),
     batch: if batch.numbers.size == 1 { "By itself" } else { batch.name() },
-    lead: if batch.numbers.size == 1 { "" } else { batch.lead.label },
     provider: isolated(number.paperwork.provider),
     status: standing_of(number).words,
     day: number.timing.day(),
@@ -48,11 +38,9 @@ view NumbersScreen(id: Text) at "/businesses/{id}/numbers" in BusinessLayout {
     data_table.column("digits", "Number", also_shows: ["number.phone"]),
     data_table.column("number.label", "Name"),
     data_table.column("status", "Status", filter: true),
-    data_table.column("batch", "Batch", also_shows: ["lead"]),
+    data_table.column("batch", "Batch"),
     data_table.column("day", "Date"),
-    data_table.column("provider", "Current provider", filter: true, also_shows: [
-      "number.paperwork.provider",
-    ]),
+    data_table.column("provider", "Current provider", filter: true),
     data_table.column("number.paperwork.account", "Account"),
     data_table.column("number.paperwork.holder", "Name on the bill", hidden: true),
     data_table.actions_column("Actions"),

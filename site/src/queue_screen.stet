@@ -9,15 +9,8 @@ import ./layout { Shell }
 import ./review_dialog { Decision, ReviewButtons, ReviewDialog, Verdict }
 import ./selections { DropChangedRows }
 
-// `customer` is the business's name as it's shown. The search also reads it as it was typed.
-data Row {
-  submission: Submission,
-  business: Text,
-  customer: Text,
-  digits: Text,
-  holds_up: Int,
-  is_contested: Bool,
-}
+// `business` has been through `isolated`, since a filter shows its values as they are.
+data Row { submission: Submission, business: Text, digits: Text, holds_up: Int, is_contested: Bool }
 
 Row is fields.Fields
 
@@ -25,8 +18,7 @@ fn Row.new(item: QueueItem) -> Row {
   QueueItem { submission, business, holds_up, is_contested } = item
   Row {
     submission,
-    business,
-    customer: isolated(business),
+    business: isolated(business),
     digits: phones.show(submission.number.phone),
     holds_up,
     is_contested,
@@ -39,9 +31,7 @@ const columns = [
   data_table.column("digits", "Number", also_shows: [
     "submission.number.label", "submission.number.phone",
   ]),
-  data_table.column("customer", "Customer", filter: true, cell_class: "wrap", also_shows: [
-    "business",
-  ]),
+  data_table.column("business", "Customer", filter: true, cell_class: "wrap"),
   data_table.column(
     "submission.number.paperwork.holder",
     "Paperwork",
@@ -131,7 +121,7 @@ view Cell(row: Row, field: Str, on.decide: Verdict) {
         <small class="danger">"Another customer lists it too"</small>
       }
     </div>
-    "customer" => "{row.customer}"
+    "business" => "{row.business}"
     "submission.number.paperwork.holder" => <div class="two-lines">
       {isolated(@number.paperwork.holder)}
       <small>
