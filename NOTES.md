@@ -79,5 +79,6 @@
 - A pasted list has one number on each line. A line is refused if its name has a run of ten or more digits, or of seven or more after a +, unless a list would read that run as the line's own number. A run's digits can be in any script, and it continues across spaces, dots, dashes, parentheses and invisible characters. Renaming takes any name.
 - A pasted cell that's wrapped in double quotes is read without them, and can then have commas and tabs, but no line break. A doubled quote inside it is one quote. Other quotes are kept as they're typed, as are all of those in `"A" and "B"`.
 - Empty cells at either end of a pasted line, or between its number and its name, are ignored, and so are invisible characters in or around a number. A line that has nothing else is skipped, but counts in line numbers.
+- Besides the words that it shows, each search finds a number by any spelling that a pasted list takes, and by any of its digits in a row, however they're spaced. Digits after a + have to be its first. That's so in "Link numbers", under Numbers and in the queue.
 - A business can list up to 1,000 numbers and 2,000 links.
 - In any 24 hours, a customer's changes can name up to 50,000 numbers in their history, which is like 50 changes to each of 1,000. Past that they can only cancel a date, or rename a number or their business. Coordinators have no limit.

@@ -34,9 +34,17 @@ pub fn parse(text: Str) -> List<(Phone, Label)> {
 }
 
 // Reads what would be a list of one number with no name.
-pub fn parse_one(text: Str) -> Phone? {
+pub fn parse_one(text: Str) -> Phone? { phones.parse(try only_cell(text)) }
+
+// Whether a search is for this number or a part of it, in any spelling that a list takes.
+pub fn finds(search: Str, phone: Phone) -> Bool {
+  cell = only_cell(search) else return false
+  phones.parse(cell) == phone or phones.has_part(phone, cell)
+}
+
+fn only_cell(text: Str) -> Text? {
   [only] = text.lines().flat_map(line => cells_of(line)) else return none
-  phones.parse(only)
+  only
 }
 
 const separators = ascii_set(",\t")

@@ -20,6 +20,17 @@ pub fn parse(typed: Str) -> Phone? {
   if digits.starts_with("1") { from_digits(digits) } else { none }
 }
 
+// Whether what's typed is some of this number's digits in a row, such as "555 0101" or "020 7946".
+// After a +, they have to be its first.
+pub fn has_part(phone: Phone, typed: Str) -> Bool {
+  shown = without_invisible(typed)
+  text = unicode.trim(shown)
+  part = digits_of(text.trim_prefix("+")) else return false
+  not part.is_empty() and ["{phone}", with_prefix(phone)].any(digits => {
+    if text.starts_with("+") { digits.starts_with(part) } else { digits.contains(part) }
+  })
+}
+
 // Returns none if there's anything but digits and the marks that go between them.
 fn digits_of(text: Str) -> Text? {
   var digits = ""
@@ -41,6 +52,13 @@ fn without_prefix(digits: Str) -> Text? {
   if keep_their_zero.has(code) { return digits }
   national = digits.strip_prefix("{code}0") else return digits
   if national.starts_with("0") { none } else { "{code}{national}" }
+}
+
+// Its digits with that 0 put back, if its country has one.
+fn with_prefix(phone: Phone) -> Text {
+  digits = "{phone}"
+  code = digits.first_bytes(country_code_size(digits.first_bytes(2).to_int() else 0))
+  if code == "1" or keep_their_zero.has(code) { digits } else { "{code}0{digits[code.size..]}" }
 }
 
 fn from_digits(digits: Str) -> Phone? {

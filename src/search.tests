@@ -86,3 +86,15 @@ test "each search finds a name as it was typed, and digits that are only in a na
     expect place.find(tab, "(415)") == ["0100", "0101"]
   })
 }
+
+test "selecting all that a search shows takes just those numbers" with test_tabs {
+  play(() => {
+    ann = listed("415 555 0100\n415 555 0101\n415 555 0110")
+    tab = Place.queue.open(ann)
+    tab.type("Search", "+1 415-555-010")
+    tab.click("Select all rows shown")
+    tab.click("Accept selected")
+    tab.click("Accept paperwork")
+    expect [0, 1, 10].filter(n => ann.number(n).review is :accepted(_)) == [0, 1]
+  })
+}

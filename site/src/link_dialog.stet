@@ -7,6 +7,7 @@ import widgets/combobox
 import widgets/dialog
 import widgets/toasts
 import ../../share/links { Link, LinkKind }
+import ../../share/number_list
 import ../../share/switchover { Number }
 import ../../src/linking { Effect }
 import ./parts { FormButtons, FormDialog, day_words, describe }
@@ -85,8 +86,10 @@ fn why_canceled(holdups: [Number]) -> Text {
 
 view NumberPicker(label: Str, name: HtmlName, numbers: List<Number>, initial: Number?) {
   var typed = ""
-  live matches =
-    numbers.filter(number => text_search.contains("{number.full_name()} {number.phone}", @typed))
+  live matches = numbers.filter(number => {
+    text_search.contains("{number.full_name()} {number.phone}", @typed)
+      or number_list.finds(@typed, number.phone)
+  })
 
   <div class="picker">
     <label for="pick-{name}">{label}</label>

@@ -2,7 +2,7 @@
 import fields
 import locale
 import time { Date }
-import extra/data_table { DataTable }
+import extra/data_table { DataTable, Query }
 import ../../share/direction { isolated }
 import ../../share/phones
 import ../../share/switchover { Batch, Number }
@@ -11,18 +11,27 @@ import ../../src/calendar
 import ./business_layout { BusinessLayout }
 import ./number_forms { AddNumbersButton, CorrectionDialog, PaperworkDialog }
 import ./number_menu { NumberMenu }
-import ./parts { StandingBadge, standing_of }
+import ./parts { StandingBadge, spelling_of, standing_of }
 import ./selections { DropChangedRows }
 
 // `batch` and `provider` have been through `isolated`, since a filter shows its values as they are.
-data Row { number: Number, digits: Text, batch: Text, provider: Text, status: Text, day: Date? }
+data Row {
+  number: Number,
+  digits: Text,
+  spelling: Text,
+  batch: Text,
+  provider: Text,
+  status: Text,
+  day: Date?,
+}
 
 Row is fields.Fields
 
-fn Row.new(number: Number, batch: Batch) -> Row {
+fn Row.new(number: Number, batch: Batch, search: Str) -> Row {
   Row {
     number,
     digits: phones.show(number.phone),
+    spelling: spelling_of(number, search),
     batch: if batch.numbers.size == 1 { "By itself" } else { batch.name() },
     provider: isolated(number.paperwork.provider),
     status: standing_of(number).words,
@@ -33,9 +42,12 @@ fn Row.new(number: Number, batch: Batch) -> Row {
 view NumbersScreen(id: Text) at "/businesses/{id}/numbers" in BusinessLayout {
   live business = await Server.businesses.get(id)
   live today = await Server.calendar.today()
-  live rows = @business.batches.flat_map(batch => batch.numbers.map(number => Row(number, batch)))
+  var query = Query {}
+  live search = @query.search
+  live rows =
+    @business.batches.flat_map(batch => batch.numbers.map(number => Row(number, batch, @search)))
   live columns = [
-    data_table.column("digits", "Number", also_shows: ["number.phone"]),
+    data_table.column("digits", "Number", also_shows: ["number.phone", "spelling"]),
     data_table.column("number.label", "Name"),
     data_table.column("status", "Status", filter: true),
     data_table.column("batch", "Batch"),
@@ -49,8 +61,10 @@ view NumbersScreen(id: Text) at "/businesses/{id}/numbers" in BusinessLayout {
     @rows,
     row => row.digits,
     @columns,
+    @query,
     default_sort: "digits",
     selectable: @business.is_mine,
+    on.query: @query = value,
   )
   live selected = @table.rows_when_selected()
     .map(row => row.number)

@@ -1,25 +1,34 @@
 // The paperwork that waits for a coordinator, from every customer.
 import fields
-import extra/data_table { DataTable }
+import extra/data_table { DataTable, Query }
 import widgets/relative_time { RelativeTime }
 import ../../share/direction { isolated }
 import ../../share/phones
 import ../../src/reviews { QueueItem, Submission }
 import ./layout { Shell }
+import ./parts { spelling_of }
 import ./review_dialog { Decision, ReviewButtons, ReviewDialog, Verdict }
 import ./selections { DropChangedRows }
 
 // `business` has been through `isolated`, since a filter shows its values as they are.
-data Row { submission: Submission, business: Text, digits: Text, holds_up: Int, is_contested: Bool }
+data Row {
+  submission: Submission,
+  business: Text,
+  digits: Text,
+  spelling: Text,
+  holds_up: Int,
+  is_contested: Bool,
+}
 
 Row is fields.Fields
 
-fn Row.new(item: QueueItem) -> Row {
+fn Row.new(item: QueueItem, search: Str) -> Row {
   QueueItem { submission, business, holds_up, is_contested } = item
   Row {
     submission,
     business: isolated(business),
     digits: phones.show(submission.number.phone),
+    spelling: spelling_of(submission.number, search),
     holds_up,
     is_contested,
   }
@@ -29,7 +38,7 @@ fn Row.id(self) -> Text { "{@submission.business_id} {@digits}" }
 
 const columns = [
   data_table.column("digits", "Number", also_shows: [
-    "submission.number.label", "submission.number.phone",
+    "submission.number.label", "submission.number.phone", "spelling",
   ]),
   data_table.column("business", "Customer", filter: true, cell_class: "wrap"),
   data_table.column(
@@ -45,12 +54,16 @@ const columns = [
 
 view QueueScreen(skip: Size = 0) at "/paperwork" in Shell {
   live queue = await Server.reviews.queue(skip)
+  var query = Query {}
+  live search = @query.search
   live table = data_table.table(
-    @queue.items.map(item => Row(item)),
+    @queue.items.map(item => Row(item, @search)),
     row => row.id(),
     columns,
+    @query,
     default_sort: "submission.number.sent_at",
     selectable: true,
+    on.query: @query = value,
   )
   var decision: Decision? = none
 
