@@ -1,7 +1,7 @@
 # Notes
 
 ## Open questions
-- Should correcting an accepted number keep its acceptance and its date? The ticket only speaks of a rejected one. For now it keeps neither, since no coordinator has accepted the right number, and another business may have it accepted (rules 2, 8 and 17).
+None.
 
 ## Rules that always hold
 1. Numbers that are linked, directly or through others, move on the same day.
@@ -59,7 +59,7 @@
 - Correcting a scheduled number, or rejecting or changing its paperwork, cancels its batch's date. Renaming a number doesn't.
 - Rejected paperwork can be resent as it is. Resending other paperwork unchanged does nothing.
 - A correction takes one number, spelled as in a pasted list but with no name, that isn't another on the business's list. The limits on numbers and links never stop one. The same number changes nothing, even if it's rejected or locked.
-- The right number takes the wrong one's place in the list, and waits for a review as if its paperwork had just been resent. The form says so first if that ends an acceptance or cancels a date. A number that's locked or has moved can't be corrected.
+- The right number takes the wrong one's place in the list, and waits for a review as if its paperwork had just been resent. So it keeps neither the wrong one's acceptance nor its date. The form says so first if that ends an acceptance or cancels a date. A number that's locked or has moved can't be corrected.
 - A correction is one event in the history, with both numbers, and a date that it cancels is another. Earlier events keep the wrong number.
 - A customer who corrects a number on its batch's page stays on that batch. Any other tab or bookmark whose address has the wrong number says that it isn't on the list.
 - A link has to be between two listed numbers that haven't moved. Forwarding can be noted in both directions.

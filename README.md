@@ -5,10 +5,31 @@ A phone provider's portal for businesses that are moving their numbers to it. A 
 [NOTES.md](NOTES.md) has the rules, and any open question.
 
 ## Limits
-- A customer is never sent a day's load, but is told whether the day has room for their own numbers. So by trying batches of different sizes, they can work out its load.
-- A number that has moved can never be accepted for another business, since nothing ends its acceptance.
+**Numbers and names**
 - Nobody can always tell a name from a number. A pasted line is refused if its name has a run of ten or more digits, or of seven or more after a +, that isn't its own number. So a shorter number such as "555 0101", or one that's broken up as in "415/555/0101", is taken as part of the name and isn't listed. And a name such as "Acct 1234567890" is refused, though the number can be given it by renaming.
-- The list of countries whose numbers keep a 0 after the code, in share/phones.stet, hasn't been checked against their numbering plans.
+- Numbers outside North America are barely checked. `+415 555 0100`, with the 1 forgotten, becomes a Swiss number, and one that's too short or too long is taken. Mexico's `+52 1 55…` and `+52 55…` count as two numbers, so two businesses can each have one accepted.
+- The list of countries whose numbers keep a 0 after the code, in share/phones.stet, hasn't been checked against their numbering plans. The freephone number `+800 0123 4567` loses its 0, with no warning.
+- A number that the first build saved with a 0 after its country's code, as in `+44 020 7946 0100`, isn't known to be the same as `+44 20 7946 0100`. It can be listed again, or accepted for a second business. Saving "Correct the number" untouched changes it, which ends its acceptance and its date.
+- A field shows what's being typed as the browser draws it. So in "Add numbers", digits that follow an Arabic or Hebrew name can look out of order until they're sent. Mail relies on the reader's mail program to follow Unicode's rules for direction.
+- The history shows names as they are now. If a mistyped number is later listed again, its old events get the new name.
+
+**Dates and moves**
+- A customer can get round the daily limit, by linking unrelated numbers, picking an empty day and removing the links. Moves then marks the day as over the limit.
+- A customer is never sent a day's load, but is told whether the day has room for their own numbers. So by trying batches of different sizes, they can work out its load.
+- "Cancel the move" doesn't ask first, and the same date may then be too soon or full.
+- Changing the time zone can unlock a batch on its day, and the admin isn't told.
+- A move that's recorded by mistake can't be undone. A number that has moved can never be accepted for another business, since nothing ends its acceptance.
+- The daily limit on a history stops a correction too, until the next day.
+
+**Accounts**
+- No screen ties a business to an email address, so a coordinator can't tell it from an impostor who has joined with the same names.
+- Disabling an admin leaves their invitations working, even one to be an admin. Delete those under People.
+- A disabled customer's numbers stay on Moves, with nothing to say that the account is disabled.
+
+**Screens**
+- A selected row whose number is corrected is unselected with no notice, so a decision about the selection leaves it out.
+- Remove can be refused once, as out of date, after a coordinator has decided on that number. A second try works.
+- On a desktop, the map of a batch in which some 500 or more numbers branch from one can't be zoomed in far enough to read. The list under Links has every link.
 
 ## Starting it
 
@@ -55,7 +76,7 @@ Those rules can't tell whether a customer meant to remove or correct something. 
 
 **Checked on every save, and not proved:**
 - No customer's change raises a day's load past the limit, unless it's all one batch. Loads come from an index, and that it counts the right numbers is only tested.
-- A new rejection's reason, and each required field of new paperwork, has something visible in it. Paperwork that a correction carries over isn't new. Which characters are invisible is only tested.
+- A new name of a person or a business, a new rejection's reason, and each required field of new paperwork, has something visible in it. Paperwork that a correction carries over isn't new. Which characters are invisible is only tested.
 
 These cover this build's changes, and not rows that were saved by another. A rule that allowed too much would be proved too, so src/state.tests breaks each one.
 
@@ -75,9 +96,12 @@ The compiler also checks that nothing but `access.viewer` and the store's rules 
 - That a corrected number keeps its place in the list, which number a batch is named after, and which canceled date it shows.
 - That the month of days marks just those that would be refused, that Moves has the right loads and marks, and that the calendar never stops a cancellation, a removal, a rejection or the recording of a move.
 - That an acceptance isn't refused without a clash, that a refusal names the other business, and that the store's rules let older data with a blank or with two acceptances be changed.
+- That a pasted list has no other number in a name, that the searches find every spelling, and that an open form's fields stay as they are.
+- That no typed text reorders a number or the app's words. Scenes type the worst text into every field, and read the screens, dialogs and mail.
+- That an arrowhead on the map meets only lines that forward to its number, on generated batches.
 - Reading phone numbers and pasted lists, the coordinators' lists and their pages, the warnings about a number that two businesses list, the daily limit on a history, what the history and the mail say, whom the mail goes to, and all that the screens draw. That a rejection has a reason is part of its type, and is checked as each request is read.
 
-Three scripts in test/ use the built server. largest.py takes 1,000 numbers and 2,000 links through it, correcting one on the way, and then 1,000 batches with the longest calendar. longest.py gives each number the longest text. crowd.py checks that no coordinator's query grows with what more accounts list.
+Four scripts in test/ use the built server. largest.py takes 1,000 numbers and 2,000 links through it, correcting one on the way, and then 1,000 batches with the longest calendar. longest.py gives each number the longest text. crowd.py checks that no coordinator's query grows with what more accounts list. reading_order.py asks Chromium where it draws each digit, beside names in Arabic and Hebrew.
 
 All the data is held in memory. Anyone may join, and one account can list about 4 MB, so thousands of full accounts could fill it. With 3,000 customers of 40 numbers each, the server used 92 MB, and each of the coordinators' lists took under 40 ms. Customers and People are sent whole, with a line for each.
 
