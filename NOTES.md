@@ -39,7 +39,7 @@ None.
 - "Add numbers" suggests the latest paperwork as it opens, and its fields then change only when the customer edits them.
 - A person's or a business's name, a reason or a required paperwork field that has only spaces, control characters and invisible characters is refused like an empty one. Other text is kept as it's typed. Invisible means Unicode's default ignorable characters, which include U+200B to U+200F, U+202A to U+202E, U+2060 to U+2069 and U+FEFF.
 - Older data may have such a blank, which stays. A business with one for its name works as any other does, and can be renamed. A number with one can still be reviewed, corrected and removed, but the field has to be filled in for its paperwork to be resent.
-- Text is saved as it's typed, but shown without the invisible characters that could reverse it, which are U+061C, U+200F, U+202A to U+202E and U+2066 to U+2069. Text with Arabic, Hebrew or the like is shown on one line, in the direction of its first letter, and a number in it reads from left to right. A field that's being edited has the text as it was typed.
+- Text is saved as it's typed, but shown without the invisible characters that could reverse it, which are U+061C, U+200F, U+202A to U+202E and U+2066 to U+2069. Text with Arabic, Hebrew or the like is shown on one line, in the direction of its first letter, and a run of digits in it that a pasted list would count as a number reads from left to right. A field that's being edited has the text as it was typed.
 - Two businesses may list the same number, and neither customer is told of the other. Coordinators are warned, in the queue, on the business's screens and as they accept.
 - A number can't be accepted while another business has it accepted, even if it has moved there or that customer is disabled, or for two in one decision. The refusal names one such number and the other business, and nothing is saved or mailed. A rejection, changed paperwork, a correction or removal ends an acceptance.
 - Older data in which two businesses have a number accepted stays so until one acceptance ends. Each can still schedule and move it.
