@@ -5,6 +5,7 @@ import server/two_worlds
 import ../share/calendars { Calendar, always_open }
 import ../share/links { Link, LinkKind }
 import ../share/numbers { Timing }
+import ../share/samples { forward, march, papers, phone }
 import ../share/switchover { Number, Outline }
 import ./account { joined, signed_in }
 import ./businesses
@@ -17,7 +18,6 @@ import ./listing
 import ./main { play }
 import ./moves
 import ./people { invited }
-import ./plan { forward, march, papers, phone }
 import ./reset
 import ./reviews { Submission }
 

@@ -1,9 +1,9 @@
 import test_tabs { css, open_tab }
 import server/scenarios { anonymous, wait }
+import ../share/samples { forward }
 import ./account { join_by_form, joined, signed_in }
 import ./helpers { accept, cards, column, coordinator, customer, record_move, reject }
 import ./main { play }
-import ./plan { forward }
 
 with scenarios
 

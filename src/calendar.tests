@@ -2,10 +2,10 @@ import json
 import test_tabs { css }
 import server/scenarios { kill, start }
 import ../share/calendars { always_open }
+import ../share/samples { march }
 import ./account { signed_in }
 import ./helpers { coordinator, customer, office_days, set_calendar }
 import ./main { play }
-import ./plan { march }
 
 with scenarios
 

@@ -6,6 +6,7 @@ import server/scenarios { TestClient, kill, start, wait }
 import ../share/calendars { Calendar }
 import ../share/links { Link, LinkKind }
 import ../share/numbers { Paperwork, Timing }
+import ../share/samples { march, papers, phone }
 import ../share/switchover { Number, Outline }
 import ./account { signed_in }
 import ./dates
@@ -18,7 +19,6 @@ import ./model {
   members,
 }
 import ./moves
-import ./plan { march, papers, phone }
 import ./reviews
 
 with scenarios

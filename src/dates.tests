@@ -4,6 +4,7 @@ import test_tabs { BrowserTab, becomes_true, css }
 import unicode
 import server/scenarios { move_clock, wait }
 import ../share/calendars { Calendar }
+import ../share/samples { forward, march, phone }
 import ./account { signed_in }
 import ./calendar
 import ./helpers {
@@ -13,7 +14,6 @@ import ./helpers {
 import ./linking
 import ./main { play }
 import ./moves
-import ./plan { forward, march, phone }
 
 with scenarios
 

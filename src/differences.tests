@@ -1,5 +1,6 @@
 import ../share/numbers { Paperwork, Timing }
-import ./plan { accepted, forward, line_in, march, papers, phone, plan_of }
+import ../share/samples { forward, march, papers, phone }
+import ./plan { accepted, line_in, plan_of }
 
 fn deeds(was: Line, line: Line) -> List<Deed> {
   between(plan_of([was]), plan_of([line]), "Closed").map(difference => difference.deed)

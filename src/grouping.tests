@@ -1,12 +1,7 @@
 import graph
+import ../share/samples { forward, phone }
 
 type Small = Int where 0 <= it <= 7
-
-fn phone(n: Small) -> Phone { 14155550100 + n }
-
-fn forward(from: Small, to: Small) -> Link {
-  Link { from: phone(from), kind: :forwards, to: phone(to) }
-}
 
 test "links are followed through other numbers, in both directions and round a loop" {
   links = [forward(3, 4), forward(2, 1), forward(0, 1), forward(4, 2), forward(2, 3), forward(5, 6)]

@@ -1,10 +1,11 @@
-// What the scenes share. As in plan.tests, they name a number by its last digits.
+// What the scenes share. As in share/samples.tests, they name a number by its last digits.
 import calls { Edit, Seen }
 import test_tabs { BrowserTab, css }
 import server/scenarios { TestClient }
 import ../share/calendars { Calendar }
 import ../share/links { Link, LinkKind }
 import ../share/numbers { Reason }
+import ../share/samples { march, papers, phone }
 import ../share/switchover { Batch, Number, Outline, Switchover }
 import ./account { joined }
 import ./businesses
@@ -14,7 +15,6 @@ import ./linking
 import ./listing
 import ./moves
 import ./people { invited }
-import ./plan { march, papers, phone }
 import ./reviews { Submission }
 
 pub type Customer { pub client: TestClient, pub id: Text }

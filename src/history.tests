@@ -2,12 +2,12 @@ import calls { Seen }
 import test_tabs { css }
 import server/scenarios { wait }
 import ../share/numbers { Paperwork }
+import ../share/samples { forward, march, papers, phone }
 import ./dates
 import ./helpers { Customer, accept, coordinator, customer, record_move, reject }
 import ./linking
 import ./listing
 import ./main { play }
-import ./plan { forward, march, papers, phone }
 
 with scenarios
 

@@ -2,10 +2,10 @@ import tasks
 import test_tabs { BrowserTab, css }
 import server/scenarios { kill, move_clock, start }
 import ../share/calendars { Calendar }
+import ../share/samples { forward, march }
 import ./account { signed_in }
 import ./helpers { accept, batches_of, cards, coordinator, customer, office_days, set_calendar }
 import ./main { play }
-import ./plan { forward, march }
 import ./moves
 import ./dates
 

@@ -2,11 +2,11 @@ import tasks
 import test_tabs { BrowserTab, css, wait }
 import server/scenarios { TestClient, kill, start }
 import ../share/links { Link }
+import ../share/samples { forward, march, papers, phone }
 import ./account { signed_in }
 import ./helpers { Customer, accept, batches_of, column, coordinator, customer, reject }
 import ./history
 import ./main { play }
-import ./plan { forward, march, papers, phone }
 import ./reviews
 
 with scenarios

@@ -3,6 +3,7 @@ import test_tabs { css }
 import server/scenarios { checkpoint, wait }
 import ../share/calendars { Calendar }
 import ../share/numbers { Paperwork }
+import ../share/samples { forward, march, papers, phone }
 import ./account { signed_in }
 import ./calendar
 import ./history
@@ -15,7 +16,6 @@ import ./helpers {
 import ./main { play }
 import ./people
 import ./dates
-import ./plan { forward, march, papers, phone }
 import ./reviews { Submission }
 
 with scenarios

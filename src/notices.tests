@@ -1,9 +1,10 @@
 import calls { Seen }
 import server/scenarios { Checkpoint, checkpoint, last_as_reply, wait }
+import ../share/samples { forward, march, phone }
 import ./helpers { accept, coordinator, customer, record_move, reject }
 import ./main { play }
 import ./moves
-import ./plan { accepted, forward, line_in, march, phone, plan_of }
+import ./plan { accepted, line_in, plan_of }
 import ./reviews
 import ./people
 

@@ -1,14 +1,6 @@
-// Other tests use these helpers too. They name a number by its last digits.
-pub fn phone(n: Int) -> Phone { 14155550100 + n }
+import ../share/samples { forward, march, papers, phone }
 
-pub fn forward(from: Int, to: Int) -> Link {
-  Link { from: phone(from), kind: :forwards, to: phone(to) }
-}
-
-pub fn march(day: Int) -> Date { Date.of(2027, 3, day) else panic("March has no such day") }
-
-pub const papers = Paperwork { provider: "Bayline", holder: "Harbor Dental LLC", account: "88-204" }
-
+// Other tests use these helpers too.
 pub fn line_in(review: Review, timing: Timing = :unscheduled) -> Line {
   Line { label: "", paperwork: papers, sent_at: Moment.epoch(), review, timing }
 }

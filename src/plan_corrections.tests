@@ -1,3 +1,5 @@
+import ../share/samples { forward, march, papers, phone }
+
 const later = Moment.epoch() + 1h
 
 test "the right number takes the wrong one's place, and waits with its batch's date canceled" {

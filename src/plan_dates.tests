@@ -1,3 +1,5 @@
+import ../share/samples { forward, march, phone }
+
 // Picks a date in a calendar that refuses nothing.
 fn Plan.picked(self, chosen: [Phone], day: Date, today: Date) -> Plan {
   @with_date(chosen, day, today, calendars.always_open, load: 0)

@@ -1,3 +1,5 @@
+import ../share/samples { forward, march, phone }
+
 // Adds a link in a calendar that refuses nothing.
 fn Plan.linked(self, link: Link, today: Date) -> Plan {
   @with_link(link, today, calendars.always_open, load: 0)

@@ -1,3 +1,5 @@
+import ../share/samples { forward, march, papers, phone }
+
 // A scheduled pair, and a third number that's scheduled by itself.
 fn scheduled_plan() -> Plan {
   plan_of(List.filled(3, accepted(:scheduled(march(5)))), [forward(0, 1)])

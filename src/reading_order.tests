@@ -3,6 +3,7 @@
 import test_tabs { BrowserTab, css }
 import server/scenarios { TestClient, anonymous, checkpoint, last_as_reply, wait }
 import ../share/numbers { Paperwork }
+import ../share/samples { phone }
 import ./account { mailed_code, signed_in }
 import ./businesses
 import ./helpers { Customer, record_move, reject }
@@ -10,7 +11,6 @@ import ./listing
 import ./main { play }
 import ./moves
 import ./people
-import ./plan { phone }
 import ./reset
 import ./reviews
 import ./roles { Role }

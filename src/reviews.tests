@@ -3,13 +3,13 @@ import tasks
 import test_tabs { becomes_true, css, wait }
 import server/scenarios { checkpoint }
 import ../share/numbers { Paperwork }
+import ../share/samples { papers, phone }
 import ./account { signed_in }
 import ./helpers { accept, column, coordinator, customer, record_move, reject }
 import ./history
 import ./listing
 import ./main { play }
 import ./people
-import ./plan { papers, phone }
 
 with scenarios
 

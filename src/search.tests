@@ -2,10 +2,10 @@
 import test_tabs { BrowserTab, css }
 import server/scenarios
 import ../share/number_list
+import ../share/samples { papers }
 import ./helpers { Customer, coordinator, customer }
 import ./listing
 import ./main { play }
-import ./plan { papers }
 
 with scenarios
 

@@ -2,7 +2,8 @@
 // would notice if a rule were weakened or removed.
 import ../share/links { Link }
 import ../share/numbers { Paperwork }
-import ./plan { Line, accepted, forward, line_in, march, papers, phone, plan_of }
+import ../share/samples { forward, march, papers, phone }
+import ./plan { Line, accepted, line_in, plan_of }
 
 // Returns whether the rules let `user_id` make this edit, in a State where Ann has a business. Cora
 // is a coordinator, and everyone else is a customer.

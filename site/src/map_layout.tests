@@ -1,10 +1,5 @@
+import ../../share/samples { forward, phone }
 import ../../src/grouping
-
-fn phone(n: Int) -> Phone { 14155550100 + n }
-
-fn forward(from: Int, to: Int) -> Link {
-  Link { from: phone(from), kind: :forwards, to: phone(to) }
-}
 
 test "a number is one column past the one that it branches from, and level with its own branches" {
   links = [forward(0, 1), forward(2, 0), forward(1, 3), forward(1, 4), forward(3, 4)]
