@@ -3,7 +3,7 @@ import server/access_test { Customer }
 import server/scenarios { TestClient, anonymous }
 import server/two_worlds
 import ../share/calendars { Calendar, always_open }
-import ../share/links { Link, LinkKind }
+import ../share/links { LinkKind }
 import ../share/numbers { Timing }
 import ../share/samples { forward, march, papers, phone }
 import ../share/switchover { Number, Outline }
@@ -54,17 +54,17 @@ test "a customer can't tell what another has listed, linked or scheduled" with s
     (admin, ann) = (signed_in("admin"), helpers.customer("ann", "Harbor Dental"))
     mal = helpers.customer("mal", "Mal's Motors")
     _ = worlds.secretly(owner: ann.client, outsiders: [mal.client, anonymous()], () => {
-      _ = ann.client.send(Server.listing.add("415 555 0100\n415 555 0101", papers))
+      ann.list("415 555 0100\n415 555 0101")
       ann.link(0, 1)
       helpers.accept(admin, ann, [0, 1])
       ann.client.post_call(Server.dates.pick(ann.outline(0), march(1)))
     })
 
-    _ = mal.client.send(Server.listing.add("415 555 0100\n415 555 0101", papers))
+    mal.list("415 555 0100\n415 555 0101")
     for outsider in [mal.client, anonymous()] { guess_at(outsider, ann.id) }
     _ = mal.client.send(Server.businesses.rename(Edit.of("Mal's Motors", "Harbor Dental")))
-    mal.client.send(Server.listing.resend(Seen.of([mal.number(0)]), papers))
-    mal.client.send(Server.listing.remove(Seen.of(mal.number(0))))
+    mal.resend([0])
+    mal.remove(0)
     mal.correct(1, "415 555 0100")
   })
 }
@@ -83,7 +83,7 @@ test "a customer is told the same whichever business's numbers fill a day" with 
     beside_bob = replies_about_march_9(ann, [0, 1])
     expect beside_bob[0] != with_room[0] and beside_bob[1] != with_room[1]
     expect beside_bob[3].contains("That day is full.")
-    bob.client.send(Server.dates.cancel(bob.outline(10)))
+    bob.cancel(10)
     for n in [20, 21] { cy.schedule(n, 9) }
     expect replies_about_march_9(ann, [0, 1]) == beside_bob
 
@@ -178,22 +178,22 @@ fn set_up_users(name: Str) -> Customer {
 // Sends a request that works to each route whose arguments the test can't make up. `n` has the
 // user's eight numbers.
 fn use_every_feature(user: helpers.Customer, admin: TestClient, n: [Int]) {
-  _ = user.client.send(Server.listing.rename(phone(n[0]), Edit.of(user.number(n[0]).label, "Main")))
+  user.rename(n[0], "Main")
   user.correct(n[1], "{phone(100 + n[1])}")
-  user.client.send(Server.listing.remove(Seen.of(user.number(100 + n[1]))))
+  user.remove(100 + n[1])
   helpers.reject(admin, user, [n[2]], "Wrong name")
-  user.client.send(Server.listing.resend(Seen.of([user.number(n[2])]), papers))
+  user.resend([n[2]])
   helpers.accept(admin, user, n[2..6])
   for due in n[3..6] { user.schedule(due, 1) }
   _ = user.client.send(Server.dates.choices([phone(n[2])]))
   user.schedule(n[2], 2)
-  user.client.send(Server.dates.cancel(user.outline(n[2])))
+  user.cancel(n[2])
   helpers.record_move(admin, user, n[3], 1)
-  admin.send(Server.moves.call_off(user.id, user.outline(n[4]), "Closed that day"))
+  helpers.call_off(admin, user, n[4], "Closed that day")
   user.link(n[6], n[7])
   for kind in LinkKind.all {
     user.link(n[7], n[6], kind)
-    user.client.send(Server.linking.remove(Link { ..forward(n[7], n[6]), kind }))
+    user.unlink(n[7], n[6], kind)
   }
 
   zone = admin.send(Server.calendar.time_zones()).chosen

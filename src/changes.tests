@@ -129,12 +129,9 @@ fn Game.send_step(self, step: Step, who: Customer, model: Model) {
       expect saved == phone(right)
     }
     :remove(n) => who.client.send(Server.listing.remove(Seen.of(as_seen(who, model, n))))
-    :resend(pair, account) => {
-      seen = Seen.of(model.listed(pair).map(n => who.number(n)))
-      who.client.send(Server.listing.resend(seen, paperwork(account)))
-    }
+    :resend(pair, account) => who.resend(model.listed(pair), paperwork(account))
     :link(a, kind, b) => who.link(a, b, kind)
-    :unlink(a, kind, b) => who.client.send(Server.linking.remove(link_of((a, kind, b))))
+    :unlink(a, kind, b) => who.unlink(a, b, kind)
     :accept(pair) => accept(@cora, who, model.listed(pair))
     :reject(pair) => reject(@cora, who, model.listed(pair), "Wrong name")
     :pick(pair, offset) =>

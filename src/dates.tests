@@ -4,16 +4,14 @@ import test_tabs { BrowserTab, becomes_true, css }
 import unicode
 import server/scenarios { move_clock, wait }
 import ../share/calendars { Calendar }
-import ../share/samples { forward, march, phone }
+import ../share/samples { march, phone }
 import ./account { signed_in }
 import ./calendar
 import ./helpers {
-  Customer, accept, batches_of, cards, column, coordinator, customer, office_days, record_move,
-  reject, set_calendar,
+  Customer, accept, batches_of, call_off, cards, column, coordinator, customer, office_days,
+  record_move, reject, set_calendar,
 }
-import ./linking
 import ./main { play }
-import ./moves
 
 with scenarios
 
@@ -44,7 +42,7 @@ test "a late cancellation doesn't take away a newer date" {
     late = Server.dates.cancel(ann.outline(0))
     ann.schedule(0, 9)
     expect ann.client.send(late) fails e and e.code == "changed_elsewhere"
-    ann.client.send(Server.dates.cancel(ann.outline(0)))
+    ann.cancel(0)
     expect ann.batch(0).timing is :unscheduled and ann.batch(0).canceled_day == march(9)
   })
 }
@@ -105,7 +103,7 @@ test "a batch that's refused a full day keeps its date, and its own numbers coun
     ann.schedule(0, 10)
     expect try_day(ann, [0], 9) == "full" and ann.batch(0).timing == :scheduled(march(10))
     expect try_day(ann, [3], 9) == "" and try_day(ann, [3], 9) == ""
-    bob.client.send(Server.dates.cancel(bob.outline(10)))
+    bob.cancel(10)
     expect try_day(ann, [0, 3], 9) == ""
   })
 }
@@ -149,7 +147,7 @@ test "a batch that's larger than the limit needs a day to itself, and keeps it i
     bob.schedule(10, 9)
     expect try_day(ann, [0], 9) == "full" and try_day(ann, [0], 10) == ""
     expect try_day(bob, [10], 10) == "full"
-    ann.client.send(Server.linking.remove(forward(3, 4)))
+    ann.unlink(3, 4)
     expect ann.switchover().batches.map(batch => (batch.numbers.size, batch.timing.day()))
       == [(4, march(10)), (3, march(10))]
     expect try_day(ann, [0, 4], 10) == ""
@@ -461,9 +459,7 @@ test "the screens say why a batch is locked, and offer only renaming, until it's
     accept(cora, ann, [0, 1])
     ann.schedule(0, 2)
     move_clock(24h * days_later)
-    if is_called_off {
-      cora.send(Server.moves.call_off(ann.id, ann.outline(0), "Closed"))
-    }
+    if is_called_off { call_off(cora, ann, 0, "Closed") }
 
     tab = ann.open()
     expect tab.is_visible(why_locked) == is_locked

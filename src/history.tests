@@ -2,10 +2,8 @@ import calls { Seen }
 import test_tabs { css }
 import server/scenarios { wait }
 import ../share/numbers { Paperwork }
-import ../share/samples { forward, march, papers, phone }
-import ./dates
-import ./helpers { Customer, accept, coordinator, customer, record_move, reject }
-import ./linking
+import ../share/samples { papers }
+import ./helpers { Change, accept, coordinator, customer, record_move, reject }
 import ./listing
 import ./main { play }
 
@@ -19,8 +17,8 @@ test "the history tells who did what, including the date that a link canceled" w
     ann.schedule(0, 5)
     ann.link(1, 0)
     reject(cora, ann, [1], "Wrong name")
-    ann.client.send(Server.listing.resend(Seen.of([ann.number(1)]), papers))
-    ann.client.send(Server.listing.remove(Seen.of(ann.number(1))))
+    ann.resend([1])
+    ann.remove(1)
     ann.schedule(0, 1)
     record_move(cora, ann, 0, 1)
 
@@ -48,10 +46,10 @@ test "the older entries start where the newer ones end" with test_tabs {
     ann = customer("ann", "Harbor Dental")
     tab = ann.open("/history")
     expect tab.is_visible("Nothing has happened yet.")
-    _ = ann.client.send(Server.listing.add("415 555 0100\n415 555 0101", papers))
+    ann.list("415 555 0100\n415 555 0101")
     for _ in 0..25 {
       ann.link(0, 1)
-      ann.client.send(Server.linking.remove(forward(0, 1)))
+      ann.unlink(0, 1)
     }
 
     tab.reload()
@@ -64,40 +62,22 @@ test "the older entries start where the newer ones end" with test_tabs {
 test "a customer's history is the same whatever their neighbors do, even from a neighbor's cursor" {
   play(() => {
     all = ["ann", "bo", "cy"].map(name => customer(name, name, ["Main", "Fax"]))
-    own = all[1].client.send(Server.history.list(all[1].id, none))
+    own = all[1].history()
     for neighbor in [all[0], all[2]] {
       for _ in 0..25 {
         neighbor.link(0, 1)
-        neighbor.client.send(Server.linking.remove(forward(0, 1)))
+        neighbor.unlink(0, 1)
       }
 
-      cursor = neighbor.client.send(Server.history.list(neighbor.id, none)).next
+      cursor = neighbor.history().next
       expect cursor is not none
-      expect all[1].client.send(Server.history.list(all[1].id, none)) == own
-      expect all[1].client.send(Server.history.list(all[1].id, cursor)).entries
-        .all(entry => own.entries.has(entry))
+      expect all[1].history() == own
+      expect all[1].history(cursor).entries.all(entry => own.entries.has(entry))
     }
   })
 }
 
 // ## How much a customer can add in a day
-
-type Change = list | remove | resend | link | unlink | pick | correct
-
-fn make(ann: Customer, change: Change) {
-  match change {
-    :list => _ = ann.client.send(Server.listing.add("{phone(2000)}", papers))
-    :remove => ann.client.send(Server.listing.remove(Seen.of(ann.number(9))))
-    :resend => ann.client.send(Server.listing.resend(Seen.of([ann.number(8)]), Paperwork {
-      ..papers,
-      note: "New",
-    }))
-    :link => ann.link(4, 5)
-    :unlink => ann.client.send(Server.linking.remove(forward(2, 3)))
-    :pick => ann.schedule(1, 9)
-    :correct => ann.correct(6, "{phone(2001)}")
-  }
-}
 
 test "a customer who has added 50,000 numbers to their history can only cancel, for a day" {
   set_time_limit(5m)
@@ -114,17 +94,26 @@ test "a customer who has added 50,000 numbers to their history can only cancel, 
     ann.link(2, 3)
     for round in 0..48 { ann.schedule(0, 5 + round % 2) }
 
-    for change in Change.all {
-      expect make(ann, change) fails e and e.message.contains("in the last 24 hours")
+    changes: List<Change> = [
+      :list(2000),
+      :remove(9),
+      :resend(8, Paperwork { ..papers, note: "New" }),
+      :link(4, 5),
+      :unlink(2, 3),
+      :schedule(1, 9),
+      :correct(6, 2001),
+    ]
+    for change in changes {
+      expect ann.make(change) fails e and e.message.contains("in the last 24 hours")
     }
 
-    ann.client.send(Server.dates.cancel(ann.outline(0)))
+    ann.cancel(0)
     reject(cora, ann, [7], "Wrong name")
-    make(bo, :list)
+    bo.make(:list(2000))
 
     wait(23h)
-    expect make(ann, :list) fails e and e.message.contains("in the last 24 hours")
+    expect ann.make(:list(2000)) fails e and e.message.contains("in the last 24 hours")
     wait(1h)
-    for change in Change.all { make(ann, change) }
+    for change in changes { ann.make(change) }
   })
 }

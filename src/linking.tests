@@ -1,5 +1,5 @@
 import tasks
-import test_tabs { BrowserTab, css }
+import test_tabs { BrowserTab }
 import server/scenarios { kill, move_clock, start }
 import ../share/calendars { Calendar }
 import ../share/samples { forward, march }
@@ -134,7 +134,7 @@ test "a batch may grow past the limit while it has its day to itself" {
     expect ann.batch(6).timing == :scheduled(march(9))
 
     // Once it has split, neither part has the day to itself, but they can be linked again.
-    ann.client.send(Server.linking.remove(forward(0, 5)))
+    ann.unlink(0, 5)
     expect ann.client.send(Server.linking.effect(forward(0, 7)))
       == :cannot_join(march(9), [ann.number(7)], :full)
     expect ann.client.send(Server.linking.effect(forward(0, 5))) == :harmless

@@ -5,7 +5,6 @@ import ../share/links { Link }
 import ../share/samples { forward, march, papers, phone }
 import ./account { signed_in }
 import ./helpers { Customer, accept, batches_of, column, coordinator, customer, reject }
-import ./history
 import ./main { play }
 import ./reviews
 
@@ -14,7 +13,7 @@ with scenarios
 test "a list that has a number which is already there adds nothing" {
   play(() => {
     ann = customer("ann", "Harbor Dental", ["Main"])
-    expect ann.client.send(Server.listing.add("415 555 0101\n415 555 0100", papers)) fails e
+    expect ann.list("415 555 0101\n415 555 0100") fails e
       and e.message == "(415) 555-0100 is already on your list."
     expect ann.switchover().numbers().map(number => number.label) == ["Main"]
   })
@@ -33,7 +32,7 @@ test "a list that has a second number in a name adds nothing" {
       "415 555 0100, Or +683 4002",
       "415 555 0100, Acct 1234567890",
     ] {
-      expect ann.client.send(Server.listing.add("415 555 0900, Lab\n{line}", papers)) fails e
+      expect ann.list("415 555 0900, Lab\n{line}") fails e
         and e.message.starts_with("Line 2 has more than one number")
     }
 
@@ -53,10 +52,10 @@ test "names may have digits and quotes, and renaming takes one that a paste does
   ]
   play(() => {
     ann = customer("ann", "Harbor Dental")
-    _ = ann.client.send(Server.listing.add(lines.map(line => line.0).join("\n"), papers))
+    ann.list(lines.map(line => line.0).join("\n"))
     expect ann.switchover().numbers().map(number => (number.phone, number.label))
       == List.filled_by(7, i => (phone(if i < 3 { i } else { 50 + i }), lines[i].1))
-    _ = ann.client.send(Server.listing.rename(phone(0), Edit.of("Room 12", "Was 415 555 0199")))
+    ann.rename(0, "Was 415 555 0199")
     expect ann.number(0).label == "Was 415 555 0199"
   })
 }
@@ -65,11 +64,11 @@ test "a number is renamed and removed, but not from a screen that's behind" {
   play(() => {
     ann = customer("ann", "Harbor Dental", ["Main", "Fax"])
     seen = ann.number(1)
-    _ = ann.client.send(Server.listing.rename(phone(1), Edit.of("Fax", "Alarm")))
+    ann.rename(1, "Alarm")
     expect ann.client.send(Server.listing.rename(phone(1), Edit.of("Fax", "Old fax"))) fails _
     expect ann.client.send(Server.listing.remove(Seen.of(seen))) fails e
       and e.code == "changed_elsewhere"
-    ann.client.send(Server.listing.remove(Seen.of(ann.number(0))))
+    ann.remove(0)
     expect ann.switchover().numbers().map(number => number.label) == ["Alarm"]
   })
 }
@@ -116,15 +115,11 @@ const typo = -90  // 415 555 0010
 fn mistyped() -> Customer {
   ann = customer("ann", "Harbor Dental")
   list = "415 555 0010, Main\n415 555 0101, Desk\n415 555 0102, Fax"
-  _ = ann.client.send(Server.listing.add(list, papers))
+  ann.list(list)
   ann.link(typo, 1)
   ann.link(1, typo)
   ann.link(2, typo, :rings)
   ann
-}
-
-fn events(who: Customer) -> List<history.Entry> {
-  who.client.send(Server.history.list(who.id, none)).entries
 }
 
 fn queued(staff: TestClient) -> List<Phone> {
@@ -134,7 +129,7 @@ fn queued(staff: TestClient) -> List<Phone> {
 test "a corrected number keeps its name, paperwork and links, even after a restart" {
   play(() => {
     (ann, cora) = (mistyped(), coordinator("cora"))
-    earlier = events(ann).size
+    earlier = ann.history().entries.size
     ann.correct(typo, "(415) 555-0100")
     if each(false, true) {
       kill()
@@ -146,8 +141,8 @@ test "a corrected number keeps its name, paperwork and links, even after a resta
       == [(phone(0), "Main", papers), (phone(1), "Desk", papers), (phone(2), "Fax", papers)]
     expect batch.links == [forward(0, 1), forward(1, 0), Link { ..forward(2, 0), kind: :rings }]
     expect queued(cora) == [0, 1, 2].map(phone)
-    expect events(ann).size == earlier + 1 and events(ann)[0].deed is :corrected
-    expect events(ann)[0].numbers == ["(415) 555-0010", "Main (415) 555-0100"]
+    expect ann.history().entries.size == earlier + 1 and ann.history().entries[0].deed is :corrected
+    expect ann.history().entries[0].numbers == ["(415) 555-0010", "Main (415) 555-0100"]
   })
 }
 
@@ -155,7 +150,7 @@ test "a correction that's refused, or is to the same number, changes nothing" {
   play(() => {
     ann = mistyped()
     if each(false, true) { reject(coordinator("cora"), ann, [typo], "Not on the bill") }
-    before = (ann.switchover(), events(ann))
+    before = (ann.switchover(), ann.history().entries)
     expect ann.correct(typo, "+1 415 555 0101") fails e
       and e.message == "(415) 555-0101 is already on your list."
     for typed in ["415 555", "", "415 555 0100, 415 555 0103"] {
@@ -163,7 +158,7 @@ test "a correction that's refused, or is to the same number, changes nothing" {
     }
 
     ann.correct(typo, "+1 415-555-0010")
-    expect (ann.switchover(), events(ann)) == before
+    expect (ann.switchover(), ann.history().entries) == before
   })
 }
 
@@ -187,7 +182,8 @@ test "a correction can't take a number that's accepted for another business" {
     ann.correct(0, "415 555 0109")
     expect ann.number(9).review is :waiting and ann.number(1).review is :accepted(_)
     expect (ann.batch(9).timing, ann.batch(9).canceled_day) == (:unscheduled, march(5))
-    expect events(ann)[..2].map(entry => entry.deed) == [:canceled(march(5), ""), :corrected]
+    expect ann.history().entries[..2].map(entry => entry.deed)
+      == [:canceled(march(5), ""), :corrected]
     expect accept(cora, ann, [9]) fails e and e.message.contains("already accepted for bo's")
 
     // The wrong number's acceptance has ended, so its real owner can have it.
@@ -261,7 +257,7 @@ test "an open form keeps the paperwork that it suggested, and the next one sugge
     with test_tabs {
   play(() => {
     ann = customer("ann", "Harbor Dental")
-    _ = ann.client.send(Server.listing.add("415 555 0100, Main", harbor))
+    ann.list("415 555 0100, Main", harbor)
     tab = ann.open(each("", "/numbers"))
     tab.click("Add numbers")
     tab.type("Numbers, one on each line", "415 555 0300")
@@ -314,13 +310,13 @@ test "nothing that's done elsewhere changes a field of an open form" with test_t
     expect at_first.any(entry => entry.contains("Bayline") or entry.contains("555-0100"))
     for change in 0..7 {
       match change {
-        0 => _ = ann.client.send(Server.listing.add("{phone(2)}", labs))
+        0 => ann.list("{phone(2)}", labs)
         1 => ann.correct(1, "{phone(3)}")
-        2 => ann.client.send(Server.listing.resend(Seen.of([ann.number(0)]), harbor))
-        3 => _ = ann.client.send(Server.listing.rename(phone(0), Edit.of("Main", "Desk")))
+        2 => ann.resend([0], harbor)
+        3 => ann.rename(0, "Desk")
         4 => ann.link(2, 0)
         5 => accept(cora, ann, [0])
-        else => ann.client.send(Server.listing.remove(Seen.of(ann.number(3))))
+        else => ann.remove(3)
       }
 
       wait(1m)
@@ -424,7 +420,7 @@ test "a customer who corrects a number on its batch's page stays on that batch" 
         "Fax (415) 555-0102 rings with Main +44 20 7946 0100",
       ]
 
-    _ = ann.client.send(Server.listing.add("415 555 0010", papers))
+    ann.list("415 555 0010")
     expect ann.batch(typo).numbers.size == 1 and ann.batch(typo).links.is_empty()
     tab.reload()
     expect tab.texts(css("h1")) == ["Main + 2 more Held up"]
@@ -448,7 +444,7 @@ test "a lone number stays on show as it's corrected, whatever the network does" 
       tab.set_network(:late_reply(1s), optional: true)
     }
 
-    expect tab.address().ends_with("/{phone(9)}") and events(ann).size == 2
+    expect tab.address().ends_with("/{phone(9)}") and ann.history().entries.size == 2
   })
 }
 

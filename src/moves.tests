@@ -3,14 +3,12 @@ import test_tabs { css }
 import server/scenarios { checkpoint, wait }
 import ../share/calendars { Calendar }
 import ../share/numbers { Paperwork }
-import ../share/samples { forward, march, papers, phone }
+import ../share/samples { forward, march, papers }
 import ./account { signed_in }
 import ./calendar
-import ./history
 import ./linking
-import ./listing
 import ./helpers {
-  Customer, accept, batches_of, coordinator, customer, office_days, record_move, reject,
+  Change, accept, batches_of, call_off, coordinator, customer, office_days, record_move, reject,
   set_calendar,
 }
 import ./main { play }
@@ -42,8 +40,7 @@ test "a customer who is made a coordinator can't record or call off their own mo
     ann.schedule(0, 1)
     admin.send(Server.people.set_role(ann.id, :coordinator))
     expect record_move(ann.client, ann, 0, 1) fails e and e.kind is :forbidden
-    expect ann.client.send(Server.moves.call_off(ann.id, ann.outline(0), "No")) fails e
-      and e.kind is :forbidden
+    expect call_off(ann.client, ann, 0, "No") fails e and e.kind is :forbidden
     record_move(admin, ann, 0, 1)
   })
 }
@@ -64,21 +61,6 @@ test "a move isn't recorded or called off if the customer has just put it off" {
 
 // ## The lock on a batch's day
 
-type Change = link | cancel | pick | unlink | remove | resend | correct
-
-fn make(ann: Customer, change: Change) {
-  corrected = Paperwork { ..papers, account: "99-1" }
-  match change {
-    :link => ann.link(0, 2)
-    :cancel => ann.client.send(Server.dates.cancel(ann.outline(0)))
-    :pick => ann.schedule(0, 5)
-    :unlink => ann.client.send(Server.linking.remove(forward(0, 1)))
-    :remove => ann.client.send(Server.listing.remove(Seen.of(ann.number(1))))
-    :resend => ann.client.send(Server.listing.resend(Seen.of([ann.number(0)]), corrected))
-    :correct => ann.correct(0, "415 555 0109")
-  }
-}
-
 fn is_about_the_lock(error: calls.CallError) -> Bool {
   error.kind is :invalid and error.message.contains("contact a coordinator")
 }
@@ -91,11 +73,20 @@ test "on its day a batch can only be renamed, so its move can be recorded" {
     ann.schedule(0, 2)
     wait(24h)
 
-    events = ann.client.send(Server.history.list(ann.id, none))
-    for change in Change.all { expect make(ann, change) fails e and is_about_the_lock(e) }
-    expect ann.client.send(Server.history.list(ann.id, none)) == events
+    events = ann.history()
+    refused: List<Change> = [
+      :link(0, 2),
+      :cancel(0),
+      :schedule(0, 5),
+      :unlink(0, 1),
+      :remove(1),
+      :resend(0, Paperwork { ..papers, account: "99-1" }),
+      :correct(0, 9),
+    ]
+    for change in refused { expect ann.make(change) fails e and is_about_the_lock(e) }
+    expect ann.history() == events
 
-    _ = ann.client.send(Server.listing.rename(phone(0), Edit.of("Main", "Front")))
+    ann.rename(0, "Front")
     record_move(cora, ann, 0, 2)
     expect ann.switchover().numbers().map(number => (number.label, number.timing))
       == [("Front", :moved(march(2))), ("Desk", :moved(march(2))), ("Fax", :unscheduled)]
@@ -142,10 +133,10 @@ test "an overdue batch stops a whole request, until it's called off or a number 
     expect [0, 1].map(n => ann.batch(n).timing.day()) == [march(2), march(9)]
 
     if is_called_off {
-      cora.send(Server.moves.call_off(ann.id, ann.outline(0), "Bayline was closed"))
+      call_off(cora, ann, 0, "Bayline was closed")
     } else {
       reject(cora, ann, [0], "Wrong account")
-      make(ann, :resend)
+      ann.resend([0], Paperwork { ..papers, account: "99-1" })
       accept(cora, ann, [0])
     }
 
@@ -226,7 +217,7 @@ test "each day shows its whole load against the limit, and is marked if it's ove
     ann.schedule(7, 1)
     bob.schedule(14, 9)
     ann.schedule(0, 10)
-    ann.client.send(Server.linking.remove(forward(3, 4)))
+    ann.unlink(3, 4)
     expect coordinator("cora").open_tab("/moves").texts(css(".day-load > span")) == [
       "5 numbers, against a limit of 5",
       "1 number, against a limit of 5",
@@ -249,8 +240,8 @@ test "a day that's closed afterward is marked, and the calendar stops nothing fr
     expect office.texts(css(".day-load > span"))
       == ["Closed", "Over the limit", "4 numbers, against a limit of 2"]
 
-    ann.client.send(Server.dates.cancel(ann.outline(0)))
-    ann.client.send(Server.listing.remove(Seen.of(ann.number(1))))
+    ann.cancel(0)
+    ann.remove(1)
     reject(admin, ann, [2], "Wrong name")
     wait(5s)
     expect office.texts(css(".day-load > span")) == ["Closed", "1 number, against a limit of 2"]
@@ -279,8 +270,7 @@ test "a coordinator calls off a move, and the customer sees why and can pick aga
     (ann, cora) = (customer("ann", "Harbor Dental", ["Main"]), coordinator("cora"))
     accept(cora, ann, [0])
     ann.schedule(0, 5)
-    expect ann.client.send(Server.moves.call_off(ann.id, ann.outline(0), "No")) fails e
-      and e.kind is :forbidden
+    expect call_off(ann.client, ann, 0, "No") fails e and e.kind is :forbidden
     office = cora.open_tab("/moves")
     office.click("Call off Main")
     office.type("Reason, which the customer will see", "\u{2060} \u{202c}")

@@ -1,9 +1,8 @@
 import calls { Seen }
 import server/scenarios { Checkpoint, checkpoint, last_as_reply, wait }
 import ../share/samples { forward, march, phone }
-import ./helpers { accept, coordinator, customer, record_move, reject }
+import ./helpers { accept, call_off, coordinator, customer, record_move, reject }
 import ./main { play }
-import ./moves
 import ./plan { accepted, line_in, plan_of }
 import ./reviews
 import ./people
@@ -55,7 +54,7 @@ test "a customer is mailed the reason when their move is called off" with scenar
     ann.schedule(0, 5)
     wait(1m)
     since = checkpoint()
-    cora.send(Server.moves.call_off(ann.id, ann.outline(0), "Bayline is closed."))
+    call_off(cora, ann, 0, "Bayline is closed.")
     expect mail_since(since)
       == ["The move of Main (415) 555-0100 on 2027-03-05 is canceled. Bayline is closed."]
   })

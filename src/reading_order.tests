@@ -6,10 +6,9 @@ import ../share/numbers { Paperwork }
 import ../share/samples { phone }
 import ./account { mailed_code, signed_in }
 import ./businesses
-import ./helpers { Customer, record_move, reject }
+import ./helpers { Customer, call_off, record_move, reject }
 import ./listing
 import ./main { play }
-import ./moves
 import ./people
 import ./reset
 import ./reviews
@@ -154,7 +153,7 @@ test "nothing that's typed reorders a mail" {
     since = checkpoint()
     (ann, _, cora) = under_way()
     record_move(cora, ann, 3, 1)
-    cora.send(Server.moves.call_off(ann.id, ann.outline(4), worst))
+    call_off(cora, ann, 4, worst)
     wait(1m)
     mails = since.outgoing_calls("MAIL ann@example.com").map(call => last_as_reply([call]).body)
     expect mails.count(mail => mail.contains("א")) == 4 and mails.all(mail => is_in_order(mail))

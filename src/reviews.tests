@@ -1,4 +1,3 @@
-import calls { Edit }
 import tasks
 import test_tabs { becomes_true, css, wait }
 import server/scenarios { checkpoint }
@@ -6,7 +5,6 @@ import ../share/numbers { Paperwork }
 import ../share/samples { papers, phone }
 import ./account { signed_in }
 import ./helpers { accept, column, coordinator, customer, record_move, reject }
-import ./history
 import ./listing
 import ./main { play }
 import ./people
@@ -23,7 +21,7 @@ test "a rejected number leaves the queue, and comes back when it's resent" {
     expect ann.number(1).review == :rejected("Wrong name")
 
     // The accepted number's paperwork is the same, so it stays accepted.
-    ann.client.send(Server.listing.resend(Seen.of([ann.number(0), ann.number(1)]), papers))
+    ann.resend([0, 1])
     expect cora.send(Server.reviews.queue(0)).items.map(item => item.submission.number.label)
       == ["Fax", "Alarm"]
   })
@@ -33,11 +31,7 @@ test "nothing is accepted if any of it has changed since the coordinator saw it"
   play(() => {
     (ann, bo) = (customer("ann", "Harbor Dental", ["Main"]), customer("bo", "Bo's Bikes", ["Shop"]))
     seen = Seen.of(ann.submissions([0]).value + bo.submissions([0]).value)
-    bo.client.send(Server.listing.resend(Seen.of([bo.number(0)]), Paperwork {
-      ..papers,
-      holder: "Mal",
-    }))
-
+    bo.resend([0], Paperwork { ..papers, holder: "Mal" })
     expect coordinator("cora").send(Server.reviews.accept(seen, "")) fails e
       and e.code == "changed_elsewhere"
     expect ann.number(0).review is :waiting and bo.number(0).review is :waiting
@@ -50,7 +44,7 @@ test "a late acceptance doesn't undo a colleague's rejection, even after a resen
     late = Server.reviews.accept(ann.submissions([0]), "")
     reject(coordinator("cy"), ann, [0], "Wrong name")
     expect cora.send(late) fails e and e.code == "changed_elsewhere"
-    ann.client.send(Server.listing.resend(Seen.of([ann.number(0)]), papers))
+    ann.resend([0])
     expect cora.send(late) fails e and e.code == "changed_elsewhere"
   })
 }
@@ -70,7 +64,7 @@ test "a customer keeps their place in the queue when they list more numbers" wit
     wait(1h)
     _ = customer("bo", "Bo's Bikes", ["Shop"])
     wait(1h)
-    _ = ann.client.send(Server.listing.add("415 555 0101, Fax", papers))
+    ann.list("415 555 0101, Fax")
     expect coordinator("cora")
         .send(Server.reviews.queue(0)).items
         .map(item => item.submission.number.label)
@@ -150,19 +144,19 @@ test "a number that another business has accepted stops the whole decision, unti
       (customer("ann", "Harbor Dental", ["Main"]), customer("bob", "Bob's Bikes", ["Shop", "Yard"]))
     cora = coordinator("cora")
     accept(cora, ann, [0])
-    (since, events) = (checkpoint(), bob.client.send(Server.history.list(bob.id, none)))
+    (since, events) = (checkpoint(), bob.history())
     expect accept(cora, bob, [1, 0]) fails e
       and e.message == "(415) 555-0100 is already accepted for Harbor Dental, so nothing was saved."
     scenarios.wait(1m)
     expect [0, 1].all(n => bob.number(n).review is :waiting)
-    expect bob.client.send(Server.history.list(bob.id, none)) == events
+    expect bob.history() == events
     expect since.outgoing_calls("MAIL bob@example.com").is_empty()
 
     reject(cora, ann, [0], "Wrong name")
     accept(cora, bob, [1, 0])
     scenarios.wait(1m)
     expect since.outgoing_calls("MAIL bob@example.com").size == 1
-    ann.client.send(Server.listing.resend(Seen.of([ann.number(0)]), papers))
+    ann.resend([0])
     expect accept(cora, ann, [0]) fails e and e.message.contains("accepted for Bob's Bikes")
     expect ann.number(0).review is :waiting
   })
@@ -213,8 +207,8 @@ test "an acceptance outlasts its customer's role, but not new paperwork or a rem
     match afterward {
       :disabled => admin.send(Server.people.set_disabled(ann.id, true))
       :promoted => admin.send(Server.people.set_role(ann.id, :coordinator))
-      :new_paperwork => ann.client.send(Server.listing.resend(Seen.of([ann.number(0)]), corrected))
-      :removed => ann.client.send(Server.listing.remove(Seen.of(ann.number(0))))
+      :new_paperwork => ann.resend([0], corrected)
+      :removed => ann.remove(0)
     }
 
     if afterward is :disabled | :promoted {
@@ -287,11 +281,7 @@ test "paperwork that changes while the coordinator reads it isn't accepted" with
     ann = customer("ann", "Harbor Dental", ["Main"])
     office = coordinator("cora").open_tab("/paperwork")
     office.click("Accept Main")
-    ann.client.send(Server.listing.resend(Seen.of([ann.number(0)]), Paperwork {
-      ..papers,
-      holder: "Mal",
-    }))
-
+    ann.resend([0], Paperwork { ..papers, holder: "Mal" })
     wait(2s)
     office.click("Accept paperwork")
     expect office.screen().contains("This has changed since you opened it")
@@ -325,11 +315,7 @@ test "paperwork that's swapped after its row was selected isn't accepted" with t
     ann = customer("ann", "Harbor Dental", ["Main", "Fax"])
     office = coordinator("cora").open_tab("/paperwork")
     office.click("Select all rows shown")
-    ann.client.send(Server.listing.resend(Seen.of([ann.number(0)]), Paperwork {
-      ..papers,
-      holder: "Mal",
-    }))
-
+    ann.resend([0], Paperwork { ..papers, holder: "Mal" })
     wait(2s)
     office.click("Accept selected")
     office.click("Accept paperwork")
@@ -348,11 +334,8 @@ test "in either table, a number stays selected just while it's as it was when it
     tab.click("Select all rows shown")
     ticked = ann.number(0)
     match meanwhile {
-      :new_paperwork => ann.client.send(Server.listing.resend(Seen.of([ann.number(0)]), Paperwork {
-        ..papers,
-        holder: "Mal",
-      }))
-      :renamed => _ = ann.client.send(Server.listing.rename(phone(0), Edit.of("Main", "Alarm")))
+      :new_paperwork => ann.resend([0], Paperwork { ..papers, holder: "Mal" })
+      :renamed => ann.rename(0, "Alarm")
       :rejected => reject(cora, ann, [0], "Wrong name")
       :accepted => accept(cora, ann, [0])
       :linked => ann.link(0, 1)
@@ -375,7 +358,7 @@ test "a coordinator who accepts every page at once is warned about a number on t
   play(() => {
     ann = customer("ann", "Harbor Dental", List.filled_by(30, n => "Desk {n}"))
     wait(1h)
-    _ = customer("mal", "Mal's Motors").client.send(Server.listing.add("{phone(29)}", papers))
+    customer("mal", "Mal's Motors").list("{phone(29)}")
     office = coordinator("cora").open_tab("/paperwork")
     office.click("Select all rows shown")
     office.click("Select all 31")
@@ -393,9 +376,7 @@ test "each way of accepting a number warns just when another business lists it" 
   (way, rivalry) = (each(Way.all), each(Rivalry.all))
   play(() => {
     (ann, mal) = (customer("ann", "Harbor Dental", ["Main"]), customer("mal", "Mal's Motors"))
-    if rivalry is :earlier {
-      _ = mal.client.send(Server.listing.add("{phone(0)}", papers))
-    }
+    if rivalry is :earlier { mal.list("{phone(0)}") }
 
     address = if way is :batch_screen {
       "/businesses/{ann.id}/batches/{phone(0)}"
@@ -406,9 +387,7 @@ test "each way of accepting a number warns just when another business lists it" 
     office = coordinator("cora").open_tab(address)
     if way is :selection { office.click(css("tbody tr:nth-child(1) input")) }
     office.click(if way is :selection { "Accept selected" } else { "Accept Main" })
-    if rivalry is :while_deciding {
-      _ = mal.client.send(Server.listing.add("{phone(0)}", papers))
-    }
+    if rivalry is :while_deciding { mal.list("{phone(0)}") }
 
     wait(2s)
     expect office.is_visible("More than one customer lists (415) 555-0100. Check whose it is.")

@@ -2,9 +2,7 @@
 import test_tabs { BrowserTab, css }
 import server/scenarios
 import ../share/number_list
-import ../share/samples { papers }
 import ./helpers { Customer, coordinator, customer }
-import ./listing
 import ./main { play }
 
 with scenarios
@@ -33,7 +31,7 @@ fn Place.find(self, tab: BrowserTab, search: Str) -> List<Text> {
 
 fn listed(list: Str) -> Customer {
   ann = customer("ann", "Harbor Dental")
-  _ = ann.client.send(Server.listing.add(list, papers))
+  ann.list(list)
   ann
 }
 
