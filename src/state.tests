@@ -5,20 +5,28 @@ import ../share/numbers { Paperwork }
 import ../share/samples { forward, march, papers, phone }
 import ./plan { Line, accepted, line_in, plan_of }
 
-// Returns whether the rules let `user_id` make this edit, in a State where Ann has a business. Cora
-// is a coordinator, and everyone else is a customer.
+// Returns whether the rules let someone turn one State into the other.
+fn rules_allow(before: State, after: State, user_id: Str, role: Role, now: Moment) -> Bool {
+  var tx = saved_state.fake_tx(user_id, now, role.rank())
+  saved_state.run_rules(before, after, edit tx)
+  tx.broken_rule is none
+}
+
+// Returns whether `user_id` may make this edit, in a State where Ann has a business. Cora is a
+// coordinator, and everyone else is a customer.
 fn is_allowed(user_id: Str, make_edit: fn(edit State)) -> Bool {
   var before = State {}
   before.businesses.insert("ann", business_of("ann"))
   before.history.insert(("ann", 1), event(:listed))
   role = if user_id == "cora" { Role.coordinator } else { Role.customer }
-  var after = copy before, tx = saved_state.fake_tx(user_id, Moment.epoch(), role.rank())
+  var after = copy before
   make_edit(edit after)
-  saved_state.run_rules(before, after, edit tx)
-  tx.broken_rule is none
+  rules_allow(before, after, user_id, role, Moment.epoch())
 }
 
-fn business_of(owner: Str) -> Private<Business> { Private(owner, Business { name: "Dental" }) }
+fn business_of(owner: Str, plan: Plan = Plan {}) -> Private<Business> {
+  Private(owner, Business { name: "Dental", plan })
+}
 
 fn event(
   deed: Deed,
@@ -88,22 +96,21 @@ test "a new name shows something, but one that's saved may stay" {
 
   var before = State {}
   before.businesses.put("ann", Private("ann", Business { name: blank }))
-  var after = copy before, tx = saved_state.fake_tx("ann", Moment.epoch(), Role.customer.rank())
+  var after = copy before
   changed = each(
     Business { name: blank, plan: plan_of([line_in(:waiting)]) },
     Business { name: "Harbor Dental" },
   )
   after.businesses.put("ann", Private("ann", changed))
-  saved_state.run_rules(before, after, edit tx)
-  expect tx.broken_rule is none
+  expect rules_allow(before, after, "ann", :customer, Moment.epoch())
 }
 
 // Returns who may turn Ann's plan from one into the other on March 5. Ann is also tried as a
 // coordinator, which mustn't let her do any more.
 fn who_may(old_plan: Plan, new_plan: Plan) -> List<Text> {
   var before = State {}, after = State {}, allowed = List<Text>()
-  before.businesses.put("ann", Private("ann", Business { name: "Dental", plan: old_plan }))
-  after.businesses.put("ann", Private("ann", Business { name: "Dental", plan: new_plan }))
+  before.businesses.put("ann", business_of("ann", old_plan))
+  after.businesses.put("ann", business_of("ann", new_plan))
   for user_id in ["ann", "bo", "cora"] {
     role = match user_id {
       "ann" => each(Role.customer, Role.coordinator)
@@ -111,9 +118,7 @@ fn who_may(old_plan: Plan, new_plan: Plan) -> List<Text> {
       else => Role.coordinator
     }
 
-    var tx = saved_state.fake_tx(user_id, march(5).start_of_day(), role.rank())
-    saved_state.run_rules(before, after, edit tx)
-    if tx.broken_rule is none { allowed.push(user_id) }
+    if rules_allow(before, after, user_id, role, march(5).start_of_day()) { allowed.push(user_id) }
   }
 
   allowed
@@ -271,15 +276,14 @@ test "a number whose older paperwork has a blank can be corrected" {
 
 // Ann and Bo list the same number, and each pair has Ann's line first.
 fn coordinator_may(old_lines: (Line, Line), new_lines: (Line, Line)) -> Bool {
-  var tx = saved_state.fake_tx("cora", march(5).start_of_day(), Role.coordinator.rank())
-  saved_state.run_rules(listed_by_both(old_lines), listed_by_both(new_lines), edit tx)
-  tx.broken_rule is none
+  (before, after) = (listed_by_both(old_lines), listed_by_both(new_lines))
+  rules_allow(before, after, "cora", :coordinator, march(5).start_of_day())
 }
 
 fn listed_by_both(lines: (Line, Line)) -> State {
   var db = State {}
   for (id, line) in [("ann", lines.0), ("bo", lines.1)] {
-    db.businesses.put(id, Private(id, Business { name: "Dental", plan: plan_of([line]) }))
+    db.businesses.put(id, business_of(id, plan_of([line])))
   }
 
   db
@@ -308,13 +312,11 @@ fn calendar_allows(old_plan: Plan, new_plan: Plan) -> Bool {
   }
 
   bos = plan_of([accepted(:scheduled(march(9))), accepted(:moved(march(9)))])
-  before.businesses.put("bo", Private("bo", Business { name: "Bikes", plan: bos }))
-  before.businesses.put("ann", Private("ann", Business { name: "Dental", plan: old_plan }))
+  before.businesses.put("bo", business_of("bo", bos))
+  before.businesses.put("ann", business_of("ann", old_plan))
   var after = copy before
-  var tx = saved_state.fake_tx("ann", march(1).start_of_day(), Role.customer.rank())
-  after.businesses.put("ann", Private("ann", Business { name: "Dental", plan: new_plan }))
-  saved_state.run_rules(before, after, edit tx)
-  tx.broken_rule is none
+  after.businesses.put("ann", business_of("ann", new_plan))
+  rules_allow(before, after, "ann", :customer, march(1).start_of_day())
 }
 
 // A number for each of these days of March, where 0 is no date.
