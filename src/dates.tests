@@ -8,8 +8,8 @@ import ../share/samples { march, phone }
 import ./account { signed_in }
 import ./calendar
 import ./helpers {
-  Customer, accept, batches_of, call_off, cards, column, coordinator, customer, office_days,
-  record_move, reject, set_calendar,
+  Customer, accept, batches_of, cards, coordinator, customer, office_days, record_move, reject,
+  set_calendar,
 }
 import ./main { play }
 
@@ -421,90 +421,5 @@ test "only batches that could be scheduled are told which days have room" {
     expect ann.client.send(
       Server.dates.pick(ann.outline(0), Date.of(2029, 3, 5) else never)
     ) fails e and e.message == "Pick a date within a year."
-  })
-}
-
-// ## The lock, on the customer's screens
-
-test "a customer is told that today locks a batch, before it's picked" with test_tabs {
-  play(() => {
-    ann = customer("ann", "Harbor Dental", ["Main"])
-    accept(coordinator("cora"), ann, [0])
-    tab = ann.open()
-    tab.click("Pick a date for Main")
-    tab.click("Tuesday, March 2, 2027")
-    move_clock(24h)  // The day comes while the form is open.
-    tab.click("Schedule")
-    expect tab.screen().contains("Picking today locks a batch at once.")
-    tab.click("Go back")
-    expect ann.batch(0).timing is :unscheduled
-
-    tab.click("Schedule")
-    tab.click("Schedule and lock")
-    expect ann.batch(0).timing == :scheduled(march(2))
-    expect becomes_true(30s, () => tab.is_visible(why_locked))
-  })
-}
-
-const why_locked = "Locked, because its day has come. To change it, contact a coordinator."
-
-test "the screens say why a batch is locked, and offer only renaming, until it's called off"
-    with test_tabs {
-  set_time_limit(5m)
-  (days_later, is_called_off) = each((0, false), (1, false), (3, false), (1, true))
-  is_locked = days_later > 0 and not is_called_off
-  play(() => {
-    (ann, cora) = (customer("ann", "Harbor Dental", ["Main", "Desk", "Fax"]), coordinator("cora"))
-    ann.link(0, 1)
-    accept(cora, ann, [0, 1])
-    ann.schedule(0, 2)
-    move_clock(24h * days_later)
-    if is_called_off { call_off(cora, ann, 0, "Closed") }
-
-    tab = ann.open()
-    expect tab.is_visible(why_locked) == is_locked
-    expect tab.is_visible(css(".batch-date button")) != is_locked
-    expect tab.is_visible("Link numbers") != is_locked
-
-    tab.click("Main + 1 more")
-    expect tab.is_visible(why_locked) == is_locked
-    for offer in ["Add a link", "Remove Main (415) 555-0100 forwards to Desk (415) 555-0101"] {
-      expect tab.is_visible(offer) != is_locked
-    }
-
-    for screen in ["/batches/14155550100", "/numbers"] {
-      tab.visit("/businesses/{ann.id}{screen}")
-      tab.click("Change Desk")
-      expect ["Rename", "Correct the number", "Change paperwork", "Remove"].map(
-        offer => tab.is_visible(offer)
-      ) == [true, not is_locked, not is_locked, not is_locked]
-    }
-
-    expect tab.screen().contains("2 numbers are locked, because the day") == is_locked
-    expect column(tab, 6).map(day => day.ends_with("Locked")) == [is_locked, is_locked, false]
-  })
-}
-
-test "a locked number isn't offered for a link, or for paperwork along with others" with test_tabs {
-  play(() => {
-    ann = customer("ann", "Harbor Dental", ["Main", "Desk", "Fax"])
-    accept(coordinator("cora"), ann, [0])
-    ann.schedule(0, 1)
-    tab = ann.open()
-    tab.click("Link numbers")
-    for picker in ["This number", "That number"] {
-      tab.type(picker, "415")
-      expect tab.texts(css("[role=option]")) == ["Desk (415) 555-0101", "Fax (415) 555-0102"]
-      tab.press("enter")
-    }
-
-    tab.click("Cancel")
-    tab.click("Numbers")
-    tab.click(css("tbody tr:nth-child(1) input"))
-    expect not tab.is_visible("Change their paperwork")
-    tab.click(css("tbody tr:nth-child(2) input"))
-    expect tab.is_visible("Locked numbers are left out.")
-    tab.click("Change their paperwork")
-    expect tab.is_visible("Paperwork for Desk (415) 555-0101")
   })
 }

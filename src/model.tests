@@ -1,5 +1,6 @@
 // A plain model of one business, written from NOTES.md. It shares no code with the server, which
-// changes.tests compares it with. Numbers go by their last digit, and days are days of March.
+// model_comparison.tests compares it with. Numbers go by their last digit, and days by their place
+// in March.
 import ../share/links { LinkKind }
 import ../share/numbers { Review }
 

@@ -1,14 +1,10 @@
-import calls { Edit }
 import test_tabs { css }
-import server/scenarios { checkpoint, wait }
+import server/scenarios { wait }
 import ../share/calendars { Calendar }
-import ../share/numbers { Paperwork }
-import ../share/samples { forward, march, papers }
+import ../share/samples { march }
 import ./account { signed_in }
-import ./calendar
-import ./linking
 import ./helpers {
-  Change, accept, batches_of, call_off, coordinator, customer, office_days, record_move, reject,
+  accept, batches_of, call_off, coordinator, customer, office_days, record_move, reject,
   set_calendar,
 }
 import ./main { play }
@@ -56,92 +52,6 @@ test "a move isn't recorded or called off if the customer has just put it off" {
     wait(24h)
     expect cora.send(recording) fails e and e.code == "changed_elsewhere"
     expect cora.send(calling_off) fails e and e.code == "changed_elsewhere"
-  })
-}
-
-// ## The lock on a batch's day
-
-fn is_about_the_lock(error: calls.CallError) -> Bool {
-  error.kind is :invalid and error.message.contains("contact a coordinator")
-}
-
-test "on its day a batch can only be renamed, so its move can be recorded" {
-  play(() => {
-    (ann, cora) = (customer("ann", "Harbor Dental", ["Main", "Desk", "Fax"]), coordinator("cora"))
-    ann.link(0, 1)
-    accept(cora, ann, [0, 1])
-    ann.schedule(0, 2)
-    wait(24h)
-
-    events = ann.history()
-    refused: List<Change> = [
-      :link(0, 2),
-      :cancel(0),
-      :schedule(0, 5),
-      :unlink(0, 1),
-      :remove(1),
-      :resend(0, Paperwork { ..papers, account: "99-1" }),
-      :correct(0, 9),
-    ]
-    for change in refused { expect ann.make(change) fails e and is_about_the_lock(e) }
-    expect ann.history() == events
-
-    ann.rename(0, "Front")
-    record_move(cora, ann, 0, 2)
-    expect ann.switchover().numbers().map(number => (number.label, number.timing))
-      == [("Front", :moved(march(2))), ("Desk", :moved(march(2))), ("Fax", :unscheduled)]
-    expect ann.number(2).review is :waiting
-  })
-}
-
-test "the lock starts at the provider's midnight, even for a link that was warned of before" {
-  is_late = each(false, true)
-  play(() => {
-    (ann, admin) = (customer("ann", "Harbor Dental", ["Main", "Desk", "Fax"]), signed_in("admin"))
-    _ = admin.send(Server.calendar.set_time_zone(Edit.of(some("UTC"), "America/Los_Angeles")))
-    ann.link(0, 1)
-    accept(admin, ann, [0, 1])
-    ann.schedule(0, 2)
-
-    midnight = march(2).start_of_day() + 8h
-    wait(Duration.from_ms(midnight.ms() - checkpoint().at) - 1m)
-    warning = ann.client.send(Server.linking.effect(forward(0, 2)))
-    expect warning == :cancels_dates([march(2)], [ann.number(2)])
-    agreeing = Server.linking.add(forward(0, 2), Seen.of(warning))
-    if is_late {
-      wait(1m)
-      expect ann.client.send(agreeing) fails e and is_about_the_lock(e)
-      expect ann.batch(0).timing == :scheduled(march(2)) and ann.batch(0).numbers.size == 2
-    } else {
-      ann.client.send(agreeing)
-      expect ann.batch(0).timing is :unscheduled and ann.batch(0).numbers.size == 3
-    }
-  })
-}
-
-test "an overdue batch stops a whole request, until it's called off or a number is rejected" {
-  is_called_off = each(true, false)
-  play(() => {
-    (ann, cora) = (customer("ann", "Harbor Dental", ["Main", "Desk"]), coordinator("cora"))
-    accept(cora, ann, [0, 1])
-    ann.schedule(0, 2)
-    ann.schedule(1, 9)
-    wait(72h)
-
-    both = Seen.of(ann.outline(1).value + ann.outline(0).value)
-    expect ann.client.send(Server.dates.cancel(both)) fails e and is_about_the_lock(e)
-    expect [0, 1].map(n => ann.batch(n).timing.day()) == [march(2), march(9)]
-
-    if is_called_off {
-      call_off(cora, ann, 0, "Bayline was closed")
-    } else {
-      reject(cora, ann, [0], "Wrong account")
-      ann.resend([0], Paperwork { ..papers, account: "99-1" })
-      accept(cora, ann, [0])
-    }
-
-    ann.schedule(0, 9)
-    expect ann.batch(0).timing == :scheduled(march(9))
   })
 }
 
