@@ -52,6 +52,19 @@ test "a business's name that can't be seen is refused like an empty one" with te
   })
 }
 
+test "a business's name has up to 100 characters, however many bytes they take" with test_tabs {
+  play(() => {
+    ann = customer("ann", "Harbor Dental")
+    tab = ann.client.open_tab("/account")
+    tab.type("Business name", "電".repeat(100))
+    tab.click("Rename")
+    tab.type("Business name", each("電".repeat(101), "\u{a0}"))
+    tab.click("Rename")
+    expect tab.is_visible("Enter a name of up to 100 characters.")
+    expect ann.switchover().name == "電".repeat(100)
+  })
+}
+
 test "a customer has one business, and a coordinator has none" {
   play(() => {
     ann = joined("ann")

@@ -1,9 +1,10 @@
-import calls { Seen }
+import calls { Edit, Seen }
 import test_tabs { css }
 import server/scenarios { wait }
 import ../share/numbers { Paperwork }
 import ../share/samples { papers }
-import ./helpers { Change, accept, coordinator, customer, record_move, reject }
+import ./businesses
+import ./helpers { Change, Customer, accept, coordinator, customer, record_move, reject }
 import ./listing
 import ./main { play }
 
@@ -79,15 +80,19 @@ test "a customer's history is the same whatever their neighbors do, even from a 
 
 // ## How much a customer can add in a day
 
+fn resend_everything(who: Customer, times: Int) {
+  for round in 0..times {
+    everything = Seen.of(who.switchover().numbers())
+    who.client.send(Server.listing.resend(everything, Paperwork { ..papers, note: "{round}" }))
+  }
+}
+
 test "a customer who has added 50,000 numbers to their history can only cancel, for a day" {
   set_time_limit(5m)
   play(() => {
     (ann, cora) = (customer("ann", "Harbor Dental", List.filled(999, "Desk")), coordinator("cora"))
     bo = customer("bo", "Bo's Bikes")
-    for round in 0..49 {
-      everything = Seen.of(ann.switchover().numbers())
-      ann.client.send(Server.listing.resend(everything, Paperwork { ..papers, note: "{round}" }))
-    }
+    resend_everything(ann, times: 49)
 
     // That's 49,950 so far. What a coordinator does isn't counted.
     accept(cora, ann, [0, 1])
@@ -115,5 +120,18 @@ test "a customer who has added 50,000 numbers to their history can only cancel, 
     expect ann.make(:list(2000)) fails e and e.message.contains("in the last 24 hours")
     wait(1h)
     for change in changes { ann.make(change) }
+  })
+}
+
+test "a customer who has reached the cap can still rename a number, and their business" {
+  set_time_limit(5m)
+  play(() => {
+    ann = customer("ann", "Harbor Dental", List.filled(1000, "Desk"))
+    resend_everything(ann, times: 49)
+    expect ann.link(0, 1) fails e
+      and e.message == "You've made too many changes in the last 24 hours. Try again tomorrow."
+    ann.rename(0, "Main")
+    _ = ann.client.send(Server.businesses.rename(Edit.of("Harbor Dental", "Harbor Labs")))
+    expect ann.number(0).label == "Main" and ann.switchover().name == "Harbor Labs"
   })
 }

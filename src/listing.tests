@@ -339,6 +339,61 @@ test "an account number that can't be seen is refused at its field" with test_ta
   })
 }
 
+test "paperwork that can't be seen is refused a field at a time, and before the list"
+    with test_tabs {
+  play(() => {
+    tab = customer("ann", "Harbor Dental", ["Main", "Desk"]).open()
+    tab.click("Add numbers")
+    tab.type("Numbers, one on each line", "555")
+    fields = ["Current provider", "Account number", "Name on the bill"]
+    for field in fields { tab.type(field, "\u{200b}") }
+    for field in fields {
+      tab.click("Send for review")
+      expect tab.texts(css(".field-error")) == ["Fill this in, with up to 100 characters."]
+      expect tab.attribute(field, "aria-invalid") == "true"
+      tab.type(field, "x")
+    }
+
+    tab.click("Send for review")
+    expect tab.texts(css(".field-error")).map(error => Text(error.cut('.').0))
+      == ["Line 1 has no whole number"]
+  })
+}
+
+test "a number's name has up to 60 characters, and may be empty" with test_tabs {
+  play(() => {
+    ann = customer("ann", "Harbor Dental", ["Main", "Desk"])
+    ann.link(0, 1)
+    tab = ann.open("/batches/{phone(0)}")
+    tab.click("Change Main")
+    tab.click("Rename")
+    tab.type(css("dialog input"), "x".repeat(61))
+    tab.click("Save")
+    expect tab.is_visible("Keep the name to 60 characters.") and ann.number(0).label == "Main"
+    tab.type(css("dialog input"), "")
+    tab.click("Save")
+    expect tab.texts(css("h1")) == ["(415) 555-0100 + 1 more Held up"]
+  })
+}
+
+test "a batch's screen has both notes, the history has the coordinator's, and neither is suggested"
+    with test_tabs {
+  play(() => {
+    ann = customer("ann", "Harbor Dental", ["Main", "Desk"])
+    wait(1m)
+    ann.list("415 555 0102, Fax", Paperwork { ..papers, note: "Ask for billing" })
+    coordinator("cora").send(Server.reviews.accept(ann.submissions([2]), "Checked by phone"))
+    tab = ann.open("/batches/{phone(2)}")
+    expect tab.is_visible("Customer's note: Ask for billing")
+    expect tab.is_visible("Coordinator's note: Checked by phone")
+    tab.click("History")
+    expect tab.texts(css(".history q")) == ["Checked by phone"]
+    tab.click("Numbers")
+    tab.click("Add numbers")
+    expect tab.value("Note for the coordinator (optional)") == ""
+  })
+}
+
 test "numbers are added once, whatever the network does" with test_tabs {
   play(() => {
     ann = customer("ann", "Harbor Dental", ["Main"])

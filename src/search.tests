@@ -2,6 +2,7 @@
 import test_tabs { BrowserTab, css }
 import server/scenarios
 import ../share/number_list
+import ../share/numbers { Paperwork }
 import ./helpers { Customer, coordinator, customer }
 import ./main { play }
 
@@ -17,8 +18,7 @@ fn Place.open(self, ann: Customer) -> BrowserTab {
   tab
 }
 
-// Returns the last four digits of each number that's found.
-fn Place.find(self, tab: BrowserTab, search: Str) -> List<Text> {
+fn Place.results(self, tab: BrowserTab, search: Str) -> List<Text> {
   (field, results) = match self {
     :this_number => ("This number", "[role=option]")
     :that_number => ("That number", "[role=option]")
@@ -26,7 +26,17 @@ fn Place.find(self, tab: BrowserTab, search: Str) -> List<Text> {
   }
 
   tab.type(field, search)
-  tab.texts(css(results)).map(result => Text(result.last_bytes(4))).sorted()
+  tab.texts(css(results))
+}
+
+// Returns the last four digits of each number that's found.
+fn Place.find(self, tab: BrowserTab, search: Str) -> List<Text> {
+  @results(tab, search).map(result => Text(result.last_bytes(4))).sorted()
+}
+
+// Returns each number that's found, from its +.
+fn Place.find_in_full(self, tab: BrowserTab, search: Str) -> List<Text> {
+  @results(tab, search).map(result => "+{result.cut('+').1 else ""}").sorted()
 }
 
 fn listed(list: Str) -> Customer {
@@ -82,6 +92,33 @@ test "each search finds a name as it was typed, and digits that are only in a na
 
     expect place.find(tab, "7-77") == ["0101"] and place.find(tab, "+").is_empty()
     expect place.find(tab, "(415)") == ["0100", "0101"]
+  })
+}
+
+test "numbers are shown and found by their country's code, and the tables find their paperwork"
+    with test_tabs {
+  set_time_limit(5m)
+  place = Place.all[each(0, 2, 3)]
+  play(() => {
+    ann = listed("415 555 0100, Main\n415 555 0101, Desk")
+    ann.link(0, 1)
+    ann.list(
+      "+7 495 123 4567, Moscow\n+683 4002, Niue\n+225 07 0123 4567, Abidjan\n+353 01 234 5678, Dublin",
+      Paperwork { provider: "Coastal", holder: "Harbor Labs", account: "77-310" },
+    )
+    (moscow, niue, abidjan, dublin) =
+      ("+7 49 5123 4567", "+683 4002", "+225 07 0123 4567", "+353 1234 5678")
+    tab = place.open(ann)
+    expect place.find_in_full(tab, "01 234") == [abidjan, dublin]
+    expect place.find_in_full(tab, "+353 01") == [dublin]
+    expect place.find_in_full(tab, "+683") == [niue]
+    for search in ["coastal", "harbor labs", "77-310"] {
+      if place is :this_number {
+        expect place.find(tab, search).is_empty()
+      } else {
+        expect place.find_in_full(tab, search) == [abidjan, dublin, niue, moscow]
+      }
+    }
   })
 }
 
