@@ -19,7 +19,7 @@ A phone provider's portal for businesses that are moving their numbers to it. A 
 - "Cancel the move" doesn't ask first, and the same date may then be too soon or full.
 - Changing the time zone can unlock a batch on its day, and the admin isn't told.
 - A move that's recorded by mistake can't be undone. A number that has moved can never be accepted for another business, since nothing ends its acceptance.
-- The daily limit on a history stops a correction too, until the next day.
+- The history's cap stops a correction too, until the next day.
 
 **Accounts**
 - No screen ties a business to an email address, so a coordinator can't tell it from an impostor who has joined with the same names.
@@ -61,7 +61,7 @@ The proofs leave three things to the tests: working out today's date, telling wh
 - The other changes are refused only for a number that's locked, has moved or isn't listed, a number or link that's there already, a link that's missing or from a number to itself, or the limits on numbers and links.
 - Each change leaves alone every link, name, paperwork, review and date that it isn't about. Removing a number takes just its own links.
 
-Reading what was typed, and handing it to those functions, is only tested. The server can also refuse a change that they allow: if the screen was out of date, a required field is blank, another business has the number accepted, or the customer has reached the daily limit on their history.
+Reading what was typed, and handing it to those functions, is only tested. The server can also refuse a change that they allow: if the screen was out of date, a required field is blank, another business has the number accepted, or the customer has reached the history's cap.
 
 **Proved of every change that the server can save,** including any that's added later, and also checked on every save by `State.rules`:
 - Only the customer changes their numbers, links and paperwork, or picks a date. Only a coordinator accepts, rejects or records a move. That it's never for their own business is checked on every call, and not proved.
@@ -99,7 +99,7 @@ The compiler also checks that nothing but `access.viewer` and the store's rules 
 - That a pasted list has no other number in a name, that the searches find every spelling, and that an open form's fields stay as they are.
 - That no typed text reorders a number or the app's words. Scenes type the worst text into every field, and read the screens, dialogs and mail.
 - That an arrowhead on the map meets only lines that forward to its number, on generated batches.
-- Reading phone numbers and pasted lists, the coordinators' lists and their pages, the warnings about a number that two businesses list, the daily limit on a history, what the history and the mail say, whom the mail goes to, and all that the screens draw. That a rejection has a reason is part of its type, and is checked as each request is read.
+- Reading phone numbers and pasted lists, the coordinators' lists and their pages, the warnings about a number that two businesses list, the history's cap, what the history and the mail say, whom the mail goes to, and all that the screens draw. That a rejection has a reason is part of its type, and is checked as each request is read.
 
 Four scripts in test/ use the built server. largest.py takes 1,000 numbers and 2,000 links through it, correcting one on the way, and then 1,000 batches with the longest calendar. longest.py gives each number the longest text. crowd.py checks that no coordinator's query grows with what more accounts list. reading_order.py asks Chromium where it draws each digit, beside names in Arabic and Hebrew.
 

@@ -14,7 +14,7 @@ pub type ClosedDates = List<Date> where it.size <= max_closed_dates, "Close up t
 pub type Notice = Int where 0 <= it <= 30, "Enter from 0 to 30 open days."
 pub type Limit = Int where 1 <= it <= 100_000, "Enter from 1 to 100,000 numbers, or leave it empty."
 
-// `notice` is in open days, and `limit` is the most numbers that may move on one day.
+// `notice` is in open days, and `limit` is the daily limit on how many numbers may move.
 pub data Calendar { weekdays: Weekdays, closed: ClosedDates, notice: Notice, limit: Limit? }
 
 // An admin sees and sets all of it.

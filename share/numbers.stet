@@ -63,4 +63,7 @@ pub fn Timing.has_moved(self) -> Bool { self is :moved(_) }
 // customer can then change nothing but names.
 pub fn Timing.is_locked(self, today: Date) -> Bool { self is :scheduled(day) and day <= today }
 
-pub fn Timing.is_open(self, today: Date) -> Bool { not @has_moved() and not @is_locked(today) }
+// Whether its customer can still change more than names.
+pub fn Timing.is_changeable(self, today: Date) -> Bool {
+  not @has_moved() and not @is_locked(today)
+}

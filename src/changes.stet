@@ -39,7 +39,7 @@ pub fn save(edit db: State, edit tx: Tx, viewer: Viewer, plan: Plan, note: Note 
   claim if succeeds { db.only_adds_events(old db, id, tx.user_id, tx.now) }
 
   done = differences.between(viewer.plan(db), plan, note)
-  if viewer.is_customer { check_daily_limit(db, viewer, done, tx.now) }
+  if viewer.is_customer { check_history_cap(db, viewer, done, tx.now) }
   for difference in done {
     invariant db.only_adds_events(old db, id, tx.user_id, tx.now)
 
@@ -51,15 +51,16 @@ pub fn save(edit db: State, edit tx: Tx, viewer: Viewer, plan: Plan, note: Note 
   viewer.put_plan(edit db, plan)
 }
 
-// The history is kept in memory for good, and anyone can join. The largest business needs about
-// 6,000 of these to list, link and schedule everything.
-const most_named_in_a_day = 50_000
+// How many numbers a customer's events may name in 24 hours, since the history is kept in memory
+// for good, and anyone can join. The largest business needs about 6,000 to list, link and schedule
+// everything.
+const history_cap = 50_000
 
 // This never stops a cancellation. That adds little, since each date had to be picked first.
-fn check_daily_limit(db: State, customer: Viewer, done: [Difference], now: Moment) {
+fn check_history_cap(db: State, customer: Viewer, done: [Difference], now: Moment) {
   if done.all(difference => difference.deed is :canceled(_, _)) { return }
   adding = done.sum(difference => difference.phones.size)
-  if customer.named_by_customer(db, now - 24h) + adding > most_named_in_a_day {
+  if customer.named_by_customer(db, now - 24h) + adding > history_cap {
     fail calls.invalid("You've made too many changes in the last 24 hours. Try again tomorrow.")
   }
 }

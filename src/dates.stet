@@ -61,7 +61,7 @@ export mutation cancel(user: User, edit db: State, edit tx: Tx, seen: Seen<List<
   plan = customer.plan(db)
   chosen = showing.unchanged_batches(plan, seen)
   today = db.today(tx.now)
-  plan.check_open(chosen, today)  // A coordinator can still call off a locked batch.
+  plan.check_changeable(chosen, today)  // A coordinator can still call off a locked batch.
   after = plan.without_date(chosen)
   proof plan_rules.lock_is_kept(plan, grouping.with_linked(chosen, plan.links), today, after)
   changes.save(edit db, edit tx, customer, after)

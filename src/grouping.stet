@@ -3,7 +3,7 @@ import ../share/links { Link }
 import ../share/phones { Phone }
 
 // No link leads out of the group, so it can move without breaking one.
-pub spec fn is_closed(group: [Phone], links: [Link]) -> Bool {
+pub spec fn is_self_contained(group: [Phone], links: [Link]) -> Bool {
   every link in links { group.has(link.from) == group.has(link.to) }
 }
 
@@ -22,7 +22,7 @@ pub spec fn has_no_repeats(group: [Phone]) -> Bool { group.all_distinct(phone =>
 pub fn group_of(start: Phone, links: [Link]) -> List<Phone> {
   claim terminates
   claim result.size > 0 and result[0] == start
-  claim is_closed(result, links) and is_connected(result, links) and has_no_repeats(result)
+  claim is_self_contained(result, links) and is_connected(result, links) and has_no_repeats(result)
 
   var group: List<Phone> = [start], unfollowed: List<Link> = links, next = 0
   while next < group.size {
@@ -70,7 +70,7 @@ pub fn groups(phones: [Phone], links: [Link]) -> List<List<Phone>> {
   claim every group in result {
     group.size > 0
       and phones.has(group[0])
-      and is_closed(group, links)
+      and is_self_contained(group, links)
       and is_connected(group, links)
       and has_no_repeats(group)
   }
@@ -99,11 +99,11 @@ pub fn groups(phones: [Phone], links: [Link]) -> List<List<Phone>> {
 
 // Returns these numbers, and all that are linked to any of them.
 pub fn with_linked(phones: [Phone], links: [Link]) -> List<Phone> {
-  claim is_closed(result, links) and every phone in phones { result.has(phone) }
+  claim is_self_contained(result, links) and every phone in phones { result.has(phone) }
 
   // No smaller group would do.
   claim every other: List<Phone> {
-    if is_closed(other, links) and phones.all(phone => other.has(phone)) {
+    if is_self_contained(other, links) and phones.all(phone => other.has(phone)) {
       every phone in result { other.has(phone) }
     }
   }
@@ -111,12 +111,12 @@ pub fn with_linked(phones: [Phone], links: [Link]) -> List<Phone> {
   found = groups(phones, links)
   prove every other: List<Phone> {
     every group in found {
-      if is_closed(other, links) {
+      if is_self_contained(other, links) {
         every phone in group { other.has(phone) == other.has(group[0]) }
       }
     }
   } by {
-    if is_closed(other, links) { stays_on_one_side(group, other, links) }
+    if is_self_contained(other, links) { stays_on_one_side(group, other, links) }
   }
 
   found.flat_map(group => group)
@@ -131,10 +131,10 @@ pub spec fn are_apart(all: [List<Phone>]) -> Bool {
   }
 }
 
-// A connected group is wholly inside a closed one, or wholly outside it.
-pub proof fn stays_on_one_side(connected: [Phone], closed: [Phone], links: [Link]) {
-  require is_connected(connected, links) and is_closed(closed, links)
-  claim every phone in connected { closed.has(phone) == closed.has(connected[0]) }
+// A connected group is wholly inside a self-contained one, or wholly outside it.
+pub proof fn stays_on_one_side(connected: [Phone], other: [Phone], links: [Link]) {
+  require is_connected(connected, links) and is_self_contained(other, links)
+  claim every phone in connected { other.has(phone) == other.has(connected[0]) }
 
-  prove every i in 0..connected.size { closed.has(connected[i]) == closed.has(connected[0]) }
+  prove every i in 0..connected.size { other.has(connected[i]) == other.has(connected[0]) }
 }

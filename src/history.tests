@@ -78,7 +78,7 @@ test "a customer's history is the same whatever their neighbors do, even from a 
   })
 }
 
-// ## How much a customer can add in a day
+// ## The history's cap
 
 fn resend_everything(who: Customer, times: Int) {
   for round in 0..times {

@@ -141,7 +141,7 @@ fn Model.changed_by_customer(self, step: Step) -> List<Int> {
 }
 
 fn Model.is_locked(self, n: Int, today: Int) -> Bool {
-  @is_open(n) and @numbers[n].day is some(day) and day <= today
+  @is_unmoved(n) and @numbers[n].day is some(day) and day <= today
 }
 
 fn Model.apply(edit self, step: Step, today: Int) -> Bool {
@@ -150,9 +150,9 @@ fn Model.apply(edit self, step: Step, today: Int) -> Bool {
       if @numbers.has(n) { return false }
       @numbers[n] = ModelNumber {}
     }
-    :rename(n) if @is_open(n) => @numbers[n].label.add("!")
+    :rename(n) if @is_unmoved(n) => @numbers[n].label.add("!")
     :correct(wrong, right) if @numbers.has(wrong) => return wrong == right or @correct(wrong, right)
-    :remove(n) if @is_open(n) => {
+    :remove(n) if @is_unmoved(n) => {
       @numbers.retain((other, _) => other != n)
       @links.retain(((a, _, b)) => a != n and b != n)
     }
@@ -161,8 +161,8 @@ fn Model.apply(edit self, step: Step, today: Int) -> Bool {
       if not @review(n, :waiting) { return false }
       @numbers[n].account = account
     }
-    :link(a, kind, b) if @is_open(a) and @is_open(b) => return @link(a, kind, b)
-    :unlink(a, kind, b) if @is_open(a) =>
+    :link(a, kind, b) if @is_unmoved(a) and @is_unmoved(b) => return @link(a, kind, b)
+    :unlink(a, kind, b) if @is_unmoved(a) =>
       _ = @links.remove(@links.find((a, kind, b)) else return false)
     :accept(pair) => for n in @listed(pair) {
       if not @review(n, :accepted("")) { return false }
@@ -171,11 +171,11 @@ fn Model.apply(edit self, step: Step, today: Int) -> Bool {
       if not @review(n, :rejected("Wrong name")) { return false }
     }
     :pick(pair, offset) if offset >= 0 => for n in @listed(pair) {
-      if not @is_open(n) or not @holdups(n).is_empty() { return false }
+      if not @is_unmoved(n) or not @holdups(n).is_empty() { return false }
       @set_day(n, today + offset)
     }
     :cancel(pair) | :call_off(pair) => for n in @listed(pair) {
-      if not @is_open(n) { return false }
+      if not @is_unmoved(n) { return false }
       @set_day(n, none)
     }
     :record(pair, offset) => return @record(@listed(pair), today + offset, today)
@@ -185,7 +185,7 @@ fn Model.apply(edit self, step: Step, today: Int) -> Bool {
   true
 }
 
-fn Model.is_open(self, n: Int) -> Bool { @numbers.get(n)?.has_moved == false }
+fn Model.is_unmoved(self, n: Int) -> Bool { @numbers.get(n)?.has_moved == false }
 
 fn Model.set_day(edit self, n: Int, day: Int?) {
   for member in @batch(n) {
@@ -201,7 +201,7 @@ fn Model.set_day(edit self, n: Int, day: Int?) {
 }
 
 fn Model.review(edit self, n: Int, review: Review) -> Bool {
-  if not @is_open(n) { return false }
+  if not @is_unmoved(n) { return false }
   @numbers[n].review = review
   if not @holdups(n).is_empty() { @set_day(n, none) }
   true
@@ -233,7 +233,7 @@ fn Model.link(edit self, a: Int, kind: LinkKind, b: Int) -> Bool {
 
 fn Model.record(edit self, chosen: [Int], day: Int, today: Int) -> Bool {
   are_due =
-    chosen.all(n => @is_open(n) and @numbers[n].day is some(planned) and planned <= day <= today)
+    chosen.all(n => @is_unmoved(n) and @numbers[n].day is some(planned) and planned <= day <= today)
   if not are_due { return false }
   for n in chosen {
     @set_day(n, day)

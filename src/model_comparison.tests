@@ -222,9 +222,9 @@ fn Game.check_coordinators_lists(self) {
       .flat_map(
         booking => booking.batches.map(batch => (Int(booking.day.day), digits(batch.numbers)))
       )
-    due = model.batches().filter(batch => timing_of(model.numbers[batch[0]]) is :scheduled(_))
+    scheduled = model.batches().filter(batch => timing_of(model.numbers[batch[0]]) is :scheduled(_))
     expect booked.sorted()
-      == due.map(batch => (model.numbers[batch[0]].day else 0, batch.sorted())).sorted()
+      == scheduled.map(batch => (model.numbers[batch[0]].day else 0, batch.sorted())).sorted()
   }
 }
 

@@ -96,7 +96,7 @@ pub spec fn Plan.is_true_of(self, batch: Batch) -> Bool {
   batch.phones.size > 0
     and grouping.has_no_repeats(batch.phones)
     and grouping.has_no_repeats(batch.holdups)
-    and grouping.is_closed(batch.phones, @links)
+    and grouping.is_self_contained(batch.phones, @links)
     and grouping.is_connected(batch.phones, @links)
     and (every phone in batch.phones { @lines.get(phone)?.timing == batch.timing })
     and (every phone: Phone {
@@ -107,7 +107,7 @@ pub spec fn Plan.is_true_of(self, batch: Batch) -> Bool {
 
 fn Plan.describe(self, group: [Phone]) -> Batch {
   proved require group.size > 0 and @lines.has(group[0])
-  proved require grouping.is_closed(group, @links) and grouping.is_connected(group, @links)
+  proved require grouping.is_self_contained(group, @links) and grouping.is_connected(group, @links)
   proved require grouping.has_no_repeats(group)
   claim result.phones == group and @is_true_of(result)
 
@@ -211,7 +211,7 @@ pub fn Plan.with_label(self, phone: Phone, label: Label) -> Plan {
 // Its links go with it. The other numbers keep their date, even if their batch splits.
 pub fn Plan.without_number(self, phone: Phone, today: Date) -> Plan {
   claim never panics
-  claim succeeds == @is_open(phone, today)
+  claim succeeds == @is_changeable(phone, today)
   claim if succeeds {
     not result.lines.has(phone) and result.keeps_all_but([phone], self)
   }
@@ -220,7 +220,7 @@ pub fn Plan.without_number(self, phone: Phone, today: Date) -> Plan {
     result.links == @links.filter(link => link.from != phone and link.to != phone)
   }
 
-  @check_open([phone], today)
+  @check_changeable([phone], today)
   var lines = copy @lines
   lines.retain((other, _) => other != phone)
   Plan { lines, links: @links.filter(link => not link.touches(phone)) }

@@ -10,7 +10,7 @@ pub fn Plan.with_correction(self, wrong: Phone, right: Phone, now: Moment, today
     == if right == wrong {
       @lines.has(wrong)
     } else {
-      @is_open(wrong, today) and not @lines.has(right)
+      @is_changeable(wrong, today) and not @lines.has(right)
     }
 
   claim if succeeds and right == wrong { identical(result, self) }

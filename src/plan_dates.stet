@@ -15,7 +15,7 @@ pub fn Plan.with_date(
   spec moving = grouping.with_linked(chosen, @links)
   spec is_one_batch = grouping.groups(chosen, @links).size == 1
   spec is_ready = every phone in moving {
-    @lines.get(phone) is some(line) and line.review is :accepted(_) and @is_open(phone, today)
+    @lines.get(phone) is some(line) and line.review is :accepted(_) and @is_changeable(phone, today)
   }
 
   claim never panics
@@ -50,7 +50,7 @@ pub fn Plan.with_date(
 // Fails unless each of these numbers' batches is accepted, and may still be changed.
 pub fn Plan.ready_party(self, chosen: [Phone], today: Date) -> Party {
   affected = grouping.with_linked(chosen, @links)
-  @check_open(affected, today)
+  @check_changeable(affected, today)
   if affected.first_where(phone => not @is_accepted(phone)) is some(holdup) {
     fail calls.invalid("That batch is held up by {phones.show(holdup)}, which isn't accepted.")
   }
@@ -133,10 +133,10 @@ pub spec fn Plan.is_unmoved(self, phone: Phone) -> Bool {
 }
 
 // Fails unless their customer may still change these numbers' batches.
-pub fn Plan.check_open(self, chosen: [Phone], today: Date) {
-  claim succeeds == every phone in chosen { @is_open(phone, today) }
+pub fn Plan.check_changeable(self, chosen: [Phone], today: Date) {
+  claim succeeds == every phone in chosen { @is_changeable(phone, today) }
   claim if succeeds {
-    every phone in grouping.with_linked(chosen, @links) { @is_open(phone, today) }
+    every phone in grouping.with_linked(chosen, @links) { @is_changeable(phone, today) }
   }
 
   for phone in chosen {
@@ -147,13 +147,14 @@ pub fn Plan.check_open(self, chosen: [Phone], today: Date) {
     }
   }
 
-  // Linked numbers share a day, so the rest of each batch is open too.
-  spec open = @lines.keys().filter(phone => @is_open(phone, today))
-  prove grouping.is_closed(open, @links) and chosen.all(phone => open.has(phone))
+  // Linked numbers share a day, so the rest of each batch is changeable too.
+  spec changeable = @lines.keys().filter(phone => @is_changeable(phone, today))
+  prove grouping.is_self_contained(changeable, @links)
+    and chosen.all(phone => changeable.has(phone))
 }
 
-// It's listed, and has no date or one that's still to come.
-pub spec fn Plan.is_open(self, phone: Phone, today: Date) -> Bool {
+// It's listed, and is neither locked nor moved.
+pub spec fn Plan.is_changeable(self, phone: Phone, today: Date) -> Bool {
   @timing_of(phone) is some(:unscheduled)
     or (@timing_of(phone) is some(:scheduled(day)) and today < day)
 }

@@ -6,8 +6,8 @@ pub fn Plan.with_link(self, link: Link, today: Date, calendar: Calendar, load: S
   spec joined = grouping.group_of(link.from, @links + [link])
   claim never panics
   claim succeeds
-    == (@is_open(link.from, today)
-      and @is_open(link.to, today)
+    == (@is_changeable(link.from, today)
+      and @is_changeable(link.to, today)
       and link.from != link.to
       and @links.size < 2_000
       and not @links.any(other => other.means_same_as(link)))
@@ -17,7 +17,7 @@ pub fn Plan.with_link(self, link: Link, today: Date, calendar: Calendar, load: S
 
   claim if succeeds { result.keeps_all_but_dates(self) }
   claim if succeeds {
-    every phone in joined { @is_open(phone, today) }
+    every phone in joined { @is_changeable(phone, today) }
   }
 
   // A link to an unready number cancels the date.
@@ -54,7 +54,7 @@ pub fn Plan.with_link(self, link: Link, today: Date, calendar: Calendar, load: S
     }
   }
 
-  @check_open([link.from, link.to], today)
+  @check_changeable([link.from, link.to], today)
   (from, to) = (@line(link.from), @line(link.to))
   @check_is_new(link)
   links = @links + [link]
@@ -112,11 +112,12 @@ fn Plan.check_is_new(self, link: Link) {
 // If this splits the batch, both parts keep its date.
 pub fn Plan.without_link(self, link: Link, today: Date) -> Plan {
   claim never panics
-  claim succeeds == (@links.has(link) and @is_open(link.from, today) and @is_open(link.to, today))
+  claim succeeds
+    == (@links.has(link) and @is_changeable(link.from, today) and @is_changeable(link.to, today))
   claim if succeeds { identical(result.lines, @lines) }
   claim if succeeds { result.links == @links.filter(other => other != link) }
 
   if not @links.has(link) { fail calls.not_found("That link has already been removed.") }
-  @check_open([link.from], today)
+  @check_changeable([link.from], today)
   Plan { lines: @lines, links: @links.filter(other => other != link) }
 }

@@ -33,7 +33,7 @@ pub fn Plan.with_review(self, chosen: [Phone], review: Review) -> Plan {
 
   // What's linked to a number that hasn't moved hasn't moved either, so its date can be canceled.
   spec unmoved = @lines.keys().filter(phone => @is_unmoved(phone))
-  prove grouping.is_closed(unmoved, @links) and chosen.all(phone => unmoved.has(phone))
+  prove grouping.is_self_contained(unmoved, @links) and chosen.all(phone => unmoved.has(phone))
   prove every phone in around { unmoved.has(phone) }
 
   before = if review is :accepted(_) { copy self } else { @without_date(chosen) }
@@ -50,7 +50,7 @@ pub fn Plan.with_paperwork(
 ) -> Plan {
   spec around = grouping.with_linked(chosen, @links)
   claim never panics
-  claim succeeds == every phone in chosen { @is_open(phone, today) }
+  claim succeeds == every phone in chosen { @is_changeable(phone, today) }
   claim if succeeds { result.links == @links }
 
   // The chosen numbers get the paperwork, and wait. Apart from that, only dates can change.
@@ -69,7 +69,7 @@ pub fn Plan.with_paperwork(
       and every phone in around { result.timing_of(phone) == :unscheduled }
   }
 
-  @check_open(chosen, today)
+  @check_changeable(chosen, today)
   waiting = @with_review(chosen, :waiting)
   Plan {
     lines: edited(waiting.lines, chosen, line => Line { ..line, paperwork, sent_at: now }),

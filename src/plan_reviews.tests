@@ -23,7 +23,7 @@ test "new paperwork has to be accepted again" {
   expect resent.line(phone(1)).paperwork == papers and resent.is_accepted(phone(1))
 }
 
-test "the paperwork of a number that has moved is closed" {
+test "the paperwork of a number that has moved can't be reviewed or changed" {
   moved = plan_of([accepted(:moved(march(5)))])
   expect moved.with_review([phone(0)], each(:accepted("Late"), :rejected("Late"))) fails _
   expect moved.with_paperwork([phone(0)], papers, Moment.epoch(), march(5)) fails _

@@ -35,7 +35,7 @@ pub spec fn allow_on(
   picks_no_past_date(before, after, today)
     and follows_calendar(before, after, today, calendar)
     and moves_only_when_due(before, after, today)
-    and (not is_customer or only_renames_what_is_due(before, after, today))
+    and (not is_customer or only_renames_what_is_locked(before, after, today))
 }
 
 // Whether each number that's there afterward passes. It has no old line if it's new.
@@ -197,17 +197,17 @@ fn moved_links(links: [Link], plan: Plan) -> List<Link> {
 fn has_moved(plan: Plan, phone: Phone) -> Bool { plan.lines.get(phone)?.timing is some(:moved(_)) }
 
 // From the start of its day a number may really have moved, though that isn't recorded yet.
-pub fn only_renames_what_is_due(before: Plan, after: Plan, today: Date) -> Bool {
+pub fn only_renames_what_is_locked(before: Plan, after: Plan, today: Date) -> Bool {
   before.lines.all((phone, was) => {
-    not is_due(before, phone, today)
+    not is_locked(before, phone, today)
       or (after.lines.get(phone) is some(line) and line == Line { ..was, label: line.label })
-  }) and due_links(after.links, before, today) == due_links(before.links, before, today)
+  }) and locked_links(after.links, before, today) == locked_links(before.links, before, today)
 }
 
-fn due_links(links: [Link], plan: Plan, today: Date) -> List<Link> {
-  links.filter(link => is_due(plan, link.from, today) or is_due(plan, link.to, today))
+fn locked_links(links: [Link], plan: Plan, today: Date) -> List<Link> {
+  links.filter(link => is_locked(plan, link.from, today) or is_locked(plan, link.to, today))
 }
 
-fn is_due(plan: Plan, phone: Phone, today: Date) -> Bool {
+fn is_locked(plan: Plan, phone: Phone, today: Date) -> Bool {
   plan.lines.get(phone)?.timing is some(:scheduled(day)) and day <= today
 }

@@ -48,7 +48,7 @@ pub proof fn linking_is_allowed(
   filter_join(
     before.links,
     [link],
-    other => is_due(before, other.from, today) or is_due(before, other.to, today),
+    other => is_locked(before, other.from, today) or is_locked(before, other.to, today),
   )
   lock_is_kept(before, joined, today, after)
 }
@@ -61,7 +61,7 @@ pub proof fn unlinking_is_allowed(before: Plan, link: Link, today: Date, after: 
   prove every other in before.links { after.links.has(other) == (other != link) }
   prove only_removes_a_link(before, after)  // So it's no side effect.
 
-  filter_keeps_closed_links(before.links, before, today, other => other != link)
+  filter_keeps_locked_and_moved_links(before.links, before, today, other => other != link)
   lock_is_kept(before, [], today, after)  // No number changes.
 }
 
@@ -72,7 +72,7 @@ pub proof fn removing_is_allowed(before: Plan, phone: Phone, today: Date, after:
 
   prove only_removes_numbers(before, after)
 
-  filter_keeps_closed_links(
+  filter_keeps_locked_and_moved_links(
     before.links,
     before,
     today,
@@ -96,7 +96,7 @@ pub proof fn correcting_is_allowed(
 
   if right == wrong { return }
   around = grouping.with_linked([wrong], before.links)
-  prove every phone in around { before.is_open(phone, today) }
+  prove every phone in around { before.is_changeable(phone, today) }
   prove every phone, line in after.lines {
     if phone == right {
       before.lines.get(phone) is none
@@ -114,7 +114,7 @@ pub proof fn correcting_is_allowed(
 
   prove every phone, line in before.lines {
     after.lines.get(phone) == line
-      or (before.is_open(phone, today) and (phone == wrong or after.lines.has(phone)))
+      or (before.is_changeable(phone, today) and (phone == wrong or after.lines.has(phone)))
   }
 
   prove before.lines.keys().first_where(phone => not after.lines.has(phone)) == wrong
@@ -122,9 +122,9 @@ pub proof fn correcting_is_allowed(
   prove only_corrects_a_number(before, after)
   prove new_paperwork_waits(before, after) and leaves_coordinators_decisions(before, after)
 
-  same_closed_links(before.links, after.links, before, today)
+  same_locked_and_moved_links(before.links, after.links, before, today)
   prove keeps_what_has_moved(before, after)
-  prove only_renames_what_is_due(before, after, today)
+  prove only_renames_what_is_locked(before, after, today)
 }
 
 pub proof fn reviewing_is_allowed(before: Plan, chosen: [Phone], review: Review, after: Plan) {
@@ -139,45 +139,52 @@ pub proof fn reviewing_is_allowed(before: Plan, chosen: [Phone], review: Review,
   prove leaves_customers_choices(before, after)
 }
 
-// A change that reaches only open numbers leaves the locked ones alone.
+// A change that reaches only changeable numbers leaves the locked ones alone.
 pub proof fn lock_is_kept(before: Plan, changed: [Phone], today: Date, after: Plan) {
-  require every phone in changed { before.is_open(phone, today) }
+  require every phone in changed { before.is_changeable(phone, today) }
   require after.keeps_all_but(changed, before)
-  require due_links(after.links, before, today) == due_links(before.links, before, today)
-  claim only_renames_what_is_due(before, after, today)
+  require locked_links(after.links, before, today) == locked_links(before.links, before, today)
+  claim only_renames_what_is_locked(before, after, today)
 }
 
-proof fn filter_keeps_closed_links(links: [Link], plan: Plan, today: Date, keep: fn(Link) -> Bool) {
+proof fn filter_keeps_locked_and_moved_links(
+  links: [Link],
+  plan: Plan,
+  today: Date,
+  keep: fn(Link) -> Bool,
+) {
   require every link in links {
-    keep(link) or (plan.is_open(link.from, today) and plan.is_open(link.to, today))
+    keep(link) or (plan.is_changeable(link.from, today) and plan.is_changeable(link.to, today))
   }
 
   claim moved_links(links.filter(keep), plan) == moved_links(links, plan)
-  claim due_links(links.filter(keep), plan, today) == due_links(links, plan, today)
+  claim locked_links(links.filter(keep), plan, today) == locked_links(links, plan, today)
 
   if links.size > 0 {
-    filter_keeps_closed_links(links[..links.size - 1], plan, today, keep)
+    filter_keeps_locked_and_moved_links(links[..links.size - 1], plan, today, keep)
   }
 }
 
-// Swapping links for others changes none that has moved or is due, if neither side has one.
-proof fn same_closed_links(links: [Link], others: [Link], plan: Plan, today: Date) {
+// Swapping links for others changes none that's locked or has moved, if neither side has one.
+proof fn same_locked_and_moved_links(links: [Link], others: [Link], plan: Plan, today: Date) {
   require links.size == others.size
   require every i in 0..links.size {
-    links[i] == others[i] or (is_free(plan, links[i], today) and is_free(plan, others[i], today))
+    links[i] == others[i]
+      or not (is_locked_or_moved(plan, links[i], today)
+        or is_locked_or_moved(plan, others[i], today))
   }
 
   claim moved_links(others, plan) == moved_links(links, plan)
-  claim due_links(others, plan, today) == due_links(links, plan, today)
+  claim locked_links(others, plan, today) == locked_links(links, plan, today)
 
   if links.size > 0 {
-    same_closed_links(links[..links.size - 1], others[..links.size - 1], plan, today)
+    same_locked_and_moved_links(links[..links.size - 1], others[..links.size - 1], plan, today)
   }
 }
 
-spec fn is_free(plan: Plan, link: Link, today: Date) -> Bool {
-  not (has_moved(plan, link.from)
+spec fn is_locked_or_moved(plan: Plan, link: Link, today: Date) -> Bool {
+  has_moved(plan, link.from)
     or has_moved(plan, link.to)
-    or is_due(plan, link.from, today)
-    or is_due(plan, link.to, today))
+    or is_locked(plan, link.from, today)
+    or is_locked(plan, link.to, today)
 }

@@ -288,7 +288,7 @@ inline fn guard_who(before: State, after: State, edit tx: saved_state.Tx) {
 
   locked_on_its_day = all_businesses(before, after, (id, was, business) => {
     id != tx.user_id
-      or plan_rules.only_renames_what_is_due(was.plan, business.plan, before.today(tx.now))
+      or plan_rules.only_renames_what_is_locked(was.plan, business.plan, before.today(tx.now))
   })
 
   kept_locked_on_its_day = tx.keeps_rule(

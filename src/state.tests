@@ -189,14 +189,14 @@ test "what has moved never changes" {
 }
 
 test "from the start of a batch's day, its customer changes nothing in it but names" {
-  due = accepted(:scheduled(march(each(4, 5))))
-  (pair, links) = ([copy due, copy due], [forward(0, 1)])
-  expect who_may_change(due, Line { ..due, label: "Fax" }) == ["ann"]
-  expect who_may_change(due, each(accepted(), line_in(:waiting))) == ["cora"]
-  expect who_may_change(due, accepted(:scheduled(march(6)))) == []
-  expect who_may(plan_of(pair), each(plan_of([copy due]), plan_of(pair, links))) == []
+  locked = accepted(:scheduled(march(each(4, 5))))
+  (pair, links) = ([copy locked, copy locked], [forward(0, 1)])
+  expect who_may_change(locked, Line { ..locked, label: "Fax" }) == ["ann"]
+  expect who_may_change(locked, each(accepted(), line_in(:waiting))) == ["cora"]
+  expect who_may_change(locked, accepted(:scheduled(march(6)))) == []
+  expect who_may(plan_of(pair), each(plan_of([copy locked]), plan_of(pair, links))) == []
   expect who_may(plan_of(pair, links), plan_of(pair)) == []
-  expect who_may(four([], due), four([forward(1, 2)], due)) == ["ann"]
+  expect who_may(four([], locked), four([forward(1, 2)], locked)) == ["ann"]
 }
 
 // Four accepted numbers, of which the first has this line.
@@ -261,12 +261,12 @@ test "a correction loses, adds or changes no other number" {
 }
 
 test "a correction cancels only its own batch's date, and none that's locked or has moved" {
-  (dated, due) =
+  (dated, locked_or_moved) =
     (accepted(:scheduled(march(6))), accepted(each(:scheduled(march(5)), :moved(march(5)))))
   (before, waiting) = (plan_of(List.filled(3, dated), [forward(0, 1)]), line_in(:waiting))
   expect who_may(before, with_nine(waiting, [forward(9, 1)], [accepted(), dated])) == ["ann"]
   expect who_may(before, with_nine(waiting, [forward(9, 1)], [accepted(), accepted()])) == []
-  expect who_may(plan_of([due]), with_nine(waiting, [], [])) == []
+  expect who_may(plan_of([locked_or_moved]), with_nine(waiting, [], [])) == []
 }
 
 test "a number whose older paperwork has a blank can be corrected" {

@@ -53,7 +53,7 @@ view BatchScreen(id: Text, phone: Phone) at "/businesses/{id}/batches/{phone}" i
       </section>
       <LinkList
         batch={batch}
-        may_change={@business.is_mine and batch.timing.is_open(@today)}
+        may_change={@business.is_mine and batch.timing.is_changeable(@today)}
         on.add={@opened = :link(batch.number(phone))}
       />
     </div>

@@ -29,7 +29,7 @@ view BatchesScreen(id: Text) at "/businesses/{id}" in BusinessLayout {
     </hgroup>
     if @business.is_mine {
       <div class="row">
-        if @business.numbers().count(number => number.timing.is_open(@today)) >= 2 {
+        if @business.numbers().count(number => number.timing.is_changeable(@today)) >= 2 {
           <button on.click={@opened = :link(none)}><Icon name={icons.link}/>"Link numbers"</button>
         }
         <AddNumbersButton business={@business} class={if @total == 0 { "primary" }}/>

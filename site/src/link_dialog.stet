@@ -13,7 +13,7 @@ import ../../src/linking { Effect }
 import ./parts { FormButtons, FormDialog, day_words, describe }
 
 pub view LinkDialog(numbers: List<Number>, from: Number?, today: Date, on.close) {
-  live linkable = numbers.filter(number => number.timing.is_open(today))
+  live linkable = numbers.filter(number => number.timing.is_changeable(today))
 
   action add(link: Link) {
     skip if running

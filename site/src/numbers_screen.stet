@@ -68,7 +68,7 @@ view NumbersScreen(id: Text) at "/businesses/{id}/numbers" in BusinessLayout {
   )
   live selected = @table.rows_when_selected()
     .map(row => row.number)
-    .filter(number => number.timing.is_open(@today))
+    .filter(number => number.timing.is_changeable(@today))
   live locked = @rows.count(row => row.number.timing.is_locked(@today))
   var resending: List<Number>? = none
   var correcting: Number? = none
