@@ -1,7 +1,8 @@
 // What can happen to a number, as a business's history tells it.
 import time { Date }
 import ./links { LinkKind }
-import ./numbers { Note, Reason }
+import ./numbers { Note }
+import ./required_text { Reason }
 
 // A link's event has its two numbers in order, and a correction's has the wrong one and then the
 // right one. A cancellation has a note if a coordinator gave one.

@@ -2,11 +2,10 @@
 import calls
 import server/backend { Password, Session, User }
 import ../share/joining { anyone_may_join }
+import ../share/required_text { Name, check_new_name }
 import ./account_mail
 import ./roles { Role }
-import ./state { check_name, database, State }
-
-pub type UserName = state.UserName
+import ./state { database, State }
 
 pub fn name_of(db: State, user_id: Str) -> Text { db.names.get(user_id) else "" }
 
@@ -28,7 +27,7 @@ export query me(user: User, db: State) -> Me {
 // save rows.
 export mutation join(
   edit session: Session,
-  name: UserName,
+  name: Name,
   email: Text,
   password: Password,
   code: Text?,
@@ -36,7 +35,7 @@ export mutation join(
   safe to repeat
 
   if not anyone_may_join { fail calls.forbidden("You need an invitation to join.") }
-  check_name(name)
+  check_new_name(name)
   account_mail.check_can_send()
   backend.sign_up_with_code(edit session, email, password, code, database, (draft, user) => {
     draft.state.names.insert(user.id, name)

@@ -2,7 +2,7 @@
 import calls
 import server/backend { Tx }
 import ../share/numbers { Note }
-import ../share/visible
+import ../share/required_text { shows_something }
 import ./access { Viewer }
 import ./differences { Difference }
 import ./notices
@@ -18,7 +18,7 @@ pub fn save(edit db: State, edit tx: Tx, viewer: Viewer, plan: Plan, note: Note 
   require viewer.is_customer == (viewer.business_id() == tx.user_id)
 
   // A move that's called off has its reason only in the history and the mail.
-  proved require note == "" or visible.shows_something(note)
+  proved require note == "" or shows_something(note)
 
   // Each mutation shows here that its plan keeps `State.rules`.
   proved require db.business(id) is some(was)

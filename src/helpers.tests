@@ -5,7 +5,8 @@ import test_tabs { BrowserTab, css }
 import server/scenarios { TestClient }
 import ../share/calendars { Calendar }
 import ../share/links { Link, LinkKind }
-import ../share/numbers { Label, Paperwork, Reason }
+import ../share/numbers { Label, Paperwork }
+import ../share/required_text { Reason }
 import ../share/samples { march, papers, phone }
 import ../share/switchover { Batch, Number, Outline, Switchover }
 import ./account { joined }

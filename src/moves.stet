@@ -2,7 +2,7 @@
 import calls { Seen }
 import time { Date }
 import server/backend { Staff, Tx }
-import ../share/numbers { Reason, check_reason }
+import ../share/required_text { Reason, check_new_reason }
 import ../share/switchover { Batch, Outline }
 import ./access { Viewer }
 import ./changes
@@ -125,7 +125,7 @@ export mutation call_off(
   seen: Seen<List<Outline>>,
   reason: Reason,
 ) {
-  check_reason(reason)
+  check_new_reason(reason)
   coordinator = access.coordinator(staff, business_id)
   plan = coordinator.plan(db)
   chosen = showing.unchanged_batches(plan, seen)

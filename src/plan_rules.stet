@@ -8,7 +8,7 @@ import ../share/calendars { Calendar }
 import ../share/links { Link }
 import ../share/numbers { Paperwork, Review }
 import ../share/phones { Phone }
-import ../share/visible { shows_something }
+import ../share/required_text { shows_something }
 import ./grouping
 import ./plan { Line, Plan }
 

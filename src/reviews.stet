@@ -2,8 +2,9 @@
 import calls { Seen }
 import server/backend { Staff, Tx }
 import ../share/direction { isolated }
-import ../share/numbers { Note, Reason, Review, check_reason }
+import ../share/numbers { Note, Review }
 import ../share/phones { Phone }
+import ../share/required_text { Reason, check_new_reason }
 import ../share/switchover { Number }
 import ./access
 import ./changes
@@ -140,7 +141,7 @@ export mutation reject(
   decide(edit db, edit tx, staff, seen, :rejected(reason))
 
   // Failing undoes the decision. With this line first, the proofs of `State.rules` aren't found.
-  check_reason(reason)
+  check_new_reason(reason)
 }
 
 fn decide(edit db: State, edit tx: Tx, staff: Staff, seen: Seen<List<Submission>>, review: Review) {

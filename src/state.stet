@@ -1,6 +1,5 @@
 // What the server saves, and the rules that it follows. Each change is synced to disk before the
 // reply is sent.
-import calls
 import time { Date }
 import tzdata
 import server/backend { Staff }
@@ -11,26 +10,12 @@ import server/store
 import ../share/calendars { Calendar }
 import ../share/deeds { Deed }
 import ../share/phones { Phone }
-import ../share/visible { shows_something }
+import ../share/required_text { Name, shows_something }
 import ./plan { Plan }
 import ./plan_rules
 import ./roles { Role }
 
-// A form shows the message that follows each `where`.
-pub type UserName = Text
-  where not it.is_blank() and it.char_count() <= 100, "Enter a name of up to 100 characters."
-
-pub type BusinessName = Text
-  where not it.is_blank() and it.char_count() <= 100, "Enter a name of up to 100 characters."
-
-// A new name of either kind has to pass this too. The refusal is shown as an empty field's is.
-pub fn check_name(name: Str, field: Str? = "name") {
-  if not shows_something(name) {
-    fail calls.invalid("Enter a name of up to 100 characters.", field: field)
-  }
-}
-
-pub data Business { name: BusinessName, plan: Plan = Plan {} }
+pub data Business { name: Name, plan: Plan = Plan {} }
 
 // `waiting` is when the oldest paperwork that awaits a review was sent, and `next_move` is the
 // earliest date of a batch that hasn't moved. An index isn't locked as a Private row is, so these
@@ -66,7 +51,7 @@ pub data Event { at: Moment, user_id: Text, deed: Deed, phones: List<Phone> }
 // A business's id is its customer's user id, which is also the owner of its private rows.
 pub type State {
   // By user id. Show these to others, and not email addresses.
-  pub names: store.Table<Text, UserName> = store.Table(),
+  pub names: store.Table<Text, Name> = store.Table(),
   pub businesses: store.Table<Text, Private<Business>, store.InMemory, BusinessIndexes> =
     store.Table(),
   // By business and serial number.

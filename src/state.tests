@@ -86,7 +86,7 @@ test "only the customer renames a business" {
 }
 
 test "a new name shows something, but one that's saved may stay" {
-  blank: BusinessName = "\u{3164}"
+  blank: Name = "\u{3164}"
   for id in ["ann", "bo"] {
     expect not is_allowed(id, current => current.names.put(id, blank))
     expect not is_allowed(id, current => current.businesses.put(id, Private(id, Business {

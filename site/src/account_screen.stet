@@ -1,8 +1,9 @@
 // A user's own account.
 import editing { Draft }
 import widgets/toasts
+import ../../share/required_text { Name }
 import ../../src/account
-import ../../src/businesses { BusinessName }
+import ../../src/businesses
 import ./layout { Field, Shell }
 
 view AccountScreen() at "/account" in Shell {
@@ -48,7 +49,7 @@ view OwnBusiness(id: Text) {
   if @business is some(business) { <BusinessNameForm name={business.name}/> }
 }
 
-view BusinessNameForm(name: BusinessName) {
+view BusinessNameForm(name: Name) {
   var draft = Draft.of(name)
 
   <form

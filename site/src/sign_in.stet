@@ -2,6 +2,7 @@
 import calls
 import icons { Icon }
 import ../../share/joining { anyone_may_join }
+import ../../share/required_text { Name }
 import ../../src/account
 import ./layout { Brand, Field }
 
@@ -59,7 +60,7 @@ view SignInForm() {
 view JoinForm() {
   var needs_code = false
 
-  action join(name: account.UserName, email: Text, password: Text, code: Text?) {
+  action join(name: Name, email: Text, password: Text, code: Text?) {
     skip if running
 
     await Server.account.join(name, email, password, code) catch error {
