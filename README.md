@@ -78,7 +78,7 @@ Those rules can't tell whether a customer meant to remove or correct something. 
 - No customer's change raises a day's load past the limit, unless it's all one batch. Loads come from an index, and that it counts the right numbers is only tested.
 - A new name of a person or a business, a new rejection's reason, and each required field of new paperwork, has something visible in it. Paperwork that a correction carries over isn't new. Which characters are invisible is only tested.
 
-These cover this build's changes, and not rows that were saved by another. A rule that allowed too much would be proved too, so src/state.tests breaks each one.
+These cover this build's changes, and not rows that were saved by another. A rule that allowed too much would be proved too, so src/state_rules.tests breaks each one.
 
 **Proved of what the page is sent:**
 - Only its customer and coordinators can open a business. They get exactly its batches and holdups, with their numbers and links as they're saved.
@@ -86,7 +86,7 @@ These cover this build's changes, and not rows that were saved by another. A rul
 - Another customer's business makes no difference to what a customer is told, or refused, when they ask for their account, today's date, a business or a history.
 - Another customer's business changes the days on offer, or the warning about a link, only by changing the load of one of those days. That the load itself is never sent is only tested. How long a reply takes isn't covered.
 
-The compiler also checks that nothing but `access.viewer` and the store's rules can unlock a business's rows, and that the indexes are only searched in src/state.stet, where each function that does so takes a `Staff`, is one of those rules or gives a day's load. src/main.stet lists what may ask for a load. The proofs take the store's and the sign-in's word for what they do.
+The compiler also checks that nothing but `access.viewer` and the store's rules can unlock a business's rows, and that the indexes are only searched in src/state.stet and src/state_rules.stet, where each function that does so takes a `Staff`, is one of those rules or gives a day's load. src/main.stet lists what may ask for a load. The proofs take the store's and the sign-in's word for what they do.
 
 **Only tested:**
 - That a mutation's reply tells a customer nothing about another, and that no reply depends on another's history. The tests check that a stranger's replies are the same whatever another customer has listed, linked or scheduled, if there's no limit, and whoever's numbers fill a day, if there is.

@@ -43,6 +43,8 @@ fn all_lines(before: Plan, after: Plan, rule: fn(Line?, Line) -> Bool) -> Bool {
   after.lines.all((phone, line) => rule(before.lines.get(phone), line))
 }
 
+// ## Who may change what
+
 pub fn leaves_customers_choices(before: Plan, after: Plan) -> Bool {
   after.links == before.links
     and before.lines.all((phone, _) => after.lines.has(phone))
@@ -60,69 +62,15 @@ pub fn leaves_coordinators_decisions(before: Plan, after: Plan) -> Bool {
   })
 }
 
+// ## Paperwork
+
 pub fn new_paperwork_waits(before: Plan, after: Plan) -> Bool {
   all_lines(before, after, (old_line, line) => {
     line.review is :waiting or old_line?.paperwork == line.paperwork
   })
 }
 
-// Older data may have a reason or paperwork that shows nothing, so its types can't say this. A
-// correction only carries paperwork over.
-pub fn new_text_is_visible(before: Plan, after: Plan) -> Bool {
-  all_lines(before, after, (old_line, line) => {
-    (old_line?.paperwork == line.paperwork or is_filled_in(line.paperwork))
-      and (old_line?.review == line.review or is_explained(line.review))
-  }) or only_corrects_a_number(before, after)
-}
-
-fn is_filled_in(paperwork: Paperwork) -> Bool {
-  shows_something(paperwork.provider)
-    and shows_something(paperwork.holder)
-    and shows_something(paperwork.account)
-}
-
-fn is_explained(review: Review) -> Bool {
-  :rejected(reason) = review else return true
-  shows_something(reason)
-}
-
-pub fn picks_no_past_date(before: Plan, after: Plan, today: Date) -> Bool {
-  all_lines(before, after, (old_line, line) => {
-    :scheduled(day) = line.timing else return true
-    day >= today or old_line?.timing == line.timing
-  })
-}
-
-pub fn follows_calendar(before: Plan, after: Plan, today: Date, calendar: Calendar) -> Bool {
-  all_lines(before, after, (old_line, line) => {
-    :scheduled(day) = line.timing else return true
-    old_line?.timing == line.timing
-      or (calendar.is_open(day) and not calendar.is_too_soon(day, today))
-  })
-}
-
-// Returns each day that's newly given to any number, with the size of one such number's batch.
-pub fn newly_picked(before: Plan, after: Plan) -> Map<Date, Size> {
-  var found = Map<Date, Size>()
-  for phone, line in after.lines {
-    :scheduled(day) = line.timing else continue
-    if before.lines.get(phone)?.timing != line.timing and not found.has(day) {
-      found[day] = grouping.group_of(phone, after.links).size
-    }
-  }
-
-  found
-}
-
-pub fn moves_only_when_due(before: Plan, after: Plan, today: Date) -> Bool {
-  all_lines(before, after, (old_line, line) => {
-    :moved(day) = line.timing else return true
-    match old_line?.timing {
-      some(:scheduled(planned)) => planned <= day <= today
-      else => old_line?.timing == line.timing
-    }
-  })
-}
+// ## Links
 
 // A link that was lost would let its numbers move on different days, and one could be lost along
 // with a number. So neither may come about as a side effect of some other change.
@@ -185,16 +133,22 @@ fn only_removes_a_link(before: Plan, after: Plan) -> Bool {
   after.lines == before.lines and after.links == before.links.filter(link => link != removed)
 }
 
-pub fn keeps_what_has_moved(before: Plan, after: Plan) -> Bool {
-  before.lines.all((phone, line) => line.timing is not :moved(_) or after.lines.get(phone) == line)
-    and moved_links(after.links, before) == moved_links(before.links, before)
+// ## Dates and moves
+
+pub fn picks_no_past_date(before: Plan, after: Plan, today: Date) -> Bool {
+  all_lines(before, after, (old_line, line) => {
+    :scheduled(day) = line.timing else return true
+    day >= today or old_line?.timing == line.timing
+  })
 }
 
-fn moved_links(links: [Link], plan: Plan) -> List<Link> {
-  links.filter(link => has_moved(plan, link.from) or has_moved(plan, link.to))
+pub fn follows_calendar(before: Plan, after: Plan, today: Date, calendar: Calendar) -> Bool {
+  all_lines(before, after, (old_line, line) => {
+    :scheduled(day) = line.timing else return true
+    old_line?.timing == line.timing
+      or (calendar.is_open(day) and not calendar.is_too_soon(day, today))
+  })
 }
-
-fn has_moved(plan: Plan, phone: Phone) -> Bool { plan.lines.get(phone)?.timing is some(:moved(_)) }
 
 // From the start of its day a number may really have moved, though that isn't recorded yet.
 pub fn only_renames_what_is_locked(before: Plan, after: Plan, today: Date) -> Bool {
@@ -210,4 +164,59 @@ fn locked_links(links: [Link], plan: Plan, today: Date) -> List<Link> {
 
 fn is_locked(plan: Plan, phone: Phone, today: Date) -> Bool {
   plan.lines.get(phone)?.timing is some(:scheduled(day)) and day <= today
+}
+
+pub fn moves_only_when_due(before: Plan, after: Plan, today: Date) -> Bool {
+  all_lines(before, after, (old_line, line) => {
+    :moved(day) = line.timing else return true
+    match old_line?.timing {
+      some(:scheduled(planned)) => planned <= day <= today
+      else => old_line?.timing == line.timing
+    }
+  })
+}
+
+pub fn keeps_what_has_moved(before: Plan, after: Plan) -> Bool {
+  before.lines.all((phone, line) => line.timing is not :moved(_) or after.lines.get(phone) == line)
+    and moved_links(after.links, before) == moved_links(before.links, before)
+}
+
+fn moved_links(links: [Link], plan: Plan) -> List<Link> {
+  links.filter(link => has_moved(plan, link.from) or has_moved(plan, link.to))
+}
+
+fn has_moved(plan: Plan, phone: Phone) -> Bool { plan.lines.get(phone)?.timing is some(:moved(_)) }
+
+// Returns each day that's newly given to any number, with the size of one such number's batch.
+pub fn newly_picked(before: Plan, after: Plan) -> Map<Date, Size> {
+  var found = Map<Date, Size>()
+  for phone, line in after.lines {
+    :scheduled(day) = line.timing else continue
+    if before.lines.get(phone)?.timing != line.timing and not found.has(day) {
+      found[day] = grouping.group_of(phone, after.links).size
+    }
+  }
+
+  found
+}
+
+// ## Visible text
+
+// A correction only carries paperwork over, so that isn't new.
+pub fn new_text_is_visible(before: Plan, after: Plan) -> Bool {
+  all_lines(before, after, (old_line, line) => {
+    (old_line?.paperwork == line.paperwork or is_filled_in(line.paperwork))
+      and (old_line?.review == line.review or is_explained(line.review))
+  }) or only_corrects_a_number(before, after)
+}
+
+fn is_filled_in(paperwork: Paperwork) -> Bool {
+  shows_something(paperwork.provider)
+    and shows_something(paperwork.holder)
+    and shows_something(paperwork.account)
+}
+
+fn is_explained(review: Review) -> Bool {
+  :rejected(reason) = review else return true
+  shows_something(reason)
 }

@@ -37,74 +37,6 @@ fn event(
   Private(owner, Event { at, user_id, deed, phones: [] })
 }
 
-test "the history is never rewritten" {
-  user_id = each("ann", "cora")
-  expect is_allowed(user_id, current => current.history.put(("ann", 2), event(:removed, user_id)))
-  expect not is_allowed(
-    user_id,
-    current => current.history.put(("ann", 1), event(:removed, user_id)),
-  )
-  expect not is_allowed(user_id, current => current.history.remove(("ann", 1)))
-}
-
-test "an event can't be forged, dated otherwise, or given to another business" {
-  for (user_id, forged) in [
-    ("bo", event(:removed, user_id: "bo")),
-    ("cora", event(:removed, user_id: "ann")),
-    ("ann", event(:removed, at: march(1).start_of_day())),
-    ("ann", event(:removed, owner: "bo")),
-  ] {
-    expect not is_allowed(user_id, current => current.history.put(("ann", 2), forged))
-  }
-}
-
-test "only staff can set someone else's name" {
-  expect is_allowed(each("ann", "cora"), current => current.names.put("ann", "Ann"))
-  expect not is_allowed("bo", current => current.names.put("ann", "Ann"))
-}
-
-test "a business is set up by its customer, and stays theirs" {
-  expect is_allowed("bo", current => current.businesses.put("bo", business_of("bo")))
-  expect not is_allowed("cora", current => current.businesses.put("bo", business_of("bo")))
-  expect not is_allowed("ann", current => current.businesses.put("ann", business_of("bo")))
-  expect not is_allowed("ann", current => current.businesses.remove("ann"))
-}
-
-test "only an admin sets the time zone" {
-  expect not is_allowed(each("ann", "cora"), current => current.time_zone = "Asia/Tokyo")
-}
-
-test "only an admin sets the calendar" {
-  limited = Calendar { ..calendars.always_open, limit: 5 }
-  expect not is_allowed(each("ann", "cora"), current => current.calendar = limited)
-}
-
-test "only the customer renames a business" {
-  renamed = Private("ann", Business { name: "Braces" })
-  expect is_allowed("ann", current => current.businesses.put("ann", renamed))
-  expect not is_allowed(each("bo", "cora"), current => current.businesses.put("ann", renamed))
-}
-
-test "a new name shows something, but one that's saved may stay" {
-  blank: Name = "\u{3164}"
-  for id in ["ann", "bo"] {
-    expect not is_allowed(id, current => current.names.put(id, blank))
-    expect not is_allowed(id, current => current.businesses.put(id, Private(id, Business {
-      name: blank,
-    })))
-  }
-
-  var before = State {}
-  before.businesses.put("ann", Private("ann", Business { name: blank }))
-  var after = copy before
-  changed = each(
-    Business { name: blank, plan: plan_of([line_in(:waiting)]) },
-    Business { name: "Harbor Dental" },
-  )
-  after.businesses.put("ann", Private("ann", changed))
-  expect rules_allow(before, after, "ann", :customer, Moment.epoch())
-}
-
 // Returns who may turn Ann's plan from one into the other on March 5. Ann is also tried as a
 // coordinator, which mustn't let her do any more.
 fn who_may(old_plan: Plan, new_plan: Plan) -> List<Text> {
@@ -128,6 +60,40 @@ fn who_may_change(old_line: Line, new_line: Line) -> List<Text> {
   who_may(plan_of([old_line]), plan_of([new_line]))
 }
 
+// Four accepted numbers, of which the first has this line.
+fn four(links: List<Link>, first: Line = accepted()) -> Plan {
+  plan_of([first] + List.filled(3, accepted()), links)
+}
+
+// ## Who may change what
+
+test "only staff can set someone else's name" {
+  expect is_allowed(each("ann", "cora"), current => current.names.put("ann", "Ann"))
+  expect not is_allowed("bo", current => current.names.put("ann", "Ann"))
+}
+
+test "only an admin sets the time zone" {
+  expect not is_allowed(each("ann", "cora"), current => current.time_zone = "Asia/Tokyo")
+}
+
+test "only an admin sets the calendar" {
+  limited = Calendar { ..calendars.always_open, limit: 5 }
+  expect not is_allowed(each("ann", "cora"), current => current.calendar = limited)
+}
+
+test "a business is set up by its customer, and stays theirs" {
+  expect is_allowed("bo", current => current.businesses.put("bo", business_of("bo")))
+  expect not is_allowed("cora", current => current.businesses.put("bo", business_of("bo")))
+  expect not is_allowed("ann", current => current.businesses.put("ann", business_of("bo")))
+  expect not is_allowed("ann", current => current.businesses.remove("ann"))
+}
+
+test "only the customer renames a business" {
+  renamed = Private("ann", Business { name: "Braces" })
+  expect is_allowed("ann", current => current.businesses.put("ann", renamed))
+  expect not is_allowed(each("bo", "cora"), current => current.businesses.put("ann", renamed))
+}
+
 test "only the customer lists, renames, links and removes numbers, or picks a date" {
   pair = [accepted(), accepted()]
   expect who_may(Plan {}, plan_of([line_in(:waiting)])) == ["ann"]
@@ -149,60 +115,68 @@ test "only a coordinator reviews paperwork or records a move" {
   expect who_may(Plan {}, plan_of([accepted()])) == []
 }
 
+// ## The history
+
+test "the history is never rewritten" {
+  user_id = each("ann", "cora")
+  expect is_allowed(user_id, current => current.history.put(("ann", 2), event(:removed, user_id)))
+  expect not is_allowed(
+    user_id,
+    current => current.history.put(("ann", 1), event(:removed, user_id)),
+  )
+  expect not is_allowed(user_id, current => current.history.remove(("ann", 1)))
+}
+
+test "an event can't be forged, dated otherwise, or given to another business" {
+  for (user_id, forged) in [
+    ("bo", event(:removed, user_id: "bo")),
+    ("cora", event(:removed, user_id: "ann")),
+    ("ann", event(:removed, at: march(1).start_of_day())),
+    ("ann", event(:removed, owner: "bo")),
+  ] {
+    expect not is_allowed(user_id, current => current.history.put(("ann", 2), forged))
+  }
+}
+
+// ## Paperwork
+
 test "new paperwork waits for a review" {
   changed = Line { ..accepted(), paperwork: Paperwork { ..papers, holder: "Someone else" } }
   expect who_may_change(accepted(), changed) == []
   expect who_may_change(accepted(), Line { ..changed, review: :waiting }) == ["ann"]
 }
 
-test "a new reason or paperwork field shows something, but one that's saved may stay" {
-  blank = "\u{200b}"
-  paperwork = each(
-    Paperwork { ..papers, provider: blank },
-    Paperwork { ..papers, holder: blank },
-    Paperwork { ..papers, account: blank },
-  )
-  (waiting, rejected) = (Line { ..line_in(:waiting), paperwork }, line_in(:rejected(blank)))
-  expect who_may(Plan {}, plan_of([copy waiting])) == []
-  expect who_may_change(line_in(:waiting), each(waiting, rejected)) == []
-  expect who_may_change(waiting, Line { ..waiting, review: :accepted("") }) == ["cora"]
-  expect who_may_change(rejected, Line { ..rejected, label: "Fax" }) == ["ann"]
+// Ann and Bo list the same number, and each pair has Ann's line first.
+fn coordinator_may(old_lines: (Line, Line), new_lines: (Line, Line)) -> Bool {
+  (before, after) = (listed_by_both(old_lines), listed_by_both(new_lines))
+  rules_allow(before, after, "cora", :coordinator, march(5).start_of_day())
 }
 
-test "nobody picks a date that has passed, but one that passes may stay" {
-  overdue = accepted(:scheduled(march(4)))
-  expect who_may_change(accepted(each(:unscheduled, :scheduled(march(9)))), overdue) == []
-  expect who_may_change(overdue, Line { ..overdue, label: "Fax" }) == ["ann"]
+fn listed_by_both(lines: (Line, Line)) -> State {
+  var db = State {}
+  for (id, line) in [("ann", lines.0), ("bo", lines.1)] {
+    db.businesses.put(id, business_of(id, plan_of([line])))
+  }
+
+  db
 }
 
-test "a move is only recorded when it's due" {
-  expect who_may_change(accepted(), accepted(:moved(march(5)))) == []
-  expect who_may_change(accepted(:scheduled(march(4))), accepted(:moved(march(each(3, 6))))) == []
+test "no number is newly accepted for two businesses" {
+  (waiting, rejected) = (line_in(:waiting), line_in(:rejected("No")))
+  taken = accepted(each(:unscheduled, :scheduled(march(4)), :moved(march(4))))
+  expect coordinator_may((waiting, waiting), (waiting, accepted()))
+  expect coordinator_may((accepted(), waiting), (rejected, accepted()))
+  expect not coordinator_may((waiting, waiting), (accepted(), accepted()))
+  expect not coordinator_may((taken, each(waiting, rejected)), (taken, accepted()))
 }
 
-test "what has moved never changes" {
-  moved = accepted(:moved(march(4)))
-  (pair, links) = ([copy moved, copy moved], [forward(0, 1)])
-  expect who_may_change(moved, each(accepted(), Line { ..moved, label: "Fax" })) == []
-  expect who_may(plan_of(pair), each(Plan {}, plan_of(pair, links))) == []
-  expect who_may(plan_of(pair, links), plan_of(pair)) == []
+test "a number that two businesses already have accepted can still move, or be rejected" {
+  due = accepted(:scheduled(march(5)))
+  next = each(accepted(), accepted(:moved(march(5))), line_in(:rejected("No")))
+  expect coordinator_may((due, due), (due, next))
 }
 
-test "from the start of a batch's day, its customer changes nothing in it but names" {
-  locked = accepted(:scheduled(march(each(4, 5))))
-  (pair, links) = ([copy locked, copy locked], [forward(0, 1)])
-  expect who_may_change(locked, Line { ..locked, label: "Fax" }) == ["ann"]
-  expect who_may_change(locked, each(accepted(), line_in(:waiting))) == ["cora"]
-  expect who_may_change(locked, accepted(:scheduled(march(6)))) == []
-  expect who_may(plan_of(pair), each(plan_of([copy locked]), plan_of(pair, links))) == []
-  expect who_may(plan_of(pair, links), plan_of(pair)) == []
-  expect who_may(four([], locked), four([forward(1, 2)], locked)) == ["ann"]
-}
-
-// Four accepted numbers, of which the first has this line.
-fn four(links: List<Link>, first: Line = accepted()) -> Plan {
-  plan_of([first] + List.filled(3, accepted()), links)
-}
+// ## Links
 
 test "a link is added or removed by itself, and never as a side effect" {
   (a, b, c) = (forward(1, 2), forward(2, 3), forward(3, 1))
@@ -269,39 +243,12 @@ test "a correction cancels only its own batch's date, and none that's locked or 
   expect who_may(plan_of([locked_or_moved]), with_nine(waiting, [], [])) == []
 }
 
-test "a number whose older paperwork has a blank can be corrected" {
-  blank = Line { ..line_in(:waiting), paperwork: Paperwork { ..papers, holder: "\u{200b}" } }
-  expect who_may(four([], blank), with_nine(blank, [])) == ["ann"]
-}
+// ## Dates and moves
 
-// Ann and Bo list the same number, and each pair has Ann's line first.
-fn coordinator_may(old_lines: (Line, Line), new_lines: (Line, Line)) -> Bool {
-  (before, after) = (listed_by_both(old_lines), listed_by_both(new_lines))
-  rules_allow(before, after, "cora", :coordinator, march(5).start_of_day())
-}
-
-fn listed_by_both(lines: (Line, Line)) -> State {
-  var db = State {}
-  for (id, line) in [("ann", lines.0), ("bo", lines.1)] {
-    db.businesses.put(id, business_of(id, plan_of([line])))
-  }
-
-  db
-}
-
-test "no number is newly accepted for two businesses" {
-  (waiting, rejected) = (line_in(:waiting), line_in(:rejected("No")))
-  taken = accepted(each(:unscheduled, :scheduled(march(4)), :moved(march(4))))
-  expect coordinator_may((waiting, waiting), (waiting, accepted()))
-  expect coordinator_may((accepted(), waiting), (rejected, accepted()))
-  expect not coordinator_may((waiting, waiting), (accepted(), accepted()))
-  expect not coordinator_may((taken, each(waiting, rejected)), (taken, accepted()))
-}
-
-test "a number that two businesses already have accepted can still move, or be rejected" {
-  due = accepted(:scheduled(march(5)))
-  next = each(accepted(), accepted(:moved(march(5))), line_in(:rejected("No")))
-  expect coordinator_may((due, due), (due, next))
+test "nobody picks a date that has passed, but one that passes may stay" {
+  overdue = accepted(:scheduled(march(4)))
+  expect who_may_change(accepted(each(:unscheduled, :scheduled(march(9)))), overdue) == []
+  expect who_may_change(overdue, Line { ..overdue, label: "Fax" }) == ["ann"]
 }
 
 // Returns whether Ann may change her plan on Monday, March 1. Numbers move on weekdays but March 4,
@@ -335,6 +282,30 @@ test "no number is newly given a date that's closed or too soon, but one may kee
   expect calendar_allows(dated([day, day]), dated([day, day], [forward(0, 1)]))
 }
 
+test "from the start of a batch's day, its customer changes nothing in it but names" {
+  locked = accepted(:scheduled(march(each(4, 5))))
+  (pair, links) = ([copy locked, copy locked], [forward(0, 1)])
+  expect who_may_change(locked, Line { ..locked, label: "Fax" }) == ["ann"]
+  expect who_may_change(locked, each(accepted(), line_in(:waiting))) == ["cora"]
+  expect who_may_change(locked, accepted(:scheduled(march(6)))) == []
+  expect who_may(plan_of(pair), each(plan_of([copy locked]), plan_of(pair, links))) == []
+  expect who_may(plan_of(pair, links), plan_of(pair)) == []
+  expect who_may(four([], locked), four([forward(1, 2)], locked)) == ["ann"]
+}
+
+test "a move is only recorded when it's due" {
+  expect who_may_change(accepted(), accepted(:moved(march(5)))) == []
+  expect who_may_change(accepted(:scheduled(march(4))), accepted(:moved(march(each(3, 6))))) == []
+}
+
+test "what has moved never changes" {
+  moved = accepted(:moved(march(4)))
+  (pair, links) = ([copy moved, copy moved], [forward(0, 1)])
+  expect who_may_change(moved, each(accepted(), Line { ..moved, label: "Fax" })) == []
+  expect who_may(plan_of(pair), each(Plan {}, plan_of(pair, links))) == []
+  expect who_may(plan_of(pair, links), plan_of(pair)) == []
+}
+
 test "a customer raises no day's load past the limit, but with one batch" {
   chain = [forward(0, 1), forward(1, 2), forward(2, 3)]
   expect calendar_allows(dated([0, 0]), dated([9, 0]))
@@ -347,4 +318,45 @@ test "a customer raises no day's load past the limit, but with one batch" {
 
   // A day that's over the limit may stay so, or lose numbers.
   expect calendar_allows(dated([9, 9, 9, 0]), dated([9, 9, each(0, 9), 10]))
+}
+
+// ## Visible text
+
+test "a new name shows something, but one that's saved may stay" {
+  blank: Name = "\u{3164}"
+  for id in ["ann", "bo"] {
+    expect not is_allowed(id, current => current.names.put(id, blank))
+    expect not is_allowed(id, current => current.businesses.put(id, Private(id, Business {
+      name: blank,
+    })))
+  }
+
+  var before = State {}
+  before.businesses.put("ann", Private("ann", Business { name: blank }))
+  var after = copy before
+  changed = each(
+    Business { name: blank, plan: plan_of([line_in(:waiting)]) },
+    Business { name: "Harbor Dental" },
+  )
+  after.businesses.put("ann", Private("ann", changed))
+  expect rules_allow(before, after, "ann", :customer, Moment.epoch())
+}
+
+test "a new reason or paperwork field shows something, but one that's saved may stay" {
+  blank = "\u{200b}"
+  paperwork = each(
+    Paperwork { ..papers, provider: blank },
+    Paperwork { ..papers, holder: blank },
+    Paperwork { ..papers, account: blank },
+  )
+  (waiting, rejected) = (Line { ..line_in(:waiting), paperwork }, line_in(:rejected(blank)))
+  expect who_may(Plan {}, plan_of([copy waiting])) == []
+  expect who_may_change(line_in(:waiting), each(waiting, rejected)) == []
+  expect who_may_change(waiting, Line { ..waiting, review: :accepted("") }) == ["cora"]
+  expect who_may_change(rejected, Line { ..rejected, label: "Fax" }) == ["ann"]
+}
+
+test "a number whose older paperwork has a blank can be corrected" {
+  blank = Line { ..line_in(:waiting), paperwork: Paperwork { ..papers, holder: "\u{200b}" } }
+  expect who_may(four([], blank), with_nine(blank, [])) == ["ann"]
 }
