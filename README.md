@@ -8,7 +8,7 @@ A phone provider's portal for businesses that are moving their numbers to it. A 
 **Numbers and names**
 - Nobody can always tell a name from a number. A pasted line is refused if its name has a run of ten or more digits, or of seven or more after a +, unless a list would read that run as the line's own number. A run's digits can be in any script, and it continues across spaces, dots, dashes, parentheses and invisible characters. So a shorter number such as "555 0101", or one that's broken up as in "415/555/0101", is taken as part of the name and isn't listed. And a name such as "Acct 1234567890" is refused, though the number can be given it by renaming.
 - Numbers outside North America are barely checked. `+415 555 0100`, with the 1 forgotten, becomes a Swiss number, and one that's too short or too long is taken. Mexico's `+52 1 55…` and `+52 55…` count as two numbers, so two businesses can each have one accepted.
-- The list of countries whose numbers keep a 0 after the code, in share/phones.stet, hasn't been checked against their numbering plans. The freephone number `+800 0123 4567` loses its 0, with no warning.
+- The list of countries whose numbers keep a 0 after the code, in share/country_codes.stet, hasn't been checked against their numbering plans. The freephone number `+800 0123 4567` loses its 0, with no warning.
 - A number that the first build saved with a 0 after its country's code, as in `+44 020 7946 0100`, isn't known to be the same as `+44 20 7946 0100`. It can be listed again, or accepted for a second business. Saving "Correct the number" untouched changes it, which ends its acceptance and its date.
 - A field shows what's being typed as the browser draws it. So in "Add numbers", digits that follow an Arabic or Hebrew name can look out of order until they're sent. Inside a name or a note in those scripts, only a run of digits that a pasted list would count as a number is kept from left to right, so "555 0101" follows the text's direction. Mail relies on the reader's mail program to follow Unicode's rules for direction.
 - The history shows names as they are now. If a mistyped number is later listed again, its old events get the new name.

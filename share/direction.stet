@@ -1,6 +1,6 @@
 // Text that someone has typed can run from right to left, and would then take its neighbors along.
 import unicode
-import ./phones
+import ./digit_runs
 import ./visible { is_control }
 
 // Returns the text as it should be shown, on a screen or in a mail, where it can't reorder anything
@@ -14,7 +14,7 @@ pub fn isolated(typed: Str) -> Text {
 
   // Among such letters, a number's groups of digits would run from right to left as well.
   var shown = "", at: Size = 0
-  for run in phones.runs_in(line) {
+  for run in digit_runs.find(line) {
     shown.add("{line[at..run.start]}{left_to_right}{line[run.start..run.end]}{end}")
     at = run.end
   }

@@ -1,8 +1,10 @@
 // Reads a list of numbers that someone has typed, or pasted from a spreadsheet.
 import calls
 import unicode
+import ./digit_runs
 import ./numbers { Label }
 import ./phones { Phone }
+import ./spellings
 import ./visible { without_invisible }
 
 // Each line has a number, and may have a name on either side of it, past a comma or a tab.
@@ -34,15 +36,10 @@ pub fn parse(text: Str) -> List<(Phone, Label)> {
 }
 
 // Reads what would be a list of one number with no name.
-pub fn parse_one(text: Str) -> Phone? { phones.parse(try only_cell(text)) }
+pub fn parse_one(text: Str) -> Phone? { spellings.parse(try only_cell(text)) }
 
-// Whether a search is for this number or a part of it, in any spelling that a list takes.
-pub fn finds(search: Str, phone: Phone) -> Bool {
-  cell = only_cell(search) else return false
-  phones.parse(cell) == phone or phones.has_part(phone, cell)
-}
-
-fn only_cell(text: Str) -> Text? {
+// Returns none unless the text is a list with just one cell that isn't empty.
+pub fn only_cell(text: Str) -> Text? {
   [only] = text.lines().flat_map(line => cells_of(line)) else return none
   only
 }
@@ -97,15 +94,15 @@ fn without_empty_ends(cells: [Text]) -> List<Text> {
 // Returns a line's number and its name.
 fn split(cells: [Text]) -> (Phone, Text)? {
   last = cells.size - 1
-  if phones.parse(cells[0]) is some(phone) { return (phone, name_of(cells[1..])) }
-  (try phones.parse(cells[last]), name_of(cells[..last]))
+  if spellings.parse(cells[0]) is some(phone) { return (phone, name_of(cells[1..])) }
+  (try spellings.parse(cells[last]), name_of(cells[..last]))
 }
 
 fn name_of(cells: [Text]) -> Text { without_empty_ends(cells).join(",") }
 
 // A number that was taken for part of a name would be left behind when the others move.
 fn has_another(name: Str, listed: Phone) -> Bool {
-  phones.runs_in(name).any(run => phones.parse(run.dialed) != listed)
+  digit_runs.find(name).any(run => spellings.parse(run.dialed) != listed)
 }
 
 fn problem(index: Size, words: Str) -> calls.CallError {

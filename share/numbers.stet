@@ -1,8 +1,15 @@
 // What's known about one number. A form shows the message that follows each `where`.
 import time { Date }
+import ./direction { isolated }
+import ./phones { Phone }
 import ./required_text { Detail, Reason, check_new_detail, shows_something }
 
 pub type Label = Text where it.char_count() <= 60, "Keep the name to 60 characters."
+
+// Its name and its digits, ready to show.
+pub fn full_name(phone: Phone, label: Str) -> Text {
+  if label.is_blank() { phones.show(phone) } else { "{isolated(label)} {phones.show(phone)}" }
+}
 
 pub type Note = Text where it.char_count() <= 500, "Keep the note to 500 characters."
 

@@ -19,7 +19,7 @@ pub fn Number.name(self) -> Text {
   if @label.is_blank() { phones.show(@phone) } else { isolated(@label) }
 }
 
-pub fn Number.full_name(self) -> Text { phones.with_label(@phone, @label) }
+pub fn Number.full_name(self) -> Text { numbers.full_name(@phone, @label) }
 
 // A batch goes by its `lead`, which is the first of its numbers to have been listed. `holdups` are
 // those that aren't accepted, and `canceled_day` is a date that it has lost.

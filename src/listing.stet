@@ -15,6 +15,9 @@ import ./state { State }
 // This is room for 1,000 numbers with the longest names. Others' changes wait while it's read.
 pub type NumberList = Text where it.size <= 500_000, "That list is too long."
 
+// One number, with no name. It's read as a list's cell is, so it has the same limit and refusal.
+pub type TypedNumber = NumberList
+
 // Adds every number in the list or none, and returns how many.
 export mutation add(
   user: User,
@@ -55,7 +58,7 @@ export mutation correct(
   edit db: State,
   edit tx: Tx,
   seen: Seen<Number>,
-  number: NumberList,
+  number: TypedNumber,
 ) -> Phone {
   customer = access.customer(db, user)
   plan = customer.plan(db)

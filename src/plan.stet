@@ -133,7 +133,7 @@ pub fn Plan.line(self, phone: Phone) -> Line {
 
 // A number that has been removed has only its digits.
 pub fn Plan.full_name(self, phone: Phone) -> Text {
-  phones.with_label(phone, @lines.get(phone)?.label else "")
+  numbers.full_name(phone, @lines.get(phone)?.label else "")
 }
 
 pub fn Plan.unmoved_line(self, phone: Phone) -> Line {

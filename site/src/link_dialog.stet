@@ -7,9 +7,9 @@ import widgets/combobox
 import widgets/dialog
 import widgets/toasts
 import ../../share/links { Link, LinkKind }
-import ../../share/number_list
 import ../../share/switchover { Number }
 import ../../src/linking { Effect }
+import ./number_search
 import ./parts { FormButtons, FormDialog, day_words, describe }
 
 pub view LinkDialog(numbers: List<Number>, from: Number?, today: Date, on.close) {
@@ -88,7 +88,7 @@ view NumberPicker(label: Str, name: HtmlName, numbers: List<Number>, initial: Nu
   var typed = ""
   live matches = numbers.filter(number => {
     text_search.contains("{number.full_name()} {number.phone}", @typed)
-      or number_list.finds(@typed, number.phone)
+      or number_search.finds(@typed, number.phone)
   })
 
   <div class="picker">

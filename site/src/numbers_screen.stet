@@ -11,14 +11,15 @@ import ../../src/calendar
 import ./business_layout { BusinessLayout }
 import ./number_forms { AddNumbersButton, CorrectionDialog, PaperworkDialog }
 import ./number_menu { NumberMenu }
-import ./parts { StandingBadge, spelling_of, standing_of }
+import ./number_search { echo_if_found }
+import ./parts { StandingBadge, standing_of }
 import ./selections { DropChangedRows }
 
 // `batch` and `provider` have been through `isolated`, since a filter shows its values as they are.
 data Row {
   number: Number,
   digits: Text,
-  spelling: Text,
+  search_echo: Text,
   batch: Text,
   provider: Text,
   status: Text,
@@ -31,7 +32,7 @@ fn Row.new(number: Number, batch: Batch, search: Str) -> Row {
   Row {
     number,
     digits: phones.show(number.phone),
-    spelling: spelling_of(number, search),
+    search_echo: echo_if_found(search, number.phone),
     batch: if batch.numbers.size == 1 { "By itself" } else { batch.name() },
     provider: isolated(number.paperwork.provider),
     status: standing_of(number).words,
@@ -47,7 +48,7 @@ view NumbersScreen(id: Text) at "/businesses/{id}/numbers" in BusinessLayout {
   live rows =
     @business.batches.flat_map(batch => batch.numbers.map(number => Row(number, batch, @search)))
   live columns = [
-    data_table.column("digits", "Number", also_shows: ["number.phone", "spelling"]),
+    data_table.column("digits", "Number", also_shows: ["number.phone", "search_echo"]),
     data_table.column("number.label", "Name"),
     data_table.column("status", "Status", filter: true),
     data_table.column("batch", "Batch"),

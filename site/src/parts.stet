@@ -3,7 +3,6 @@ import locale
 import time { Date }
 import widgets/dialog
 import ../../share/direction { isolated }
-import ../../share/number_list
 import ../../share/numbers { Paperwork }
 import ../../share/phones
 import ../../share/switchover { Number }
@@ -54,12 +53,6 @@ pub view PaperworkFacts(paperwork: Paperwork) {
 // Names one number, and counts several.
 pub fn describe(numbers: [Number]) -> Text {
   if numbers is [only] { only.full_name() } else { numbers.size.with_noun("number", "numbers") }
-}
-
-// A table only looks for a search's words in its rows. So if the search spells a row's number in
-// some other way, the row is given the search itself, in a field that isn't drawn.
-pub fn spelling_of(number: Number, search: Str) -> Text {
-  if number_list.finds(search, number.phone) { Text(search) } else { "" }
 }
 
 pub fn day_words(day: Date) -> Text { "{locale.date(day, :short_weekday)}, {locale.date(day)}" }

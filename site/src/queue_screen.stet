@@ -6,7 +6,7 @@ import ../../share/direction { isolated }
 import ../../share/phones
 import ../../src/reviews { QueueItem, Submission }
 import ./layout { Shell }
-import ./parts { spelling_of }
+import ./number_search { echo_if_found }
 import ./review_dialog { Decision, ReviewButtons, ReviewDialog, Verdict }
 import ./selections { DropChangedRows }
 
@@ -15,7 +15,7 @@ data Row {
   submission: Submission,
   business: Text,
   digits: Text,
-  spelling: Text,
+  search_echo: Text,
   holds_up: Int,
   is_contested: Bool,
 }
@@ -28,7 +28,7 @@ fn Row.new(item: QueueItem, search: Str) -> Row {
     submission,
     business: isolated(business),
     digits: phones.show(submission.number.phone),
-    spelling: spelling_of(submission.number, search),
+    search_echo: echo_if_found(search, submission.number.phone),
     holds_up,
     is_contested,
   }
@@ -38,7 +38,7 @@ fn Row.id(self) -> Text { "{@submission.business_id} {@digits}" }
 
 const columns = [
   data_table.column("digits", "Number", also_shows: [
-    "submission.number.label", "submission.number.phone", "spelling",
+    "submission.number.label", "submission.number.phone", "search_echo",
   ]),
   data_table.column("business", "Customer", filter: true, cell_class: "wrap"),
   data_table.column(
