@@ -4,7 +4,7 @@ import locale
 import time { Date }
 import ../../share/direction { isolated }
 import ../../share/switchover { Batch, Number, Switchover }
-import ./forms { Form }
+import ./business_dialogs { BusinessDialog }
 import ./move_dialog { MoveButtons }
 import ./parts { NumberName, day_words, standing_of }
 
@@ -28,7 +28,7 @@ pub fn rejected_first(numbers: [Number]) -> List<Number> {
   numbers.sorted_by(number => number.review is not :rejected(_))
 }
 
-pub view Holdup(number: Number, is_mine: Bool, is_named: Bool = true, on.open: Form) {
+pub view Holdup(number: Number, is_mine: Bool, is_named: Bool = true, on.open: BusinessDialog) {
   <li class="holdup {standing_of(number).name}">
     if number.review is :rejected(reason) {
       <Icon name={icons.circle_x}/>
@@ -40,7 +40,7 @@ pub view Holdup(number: Number, is_mine: Bool, is_named: Bool = true, on.open: F
         <button
           class="small"
           aria-label="Fix {number.name()}"
-          on.click={on.open(:paperwork(number))}
+          on.click={on.open(:paperwork([number]))}
         >
           "Fix"
         </button>
@@ -69,7 +69,7 @@ pub view MovingNumbers(batches: List<Batch>) {
 }
 
 // A batch's date, and the button for whatever this person can do about it next.
-pub view BatchDate(business: Switchover, batch: Batch, today: Date, on.open: Form) {
+pub view BatchDate(business: Switchover, batch: Batch, today: Date, on.open: BusinessDialog) {
   <div class="batch-date">
     match batch.timing {
       :moved(day) => <p><Icon name={icons.circle_check}/>"Moved on {day_words(day)}"</p>

@@ -12,10 +12,9 @@ import ../../src/calendar
 import ../../src/linking
 import ../../src/reviews { Submission }
 import ./batch_parts { BatchDate, Holdup, rejected_first, stage_of }
+import ./business_dialogs { BusinessDialog, OpenDialog }
 import ./business_layout { BusinessLayout }
 import ./call_map { CallMap }
-import ./forms { Form, OpenForm }
-import ./number_forms { CorrectionDialog }
 import ./number_menu { NumberMenu }
 import ./parts { NumberName, StandingBadge, standing_of }
 import ./review_dialog { Decision, ReviewButtons }
@@ -23,8 +22,7 @@ import ./review_dialog { Decision, ReviewButtons }
 view BatchScreen(id: Text, phone: Phone) at "/businesses/{id}/batches/{phone}" in BusinessLayout {
   live business = await Server.businesses.get(id)
   live today = await Server.calendar.today()
-  var opened: Form? = none
-  var correcting: Number? = none
+  var opened: BusinessDialog? = none
 
   // If the address names the number that was corrected, it has to follow.
   fn follow(wrong: Phone, right: Phone) {
@@ -46,7 +44,6 @@ view BatchScreen(id: Text, phone: Phone) at "/businesses/{id}/batches/{phone}" i
               number={number}
               today={@today}
               on.open={@opened = value}
-              on.correct={@correcting = number}
             />
           }
         </ul>
@@ -60,19 +57,17 @@ view BatchScreen(id: Text, phone: Phone) at "/businesses/{id}/batches/{phone}" i
   } else {
     <h1>"{phones.show(phone)} isn't on the list"</h1>
   }
-  <OpenForm opened={edit @opened} business={@business} today={@today}/>
-  if @correcting is some(wrong) {
-    <CorrectionDialog
-      wrong={wrong}
-      on.replace={follow(wrong.phone, value)}
-      on.close={@correcting = none}
-    />
-  }
+  <OpenDialog
+    opened={edit @opened}
+    business={@business}
+    today={@today}
+    on.correct={follow(value.0, value.1)}
+  />
 }
 
 const first_holdups = 6
 
-view Summary(business: Switchover, batch: Batch, today: Date, on.open: Form) {
+view Summary(business: Switchover, batch: Batch, today: Date, on.open: BusinessDialog) {
   live stage = stage_of(batch)
   var shows_all = false
 
@@ -95,7 +90,7 @@ view Summary(business: Switchover, batch: Batch, today: Date, on.open: Form) {
   }
 }
 
-view NumberRow(business: Switchover, number: Number, today: Date, on.open: Form, on.correct) {
+view NumberRow(business: Switchover, number: Number, today: Date, on.open: BusinessDialog) {
   live paperwork = number.paperwork
   live submissions = [Submission { business_id: business.id, number }]
 
@@ -115,7 +110,7 @@ view NumberRow(business: Switchover, number: Number, today: Date, on.open: Form,
     <StandingBadge standing={standing_of(number)}/>
     if not number.timing.has_moved() {
       if business.is_mine {
-        <NumberMenu number={number} today={today} on.correct={on.correct()}/>
+        <NumberMenu business={business} number={number} today={today} on.open={on.open(value)}/>
       } else {
         <ReviewButtons
           number={number}

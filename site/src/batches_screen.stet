@@ -7,8 +7,8 @@ import ../../share/switchover { Batch, Number, Switchover }
 import ../../src/businesses
 import ../../src/calendar
 import ./batch_parts { BatchDate, Holdup, Stage, rejected_first, stage_of }
+import ./business_dialogs { BusinessDialog, OpenDialog }
 import ./business_layout { BusinessLayout }
-import ./forms { Form, OpenForm }
 import ./number_forms { AddNumbersButton }
 import ./parts { standing_of }
 
@@ -17,7 +17,7 @@ view BatchesScreen(id: Text) at "/businesses/{id}" in BusinessLayout {
   live today = await Server.calendar.today()
   live total = @business.numbers().size
   live moved = count_numbers(@business, :moved)
-  var opened: Form? = none
+  var opened: BusinessDialog? = none
 
   <title>{isolated(@business.name)}</title>
   <header>
@@ -32,7 +32,7 @@ view BatchesScreen(id: Text) at "/businesses/{id}" in BusinessLayout {
         if @business.numbers().count(number => number.timing.is_changeable(@today)) >= 2 {
           <button on.click={@opened = :link(none)}><Icon name={icons.link}/>"Link numbers"</button>
         }
-        <AddNumbersButton business={@business} class={if @total == 0 { "primary" }}/>
+        <AddNumbersButton class={if @total == 0 { "primary" }} on.click={@opened = :add_numbers}/>
       </div>
     }
   </header>
@@ -46,7 +46,7 @@ view BatchesScreen(id: Text) at "/businesses/{id}" in BusinessLayout {
       }
     </div>
   }
-  <OpenForm opened={edit @opened} business={@business} today={@today}/>
+  <OpenDialog opened={edit @opened} business={@business} today={@today}/>
 }
 
 fn batches_at(business: Switchover, stage: Stage) -> List<Batch> {
@@ -88,7 +88,7 @@ view Progress(business: Switchover) {
 
 const first_cards = 12
 
-view StageColumn(business: Switchover, stage: Stage, today: Date, on.open: Form) {
+view StageColumn(business: Switchover, stage: Stage, today: Date, on.open: BusinessDialog) {
   live batches = batches_at(business, stage).sorted_by(batch => urgency(batch))
   var shows_all = false
 
@@ -118,7 +118,7 @@ fn urgency(batch: Batch) -> (Int, Bool, Int) {
 
 const first_holdups = 3
 
-view BatchCard(business: Switchover, batch: Batch, today: Date, on.open: Form) {
+view BatchCard(business: Switchover, batch: Batch, today: Date, on.open: BusinessDialog) {
   live address: Href = "/businesses/{business.id}/batches/{batch.lead.phone}"
 
   <article class="card batch">

@@ -11,23 +11,14 @@ import ../../src/listing
 import ./layout { Field }
 import ./parts { FormButtons, FormDialog, describe }
 
-pub view AddNumbersButton(business: Switchover, ...button) {
-  var is_open = false
+pub view AddNumbersButton(...button) {<button ...><Icon name={icons.plus}/>"Add numbers"</button>}
 
-  <button on.click={@is_open = true} ...><Icon name={icons.plus}/>"Add numbers"</button>
-  if @is_open {
-    // Most of a business's numbers are on one bill, so the form starts from the latest.
-    latest = business.numbers().max_by(number => number.sent_at)
-    <AddNumbersDialog
-      usual={latest.map(number => Paperwork { ..number.paperwork, note: "" })}
-      on.close={@is_open = false}
-    />
-  }
-}
-
-view AddNumbersDialog(usual: Paperwork?, on.close) {
-  // A field follows its default until it's typed in, so a later one would mix two bills.
-  var suggested = usual
+pub view AddNumbersDialog(business: Switchover, on.close) {
+  // Most of a business's numbers are on one bill, so the form starts from the latest. This is a
+  // var since a field follows its default until it's typed in, and a later one would mix two bills.
+  var suggested = business.numbers()
+    .max_by(number => number.sent_at)
+    .map(number => Paperwork { ..number.paperwork, note: "" })
 
   <FormDialog title="Add numbers" on.close={on.close()}>
     <form

@@ -4,16 +4,16 @@ import icons { Icon }
 import time { Date }
 import widgets/dialog
 import widgets/menus
-import ../../share/switchover { Number }
+import ../../share/switchover { Number, Switchover }
 import ../../src/listing
-import ./number_forms { PaperworkDialog, RenameDialog }
+import ./business_dialogs { BusinessDialog, OpenDialog }
 
-type Form = closed | renaming | paperwork(Number)
-
-// The screen keeps the form for a correction, since that replaces the row that this menu is in.
-pub view NumberMenu(number: Number, today: Date, on.correct) {
+pub view NumberMenu(business: Switchover, number: Number, today: Date, on.open: BusinessDialog) {
   live decision = calls.deciding_on(number)
-  var open_form = Form.closed
+
+  // These dialogs close when the menu's row goes. A correction replaces the row, so the screen
+  // keeps that one.
+  var opened: BusinessDialog? = none
 
   action remove() {
     skip if running
@@ -31,16 +31,14 @@ pub view NumberMenu(number: Number, today: Date, on.correct) {
 
   <menus.Menu class="ghost icon small" aria-label="Change {number.name()}">
     view label() { <Icon name={icons.ellipsis}/> }
-    <menus.MenuItem on.click={@open_form = :renaming}>"Rename"</menus.MenuItem>
+    <menus.MenuItem on.click={@opened = :rename(number.phone)}>"Rename"</menus.MenuItem>
     if not number.timing.is_locked(today) {
-      <menus.MenuItem on.click={on.correct()}>"Correct the number"</menus.MenuItem>
-      <menus.MenuItem on.click={@open_form = :paperwork(number)}>"Change paperwork"</menus.MenuItem>
+      <menus.MenuItem on.click={on.open(:correction(number))}>"Correct the number"</menus.MenuItem>
+      <menus.MenuItem on.click={@opened = :paperwork([number])}>"Change paperwork"</menus.MenuItem>
       <menus.MenuItem on.click={remove()}>"Remove"</menus.MenuItem>
     }
   </menus.Menu>
-  match @open_form {
-    :closed => {}
-    :renaming => <RenameDialog number={number} on.close={@open_form = :closed}/>
-    :paperwork(seen) => <PaperworkDialog chosen={[seen]} on.close={@open_form = :closed}/>
+  if @opened is not none {
+    <OpenDialog opened={edit @opened} business={business} today={today}/>
   }
 }

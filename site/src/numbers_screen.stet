@@ -8,8 +8,9 @@ import ../../share/phones
 import ../../share/switchover { Batch, Number }
 import ../../src/businesses
 import ../../src/calendar
+import ./business_dialogs { BusinessDialog, OpenDialog }
 import ./business_layout { BusinessLayout }
-import ./number_forms { AddNumbersButton, CorrectionDialog, PaperworkDialog }
+import ./number_forms { AddNumbersButton }
 import ./number_menu { NumberMenu }
 import ./number_search { echo_if_found }
 import ./parts { StandingBadge, standing_of }
@@ -71,13 +72,14 @@ view NumbersScreen(id: Text) at "/businesses/{id}/numbers" in BusinessLayout {
     .map(row => row.number)
     .filter(number => number.timing.is_changeable(@today))
   live locked = @rows.count(row => row.number.timing.is_locked(@today))
-  var resending: List<Number>? = none
-  var correcting: Number? = none
+  var opened: BusinessDialog? = none
 
   <title>"Numbers · {isolated(@business.name)}"</title>
   <header>
     <h1>"Numbers"</h1>
-    if @business.is_mine { <AddNumbersButton business={@business} class="primary"/> }
+    if @business.is_mine {
+      <AddNumbersButton class="primary" on.click={@opened = :add_numbers}/>
+    }
   </header>
   if @business.is_mine and @locked > 0 {
     <p class="alert">
@@ -90,7 +92,7 @@ view NumbersScreen(id: Text) at "/businesses/{id}/numbers" in BusinessLayout {
         if @table.selected_rows().any(row => row.number.timing.is_locked(@today)) {
           <small class="muted">"Locked numbers are left out."</small>
         }
-        <button on.click={@resending = @selected}>"Change their paperwork"</button>
+        <button on.click={@opened = :paperwork(@selected)}>"Change their paperwork"</button>
       }
     }
     view cell(row, field) {
@@ -104,7 +106,12 @@ view NumbersScreen(id: Text) at "/businesses/{id}/numbers" in BusinessLayout {
         }
         "status" => <StandingBadge standing={standing_of(row.number)}/>
         "actions" => if @business.is_mine and not row.number.timing.has_moved() {
-          <NumberMenu number={row.number} today={@today} on.correct={@correcting = row.number}/>
+          <NumberMenu
+            business={@business}
+            number={row.number}
+            today={@today}
+            on.open={@opened = value}
+          />
         }
         "batch" => "{row.batch}"
         "provider" => "{row.provider}"
@@ -116,16 +123,12 @@ view NumbersScreen(id: Text) at "/businesses/{id}/numbers" in BusinessLayout {
     table={@table}
     id_of={row => row.digits}
     number_of={row => row.number}
-    is_paused={@resending is not none}
+    is_paused={@opened is some(:paperwork(_))}
   />
-  if @correcting is some(wrong) {
-    <CorrectionDialog wrong={wrong} on.close={@correcting = none}/>
-  }
-  if @resending is some(chosen) {
-    <PaperworkDialog
-      chosen={chosen}
-      on.done={@table.clear_selection()}
-      on.close={@resending = none}
-    />
-  }
+  <OpenDialog
+    opened={edit @opened}
+    business={@business}
+    today={@today}
+    on.resend={@table.clear_selection()}
+  />
 }
