@@ -155,6 +155,10 @@ pub State is saved_state.Stored {
     // A new field won't compile until it's listed here, so give it its rules then.
     State { names: _, businesses: _, history: _, time_zone: _, calendar: _ } = after
 
+    // A function passes its helpers' `proved require` lines on to its callers, which here are the
+    // mutations, only if it has such a line of its own.
+    proved require true
+
     proved_access_rules(before, after, edit tx)
     proved_history_rules(before, after, edit tx)
     proved_paperwork_rules(before, after, edit tx)
