@@ -58,7 +58,3 @@ pub fn Batch.outline(self) -> Outline {
 pub data Switchover { id: Text, name: Text, is_mine: Bool, batches: List<Batch> }
 
 pub fn Switchover.numbers(self) -> List<Number> { @batches.flat_map(batch => batch.numbers) }
-
-pub fn Switchover.number(self, phone: Phone) -> Number? {
-  @batches.filter_map(batch => batch.number(phone)).first()
-}

@@ -110,7 +110,7 @@ view NumberRow(business: Switchover, number: Number, today: Date, on.open: Busin
     <StandingBadge standing={standing_of(number)}/>
     if not number.timing.has_moved() {
       if business.is_mine {
-        <NumberMenu business={business} number={number} today={today} on.open={on.open(value)}/>
+        <NumberMenu number={number} today={today} on.open={on.open(value)}/>
       } else {
         <ReviewButtons
           number={number}

@@ -4,16 +4,14 @@ import icons { Icon }
 import time { Date }
 import widgets/dialog
 import widgets/menus
-import ../../share/switchover { Number, Switchover }
+import ../../share/switchover { Number }
 import ../../src/listing
-import ./business_dialogs { BusinessDialog, OpenDialog }
+import ./business_dialogs { BusinessDialog, OpenRowDialog, RowDialog }
 
-pub view NumberMenu(business: Switchover, number: Number, today: Date, on.open: BusinessDialog) {
+// A correction replaces the row that this menu is in, so it asks the screen to open that.
+pub view NumberMenu(number: Number, today: Date, on.open: BusinessDialog) {
   live decision = calls.deciding_on(number)
-
-  // These dialogs close when the menu's row goes. A correction replaces the row, so the screen
-  // keeps that one.
-  var opened: BusinessDialog? = none
+  var opened: RowDialog? = none
 
   action remove() {
     skip if running
@@ -31,14 +29,12 @@ pub view NumberMenu(business: Switchover, number: Number, today: Date, on.open: 
 
   <menus.Menu class="ghost icon small" aria-label="Change {number.name()}">
     view label() { <Icon name={icons.ellipsis}/> }
-    <menus.MenuItem on.click={@opened = :rename(number.phone)}>"Rename"</menus.MenuItem>
+    <menus.MenuItem on.click={@opened = :rename}>"Rename"</menus.MenuItem>
     if not number.timing.is_locked(today) {
       <menus.MenuItem on.click={on.open(:correction(number))}>"Correct the number"</menus.MenuItem>
-      <menus.MenuItem on.click={@opened = :paperwork([number])}>"Change paperwork"</menus.MenuItem>
+      <menus.MenuItem on.click={@opened = :paperwork(number)}>"Change paperwork"</menus.MenuItem>
       <menus.MenuItem on.click={remove()}>"Remove"</menus.MenuItem>
     }
   </menus.Menu>
-  if @opened is not none {
-    <OpenDialog opened={edit @opened} business={business} today={today}/>
-  }
+  <OpenRowDialog opened={edit @opened} number={number}/>
 }

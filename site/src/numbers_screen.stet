@@ -8,7 +8,7 @@ import ../../share/phones
 import ../../share/switchover { Batch, Number }
 import ../../src/businesses
 import ../../src/calendar
-import ./business_dialogs { BusinessDialog, OpenDialog }
+import ./business_dialogs { BusinessDialog, OpenNumberDialog }
 import ./business_layout { BusinessLayout }
 import ./number_forms { AddNumbersButton }
 import ./number_menu { NumberMenu }
@@ -106,12 +106,7 @@ view NumbersScreen(id: Text) at "/businesses/{id}/numbers" in BusinessLayout {
         }
         "status" => <StandingBadge standing={standing_of(row.number)}/>
         "actions" => if @business.is_mine and not row.number.timing.has_moved() {
-          <NumberMenu
-            business={@business}
-            number={row.number}
-            today={@today}
-            on.open={@opened = value}
-          />
+          <NumberMenu number={row.number} today={@today} on.open={@opened = value}/>
         }
         "batch" => "{row.batch}"
         "provider" => "{row.provider}"
@@ -125,10 +120,9 @@ view NumbersScreen(id: Text) at "/businesses/{id}/numbers" in BusinessLayout {
     number_of={row => row.number}
     is_paused={@opened is some(:paperwork(_))}
   />
-  <OpenDialog
+  <OpenNumberDialog
     opened={edit @opened}
     business={@business}
-    today={@today}
     on.resend={@table.clear_selection()}
   />
 }
